@@ -118,7 +118,7 @@ pub fn unpack(previous: Formula, label: Label, packed: [u8], edit postings: [Pos
     invariant formula == if i == 0 { previous } else { postings[i - 1].formula }
 
     first_bit = i * width
-    code = packed.load_le64(first_bit / 8) >> (first_bit % 8)
+    code = packed.load_le64(first_bit >> 3) >> (first_bit & 7)
     shortfall = code & shortfall_mask
     formula += Int((code >> shortfall_width) & gap_mask) + 1
     if shortfall >= label.ceiling or formula > label.last { fail Mislabeled {} }

@@ -2,12 +2,10 @@
 fn winners(scores: [Int], places: Places) -> List<Int> {
   var leaders = Leaders.new(places)
   for i, score in scores {
-    if score > leaders.threshold() {
-      leaders.admit(Match { formula: u32(i + 1), score, strengths: [] })
-    }
+    if score > leaders.threshold() { leaders.admit(Scored { formula: u32(i + 1), score }) }
   }
 
-  leaders.finish(u32(scores.size), 0).map(found => Int(found.formula))
+  leaders.finish(u32(scores.size)).map(found => Int(found.formula))
 }
 
 test winners {

@@ -1,5 +1,6 @@
 import random
 import ./blocks { Posting, block_size }
+import ./cursor { max_weight }
 
 // One wish, with its ingredient's strength in each formula. 0 means that it's absent.
 data Column { weight: Weight, strengths: List<u8> }
