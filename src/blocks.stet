@@ -10,7 +10,7 @@
 
 must not panic
 
-pub const block_size = 64
+pub const block_size = 32
 
 // Unpacking loads eight bytes at a time, so it needs this many after the end of a block.
 pub const padding = 8

@@ -96,7 +96,7 @@ fn level(weight: Weight, strength: u8, formula_count: Size) -> Column {
 
 test "a formula that wins by one point is found at the edges of blocks" {
   var columns = [level(1, 5, 5000), level(1, 7, 5000)]
-  formula = each(2, 63, 64, 65, 2047, 2048, 2049, 2050, 4096, 4097, 5000)
+  formula = each(2, 32, 33, 63, 64, 65, 66, 67, 2047, 2048, 2049, 2050, 4096, 4097, 5000)
   columns[each(0, 1)].strengths[formula - 1] += 1
   expect search_columns(columns, 1).matches.map(found => Int(found.formula)) == [formula]
 }
