@@ -5,6 +5,8 @@ import io
 import ./blocks { Formula }
 import ./layout { Directory, Entry, Refusal, header_size }
 import ./posting_list { Encoded, PostingList }
+import ./wand { Term }
+import ./wishes { Wish }
 
 // Replaces the file in one step, and returns its size.
 pub fn save(path: Path, formula_count: Formula, names: [Text], lists: [Encoded]) -> Size {
@@ -32,8 +34,19 @@ fn read_part(file: io.File, offset: Size, size: Size) -> List<u8> {
   file.read_exact(offset, size) else fail Refusal.truncated
 }
 
-pub fn Index.read_list(self, entry: Entry) -> PostingList {
+fn Index.read_list(self, entry: Entry) -> PostingList {
   @directory.decode_list(entry, read_part(@file, entry.offset, entry.size))
+}
+
+pub fn Index.ingredient_names(self) -> List<Text> { @directory.entries.map(entry => entry.name) }
+
+// Reads just the lists that the wishes name, which have to be among `ingredient_names`.
+pub fn Index.read_terms(self, wish_list: [Wish]) -> List<Term> {
+  cores.map(wish_list, wish => {
+    entry = @directory.entries.first_where(entry => entry.name == wish.ingredient)
+      else panic("a wish names an ingredient that the index lacks")
+    Term { weight: wish.weight, list: @read_list(entry) }
+  })
 }
 
 // Returns what `use` makes of each ingredient's list. Only one list for each core is held at a

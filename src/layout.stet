@@ -33,6 +33,7 @@ pub type Refusal =
   | damaged_header
   | damaged_directory
   | damaged_list(ingredient: Text)
+  | mislabeled_block
 
 Refusal is Shown {
   fn text(self) -> Text {
@@ -44,6 +45,7 @@ Refusal is Shown {
       :damaged_header => "its header is damaged"
       :damaged_directory => "its directory is damaged"
       :damaged_list(ingredient) => "its list for {ingredient} is damaged"
+      :mislabeled_block => "one of its blocks doesn't match its label"
     }
   }
 }

@@ -9,27 +9,52 @@ import ./catalog
 import ./index_file
 import ./indexer
 import ./layout { Refusal }
+import ./ranking { Places }
 import ./report
+import ./wand
+import ./wishes { Mistake }
 
-// Ranks generated fragrance formulas against a wish list.
+// Ranks generated fragrance formulas against a wish list, such as "rose=7 oud=2" or
+// "plenty of vetiver, some iris, a little oud and a trace of smoke".
 type Command =
-  | build(index: cli.File, Build)  // generate formulas and save their index
-  | ingredients(index: cli.File)   // list the ingredients, most popular first
-  | check(index: cli.File)         // read the whole index, and refuse it if any part is damaged
+  | build(index: cli.File, Build)               // generate formulas and save their index
+  | find(index: cli.File, wishes: Words, Find)  // list the best formulas for a wish list
+  | ingredients(index: cli.File)                // list the ingredients, most popular first
+  | check(index: cli.File)                      // refuse the index if any part is damaged
 
 data Build {
   formulas: Formula = 10_000_000,  // how many formulas to generate
   seed: u64 = 1,                   // the same seed gives the same formulas
 }
 
+data Find {
+  top: Places = 20,  // how many formulas to list
+}
+
+type Words = List<Text> where it.size > 0
+
 Command is cli.Cli
 Build is cli.Cli
+Find is cli.Cli
 
 fn build(path: Path, options: Build) -> Text {
   lists = indexer.invert(options.seed, options.formulas)
   file_size = index_file.save(path, options.formulas, catalog.names, lists)
   posting_count = lists.sum(list => Int(list.posting_count))
   report.built(options.formulas, posting_count, file_size)
+}
+
+fn find(path: Path, words: [Text], options: Find) -> Text {
+  index = index_file.open(path)
+  wish_list = wishes.parse(words.join(" "), index.ingredient_names())
+  terms = index.read_terms(wish_list)
+  outcome = wand.search(terms, index.directory.formula_count, options.top) catch _ {
+    fail Refusal.mislabeled_block
+  }
+
+  report.ranking(wish_list, outcome.matches)
+    + "\n"
+    + report.skipping(wish_list, terms, outcome.unpacked)
 }
 
 fn check(path: Path) -> Text {
@@ -47,6 +72,7 @@ fn timed<E>(work: fn() -> Text fails E) -> Text {
 fn run(command: Command) -> Text {
   match command {
     :build(index, options) => timed(() => build(index.path(), options))
+    :find(index, words, options) => timed(() => find(index.path(), words, options))
     :ingredients(index) => report.ingredients(index_file.open(index.path()).directory)
     :check(index) => check(index.path())
   }
@@ -61,6 +87,7 @@ fn main() -> u8 {
   output = run(command) catch e {
     return match e {
       Refusal(refusal) => complain(1, "the index is refused: {refusal}")
+      Mistake(mistake) => complain(2, "{mistake}")
       io.Error(failure) => complain(3, "{failure}")
     }
   }

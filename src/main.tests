@@ -3,6 +3,8 @@ import server/scenarios {
   CommandResult, check_all_or_nothing, check_concurrent, read_file_bytes, run_command,
   start_command, write_file,
 }
+import ./generator
+import ./posting_list
 
 // Runs a test's commands on a machine where the file "index" has 300 formulas.
 fn with_index(scene: fn()) {
@@ -45,6 +47,106 @@ test "an index is built, checked and listed" with scenarios {
   })
 }
 
+test "the spec's wish list shows each contribution, and the blocks that stayed packed"
+    with scenarios {
+  with_index(() => {
+    expect untimed("find index plenty of vetiver, some iris and a trace of smoke --top 3") == """
+      rank  formula  score         vetiver            iris  smoke
+      1         112   2020  8 x 249 = 1992  4 x   7 =   28      -
+      2           5   1680  8 x 210 = 1680               -      -
+      3           6    876  8 x  18 =  144  4 x 183 =  732      -
+
+      ingredient  blocks  never unpacked  share
+      vetiver          2               0   0.0%
+      iris             3               1  33.3%
+      smoke            2               1  50.0%
+      in all           7               2  28.5%
+
+      """
+  })
+}
+
+// Returns the words of each row that `find` should print, from the formulas and not from an index.
+fn rank_plainly(wish_list: [(Int, Int)], places: Int) -> List<Text> {
+  var rows = List<(Int, Text)>()
+  for formula in 1..=300 {
+    var strengths = [0; catalog.ingredient_count], score = 0, cells = ""
+    generator.each_ingredient(1, u32(formula), (ingredient, strength) => {
+      strengths[ingredient] = strength
+    })
+
+    for (ingredient, weight) in wish_list {
+      strength = strengths[ingredient]
+      score += weight * strength
+      cells += if strength == 0 { " -" } else { " {weight} x {strength} = {weight * strength}" }
+    }
+
+    rows.push((score, "{formula} {score}{cells}"))
+  }
+
+  rows.sort_by(row => -row.0)
+  List.filled_by(min(places, rows.size), i => "{i + 1} {rows[i].1}")
+}
+
+type SmallWeight = Int where 1 <= it <= 20
+
+test "the printed ranking is what scoring every formula gives" (
+  picks: [(catalog.Ingredient, SmallWeight); 4],
+  places: Places,
+) with scenarios {
+  var wish_list = List<(Int, Int)>()
+  for (ingredient, weight) in picks {
+    if not wish_list.any(wish => wish.0 == ingredient) { wish_list.push((ingredient, weight)) }
+  }
+
+  words = wish_list.map(wish => "{catalog.names[wish.0]}={wish.1}").join(" ")
+  with_index(() => {
+    output = untimed("find index {words} --top {places}")
+    rows = output.cut_text("\n\n").0.lines()[1..].map(line => line.words().list().join(" "))
+    expect rows == rank_plainly(wish_list, places)
+  })
+}
+
+test "an index with no formulas has no results" with scenarios {
+  with_index(() => {
+    _ = untimed("build empty --formulas 0")
+    expect untimed("find empty rose").lines()[..2] == ["rank  formula  score  rose", ""]
+  })
+}
+
+test "damage is refused by any search that reads it, and changes no other's answer" with scenarios {
+  with_index(() => {
+    good = bytes_of("index")
+    answer = untimed("find index cedar")
+    header = layout.decode_header(good[..layout.header_size], good.size)
+    directory = good[layout.header_size..][..header.directory_size]
+    cedar = layout.decode_directory(header, directory, good.size).entries[0]
+    cedar_end = cedar.offset + cedar.size
+    for at in [cedar.offset, cedar.offset + 4, cedar.offset + 100, cedar_end - 1, cedar_end] {
+      var bytes = copy good
+      bytes[at] ^= 0x10
+      write_file("bad", bytes)
+      if at < cedar_end {
+        expect run_command("find bad cedar") == refusal("its list for cedar is damaged")
+      } else {
+        expect untimed("find bad cedar") == answer
+      }
+    }
+  })
+}
+
+test "a block that was written wrongly is refused, though its checksum is right" with scenarios {
+  var writer = posting_list.Writer.new()
+  writer.add([blocks.Posting { formula: 5, strength: 9 }])
+  var list = writer.finish()
+  list.bytes[0] = 6  // The label's last formula.
+  with_index(() => {
+    write_file("bad", layout.encode_front(10, ["rose"], [list]) + list.bytes)
+    expect run_command("find bad rose") == refusal("one of its blocks doesn't match its label")
+    expect run_command("check bad") == refusal("its list for rose is damaged")
+  })
+}
+
 test "the seed decides the formulas" with scenarios {
   with_index(() => {
     _ = run_command("build same --formulas 300 --seed 1")
@@ -55,7 +157,7 @@ test "the seed decides the formulas" with scenarios {
 }
 
 test "a file that isn't a whole index is refused, and nothing is printed" with scenarios {
-  command = each("check bad", "ingredients bad")
+  command = each("check bad", "ingredients bad", "find bad rose")
   with_index(() => {
     good = bytes_of("index")
     for size in [0, 10, 100, good.size - 1] {
@@ -84,6 +186,10 @@ test "mistakes in the command, and files that can't be used" with scenarios {
     expect run_command("check missing") == failure(3, "\"missing\": no such file or folder")
     expect run_command("build no/folder --formulas 1").exit_code == 3
     expect run_command("build index --formulas 4294967296").exit_code == 2
+    expect run_command("find index some")
+      == failure(2, "\"some\" has to be followed by an ingredient")
+    expect run_command("find index rose --top 0").exit_code == 2
+    expect run_command("find index").exit_code == 2
     expect run_command("").exit_code == 2
     expect run_command("--help").stdout.contains("usage")
   })
@@ -94,7 +200,7 @@ test "whatever fails during a build, the index is the old one or the new one" wi
 }
 
 test "two commands at once act as if one ran after the other" with scenarios {
-  other = each("build index --formulas 9", "check index")
+  other = each("build index --formulas 9", "check index", "find index rose")
   with_index(() => check_concurrent("build index --formulas 20", other, reads: ["check index"]))
 }
 

@@ -2,6 +2,8 @@
 
 import unicode
 import ./layout { Directory }
+import ./wand { Match, Term }
+import ./wishes { Wish }
 
 // Rounds down, so that 100% always means all.
 fn percent(part: Size, whole: Size) -> Text {
@@ -34,5 +36,52 @@ pub fn ingredients(directory: Directory) -> Text {
     rows.push([entry.name, count.with_commas(), percent(count, directory.formula_count)])
   }
 
-  unicode.format_table(rows, [:left, :right, :right])
+  table_of(rows)
+}
+
+// The first column is aligned left, and the rest right.
+fn table_of(rows: [List<Text>]) -> Text {
+  unicode.format_table(rows, List.filled_by(rows[0].size, i => if i == 0 {
+    unicode.Align.left
+  } else {
+    :right
+  }))
+}
+
+// Shows each contribution as its weight times its strength. A formula's number has no commas, so
+// that it can be pasted into a command.
+pub fn ranking(wish_list: [Wish], matches: [Match]) -> Text {
+  var heading: List<Text> = ["rank", "formula", "score"]
+  for wish in wish_list { heading.push(wish.ingredient) }
+
+  var rows: List<List<Text>> = [heading]
+  for i, found in matches {
+    var row: List<Text> = ["{i + 1}", "{found.formula}", "{found.score}"]
+    for column, wish in wish_list { row.push(contribution(wish.weight, found.strengths[column])) }
+    rows.push(row)
+  }
+
+  table_of(rows)
+}
+
+// The padding lines up the signs in a column.
+fn contribution(weight: Int, strength: u8) -> Text {
+  if strength == 0 { return "-" }
+  product = "{weight * strength}".pad_start("{weight * 255}".size)
+  "{weight} x {"{strength}".pad_start(3)} = {product}"
+}
+
+pub fn skipping(wish_list: [Wish], terms: [Term], unpacked: [Size]) -> Text {
+  var rows: List<List<Text>> = [["ingredient", "blocks", "never unpacked", "share"]]
+  for i, wish in wish_list {
+    rows.push(skipping_row(wish.ingredient, terms[i].list.blocks.size, unpacked[i]))
+  }
+
+  rows.push(skipping_row("in all", terms.sum(term => term.list.blocks.size), unpacked.sum()))
+  table_of(rows)
+}
+
+fn skipping_row(title: Str, block_count: Size, unpacked: Size) -> List<Text> {
+  skipped = block_count - unpacked
+  [title, block_count.with_commas(), skipped.with_commas(), percent(skipped, block_count)]
 }

@@ -24,6 +24,12 @@ expect_text out 'Indexed 50,000 formulas'
 expect_exit 0 "$PROGRAM" check index
 expect_text out 'The index is sound'
 
+expect_exit 0 "$PROGRAM" find index plenty of vetiver, some iris and a trace of smoke
+expect_text out 'never unpacked'
+
+expect_exit 2 "$PROGRAM" find index vetivert
+expect_text err 'no ingredient called "vetivert"'
+
 head -c 500000 index > short
 expect_exit 1 "$PROGRAM" check short
 expect_text err "it's truncated"
