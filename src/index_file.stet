@@ -61,6 +61,11 @@ fn Index.map_lists<R: Copy + Owned>(
   })
 }
 
+// Returns the formula's strength for each ingredient in the directory, which is 0 for most.
+pub fn Index.strengths_in(self, formula: Formula) -> List<u8> {
+  @map_lists(list => list.strength_in(formula))
+}
+
 // Unpacks every block of every list, and returns how many there are.
 pub fn Index.check(self) -> Size {
   @map_lists(list => {

@@ -19,6 +19,7 @@ import ./wishes { Mistake }
 type Command =
   | build(index: cli.File, Build)               // generate formulas and save their index
   | find(index: cli.File, wishes: Words, Find)  // list the best formulas for a wish list
+  | show(index: cli.File, formula: Formula)     // list all that's in one formula
   | ingredients(index: cli.File)                // list the ingredients, most popular first
   | check(index: cli.File)                      // refuse the index if any part is damaged
 
@@ -57,6 +58,15 @@ fn find(path: Path, words: [Text], options: Find) -> Text {
     + report.skipping(wish_list, terms, outcome.unpacked)
 }
 
+data NoSuchFormula { formula: Formula, formula_count: Formula }
+
+fn show(path: Path, formula: Formula) -> Text {
+  index = index_file.open(path)
+  formula_count = index.directory.formula_count
+  if not (1 <= formula <= formula_count) { fail NoSuchFormula { formula, formula_count } }
+  report.recipe(index.ingredient_names(), index.strengths_in(formula))
+}
+
 fn check(path: Path) -> Text {
   index = index_file.open(path)
   report.checked(index.directory, index.check())
@@ -73,6 +83,7 @@ fn run(command: Command) -> Text {
   match command {
     :build(index, options) => timed(() => build(index.path(), options))
     :find(index, words, options) => timed(() => find(index.path(), words, options))
+    :show(index, formula) => show(index.path(), formula)
     :ingredients(index) => report.ingredients(index_file.open(index.path()).directory)
     :check(index) => check(index.path())
   }
@@ -88,6 +99,10 @@ fn main() -> u8 {
     return match e {
       Refusal(refusal) => complain(1, "the index is refused: {refusal}")
       Mistake(mistake) => complain(2, "{mistake}")
+      NoSuchFormula(missing) => complain(
+        2,
+        "there's no formula {missing.formula}: the index has {missing.formula_count}, numbered from 1",
+      )
       io.Error(failure) => complain(3, "{failure}")
     }
   }

@@ -107,6 +107,30 @@ test "the printed ranking is what scoring every formula gives" (
   })
 }
 
+test "show lists a formula as it was generated, strongest first" with scenarios {
+  formula = each(1, 112, 300)
+  var parts = List<(Int, Int)>()
+  generator.each_ingredient(
+    1,
+    u32(formula),
+    (ingredient, strength) => parts.push((ingredient, strength)),
+  )
+  parts.sort_by(part => (-part.1, part.0))
+  with_index(() => {
+    lines = run_command("show index {formula}").stdout.lines()
+    expect lines[1..].map(line => line.words().list().join(" "))
+      == parts.map(part => "{catalog.names[part.0]} {part.1}")
+  })
+}
+
+test "show refuses a formula that the index doesn't have" with scenarios {
+  formula = each(0, 301)
+  with_index(() => {
+    expect run_command("show index {formula}")
+      == failure(2, "there's no formula {formula}: the index has 300, numbered from 1")
+  })
+}
+
 test "an index with no formulas has no results" with scenarios {
   with_index(() => {
     _ = untimed("build empty --formulas 0")
@@ -157,7 +181,7 @@ test "the seed decides the formulas" with scenarios {
 }
 
 test "a file that isn't a whole index is refused, and nothing is printed" with scenarios {
-  command = each("check bad", "ingredients bad", "find bad rose")
+  command = each("check bad", "ingredients bad", "find bad rose", "show bad 1")
   with_index(() => {
     good = bytes_of("index")
     for size in [0, 10, 100, good.size - 1] {
@@ -172,12 +196,13 @@ test "a file that isn't a whole index is refused, and nothing is printed" with s
   })
 }
 
-test "check finds damage in any list" with scenarios {
+test "check and show find damage in any list" with scenarios {
+  command = each("check bad", "show bad 1")
   with_index(() => {
     var bytes = bytes_of("index")
     bytes[bytes.size - 1] ^= 1
     write_file("bad", bytes)
-    expect run_command("check bad") == refusal("its list for gunpowder is damaged")
+    expect run_command(command) == refusal("its list for gunpowder is damaged")
   })
 }
 

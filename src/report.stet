@@ -39,6 +39,16 @@ pub fn ingredients(directory: Directory) -> Text {
   table_of(rows)
 }
 
+// The strongest ingredients come first.
+pub fn recipe(names: [Text], strengths: [u8]) -> Text {
+  var rows: List<List<Text>> = [["ingredient", "strength"]]
+  for i in List.filled_by(names.size, i => i).sorted_by(i => -Int(strengths[i])) {
+    if strengths[i] > 0 { rows.push([names[i], "{strengths[i]}"]) }
+  }
+
+  table_of(rows)
+}
+
 // The first column is aligned left, and the rest right.
 fn table_of(rows: [List<Text>]) -> Text {
   unicode.format_table(rows, List.filled_by(rows[0].size, i => if i == 0 {
