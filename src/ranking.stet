@@ -36,6 +36,11 @@ pub fn Leaders.admit(edit self, take found: Scored) {
 // Returns the leaders, best first. If there are places left, every formula that scores above 0 is a
 // leader already, so they go to the earliest of the others.
 pub fn Leaders.finish(take self, formula_count: Formula) -> List<Scored> {
+  claim every i in 1..result.size {
+    result[i - 1].score >= result[i].score
+      and if result[i - 1].score == result[i].score { result[i - 1].formula <= result[i].formula }
+  }
+
   Leaders { places, heap } = take self
   var ranked = heap.into_list()
   if ranked.size < places {

@@ -32,8 +32,17 @@ pub data Match { formula: Formula, score: Int, strengths: List<u8> }
 // `unpacked` says, for each term, how many of its blocks were unpacked.
 pub data Outcome { matches: List<Match>, unpacked: List<Size> }
 
+spec fn is_in_order(above: Match, below: Match) -> Bool {
+  above.score > below.score or (above.score == below.score and above.formula <= below.formula)
+}
+
 pub fn search(terms: [Term], formula_count: Formula, places: Places) -> Outcome {
   require terms.size <= max_terms
+
+  // Nobody is listed below a lower score, or below a later formula with the same score.
+  claim if succeeds {
+    every i in 1..result.matches.size { is_in_order(result.matches[i - 1], result.matches[i]) }
+  }
 
   var cursors = terms.map(term => Cursor.new(term.weight, term.list))
   var order = List<Size>.filled_by(terms.size, wish => wish)
@@ -95,6 +104,10 @@ fn block_bound(edit cursors: [Cursor], pivot: Int) -> (Int, Int) {
 // Looks up a winner's strengths. Its blocks were all unpacked to score it, so this unpacks no
 // others.
 fn explain(terms: [Term], scored: Scored) -> Match {
+  claim if succeeds {
+    result.formula == scored.formula and result.score == scored.score
+  }
+
   Scored { formula, score } = scored
 
   // A formula that only fills an empty place was never scored.
