@@ -50,7 +50,7 @@ pub fn is_rising(previous: Formula, postings: [Posting]) -> Bool {
 }
 
 fn label_of(previous: Formula, postings: [Posting]) -> Label {
-  require postings.size >= 1
+  proved require postings.size >= 1, is_rising(previous, postings)
   claim every posting in postings { posting.strength <= result.ceiling }
   claim any posting in postings { posting.strength == result.ceiling }
   claim result.last == postings[postings.size - 1].formula
@@ -58,7 +58,7 @@ fn label_of(previous: Formula, postings: [Posting]) -> Label {
   var ceiling = postings[0].strength, gap_bits = u32(0), before = previous
   for posting in postings {
     ceiling = max(ceiling, posting.strength)
-    gap_bits |= posting.formula -% before -% 1
+    gap_bits |= posting.formula - before - 1
     before = posting.formula
   }
 
@@ -85,7 +85,7 @@ pub fn pack(previous: Formula, postings: [Posting], edit output: List<u8>) -> La
     gap = u64(posting.formula - before - 1)
     code = (gap << shortfall_width) | u64(label.ceiling - posting.strength)
     first_bit = i * width
-    pending |= code <<% (first_bit % 8)
+    pending |= code << (first_bit % 8)
     packed.store_le64(first_bit / 8, pending)
     pending >>= (first_bit % 8 + width) / 8 * 8
     before = posting.formula
