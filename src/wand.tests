@@ -101,6 +101,15 @@ test "a formula that wins by one point is found at the edges of blocks" {
   expect search_columns(columns, 1).matches.map(found => Int(found.formula)) == [formula]
 }
 
+test "a jump over a weak block stops where another list joins in" {
+  var weak = level(1, 0, 6000), strong = level(1, 0, 6000)
+  for i in 0..block_size { weak.strengths[i * 100] = 5 }
+  weak.strengths[5999] = 50  // The list could win, though its first block can't.
+  strong.strengths[0] = 5
+  strong.strengths[each(150, 1000, 1050)] = 200
+  expect_exact([weak, strong], 1)
+}
+
 test "when every formula ties, the earliest win and later blocks stay packed" {
   outcome = search_columns([level(2, 9, 200 * block_size), level(3, 4, 200 * block_size)], 3)
   expect outcome.matches.map(found => (Int(found.formula), found.score))
