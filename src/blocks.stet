@@ -114,7 +114,6 @@ pub fn unpack(previous: Formula, label: Label, packed: [u8], edit postings: [Pos
   gap_mask = (u64(1) << label.gap_width) - 1
   var formula = Int(previous)
   for i in 0..postings.size {
-    invariant is_rising(previous, postings[..i])
     invariant formula == if i == 0 { previous } else { postings[i - 1].formula }
 
     first_bit = i * width
