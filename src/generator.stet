@@ -1,5 +1,7 @@
 // Invents formulas. Each depends only on the seed and its own number, so they can be made in any
 // order and on any core, and a small collection is the start of a larger one.
+//
+// This is the plain definition. A build makes the same formulas faster, with batch.stet.
 
 import splitmix
 import ./blocks { Formula, Strength }
@@ -21,19 +23,19 @@ fn lottery(weights: [Int], size: Size) -> List<u8> {
   tickets
 }
 
-const family_lottery: List<u8> = lottery(Family.all.map(family => family.popularity), 1 << 8)
+pub const family_lottery: List<u8> = lottery(Family.all.map(family => family.popularity), 1 << 8)
 
 // The first ingredient of a family is drawn about 70 times as often as the last.
-const rank_lottery: List<u8> =
+pub const rank_lottery: List<u8> =
   lottery(List.filled_by(family_size, rank => 1_000_000 / (rank + 2).pow(2)), 1 << 12)
 
 // As in real perfumes, most of a formula is small doses, and an overdose is rare. Half of all
 // strengths are under 20, and about one in 200 is over 200.
-const strength_lottery: List<u8> =
+pub const strength_lottery: List<u8> =
   lottery(List.filled_by(255, step => 1_000_000_000_000 / (step + 60).pow(4)), 1 << 16)
 
 // A third of the draws come from the formula's own family, so that it has a character.
-const theme_chance = (1 << 8) / 3
+pub const theme_chance = (1 << 8) / 3
 
 // Calls `visit` once for each ingredient of the formula.
 pub inline fn each_ingredient(seed: u64, formula: Formula, visit: fn(Ingredient, Strength)) {

@@ -6,7 +6,7 @@
 
 import ./blocks { Formula, Posting }
 import ./catalog { ingredient_count }
-import ./generator
+import ./batch { Batch }
 import ./posting_list { Encoded, Writer }
 
 const batches_per_round = 32
@@ -18,13 +18,13 @@ pub fn invert(seed: u64, formula_count: Formula, batch_size: Size = 4096) -> Lis
   var writers = List.filled(ingredient_count, Writer.new())
   var batches = List.filled(batches_per_round, List.filled(ingredient_count, List<Posting>()))
   for round_start in 1..=Int(formula_count) by batches_per_round * batch_size {
-    batches.parallel_each((number, edit batch) => {
+    batches.parallel_each((number, edit postings) => {
       first = round_start + number * batch_size
-      generate(seed, first, min(first + batch_size - 1, formula_count), edit batch)
+      generate(seed, first, min(first + batch_size - 1, formula_count), edit postings)
     })
 
     writers.parallel_each((ingredient, edit writer) => {
-      for batch in batches { writer.add(batch[ingredient]) }
+      for postings in batches { writer.add(postings[ingredient]) }
     })
   }
 
@@ -34,12 +34,17 @@ pub fn invert(seed: u64, formula_count: Formula, batch_size: Size = 4096) -> Lis
 }
 
 // Replaces each ingredient's postings with those of the formulas from `first` to `last`.
-fn generate(seed: u64, first: Int, last: Int, edit batch: [List<Posting>]) {
-  for edit postings in batch { postings.clear() }
-  for number in first..=last {
-    formula = u32(number)
-    generator.each_ingredient(seed, formula, (ingredient, strength) => {
-      batch[ingredient].push(Posting { formula, strength })
-    })
+fn generate(seed: u64, first: Int, last: Int, edit lists: [List<Posting>]) {
+  for edit postings in lists { postings.clear() }
+  var made = Batch.new()
+  for start in first..=last by batch.size {
+    made.generate(seed, u32(start))
+    for i in 0..min(batch.size, last + 1 - start) {
+      recipe = made.recipe(i)
+      for slot, strength in recipe.strengths {
+        if strength == 0 { continue }
+        lists[recipe.ingredients[slot]].push(Posting { formula: u32(start + i), strength })
+      }
+    }
   }
 }

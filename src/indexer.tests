@@ -1,3 +1,5 @@
+import ./generator
+
 fn invert_plainly(seed: u64, formula_count: Formula) -> List<Encoded> {
   var writers = List.filled(ingredient_count, Writer.new())
   for number in 1..=Int(formula_count) {
