@@ -9,7 +9,7 @@ import splitmix
 import cpu/filters
 import cpu/simd
 import cpu/simd512
-import ./blocks { Formula }
+import ./formula { Formula }
 import ./catalog { family_size, ingredient_count }
 import ./generator {
   family_lottery, max_ingredients, min_ingredients, rank_lottery, strength_lottery, theme_chance,

@@ -1,6 +1,8 @@
+import ./formula { max_formula }
+
 fn expect_plain_formulas(edit made: Batch, seed: u64, first: Formula) {
   made.generate(seed, first)
-  for i in 0..min(size, blocks.max_formula + 1 - Int(first)) {
+  for i in 0..min(size, max_formula + 1 - Int(first)) {
     var expected = List<(u8, u8)>()
     generator.each_ingredient(seed, first + u32(i), (ingredient, strength) => {
       expected.push((ingredient, strength))
@@ -20,7 +22,7 @@ test "a batch has the plain generator's formulas" (seed: u64, first: Formula) {
 
 test "a batch can be used again, up to the highest formula number" {
   var made = Batch.new()
-  for first in [1, 257, 9_999_873, blocks.max_formula - 100] {
+  for first in [1, 257, 9_999_873, max_formula - 100] {
     expect_plain_formulas(edit made, 1, u32(first))
   }
 }

@@ -1,14 +1,15 @@
 // A search's place in the posting list of one wish. It only moves forward.
 
-import ./blocks { Posting }
-import ./posting_list { Buffer, PostingList }
+import ./formula { max_formula }
+import ./v1/blocks { Posting }
+import ./v1/posting_list { Buffer, PostingList }
 
 pub const max_weight = 1_000_000_000_000
 
 pub type Weight = Int where 1 <= it <= max_weight
 
 // Where a cursor rests when its list has ended.
-pub const past_end = blocks.max_formula + 1
+pub const past_end = max_formula + 1
 
 // The list has nothing before `at` that's still of interest. If the block is unpacked, `at` is the
 // formula at `buffer[position]`. If not, it's just some number in the block's range, which is what

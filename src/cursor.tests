@@ -1,4 +1,4 @@
-import ./blocks { block_size }
+import ./v1/blocks { block_size }
 
 // Two full blocks and a short one, with every third formula.
 fn sample() -> List<Posting> {

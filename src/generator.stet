@@ -4,7 +4,7 @@
 // This is the plain definition. A build makes the same formulas faster, with batch.stet.
 
 import splitmix
-import ./blocks { Formula, Strength }
+import ./formula { Formula, Strength }
 import ./catalog { Family, Ingredient, family_size, ingredient_count }
 
 pub const min_ingredients = 9

@@ -2,9 +2,9 @@
 
 import cores
 import io
-import ./blocks { Formula }
+import ./formula { Formula }
 import ./layout { Directory, Entry, Refusal, header_size }
-import ./posting_list { Encoded, PostingList }
+import ./v1/posting_list { Encoded, PostingList }
 import ./wand { Term }
 import ./wishes { Wish }
 

@@ -4,16 +4,17 @@
 // round the cores first generate a batch of formulas each, and then share out the ingredients to
 // pack their postings.
 
-import ./blocks { Formula, Posting }
+import ./formula { Formula, max_formula }
+import ./v1/blocks { Posting }
 import ./catalog { ingredient_count }
 import ./batch { Batch }
-import ./posting_list { Encoded, Writer }
+import ./v1/posting_list { Encoded, Writer }
 
 const batches_per_round = 32
 
 // Returns the lists in the catalog's order. `batch_size` makes no difference to them.
 pub fn invert(seed: u64, formula_count: Formula, batch_size: Size = 4096) -> List<Encoded> {
-  require 1 <= batch_size <= blocks.max_formula
+  require 1 <= batch_size <= max_formula
 
   var writers = List.filled(ingredient_count, Writer.new())
   var batches = List.filled(batches_per_round, List.filled(ingredient_count, List<Posting>()))

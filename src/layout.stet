@@ -17,8 +17,8 @@
 
 import crc
 import cursor
-import ./blocks { Formula }
-import ./posting_list { Encoded, PostingList }
+import ./formula { Formula }
+import ./v1/posting_list { Encoded, PostingList }
 
 const magic = "FRAGIDX\n"
 const version = 1

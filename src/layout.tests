@@ -1,4 +1,4 @@
-import ./blocks { Posting }
+import ./v1/blocks { Posting }
 
 fn list_of(count: Size, step: Size) -> Encoded {
   var writer = posting_list.Writer.new()

@@ -4,7 +4,7 @@
 import cli
 import io
 import system
-import ./blocks { Formula }
+import ./formula { Formula }
 import ./catalog
 import ./index_file
 import ./indexer

@@ -4,7 +4,8 @@ import server/scenarios {
   start_command, write_file,
 }
 import ./generator
-import ./posting_list
+import ./v1/posting_list
+import ./v1/blocks
 
 // Runs a test's commands on a machine where the file "index" has 300 formulas.
 fn with_index(scene: fn()) {

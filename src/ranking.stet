@@ -1,6 +1,6 @@
 // The order of results, and the best few formulas that a search has seen so far.
 
-import ./blocks { Formula }
+import ./formula { Formula }
 
 pub data Scored { formula: Formula, score: Int }
 

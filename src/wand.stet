@@ -11,9 +11,10 @@
 //    by their ceilings too. The paper scores just the pivot, but these lists are so dense that the
 //    next pivot is usually close by, and finding each one costs more than scoring it.
 
-import ./blocks { Formula, block_size }
+import ./formula { Formula }
+import ./v1/blocks { block_size }
 import ./cursor { Cursor, Weight, past_end }
-import ./posting_list { PostingList }
+import ./v1/posting_list { PostingList }
 import ./ranking { Leaders, Places, Scored }
 import ./stretch { Stretch }
 

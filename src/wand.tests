@@ -1,5 +1,6 @@
 import random
-import ./blocks { Posting, block_size }
+import ./formula { max_formula }
+import ./v1/blocks { Posting, block_size }
 import ./cursor { max_weight }
 
 // One wish, with its ingredient's strength in each formula. 0 means that it's absent.
@@ -129,13 +130,9 @@ test "the largest weights don't overflow" {
 
 test "the highest formula number can win" {
   var writer = posting_list.Writer.new()
-  writer.add([
-    Posting { formula: 1, strength: 1 },
-    Posting { formula: blocks.max_formula, strength: 2 },
-  ])
-  term = Term { weight: 1, list: posting_list.open(writer.finish(), blocks.max_formula) }
-  expect search([term], blocks.max_formula, 2).matches.map(found => Int(found.formula))
-    == [blocks.max_formula, 1]
+  writer.add([Posting { formula: 1, strength: 1 }, Posting { formula: max_formula, strength: 2 }])
+  term = Term { weight: 1, list: posting_list.open(writer.finish(), max_formula) }
+  expect search([term], max_formula, 2).matches.map(found => Int(found.formula)) == [max_formula, 1]
 }
 
 // A block with a wrong gap can't be unpacked, so the search fails exactly if it tries.

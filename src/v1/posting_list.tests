@@ -1,3 +1,5 @@
+import ../formula { max_formula }
+
 fn encode(postings: [Posting], piece_size: Int = 1000) -> Encoded {
   var writer = Writer.new()
   for piece in postings.chunks(piece_size) { writer.add(piece) }
@@ -54,8 +56,8 @@ test "a formula's strength is looked up" {
 }
 
 test "the highest formula number can be stored" {
-  postings = [Posting { formula: blocks.max_formula, strength: 255 }]
-  expect all_postings(open(encode(postings), blocks.max_formula)) == postings
+  postings = [Posting { formula: max_formula, strength: 255 }]
+  expect all_postings(open(encode(postings), max_formula)) == postings
 }
 
 test "a list of the wrong size is refused" {

@@ -10,16 +10,13 @@
 
 must not panic
 
+import ../formula { Formula, Strength }
+
 pub const block_size = 32
 
 // Unpacking loads eight bytes at a time, so it needs this many after the end of a block.
 pub const padding = 8
 
-pub const max_formula = 0xffff_ffff
-
-// Formulas are numbered from 1, so 0 stands for the place before the first.
-pub type Formula = u32
-pub type Strength = u8 where it >= 1
 pub type GapWidth = u8 where it <= 32
 pub type Count = Int where 1 <= it <= block_size
 

@@ -1,3 +1,5 @@
+import ../formula { max_formula }
+
 fn unpacked(previous: Formula, label: Label, packed: [u8], count: Count) -> List<Posting> {
   var postings = List.filled(count, Posting { formula: 0, strength: 1 })
   unpack(previous, label, concat([packed, [u8(0); padding]]), edit postings)

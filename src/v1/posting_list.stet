@@ -7,7 +7,8 @@
 //
 // The number of postings is kept outside, in the index's directory.
 
-import ./blocks { Count, Formula, GapWidth, Label, Posting, Strength, block_size, padding }
+import ../formula { Formula, Strength }
+import ./blocks { Count, GapWidth, Label, Posting, block_size, padding }
 
 const label_size = 6
 

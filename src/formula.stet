@@ -1,0 +1,10 @@
+// The numbers that describe a formula.
+
+pub const max_formula = 0xffff_ffff
+
+// Formulas are numbered from 1, so 0 stands for the place before the first.
+pub type Formula = u32
+
+pub const max_strength = 255
+
+pub type Strength = u8 where it >= 1
