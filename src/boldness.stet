@@ -1,0 +1,80 @@
+// How strong a formula is as a whole, and the most that lets it score for any wish list.
+//
+// Most formulas are mild, and couldn't win even if they had just the right ingredients. So the
+// index keeps formulas in tiers of like boldness, and a search passes over whole tiers.
+
+import ./formula { max_strength }
+
+// The directory counts ingredients in a byte.
+const most_ingredients = 255
+const max_total = most_ingredients * max_strength
+const max_energy = max_total * max_strength
+
+pub type Total = u32 where it <= max_total
+pub type Energy = u32 where it <= max_energy
+
+// `total` is the sum of a formula's strengths, and `energy` is the sum of their squares.
+pub data Boldness { total: Total, energy: Energy }
+
+pub const unlimited: Boldness = Boldness { total: max_total, energy: max_energy }
+
+// The ceiling of each tier that a build makes, mildest first. Energy limits the score for a short
+// wish list, and the total for a long one. These steps made for the least reading in trials.
+pub const tier_count = 24
+
+pub const tiers: List<Boldness> = List.filled_by(tier_count, tier => {
+  length = u32(120 + 12 * tier)
+  if tier == tier_count - 1 {
+    unlimited
+  } else {
+    Boldness { total: length * 5 / 2, energy: length * length }
+  }
+})
+
+// Returns the mildest tier that has room for such a formula.
+pub inline fn tier_of(total: u32, energy: u32) -> u32 {
+  var tier = u32(0)
+  for step in 0..tier_count - 1 {
+    tier += if (total > tiers[step].total) | (energy > tiers[step].energy) { 1 } else { 0 }
+  }
+
+  tier
+}
+
+// A wish's part of all the weight, in units that keep this module's sums within 64 bits.
+pub const whole_share = 1 << 18
+pub type Share = u32 where it <= whole_share
+
+const cut_count = 8
+
+// What's needed of some wishes to bound their score. Cut each share in two at any level. The parts
+// below it score at most that level times the formula's total. By the Cauchy-Schwarz inequality,
+// those above it score at most the root of the sum of their squares times its energy.
+pub type Reach { cut_step: Share, squares: [Int; cut_count] = [0; cut_count] }
+
+// The bound is tightest if `largest` is the largest share that will be added.
+pub fn Reach.new(largest: Share) -> Reach { Reach { cut_step: largest / cut_count } }
+
+pub fn Reach.add(edit self, share: Share) {
+  for cut in 0..cut_count {
+    above = max(share - cut * @cut_step, 0)
+    @squares[cut] += above * above
+  }
+}
+
+pub fn Reach.remove(edit self, share: Share) {
+  for cut in 0..cut_count {
+    above = max(share - cut * @cut_step, 0)
+    @squares[cut] -= above * above
+  }
+}
+
+// No formula within the ceiling has a higher sum of shares times strengths.
+pub fn Reach.most(self, ceiling: Boldness) -> Int {
+  var lowest = Int.max_value()
+  for cut, squares in @squares {
+    lowest = min(lowest, cut * @cut_step * ceiling.total + (squares * ceiling.energy).isqrt())
+  }
+
+  lowest
+}

@@ -1,0 +1,57 @@
+import random
+
+// Checks that no bound would rule out a formula that beats the threshold by one point, even under
+// the lowest ceiling that it could have.
+fn expect_kept(wishes: [(Weight, u8)]) {
+  score = wishes.sum(((weight, strength)) => weight * strength)
+  if score == 0 { return }
+
+  ceiling = Boldness {
+    total: u32(wishes.sum(wish => u32(wish.1))),
+    energy: u32(wishes.sum(wish => u32(wish.1) * u32(wish.1))),
+  }
+
+  plan = Plan.new(wishes.map(wish => wish.0))
+  expect plan.can_win(ceiling, score - 1)
+  target = plan.target(score - 1)
+  var so_far = u32(0)
+  for turn in plan.turns {
+    expect so_far >= turn.outlook(ceiling).needed(target)
+    so_far += turn.share * wishes[turn.wish].1
+  }
+
+  expect so_far >= target
+}
+
+type Wishes = List<(Weight, u8)> where it.size <= 255
+
+test "no bound rules out a winner" (wishes: Wishes) { expect_kept(wishes) }
+
+// The bounds are at their tightest when strengths are in proportion to the weights.
+test "no bound rules out a winner that follows the wishes" (seed: u64) {
+  var rng = random.new(seed)
+  unit = [1, 3, 1000, max_weight / 256][rng.below(4)]
+  noise = 1 + rng.below(2)
+  expect_kept(List.filled_by(1 + rng.below(20), _ => {
+    strength = 1 + rng.below(255)
+    wish: (Weight, u8) = (strength * unit + rng.below(noise), u8(strength))
+    wish
+  }))
+}
+
+test "the largest weights don't overflow" {
+  expect max_wishes * max_weight * max_strength <= Int.max_value()
+  expect_kept(List<(Weight, u8)>.filled(each(1, 255), (max_weight, 255)))
+  expect_kept([(max_weight, 0), (1, 1)])
+}
+
+test "a mild tier is ruled out, and so is a weak start in a bold one" {
+  plan = Plan.new([3, 4])
+  ceiling = Boldness { total: 1000, energy: 100 * 100 }
+  expect plan.can_win(ceiling, 499) and not plan.can_win(ceiling, 500)
+
+  // To score 490, the heavier wish needs a strength of 66.5. The fraction of a quarter shows
+  // that it needs 490 - 100 * sqrt(3 * 3 + 3 * 3), which is 65.7.
+  needed = plan.turns[1].outlook(ceiling).needed(plan.target(489))
+  expect needed / plan.turns[0].share == 65
+}
