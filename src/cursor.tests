@@ -1,32 +1,25 @@
-import ./v1/blocks { block_size }
+import ./samples { encode_list }
 
-// Two full blocks and a short one, with every third formula.
-fn sample() -> List<Posting> {
-  List.filled_by(2 * block_size + 5, i => Posting { formula: u32(3 * i + 2), strength: u8(i + 1) })
-}
-
-fn list_of(postings: [Posting]) -> PostingList {
-  var writer = posting_list.Writer.new()
-  writer.add(postings)
-  posting_list.open(writer.finish(), 1000)
-}
-
-fn read_until(edit cursor: Cursor, end: Int) -> List<Posting> {
-  var seen = List<Posting>()
-  while cursor.at < end { cursor.read_block(end, posting => seen.push(posting)) }
-  seen
-}
-
-test "a skip passes just the postings before its target, and unpacks nothing" {
-  postings = sample()
-  list = list_of(postings)
-  read_first = each(1, 10)
-  for target in read_first..220 {
+test "a skip passes no posting from its target on, and lands in the block of the next one" {
+  // The third cell is empty, and the last is short.
+  strengths =
+    List.filled_by(1100, i => if i % 7 == 3 and i / cell_size != 2 { u8(1 + i / 5) } else { 0 })
+  bytes = encode_list(strengths)
+  list = posting_list.open(bytes, strengths.size)
+  start = each(0, 10, 300)
+  for target in start..1300 {
     var cursor = Cursor.new(1, list)
-    expect read_until(edit cursor, read_first) == postings.filter(p => p.formula < read_first)
-    unpacked = cursor.unpacked_count
-    cursor.skip_to(target)
-    expect cursor.unpacked_count == unpacked
-    expect read_until(edit cursor, past_end) == postings.filter(p => p.formula >= target)
+    for place in [start, target, 0] { cursor.skip_to(place) }
+
+    var next = target
+    while strengths.get(next) == 0 { next += 1 }
+    if next >= strengths.size {
+      expect cursor.at == past_end and cursor.block_ceiling == 0
+    } else {
+      label = list.label(next / cell_size)
+      expect target <= cursor.at <= next
+      expect cursor.block_last == next / cell_size * cell_size + label.last
+      expect cursor.block_ceiling == label.ceiling
+    }
   }
 }

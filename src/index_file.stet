@@ -5,7 +5,10 @@ import io
 import ./formula { Formula }
 import ./layout { Directory, Entry, Refusal, header_size }
 import ./v1/posting_list { Encoded, PostingList }
-import ./wand { Term }
+import ./plan { Plan }
+import ./ranking { Match, Places }
+import ./search { Request }
+import ./v1/convert
 import ./wishes { Wish }
 
 // Replaces the file in one step, and returns its size.
@@ -40,13 +43,25 @@ fn Index.read_list(self, entry: Entry) -> PostingList {
 
 pub fn Index.ingredient_names(self) -> List<Text> { @directory.entries.map(entry => entry.name) }
 
+// `blocks` and `unpacked` have a count for each wish.
+pub data Found { matches: List<Match>, blocks: List<Size>, unpacked: List<Size> }
+
 // Reads just the lists that the wishes name, which have to be among `ingredient_names`.
-pub fn Index.read_terms(self, wish_list: [Wish]) -> List<Term> {
-  cores.map(wish_list, wish => {
+pub fn Index.find(self, wish_list: [Wish], places: Places) -> Found {
+  lists = cores.map(wish_list, wish => {
     entry = @directory.entries.first_where(entry => entry.name == wish.ingredient)
       else panic("a wish names an ingredient that the index lacks")
-    Term { weight: wish.weight, list: @read_list(entry) }
+    @read_list(entry)
   })
+
+  plan = Plan.new(wish_list.map(wish => wish.weight))
+  request = Request { plan, formula_count: @directory.formula_count, places }
+  outcome = convert.search_lists(request, lists) catch _ { fail Refusal.mislabeled_block }
+  Found {
+    matches: outcome.matches,
+    blocks: lists.map(list => list.blocks.size),
+    unpacked: outcome.unpacked,
+  }
 }
 
 // Returns what `use` makes of each ingredient's list. Only one list for each core is held at a

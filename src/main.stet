@@ -11,7 +11,6 @@ import ./indexer
 import ./layout { Refusal }
 import ./ranking { Places }
 import ./report
-import ./wand
 import ./wishes { Mistake }
 
 // Ranks generated fragrance formulas against a wish list, such as "rose=7 oud=2" or
@@ -48,14 +47,10 @@ fn build(path: Path, options: Build) -> Text {
 fn find(path: Path, words: [Text], options: Find) -> Text {
   index = index_file.open(path)
   wish_list = wishes.parse(words.join(" "), index.ingredient_names())
-  terms = index.read_terms(wish_list)
-  outcome = wand.search(terms, index.directory.formula_count, options.top) catch _ {
-    fail Refusal.mislabeled_block
-  }
-
-  report.ranking(wish_list, outcome.matches)
+  found = index.find(wish_list, options.top)
+  report.ranking(wish_list, found.matches)
     + "\n"
-    + report.skipping(wish_list, terms, outcome.unpacked)
+    + report.skipping(wish_list, found.blocks, found.unpacked)
 }
 
 data NoSuchFormula { formula: Formula, formula_count: Formula }

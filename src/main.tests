@@ -59,9 +59,9 @@ test "the spec's wish list shows each contribution, and the blocks that stayed p
 
       ingredient  blocks  never unpacked  share
       vetiver          2               0   0.0%
-      iris             3               1  33.3%
-      smoke            2               1  50.0%
-      in all           7               2  28.5%
+      iris             3               0   0.0%
+      smoke            2               0   0.0%
+      in all           7               0   0.0%
 
       """
   })

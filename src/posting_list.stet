@@ -64,7 +64,9 @@ pub fn Writer.finish(edit self, edit output: List<u8>) {
 // A list whose labels have been checked, and whose blocks are still packed.
 pub type PostingList {
   pub readonly ceiling: u8,
-  pub readonly ceilings: [u8],
+
+  // This runs on past the ceilings, so that a whole row can be loaded at any cell.
+  pub readonly padded_ceilings: [u8],
   lasts: [u8],
   extra_counts: [u8],
   starts: [u16; max_cells],
@@ -93,15 +95,15 @@ pub simd fn open(padded: [u8], formula_count: SegmentSize) -> PostingList fails 
   var end = 0
   for edit start in starts[..cell_count] { (start, end) = (u16(end), end + start) }
   if stray != 0 or end + room != packed.size { fail Malformed {} }
-  PostingList { ceiling: highest, ceilings, lasts, extra_counts, starts, packed }
+  PostingList { ceiling: highest, padded_ceilings: padded, lasts, extra_counts, starts, packed }
 }
 
-pub fn PostingList.cell_count(self) -> Size { @ceilings.size }
+pub fn PostingList.cell_count(self) -> Size { @lasts.size }
 
 pub inline fn PostingList.label(self, cell: Size) -> Label {
   require cell < @cell_count()
 
-  ceiling = @ceilings[cell]
+  ceiling = @padded_ceilings[cell]
   Label { count: @extra_counts[cell] + Int(ceiling > 0), last: @lasts[cell], ceiling }
 }
 
@@ -117,4 +119,12 @@ pub fn PostingList.unpack(self, cell: Size) -> blocks.Cell {
   require cell < @cell_count()
 
   blocks.unpack(@label(cell), @block(cell))
+}
+
+// Looks in a block that has been unpacked before. Returns 0 if the formula lacks the ingredient.
+pub inline fn PostingList.strength_at(self, position: Size) -> u8 {
+  require position < @cell_count() * cell_size
+
+  cell = position / cell_size
+  blocks.strength_at(@label(cell), @block(cell), u8(position % cell_size))
 }

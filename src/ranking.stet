@@ -2,30 +2,36 @@
 
 import ./formula { Formula }
 
-pub data Scored { formula: Formula, score: Int }
+// `strengths` has one strength for each wish, which is 0 if the formula lacks that ingredient.
+pub data Match { formula: Formula, score: Int, strengths: List<u8> }
 
 // A higher score wins, and a tie goes to the earlier formula.
-pub fn outranks(a: Scored, b: Scored) -> Bool {
+pub fn outranks(a: Match, b: Match) -> Bool {
   a.score > b.score or (a.score == b.score and a.formula < b.formula)
 }
 
 pub type Places = Int where it >= 1
 
 // The heap has the worst leader first, since that's the one to be replaced.
-pub type Leaders { places: Places, heap: Heap<Scored> }
+pub type Leaders { places: Places, floor: Int, heap: Heap<Match> }
 
-pub fn Leaders.new(places: Places) -> Leaders { Leaders { places, heap: Heap() } }
-
-// The score that the next formula has to beat. Formulas come in order, so one that only equals the
-// worst leader has lost the tie.
-pub fn Leaders.threshold(self) -> Int {
-  if @heap.size == @places and @heap.peek() is some(worst) { worst.score } else { 0 }
+// No score up to `floor` is of interest, even while there are places left.
+pub fn Leaders.new(places: Places, floor: Int = 0) -> Leaders {
+  Leaders { places, floor, heap: Heap() }
 }
 
-// The formula has to be later than any that was admitted before it.
-pub fn Leaders.admit(edit self, take found: Scored) {
-  require found.score > @threshold()
+// The score that this formula has to beat. A later one has to beat at least as much.
+pub fn Leaders.threshold(self, formula: Formula) -> Int {
+  if @heap.size == @places and @heap.peek() is some(worst) {
+    worst.score - Int(formula < worst.formula)
+  } else {
+    @floor
+  }
+}
 
+// Keeps the formula if it beats its threshold. Formulas may come in any order.
+pub fn Leaders.offer(edit self, take found: Match) {
+  if found.score <= @threshold(found.formula) { return }
   if @heap.size == @places {
     @heap.replace_first(found, (a, b) => outranks(b, a))
   } else {
@@ -33,21 +39,27 @@ pub fn Leaders.admit(edit self, take found: Scored) {
   }
 }
 
+pub fn Leaders.into_unordered(take self) -> List<Match> {
+  Leaders { heap, .. } = take self
+  heap.into_list()
+}
+
 // Returns the leaders, best first. If there are places left, every formula that scores above 0 is a
 // leader already, so they go to the earliest of the others.
-pub fn Leaders.finish(take self, formula_count: Formula) -> List<Scored> {
-  claim every i in 1..result.size {
+pub fn Leaders.finish(take self, formula_count: Formula, wish_count: Size) -> List<Match> {
+  tested claim every i in 1..result.size {
     result[i - 1].score >= result[i].score
       and if result[i - 1].score == result[i].score { result[i - 1].formula <= result[i].formula }
   }
 
-  Leaders { places, heap } = take self
-  var ranked = heap.into_list()
+  places = @places
+  var ranked = @into_unordered()
   if ranked.size < places {
     placed = Set.of(ranked.map(found => found.formula))
     for formula in 1..=formula_count {
       if ranked.size == places { break }
-      if not placed.has(formula) { ranked.push(Scored { formula, score: 0 }) }
+      if placed.has(formula) { continue }
+      ranked.push(Match { formula, score: 0, strengths: List.filled(wish_count, 0) })
     }
   }
 

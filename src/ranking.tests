@@ -1,11 +1,14 @@
-// Offers formula 1 with the first score, and so on, and returns the winners' numbers.
+// Offers formula 1 with the first score, and so on, and returns the winners' numbers. The odd
+// formulas go first, so that a tie can come from either side.
 fn winners(scores: [Int], places: Places) -> List<Int> {
   var leaders = Leaders.new(places)
-  for i, score in scores {
-    if score > leaders.threshold() { leaders.admit(Scored { formula: u32(i + 1), score }) }
+  for first in 0..2 {
+    for i in first..scores.size by 2 {
+      leaders.offer(Match { formula: u32(i + 1), score: scores[i], strengths: [] })
+    }
   }
 
-  leaders.finish(u32(scores.size)).map(found => Int(found.formula))
+  leaders.finish(u32(scores.size), 0).map(found => Int(found.formula))
 }
 
 test winners {

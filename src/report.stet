@@ -2,7 +2,7 @@
 
 import unicode
 import ./layout { Directory }
-import ./wand { Match, Term }
+import ./ranking { Match }
 import ./wishes { Wish }
 
 // Rounds down, so that 100% always means all.
@@ -81,13 +81,13 @@ fn contribution(weight: Int, strength: u8) -> Text {
   "{weight} x {"{strength}".pad_start(3)} = {product}"
 }
 
-pub fn skipping(wish_list: [Wish], terms: [Term], unpacked: [Size]) -> Text {
+pub fn skipping(wish_list: [Wish], blocks: [Size], unpacked: [Size]) -> Text {
   var rows: List<List<Text>> = [["ingredient", "blocks", "never unpacked", "share"]]
   for i, wish in wish_list {
-    rows.push(skipping_row(wish.ingredient, terms[i].list.blocks.size, unpacked[i]))
+    rows.push(skipping_row(wish.ingredient, blocks[i], unpacked[i]))
   }
 
-  rows.push(skipping_row("in all", terms.sum(term => term.list.blocks.size), unpacked.sum()))
+  rows.push(skipping_row("in all", blocks.sum(), unpacked.sum()))
   table_of(rows)
 }
 

@@ -1,5 +1,8 @@
 // Helpers that several modules' tests share.
 
+import random
+import ./plan { Weight }
+import ./ranking { Match, Places }
 import ./blocks { cell_size, room }
 import ./posting_list
 
@@ -13,4 +16,51 @@ pub fn encode_list(strengths: [u8]) -> List<u8> {
   writer.finish(edit bytes)
   bytes.grow_by(room, 0)
   bytes
+}
+
+// One wish, with its ingredient's strength in each formula. 0 means that it's absent.
+pub data Column { weight: Weight, strengths: List<u8> }
+
+// The spec's words: score every formula, and let the earlier one win a tie. The sort is stable.
+pub fn score_every_formula(columns: [Column], places: Places) -> List<Match> {
+  var all = List.filled_by(columns[0].strengths.size, i => Match {
+    formula: u32(i + 1),
+    score: columns.sum(column => column.weight * column.strengths[i]),
+    strengths: columns.map(column => column.strengths[i]),
+  })
+
+  all.sort_by_int(found => -found.score)
+  all.truncate(places)
+  all
+}
+
+// How a list's strengths are spread. With `tied` most scores are equal, with `spiky` most blocks
+// can be skipped, and with `rising` the leaders keep changing.
+pub type Spread = tied | even | spiky | rising | falling
+
+pub table Density | one_in: Int {
+  full            | 1
+  common          | 3
+  scarce          | 40
+  rare            | 1500
+}
+
+pub type Shape = (Spread, Density, Weight)
+
+pub fn random_column(edit rng: random.Rng, shape: Shape, formula_count: Size) -> Column {
+  (spread, density, weight) = shape
+  var strengths = List<u8>()
+  for i in 0..formula_count {
+    strength = match spread {
+      :tied => 1 + rng.below(2)
+      :even => 1 + rng.below(255)
+      :spiky => 1 + rng.below(if rng.below(150) == 0 { 255 } else { 3 })
+      :rising => 1 + i * 255 / formula_count
+      :falling => 255 - i * 255 / formula_count
+    }
+
+    strengths.push(if rng.below(density.one_in) == 0 { u8(strength) } else { 0 })
+  }
+
+  Column { weight, strengths }
 }

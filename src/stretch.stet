@@ -1,111 +1,133 @@
-// Scores a stretch of neighboring formulas together, one wish at a time.
+// Gives rough scores to a stretch of neighboring cells together, one wish at a time.
 //
-// The stretch is divided into cells. No formula in a cell can score more than the cell's best score
-// so far plus the ceilings of the wishes that are still to come, and the cell is live while that
-// beats the threshold. A block is unpacked only if it overlaps a live cell.
-//
-// Skipping a block leaves some scores too low, but only in cells where the true ones can't beat the
-// threshold either. So each score that does beat it is exact.
+// No formula in a cell can score more than the cell's best score so far plus the ceilings of the
+// wishes that are still to come. The cell is live while that reaches the target, and its best is as
+// high as the turn's outlook needs. Only the blocks of live cells are unpacked, so the scores are
+// complete in each cell that's still live at the end.
 
-import ./cursor { Cursor, past_end }
+import masks
+import cpu/simd512
+import ./blocks { cell_size }
+import ./plan { Outlook, Plan }
+import ./posting_list { PostingList }
+import ./boldness
 
-const cell_bits = 5
-const cell_size = 1 << cell_bits
-const cell_count = 64  // A u64 has a bit for each.
-
-pub const max_size = cell_size * cell_count
+pub const max_cells = 16
 
 pub type Stretch {
-  start: Int = 0,
-  scores: [Int; max_size] = [0; max_size],
-  best: [Int; cell_count] = [0; cell_count],
-  to_come: [Int; cell_count] = [0; cell_count],
+  first_cell: Size = 0,
+  target: u32 = 0,
+  live: u16 = 0,  // This has a bit for each cell.
+  scores: [[u32; cell_size]; max_cells] = [[0; cell_size]; max_cells],
 
-  // For each wish, the highest ceiling of the blocks that overlap each cell.
-  ceilings: List<[u8; cell_count]>,
-
-  // The wishes with the fewest blocks for their weight go first, as they rule out cells cheaply.
-  turns: List<Size>,
+  // For each wish, how many of its blocks have been unpacked.
+  pub readonly unpacked: List<Size>,
 }
 
-pub fn Stretch.new(cursors: [Cursor]) -> Stretch {
-  var turns = List<Size>.filled_by(cursors.size, wish => wish)
-  turns.sort_by(wish => F64(cursors[wish].list.blocks.size) / F64(cursors[wish].weight))
-  Stretch { ceilings: List.filled(cursors.size, [u8(0); cell_count]), turns }
-}
+pub fn Stretch.new(wish_count: Size) -> Stretch { Stretch { unpacked: List.filled(wish_count, 0) } }
 
-// Scores the formulas from `start` up to `end`, and moves the cursors past them. No cursor may be
-// before `start`.
-pub simd fn Stretch.score(edit self, edit cursors: [Cursor], start: Int, end: Int, threshold: Int) {
-  require 1 <= start < end <= past_end, end - start <= max_size
+// `lists` has one for each wish, and `outlooks` one for each turn.
+pub data Inputs { plan: read Plan, lists: [PostingList], outlooks: [Outlook] }
 
-  @start = start
-  @scores.fill(0)
-  @best.fill(0)
-  @to_come.fill(0)
-  for wish, cursor in cursors { @add_ceilings(wish, cursor, end) }
-  for turn in 0..@turns.size {
-    wish = @turns[turn]
-    edit cursor = cursors[wish]
-    @add_strengths(edit cursor, end, @live_cells(threshold))
-    for cell in 0..cell_count { @to_come[cell] -= cursor.weight * @ceilings[wish][cell] }
-  }
-}
+pub simd fn Stretch.score(
+  edit self,
+  inputs: Inputs,
+  first_cell: Size,
+  end_cell: Size,
+  target: u32,
+) {
+  require first_cell < end_cell <= first_cell + max_cells, target >= 1
 
-inline fn cell_of(offset: Int) -> Int { offset >> cell_bits }
-
-inline fn Stretch.add_ceilings(edit self, wish: Size, cursor: Cursor, end: Int) {
-  start = @start
-  edit ceilings = @ceilings[wish]
-  ceilings.fill(0)
-  cursor.preview(end, (first, last, ceiling) => {
-    for cell in cell_of(first - start)..=cell_of(last - start) {
-      ceilings[cell] = max(ceilings[cell], ceiling)
-    }
-  })
-
-  for cell in 0..cell_count { @to_come[cell] += cursor.weight * ceilings[cell] }
-}
-
-inline fn Stretch.live_cells(self, threshold: Int) -> u64 {
-  var live = u64(0)
-  for cell in 0..cell_count {
-    live |= if @best[cell] + @to_come[cell] > threshold { u64(1) << cell } else { 0 }
+  simd512.enable()
+  var best = [u32(0); max_cells], to_come = [u32(0); max_cells]
+  for turn in inputs.plan.turns {
+    ceilings = ceilings_in(inputs.lists[turn.wish], first_cell, end_cell)
+    for k in 0..max_cells { to_come[k] += turn.share * ceilings[k] }
   }
 
-  live
-}
+  var live = masks.bitmask_x16(k => to_come[k] >= target)
+  each_bit(live, k => @scores[k].fill(0))
+  for number, turn in inputs.plan.turns {
+    needed = inputs.outlooks[number].needed(target)
+    live &= masks.bitmask_x16(k => best[k] + to_come[k] >= target)
+    live &= masks.bitmask_x16(k => best[k] >= needed)
+    if live == 0 { break }
 
-inline fn Stretch.add_strengths(edit self, edit cursor: Cursor, end: Int, live: u64) {
-  start = @start
-  weight = cursor.weight
-  while cursor.at < end {
-    // The cursor goes straight to the next live cell, past any blocks that end before it.
-    first_cell = cell_of(cursor.at - start)
-    live_ahead = live >> first_cell
-    if live_ahead == 0 { break }
-    if live_ahead & 1 == 0 {
-      cursor.skip_to(min(start + (first_cell + live_ahead.trailing_zeros()) * cell_size, end))
-      continue
-    }
+    list = inputs.lists[turn.wish]
+    ceilings = ceilings_in(list, first_cell, end_cell)
+    for k in 0..max_cells { to_come[k] -= turn.share * ceilings[k] }
 
-    cursor.read_block(end, posting => {
-      offset = posting.formula - start
-      score = @scores[offset] + weight * posting.strength
-      @scores[offset] = score
-      @best[cell_of(offset)] = max(@best[cell_of(offset)], score)
+    // This is the only place where a search unpacks a block, so the count can't miss one.
+    wanted = live & masks.bitmask_x16(k => ceilings[k] != 0)
+    @unpacked[turn.wish] += wanted.count_ones()
+    each_bit(wanted, k => {
+      best[k] = max(best[k], add_block(list, first_cell + k, turn.share, edit @scores[k]))
     })
   }
 
-  cursor.skip_to(end)
+  (@first_cell, @target) = (first_cell, target)
+  @live = live & masks.bitmask_x16(k => best[k] >= target)
 }
 
-// Calls `visit`, in order, with each formula whose score beats the threshold, and that score.
-pub inline fn Stretch.each_above(self, threshold: Int, visit: fn(Int, Int)) {
-  for cell, best in @best {
-    if best <= threshold { continue }
-    for offset in cell * cell_size..(cell + 1) * cell_size {
-      if @scores[offset] > threshold { visit(@start + offset, @scores[offset]) }
-    }
+inline fn each_bit<E>(mask: u64, visit: fn(Size) fails E) {
+  var rest = mask
+  while rest != 0 {
+    visit(masks.first_set_bit(rest))
+    rest = masks.clear_first_set_bit(rest)
   }
+}
+
+inline fn ceilings_in(list: PostingList, first_cell: Size, end_cell: Size) -> [u32; max_cells] {
+  window = list.padded_ceilings[first_cell..first_cell + max_cells]
+  count = u32(end_cell - first_cell)
+  var ceilings = [u32(0); max_cells]
+  for k in 0..max_cells { ceilings[k] = window[k] }
+  for k in 0..max_cells {
+    ceilings[k] = if u32(k) < count { ceilings[k] } else { 0 }
+  }
+
+  ceilings
+}
+
+// Returns a score that's at least as high as each that it raised.
+inline fn add_block(
+  list: PostingList,
+  cell: Size,
+  share: boldness.Share,
+  edit scores: [u32; cell_size],
+) -> u32 {
+  label = list.label(cell)
+  var best = u32(0)
+  if not label.has_bitmap() {
+    listed = blocks.unpack_list(label, list.block(cell))
+    for i, offset in listed.offsets {
+      score = scores[offset] + share * listed.strengths[i]
+      scores[offset] = score
+      best = max(best, score)
+    }
+
+    return best
+  }
+
+  var strengths = [u8(0); cell_size]
+  blocks.unpack_bitmap(label, list.block(cell), edit strengths)
+  for offset in 0..cell_size {
+    score = scores[offset] + share * strengths[offset]
+    scores[offset] = score
+    best = max(best, score)
+  }
+
+  best
+}
+
+// Calls `visit`, in order, with the position of each formula whose rough score reached the target.
+pub inline fn Stretch.each_contender(self, visit: fn(Size)) {
+  target = @target
+  each_bit(@live, cell => {
+    for at in 0..cell_size by 64 {
+      each_bit(masks.bitmask_x64(k => @scores[cell][at + k] >= target), k => {
+        visit((@first_cell + cell) * cell_size + at + k)
+      })
+    }
+  })
 }

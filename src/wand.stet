@@ -1,4 +1,4 @@
-// Finds the best formulas by block-max WAND (Ding and Suel, 2011).
+// Finds the best formulas of one segment by block-max WAND (Ding and Suel, 2011).
 //
 // Each wish has a cursor on its ingredient's list. In each step:
 //
@@ -7,49 +7,40 @@
 // 2. The ceilings of the blocks around the pivot are added up. If they can't beat the threshold,
 //    nothing can until one of those blocks ends or another list joins in, so the cursors jump
 //    there.
-// 3. Otherwise a stretch of formulas is scored, starting at the pivot, and its blocks are skipped
-//    by their ceilings too. The paper scores just the pivot, but these lists are so dense that the
-//    next pivot is usually close by, and finding each one costs more than scoring it.
+// 3. Otherwise a stretch of formulas is scored, starting at the pivot's cell, and its blocks are
+//    skipped by their ceilings too. The paper scores just the pivot, but these lists are so dense
+//    that the next pivot is usually close by, and finding each one costs more than scoring it.
 
-import ./formula { Formula }
-import ./v1/blocks { block_size }
-import ./cursor { Cursor, Weight, past_end }
-import ./v1/posting_list { PostingList }
-import ./ranking { Leaders, Places, Scored }
+import ./blocks { cell_size }
+import ./boldness { Boldness }
+import ./cursor { Cursor, past_end }
+import ./plan { Plan }
+import ./posting_list { PostingList }
+import ./ranking { Leaders, Match, Places }
 import ./stretch { Stretch }
-
-// With no more than this many of the largest weight, a score always fits in 64 bits.
-pub const max_terms = 1 << 15
 
 // With many wishes some block ends every few formulas, and a stretch passes those more cheaply than
 // one jump after another would.
 const min_jump = 32
 
-pub data Term { weight: Weight, list: PostingList }
+// Asks for the best `places` of the formulas that score above `floor`.
+pub data Goal { places: Places, floor: Int }
 
-// `strengths` has one strength for each term, which is 0 if the formula lacks that ingredient.
-pub data Match { formula: Formula, score: Int, strengths: List<u8> }
-
-// `unpacked` says, for each term, how many of its blocks were unpacked.
+// `unpacked` says, for each wish, how many of its blocks were unpacked.
 pub data Outcome { matches: List<Match>, unpacked: List<Size> }
 
-spec fn is_in_order(above: Match, below: Match) -> Bool {
-  above.score > below.score or (above.score == below.score and above.formula <= below.formula)
-}
+// `lists` has one for each wish, and no formula in them may be bolder than `ceiling`. The matches
+// are in no order, and each has its position in the segment in place of its formula.
+pub simd fn search(plan: Plan, lists: [PostingList], ceiling: Boldness, goal: Goal) -> Outcome {
+  require lists.size == plan.weights.size
 
-pub fn search(terms: [Term], formula_count: Formula, places: Places) -> Outcome {
-  require terms.size <= max_terms
-
-  // Nobody is listed below a lower score, or below a later formula with the same score.
-  claim if succeeds {
-    every i in 1..result.matches.size { is_in_order(result.matches[i - 1], result.matches[i]) }
-  }
-
-  var cursors = terms.map(term => Cursor.new(term.weight, term.list))
-  var order = List<Size>.filled_by(terms.size, wish => wish)
-  var leaders = Leaders.new(places), scorer = Stretch.new(cursors)
+  outlooks = plan.turns.map(turn => turn.outlook(ceiling))
+  inputs = stretch.Inputs { plan, lists, outlooks }
+  var cursors = List.filled_by(lists.size, wish => Cursor.new(plan.weights[wish], lists[wish]))
+  var order = List<Size>.filled_by(lists.size, wish => wish)
+  var leaders = Leaders.new(goal.places, goal.floor), scorer = Stretch.new(lists.size)
   loop {
-    threshold = leaders.threshold()
+    threshold = leaders.threshold(past_end)
     order.sort_by(wish => cursors[wish].at)
     pivot = find_pivot(cursors, order, threshold) else break
     (bound, bound_end) = block_bound(edit cursors, pivot)
@@ -58,18 +49,16 @@ pub fn search(terms: [Term], formula_count: Formula, places: Places) -> Outcome 
       continue
     }
 
-    // The first stretches are short, since the threshold is still rising quickly.
-    end = min(pivot + pivot.clamp(block_size, stretch.max_size), past_end)
-    scorer.score(edit cursors, pivot, end, threshold)
-    scorer.each_above(threshold, (formula, score) => {
-      if score > leaders.threshold() { leaders.admit(Scored { formula: u32(formula), score }) }
-    })
+    // With no floor the first stretches are short, since the threshold is still rising quickly.
+    cell = pivot / cell_size
+    length = if goal.floor == 0 { cell.clamp(1, stretch.max_cells) } else { stretch.max_cells }
+    end_cell = min(cell + length, lists[0].cell_count())
+    scorer.score(inputs, cell, end_cell, plan.target(threshold))
+    scorer.each_contender(position => consider(plan, lists, position, edit leaders))
+    for edit cursor in cursors { cursor.skip_to(end_cell * cell_size) }
   }
 
-  Outcome {
-    matches: leaders.finish(formula_count).map(scored => explain(terms, scored)),
-    unpacked: cursors.map(cursor => cursor.unpacked_count),
-  }
+  Outcome { matches: leaders.into_unordered(), unpacked: scorer.unpacked }
 }
 
 // Returns none if no formula that's left can win.
@@ -102,23 +91,11 @@ fn block_bound(edit cursors: [Cursor], pivot: Int) -> (Int, Int) {
   (bound, end)
 }
 
-// Looks up a winner's strengths. Its blocks were all unpacked to score it, so this unpacks no
-// others.
-fn explain(terms: [Term], scored: Scored) -> Match {
-  claim if succeeds {
-    result.formula == scored.formula and result.score == scored.score
-  }
-
-  Scored { formula, score } = scored
-
-  // A formula that only fills an empty place was never scored.
-  if score == 0 {
-    return Match { formula, score, strengths: List.filled(terms.size, 0) }
-  }
-
-  strengths = terms.map(term => term.list.strength_in(formula))
-  var total = 0
-  for i, term in terms { total += term.weight * strengths[i] }
-  if total != score { panic("a winner's contributions don't add up to its score") }
-  Match { formula, score, strengths }
+// Works out a contender's exact score. Its blocks were all unpacked for its rough score, so this
+// looks in no others.
+inline fn consider(plan: Plan, lists: [PostingList], position: Size, edit leaders: Leaders) {
+  strengths = lists.map(list => list.strength_at(position))
+  var score = 0
+  for wish, weight in plan.weights { score += weight * strengths[wish] }
+  leaders.offer(Match { formula: u32(position), score, strengths })
 }

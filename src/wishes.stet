@@ -1,6 +1,6 @@
 // Reads a wish list, such as "plenty of vetiver, some iris and a trace of smoke" or "rose=7 oud=2".
 
-import ./cursor { Weight, max_weight }
+import ./plan { Weight, max_weight }
 
 pub data Wish { ingredient: Text, weight: Weight }
 

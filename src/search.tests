@@ -1,0 +1,193 @@
+import random
+import ./blocks { cell_size }
+import ./formula { max_formula }
+import ./plan { Weight, max_weight }
+import ./posting_list
+import ./samples { Column, Density, Shape, Spread, encode_list, random_column, score_every_formula }
+
+// A segment's formulas, and its bytes for each wish.
+data Shelf { ceiling: Boldness, formulas: List<Formula>, lists: List<List<u8>> }
+
+fn boldness_of(columns: [Column], formula: Formula) -> Boldness {
+  strengths = columns.map(column => Int(column.strengths[formula - 1]))
+  Boldness {
+    total: u32(strengths.sum()),
+    energy: u32(strengths.sum(strength => strength * strength)),
+  }
+}
+
+// It gets the lowest ceiling that it can have.
+fn shelf_of(columns: [Column], formulas: [Formula]) -> Shelf {
+  var ceiling = Boldness { total: 0, energy: 0 }
+  for formula in formulas {
+    own = boldness_of(columns, formula)
+    ceiling = Boldness {
+      total: max(ceiling.total, own.total),
+      energy: max(ceiling.energy, own.energy),
+    }
+  }
+
+  lists = columns.map(column => encode_list(formulas.map(formula => column.strengths[formula - 1])))
+  Shelf { ceiling, formulas, lists }
+}
+
+// `tier_width` is the range of totals that share a tier.
+data Shelving { tier_width: Int = 1 << 16, segment_size: Int = posting_list.max_formulas }
+
+fn shelve(columns: [Column], shelving: Shelving = Shelving {}) -> List<Shelf> {
+  formulas = List<Formula>.filled_by(columns[0].strengths.size, i => u32(i + 1))
+  var shelves = List<Shelf>()
+  for _, tier in formulas.group_by(
+    formula => boldness_of(columns, formula).total / shelving.tier_width
+  ) {
+    for run in tier.chunks(shelving.segment_size) { shelves.push(shelf_of(columns, run)) }
+  }
+
+  shelves
+}
+
+fn search_shelves(request: Request, shelves: [Shelf]) -> Outcome {
+  prospects = shelves.map(shelf => Prospect {
+    ceiling: shelf.ceiling,
+    first: shelf.formulas[0],
+    postings: shelf.formulas.size,
+  })
+
+  run(request, prospects, (number, goal) => {
+    shelf = shelves[number]
+    lists = shelf.lists.map(bytes => posting_list.open(bytes, shelf.formulas.size))
+    var outcome = wand.search(request.plan, lists, shelf.ceiling, goal)
+    for edit found in outcome.matches { found.formula = shelf.formulas[found.formula] }
+    outcome
+  })
+}
+
+fn request_for(columns: [Column], places: Places) -> Request {
+  Request {
+    plan: Plan.new(columns.map(column => column.weight)),
+    formula_count: u32(columns[0].strengths.size),
+    places,
+  }
+}
+
+fn search_columns(columns: [Column], places: Places) -> Outcome {
+  search_shelves(request_for(columns, places), shelve(columns))
+}
+
+// Tries one segment, and then many in tiers, which are searched both alone and in waves.
+fn expect_exact(columns: [Column], places: Places) {
+  expected = score_every_formula(columns, places)
+  expect search_columns(columns, places).matches == expected
+
+  request = Request {
+    ..request_for(columns, places),
+    pace: Pace { solo_postings: 200, wave_size: 3 },
+  }
+
+  shelves = shelve(columns, Shelving { tier_width: 25, segment_size: 600 })
+  expect search_shelves(request, shelves).matches == expected
+}
+
+type Shapes = List<Shape> where 1 <= it.size <= 6
+
+test "the ranking is what scoring every formula gives" (shapes: Shapes, seed: u64) {
+  var rng = random.new(seed)
+  formula_count = rng.below(if rng.below(4) == 0 { 100 } else { 7000 })
+  columns = shapes.map(shape => random_column(edit rng, shape, formula_count))
+  expect_exact(columns, 1 + rng.below(if rng.below(4) == 0 { 300 } else { 20 }))
+}
+
+// Generated weights are seldom close, and then one list settles nearly everything.
+test "the ranking is exact when the weights are alike" (seed: u64) {
+  var rng = random.new(seed), columns = List<Column>()
+  for _ in 0..2 + rng.below(4) {
+    spread = Spread.all[rng.below(3)]
+    shape: Shape = (spread, Density.all[rng.below(3)], 1 + rng.below(3))
+    columns.push(random_column(edit rng, shape, 5000))
+  }
+
+  expect_exact(columns, 1 + rng.below(10))
+}
+
+fn level(weight: Weight, strength: u8, formula_count: Size) -> Column {
+  Column { weight, strengths: List.filled(formula_count, strength) }
+}
+
+test "a formula that wins by one point is found at the edges of blocks" {
+  var columns = [level(1, 5, 5000), level(1, 7, 5000)]
+  formula = each(2, 32, 33, 63, 64, 65, 66, 67, 256, 257, 2047, 2048, 2049, 2050, 4096, 4097, 5000)
+  columns[each(0, 1)].strengths[formula - 1] += 1
+  expect search_columns(columns, 1).matches.map(found => Int(found.formula)) == [formula]
+}
+
+test "a jump over a weak block stops where another list joins in" {
+  var weak = level(1, 0, 6000), strong = level(1, 0, 6000)
+  for i in 0..32 { weak.strengths[i * 100] = 5 }
+  weak.strengths[5999] = 50  // The list could win, though its first block can't.
+  strong.strengths[0] = 5
+  strong.strengths[each(150, 1000, 1050)] = 200
+  expect_exact([weak, strong], 1)
+}
+
+test "when every formula ties, the earliest win and later blocks stay packed" {
+  outcome = search_columns([level(2, 9, 25 * cell_size), level(3, 4, 25 * cell_size)], 3)
+  expect outcome.matches.map(found => (Int(found.formula), found.score))
+    == [(1, 30), (2, 30), (3, 30)]
+  expect outcome.unpacked == [1, 1]
+}
+
+test "formulas with none of the wishes fill the places that are left" {
+  expect_exact([Column { weight: 2, strengths: [0, 0, 4, 0, 0] }, level(1, 0, 5)], each(1, 3, 9))
+  expect_exact([level(1, 0, each(0, 4))], 2)
+}
+
+test "the largest weights don't overflow" {
+  expect_exact(List.filled(160, level(max_weight, 255, 3)), 2)
+}
+
+test "the highest formula number can win" {
+  shelf = Shelf {
+    ceiling: boldness.unlimited,
+    formulas: [1, max_formula],
+    lists: [encode_list([1, 2])],
+  }
+
+  request = Request { plan: Plan.new([1]), formula_count: max_formula, places: 2 }
+  expect search_shelves(request, [shelf]).matches.map(found => Int(found.formula))
+    == [max_formula, 1]
+}
+
+test "a tie goes to the earlier formula in a milder tier, and a tier that can't win stays packed" {
+  columns = [
+    Column { weight: 1, strengths: [5, 10, 4] },
+    Column { weight: 1, strengths: [5, 0, 5] },
+  ]
+  shelves = [u32(1), 2, 3].map(formula => shelf_of(columns, [formula]))
+  outcome = search_shelves(request_for(columns, 1), shelves)
+  expect outcome.matches == [Match { formula: 1, score: 10, strengths: [5, 5] }]
+  expect outcome.unpacked == [2, 1]
+}
+
+// A block with a strength of 0 can't be unpacked, so the search fails exactly if it tries.
+test "the count of unpacked blocks is the number whose damage the search would meet" {
+  formula_count = 9000
+  var rng = random.new(each(1, 2))
+  density = each(Density.common, Density.scarce)
+  columns = [3, 2].map(weight => random_column(edit rng, (:spiky, density, weight), formula_count))
+  shelves = shelve(columns)
+  request = request_for(columns, 2)
+  outcome = search_shelves(request, shelves)
+  for wish, bytes in shelves[0].lists {
+    list = posting_list.open(bytes, formula_count)
+    var needed = 0, block_end = 3 * list.cell_count()
+    for cell in 0..list.cell_count() {
+      block_end += list.label(cell).packed_size()
+      var damaged = copy shelves
+      damaged[0].lists[wish][block_end - 1] = 0
+      _ = search_shelves(request, damaged) catch _ { needed += 1 }
+    }
+
+    expect 0 < needed < list.cell_count()
+    expect outcome.unpacked[wish] == needed
+  }
+}

@@ -1,0 +1,56 @@
+// Searches posting lists of format 1, by repacking a segment's worth of them at a time.
+
+import ../blocks { cell_size, room }
+import ../boldness
+import ../posting_list { max_formulas }
+import ../search { Prospect, Request }
+import ../wand { Outcome }
+import ./posting_list as old_list
+
+// `lists` has one for each wish. The counts of unpacked blocks are of these lists' own blocks.
+pub fn search_lists(request: Request, lists: [old_list.PostingList]) -> Outcome {
+  segment_count = Int(request.formula_count).ceil_div(max_formulas)
+  postings = lists.sum(list => list.blocks.sum(block => block.count))
+  prospects = List.filled_by(segment_count, number => Prospect {
+    ceiling: boldness.unlimited,
+    first: u32(number * max_formulas + 1),
+    postings: postings / segment_count,
+  })
+
+  search.run(request, prospects, (number, goal) => {
+    first = prospects[number].first
+    formula_count = min(max_formulas, Int(request.formula_count) + 1 - first)
+    parts = lists.map(list => repack(list, first, formula_count))
+    new_lists = parts.map(part => posting_list.open(part.bytes, formula_count))
+    var outcome = wand.search(request.plan, new_lists, boldness.unlimited, goal)
+    for edit found in outcome.matches { found.formula += first }
+    outcome.unpacked = parts.map(part => part.unpacked)
+    outcome
+  })
+}
+
+// A block that spans segments is counted as unpacked by the first of them, which is always searched
+// if a later one is.
+data Repacked { bytes: List<u8>, unpacked: Size }
+
+simd fn repack(list: old_list.PostingList, first: Int, formula_count: Size) -> Repacked {
+  var strengths = List.filled(formula_count.round_up(cell_size), u8(0))
+  var buffer = old_list.new_buffer(), unpacked = 0
+  for number in list.blocks.partition_point(block => block.label.last < first)..list.blocks.size {
+    start = if number == 0 { 1 } else { Int(list.blocks[number - 1].label.last) + 1 }
+    if start >= first + formula_count { break }
+
+    list.unpack(number, edit buffer)
+    unpacked += Int(start >= first)
+    for posting in buffer[..list.blocks[number].count] {
+      position = posting.formula - first
+      if 0 <= position < formula_count { strengths[position] = posting.strength }
+    }
+  }
+
+  var writer = posting_list.Writer.new(), bytes = List<u8>()
+  for cell in strengths.chunks(cell_size) { writer.add(cell) }
+  writer.finish(edit bytes)
+  bytes.grow_by(room, 0)
+  Repacked { bytes, unpacked }
+}

@@ -1,0 +1,39 @@
+import random
+import ../formula { max_formula }
+import ../plan { Plan }
+import ../samples { Column, random_column, score_every_formula }
+import ./blocks as old_blocks { Posting }
+
+fn encode(column: Column) -> old_list.Encoded {
+  var writer = old_list.Writer.new()
+  for i, strength in column.strengths {
+    if strength > 0 { writer.add([Posting { formula: u32(i + 1), strength }]) }
+  }
+
+  writer.finish()
+}
+
+test "lists of format 1 give the exact ranking, across the edges of segments" {
+  formula_count = u32(2 * max_formulas + 300)
+  var rng = random.new(1)
+  var columns = [
+    random_column(edit rng, (:spiky, :common, 3), formula_count),
+    random_column(edit rng, (:even, :rare, 2), formula_count),
+  ]
+
+  for i in [max_formulas - 1, max_formulas, formula_count - 1] {
+    for edit column in columns { column.strengths[i] = 255 }
+  }
+
+  lists = columns.map(column => old_list.open(encode(column), formula_count))
+  outcome = search_lists(Request { plan: Plan.new([3, 2]), formula_count, places: 30 }, lists)
+  expect outcome.matches == score_every_formula(columns, 30)
+  expect outcome.unpacked == lists.map(list => list.blocks.size)
+}
+
+test "the highest formula number can be repacked" {
+  var writer = old_list.Writer.new()
+  writer.add([Posting { formula: 1, strength: 1 }, Posting { formula: max_formula, strength: 2 }])
+  part = repack(old_list.open(writer.finish(), max_formula), max_formula - 9, 10)
+  expect posting_list.open(part.bytes, 10).strength_at(9) == 2
+}
