@@ -1,0 +1,153 @@
+// A segment is an inverted index of up to 32,768 formulas from one tier, in order. It has a part
+// for each ingredient's posting list, and then one for each cell's roster. Its bytes are:
+//
+//   8 bytes a part   the table: where the part ends in the segment, and its checksum
+//   the parts        back to back
+//
+// The table's own checksum is in the index's directory.
+
+import crc
+import cpu/simd512
+import ./batch { Recipe, slot_count }
+import ./blocks { cell_size }
+import ./catalog { ingredient_count }
+import ./formula { Formula }
+import ./posting_list { Counts, SegmentSize, Writer }
+import ./roster
+
+const entry_size = 8
+
+// What the directory says of a segment. `first` and `last` are formulas.
+pub data Summary {
+  tier: u8,
+  formula_count: SegmentSize,
+  first: Formula,
+  last: Formula,
+  size: u32,
+  table_checksum: u32,
+}
+
+pub fn Summary.cell_count(self) -> Size { @formula_count.ceil_div(cell_size) }
+
+pub fn Summary.formulas_in(self, cell: Size) -> Size {
+  require cell < @cell_count()
+
+  min(cell_size, @formula_count - cell * cell_size)
+}
+
+pub fn Summary.table_size(self, list_count: u8) -> Size {
+  (list_count + @cell_count()) * entry_size
+}
+
+// `counts` has one for each ingredient.
+pub data Encoded { summary: Summary, counts: List<Counts>, bytes: List<u8> }
+
+// Formulas in order, each with its recipe.
+pub data Group { formulas: List<Formula> = [], recipes: List<Recipe> = [] }
+
+// A cell's strengths for each byte that an ingredient can be. The rows are longer than a cell so
+// that they don't compete for the same few places in the processor's cache.
+type Grid = [[u8; cell_size + 64]; 256]
+
+// Keeps its memory from one segment to the next.
+pub type Encoder { grid: Box<Grid>, writers: List<Writer> }
+
+pub fn Encoder.new() -> Encoder {
+  Encoder {
+    grid: Box.of([[u8(0); cell_size + 64]; 256]),
+    writers: List.filled(ingredient_count, Writer.new()),
+  }
+}
+
+pub fn Encoder.encode(edit self, tier: u8, groups: [Group]) -> Encoded {
+  var offset = 0, formulas = List<Formula>()
+  for group in groups {
+    formulas.extend(group.formulas)
+    var rest = group.recipes[..]
+    while not rest.is_empty() {
+      fitting = rest.first_items(cell_size - offset)
+      scatter(fitting, offset, edit @grid.value)
+      rest = rest[fitting.size..]
+      offset = (offset + fitting.size) % cell_size
+      if offset == 0 { end_cell(edit @grid.value, edit @writers) }
+    }
+  }
+
+  if offset > 0 { end_cell(edit @grid.value, edit @writers) }
+  assemble(tier, formulas, edit @writers)
+}
+
+fn scatter(recipes: [Recipe], first_offset: Size, edit grid: Grid) {
+  require first_offset + recipes.size <= cell_size
+
+  for i, recipe in recipes {
+    for slot in 0..slot_count {
+      grid[recipe.ingredients[slot]][first_offset + i] = recipe.strengths[slot]
+    }
+  }
+}
+
+simd fn end_cell(edit grid: Grid, edit writers: [Writer]) {
+  require writers.size == ingredient_count
+
+  simd512.enable()
+  for ingredient, edit writer in writers {
+    writer.add(grid[ingredient][..cell_size])
+    for offset in 0..cell_size { grid[ingredient][offset] = 0 }
+  }
+}
+
+// Makes a segment from the writers' lists, and empties them.
+pub fn assemble(tier: u8, formulas: [Formula], edit writers: [Writer]) -> Encoded {
+  counts = writers.map(writer => writer.counts)
+  cells = formulas.chunks(cell_size).list()
+  table_size = (writers.size + cells.size) * entry_size
+  var bytes = List.filled(table_size, u8(0))
+  bytes.reserve(writers.sum(writer => writer.size()) + 2 * formulas.size)
+  for part in 0..writers.size + cells.size {
+    start = bytes.size
+    if part < writers.size {
+      writers[part].finish(edit bytes)
+    } else {
+      roster.encode(cells[part - writers.size], edit bytes)
+    }
+
+    bytes.store_le32(part * entry_size, u32(bytes.size))
+    bytes.store_le32(part * entry_size + 4, crc.crc32c(0, bytes[start..]))
+  }
+
+  summary = Summary {
+    tier,
+    formula_count: formulas.size,
+    first: formulas[0],
+    last: formulas[formulas.size - 1],
+    size: u32(bytes.size),
+    table_checksum: crc.crc32c(0, bytes[..table_size]),
+  }
+
+  Encoded { summary, counts, bytes }
+}
+
+// Where a part is in its segment.
+pub data Part { start: u32, size: u32, checksum: u32 }
+
+pub fn Part.end(self) -> Size { Int(@start) + @size }
+
+pub fn Part.matches(self, bytes: [u8]) -> Bool { crc.crc32c(0, bytes) == @checksum }
+
+// Returns none if the table is damaged, or its parts don't exactly fill the segment.
+pub fn decode_table(summary: Summary, bytes: [u8]) -> List<Part>? {
+  if crc.crc32c(0, bytes) != summary.table_checksum { return none }
+
+  var parts = List<Part>(), start = try u32.of(bytes.size)
+  parts.reserve(bytes.size / entry_size)
+  for part in 0..bytes.size / entry_size {
+    end = bytes.load_le32(part * entry_size)
+    if end < start { return none }
+    parts.push(Part { start, size: end - start, checksum: bytes.load_le32(part * entry_size + 4) })
+    start = end
+  }
+
+  if start != summary.size { return none }
+  parts
+}
