@@ -6,6 +6,7 @@ import io
 import system
 import ./formula { Formula }
 import ./catalog
+import ./index as indexes
 import ./index_file
 import ./indexer
 import ./layout { Refusal }
@@ -45,7 +46,7 @@ fn build(path: Path, options: Build) -> Text {
 }
 
 fn find(path: Path, words: [Text], options: Find) -> Text {
-  index = index_file.open(path)
+  index = indexes.open(path)
   wish_list = wishes.parse(words.join(" "), index.ingredient_names())
   found = index.find(wish_list, options.top)
   report.ranking(wish_list, found.matches)
@@ -56,15 +57,16 @@ fn find(path: Path, words: [Text], options: Find) -> Text {
 data NoSuchFormula { formula: Formula, formula_count: Formula }
 
 fn show(path: Path, formula: Formula) -> Text {
-  index = index_file.open(path)
-  formula_count = index.directory.formula_count
+  index = indexes.open(path)
+  formula_count = index.contents.formula_count
   if not (1 <= formula <= formula_count) { fail NoSuchFormula { formula, formula_count } }
   report.recipe(index.ingredient_names(), index.strengths_in(formula))
 }
 
 fn check(path: Path) -> Text {
-  index = index_file.open(path)
-  report.checked(index.directory, index.check())
+  index = indexes.open(path)
+  index.check()
+  report.checked(index.contents)
 }
 
 fn timed<E>(work: fn() -> Text fails E) -> Text {
@@ -79,7 +81,7 @@ fn run(command: Command) -> Text {
     :build(index, options) => timed(() => build(index.path(), options))
     :find(index, words, options) => timed(() => find(index.path(), words, options))
     :show(index, formula) => show(index.path(), formula)
-    :ingredients(index) => report.ingredients(index_file.open(index.path()).directory)
+    :ingredients(index) => report.ingredients(indexes.open(index.path()).contents)
     :check(index) => check(index.path())
   }
 }

@@ -4,6 +4,7 @@ import server/scenarios {
   start_command, write_file,
 }
 import ./generator
+import ./v1/directory as v1_directory
 import ./v1/posting_list
 import ./v1/blocks
 
@@ -145,7 +146,7 @@ test "damage is refused by any search that reads it, and changes no other's answ
     answer = untimed("find index cedar")
     header = layout.decode_header(good[..layout.header_size], good.size)
     directory = good[layout.header_size..][..header.directory_size]
-    cedar = layout.decode_directory(header, directory, good.size).entries[0]
+    cedar = v1_directory.decode_directory(header, directory, good.size).entries[0]
     cedar_end = cedar.offset + cedar.size
     for at in [cedar.offset, cedar.offset + 4, cedar.offset + 100, cedar_end - 1, cedar_end] {
       var bytes = copy good
@@ -166,7 +167,7 @@ test "a block that was written wrongly is refused, though its checksum is right"
   var list = writer.finish()
   list.bytes[0] = 6  // The label's last formula.
   with_index(() => {
-    write_file("bad", layout.encode_front(10, ["rose"], [list]) + list.bytes)
+    write_file("bad", v1_directory.encode_front(10, ["rose"], [list]) + list.bytes)
     expect run_command("find bad rose") == refusal("one of its blocks doesn't match its label")
     expect run_command("check bad") == refusal("its list for rose is damaged")
   })

@@ -1,7 +1,7 @@
 // Words what the commands print.
 
 import unicode
-import ./layout { Directory }
+import ./layout { Contents }
 import ./ranking { Match }
 import ./wishes { Wish }
 
@@ -23,17 +23,18 @@ pub fn built(formula_count: Size, posting_count: Size, file_size: Size) -> Text 
 
 pub fn took(elapsed: Duration) -> Text { "Took {elapsed.ms().with_commas()} ms.\n" }
 
-pub fn checked(directory: Directory, block_count: Size) -> Text {
-  "The index is sound: {counted(directory.formula_count, "formula")}, "
-    + "{counted(directory.entries.size, "ingredient")} and {counted(block_count, "block")}.\n"
+pub fn checked(contents: Contents) -> Text {
+  block_count = contents.ingredients.sum(ingredient => ingredient.block_count)
+  "The index is sound: {counted(contents.formula_count, "formula")}, "
+    + "{counted(contents.ingredients.size, "ingredient")} and {counted(block_count, "block")}.\n"
 }
 
 // The most popular come first.
-pub fn ingredients(directory: Directory) -> Text {
+pub fn ingredients(contents: Contents) -> Text {
   var rows: List<List<Text>> = [["ingredient", "formulas", "share"]]
-  for entry in directory.entries.sorted_by(entry => -Int(entry.posting_count)) {
+  for entry in contents.ingredients.sorted_by(entry => -Int(entry.posting_count)) {
     count = Int(entry.posting_count)
-    rows.push([entry.name, count.with_commas(), percent(count, directory.formula_count)])
+    rows.push([entry.name, count.with_commas(), percent(count, contents.formula_count)])
   }
 
   table_of(rows)

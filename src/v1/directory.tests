@@ -1,4 +1,5 @@
-import ./v1/blocks { Posting }
+import ../layout { decode_header, encode_header }
+import ./blocks { Posting }
 
 fn list_of(count: Size, step: Size) -> Encoded {
   var writer = posting_list.Writer.new()
@@ -67,22 +68,22 @@ test "a refusal says what's wrong" {
 
 test "another version of the format is refused" {
   var file = sample()
-  file.store_le32(8, 2)
+  file.store_le32(8, 3)
   file.store_le32(20, checksum_of(file[..20]))
-  expect read_all(file) fails Refusal.unknown_version(2)
+  expect read_all(file) fails Refusal.unknown_version(3)
 }
 
 test "an impossible directory is refused even if its checksum is right" {
   good = encode_front(100, ["ab", "ac"], [list_of(2, 1), list_of(2, 1)])[header_size..]
   lists = concat([list_of(2, 1).bytes, list_of(2, 1).bytes])
-  expect read_all(concat([encode_header(good), good, lists])).size == 2
+  expect read_all(concat([encode_header(1, good), good, lists])).size == 2
 
   // Too few formulas, too few or too many entries, an escape in a name, and a repeated name.
   (at, byte) = each((0, u8(1)), (4, u8(1)), (4, u8(3)), (6, u8(27)), (7, u8('c')))
   var directory = copy good
   directory[at] = byte
   expect read_all(concat([
-    encode_header(directory),
+    encode_header(1, directory),
     directory,
     lists,
   ])) fails Refusal.damaged_directory
