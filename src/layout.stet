@@ -6,7 +6,7 @@
 //              4 bytes   the directory's checksum
 //              4 bytes   the checksum of the 20 bytes above
 //   directory            what's in the rest of the file, with its sizes and checksums
-//   the rest             as the directory says
+//   the rest             as directory.stet says, or v1/directory.stet for an older index
 //
 // So every byte is under a checksum, and a search can check what it reads without reading the rest.
 
@@ -15,7 +15,7 @@ import ./formula { Formula }
 
 const magic = "FRAGIDX\n"
 
-pub const latest_version = 1
+pub const latest_version = 2
 
 pub type Version = u32 where 1 <= it <= latest_version
 
@@ -28,6 +28,7 @@ pub type Refusal =
   | too_long
   | damaged_header
   | damaged_directory
+  | damaged_segment
   | damaged_list(ingredient: Text)
   | mislabeled_block
 
@@ -41,6 +42,7 @@ Refusal is Shown {
       :too_long => "it has extra bytes at the end"
       :damaged_header => "its header is damaged"
       :damaged_directory => "its directory is damaged"
+      :damaged_segment => "one of its segments is damaged"
       :damaged_list(ingredient) => "its list for {ingredient} is damaged"
       :mislabeled_block => "one of its blocks doesn't match its label"
     }

@@ -107,6 +107,11 @@ pub inline fn PostingList.label(self, cell: Size) -> Label {
   Label { count: @extra_counts[cell] + Int(ceiling > 0), last: @lasts[cell], ceiling }
 }
 
+pub fn PostingList.counts(self) -> Counts {
+  block_count = @padded_ceilings[..@cell_count()].count(ceiling => ceiling > 0)
+  Counts { postings: block_count + @extra_counts.sum(), blocks: block_count }
+}
+
 // The cell's block, and the rest of its room.
 pub inline fn PostingList.block(self, cell: Size) -> [u8] {
   require cell < @cell_count()

@@ -35,7 +35,7 @@ pub fn Summary.formulas_in(self, cell: Size) -> Size {
   min(cell_size, @formula_count - cell * cell_size)
 }
 
-pub fn Summary.table_size(self, list_count: u8) -> Size {
+pub fn Summary.table_size(self, list_count: Size) -> Int {
   (list_count + @cell_count()) * entry_size
 }
 

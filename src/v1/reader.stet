@@ -11,16 +11,16 @@ import ./convert
 import ./directory { Directory, Entry }
 import ./posting_list { PostingList }
 
-pub data Reader { file: IndexFile, directory: Directory }
+pub data Reader { file: read IndexFile, directory: read Directory }
 
-pub fn Reader.contents(self) -> Contents {
-  ingredients = @directory.entries.map(entry => Ingredient {
+pub fn contents_of(directory: Directory) -> Contents {
+  ingredients = directory.entries.map(entry => Ingredient {
     name: entry.name,
     posting_count: entry.posting_count,
     block_count: entry.posting_count.ceil_div(block_size),
   })
 
-  Contents { formula_count: @directory.formula_count, ingredients }
+  Contents { formula_count: directory.formula_count, ingredients }
 }
 
 fn Reader.read_list(self, entry: Entry) -> PostingList {
