@@ -1,20 +1,35 @@
 // Saves and reads index files. layout.stet says what's in them.
 
+import file_changes
 import io
-import ./formula { Formula }
+import ./indexer { Order, Progress }
 import ./layout { Refusal }
-import ./v1/directory
-import ./v1/posting_list { Encoded }
 
-// Replaces the file in one step, and returns its size.
-pub fn save(path: Path, formula_count: Formula, names: [Text], lists: [Encoded]) -> Size {
-  front = directory.encode_front(formula_count, names, lists)
-  io.save_with(path, add => {
-    add(front)
-    for list in lists { add(list.bytes) }
+// Builds an index, writing it as it goes, and then replaces the file in one step.
+pub fn save(path: Path, order: Order) -> Progress {
+  if io.stat(path) is some(target) and target.kind is not :file {
+    return save_from_memory(path, order)
+  }
+
+  var progress = Progress.new()
+  file_changes.save_by_writer(path, (edit output) => {
+    output.add(order.encode_front(progress))
+    (output, progress) = indexer.run(order, output.take(), (edit sink, bytes) => sink.add(bytes))
+    output.rewrite(0, order.encode_front(progress))
   })
 
-  front.size + lists.sum(list => list.bytes.size)
+  progress
+}
+
+// This is for /dev/null, where the front can't be written last.
+fn save_from_memory(path: Path, order: Order) -> Progress {
+  (segments, progress) = indexer.run(order, List<u8>(), (edit all, bytes) => all.extend(bytes))
+  io.save_with(path, add => {
+    add(order.encode_front(progress))
+    add(segments)
+  })
+
+  progress
 }
 
 pub type IndexFile { file: io.File, pub readonly size: Size }

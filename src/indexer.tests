@@ -1,19 +1,55 @@
+import ./batch { Recipe }
 import ./generator
 
-fn invert_plainly(seed: u64, formula_count: Formula) -> List<Encoded> {
-  var writers = List.filled(ingredient_count, Writer.new())
-  for number in 1..=Int(formula_count) {
-    generator.each_ingredient(seed, u32(number), (ingredient, strength) => {
-      writers[ingredient].add([Posting { formula: u32(number), strength }])
+// Returns each tier's segments.
+fn index_plainly(order: Order) -> List<List<List<u8>>> {
+  var groups = List.filled(tier_count, List<Group>()), encoder = Encoder.new()
+  for formula in 1..=order.formula_count {
+    var recipe = Recipe {
+      ingredients: [batch.no_ingredient; slot_count],
+      strengths: [0; slot_count],
+    }
+
+    var slot = 0, total = 0, energy = 0
+    generator.each_ingredient(order.seed, formula, (ingredient, strength) => {
+      (recipe.ingredients[slot], recipe.strengths[slot]) = (ingredient, strength)
+      (slot, total, energy) = (slot + 1, total + strength, energy + Int(strength) * strength)
     })
+
+    tier = boldness.tiers.find_where(ceiling => total <= ceiling.total and energy <= ceiling.energy)
+      else panic("no tier")
+    groups[tier].push(Group { formulas: [formula], recipes: [recipe] })
   }
 
-  writers.map(writer => writer.finish())
+  groups.map(tier => tier.chunks(order.segment_size).map(run => encoder.encode(0, run).bytes))
 }
 
-test "no formula is lost or repeated at the edge of a batch or a round" {
-  round = batches_per_round * 5
-  count = u32(each(0, 1, 5, 6, round - 1, round, round + 1, 3 * round + 7))
-  expect invert(7, count, batch_size: 5) == invert_plainly(7, count)
-  expect invert(7, count) == invert_plainly(7, count)
+fn index_in_memory(order: Order) -> List<List<List<u8>>> {
+  (written, progress) = run(order, List<List<u8>>(), (edit all, bytes) => all.push(bytes))
+  expect written.size <= order.capacity()
+  expect order.encode_front(progress).size == order.encode_front(Progress.new()).size
+
+  var tiers = List.filled(tier_count, List<List<u8>>())
+  for i, summary in progress.summaries { tiers[summary.tier].push(written[i]) }
+  tiers
+}
+
+test "no formula is lost, repeated or misplaced at the edge of a batch, a run or a segment" {
+  order = Order {
+    seed: 7,
+    formula_count: u32(each(0, 1, 5, 6, 255, 256, 257, 487)),
+    segment_size: 20,
+  }
+
+  expected = index_plainly(order)
+  expect index_in_memory(Order { ..order, run_size: 5 }) == expected
+  expect index_in_memory(order) == expected
+}
+
+test "the segments come in the same order however the cores take turns" {
+  order = Order { seed: 7, formula_count: 12, segment_size: 3, run_size: 2 }
+  expected = run(order, (), (edit _, _) => {}).1
+  simulate(() => {
+    expect run(order, (), (edit _, _) => {}).1 == expected
+  })
 }

@@ -39,10 +39,9 @@ Build is cli.Cli
 Find is cli.Cli
 
 fn build(path: Path, options: Build) -> Text {
-  lists = indexer.invert(options.seed, options.formulas)
-  file_size = index_file.save(path, options.formulas, catalog.names, lists)
-  posting_count = lists.sum(list => Int(list.posting_count))
-  report.built(options.formulas, posting_count, file_size)
+  order = indexer.Order { seed: options.seed, formula_count: options.formulas }
+  made = index_file.save(path, order)
+  report.built(options.formulas, made.counts.sum(counts => counts.postings), order.file_size(made))
 }
 
 fn find(path: Path, words: [Text], options: Find) -> Text {

@@ -3,7 +3,9 @@ import server/scenarios {
   CommandResult, check_all_or_nothing, check_concurrent, read_file_bytes, run_command,
   start_command, write_file,
 }
+import ./directory as v2_directory
 import ./generator
+import ./segment
 import ./v1/directory as v1_directory
 import ./v1/posting_list
 import ./v1/blocks
@@ -12,6 +14,29 @@ import ./v1/blocks
 fn with_index(scene: fn()) {
   scenarios.run(main, autostart: false, () => {
     expect run_command("build index --formulas 300").exit_code == 0
+    scene()
+  })
+}
+
+// The same formulas, as the program saved them before it had format 2.
+fn index_of_format_1() -> List<u8> {
+  var writers = List.filled(catalog.ingredient_count, posting_list.Writer.new())
+  for formula in 1..=u32(300) {
+    generator.each_ingredient(1, formula, (ingredient, strength) => {
+      writers[ingredient].add([blocks.Posting { formula, strength }])
+    })
+  }
+
+  lists = writers.map(writer => writer.finish())
+  v1_directory.encode_front(300, catalog.names, lists) + lists.flat_map(list => list.bytes)
+}
+
+// The header's checksum, which covers the whole file, is the one that that program wrote.
+expect index_of_format_1().load_le32(20) == 0x6fcc_c77f
+
+fn with_format(version: Int, scene: fn()) {
+  with_index(() => {
+    if version == 1 { write_file("index", index_of_format_1()) }
     scene()
   })
 }
@@ -36,9 +61,9 @@ fn refusal(reason: Str) -> CommandResult { failure(1, "the index is refused: {re
 test "an index is built, checked and listed" with scenarios {
   with_index(() => {
     expect untimed("build other --formulas 300")
-      == "Indexed 300 formulas: 3,602 postings in 11,814 bytes.\n"
+      == "Indexed 300 formulas: 3,602 postings in 40,570 bytes.\n"
     expect run_command("check index") == CommandResult {
-      stdout: "The index is sound: 300 formulas, 160 ingredients and 220 blocks.\n",
+      stdout: "The index is sound: 300 formulas, 160 ingredients and 1,033 blocks.\n",
     }
 
     expect run_command("ingredients index").stdout.lines()[..3] == [
@@ -46,6 +71,17 @@ test "an index is built, checked and listed" with scenarios {
       "bergamot            178  59.3%",
       "cedar               176  58.6%",
     ]
+  })
+}
+
+test "an index of format 1 is checked and listed" with scenarios {
+  with_index(() => {
+    write_file("old", index_of_format_1())
+    expect run_command("check old") == CommandResult {
+      stdout: "The index is sound: 300 formulas, 160 ingredients and 220 blocks.\n",
+    }
+
+    expect run_command("ingredients old") == run_command("ingredients index")
   })
 }
 
@@ -59,10 +95,10 @@ test "the spec's wish list shows each contribution, and the blocks that stayed p
       3           6    876  8 x  18 =  144  4 x 183 =  732      -
 
       ingredient  blocks  never unpacked  share
-      vetiver          2               0   0.0%
-      iris             3               0   0.0%
-      smoke            2               0   0.0%
-      in all           7               0   0.0%
+      vetiver         12               5  41.6%
+      iris            15               7  46.6%
+      smoke           14               9  64.2%
+      in all          41              21  51.2%
 
       """
   })
@@ -102,7 +138,7 @@ test "the printed ranking is what scoring every formula gives" (
   }
 
   words = wish_list.map(wish => "{catalog.names[wish.0]}={wish.1}").join(" ")
-  with_index(() => {
+  with_format(each(1, 2), () => {
     output = untimed("find index {words} --top {places}")
     rows = output.cut_text("\n\n").0.lines()[1..].map(line => line.words().list().join(" "))
     expect rows == rank_plainly(wish_list, places)
@@ -118,7 +154,7 @@ test "show lists a formula as it was generated, strongest first" with scenarios 
     (ingredient, strength) => parts.push((ingredient, strength)),
   )
   parts.sort_by(part => (-part.1, part.0))
-  with_index(() => {
+  with_format(each(1, 2), () => {
     lines = run_command("show index {formula}").stdout.lines()
     expect lines[1..].map(line => line.words().list().join(" "))
       == parts.map(part => "{catalog.names[part.0]} {part.1}")
@@ -140,8 +176,59 @@ test "an index with no formulas has no results" with scenarios {
   })
 }
 
+// Returns where an ingredient's list starts and ends in each segment, with the boldest last.
+fn places_of_lists(bytes: [u8], ingredient: Size) -> List<(Int, Int)> {
+  header = layout.decode_header(bytes[..layout.header_size], bytes.size)
+  front = bytes[layout.header_size..][..header.directory_size]
+  v2_directory.decode(header, front, bytes.size).segments.map(found => {
+    table = bytes[found.offset..][..found.summary.table_size(catalog.ingredient_count)]
+    parts = segment.decode_table(found.summary, table) else panic("no table")
+    (found.offset + parts[ingredient].start, found.offset + parts[ingredient].end())
+  })
+}
+
+fn write_damaged(good: [u8], at: Size) {
+  var bytes = copy good
+  bytes[at] ^= 0x10
+  write_file("bad", bytes)
+}
+
 test "damage is refused by any search that reads it, and changes no other's answer" with scenarios {
   with_index(() => {
+    good = bytes_of("index")
+    answer = untimed("find index cedar")
+    (start, end) = places_of_lists(good, 0).last() else panic("no segments")
+    for at in start..=end {
+      write_damaged(good, at)
+      if at < end {
+        expect run_command("find bad cedar") == refusal("its list for cedar is damaged")
+      } else {
+        expect untimed("find bad cedar") == answer
+      }
+    }
+  })
+}
+
+test "check finds damage in any segment, and show in the one that has its formula" with scenarios {
+  with_index(() => {
+    good = bytes_of("index")
+    answer = run_command("show index 1")
+    refused = refusal("its list for gunpowder is damaged")
+    var changed = List<CommandResult>()
+    for (start, _) in places_of_lists(good, catalog.ingredient_count - 1) {
+      write_damaged(good, start)
+      expect run_command("check bad") == refused
+      shown = run_command("show bad 1")
+      if shown != answer { changed.push(shown) }
+    }
+
+    expect changed == [refused]
+  })
+}
+
+test "in format 1, damage is refused by any search that reads it, and changes no other's answer"
+    with scenarios {
+  with_format(1, () => {
     good = bytes_of("index")
     answer = untimed("find index cedar")
     header = layout.decode_header(good[..layout.header_size], good.size)
@@ -149,9 +236,7 @@ test "damage is refused by any search that reads it, and changes no other's answ
     cedar = v1_directory.decode_directory(header, directory, good.size).entries[0]
     cedar_end = cedar.offset + cedar.size
     for at in [cedar.offset, cedar.offset + 4, cedar.offset + 100, cedar_end - 1, cedar_end] {
-      var bytes = copy good
-      bytes[at] ^= 0x10
-      write_file("bad", bytes)
+      write_damaged(good, at)
       if at < cedar_end {
         expect run_command("find bad cedar") == refusal("its list for cedar is damaged")
       } else {
@@ -184,7 +269,7 @@ test "the seed decides the formulas" with scenarios {
 
 test "a file that isn't a whole index is refused, and nothing is printed" with scenarios {
   command = each("check bad", "ingredients bad", "find bad rose", "show bad 1")
-  with_index(() => {
+  with_format(each(1, 2), () => {
     good = bytes_of("index")
     for size in [0, 10, 100, good.size - 1] {
       write_file("bad", good[..size])
@@ -198,9 +283,9 @@ test "a file that isn't a whole index is refused, and nothing is printed" with s
   })
 }
 
-test "check and show find damage in any list" with scenarios {
+test "in format 1, check and show find damage in any list" with scenarios {
   command = each("check bad", "show bad 1")
-  with_index(() => {
+  with_format(1, () => {
     var bytes = bytes_of("index")
     bytes[bytes.size - 1] ^= 1
     write_file("bad", bytes)

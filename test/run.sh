@@ -21,6 +21,9 @@ expect_text() {
 expect_exit 0 "$PROGRAM" build index --formulas 50000
 expect_text out 'Indexed 50,000 formulas'
 
+expect_exit 0 "$PROGRAM" build /dev/null --formulas 10
+expect_text out 'Indexed 10 formulas'
+
 expect_exit 0 "$PROGRAM" check index
 expect_text out 'The index is sound'
 
