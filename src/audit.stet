@@ -102,7 +102,7 @@ simd fn check_cell(contents: Contents, lists: [PostingList], cell: Size, ceiling
         fail Refusal.damaged_list(contents.ingredients[ingredient].name)
       }
 
-      for i, offset in listed.offsets {
+      for i, offset in listed.offsets[..label.count] {
         totals[offset] += listed.strengths[i]
         energies[offset] += u32(listed.strengths[i]) * listed.strengths[i]
       }

@@ -11,6 +11,7 @@ must not panic
 
 import masks
 import cpu/filters
+import cpu/simd512
 
 pub const cell_size = 256
 
@@ -55,7 +56,7 @@ pub inline fn pack(cell: [u8], edit packed: [u8]) -> Label {
   for r in 0..row_count {
     present = nonzero(rows[r])
     count += present.count_ones()
-    end = max(end, (r * row_size + present.bit_width()) * Int(present != 0))
+    end = max(end, end_of(r, present))
   }
 
   label = Label { count, last: u8(end - 1), ceiling }
@@ -80,51 +81,77 @@ pub inline fn pack(cell: [u8], edit packed: [u8]) -> Label {
 
 inline fn nonzero(row: Row) -> u64 { masks.bitmask_x64(k => row[k] != 0) }
 
-// The postings of a block that has no bitmap.
-pub data Listed { offsets: [u8], strengths: [u8] }
+// The offset after a row's last posting, or 0 if it has none.
+inline fn end_of(r: Int, present: u64) -> Int {
+  require 0 <= r < row_count
+
+  (r * row_size + present.bit_width()) * Int(present != 0)
+}
+
+pub const max_listed = bitmap_size
+
+// The postings of a block that has no bitmap. After the last, the strengths are 0.
+pub data Listed { offsets: [u8], strengths: [u8; max_listed] }
 
 pub inline fn unpack_list(label: Label, packed: [u8]) -> Listed {
-  require 1 <= label.count <= bitmap_size, packed.size == room
+  require 1 <= label.count <= max_listed, packed.size == room
 
-  count = label.count
-  in_use = u32((1 << count) - 1)
-  rising = masks.bitmask_x32(k => packed[k] < packed[k + 1])
-  positive = masks.bitmask_x32(k => packed[count + k] != 0)
-  below = masks.bitmask_x32(k => packed[count + k] <= label.ceiling)
-  if ((in_use >> 1) & ~rising) | (in_use & ~(positive & below)) != 0 { fail Mislabeled {} }
-  if packed[count - 1] != label.last { fail Mislabeled {} }
-  Listed { offsets: packed[..count], strengths: packed[count..2 * count] }
+  count = u8(label.count)
+  var strengths = [u8(0); max_listed]
+  for k in 0..max_listed { strengths[k] = packed[label.count + k] }
+  for k in 0..max_listed {
+    strengths[k] = if u8(k) < count { strengths[k] } else { 0 }
+  }
+
+  in_use = u32((1 << label.count) - 1)
+  unordered = masks.bitmask_x32(k => packed[k] >= packed[k + 1]) & (in_use >> 1)
+  missing = masks.bitmask_x32(k => strengths[k] == 0) & in_use
+  too_strong = masks.bitmask_x32(k => strengths[k] > label.ceiling)
+  if unordered | missing | too_strong != 0 or packed[count - 1] != label.last { fail Mislabeled {} }
+  Listed { offsets: packed[..max_listed], strengths }
 }
 
 pub inline fn unpack_bitmap(label: Label, packed: [u8], edit cell: Cell) {
   require packed.size == room
 
-  var count = 0, wrong = u64(0)
+  var count = 0, end = 0, wrong = u64(0)
   for r in 0..row_count {
     present = packed.load_le64(r * 8)
-    row = spread(present, packed[bitmap_size + count..][..row_size])
+    var strengths = [u8(0); row_size]
+    for k in 0..row_size { strengths[k] = packed[bitmap_size + count + k] }
+    row = spread(present, strengths)
     wrong |= (nonzero(row) ^ present) | masks.bitmask_x64(k => row[k] > label.ceiling)
     for k in 0..row_size { cell[r * row_size + k] = row[k] }
     count += present.count_ones()
+    end = max(end, end_of(r, present))
   }
 
-  if wrong != 0 or count != label.count { fail Mislabeled {} }
-  if place_in_bitmap(packed, label.last) != count - 1 { fail Mislabeled {} }
+  if wrong != 0 or count != label.count or end != label.last + Int(1) { fail Mislabeled {} }
 }
 
 // Deals `items` out to the lanes whose bits are set.
-inline fn spread(present: u64, items: [u8]) -> Row {
-  require items.size == row_size
+fn plain_spread(present: u64, items: Row) -> Row {
+  var row = [u8(0); row_size]
+  for k in 0..row_size {
+    if (present >> k) & 1 == 1 { row[k] = items[(present & ((u64(1) << k) - 1)).count_ones()] }
+  }
 
-  var source = [u8(0); row_size], bytes = [u8(0); row_size], flags = [u8(0); row_size]
-  for k in 0..row_size { source[k] = items[k] }
+  row
+}
+
+inline fn spread(present: u64, items: Row) -> Row {
+  tested claim same as plain_spread
+
+  if has_avx512() { return simd512.expand_u8x64(items, present) }
+
+  var bytes = [u8(0); row_size], flags = [u8(0); row_size]
   for k in 0..row_size { bytes[k] = u8.wrap(present >> (k / 8 * 8)) }
   for k in 0..row_size { flags[k] = min(bytes[k] & u8(1 << (k % 8)), 1) }
 
   eights = plus_slid(plus_slid(plus_slid(flags, 1), 2), 4)
   so_far = plus_slid(plus_slid(plus_slid(eights, 8), 16), 32)
   var row = [u8(0); row_size]
-  for k in 0..row_size { row[k] = source[(so_far[k] -% 1) % row_size] }
+  for k in 0..row_size { row[k] = items[(so_far[k] -% 1) % row_size] }
   for k in 0..row_size {
     row[k] = if flags[k] != 0 { row[k] } else { 0 }
   }
@@ -153,7 +180,10 @@ inline fn place_in_bitmap(packed: [u8], offset: u8) -> Int? {
   if up_to >> (row_size - 1) == 0 { return none }
 
   var place = (up_to <<% 1).count_ones()
-  for r in 0..offset / row_size { place += packed.load_le64(r * 8).count_ones() }
+  for r in 0..row_count - 1 {
+    place += packed.load_le64(r * 8).count_ones() * Int(r < offset / row_size)
+  }
+
   place
 }
 
@@ -179,7 +209,7 @@ pub simd fn unpack(label: Label, packed: [u8]) -> Cell {
     unpack_bitmap(label, packed, edit cell)
   } else if label.count > 0 {
     listed = unpack_list(label, packed)
-    for i, offset in listed.offsets { cell[offset] = listed.strengths[i] }
+    for i, offset in listed.offsets[..label.count] { cell[offset] = listed.strengths[i] }
   }
 
   cell

@@ -41,9 +41,10 @@ pub inline fn tier_of(total: u32, energy: u32) -> u32 {
   tier
 }
 
-// A wish's part of all the weight, in units that keep this module's sums within 64 bits.
-pub const whole_share = 1 << 18
-pub type Share = u32 where it <= whole_share
+// A wish's part of all the weight, which is `whole_share`. That leaves room in 16 bits for
+// the rounding in plan.stet.
+pub type Share = u16
+pub const whole_share = 0xfe00
 
 const cut_count = 8
 

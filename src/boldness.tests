@@ -11,7 +11,7 @@ test "a formula is put in the mildest tier whose ceiling isn't below it" {
 
 test "the bound is met by a formula that follows the wishes, or whose total is the limit" {
   var reach = Reach.new(4)
-  for share in [u32(3), 4] { reach.add(share) }
+  for share in [u16(3), 4] { reach.add(share) }
   expect reach.most(Boldness { total: 70, energy: 30 * 30 + 40 * 40 }) == 3 * 30 + 4 * 40
 
   reach = Reach.new(8)

@@ -1,8 +1,8 @@
 // What a search works out from the weights, before it reads any postings.
 //
 // A score can need 64 bits, which is too wide for quick vector code. So formulas are first sifted
-// by a rough score of 32 bits, which has each weight's share of the whole in place of the weight.
-// Shares are rounded up, so that the sifting never loses a winner.
+// by a rough score of 16 bits, which has each weight's share of the whole in place of the weight,
+// and drops the low byte of each product. Both are rounded up, so the sifting never loses a winner.
 
 import arrays
 import ./boldness { Boldness, Reach, Share, whole_share }
@@ -12,8 +12,15 @@ pub const max_weight = 1_000_000_000_000
 
 pub type Weight = Int where 1 <= it <= max_weight
 
-// With no more than this many of the largest weight, a score always fits in 64 bits.
-pub const max_wishes = 1 << 15
+// An index has no more ingredients than this. So a score fits in 64 bits, and a rough one in 16.
+pub const max_wishes = 255
+
+pub inline fn rough(share: Share, strength: u8) -> u16 {
+  u16((u32(u16(strength) << 8) * u32(share)) >> 16) + min(strength, 1)
+}
+
+// The lowest rough score that goes with a sum of shares times strengths.
+fn roughened(sum: Int) -> u32 { u32(sum.ceil_div(256)) }
 
 // A formula's rough score is a fraction of what it has so far, plus what it would score if the
 // wishes so far had lost that fraction of their shares. The second part is limited by its boldness,
@@ -40,7 +47,7 @@ pub fn Plan.new(take weights: List<Weight>) -> Plan {
 
   total_weight = weights.sum(weight => Int(weight))
   shares: List<Share> = weights.map(
-    weight => u32(weight.mul_div(whole_share, total_weight, :up) else panic("a share is too large"))
+    weight => u16(weight.mul_div(whole_share, total_weight, :up) else panic("a share is too large"))
   )
   order = List<Size>.filled_by(weights.size, wish => wish).sorted_by(wish => -weights[wish])
   var whole = Reach.new(shares[order[0]])
@@ -59,17 +66,25 @@ pub fn Plan.new(take weights: List<Weight>) -> Plan {
   Plan { weights, turns, total_weight }
 }
 
-// The lowest rough score that a formula can have if it beats the threshold.
-pub fn Plan.target(self, threshold: Int) -> u32 {
-  require 0 <= threshold <= @total_weight * max_strength
+// The lowest sum of shares times strengths that a formula can have if it beats the threshold.
+fn Plan.least_sum(self, threshold: Int) -> Int {
+  (threshold + 1).mul_div(whole_share, @total_weight, :up) else panic("a threshold is too large")
+}
 
-  u32((threshold + 1).mul_div(whole_share, @total_weight, :up) else panic("a target is too large"))
+// `score` is the lowest rough score that a winner can have.
+pub type Target { sum: Int, pub readonly score: u16 }
+
+pub fn Plan.target(self, threshold: Int) -> Target {
+  require 0 <= threshold < @total_weight * max_strength
+
+  sum = @least_sum(threshold)
+  Target { sum, score: u16(roughened(sum)) }
 }
 
 // Whether a formula within the ceiling might beat the threshold.
 pub fn Plan.can_win(self, ceiling: Boldness, threshold: Int) -> Bool {
   threshold < @total_weight * max_strength
-    and @turns[0].reaches[0].most(ceiling) >= @target(threshold)
+    and @turns[0].reaches[0].most(ceiling) >= @least_sum(threshold)
 }
 
 // The most that the second part can be for each fraction.
@@ -80,8 +95,10 @@ pub fn Turn.outlook(self, ceiling: Boldness) -> Outlook {
 }
 
 // The lowest rough score that a formula can have as the turn begins, if it's to reach the target.
-pub inline fn Outlook.needed(self, target: u32) -> u32 {
+pub inline fn Outlook.needed(self, target: Target) -> u16 {
   var needed = 0
-  for halvings, rest in @rests { needed = max(needed, max(target - rest, 0) << halvings) }
-  u32(needed)
+  for halvings, rest in @rests { needed = max(needed, max(target.sum - rest, 0) << halvings) }
+
+  // Scores only rise, so whatever has reached the target already is kept.
+  u16(min(roughened(needed), target.score))
 }

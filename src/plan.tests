@@ -14,13 +14,13 @@ fn expect_kept(wishes: [(Weight, u8)]) {
   plan = Plan.new(wishes.map(wish => wish.0))
   expect plan.can_win(ceiling, score - 1)
   target = plan.target(score - 1)
-  var so_far = u32(0)
+  var so_far = u16(0)
   for turn in plan.turns {
     expect so_far >= turn.outlook(ceiling).needed(target)
-    so_far += turn.share * wishes[turn.wish].1
+    so_far += rough(turn.share, wishes[turn.wish].1)
   }
 
-  expect so_far >= target
+  expect so_far >= target.score
 }
 
 type Wishes = List<(Weight, u8)> where it.size <= 255
@@ -53,5 +53,5 @@ test "a mild tier is ruled out, and so is a weak start in a bold one" {
   // To score 490, the heavier wish needs a strength of 66.5. The fraction of a quarter shows
   // that it needs 490 - 100 * sqrt(3 * 3 + 3 * 3), which is 65.7.
   needed = plan.turns[1].outlook(ceiling).needed(plan.target(489))
-  expect needed / plan.turns[0].share == 65
+  expect Int(needed) * 256 / plan.turns[0].share == 65
 }
