@@ -1,6 +1,5 @@
 // Words what the commands print.
 
-import unicode
 import ./layout { Contents }
 import ./ranking { Match }
 import ./wishes { Wish }
@@ -50,36 +49,106 @@ pub fn recipe(names: [Text], strengths: [u8]) -> Text {
   table_of(rows)
 }
 
-// The first column is aligned left, and the rest right.
+const column_gap = 2
+
+// The first column is aligned left, and the rest right. Every cell is ASCII.
 fn table_of(rows: [List<Text>]) -> Text {
-  unicode.format_table(rows, List.filled_by(rows[0].size, i => if i == 0 {
-    unicode.Align.left
-  } else {
-    :right
-  }))
+  var widths = List.filled(rows[0].size, 0)
+  for row in rows {
+    for column, cell in row { widths[column] = max(widths[column], cell.size) }
+  }
+
+  var text = ""
+  for row in rows { text.add(line_of(row, widths)) }
+  text
+}
+
+fn line_of(cells: [Text], widths: [Int]) -> Text {
+  var line = cells[0].pad_end(widths[0])
+  for column in 1..cells.size {
+    line.add(cells[column].pad_start(column_gap + widths[column]))
+  }
+
+  line.push('\n')
+  line
+}
+
+// Writes a number so that its digits end at the end of `field`.
+inline fn write_number(number: Int, edit field: [u8]) {
+  var rest = u64(number)
+  for edit byte in reverse field {
+    byte = '0' + u8(rest % 10)
+    rest /= 10
+    if rest == 0 { return }
+  }
+
+  panic("a number is wider than its column")
+}
+
+// A wish's cells all have one form, which lines up the signs. `after_strength` is how much of it
+// follows the strength.
+data Form { blank: Text, after_strength: Size }
+
+fn form_of(weight: Int) -> Form {
+  ending = " = " + " ".repeat("{weight * 255}".size)
+  Form { blank: "{weight} x    {ending}", after_strength: ending.size }
 }
 
 // Shows each contribution as its weight times its strength. A formula's number has no commas, so
-// that it can be pasted into a command.
+// that it can be pasted into a command. There can be millions of cells, so they're written in
+// place.
 pub fn ranking(wish_list: [Wish], matches: [Match]) -> Text {
+  forms = wish_list.map(wish => form_of(wish.weight))
   var heading: List<Text> = ["rank", "formula", "score"]
-  for wish in wish_list { heading.push(wish.ingredient) }
+  var widths: List<Int> = [
+    "{matches.size}".size,
+    "{matches.max_by(found => found.formula)?.formula else 0}".size,
+    "{matches.max_by(found => found.score)?.score else 0}".size,
+  ]
 
-  var rows: List<List<Text>> = [heading]
-  for i, found in matches {
-    var row: List<Text> = ["{i + 1}", "{found.formula}", "{found.score}"]
-    for column, wish in wish_list { row.push(contribution(wish.weight, found.strengths[column])) }
-    rows.push(row)
+  for i, wish in wish_list {
+    heading.push(wish.ingredient)
+    widths.push(if matches.any(found => found.strengths[i] > 0) { forms[i].blank.size } else { 1 })
   }
 
-  table_of(rows)
+  var ends = List<Int>()
+  for column, edit width in widths {
+    width = max(width, heading[column].size)
+    ends.push(if column == 0 { width } else { ends[column - 1] + column_gap + width })
+  }
+
+  var bytes = line_of(heading, widths).into_bytes()
+  line_size = bytes.size
+  bytes.grow_by(matches.size * line_size, ' ')
+  for i, found in matches {
+    edit line = bytes.chunk(i + 1, line_size)
+    write_number(i + 1, edit line[..u64(i + 1).ilog10() + 1])
+    write_number(found.formula, edit line[..ends[1]])
+    write_number(found.score, edit line[..ends[2]])
+    for wish, form in forms {
+      write_contribution(
+        form,
+        wish_list[wish].weight,
+        found.strengths[wish],
+        edit line[..ends[3 + wish]],
+      )
+    }
+
+    line[line_size - 1] = '\n'
+  }
+
+  bytes.into_text() else panic("the table isn't text")
 }
 
-// The padding lines up the signs in a column.
-fn contribution(weight: Int, strength: u8) -> Text {
-  if strength == 0 { return "-" }
-  product = "{weight * strength}".pad_start("{weight * 255}".size)
-  "{weight} x {"{strength}".pad_start(3)} = {product}"
+fn write_contribution(form: Form, weight: Int, strength: u8, edit field: [u8]) {
+  if strength == 0 {
+    field[field.size - 1] = '-'
+    return
+  }
+
+  field[field.size - form.blank.size..].copy_from(form.blank)
+  write_number(strength, edit field[..field.size - form.after_strength])
+  write_number(weight * strength, edit field)
 }
 
 pub fn skipping(wish_list: [Wish], blocks: [Size], unpacked: [Size]) -> Text {
