@@ -74,6 +74,7 @@ fn read_directory(bytes: [u8], file_size: Size) -> Directory {
   tiers = read_tiers(edit input)
   var segments = List<Segment>(), offset = header_size + bytes.size
   var unplaced = Int(contents.formula_count)
+  segments.reserve(input.rest.size / summary_size)
   for _ in 0..input.le32() {
     summary =
       decode_summary(input.bytes(summary_size), contents) else fail Refusal.damaged_directory
@@ -92,11 +93,21 @@ fn read_directory(bytes: [u8], file_size: Size) -> Directory {
 
 fn read_contents(edit input: cursor.Cursor) -> Contents {
   formula_count = input.le32()
-  var ingredients = List<Ingredient>()
-  for _ in 0..input.u8() {
+  count = input.u8()
+  var ingredients = List<Ingredient>(), hashes = List<u32>()
+  ingredients.reserve(count)
+  hashes.reserve(count)
+  for _ in 0..count {
     text = input.bytes(input.u8()).utf8() else fail Refusal.damaged_directory
     name = Name.of(text) else fail Refusal.damaged_directory
-    if ingredients.any(ingredient => ingredient.name == name) { fail Refusal.damaged_directory }
+
+    // Comparing every pair of names would take as long as a short search.
+    hash = checksum_of(name)
+    if hashes.has(hash) and ingredients.any(ingredient => ingredient.name == name) {
+      fail Refusal.damaged_directory
+    }
+
+    hashes.push(hash)
     posting_count = input.le32()
     if posting_count > formula_count { fail Refusal.damaged_directory }
     ingredients.push(Ingredient { name, posting_count, block_count: input.le32() })

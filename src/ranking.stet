@@ -7,13 +7,14 @@ pub data Match { formula: Formula, score: Int, strengths: List<u8> }
 
 // A higher score wins, and a tie goes to the earlier formula.
 pub fn outranks(a: Match, b: Match) -> Bool {
-  a.score > b.score or (a.score == b.score and a.formula < b.formula)
+  (a.score > b.score) | ((a.score == b.score) & (a.formula < b.formula))
 }
 
 pub type Places = Int where it >= 1
 
-// The heap has the worst leader first, since that's the one to be replaced.
-pub type Leaders { places: Places, floor: Int, heap: Heap<Match> }
+// Formulas wait in `early` until every place is taken, and then move to the heap. That has the
+// worst leader first, since it's the one to be replaced.
+pub type Leaders { places: Places, floor: Int, early: List<Match> = [], heap: Heap<Match> }
 
 // No score up to `floor` is of interest, even while there are places left.
 pub fn Leaders.new(places: Places, floor: Int = 0) -> Leaders {
@@ -34,14 +35,18 @@ pub fn Leaders.offer(edit self, take found: Match) {
   if found.score <= @threshold(found.formula) { return }
   if @heap.size == @places {
     @heap.replace_first(found, (a, b) => outranks(b, a))
-  } else {
-    @heap.push(found, (a, b) => outranks(b, a))
+    return
+  }
+
+  @early.push(found)
+  if @early.size == @places {
+    @heap = Heap.of(replace(edit @early, []), (a, b) => outranks(b, a))
   }
 }
 
 pub fn Leaders.into_unordered(take self) -> List<Match> {
-  Leaders { heap, .. } = take self
-  heap.into_list()
+  Leaders { early, heap, .. } = take self
+  if heap.is_empty() { early } else { heap.into_list() }
 }
 
 // Returns the leaders, best first. If there are places left, every formula that scores above 0 is a

@@ -17,6 +17,22 @@ import ./wand { Goal, Outcome }
 
 pub data Reader { file: read IndexFile, contents: read Contents, segments: [Segment] }
 
+// Fresh memory costs more than the reading does, so each buffer serves many segments.
+type BufferPool { idle: List<List<u8>> = [] }
+
+locked port Buffers = BufferPool { lend, take_back }
+
+fn BufferPool.lend(edit self) -> List<u8> {
+  if @idle.pop() is some(bytes) { return bytes }
+
+  // This is more than a segment usually needs, and what isn't used costs nothing.
+  var bytes = List<u8>()
+  bytes.reserve(1 << 20)
+  bytes
+}
+
+fn BufferPool.take_back(edit self, take bytes: List<u8>) { @idle.push(bytes) }
+
 fn Reader.read_table(self, segment: Segment) -> List<Part> {
   bytes = @file.read(segment.offset, segment.summary.table_size(@contents.ingredients.size))
   segments.decode_table(segment.summary, bytes) else fail Refusal.damaged_segment
@@ -51,11 +67,14 @@ pub fn Reader.find(self, wished: [Size], request: Request) -> Outcome {
     postings: postings * segment.summary.formula_count / @contents.formula_count,
   })
 
-  search.run(
-    request,
-    prospects,
-    (number, goal) => @search_segment(@segments[number], wished, request, goal),
-  )
+  with Buffers = BufferPool {} {
+    search.run(request, prospects, (number, goal) => {
+      var bytes = Buffers.lend()
+      outcome = @search_segment(@segments[number], wished, request, goal, edit bytes)
+      Buffers.take_back(bytes)
+      outcome
+    })
+  }
 }
 
 fn Reader.search_segment(
@@ -64,9 +83,10 @@ fn Reader.search_segment(
   wished: [Size],
   request: Request,
   goal: Goal,
+  edit bytes: List<u8>,
 ) -> Outcome {
   table = @read_table(segment)
-  var bytes = List.filled(wished.sum(ingredient => table[ingredient].size) + room, u8(0))
+  bytes.grow_to(wished.sum(ingredient => table[ingredient].size) + room, 0)
   var starts: List<Size> = [0]
   for wish, ingredient in wished {
     starts.push(starts[wish] + table[ingredient].size)
@@ -84,24 +104,41 @@ fn Reader.search_segment(
     fail Refusal.mislabeled_block
   }
 
-  @name_formulas(segment, table[@contents.ingredients.size..], edit outcome.matches)
+  @name_formulas(segment, table[@contents.ingredients.size..], edit outcome.matches, edit bytes)
   outcome
 }
 
+// With this many, one read of all their rosters is quicker than one for each.
+const many_matches = 16
+
 // Replaces each match's position with its formula.
-fn Reader.name_formulas(self, segment: Segment, rosters: [Part], edit matches: [Match]) {
-  cells = matches.map(found => found.formula / cell_size)
-  start = rosters[cells.min() else return].start
-  bytes = @file.read(segment.offset + start, rosters[cells.max() else return].end() - start)
-  for i, edit found in matches {
-    part = rosters[cells[i]]
-    numbers = open_roster(segment, cells[i], part, bytes[part.start - start..part.end() - start])
-    found.formula = numbers.formula_at(found.formula % cell_size) catch _ {
-      fail Refusal.damaged_segment
+fn Reader.name_formulas(
+  self,
+  segment: Segment,
+  rosters: [Part],
+  edit matches: [Match],
+  edit bytes: List<u8>,
+) {
+  matches.sort_by(found => found.formula)
+  last = rosters[(matches.last() else return).formula / cell_size]
+  var done = 0, start = 0, end = 0
+  while done < matches.size {
+    cell = matches[done].formula / cell_size
+    part = rosters[cell]
+    if part.end() > end {
+      (start, end) = (part.start, if matches.size < many_matches { part.end() } else { last.end() })
+      bytes.grow_to(end - start, 0)
+      @file.read_into(segment.offset + start, edit bytes[..end - start])
     }
 
-    if not (segment.summary.first <= found.formula <= segment.summary.last) {
-      fail Refusal.damaged_segment
+    numbers = open_roster(segment, cell, part, bytes[part.start - start..part.end() - start])
+    while edit matches.get(done) is some(found) and found.formula / cell_size == cell {
+      found.formula = numbers.formula_at(found.formula % cell_size) catch _ {
+        fail Refusal.damaged_segment
+      }
+
+      if not segment.summary.spans(found.formula) { fail Refusal.damaged_segment }
+      done += 1
     }
   }
 }
@@ -109,14 +146,15 @@ fn Reader.name_formulas(self, segment: Segment, rosters: [Part], edit matches: [
 // Returns the formula's strength for each ingredient, which is 0 for most.
 pub fn Reader.strengths_in(self, formula: Formula) -> List<u8> {
   // It's usually a winner that's asked for, so the boldest segments are tried first.
-  var likely = @segments.filter(segment => segment.summary.first <= formula <= segment.summary.last)
+  var likely = @segments.filter(segment => segment.summary.spans(formula))
   likely.sort_by(segment => -Int(segment.ceiling.energy))
   for segment in likely {
     table = @read_table(segment)
     position = @position_of(formula, segment, table[@contents.ingredients.size..]) else continue
+    var bytes = List<u8>()
     return List.filled_by(
       @contents.ingredients.size,
-      ingredient => @strength_at(segment, table, ingredient, position),
+      ingredient => @strength_at(segment, table, ingredient, position, edit bytes),
     )
   }
 
@@ -147,11 +185,12 @@ fn Reader.strength_at(
   table: [Part],
   ingredient: Size,
   position: Size,
+  edit bytes: List<u8>,
 ) -> u8 {
   part = table[ingredient]
-  var bytes = List.filled(Int(part.size) + room, u8(0))
+  bytes.grow_to(Int(part.size) + room, 0)
   @file.read_into(segment.offset + part.start, edit bytes[..part.size])
-  list = @open_list(segment, table, ingredient, bytes)
+  list = @open_list(segment, table, ingredient, bytes[..Int(part.size) + room])
   cell = list.unpack(position / cell_size) catch _ {
     fail Refusal.damaged_list(@contents.ingredients[ingredient].name)
   }

@@ -53,14 +53,21 @@ pub fn open(bytes: [u8], size: Size) -> Roster fails Malformed {
 pub simd fn Roster.formula_at(self, offset: Size) -> Formula fails Malformed {
   require offset < @size
 
-  var skipped = 0
-  match @width {
-    1 => for i in 0..offset { skipped += @gaps[i] }
-    2 => for i in 0..offset { skipped += @gaps.load_le16(2 * i) }
-    else => for i in 0..offset { skipped += @gaps.load_le32(4 * i) }
+  skipped = match @width {
+    1 => narrow_sum(offset, i => @gaps[i])
+    2 => narrow_sum(offset, i => @gaps.load_le16(2 * i))
+    else => @gaps[..4 * offset].load_le32s(gap => gap).sum()
   }
 
   u32.of(@first + offset + skipped) else fail Malformed {}
+}
+
+inline fn narrow_sum(count: Size, item: fn(Size) -> u16) -> Int {
+  require count < cell_size
+
+  var sum = u32(0)
+  for i in 0..count { sum += item(i) }
+  sum
 }
 
 // Adds all the numbers to `formulas`.

@@ -29,6 +29,8 @@ pub data Summary {
 
 pub fn Summary.cell_count(self) -> Size { @formula_count.ceil_div(cell_size) }
 
+pub fn Summary.spans(self, formula: Formula) -> Bool { @first <= formula <= @last }
+
 pub fn Summary.formulas_in(self, cell: Size) -> Size {
   require cell < @cell_count()
 
