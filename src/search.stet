@@ -12,10 +12,11 @@ import ./wand { Goal, Outcome }
 // `postings` of the wishes' postings.
 pub data Prospect { ceiling: Boldness, first: Formula, postings: Size }
 
-// Starting the other cores costs about as much as searching `solo_postings`. So that many are
-// searched alone, and the rest in waves, whose segments share a threshold. The waves don't depend
-// on the number of cores, so neither does the report of unpacked blocks.
-pub data Pace { solo_postings: Size = 400_000, wave_size: Size = 16 }
+// Starting the other cores takes as long as a whole short search. So segments are searched one at a
+// time until `trial` postings have set a threshold. If that still leaves `worth_sharing` of them,
+// the rest go in waves, whose segments share a threshold. None of this depends on the number of
+// cores, so neither does the report of unpacked blocks.
+pub data Pace { trial: Size = 400_000, worth_sharing: Size = 2_000_000, wave_size: Size = 32 }
 
 pub data Request { plan: Plan, formula_count: Formula, places: Places, pace: Pace = Pace {} }
 
@@ -40,18 +41,28 @@ pub fn run<E: Copy>(
   waiting.reverse()
 
   var leaders = Leaders.new(places), unpacked = List<Size>.filled(plan.weights.size, 0)
-  var searched = 0
+  var searched = 0, is_shared: Bool? = none
   while not waiting.is_empty() {
-    wave_size = if searched < pace.solo_postings { 1 } else { pace.wave_size }
-    wave = next_wave(plan, prospects, leaders, wave_size, edit waiting)
-    postings = wave.sum(job => prospects[job.number].postings)
-    outcomes = if wave.size == 1 or postings < pace.solo_postings {
+    if is_shared is none and searched >= pace.trial {
+      var rest = copy waiting
+      jobs = next_wave(plan, prospects, leaders, rest.size, edit rest)
+      is_shared = jobs.sum(job => job.postings) >= pace.worth_sharing
+    }
+
+    wave = next_wave(
+      plan,
+      prospects,
+      leaders,
+      if is_shared == true { pace.wave_size } else { 1 },
+      edit waiting,
+    )
+    searched += wave.sum(job => job.postings)
+    outcomes = if wave.size <= 1 {
       wave.map(job => search_segment(job.number, Goal { places, floor: job.floor }))
     } else {
       cores.map(wave, job => search_segment(job.number, Goal { places, floor: job.floor }))
     }
 
-    searched += postings
     for outcome in take outcomes {
       for wish, count in outcome.unpacked { unpacked[wish] += count }
       for found in take outcome.matches { leaders.offer(found) }
@@ -61,7 +72,7 @@ pub fn run<E: Copy>(
   Outcome { matches: leaders.finish(formula_count, plan.weights.size), unpacked }
 }
 
-data Job { number: Size, floor: Int }
+data Job { number: Size, floor: Int, postings: Size }
 
 // Takes segments from the end of `waiting`, and drops those that can't hold a winner.
 fn next_wave(
@@ -79,7 +90,7 @@ fn next_wave(
     // A tier's segments come together, so one verdict usually does for them all.
     if hopeless == (ceiling, floor) { continue }
     if plan.can_win(ceiling, floor) {
-      wave.push(Job { number, floor })
+      wave.push(Job { number, floor, postings: prospects[number].postings })
     } else {
       hopeless = (ceiling, floor)
     }

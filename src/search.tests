@@ -81,7 +81,7 @@ fn expect_exact(columns: [Column], places: Places) {
 
   request = Request {
     ..request_for(columns, places),
-    pace: Pace { solo_postings: 200, wave_size: 3 },
+    pace: Pace { trial: 200, worth_sharing: 200, wave_size: 3 },
   }
 
   shelves = shelve(columns, Shelving { tier_width: 25, segment_size: 600 })
