@@ -14,7 +14,7 @@ pub fn save(path: Path, order: Order) -> Progress {
   var progress = Progress.new()
   file_changes.save_by_writer(path, (edit output) => {
     output.add(order.encode_front(progress))
-    (output, progress) = indexer.run(order, output.take(), (edit sink, bytes) => sink.add(bytes))
+    progress = indexer.run(order, bytes => output.add(bytes))
     output.rewrite(0, order.encode_front(progress))
   })
 
@@ -23,7 +23,8 @@ pub fn save(path: Path, order: Order) -> Progress {
 
 // This is for /dev/null, where the front can't be written last.
 fn save_from_memory(path: Path, order: Order) -> Progress {
-  (segments, progress) = indexer.run(order, List<u8>(), (edit all, bytes) => all.extend(bytes))
+  var segments = List<u8>()
+  progress = indexer.run(order, bytes => segments.extend(bytes))
   io.save_with(path, add => {
     add(order.encode_front(progress))
     add(segments)

@@ -1,26 +1,28 @@
 // Turns generated formulas into the segments of an index, on all cores.
 //
-// There are two kinds of job. One generates a run of formulas and sorts them by tier, and they then
-// wait in a pile for each tier. The other turns a full pile into a segment. Results are taken in
-// order, so the index is the same on any number of cores, and only the piles stay in memory.
+// It works in rounds, like an assembly line. In each round, some workers generate a run of formulas
+// each and sort them by tier. Meanwhile a worker for each tier packs the formulas of the round
+// before, and the segments that were finished in that round are written. So little is ever held in
+// memory, and the index is the same on any number of cores.
 
-import cores
+import parallel
 import cpu/simd512
-import ./batch { Batch, slot_count }
+import ./batch { Batch, Recipe, slot_count }
 import ./boldness { tier_count }
 import ./catalog { ingredient_count }
 import ./directory
 import ./formula { Formula }
 import ./layout { Contents, Ingredient }
 import ./posting_list { Counts, SegmentSize, max_formulas }
-import ./segment { Encoded, Encoder, Group, Summary }
+import ./segment { Encoded, Encoder, Summary }
 
-// `run_size` makes no difference to the index.
+const runs_per_round = 16
+
 pub data Order {
   seed: u64,
   formula_count: Formula,
   segment_size: SegmentSize = max_formulas,
-  run_size: SegmentSize = 16_384,
+  run_size: SegmentSize = 8192,
 }
 
 // The most segments that the order can need.
@@ -49,118 +51,83 @@ pub fn Order.file_size(self, progress: Progress) -> Size {
   @encode_front(progress).size + progress.summaries.sum(summary => summary.size)
 }
 
-data Pile { tier: u8, formula_count: Size = 0, groups: List<Group> = [] }
-
-type Job = generate(seed: u64, first: Int, last: Int) | encode(Pile)
-type Product = groups(List<Group>) | segment(Encoded)
-
-type Backlog {
-  order: Order,
-  generated: Size = 0,
-  open: List<Pile>,
-  full: Deque<Pile> = Deque(),
-  idle_encoders: List<Encoder> = [],
-}
-
-locked port Work = Backlog { next_job, add_groups, close_piles, take_encoder, return_encoder }
-
-fn Backlog.next_job(edit self) -> Job? {
-  if @full.pop_front() is some(pile) { return :encode(pile) }
-  if @generated == @order.formula_count { return none }
-
-  first = @generated + 1
-  @generated = min(@generated + @order.run_size, @order.formula_count)
-  :generate(@order.seed, first, @generated)
-}
-
-fn Backlog.add_groups(edit self, take groups: List<Group>) {
-  for tier, group in take groups {
-    var rest = group
-    while not rest.formulas.is_empty() {
-      edit pile = @open[tier]
-      fitting = min(rest.formulas.size, @order.segment_size - pile.formula_count)
-      later = Group {
-        formulas: rest.formulas.split_off(fitting),
-        recipes: rest.recipes.split_off(fitting),
-      }
-
-      pile.groups.push(replace(edit rest, later))
-      pile.formula_count += fitting
-      if pile.formula_count == @order.segment_size { @close_pile(tier) }
-    }
-  }
-}
-
-fn Backlog.close_pile(edit self, tier: Size) {
-  @full.push_back(replace(edit @open[tier], Pile { tier: u8(tier) }))
-}
-
-fn Backlog.close_piles(edit self) {
-  for tier in 0..tier_count {
-    if @open[tier].formula_count > 0 { @close_pile(tier) }
-  }
-}
-
-fn Backlog.take_encoder(edit self) -> Encoder { @idle_encoders.pop() else Encoder.new() }
-
-fn Backlog.return_encoder(edit self, take encoder: Encoder) { @idle_encoders.push(encoder) }
-
-// Passes each segment's bytes to `write`, in order.
-pub fn run<S: Owned, E: Copy>(
-  order: Order,
-  take sink: S,
-  write: concurrent fn(edit S, [u8]) fails E,
-) -> (S, Progress) {
-  open = List.filled_by(tier_count, tier => Pile { tier: u8(tier) })
-  with Work = Backlog { order, open } {
-    var output = (sink, Progress.new())
-
-    // The first round generates every formula, and the second encodes the piles that are left.
-    for _ in 0..2 {
-      (output, _) = cores.fold_stream(
-        (),
-        (edit _) => Work.next_job(),
-        :in_order,
-        output,
-        (take job) => work_on(job),
-        (edit so_far, take product) => match take product {
-          :groups(groups) => Work.add_groups(groups)
-          :segment(encoded) => {
-            write(edit so_far.0, encoded.bytes)
-            so_far.1.add(encoded)
-          }
-        },
-      )
-
-      Work.close_piles()
-    }
-
-    output
-  }
-}
-
 fn Progress.add(edit self, encoded: Encoded) {
   @summaries.push(encoded.summary)
   for ingredient, counts in encoded.counts { @counts[ingredient].add(counts) }
 }
 
-fn work_on(job: Job) -> Product {
-  match job {
-    :generate(seed, first, last) => :groups(generate(seed, first, last))
-    :encode(pile) => {
-      var encoder = Work.take_encoder()
-      encoded = encoder.encode(pile.tier, pile.groups)
-      Work.return_encoder(encoder)
-      :segment(encoded)
+// A run's formulas in one tier, each with its recipe.
+data Group { formulas: List<Formula> = [], recipes: List<Recipe> = [] }
+
+// A run has a group for each tier.
+type Run = List<Group>
+
+type Packer { encoder: Encoder, finished: List<Encoded> = [] }
+
+type Worker = packer(Packer) | generator(Run)
+
+// Passes each segment's bytes to `write`.
+pub fn run<E>(order: Order, write: nonblocking fn([u8]) fails E) -> Progress {
+  var runs = List.filled(runs_per_round, List.filled(tier_count, Group {}))
+  var workers =
+    List.filled_by(tier_count, tier => Worker.packer(Packer { encoder: Encoder.new(u8(tier)) }))
+  for groups in runs { workers.push(:generator(groups)) }
+
+  var progress = Progress.new(), finished = List<Encoded>()
+  round_count = Int(order.formula_count).ceil_div(runs_per_round * order.run_size)
+  for round in 0..=round_count {
+    _ = parallel.both_complete(
+      () => for encoded in finished { write(encoded.bytes) },
+      () => workers.parallel_each((number, edit worker) => match edit worker {
+        :packer(packer) => {
+          for groups in runs { packer.add(groups[number], order.segment_size) }
+          if round == round_count { packer.end_segment() }
+        }
+        :generator(groups) =>
+          generate(order, round * runs_per_round + number - tier_count, edit groups)
+      }),
+    )
+
+    finished.clear()
+    for number, edit worker in workers {
+      match edit worker {
+        :packer(packer) => finished.append(replace(edit packer.finished, []))
+        :generator(groups) => swap(edit groups, edit runs[number - tier_count])
+      }
     }
+
+    for encoded in finished { progress.add(encoded) }
+  }
+
+  for encoded in finished { write(encoded.bytes) }
+  progress
+}
+
+fn Packer.add(edit self, group: Group, segment_size: SegmentSize) {
+  var at = 0
+  while at < group.formulas.size {
+    end = min(at + segment_size - @encoder.formulas.size, group.formulas.size)
+    @encoder.add(group.formulas[at..end], group.recipes[at..end])
+    if @encoder.formulas.size == segment_size { @end_segment() }
+    at = end
   }
 }
 
-// Returns a group for each tier.
-simd fn generate(seed: u64, first: Int, last: Int) -> List<Group> {
-  var groups = List.filled(tier_count, Group {}), made = Batch.new()
-  for start in first..=last by batch.size {
-    made.generate(seed, u32(start))
+fn Packer.end_segment(edit self) {
+  if not @encoder.formulas.is_empty() { @finished.push(@encoder.finish()) }
+}
+
+// Replaces the groups with those of the order's run of that number, which may be past its end.
+simd fn generate(order: Order, number: Int, edit groups: [Group]) {
+  for edit group in groups {
+    group.formulas.clear()
+    group.recipes.clear()
+  }
+
+  var made = Batch.new()
+  last = min((number + 1) * order.run_size, order.formula_count)
+  for start in number * order.run_size + 1..=last by batch.size {
+    made.generate(order.seed, u32(start))
     tiers = tiers_of(made)
     for i in 0..min(batch.size, last + 1 - start) {
       edit group = groups[tiers[i]]
@@ -168,8 +135,6 @@ simd fn generate(seed: u64, first: Int, last: Int) -> List<Group> {
       group.recipes.push(made.recipe(i))
     }
   }
-
-  groups
 }
 
 // A formula's total is under this, so one sum can carry its energy above that.

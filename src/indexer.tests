@@ -3,7 +3,7 @@ import ./generator
 
 // Returns each tier's segments.
 fn index_plainly(order: Order) -> List<List<List<u8>>> {
-  var groups = List.filled(tier_count, List<Group>()), encoder = Encoder.new()
+  var groups = List.filled(tier_count, List<Group>())
   for formula in 1..=order.formula_count {
     var recipe = Recipe {
       ingredients: [batch.no_ingredient; slot_count],
@@ -21,11 +21,16 @@ fn index_plainly(order: Order) -> List<List<List<u8>>> {
     groups[tier].push(Group { formulas: [formula], recipes: [recipe] })
   }
 
-  groups.map(tier => tier.chunks(order.segment_size).map(run => encoder.encode(0, run).bytes))
+  groups.map(tier => tier.chunks(order.segment_size).map(members => {
+    var encoder = Encoder.new(0)
+    for member in members { encoder.add(member.formulas, member.recipes) }
+    encoder.finish().bytes
+  }))
 }
 
 fn index_in_memory(order: Order) -> List<List<List<u8>>> {
-  (written, progress) = run(order, List<List<u8>>(), (edit all, bytes) => all.push(bytes))
+  var written = List<List<u8>>()
+  progress = run(order, bytes => written.push(bytes))
   expect written.size <= order.capacity()
   expect order.encode_front(progress).size == order.encode_front(Progress.new()).size
 
@@ -34,22 +39,14 @@ fn index_in_memory(order: Order) -> List<List<List<u8>>> {
   tiers
 }
 
-test "no formula is lost, repeated or misplaced at the edge of a batch, a run or a segment" {
+test "no formula is lost, repeated or misplaced at the edge of a batch, a run, a round or a segment" {
   order = Order {
     seed: 7,
-    formula_count: u32(each(0, 1, 5, 6, 255, 256, 257, 487)),
+    formula_count: u32(each(0, 1, 5, 6, 79, 80, 81, 255, 256, 257, 487)),
     segment_size: 20,
   }
 
   expected = index_plainly(order)
   expect index_in_memory(Order { ..order, run_size: 5 }) == expected
   expect index_in_memory(order) == expected
-}
-
-test "the segments come in the same order however the cores take turns" {
-  order = Order { seed: 7, formula_count: 12, segment_size: 3, run_size: 2 }
-  expected = run(order, (), (edit _, _) => {}).1
-  simulate(() => {
-    expect run(order, (), (edit _, _) => {}).1 == expected
-  })
 }

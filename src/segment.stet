@@ -44,39 +44,48 @@ pub fn Summary.table_size(self, list_count: Size) -> Int {
 // `counts` has one for each ingredient.
 pub data Encoded { summary: Summary, counts: List<Counts>, bytes: List<u8> }
 
-// Formulas in order, each with its recipe.
-pub data Group { formulas: List<Formula> = [], recipes: List<Recipe> = [] }
-
 // A cell's strengths for each byte that an ingredient can be. The rows are longer than a cell so
 // that they don't compete for the same few places in the processor's cache.
 type Grid = [[u8; cell_size + 64]; 256]
 
-// Keeps its memory from one segment to the next.
-pub type Encoder { grid: Box<Grid>, writers: List<Writer> }
+// Packs one tier's formulas as they come, and keeps its memory from one segment to the next.
+pub type Encoder {
+  tier: u8,
+  grid: Box<Grid>,
+  writers: List<Writer>,
+  pub readonly formulas: List<Formula> = [],
+}
 
-pub fn Encoder.new() -> Encoder {
+pub fn Encoder.new(tier: u8) -> Encoder {
   Encoder {
+    tier,
     grid: Box.of([[u8(0); cell_size + 64]; 256]),
     writers: List.filled(ingredient_count, Writer.new()),
   }
 }
 
-pub fn Encoder.encode(edit self, tier: u8, groups: [Group]) -> Encoded {
-  var offset = 0, formulas = List<Formula>()
-  for group in groups {
-    formulas.extend(group.formulas)
-    var rest = group.recipes[..]
-    while not rest.is_empty() {
-      fitting = rest.first_items(cell_size - offset)
-      scatter(fitting, offset, edit @grid.value)
-      rest = rest[fitting.size..]
-      offset = (offset + fitting.size) % cell_size
-      if offset == 0 { end_cell(edit @grid.value, edit @writers) }
-    }
-  }
+pub fn Encoder.add(edit self, formulas: [Formula], recipes: [Recipe]) {
+  require formulas.size == recipes.size, @formulas.size + formulas.size <= posting_list.max_formulas
 
-  if offset > 0 { end_cell(edit @grid.value, edit @writers) }
-  assemble(tier, formulas, edit @writers)
+  var rest = recipes, offset = @formulas.size % cell_size
+  @formulas.extend(formulas)
+  while not rest.is_empty() {
+    fitting = rest.first_items(cell_size - offset)
+    scatter(fitting, offset, edit @grid.value)
+    rest = rest[fitting.size..]
+    offset = (offset + fitting.size) % cell_size
+    if offset == 0 { end_cell(edit @grid.value, edit @writers) }
+  }
+}
+
+// Makes a segment of the formulas that have been added since the last one.
+pub fn Encoder.finish(edit self) -> Encoded {
+  require not @formulas.is_empty()
+
+  if @formulas.size % cell_size > 0 { end_cell(edit @grid.value, edit @writers) }
+  encoded = assemble(@tier, @formulas, edit @writers)
+  @formulas.clear()
+  encoded
 }
 
 fn scatter(recipes: [Recipe], first_offset: Size, edit grid: Grid) {

@@ -1,24 +1,24 @@
 import ./batch { Batch }
 import ./generator
 
-// Every other formula of `count` batches, in a group for each.
-fn sample(count: Size) -> List<Group> {
+// Encodes every other formula of the first 200 in each of `count` batches.
+fn encode_sample(edit encoder: Encoder, count: Size) -> Encoded {
   var made = Batch.new()
-  List.filled_by(count, number => {
-    first = 1 + number * batch.size
+  for first in 1..count * batch.size by batch.size {
     made.generate(1, u32(first))
-    Group {
-      formulas: List.filled_by(100, i => u32(first + 2 * i)),
-      recipes: List.filled_by(100, i => made.recipe(2 * i)),
-    }
-  })
+    encoder.add(
+      List.filled_by(100, i => u32(first + 2 * i)),
+      List.filled_by(100, i => made.recipe(2 * i)),
+    )
+  }
+
+  encoder.finish()
 }
 
 test "a segment has its formulas' numbers and strengths, even from an encoder that's been used" {
-  var encoder = Encoder.new()
-  _ = encoder.encode(0, sample(1))
-  groups = sample(3)
-  Encoded { summary, bytes, .. } = encoder.encode(7, groups)
+  var encoder = Encoder.new(7)
+  _ = encode_sample(edit encoder, 1)
+  Encoded { summary, bytes, .. } = encode_sample(edit encoder, 3)
   expect (summary.tier, summary.formula_count, summary.first, summary.last) == (7, 300, 1, 711)
 
   parts =
@@ -30,7 +30,7 @@ test "a segment has its formulas' numbers and strengths, even from an encoder th
     roster.open(bytes[part.start..part.end()], summary.formulas_in(cell)).decode(edit formulas)
   }
 
-  expect formulas == groups.flat_map(group => group.formulas)
+  expect formulas == List.filled_by(300, i => u32(1 + i / 100 * batch.size + i % 100 * 2))
 
   var columns = List.filled(ingredient_count, List.filled(300, u8(0)))
   for position, formula in formulas {
@@ -47,8 +47,8 @@ test "a segment has its formulas' numbers and strengths, even from an encoder th
 }
 
 test "a table whose parts overlap or don't fill the segment is refused, though its checksum is right" {
-  var encoder = Encoder.new()
-  Encoded { summary, bytes, .. } = encoder.encode(0, sample(1))
+  var encoder = Encoder.new(7)
+  Encoded { summary, bytes, .. } = encode_sample(edit encoder, 1)
   var table = copy bytes[..summary.table_size(ingredient_count)]
   (at, end) = each((0, u32(0)), (8, summary.size), (table.size - 8, summary.size + 1))
   table.store_le32(at, end)

@@ -42,3 +42,13 @@ expect_text err 'no such file or folder'
 
 expect_exit 0 "$PROGRAM" --help
 expect_text out usage
+
+# The index and the report of skipped blocks are the same on any number of cores.
+wishes='rose musk cedar bergamot amber vanilla jasmine lemon iris sandalwood gunpowder=9'
+for cores in 1 4; do
+  expect_exit 0 env STET_CORES=$cores "$PROGRAM" build index$cores --formulas 2000000
+  expect_exit 0 env STET_CORES=$cores "$PROGRAM" find index$cores $wishes --top 5000
+  grep -v Took out > found$cores
+done
+cmp index1 index4
+cmp found1 found4
