@@ -10,6 +10,7 @@ import cpu/filters
 import cpu/simd
 import cpu/simd512
 import ./formula { Formula }
+import ./boldness
 import ./catalog { family_size, ingredient_count }
 import ./generator {
   family_lottery, max_ingredients, min_ingredients, rank_lottery, strength_lottery, theme_chance,
@@ -19,7 +20,7 @@ pub const size = 256
 pub const slot_count = 16
 
 // An empty slot has a strength of 0, and an ingredient that isn't in the catalog.
-pub data Recipe { ingredients: [u8; slot_count], strengths: [u8; slot_count] }
+pub data Recipe { formula: Formula, ingredients: [u8; slot_count], strengths: [u8; slot_count] }
 
 pub const no_ingredient: u8 = ingredient_count
 
@@ -62,19 +63,52 @@ const families: SmallLottery<1> = shrink<1>(family_lottery)
 const ranks: SmallLottery<3> = shrink<3>(rank_lottery)
 
 // Four tickets to a word, since a gather can't load single bytes.
+const family_words: List<u32> = family_lottery.load_le32s(word => word)
+const rank_words: List<u32> = rank_lottery.load_le32s(word => word)
 const strength_words: List<u32> = strength_lottery.map(step => step + 1).load_le32s(word => word)
+
+type Lanes = [u32; slot_count]
+
+inline fn gather(words: [u32], tickets: Lanes) -> [u8; slot_count] {
+  var found = [u32(0); slot_count], bytes = [u8(0); slot_count]
+  for k in 0..slot_count { found[k] = words[(tickets[k] / 4) % u32(words.size)] }
+  for k in 0..slot_count { found[k] >>= Int(tickets[k] % 4 * 8) }
+  for k in 0..slot_count { bytes[k] = u8.wrap(found[k]) }
+  bytes
+}
+
+// Each of `tickets` has its family's ticket in the low byte, and its rank's in the high half.
+data Draws { tickets: Lanes, strengths: [u8; slot_count] }
+
+inline fn draws_at(states: [u64; slot_count], themes: Lanes) -> Draws {
+  var draws = [u64(0); slot_count], low = [u32(0); slot_count], top = [u32(0); slot_count]
+  for k in 0..slot_count { draws[k] = splitmix.mix(states[k]) }
+  for k in 0..slot_count { low[k] = u32.wrap(draws[k]) }
+  for k in 0..slot_count { top[k] = u32(draws[k] >> 32) }
+  for k in 0..slot_count { top[k] >>= 16 }
+  for k in 0..slot_count {
+    low[k] = if low[k] & 0xff00 < theme_chance << 8 {
+      (low[k] & 0xffff_ff00) | themes[k]
+    } else {
+      low[k]
+    }
+  }
+
+  Draws { tickets: low, strengths: gather(strength_words, top) }
+}
 
 // How far the generator's state has moved on at each slot's draw.
 const strides: List<u64> = List.filled_by(slot_count, slot => u64(slot + 1) *% splitmix.increment)
 
 pub type Batch {
+  first: Formula = 0,
+
   // These have an item for each formula. `missing` is how many ingredients it still needs.
   states: [u64; size] = [0; size],
-  theme_tickets: [u8; size] = [0; size],
+  theme_tickets: [u32; size] = [0; size],
   missing: [u8; size] = [0; size],
 
-  // These have one for each slot. `tickets` has its family's in the low byte, and its rank's in
-  // the high half.
+  // These have one for each slot.
   tickets: [u32; size * slot_count] = [0; size * slot_count],
   ingredients: [u8; size * slot_count] = [0; size * slot_count],
   strengths: [u8; size * slot_count] = [0; size * slot_count],
@@ -84,19 +118,49 @@ pub fn Batch.new() -> Batch { Batch {} }
 
 // Replaces the batch with the formulas from `first` on.
 pub fn Batch.generate(edit self, seed: u64, first: Formula) {
+  @first = first
   @open(seed, first)
   @draw()
   @choose()
   @top_up()
 }
 
-pub inline fn Batch.recipe(self, i: Size) -> Recipe {
-  require i < size
+pub inline fn Batch.recipe(self, i: u8) -> Recipe {
+  Recipe {
+    formula: @first + i,
+    ingredients: slots_of(@ingredients, i),
+    strengths: slots_of(@strengths, i),
+  }
+}
 
-  var ingredients = [u8(0); slot_count], strengths = [u8(0); slot_count]
-  for k in 0..slot_count { ingredients[k] = @ingredients[i * slot_count + k] }
-  for k in 0..slot_count { strengths[k] = @strengths[i * slot_count + k] }
-  Recipe { ingredients, strengths }
+inline fn slots_of(all: [u8; size * slot_count], i: u8) -> [u8; slot_count] {
+  var slots = [u8(0); slot_count]
+  for k in 0..slot_count { slots[k] = all[Int(i) * slot_count + k] }
+  slots
+}
+
+// A formula's total is under this, so one sum can carry its energy above that.
+const total_limit = 1 << 12
+
+// Returns each formula's tier.
+pub simd fn Batch.tiers(self) -> [u8; size] {
+  simd512.enable()
+  var quarters = [u32(0); size * 4], sums = [u32(0); size], tiers = [u8(0); size]
+  for i in 0..size * 4 {
+    four = @strengths.load_le32(4 * i)
+    (a, b, c, d) = (four & 0xff, (four >> 8) & 0xff, (four >> 16) & 0xff, four >> 24)
+    quarters[i] = (a * a + b * b + c * c + d * d) * total_limit + a + b + c + d
+  }
+
+  for i in 0..size {
+    sums[i] = quarters[4 * i] + quarters[4 * i + 1] + quarters[4 * i + 2] + quarters[4 * i + 3]
+  }
+
+  for i in 0..size {
+    tiers[i] = boldness.tier_of(sums[i] % total_limit, sums[i] / total_limit)
+  }
+
+  tiers
 }
 
 const size_choices = max_ingredients - min_ingredients + 1
@@ -108,7 +172,7 @@ simd fn Batch.open(edit self, seed: u64, first: Formula) {
     state = splitmix.mix(key ^ (u64(first) + u64(i))) +% splitmix.increment
     opening = splitmix.mix(state)
     @states[i] = state
-    @theme_tickets[i] = u8.wrap(opening)
+    @theme_tickets[i] = u32.wrap(opening) & 0xff
 
     // This has the same remainder as `opening >> 8`, and fits a lane that vectors can divide.
     folded = (opening >> 38) * ((1 << 30) % size_choices) + ((opening >> 8) & 0x3fff_ffff)
@@ -119,23 +183,13 @@ simd fn Batch.open(edit self, seed: u64, first: Formula) {
 simd fn Batch.draw(edit self) {
   simd512.enable()
   simd.enable_gathers()
-  words = strength_words[..1 << 14]
   for i in 0..size {
     state = @states[i]
-    theme = u32(@theme_tickets[i])
-    var draws = [u64(0); slot_count], low = [u32(0); slot_count], high = [u32(0); slot_count]
-    for k in 0..slot_count { draws[k] = splitmix.mix(state +% strides[k]) }
-    for k in 0..slot_count { low[k] = u32.wrap(draws[k]) }
-    for k in 0..slot_count { high[k] = u32(draws[k] >> 32) }
-    for k in 0..slot_count {
-      is_themed = low[k] & 0xff00 < theme_chance << 8
-      @tickets[i * slot_count + k] = if is_themed { (low[k] & 0xffff_ff00) | theme } else { low[k] }
-    }
-
-    var strengths = [u32(0); slot_count]
-    for k in 0..slot_count { strengths[k] = words[high[k] >> 18] }
-    for k in 0..slot_count { strengths[k] >>= Int((high[k] >> 13) & 24) }
-    for k in 0..slot_count { @strengths[i * slot_count + k] = u8.wrap(strengths[k]) }
+    var states = [u64(0); slot_count]
+    for k in 0..slot_count { states[k] = state +% strides[k] }
+    Draws { tickets, strengths } = draws_at(states, [@theme_tickets[i]; slot_count])
+    for k in 0..slot_count { @tickets[i * slot_count + k] = tickets[k] }
+    for k in 0..slot_count { @strengths[i * slot_count + k] = strengths[k] }
   }
 }
 
@@ -210,6 +264,8 @@ simd fn Batch.choose(edit self) {
 
 // Nothing here branches on a draw, since the processor couldn't predict it.
 simd fn Batch.top_up(edit self) {
+  simd512.enable()
+  simd.enable_gathers()
   var short = [u8(0); size], missing = [u8(0); size]
   for i in 0..size {
     short[i] = u8(i)
@@ -221,12 +277,21 @@ simd fn Batch.top_up(edit self) {
   var count = keep_short(edit short, edit missing, size), stride = strides[slot_count - 1]
   while count > 0 {
     stride +%= splitmix.increment
-    for i, formula in short[..count] {
-      draw = splitmix.mix(@states[formula] +% stride)
-      themed = u8(0) -% u8(Int((draw >> 8) & 0xff < theme_chance))
-      family = family_lottery[(@theme_tickets[formula] & themed) | (u8.wrap(draw) & ~themed)]
-      ingredients[i] = family * family_size + rank_lottery[Int((draw >> 16) & 0xfff)]
-      strengths[i] = strength_lottery[Int(draw >> 48)] + 1
+    for at in 0..count by slot_count {
+      var formulas = [u32(0); slot_count]
+      var states = [u64(0); slot_count]
+      var themes = [u32(0); slot_count]
+      for k in 0..slot_count { formulas[k] = short[at + k] }
+      for k in 0..slot_count { states[k] = @states[formulas[k] % size] +% stride }
+      for k in 0..slot_count { themes[k] = @theme_tickets[formulas[k] % size] }
+      draws = draws_at(states, themes)
+
+      var rank_tickets = [u32(0); slot_count]
+      for k in 0..slot_count { rank_tickets[k] = draws.tickets[k] >> 16 }
+      family = gather(family_words, draws.tickets)
+      rank = gather(rank_words, rank_tickets)
+      for k in 0..slot_count { ingredients[at + k] = family[k] *% family_size +% rank[k] }
+      for k in 0..slot_count { strengths[at + k] = draws.strengths[k] }
     }
 
     for i, formula in short[..count] {
@@ -238,7 +303,8 @@ simd fn Batch.top_up(edit self) {
 }
 
 inline fn Batch.add_if_new(edit self, formula: u8, ingredient: u8, strength: u8) -> Bool {
-  Recipe { ingredients, strengths } = @recipe(formula)
+  ingredients = slots_of(@ingredients, formula)
+  strengths = slots_of(@strengths, formula)
   is_new = masks.bitmask_x16(k => ingredients[k] == ingredient) == 0
   first_empty = masks.bitmask_x16(k => strengths[k] == 0).trailing_zeros()
   slot = u8(first_empty + slot_count * Int(not is_new))

@@ -9,7 +9,8 @@ fn expect_plain_formulas(edit made: Batch, seed: u64, first: Formula) {
     })
 
     expected.grow_to(slot_count, (no_ingredient, 0))
-    recipe = made.recipe(i)
+    recipe = made.recipe(u8(i))
+    expect recipe.formula == first + i
     expect List.filled_by(slot_count, k => (recipe.ingredients[k], recipe.strengths[k])).sorted()
       == expected.sorted()
   }

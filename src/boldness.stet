@@ -21,24 +21,25 @@ pub const unlimited: Boldness = Boldness { total: max_total, energy: max_energy 
 // The ceiling of each tier that a build makes, mildest first. Energy limits the score for a short
 // wish list, and the total for a long one. These steps made for the least reading in trials.
 pub const tier_count = 24
+const mildest_level = 10
+const total_step = 30
+const energy_step = 144
 
-pub const tiers: List<Boldness> = List.filled_by(tier_count, tier => {
-  length = u32(120 + 12 * tier)
-  if tier == tier_count - 1 {
-    unlimited
-  } else {
-    Boldness { total: length * 5 / 2, energy: length * length }
-  }
-})
+pub const tiers: List<Boldness> = List.filled_by(tier_count - 1, tier => {
+  level = u32(mildest_level + tier)
+  Boldness { total: total_step * level, energy: energy_step * level * level }
+}) + [unlimited]
 
 // Returns the mildest tier that has room for such a formula.
-pub inline fn tier_of(total: u32, energy: u32) -> u32 {
-  var tier = u32(0)
-  for step in 0..tier_count - 1 {
-    tier += if (total > tiers[step].total) | (energy > tiers[step].energy) { 1 } else { 0 }
+pub inline fn tier_of(total: Total, energy: Energy) -> u8 {
+  level = u16((total + total_step - 1) / total_step)
+  squared_level = u16(min((energy + energy_step - 1) / energy_step, 0xffff))
+  var tier = u16(0)
+  for step in mildest_level..mildest_level + tier_count - 1 {
+    tier += if squared_level > step * step { 1 } else { 0 }
   }
 
-  tier
+  u8(max(tier, level.clamp(mildest_level, mildest_level + tier_count - 1) - mildest_level))
 }
 
 // A wish's part of all the weight, which is `whole_share`. That leaves room in 16 bits for

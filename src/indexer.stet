@@ -6,8 +6,7 @@
 // memory, and the index is the same on any number of cores.
 
 import parallel
-import cpu/simd512
-import ./batch { Batch, Recipe, slot_count }
+import ./batch { Batch, Recipe }
 import ./boldness { tier_count }
 import ./catalog { ingredient_count }
 import ./directory
@@ -56,11 +55,8 @@ fn Progress.add(edit self, encoded: Encoded) {
   for ingredient, counts in encoded.counts { @counts[ingredient].add(counts) }
 }
 
-// A run's formulas in one tier, each with its recipe.
-data Group { formulas: List<Formula> = [], recipes: List<Recipe> = [] }
-
-// A run has a group for each tier.
-type Run = List<Group>
+// A run's formulas, in a group for each tier.
+type Run = List<List<Recipe>>
 
 type Packer { encoder: Encoder, finished: List<Encoded> = [] }
 
@@ -68,7 +64,7 @@ type Worker = packer(Packer) | generator(Run)
 
 // Passes each segment's bytes to `write`.
 pub fn run<E>(order: Order, write: nonblocking fn([u8]) fails E) -> Progress {
-  var runs = List.filled(runs_per_round, List.filled(tier_count, Group {}))
+  var runs = List.filled(runs_per_round, List.filled(tier_count, List<Recipe>()))
   var workers =
     List.filled_by(tier_count, tier => Worker.packer(Packer { encoder: Encoder.new(u8(tier)) }))
   for groups in runs { workers.push(:generator(groups)) }
@@ -103,11 +99,11 @@ pub fn run<E>(order: Order, write: nonblocking fn([u8]) fails E) -> Progress {
   progress
 }
 
-fn Packer.add(edit self, group: Group, segment_size: SegmentSize) {
+fn Packer.add(edit self, group: [Recipe], segment_size: SegmentSize) {
   var at = 0
-  while at < group.formulas.size {
-    end = min(at + segment_size - @encoder.formulas.size, group.formulas.size)
-    @encoder.add(group.formulas[at..end], group.recipes[at..end])
+  while at < group.size {
+    end = min(at + segment_size - @encoder.formulas.size, group.size)
+    @encoder.add(group[at..end])
     if @encoder.formulas.size == segment_size { @end_segment() }
     at = end
   }
@@ -118,42 +114,14 @@ fn Packer.end_segment(edit self) {
 }
 
 // Replaces the groups with those of the order's run of that number, which may be past its end.
-simd fn generate(order: Order, number: Int, edit groups: [Group]) {
-  for edit group in groups {
-    group.formulas.clear()
-    group.recipes.clear()
-  }
+simd fn generate(order: Order, number: Int, edit groups: [List<Recipe>]) {
+  for edit group in groups { group.clear() }
 
   var made = Batch.new()
   last = min((number + 1) * order.run_size, order.formula_count)
   for start in number * order.run_size + 1..=last by batch.size {
     made.generate(order.seed, u32(start))
-    tiers = tiers_of(made)
-    for i in 0..min(batch.size, last + 1 - start) {
-      edit group = groups[tiers[i]]
-      group.formulas.push(u32(start + i))
-      group.recipes.push(made.recipe(i))
-    }
+    tiers = made.tiers()
+    for i in 0..min(batch.size, last + 1 - start) { groups[tiers[i]].push(made.recipe(u8(i))) }
   }
-}
-
-// A formula's total is under this, so one sum can carry its energy above that.
-const total_limit = 1 << 12
-
-simd fn tiers_of(made: Batch) -> [u32; batch.size] {
-  simd512.enable()
-  var sums = [u32(0); batch.size]
-  for i in 0..batch.size {
-    strengths = made.recipe(i).strengths
-    var parts = [u32(0); slot_count], sum = u32(0)
-    for k in 0..slot_count {
-      parts[k] = u32(strengths[k]) * (u32(strengths[k]) * total_limit + 1)
-    }
-
-    for k in 0..slot_count { sum += parts[k] }
-    sums[i] = sum
-  }
-
-  for edit sum in sums { sum = boldness.tier_of(sum % total_limit, sum / total_limit) }
-  sums
 }

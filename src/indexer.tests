@@ -1,11 +1,12 @@
-import ./batch { Recipe }
+import ./batch { slot_count }
 import ./generator
 
 // Returns each tier's segments.
 fn index_plainly(order: Order) -> List<List<List<u8>>> {
-  var groups = List.filled(tier_count, List<Group>())
+  var groups = List.filled(tier_count, List<Recipe>())
   for formula in 1..=order.formula_count {
     var recipe = Recipe {
+      formula,
       ingredients: [batch.no_ingredient; slot_count],
       strengths: [0; slot_count],
     }
@@ -18,12 +19,12 @@ fn index_plainly(order: Order) -> List<List<List<u8>>> {
 
     tier = boldness.tiers.find_where(ceiling => total <= ceiling.total and energy <= ceiling.energy)
       else panic("no tier")
-    groups[tier].push(Group { formulas: [formula], recipes: [recipe] })
+    groups[tier].push(recipe)
   }
 
   groups.map(tier => tier.chunks(order.segment_size).map(members => {
     var encoder = Encoder.new(0)
-    for member in members { encoder.add(member.formulas, member.recipes) }
+    for member in members { encoder.add([member]) }
     encoder.finish().bytes
   }))
 }

@@ -41,7 +41,8 @@ pub fn Writer.new() -> Writer { Writer {} }
 
 // Adds the next cell, which has a strength or 0 for each formula.
 pub inline fn Writer.add(edit self, cell: [u8]) {
-  if @packed.size < @packed_size + room { @packed.grow_to(2 * (@packed_size + room), 0) }
+  if @packed.size < @packed_size + room { @packed.grow_to(@packed_size * 17 / 16 + 2 * room, 0) }
+  @packed.prefetch(@packed_size + 192)
   label = blocks.pack(cell, edit @packed[@packed_size..@packed_size + room])
   has_block = Int(label.count > 0)
   @labels[@cell_count] = (label.ceiling, label.last, u8(label.count - has_block))

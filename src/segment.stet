@@ -64,14 +64,14 @@ pub fn Encoder.new(tier: u8) -> Encoder {
   }
 }
 
-pub fn Encoder.add(edit self, formulas: [Formula], recipes: [Recipe]) {
-  require formulas.size == recipes.size, @formulas.size + formulas.size <= posting_list.max_formulas
+pub fn Encoder.add(edit self, recipes: [Recipe]) {
+  require @formulas.size + recipes.size <= posting_list.max_formulas
 
   var rest = recipes, offset = @formulas.size % cell_size
-  @formulas.extend(formulas)
   while not rest.is_empty() {
     fitting = rest.first_items(cell_size - offset)
     scatter(fitting, offset, edit @grid.value)
+    for recipe in fitting { @formulas.push(recipe.formula) }
     rest = rest[fitting.size..]
     offset = (offset + fitting.size) % cell_size
     if offset == 0 { end_cell(edit @grid.value, edit @writers) }

@@ -6,10 +6,7 @@ fn encode_sample(edit encoder: Encoder, count: Size) -> Encoded {
   var made = Batch.new()
   for first in 1..count * batch.size by batch.size {
     made.generate(1, u32(first))
-    encoder.add(
-      List.filled_by(100, i => u32(first + 2 * i)),
-      List.filled_by(100, i => made.recipe(2 * i)),
-    )
+    encoder.add(List.filled_by(100, i => made.recipe(u8(2 * i))))
   }
 
   encoder.finish()
