@@ -16,7 +16,7 @@ import cpu/simd512
 pub const cell_size = 256
 
 const bitmap_size = cell_size / 8
-const row_size = 64
+pub const row_size = 64
 const row_count = cell_size / row_size
 
 // Whole rows are loaded and stored, so this many bytes have to follow the start of any block.

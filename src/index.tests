@@ -14,14 +14,14 @@ fn recipe(formula: Int) -> List<u8> {
 }
 
 fn segment_of(tier: u8, formulas: [Formula]) -> Encoded {
-  var writers = List.filled(3, Writer.new())
-  for ingredient, edit writer in writers {
+  var writer = Writer.new(3)
+  for ingredient in 0..3 {
     var cell = [u8(0); 256]
     for offset, formula in formulas { cell[offset] = recipe(formula)[ingredient] }
     writer.add(cell)
   }
 
-  segment.assemble(tier, formulas, edit writers)
+  segment.assemble(tier, formulas, edit writer)
 }
 
 data Draft { contents: Contents, tiers: List<Boldness>, segments: List<Encoded> }

@@ -21,7 +21,7 @@ pub data Order {
   seed: u64,
   formula_count: Formula,
   segment_size: SegmentSize = max_formulas,
-  run_size: SegmentSize = 8192,
+  run_size: SegmentSize = 4096,
 }
 
 // The most segments that the order can need.

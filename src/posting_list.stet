@@ -7,7 +7,7 @@
 //   1 byte a cell   each block's number of postings, less one
 //   the blocks      back to back
 
-import ./blocks { Label, cell_size, room }
+import ./blocks { Label, cell_size, room, row_size }
 
 pub const max_cells = 128
 pub const max_formulas = max_cells * cell_size
@@ -27,39 +27,85 @@ pub fn Counts.add(edit self, more: Counts) {
   @blocks += more.blocks
 }
 
+// A block's label, and where the block is in a writer.
+data Written { start: u32, count: u16, last: u8, ceiling: u8 }
+
+fn Written.label(self) -> Label { Label { count: @count, last: @last, ceiling: @ceiling } }
+
+// Packs the lists of a segment side by side. Their blocks stay in the order they came in, so that
+// there's only one place in memory to write to.
 pub type Writer {
-  pub readonly counts: Counts = Counts {},
-  cell_count: Size = 0,
-  labels: [(u8, u8, u8); max_cells] = [(0, 0, 0); max_cells],
+  pub readonly list_count: Size where it >= 1,
+  written: List<Written> = [],
 
   // Only the first `packed_size` bytes are in use.
   packed: List<u8> = [],
   packed_size: Size = 0,
 }
 
-pub fn Writer.new() -> Writer { Writer {} }
+pub fn Writer.new(list_count: Size) -> Writer { Writer { list_count } }
 
-// Adds the next cell, which has a strength or 0 for each formula.
-pub inline fn Writer.add(edit self, cell: [u8]) {
-  if @packed.size < @packed_size + room { @packed.grow_to(@packed_size * 17 / 16 + 2 * room, 0) }
-  @packed.prefetch(@packed_size + 192)
-  label = blocks.pack(cell, edit @packed[@packed_size..@packed_size + room])
-  has_block = Int(label.count > 0)
-  @labels[@cell_count] = (label.ceiling, label.last, u8(label.count - has_block))
-  @cell_count += 1
-  @packed_size += label.packed_size()
-  @counts.add(Counts { postings: label.count, blocks: has_block })
+// Sets memory aside for a full segment, so that nothing is moved as it fills.
+pub fn Writer.reserve(edit self, posting_count: Size) {
+  @written.reserve(@list_count * max_cells)
+  @packed.reserve(2 * posting_count)
 }
 
-pub fn Writer.size(self) -> Size { @cell_count * label_size + @packed_size }
+// Adds a cell to the next list in turn. It has a strength or 0 for each formula.
+pub inline fn Writer.add(edit self, cell: [u8]) {
+  start = @packed_size
+  if @packed.size < start + room { @packed.grow_to(start + 8 * room, 0) }
+  label = blocks.pack(cell, edit @packed[start..start + room])
+  @written.push(Written {
+    start: u32(start),
+    count: u16(label.count),
+    last: label.last,
+    ceiling: label.ceiling,
+  })
 
-// Moves the list to the end of `output`, and leaves the writer ready for another.
-pub fn Writer.finish(edit self, edit output: List<u8>) {
-  for label in @labels[..@cell_count] { output.push(label.0) }
-  for label in @labels[..@cell_count] { output.push(label.1) }
-  for label in @labels[..@cell_count] { output.push(label.2) }
-  output.extend(@packed[..@packed_size])
-  (@counts, @cell_count, @packed_size) = (Counts {}, 0, 0)
+  @packed_size = start + label.packed_size()
+}
+
+// The size of all the lists together.
+pub fn Writer.size(self) -> Int { @written.size * label_size + @packed_size }
+
+// Adds one of the lists to `output`.
+pub simd fn Writer.write_list(self, list: Size, edit output: List<u8>) -> Counts {
+  require list < @list_count
+
+  cell_count = @written.size / @list_count
+  own = List.filled_by(cell_count, cell => @written[cell * @list_count + list])
+  var counts = Counts {}, size = cell_count * label_size
+  for block in own {
+    @packed.prefetch(block.start + row_size)
+    counts.add(Counts { postings: block.count, blocks: Int(block.count > 0) })
+    size += block.label().packed_size()
+  }
+
+  // Blocks are copied by whole rows, which takes no branch on their exact sizes.
+  start = output.size
+  output.grow_by(size + row_size, 0)
+  edit bytes = output[start..]
+  var end = cell_count * label_size
+  for cell, block in own {
+    bytes[cell] = block.ceiling
+    bytes[cell_count + cell] = block.last
+    bytes[2 * cell_count + cell] = u8(max(block.count, 1) - 1)
+    block_size = block.label().packed_size()
+    for at in 0..=block_size by row_size {
+      bytes[end + at..][..row_size].copy_from(@packed[block.start + at..][..row_size])
+    }
+
+    end += block_size
+  }
+
+  output.truncate(start + size)
+  counts
+}
+
+pub fn Writer.clear(edit self) {
+  @written.clear()
+  @packed_size = 0
 }
 
 // A list whose labels have been checked, and whose blocks are still packed.

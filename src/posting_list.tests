@@ -32,13 +32,13 @@ test "a list reads back the same, and each label has its block's last formula an
 }
 
 test "a writer counts its postings and blocks, and can be used again" {
-  var writer = Writer.new(), first = List<u8>(), second = List<u8>()
+  var writer = Writer.new(1), first = List<u8>(), second = List<u8>()
   for strength in [u8(3), 0, 5] { writer.add([strength; cell_size]) }
-  expect writer.counts == Counts { postings: 512, blocks: 2 }
+  expect writer.write_list(0, edit first) == Counts { postings: 512, blocks: 2 }
   size = writer.size()
-  writer.finish(edit first)
+  writer.clear()
   for strength in [u8(3), 0, 5] { writer.add([strength; cell_size]) }
-  writer.finish(edit second)
+  _ = writer.write_list(0, edit second)
   expect first.size == size and first == second
 }
 

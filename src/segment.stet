@@ -52,16 +52,14 @@ type Grid = [[u8; cell_size + 64]; 256]
 pub type Encoder {
   tier: u8,
   grid: Box<Grid>,
-  writers: List<Writer>,
+  writer: Writer,
   pub readonly formulas: List<Formula> = [],
 }
 
 pub fn Encoder.new(tier: u8) -> Encoder {
-  Encoder {
-    tier,
-    grid: Box.of([[u8(0); cell_size + 64]; 256]),
-    writers: List.filled(ingredient_count, Writer.new()),
-  }
+  var writer = Writer.new(ingredient_count)
+  writer.reserve(posting_list.max_formulas * slot_count)
+  Encoder { tier, grid: Box.of([[u8(0); cell_size + 64]; 256]), writer }
 }
 
 pub fn Encoder.add(edit self, recipes: [Recipe]) {
@@ -74,7 +72,7 @@ pub fn Encoder.add(edit self, recipes: [Recipe]) {
     for recipe in fitting { @formulas.push(recipe.formula) }
     rest = rest[fitting.size..]
     offset = (offset + fitting.size) % cell_size
-    if offset == 0 { end_cell(edit @grid.value, edit @writers) }
+    if offset == 0 { end_cell(edit @grid.value, edit @writer) }
   }
 }
 
@@ -82,8 +80,8 @@ pub fn Encoder.add(edit self, recipes: [Recipe]) {
 pub fn Encoder.finish(edit self) -> Encoded {
   require not @formulas.is_empty()
 
-  if @formulas.size % cell_size > 0 { end_cell(edit @grid.value, edit @writers) }
-  encoded = assemble(@tier, @formulas, edit @writers)
+  if @formulas.size % cell_size > 0 { end_cell(edit @grid.value, edit @writer) }
+  encoded = assemble(@tier, @formulas, edit @writer)
   @formulas.clear()
   encoded
 }
@@ -98,35 +96,33 @@ fn scatter(recipes: [Recipe], first_offset: Size, edit grid: Grid) {
   }
 }
 
-simd fn end_cell(edit grid: Grid, edit writers: [Writer]) {
-  require writers.size == ingredient_count
-
+simd fn end_cell(edit grid: Grid, edit writer: Writer) {
   simd512.enable()
-  for ingredient, edit writer in writers {
+  for ingredient in 0..ingredient_count {
     writer.add(grid[ingredient][..cell_size])
     for offset in 0..cell_size { grid[ingredient][offset] = 0 }
   }
 }
 
-// Makes a segment from the writers' lists, and empties them.
-pub fn assemble(tier: u8, formulas: [Formula], edit writers: [Writer]) -> Encoded {
-  counts = writers.map(writer => writer.counts)
+// Makes a segment from the writer's lists, and empties it.
+pub fn assemble(tier: u8, formulas: [Formula], edit writer: Writer) -> Encoded {
   cells = formulas.chunks(cell_size).list()
-  table_size = (writers.size + cells.size) * entry_size
-  var bytes = List.filled(table_size, u8(0))
-  bytes.reserve(writers.sum(writer => writer.size()) + 2 * formulas.size)
-  for part in 0..writers.size + cells.size {
+  table_size = (writer.list_count + cells.size) * entry_size
+  var bytes = List.filled(table_size, u8(0)), counts = List<Counts>()
+  bytes.reserve(writer.size() + 3 * formulas.size)
+  for part in 0..writer.list_count + cells.size {
     start = bytes.size
-    if part < writers.size {
-      writers[part].finish(edit bytes)
+    if part < writer.list_count {
+      counts.push(writer.write_list(part, edit bytes))
     } else {
-      roster.encode(cells[part - writers.size], edit bytes)
+      roster.encode(cells[part - writer.list_count], edit bytes)
     }
 
     bytes.store_le32(part * entry_size, u32(bytes.size))
     bytes.store_le32(part * entry_size + 4, crc.crc32c(0, bytes[start..]))
   }
 
+  writer.clear()
   summary = Summary {
     tier,
     formula_count: formulas.size,

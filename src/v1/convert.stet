@@ -48,9 +48,9 @@ simd fn repack(list: old_list.PostingList, first: Int, formula_count: Size) -> R
     }
   }
 
-  var writer = posting_list.Writer.new(), bytes = List<u8>()
+  var writer = posting_list.Writer.new(1), bytes = List<u8>()
   for cell in strengths.chunks(cell_size) { writer.add(cell) }
-  writer.finish(edit bytes)
+  _ = writer.write_list(0, edit bytes)
   bytes.grow_by(room, 0)
   Repacked { bytes, unpacked }
 }
