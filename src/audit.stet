@@ -35,13 +35,15 @@ simd fn Census.add(edit self, other: Census) {
 
 pub fn Reader.check(self) {
   // The segments have as many formulas as the index, so if none is repeated then none is missing.
-  census = cores.fold(
-    @segments,
-    :in_order,
-    Census.new(@contents.ingredients.size, 0, @contents.formula_count),
-    segment => @check_segment(segment),
-    (edit census, take more) => census.add(more),
-  )
+  census = with Buffers = BufferPool {} {
+    cores.fold(
+      @segments,
+      :in_order,
+      Census.new(@contents.ingredients.size, 0, @contents.formula_count),
+      segment => with_buffer((edit bytes) => @check_segment(segment, edit bytes)),
+      (edit so_far, take more) => so_far.add(more),
+    )
+  }
 
   for i, ingredient in @contents.ingredients {
     listed = Counts { postings: ingredient.posting_count, blocks: ingredient.block_count }
@@ -49,22 +51,25 @@ pub fn Reader.check(self) {
   }
 }
 
-fn Reader.check_segment(self, segment: Segment) -> Census {
+fn Reader.check_segment(self, segment: Segment, edit bytes: List<u8>) -> Census {
   summary = segment.summary
   list_count = @contents.ingredients.size
   table = @read_table(segment)
-  var bytes = List.filled(Int(summary.size) + room, u8(0))
+  bytes.grow_to(Int(summary.size) + room, 0)
   @file.read_into(segment.offset, edit bytes[..summary.size])
   lists = List.filled_by(list_count, ingredient => {
     part = table[ingredient]
     @open_list(segment, table, ingredient, bytes[part.start..part.end() + room])
   })
 
+  for first_cell in 0..summary.cell_count() by cells_at_once {
+    check_blocks(@contents, lists, first_cell, segment.ceiling)
+  }
+
   var census = Census.new(list_count, summary.first, summary.last)
   census.counts = lists.map(list => list.counts())
   var formulas = List<Formula>(), previous = summary.first - 1
   for cell, part in table[list_count..] {
-    check_cell(@contents, lists, cell, segment.ceiling)
     formulas.clear()
     open_roster(segment, cell, part, bytes[part.start..part.end()])
         .decode(edit formulas) catch roster.Malformed(_) {
@@ -82,37 +87,54 @@ fn Reader.check_segment(self, segment: Segment) -> Census {
   census
 }
 
-// Unpacks every block of a cell, and refuses any formula that's bolder than the ceiling.
-simd fn check_cell(contents: Contents, lists: [PostingList], cell: Size, ceiling: Boldness) {
-  simd512.enable()
-  var totals = [u32(0); cell_size], energies = [u32(0); cell_size], strengths = [u8(0); cell_size]
+// The sums for this many fit in the processor's nearest cache.
+const cells_at_once = 16
+
+// The boldness of each formula in a cell.
+data Sums { totals: [u16; cell_size] = [0; cell_size], energies: [u32; cell_size] = [0; cell_size] }
+
+inline fn Sums.add(edit self, offset: Size, strength: u8) {
+  @totals[offset] += strength
+  @energies[offset] += u32(u16(strength) * u16(strength))
+}
+
+// Unpacks every block of some cells, and refuses any formula that's bolder than the ceiling.
+simd fn check_blocks(
+  contents: Contents,
+  lists: [PostingList],
+  first_cell: Size,
+  ceiling: Boldness,
+) {
+  var cells = [Sums {}; cells_at_once]
   for ingredient, list in lists {
-    label = list.label(cell)
-    if label.has_bitmap() {
-      blocks.unpack_bitmap(label, list.block(cell), edit strengths) catch _ {
-        fail Refusal.damaged_list(contents.ingredients[ingredient].name)
-      }
-
-      for offset in 0..cell_size {
-        totals[offset] += strengths[offset]
-        energies[offset] += u32(strengths[offset]) * strengths[offset]
-      }
-    } else if label.count > 0 {
-      listed = blocks.unpack_list(label, list.block(cell)) catch _ {
-        fail Refusal.damaged_list(contents.ingredients[ingredient].name)
-      }
-
-      for i, offset in listed.offsets[..label.count] {
-        totals[offset] += listed.strengths[i]
-        energies[offset] += u32(listed.strengths[i]) * listed.strengths[i]
-      }
+    add_blocks(list, first_cell, edit cells) catch _ {
+      fail Refusal.damaged_list(contents.ingredients[ingredient].name)
     }
   }
 
-  var total = u32(0), energy = u32(0)
-  for offset in 0..cell_size {
-    (total, energy) = (max(total, totals[offset]), max(energy, energies[offset]))
+  var total = u16(0), energy = u32(0)
+  for sums in cells {
+    for offset in 0..cell_size {
+      total = max(total, sums.totals[offset])
+      energy = max(energy, sums.energies[offset])
+    }
   }
 
   if total > ceiling.total or energy > ceiling.energy { fail Refusal.damaged_segment }
+}
+
+simd fn add_blocks(list: PostingList, first_cell: Size, edit cells: [Sums; cells_at_once]) {
+  simd512.enable()
+  for cell in first_cell..min(first_cell + cells_at_once, list.cell_count()) {
+    edit sums = cells[cell - first_cell]
+    label = list.label(cell)
+    if label.has_bitmap() {
+      var strengths = [u8(0); cell_size]
+      blocks.unpack_bitmap(label, list.block(cell), edit strengths)
+      for offset, strength in strengths { sums.add(offset, strength) }
+    } else if label.count > 0 {
+      listed = blocks.unpack_list(label, list.block(cell))
+      for i, offset in listed.offsets[..label.count] { sums.add(offset, listed.strengths[i]) }
+    }
+  }
 }

@@ -33,6 +33,13 @@ fn BufferPool.lend(edit self) -> List<u8> {
 
 fn BufferPool.take_back(edit self, take bytes: List<u8>) { @idle.push(bytes) }
 
+fn with_buffer<R: Owned, E>(use: fn(edit List<u8>) -> R fails E) -> R {
+  var bytes = Buffers.lend()
+  answer = use(edit bytes)
+  Buffers.take_back(bytes)
+  answer
+}
+
 fn Reader.read_table(self, segment: Segment) -> List<Part> {
   bytes = @file.read(segment.offset, segment.summary.table_size(@contents.ingredients.size))
   segments.decode_table(segment.summary, bytes) else fail Refusal.damaged_segment
@@ -69,10 +76,9 @@ pub fn Reader.find(self, wished: [Size], request: Request) -> Outcome {
 
   with Buffers = BufferPool {} {
     search.run(request, prospects, (number, goal) => {
-      var bytes = Buffers.lend()
-      outcome = @search_segment(@segments[number], wished, request, goal, edit bytes)
-      Buffers.take_back(bytes)
-      outcome
+      with_buffer(
+        (edit bytes) => @search_segment(@segments[number], wished, request, goal, edit bytes)
+      )
     })
   }
 }
