@@ -67,11 +67,11 @@ fn open_roster(segment: Segment, cell: Size, part: Part, bytes: [u8]) -> Roster 
 
 // `wished` has each wish's place among the ingredients.
 pub fn Reader.find(self, wished: [Size], request: Request) -> Outcome {
-  postings = wished.sum(ingredient => @contents.ingredients[ingredient].posting_count)
+  block_count = wished.sum(ingredient => @contents.ingredients[ingredient].block_count)
   prospects = @segments.map(segment => Prospect {
     ceiling: segment.ceiling,
     first: segment.summary.first,
-    postings: postings * segment.summary.formula_count / @contents.formula_count,
+    blocks: block_count * segment.summary.formula_count / @contents.formula_count,
   })
 
   with Buffers = BufferPool {} {

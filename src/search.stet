@@ -9,14 +9,14 @@ import ./ranking { Leaders, Match, Places }
 import ./wand { Goal, Outcome }
 
 // What's known of a segment before it's read. It has no formula before `first`, and about
-// `postings` of the wishes' postings.
-pub data Prospect { ceiling: Boldness, first: Formula, postings: Size }
+// `blocks` of the wishes' blocks.
+pub data Prospect { ceiling: Boldness, first: Formula, blocks: Size }
 
 // Starting the other cores takes as long as a whole short search. So segments are searched one at a
-// time until `trial` postings have set a threshold. If that still leaves `worth_sharing` of them,
+// time until `trial` blocks have set a threshold. If that still leaves `worth_sharing` of them,
 // the rest go in waves, whose segments share a threshold. None of this depends on the number of
 // cores, so neither does the report of unpacked blocks.
-pub data Pace { trial: Size = 400_000, worth_sharing: Size = 2_000_000, wave_size: Size = 32 }
+pub data Pace { trial: Size = 6000, worth_sharing: Size = 30_000, wave_size: Size = 32 }
 
 pub data Request { plan: Plan, formula_count: Formula, places: Places, pace: Pace = Pace {} }
 
@@ -46,7 +46,7 @@ pub fn run<E: Copy>(
     if is_shared is none and searched >= pace.trial {
       var rest = copy waiting
       jobs = next_wave(plan, prospects, leaders, rest.size, edit rest)
-      is_shared = jobs.sum(job => job.postings) >= pace.worth_sharing
+      is_shared = jobs.sum(job => job.blocks) >= pace.worth_sharing
     }
 
     wave = next_wave(
@@ -56,7 +56,7 @@ pub fn run<E: Copy>(
       if is_shared == true { pace.wave_size } else { 1 },
       edit waiting,
     )
-    searched += wave.sum(job => job.postings)
+    searched += wave.sum(job => job.blocks)
     outcomes = if wave.size <= 1 {
       wave.map(job => search_segment(job.number, Goal { places, floor: job.floor }))
     } else {
@@ -72,7 +72,7 @@ pub fn run<E: Copy>(
   Outcome { matches: leaders.finish(formula_count, plan.weights.size), unpacked }
 }
 
-data Job { number: Size, floor: Int, postings: Size }
+data Job { number: Size, floor: Int, blocks: Size }
 
 // Takes segments from the end of `waiting`, and drops those that can't hold a winner.
 fn next_wave(
@@ -90,7 +90,7 @@ fn next_wave(
     // A tier's segments come together, so one verdict usually does for them all.
     if hopeless == (ceiling, floor) { continue }
     if plan.can_win(ceiling, floor) {
-      wave.push(Job { number, floor, postings: prospects[number].postings })
+      wave.push(Job { number, floor, blocks: prospects[number].blocks })
     } else {
       hopeless = (ceiling, floor)
     }

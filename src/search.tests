@@ -50,7 +50,7 @@ fn search_shelves(request: Request, shelves: [Shelf]) -> Outcome {
   prospects = shelves.map(shelf => Prospect {
     ceiling: shelf.ceiling,
     first: shelf.formulas[0],
-    postings: shelf.formulas.size,
+    blocks: shelf.lists.size,
   })
 
   run(request, prospects, (number, goal) => {
@@ -81,7 +81,7 @@ fn expect_exact(columns: [Column], places: Places) {
 
   request = Request {
     ..request_for(columns, places),
-    pace: Pace { trial: 200, worth_sharing: 200, wave_size: 3 },
+    pace: Pace { trial: 4, worth_sharing: 4, wave_size: 3 },
   }
 
   shelves = shelve(columns, Shelving { tier_width: 25, segment_size: 600 })

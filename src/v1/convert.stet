@@ -10,11 +10,11 @@ import ./posting_list as old_list
 // `lists` has one for each wish. The counts of unpacked blocks are of these lists' own blocks.
 pub fn search_lists(request: Request, lists: [old_list.PostingList]) -> Outcome {
   segment_count = Int(request.formula_count).ceil_div(max_formulas)
-  postings = lists.sum(list => list.blocks.sum(block => block.count))
+  block_count = lists.sum(list => list.blocks.size)
   prospects = List.filled_by(segment_count, number => Prospect {
     ceiling: boldness.unlimited,
     first: u32(number * max_formulas + 1),
-    postings: postings / segment_count,
+    blocks: block_count / segment_count,
   })
 
   search.run(request, prospects, (number, goal) => {
