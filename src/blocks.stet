@@ -19,8 +19,10 @@ const bitmap_size = cell_size / 8
 pub const row_size = 64
 const row_count = cell_size / row_size
 
+pub const max_size = bitmap_size + cell_size
+
 // Whole rows are loaded and stored, so this many bytes have to follow the start of any block.
-pub const room = bitmap_size + cell_size + row_size
+pub const room = max_size + row_size
 
 // A strength for each offset, which is 0 where the formula lacks the ingredient.
 pub type Cell = [u8; cell_size]
@@ -45,47 +47,118 @@ pub fn Label.packed_size(self) -> Size { @strengths_start() + @count }
 pub inline fn pack(cell: [u8], edit packed: [u8]) -> Label {
   require cell.size == cell_size, packed.size == room
 
-  var rows = [[u8(0); row_size]; row_count], highest = [u8(0); row_size]
-  for r in 0..row_count {
-    for k in 0..row_size { rows[r][k] = cell[r * row_size + k] }
-    for k in 0..row_size { highest[k] = max(highest[k], rows[r][k]) }
+  // The label has the block's highest strength and its last formula.
+  claim every strength in cell { strength <= result.ceiling }
+  claim any strength in cell { strength == result.ceiling }
+  claim every offset in result.last + 1..cell_size { cell[offset] == 0 }
+  claim result.ceiling == 0 or cell[result.last] != 0
+
+  rows = [row_of(cell, 0), row_of(cell, 1), row_of(cell, 2), row_of(cell, 3)]
+  bitmap = [nonzero(rows[0]), nonzero(rows[1]), nonzero(rows[2]), nonzero(rows[3])]
+  prove every offset in 0..cell_size { cell[offset] == rows[offset / row_size][offset % row_size] }
+  prove every offset in 0..cell_size { has(bitmap, offset) == (cell[offset] != 0) }
+
+  label = Label {
+    count: count_of(bitmap),
+    last: u8(max(end_of(bitmap) - 1, 0)),
+    ceiling: highest_of(rows),
   }
 
-  var ceiling = u8(0), count = 0, end = 1
-  for k in 0..row_size { ceiling = max(ceiling, highest[k]) }
-  for r in 0..row_count {
-    present = nonzero(rows[r])
-    count += present.count_ones()
-    end = max(end, end_of(r, present))
-  }
-
-  label = Label { count, last: u8(end - 1), ceiling }
   if label.has_bitmap() {
-    for r in 0..row_count { packed.store_le64(r * 8, nonzero(rows[r])) }
+    for r in 0..row_count { packed.store_le64(r * 8, bitmap[r]) }
   } else {
     var at = 0
     for r in 0..row_count {
       var offsets = [u8(0); row_size]
       for k in 0..row_size { offsets[k] = u8(r * row_size + k) }
-      at = filters.append_selected_u8(offsets, nonzero(rows[r]), edit packed, at)
+      at = filters.append_selected_u8(offsets, bitmap[r], edit packed, at)
     }
   }
 
   var at = label.strengths_start()
   for r in 0..row_count {
-    at = filters.append_selected_u8(rows[r], nonzero(rows[r]), edit packed, at)
+    at = filters.append_selected_u8(rows[r], bitmap[r], edit packed, at)
   }
 
   label
 }
 
-inline fn nonzero(row: Row) -> u64 { masks.bitmask_x64(k => row[k] != 0) }
+inline fn row_of(bytes: [u8], r: Int) -> Row {
+  require 0 <= r < row_count, (r + 1) * row_size <= bytes.size
+  claim every k in 0..row_size { result[k] == bytes[r * row_size + k] }
 
-// The offset after a row's last posting, or 0 if it has none.
-inline fn end_of(r: Int, present: u64) -> Int {
+  var row = [u8(0); row_size]
+  for k in 0..row_size { row[k] = bytes[r * row_size + k] }
+  row
+}
+
+inline fn highest_of(rows: [Row; row_count]) -> u8 {
+  claim every r in 0..row_count {
+    every k in 0..row_size { rows[r][k] <= result }
+  }
+
+  claim any k in 0..row_size {
+    result == max(max(rows[0][k], rows[1][k]), max(rows[2][k], rows[3][k]))
+  }
+
+  var lanes = [u8(0); row_size], highest = u8(0)
+  for k in 0..row_size {
+    lanes[k] = max(max(rows[0][k], rows[1][k]), max(rows[2][k], rows[3][k]))
+  }
+
+  for k in 0..row_size {
+    invariant every j in 0..k { lanes[j] <= highest }
+    invariant highest == 0 or any j in 0..k { lanes[j] == highest }
+
+    highest = max(highest, lanes[k])
+  }
+
+  prove lanes[0] <= highest
+  highest
+}
+
+inline fn nonzero(row: Row) -> u64 {
+  claim every k in 0..row_size { has_bit(result, k) == (row[k] != 0) }
+
+  masks.bitmask_x64(k => row[k] != 0)
+}
+
+type Bitmap = [u64; row_count]
+
+spec fn has(bitmap: Bitmap, offset: Int) -> Bool {
+  0 <= offset < cell_size and has_bit(bitmap[offset / row_size], offset % row_size)
+}
+
+inline fn count_of(bitmap: Bitmap) -> Count {
+  bitmap[0].count_ones() + bitmap[1].count_ones() + bitmap[2].count_ones() + bitmap[3].count_ones()
+}
+
+// The offset after the last posting, or 0 if there's none.
+inline fn end_of(bitmap: Bitmap) -> Int {
+  claim 0 <= result <= cell_size and (result == 0 or has(bitmap, result - 1))
+  claim every offset in result..cell_size { not has(bitmap, offset) }
+
+  max(
+    max(row_end(0, bitmap[0]), row_end(1, bitmap[1])),
+    max(row_end(2, bitmap[2]), row_end(3, bitmap[3])),
+  )
+}
+
+inline fn row_end(r: Int, present: u64) -> Int {
   require 0 <= r < row_count
+  claim result == 0
+    or (0 < result - r * row_size <= row_size and has_bit(present, result - r * row_size - 1))
+  claim every k in 0..row_size {
+    if has_bit(present, k) { r * row_size + k < result }
+  }
 
+  proof width_is_past_last_bit(present)
   (r * row_size + present.bit_width()) * Int(present != 0)
+}
+
+proof fn width_is_past_last_bit(word: u64) {
+  claim word == 0 or has_bit(word, word.bit_width() - 1) by bits
+  claim every k in 0..64 { not has_bit(word, k) or k < word.bit_width() } by bits
 }
 
 pub const max_listed = bitmap_size
@@ -95,6 +168,19 @@ pub data Listed { offsets: [u8], strengths: [u8; max_listed] }
 
 pub inline fn unpack_list(label: Label, packed: [u8]) -> Listed {
   require 1 <= label.count <= max_listed, packed.size == room
+
+  // Whatever the bytes are, a block that's accepted keeps the promises of its label.
+  claim if succeeds {
+    every strength in result.strengths { strength <= label.ceiling }
+  }
+
+  claim if succeeds {
+    result.offsets.size == max_listed and result.offsets[label.count - 1] == label.last
+  }
+
+  claim if succeeds {
+    every i in 1..label.count { result.offsets[i - 1] < result.offsets[i] }
+  }
 
   count = u8(label.count)
   var strengths = [u8(0); max_listed]
@@ -113,20 +199,50 @@ pub inline fn unpack_list(label: Label, packed: [u8]) -> Listed {
 
 pub inline fn unpack_bitmap(label: Label, packed: [u8], edit cell: Cell) {
   require packed.size == room
-
-  var count = 0, end = 0, wrong = u64(0)
-  for r in 0..row_count {
-    present = packed.load_le64(r * 8)
-    var strengths = [u8(0); row_size]
-    for k in 0..row_size { strengths[k] = packed[bitmap_size + count + k] }
-    row = spread(present, strengths)
-    wrong |= (nonzero(row) ^ present) | masks.bitmask_x64(k => row[k] > label.ceiling)
-    for k in 0..row_size { cell[r * row_size + k] = row[k] }
-    count += present.count_ones()
-    end = max(end, end_of(r, present))
+  claim if succeeds {
+    every strength in cell { strength <= label.ceiling }
   }
 
-  if wrong != 0 or count != label.count or end != label.last + Int(1) { fail Mislabeled {} }
+  claim if succeeds { cell[label.last] != 0 }
+  claim if succeeds {
+    every offset in label.last + 1..cell_size { cell[offset] == 0 }
+  }
+
+  bitmap = [packed.load_le64(0), packed.load_le64(8), packed.load_le64(16), packed.load_le64(24)]
+  if count_of(bitmap) != label.count or end_of(bitmap) != label.last + Int(1) { fail Mislabeled {} }
+
+  var at = bitmap_size
+  for r in 0..row_count {
+    invariant every offset in 0..r * row_size {
+      cell[offset] <= label.ceiling and (cell[offset] != 0) == has(bitmap, offset)
+    }
+
+    row = spread(bitmap[r], row_of(packed[at..], 0))
+    too_strong = masks.bitmask_x64(k => row[k] > label.ceiling)
+    if nonzero(row) != bitmap[r] or too_strong != 0 { fail Mislabeled {} }
+
+    proof zero_has_no_bits()
+    prove every k in 0..row_size {
+      row[k] <= label.ceiling and (row[k] != 0) == has(bitmap, r * row_size + k)
+    }
+
+    put_row(row, r, edit cell)
+    at += bitmap[r].count_ones()
+  }
+}
+
+inline fn put_row(row: Row, r: Int, edit cell: Cell) {
+  require 0 <= r < row_count
+  claim every offset in 0..cell_size {
+    cell[offset]
+      == if 0 <= offset - r * row_size < row_size {
+        row[offset - r * row_size]
+      } else {
+        (old cell)[offset]
+      }
+  }
+
+  for k in 0..row_size { cell[r * row_size + k] = row[k] }
 }
 
 // Deals `items` out to the lanes whose bits are set.
@@ -140,36 +256,48 @@ fn plain_spread(present: u64, items: Row) -> Row {
 }
 
 inline fn spread(present: u64, items: Row) -> Row {
-  tested claim same as plain_spread
+  claim same as plain_spread
 
   if has_avx512() { return simd512.expand_u8x64(items, present) }
 
-  var bytes = [u8(0); row_size], flags = [u8(0); row_size]
-  for k in 0..row_size { bytes[k] = u8.wrap(present >> (k / 8 * 8)) }
-  for k in 0..row_size { flags[k] = min(bytes[k] & u8(1 << (k % 8)), 1) }
-
-  eights = plus_slid(plus_slid(plus_slid(flags, 1), 2), 4)
-  so_far = plus_slid(plus_slid(plus_slid(eights, 8), 16), 32)
-  var row = [u8(0); row_size]
-  for k in 0..row_size { row[k] = items[(so_far[k] -% 1) % row_size] }
+  // A lane's item comes after those of the earlier bytes of `present`, and of its own byte's lower
+  // bits.
+  earlier_counts = counts_before_bytes(present)
+  var bytes = [u8(0); row_size], places = [u8(0); row_size], row = [u8(0); row_size]
+  for k in 0..row_size { bytes[k] = byte_for(present, k) }
+  for k in 0..row_size { places[k] = byte_for(earlier_counts, k) }
+  for k in 0..row_size { places[k] +%= bits_below(bytes[k], k) }
+  for k in 0..row_size { row[k] = items[places[k] % row_size] }
   for k in 0..row_size {
-    row[k] = if flags[k] != 0 { row[k] } else { 0 }
+    row[k] = if bytes[k] & u8(1 << (k % 8)) != 0 { row[k] } else { 0 }
   }
 
+  proof places_add_up(present)
   row
 }
 
-// Adds to each lane the one that's `distance` before it.
-inline fn plus_slid(row: Row, distance: Int) -> Row {
-  require 1 <= distance < row_size
+inline fn byte_for(word: u64, lane: masks.Lane64) -> u8 { u8.wrap(word >> (lane / 8 * 8)) }
 
-  var sums = [u8(0); row_size]
-  for k in 0..row_size {
-    sums[k] = if k >= distance { row[(k - distance) & (row_size - 1)] } else { 0 }
-  }
+inline fn bits_below(byte: u8, lane: masks.Lane64) -> u8 {
+  u8((byte & u8((1 << (lane % 8)) - 1)).count_ones())
+}
 
-  for k in 0..row_size { sums[k] +%= row[k] }
-  sums
+// Each byte of the result counts the bits of the word's lower bytes.
+inline fn counts_before_bytes(word: u64) -> u64 {
+  pairs = word -% ((word >> 1) & 0x5555_5555_5555_5555)
+  fours = (pairs & 0x3333_3333_3333_3333) +% ((pairs >> 2) & 0x3333_3333_3333_3333)
+  ((fours +% (fours >> 4)) & 0x0f0f_0f0f_0f0f_0f0f) *% 0x0101_0101_0101_0100
+}
+
+proof fn places_add_up(word: u64) {
+  claim every k in 0..64 {
+    (byte_for(counts_before_bytes(word), k) +% bits_below(byte_for(word, k), k)) % row_size
+      == (word & ((u64(1) << k) - 1)).count_ones()
+  } by bits
+
+  claim every k in 0..64 {
+    (byte_for(word, k) & u8(1 << (k % 8)) != 0) == ((word >> k) & 1 == 1)
+  } by bits
 }
 
 // Returns how many postings come before the one at `offset`, or none if there's none there.
@@ -203,6 +331,9 @@ pub inline fn strength_at(label: Label, packed: [u8], offset: u8) -> u8 {
 // Unpacks a block of either kind.
 pub simd fn unpack(label: Label, packed: [u8]) -> Cell {
   require packed.size == room
+  claim if succeeds {
+    every strength in result { strength <= label.ceiling }
+  }
 
   var cell = [u8(0); cell_size]
   if label.has_bitmap() {

@@ -32,6 +32,8 @@ pub const tiers: List<Boldness> = List.filled_by(tier_count - 1, tier => {
 
 // Returns the mildest tier that has room for such a formula.
 pub inline fn tier_of(total: Total, energy: Energy) -> u8 {
+  claim result < tier_count and total <= tiers[result].total and energy <= tiers[result].energy
+
   level = u16((total + total_step - 1) / total_step)
   squared_level = u16(min((energy + energy_step - 1) / energy_step, 0xffff))
   var tier = u16(0)

@@ -64,6 +64,13 @@ pub fn encode_front(
 }
 
 pub fn decode(header: Header, bytes: [u8], file_size: Size) -> Directory fails Refusal {
+  claim never panics
+
+  // A file is accepted only if its size is exactly what its directory accounts for.
+  claim if succeeds {
+    file_size == header_size + bytes.size + result.segments.sum(found => found.summary.size)
+  }
+
   if checksum_of(bytes) != header.directory_checksum { fail :damaged_directory }
   read_directory(bytes, file_size) catch cursor.Error(_) { fail :damaged_directory }
 }
@@ -76,6 +83,8 @@ fn read_directory(bytes: [u8], file_size: Size) -> Directory {
   var unplaced = Int(contents.formula_count)
   segments.reserve(input.rest.size / summary_size)
   for _ in 0..input.le32() {
+    invariant offset == header_size + bytes.size + segments.sum(found => found.summary.size)
+
     summary =
       decode_summary(input.bytes(summary_size), contents) else fail Refusal.damaged_directory
     ceiling = tiers.get(summary.tier) else fail Refusal.damaged_directory

@@ -4,7 +4,6 @@
 // by a rough score of 16 bits, which has each weight's share of the whole in place of the weight,
 // and drops the low byte of each product. Both are rounded up, so the sifting never loses a winner.
 
-import arrays
 import ./boldness { Boldness, Reach, Share, whole_share }
 import ./formula { max_strength }
 
@@ -91,7 +90,9 @@ pub fn Plan.can_win(self, ceiling: Boldness, threshold: Int) -> Bool {
 pub type Outlook { rests: [Int; fraction_count] }
 
 pub fn Turn.outlook(self, ceiling: Boldness) -> Outlook {
-  Outlook { rests: arrays.map(@reaches, reach => reach.most(ceiling)) }
+  var rests = [0; fraction_count]
+  for halvings, reach in @reaches { rests[halvings] = reach.most(ceiling) }
+  Outlook { rests }
 }
 
 // The lowest rough score that a formula can have as the turn begins, if it's to reach the target.

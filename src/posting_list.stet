@@ -119,9 +119,16 @@ pub type PostingList {
   starts: [u16; max_cells],
   packed: [u8],
 }
+  claim @lasts.size == @extra_counts.size and @lasts.size <= min(max_cells, @padded_ceilings.size)
+  claim every cell in 0..@lasts.size { @starts[cell] + room <= @packed.size }
+
+  // The list's own ceiling is never too low either.
+  claim every cell in 0..@lasts.size { @padded_ceilings[cell] <= @ceiling }
 
 // `padded` has the list, and then `room` bytes of anything.
 pub simd fn open(padded: [u8], formula_count: SegmentSize) -> PostingList fails Malformed {
+  claim never panics
+
   cell_count = formula_count.ceil_div(cell_size)
   if padded.size < cell_count * label_size + room { fail Malformed {} }
 
@@ -131,16 +138,25 @@ pub simd fn open(padded: [u8], formula_count: SegmentSize) -> PostingList fails 
   packed = padded[3 * cell_count..]
   if (cell_count - 1) * cell_size + lasts[cell_count - 1] >= formula_count { fail Malformed {} }
 
-  var starts = [u16(0); max_cells], highest = u8(0), stray = u8(0)
+  var sizes = [u16(0); max_cells], highest = u8(0), stray = u8(0)
   for cell, ceiling in ceilings {
+    invariant every size in sizes { size <= blocks.max_size }
+
     highest = max(highest, ceiling)
     stray |= if ceiling == 0 { lasts[cell] | extra_counts[cell] } else { 0 }
     count = u16(extra_counts[cell]) + u16(min(ceiling, 1))
-    starts[cell] = u16(Label { count, last: lasts[cell], ceiling }.packed_size())
+    sizes[cell] = u16(Label { count, last: lasts[cell], ceiling }.packed_size())
   }
 
-  var end = 0
-  for edit start in starts[..cell_count] { (start, end) = (u16(end), end + start) }
+  var starts = [u16(0); max_cells], end = 0
+  for cell in 0..cell_count {
+    invariant 0 <= end <= cell * blocks.max_size
+    invariant every done in 0..cell { starts[done] <= end }
+
+    starts[cell] = u16(end)
+    end += sizes[cell]
+  }
+
   if stray != 0 or end + room != packed.size { fail Malformed {} }
   PostingList { ceiling: highest, padded_ceilings: padded, lasts, extra_counts, starts, packed }
 }
@@ -169,6 +185,10 @@ pub inline fn PostingList.block(self, cell: Size) -> [u8] {
 
 pub fn PostingList.unpack(self, cell: Size) -> blocks.Cell {
   require cell < @cell_count()
+  claim never panics
+  claim if succeeds {
+    every strength in result { strength <= @label(cell).ceiling }
+  }
 
   blocks.unpack(@label(cell), @block(cell))
 }

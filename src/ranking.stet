@@ -52,7 +52,7 @@ pub fn Leaders.into_unordered(take self) -> List<Match> {
 // Returns the leaders, best first. If there are places left, every formula that scores above 0 is a
 // leader already, so they go to the earliest of the others.
 pub fn Leaders.finish(take self, formula_count: Formula, wish_count: Size) -> List<Match> {
-  tested claim every i in 1..result.size {
+  claim every i in 1..result.size {
     result[i - 1].score >= result[i].score
       and if result[i - 1].score == result[i].score { result[i - 1].formula <= result[i].formula }
   }

@@ -31,7 +31,7 @@ pub fn run<E: Copy>(
   search_segment: concurrent fn(Size, Goal) -> Outcome fails E,
 ) -> Outcome {
   // Nobody is listed below a lower score, or below a later formula with the same score.
-  tested claim if succeeds {
+  claim if succeeds {
     every i in 1..result.matches.size { is_in_order(result.matches[i - 1], result.matches[i]) }
   }
 

@@ -144,6 +144,8 @@ pub fn Part.matches(self, bytes: [u8]) -> Bool { crc.crc32c(0, bytes) == @checks
 
 // Returns none if the table is damaged, or its parts don't exactly fill the segment.
 pub fn decode_table(summary: Summary, bytes: [u8]) -> List<Part>? {
+  claim never panics
+
   if crc.crc32c(0, bytes) != summary.table_checksum { return none }
 
   var parts = List<Part>(), start = try u32.of(bytes.size)

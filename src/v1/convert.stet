@@ -17,16 +17,26 @@ pub fn search_lists(request: Request, lists: [old_list.PostingList]) -> Outcome 
     blocks: block_count / segment_count,
   })
 
-  search.run(request, prospects, (number, goal) => {
-    first = prospects[number].first
-    formula_count = min(max_formulas, Int(request.formula_count) + 1 - first)
-    parts = lists.map(list => repack(list, first, formula_count))
-    new_lists = parts.map(part => posting_list.open(part.bytes, formula_count))
-    var outcome = wand.search(request.plan, new_lists, boldness.unlimited, goal)
-    for edit found in outcome.matches { found.formula += first }
-    outcome.unpacked = parts.map(part => part.unpacked)
-    outcome
-  })
+  search.run(
+    request,
+    prospects,
+    (number, goal) => search_segment(request, lists, prospects[number].first, goal),
+  )
+}
+
+fn search_segment(
+  request: Request,
+  lists: [old_list.PostingList],
+  first: u32,
+  goal: wand.Goal,
+) -> Outcome {
+  formula_count = min(max_formulas, Int(request.formula_count) + 1 - first)
+  parts = lists.map(list => repack(list, first, formula_count))
+  new_lists = parts.map(part => posting_list.open(part.bytes, formula_count))
+  var outcome = wand.search(request.plan, new_lists, boldness.unlimited, goal)
+  for edit found in outcome.matches { found.formula += first }
+  outcome.unpacked = parts.map(part => part.unpacked)
+  outcome
 }
 
 // A block that spans segments is counted as unpacked by the first of them, which is always searched
