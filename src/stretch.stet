@@ -132,13 +132,14 @@ inline fn add_block(
   best
 }
 
-// Calls `visit`, in order, with the position of each formula whose rough score reached the target.
-pub inline fn Stretch.each_contender(self, visit: fn(Size)) {
+// Calls `visit`, in order, with the position and rough score of each formula that reached the
+// target.
+pub inline fn Stretch.each_contender(self, visit: fn(Size, u16)) {
   target = @target
   each_bit(@live, cell => {
     for at in 0..cell_size by 64 {
       each_bit(masks.bitmask_x64(k => @scores[cell][at + k] >= target), k => {
-        visit((@first_cell + cell) * cell_size + at + k)
+        visit((@first_cell + cell) * cell_size + at + k, @scores[cell][at + k])
       })
     }
   })

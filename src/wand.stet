@@ -14,7 +14,7 @@
 import ./blocks { cell_size }
 import ./boldness { Boldness }
 import ./cursor { Cursor, past_end }
-import ./plan { Plan }
+import ./plan { Plan, rough }
 import ./posting_list { PostingList }
 import ./ranking { Leaders, Match, Places }
 import ./stretch { Stretch }
@@ -54,7 +54,9 @@ pub simd fn search(plan: Plan, lists: [PostingList], ceiling: Boldness, goal: Go
     length = if goal.floor == 0 { cell.clamp(1, stretch.max_cells) } else { stretch.max_cells }
     end_cell = min(cell + length, lists[0].cell_count())
     scorer.score(inputs, cell, end_cell, plan.target(threshold))
-    scorer.each_contender(position => consider(plan, lists, position, edit leaders))
+    scorer.each_contender(
+      (position, rough_score) => leaders.offer(explain(plan, lists, position, rough_score))
+    )
     for edit cursor in cursors { cursor.skip_to(end_cell * cell_size) }
   }
 
@@ -93,9 +95,17 @@ fn block_bound(edit cursors: [Cursor], pivot: Int) -> (Int, Int) {
 
 // Works out a contender's exact score. Its blocks were all unpacked for its rough score, so this
 // looks in no others.
-inline fn consider(plan: Plan, lists: [PostingList], position: Size, edit leaders: Leaders) {
+inline fn explain(plan: Plan, lists: [PostingList], position: Size, rough_score: u16) -> Match {
   strengths = lists.map(list => list.strength_at(position))
-  var score = 0
-  for wish, weight in plan.weights { score += weight * strengths[wish] }
-  leaders.offer(Match { formula: u32(position), score, strengths })
+  var score = 0, rough_total = 0
+  for turn in plan.turns {
+    score += plan.weights[turn.wish] * strengths[turn.wish]
+    rough_total += rough(turn.share, strengths[turn.wish])
+  }
+
+  if rough_total != rough_score {
+    panic("a contender's contributions don't add up to its rough score")
+  }
+
+  Match { formula: u32(position), score, strengths }
 }
