@@ -1,5 +1,5 @@
-// Indexes ten million formulas with the built program, and compares its rankings with those from
-// scoring every formula as it's generated.
+// Indexes ten million formulas with the built program, and compares its rankings and recipes with
+// those from the plain generator, scoring every formula.
 
 import exec
 import parallel
@@ -7,7 +7,8 @@ import /src/catalog
 import /src/generator
 
 const formula_count = 10_000_000
-const places = 20
+const places = 1000
+const usual_places = 20
 
 // Each wish is an ingredient's position in the catalog, and its weight.
 type WishList = List<(Int, Int)>
@@ -54,17 +55,43 @@ fn score_every_formula(wishes: WishList) -> List<Text> {
   best.map(((formula, score)) => "{formula} {score}")
 }
 
+fn winners(output: Str) -> List<Text> {
+  output.cut_text("\n\n").0.lines()[1..].map(line => line.words().list()[1..3].join(" "))
+}
+
+// Returns the lines that `show` should print, strongest first.
+fn recipe(formula: Int) -> List<Text> {
+  var parts = List<(Int, Int)>()
+  generator.each_ingredient(
+    1,
+    u32(formula),
+    (ingredient, strength) => parts.push((ingredient, strength)),
+  )
+  parts.sort_by(part => (-part.1, part.0))
+  parts.map(part => "{catalog.names[part.0]} {part.1}")
+}
+
 fn main() -> u8 {
   program = Env.get("PROGRAM") else panic("PROGRAM isn't set")
   Console.print(exec.output("{program} build index", timeout: 5m))
   Console.print(exec.output("{program} check index", timeout: 5m))
 
+  for formula in 1..=formula_count by (formula_count - 1) / 239 {
+    output = exec.output("{program} show index {formula}", timeout: 5m)
+    if output.lines()[1..].map(line => line.words().list().join(" ")) != recipe(formula) {
+      Console.print("for formula {formula}, expected {recipe(formula)} but found {output}")
+      return 1
+    }
+  }
+
   lists = wish_lists()
   for i, expected in parallel.map(lists, wishes => score_every_formula(wishes)) {
     words = lists[i].map(((ingredient, weight)) => "{catalog.names[ingredient]}={weight}").join(" ")
     output = exec.output("{program} find index {exec.any_argument(words)}", timeout: 5m)
-    found = output.lines()[1..=places].map(line => line.words().list()[1..3].join(" "))
-    if found != expected {
+    longer =
+      exec.output("{program} find index {exec.any_argument(words)} --top {places}", timeout: 5m)
+    found = winners(output) + winners(longer)
+    if found != expected[..usual_places].list() + expected {
       Console.print("for {words}, expected {expected} but found {found}")
       return 1
     }
