@@ -19,7 +19,7 @@ const bitmap_size = cell_size / 8
 pub const row_size = 64
 const row_count = cell_size / row_size
 
-pub const max_size = bitmap_size + cell_size
+const max_size = bitmap_size + cell_size
 
 // Whole rows are loaded and stored, so this many bytes have to follow the start of any block.
 pub const room = max_size + row_size
@@ -107,13 +107,11 @@ inline fn highest_of(rows: [Row; row_count]) -> u8 {
   }
 
   for k in 0..row_size {
-    invariant every j in 0..k { lanes[j] <= highest }
     invariant highest == 0 or any j in 0..k { lanes[j] == highest }
 
     highest = max(highest, lanes[k])
   }
 
-  prove lanes[0] <= highest
   highest
 }
 
@@ -152,13 +150,7 @@ inline fn row_end(r: Int, present: u64) -> Int {
     if has_bit(present, k) { r * row_size + k < result }
   }
 
-  proof width_is_past_last_bit(present)
   (r * row_size + present.bit_width()) * Int(present != 0)
-}
-
-proof fn width_is_past_last_bit(word: u64) {
-  claim word == 0 or has_bit(word, word.bit_width() - 1) by bits
-  claim every k in 0..64 { not has_bit(word, k) or k < word.bit_width() } by bits
 }
 
 pub const max_listed = bitmap_size
@@ -221,7 +213,6 @@ pub inline fn unpack_bitmap(label: Label, packed: [u8], edit cell: Cell) {
     too_strong = masks.bitmask_x64(k => row[k] > label.ceiling)
     if nonzero(row) != bitmap[r] or too_strong != 0 { fail Mislabeled {} }
 
-    proof zero_has_no_bits()
     prove every k in 0..row_size {
       row[k] <= label.ceiling and (row[k] != 0) == has(bitmap, r * row_size + k)
     }

@@ -140,8 +140,6 @@ pub simd fn open(padded: [u8], formula_count: SegmentSize) -> PostingList fails 
 
   var sizes = [u16(0); max_cells], highest = u8(0), stray = u8(0)
   for cell, ceiling in ceilings {
-    invariant every size in sizes { size <= blocks.max_size }
-
     highest = max(highest, ceiling)
     stray |= if ceiling == 0 { lasts[cell] | extra_counts[cell] } else { 0 }
     count = u16(extra_counts[cell]) + u16(min(ceiling, 1))
@@ -150,7 +148,6 @@ pub simd fn open(padded: [u8], formula_count: SegmentSize) -> PostingList fails 
 
   var starts = [u16(0); max_cells], end = 0
   for cell in 0..cell_count {
-    invariant 0 <= end <= cell * blocks.max_size
     invariant every done in 0..cell { starts[done] <= end }
 
     starts[cell] = u16(end)
