@@ -19,7 +19,7 @@ pub data Boldness { total: Total, energy: Energy }
 pub const unlimited: Boldness = Boldness { total: max_total, energy: max_energy }
 
 // The ceiling of each tier that a build makes, mildest first. Energy limits the score for a short
-// wish list, and the total for a long one. These steps made for the least reading in trials.
+// wish list, and the total for a long one. The ratio between them gave the least reading in trials.
 pub const tier_count = 24
 const mildest_level = 10
 const total_step = 30

@@ -6,6 +6,8 @@
 //   8 bytes           padding
 //
 // The number of postings is kept outside, in the index's directory.
+//
+// The program only reads this format now. The code that writes it is kept for the tests.
 
 import ../formula { Formula, Strength }
 import ./blocks { Count, GapWidth, Label, Posting, block_size, padding }
