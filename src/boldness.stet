@@ -3,7 +3,9 @@
 // Most formulas are mild, and couldn't win even if they had just the right ingredients. So the
 // index keeps formulas in tiers of like boldness, and a search passes over whole tiers.
 
-import ./formula { max_strength }
+part proofs/boldness
+
+import ./formula { max_strength, weighted_sum }
 
 // The directory counts ingredients in a byte.
 const most_ingredients = 255
@@ -15,6 +17,11 @@ pub type Energy = u32 where it <= max_energy
 
 // `total` is the sum of a formula's strengths, and `energy` is the sum of their squares.
 pub data Boldness { total: Total, energy: Energy }
+
+// Whether a formula with these strengths is no bolder than this ceiling.
+pub spec fn Boldness.admits(self, strengths: [u8]) -> Bool {
+  strengths.sum() <= @total and strengths.sum(strength => strength * strength) <= @energy
+}
 
 pub const unlimited: Boldness = Boldness { total: max_total, energy: max_energy }
 
@@ -56,10 +63,30 @@ const cut_count = 8
 // those above it score at most the root of the sum of their squares times its energy.
 pub type Reach { cut_step: Share, squares: [Int; cut_count] = [0; cut_count] }
 
+spec fn square_above(share: Int, level: Int) -> Int {
+  max(share - level, 0) * max(share - level, 0)
+}
+
+// Whether these are the shares that have been added, and not removed.
+pub spec fn Reach.holds(self, shares: [Int]) -> Bool {
+  every cut in 0..cut_count {
+    @squares[cut] == shares.sum(share => square_above(share, cut * @cut_step))
+  }
+}
+
 // The bound is tightest if `largest` is the largest share that will be added.
-pub fn Reach.new(largest: Share) -> Reach { Reach { cut_step: largest / cut_count } }
+pub fn Reach.new(largest: Share) -> Reach {
+  claim result.holds([])
+
+  Reach { cut_step: largest / cut_count }
+}
 
 pub fn Reach.add(edit self, share: Share) {
+  claim @cut_step == old @cut_step
+  claim every cut in 0..cut_count {
+    @squares[cut] == (old @squares)[cut] + square_above(share, cut * @cut_step)
+  }
+
   for cut in 0..cut_count {
     above = max(share - cut * @cut_step, 0)
     @squares[cut] += above * above
@@ -67,17 +94,38 @@ pub fn Reach.add(edit self, share: Share) {
 }
 
 pub fn Reach.remove(edit self, share: Share) {
+  claim @cut_step == old @cut_step
+  claim every cut in 0..cut_count {
+    @squares[cut] == (old @squares)[cut] - square_above(share, cut * @cut_step)
+  }
+
   for cut in 0..cut_count {
     above = max(share - cut * @cut_step, 0)
     @squares[cut] -= above * above
   }
 }
 
-// No formula within the ceiling has a higher sum of shares times strengths.
+// No formula within the ceiling has a higher sum of shares times strengths than `most`.
+pub spec fn Reach.is_bound(self, most: Int, ceiling: Boldness) -> Bool {
+  every shares: List<Int> {
+    every strengths: List<u8> {
+      if @holds(shares) and shares.size == strengths.size and ceiling.admits(strengths) {
+        weighted_sum(shares, strengths) <= most
+      }
+    }
+  }
+}
+
 pub fn Reach.most(self, ceiling: Boldness) -> Int {
+  claim @is_bound(result, ceiling)
+
   var lowest = Int.max_value()
   for cut, squares in @squares {
-    lowest = min(lowest, cut * @cut_step * ceiling.total + (squares * ceiling.energy).isqrt())
+    invariant cut == 0 or @is_bound(lowest, ceiling)
+
+    root = (squares * ceiling.energy).isqrt()
+    proof cut_is_bound(self, ceiling, cut, root)
+    lowest = min(lowest, cut * @cut_step * ceiling.total + root)
   }
 
   lowest
