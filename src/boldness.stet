@@ -82,9 +82,8 @@ pub fn Reach.new(largest: Share) -> Reach {
 }
 
 pub fn Reach.add(edit self, share: Share) {
-  claim @cut_step == old @cut_step
-  claim every cut in 0..cut_count {
-    @squares[cut] == (old @squares)[cut] + square_above(share, cut * @cut_step)
+  claim every shares: List<Int> {
+    if (old self).holds(shares) { @holds(shares + [share]) }
   }
 
   for cut in 0..cut_count {
@@ -93,15 +92,16 @@ pub fn Reach.add(edit self, share: Share) {
   }
 }
 
-pub fn Reach.remove(edit self, share: Share) {
-  claim @cut_step == old @cut_step
-  claim every cut in 0..cut_count {
-    @squares[cut] == (old @squares)[cut] - square_above(share, cut * @cut_step)
+pub fn Reach.replace(edit self, share: Share, other: Share) {
+  claim every shares: List<Int> {
+    every at in 0..shares.size {
+      if (old self).holds(shares) and shares[at] == share { @holds(shares.with_item_at(at, other)) }
+    }
   }
 
   for cut in 0..cut_count {
-    above = max(share - cut * @cut_step, 0)
-    @squares[cut] -= above * above
+    (lost, gained) = (max(share - cut * @cut_step, 0), max(other - cut * @cut_step, 0))
+    @squares[cut] += gained * gained - lost * lost
   }
 }
 

@@ -1,0 +1,163 @@
+// Why no bound in plan.stet rules out a winner.
+
+part of plan
+
+proof fn reordered(reach: Reach, shares: [Share], order: [Size]) {
+  require reach.holds(shares.map(share => Int(share)))
+  require every wish in order { wish < shares.size }
+  require is_permutation(order.map(wish => Int(wish)), range_list(0, shares.size))
+  claim every halvings in 0..fraction_count {
+    reach.holds(second_part(order.map(wish => Int(shares[wish])), 0, halvings))
+  }
+
+  permutation_map(
+    order.map(wish => Int(wish)),
+    range_list(0, shares.size),
+    wish => Int(shares.get(wish) else 0),
+  )
+  prove order.map(wish => Int(wish)).map(wish => Int(shares.get(wish) else 0))
+    == order.map(wish => Int(shares[wish]))
+  prove range_list(0, shares.size).map(wish => Int(shares.get(wish) else 0))
+    == shares.map(share => Int(share))
+  prove is_permutation(order.map(wish => Int(shares[wish])), shares.map(share => Int(share)))
+  prove every halvings in 0..fraction_count {
+    second_part(order.map(wish => Int(shares[wish])), 0, halvings)
+      == order.map(wish => Int(shares[wish]))
+  }
+}
+
+// The sum of shares times strengths after some of the turns.
+spec fn Plan.shared_sum(self, strengths: [u8], done: Int) -> Int {
+  require strengths.size == @weights.size, 0 <= done <= @turns.size
+
+  @turns[..done].sum(turn => turn.share * strengths[turn.wish])
+}
+
+// Taking the wishes in turn doesn't change a sum.
+proof fn sum_in_turn(plan: Plan, term: fn(Int) -> Int) {
+  claim plan.turns.sum(turn => term(turn.wish)) == range_list(0, plan.weights.size).sum(term)
+
+  permutation_sum(plan.turns.map(turn => Int(turn.wish)), range_list(0, plan.weights.size), term)
+}
+
+pub proof fn score_in_turn(plan: Plan, strengths: [u8]) {
+  require strengths.size == plan.weights.size
+  claim plan.score(strengths)
+    == plan.turns.sum(turn => plan.weights[turn.wish] * strengths[turn.wish])
+
+  sum_in_turn(plan, wish => (plan.weights.get(wish) else 1) * (strengths.get(wish) else 0))
+}
+
+proof fn shares_are_enough_so_far(plan: Plan, strengths: [u8], done: Int) {
+  require strengths.size == plan.weights.size, 0 <= done <= plan.turns.size
+  claim plan.shared_sum(strengths, done) * plan.total_weight
+    >= whole_share * plan.turns[..done].sum(turn => plan.weights[turn.wish] * strengths[turn.wish])
+
+  if done > 0 {
+    shares_are_enough_so_far(plan, strengths, done - 1)
+    spec turn = plan.turns[done - 1]
+    prove turn.share * plan.total_weight * strengths[turn.wish]
+      >= plan.weights[turn.wish] * whole_share * strengths[turn.wish]
+  }
+}
+
+proof fn shares_are_enough(plan: Plan) {
+  claim plan.total_weight >= 1
+  claim every strengths: List<u8> {
+    if strengths.size == plan.weights.size {
+      plan.shared_sum(strengths, plan.turns.size) * plan.total_weight
+        >= whole_share * plan.score(strengths)
+    }
+  } by {
+    score_in_turn(plan, strengths)
+    shares_are_enough_so_far(plan, strengths, plan.turns.size)
+  }
+}
+
+proof fn rough_is_enough(plan: Plan, strengths: [u8], done: Int) {
+  require strengths.size == plan.weights.size, 0 <= done <= plan.turns.size
+  claim 256 * plan.rough_score(strengths, done) >= plan.shared_sum(strengths, done)
+
+  if done > 0 { rough_is_enough(plan, strengths, done - 1) }
+}
+
+// What the second part lacks of the first `count` terms is at most a fraction of the sum so far.
+proof fn parts_add_up(plan: Plan, strengths: [u8], done: Int, halvings: Int, count: Int) {
+  require strengths.size == plan.weights.size, 0 <= halvings < fraction_count
+  require 0 <= done <= plan.turns.size, 0 <= count <= plan.turns.size
+
+  spec shares = second_part(plan.turns.map(turn => Int(turn.share)), done, halvings)
+  spec in_turn = plan.turns.map(turn => strengths[turn.wish])
+  claim (plan.shared_sum(strengths, count) - range_list(0, count).sum(i => shares[i] * in_turn[i]))
+        * (1 << halvings)
+      <= plan.shared_sum(strengths, min(count, done)) by {
+    cases halvings
+  }
+
+  if count > 0 {
+    parts_add_up(plan, strengths, done, halvings, count - 1)
+    spec turn = plan.turns[count - 1]
+    prove (turn.share >> halvings) * (1 << halvings) * strengths[turn.wish]
+      <= turn.share * strengths[turn.wish]
+    prove shares[count - 1] * in_turn[count - 1]
+      == turn.share * strengths[turn.wish]
+        - if count <= done { (turn.share >> halvings) * strengths[turn.wish] } else { 0 }
+  }
+}
+
+proof fn first_part_makes_up(
+  plan: Plan,
+  strengths: [u8],
+  ceiling: Boldness,
+  done: Int,
+  halvings: Int,
+  rest: Int,
+) {
+  require strengths.size == plan.weights.size, ceiling.admits(strengths)
+  require 0 <= done < plan.turns.size, 0 <= halvings < fraction_count
+  require plan.turns[done].reaches[halvings].is_bound(rest, ceiling)
+  claim (plan.shared_sum(strengths, plan.turns.size) - rest) * (1 << halvings)
+      <= plan.shared_sum(strengths, done) by {
+    cases halvings
+  }
+
+  spec shares = second_part(plan.turns.map(turn => Int(turn.share)), done, halvings)
+  spec in_turn = plan.turns.map(turn => strengths[turn.wish])
+  sum_in_turn(plan, wish => Int(strengths.get(wish) else 0))
+  sum_in_turn(plan, wish => (strengths.get(wish) else 0) * (strengths.get(wish) else 0))
+  prove in_turn.sum() == strengths.sum()
+  prove in_turn.sum(strength => strength * strength)
+    == strengths.sum(strength => strength * strength)
+  prove every share in shares { 0 <= share <= 0xffff }
+  prove weighted_sum(shares, in_turn) <= rest
+  parts_add_up(plan, strengths, done, halvings, plan.turns.size)
+}
+
+proof fn score_is_limited(plan: Plan, strengths: [u8], count: Int) {
+  require strengths.size == plan.weights.size, 0 <= count <= strengths.size
+  claim range_list(0, count).sum(i => plan.weights[i] * strengths[i])
+    <= max_strength * plan.weights[..count].sum()
+
+  if count > 0 { score_is_limited(plan, strengths, count - 1) }
+}
+
+proof fn winners_are_in_reach(plan: Plan, ceiling: Boldness, threshold: Int) {
+  claim every strengths: List<u8> {
+    if plan.is_winner(strengths, ceiling, threshold) {
+      threshold < plan.total_weight * max_strength
+    }
+  } by {
+    score_is_limited(plan, strengths, strengths.size)
+  }
+
+  claim every strengths: List<u8> {
+    every most: Int {
+      if plan.is_winner(strengths, ceiling, threshold)
+          and plan.turns[0].reaches[0].is_bound(most, ceiling) {
+        plan.shared_sum(strengths, plan.turns.size) <= most
+      }
+    }
+  } by {
+    first_part_makes_up(plan, strengths, ceiling, 0, 0, most)
+  }
+}
