@@ -4,6 +4,8 @@
 // left empty if its draw repeats an ingredient or isn't needed. The formulas that are still short
 // then take one more draw each, until none is.
 
+part proofs/batch
+
 import masks
 import splitmix
 import cpu/filters
@@ -125,7 +127,16 @@ pub fn Batch.generate(edit self, seed: u64, first: Formula) {
   @top_up()
 }
 
+// The strengths of one formula.
+pub spec fn Batch.slots(self, i: Int) -> [u8] {
+  require 0 <= i < size
+
+  @strengths[i * slot_count..(i + 1) * slot_count]
+}
+
 pub inline fn Batch.recipe(self, i: u8) -> Recipe {
+  claim result.formula == @first + i and result.strengths[..] == @slots(i)
+
   Recipe {
     formula: @first + i,
     ingredients: slots_of(@ingredients, i),
@@ -144,19 +155,41 @@ const total_limit = 1 << 12
 
 // Returns each formula's tier.
 pub simd fn Batch.tiers(self) -> [u8; size] {
+  claim every i in 0..size {
+    result[i] < boldness.tier_count and boldness.tiers[result[i]].admits(@slots(i))
+  }
+
   simd512.enable()
   var quarters = [u32(0); size * 4], sums = [u32(0); size], tiers = [u8(0); size]
   for i in 0..size * 4 {
+    invariant every done in 0..i {
+      quarters[done] == packed_sums(@strengths[4 * done..4 * done + 4])
+    }
+
     four = @strengths.load_le32(4 * i)
     (a, b, c, d) = (four & 0xff, (four >> 8) & 0xff, (four >> 16) & 0xff, four >> 24)
+    proof loads_32(@strengths, 4 * i)
+    prove a == @strengths[4 * i]
+      and b == @strengths[4 * i + 1]
+      and c == @strengths[4 * i + 2]
+      and d == @strengths[4 * i + 3]
+    proof sums_of_four(@strengths, 4 * i)
     quarters[i] = (a * a + b * b + c * c + d * d) * total_limit + a + b + c + d
   }
 
   for i in 0..size {
+    invariant every done in 0..i { sums[done] == packed_sums(@slots(done)) }
+
+    proof quarters_add_up(@strengths, i)
     sums[i] = quarters[4 * i] + quarters[4 * i + 1] + quarters[4 * i + 2] + quarters[4 * i + 3]
   }
 
   for i in 0..size {
+    invariant every done in 0..i {
+      tiers[done] < boldness.tier_count and boldness.tiers[tiers[done]].admits(@slots(done))
+    }
+
+    proof sums_come_apart(@slots(i))
     tiers[i] = boldness.tier_of(sums[i] % total_limit, sums[i] / total_limit)
   }
 

@@ -113,15 +113,30 @@ fn Packer.end_segment(edit self) {
   if not @encoder.formulas.is_empty() { @finished.push(@encoder.finish()) }
 }
 
+// No formula is bolder than the ceiling of its group's tier.
+spec fn is_sorted_by_tier(groups: [List<Recipe>]) -> Bool {
+  every tier in 0..min(groups.size, tier_count) {
+    every recipe in groups[tier] { boldness.tiers[tier].admits(recipe.strengths) }
+  }
+}
+
 // Replaces the groups with those of the order's run of that number, which may be past its end.
 simd fn generate(order: Order, number: Int, edit groups: [List<Recipe>]) {
+  claim is_sorted_by_tier(groups)
+
   for edit group in groups { group.clear() }
 
   var made = Batch.new()
   last = min((number + 1) * order.run_size, order.formula_count)
   for start in number * order.run_size + 1..=last by batch.size {
+    invariant is_sorted_by_tier(groups)
+
     made.generate(order.seed, u32(start))
     tiers = made.tiers()
-    for i in 0..min(batch.size, last + 1 - start) { groups[tiers[i]].push(made.recipe(u8(i))) }
+    for i in 0..min(batch.size, last + 1 - start) {
+      invariant is_sorted_by_tier(groups)
+
+      groups[tiers[i]].push(made.recipe(u8(i)))
+    }
   }
 }
