@@ -9,6 +9,8 @@
 
 must not panic
 
+part proofs/blocks
+
 import masks
 import cpu/filters
 import cpu/simd512
@@ -42,6 +44,44 @@ pub fn Label.has_bitmap(self) -> Bool { @count > bitmap_size }
 fn Label.strengths_start(self) -> Int { min(@count, bitmap_size) }
 
 pub fn Label.packed_size(self) -> Size { @strengths_start() + @count }
+
+// What a block says of the formula at `offset`: its strength, or 0 if it has no posting.
+pub spec fn stored(label: Label, packed: [u8], offset: Int) -> u8 {
+  require packed.size == room
+
+  if label.has_bitmap() {
+    place = rank(bitmap_of(packed), offset)
+    if has(bitmap_of(packed), offset) and place < label.count {
+      packed[bitmap_size + place]
+    } else {
+      0
+    }
+  } else if packed[..label.count].find_where(listed => listed == offset) is some(place) {
+    packed[label.count + place]
+  } else {
+    0
+  }
+}
+
+// Whether a block keeps the promises of its label.
+pub spec fn is_sound(label: Label, packed: [u8]) -> Bool {
+  require packed.size == room
+
+  if label.has_bitmap() {
+    bitmap = bitmap_of(packed)
+    rank(bitmap, cell_size) == label.count
+      and has(bitmap, label.last)
+      and every offset in 0..cell_size {
+        if has(bitmap, offset) {
+          offset <= label.last and 1 <= packed[bitmap_size + rank(bitmap, offset)] <= label.ceiling
+        }
+      }
+  } else {
+    (label.count == 0 or packed[label.count - 1] == label.last)
+      and (every i in 1..label.count { packed[i - 1] < packed[i] })
+      and every i in 0..label.count { 1 <= packed[label.count + i] <= label.ceiling }
+  }
+}
 
 // Writes a block at the start of `packed`, and may overwrite the rest of its room.
 pub inline fn pack(cell: [u8], edit packed: [u8]) -> Label {
@@ -127,7 +167,23 @@ spec fn has(bitmap: Bitmap, offset: Int) -> Bool {
   0 <= offset < cell_size and has_bit(bitmap[offset / row_size], offset % row_size)
 }
 
+spec fn bitmap_of(packed: [u8]) -> Bitmap {
+  require packed.size == room
+
+  [packed.load_le64(0), packed.load_le64(8), packed.load_le64(16), packed.load_le64(24)]
+}
+
+// How many postings come before `offset`.
+spec fn rank(bitmap: Bitmap, offset: Int) -> Int {
+  claim 0 <= result <= max(offset, 0)
+
+  if offset <= 0 { 0 } else { rank(bitmap, offset - 1) + Int(has(bitmap, offset - 1)) }
+}
+
 inline fn count_of(bitmap: Bitmap) -> Count {
+  claim result == rank(bitmap, cell_size)
+
+  proof ranks_of_rows(bitmap)
   bitmap[0].count_ones() + bitmap[1].count_ones() + bitmap[2].count_ones() + bitmap[3].count_ones()
 }
 
@@ -174,6 +230,14 @@ pub inline fn unpack_list(label: Label, packed: [u8]) -> Listed {
     every i in 1..label.count { result.offsets[i - 1] < result.offsets[i] }
   }
 
+  // It's accepted exactly if it's sound, and then it's read as it was stored.
+  claim succeeds == is_sound(label, packed)
+  claim if succeeds {
+    every i in 0..label.count {
+      result.offsets[i] == packed[i] and result.strengths[i] == packed[label.count + i]
+    }
+  }
+
   count = u8(label.count)
   var strengths = [u8(0); max_listed]
   for k in 0..max_listed { strengths[k] = packed[label.count + k] }
@@ -185,12 +249,27 @@ pub inline fn unpack_list(label: Label, packed: [u8]) -> Listed {
   unordered = masks.bitmask_x32(k => packed[k] >= packed[k + 1]) & (in_use >> 1)
   missing = masks.bitmask_x32(k => strengths[k] == 0) & in_use
   too_strong = masks.bitmask_x32(k => strengths[k] > label.ceiling)
+  proof low_bits(label.count)
+  prove every k in 0..32 {
+    has_bit32(unordered, k) == (k + 1 < label.count and packed[k] >= packed[k + 1])
+  }
+
+  prove every k in 0..32 {
+    has_bit32(missing, k) == (k < label.count and strengths[k] == 0)
+  }
+
   if unordered | missing | too_strong != 0 or packed[count - 1] != label.last { fail Mislabeled {} }
   Listed { offsets: packed[..max_listed], strengths }
 }
 
 pub inline fn unpack_bitmap(label: Label, packed: [u8], edit cell: Cell) {
   require packed.size == room
+  proved require label.has_bitmap()
+  claim succeeds == is_sound(label, packed)
+  claim if succeeds {
+    every offset in 0..cell_size { cell[offset] == stored(label, packed, offset) }
+  }
+
   claim if succeeds {
     every strength in cell { strength <= label.ceiling }
   }
@@ -203,14 +282,42 @@ pub inline fn unpack_bitmap(label: Label, packed: [u8], edit cell: Cell) {
   bitmap = [packed.load_le64(0), packed.load_le64(8), packed.load_le64(16), packed.load_le64(24)]
   if count_of(bitmap) != label.count or end_of(bitmap) != label.last + Int(1) { fail Mislabeled {} }
 
+  proof ranks_rise(bitmap, cell_size)
   var at = bitmap_size
   for r in 0..row_count {
     invariant every offset in 0..r * row_size {
       cell[offset] <= label.ceiling and (cell[offset] != 0) == has(bitmap, offset)
     }
 
+    invariant at == bitmap_size + rank(bitmap, r * row_size)
+    invariant every offset in 0..r * row_size {
+      if has(bitmap, offset) { cell[offset] == packed[bitmap_size + rank(bitmap, offset)] }
+    }
+
     row = spread(bitmap[r], row_of(packed[at..], 0))
+    proof ranks_in_row(bitmap, r)
+    proof spread_by_rank(bitmap[r], row_of(packed[at..], 0))
+    prove every k in 0..row_size {
+      row[k]
+        == if has(bitmap, r * row_size + k) {
+          packed[bitmap_size + rank(bitmap, r * row_size + k)]
+        } else {
+          0
+        }
+    }
+
     too_strong = masks.bitmask_x64(k => row[k] > label.ceiling)
+    prove if is_sound(label, packed) {
+      every k in 0..row_size {
+        row[k] <= label.ceiling and (row[k] != 0) == has_bit(bitmap[r], k)
+      }
+    }
+
+    prove if is_sound(label, packed) { nonzero(row) == bitmap[r] } by {
+      same_bits(nonzero(row), bitmap[r])
+    }
+
+    prove if is_sound(label, packed) { too_strong == 0 } by { same_bits(too_strong, 0) }
     if nonzero(row) != bitmap[r] or too_strong != 0 { fail Mislabeled {} }
 
     prove every k in 0..row_size {
@@ -280,26 +387,24 @@ inline fn counts_before_bytes(word: u64) -> u64 {
   ((fours +% (fours >> 4)) & 0x0f0f_0f0f_0f0f_0f0f) *% 0x0101_0101_0101_0100
 }
 
-proof fn places_add_up(word: u64) {
-  claim every k in 0..64 {
-    (byte_for(counts_before_bytes(word), k) +% bits_below(byte_for(word, k), k)) % row_size
-      == (word & ((u64(1) << k) - 1)).count_ones()
-  } by bits
-
-  claim every k in 0..64 {
-    (byte_for(word, k) & u8(1 << (k % 8)) != 0) == ((word >> k) & 1 == 1)
-  } by bits
-}
-
 // Returns how many postings come before the one at `offset`, or none if there's none there.
 inline fn place_in_bitmap(packed: [u8], offset: u8) -> Int? {
   require packed.size == room
+  claim result
+    == if has(bitmap_of(packed), offset) { rank(bitmap_of(packed), offset) } else { none }
 
+  proof ranks_of_rows(bitmap_of(packed))
+  proof ranks_in_row(bitmap_of(packed), offset / row_size)
+  proof shifted_out(packed.load_le64(offset / row_size * 8), offset % row_size)
   up_to = packed.load_le64(offset / row_size * 8) <<% (row_size - 1 - offset % row_size)
   if up_to >> (row_size - 1) == 0 { return none }
 
   var place = (up_to <<% 1).count_ones()
   for r in 0..row_count - 1 {
+    invariant place
+      == ones_below(bitmap_of(packed)[offset / row_size], offset % row_size)
+        + rank(bitmap_of(packed), min(r, offset / row_size) * row_size)
+
     place += packed.load_le64(r * 8).count_ones() * Int(r < offset / row_size)
   }
 
@@ -309,6 +414,7 @@ inline fn place_in_bitmap(packed: [u8], offset: u8) -> Int? {
 // Looks in a block that has been unpacked before. Returns 0 if it has no posting at `offset`.
 pub inline fn strength_at(label: Label, packed: [u8], offset: u8) -> u8 {
   require packed.size == room
+  claim result == stored(label, packed, offset)
 
   place = if label.has_bitmap() {
     place_in_bitmap(packed, offset) else return 0
@@ -326,13 +432,56 @@ pub simd fn unpack(label: Label, packed: [u8]) -> Cell {
     every strength in result { strength <= label.ceiling }
   }
 
+  claim succeeds == is_sound(label, packed)
+  claim if succeeds {
+    every offset in 0..cell_size { result[offset] == stored(label, packed, offset) }
+  }
+
   var cell = [u8(0); cell_size]
   if label.has_bitmap() {
     unpack_bitmap(label, packed, edit cell)
   } else if label.count > 0 {
     listed = unpack_list(label, packed)
-    for i, offset in listed.offsets[..label.count] { cell[offset] = listed.strengths[i] }
+    proof listed_once(label, packed)
+    for i, offset in listed.offsets[..label.count] {
+      invariant every each in 0..cell_size {
+        cell[each] == if is_among(packed, i, each) { stored(label, packed, each) } else { 0 }
+      }
+
+      cell[offset] = listed.strengths[i]
+    }
   }
 
   cell
+}
+
+// Whether `offset` is one of the first `count` in a block's list.
+pub spec fn is_among(packed: [u8], count: Int, offset: Int) -> Bool {
+  any i in 0..min(count, packed.size) { packed[i] == offset }
+}
+
+// A sound list has each formula once.
+pub proof fn listed_once(label: Label, packed: [u8]) {
+  require packed.size == room, not label.has_bitmap(), is_sound(label, packed)
+  claim every i in 0..label.count {
+    stored(label, packed, packed[i]) == packed[label.count + i]
+      and not is_among(packed, i, packed[i])
+  }
+
+  claim every offset in 0..cell_size {
+    is_among(packed, label.count, offset) or stored(label, packed, offset) == 0
+  }
+
+  offsets_rise(packed, label.count)
+}
+
+// Skipping a sound block by its label is safe.
+pub proof fn label_is_true(label: Label, packed: [u8]) {
+  require packed.size == room, is_sound(label, packed)
+  claim every offset in 0..cell_size {
+    stored(label, packed, offset) <= label.ceiling
+      and if label.count == 0 or offset > label.last { stored(label, packed, offset) == 0 }
+  }
+
+  if not label.has_bitmap() { offsets_rise(packed, label.count) }
 }

@@ -1,0 +1,125 @@
+// Facts about bits and their counts, for the proofs in blocks.stet.
+
+part of blocks
+
+proof fn places_add_up(word: u64) {
+  claim every k in 0..64 {
+    (byte_for(counts_before_bytes(word), k) +% bits_below(byte_for(word, k), k)) % row_size
+      == (word & ((u64(1) << k) - 1)).count_ones()
+  } by bits
+
+  claim every k in 0..64 {
+    (byte_for(word, k) & u8(1 << (k % 8)) != 0) == ((word >> k) & 1 == 1)
+  } by bits
+}
+
+spec fn ones_below(word: u64, k: Int) -> Int {
+  claim 0 <= result <= max(k, 0)
+
+  if k <= 0 { 0 } else { ones_below(word, k - 1) + Int(has_bit(word, k - 1)) }
+}
+
+proof fn one_more_bit(word: u64) {
+  claim every k in 0..63 {
+    (word & ((u64(1) << (k + 1)) - 1)).count_ones()
+      == (word & ((u64(1) << k) - 1)).count_ones() + Int(has_bit(word, k))
+  } by bits
+
+  claim word.count_ones()
+    == (word & ((u64(1) << 63) - 1)).count_ones() + Int(has_bit(word, 63)) by bits
+}
+
+proof fn ones_are_counted(word: u64, count: Int) {
+  require 0 <= count <= row_size
+  claim every k in 0..count {
+    (word & ((u64(1) << k) - 1)).count_ones() == ones_below(word, k)
+  }
+
+  claim if count == row_size { word.count_ones() == ones_below(word, row_size) }
+
+  one_more_bit(word)
+  if count > 0 { ones_are_counted(word, count - 1) }
+}
+
+proof fn shifted_out(word: u64, k: Int) {
+  require 0 <= k < row_size
+  claim ((word <<% (row_size - 1 - k)) >> (row_size - 1) != 0) == has_bit(word, k) by bits
+  claim ((word <<% (row_size - 1 - k)) <<% 1).count_ones() == ones_below(word, k)
+
+  ones_are_counted(word, row_size)
+  prove ((word <<% (row_size - 1 - k)) <<% 1).count_ones()
+      == (word & ((u64(1) << k) - 1)).count_ones() by {
+    cases k
+  }
+}
+
+proof fn low_bits(count: Int) {
+  require 1 <= count <= 32
+  claim every k in 0..32 { has_bit32(u32((1 << count) - 1), k) == (k < count) } by bits
+  claim every k in 0..32 { has_bit32(u32((1 << count) - 1) >> 1, k) == (k + 1 < count) } by bits
+}
+
+proof fn ranks_in_row(bitmap: Bitmap, r: Int) {
+  require 0 <= r < row_count
+  claim every k in 0..row_size + 1 {
+    rank(bitmap, r * row_size + k) == rank(bitmap, r * row_size) + ones_below(bitmap[r], k)
+  }
+
+  claim rank(bitmap, (r + 1) * row_size) == rank(bitmap, r * row_size) + bitmap[r].count_ones()
+
+  prove every k in 0..row_size + 1 {
+    rank(bitmap, r * row_size + k) == rank(bitmap, r * row_size) + ones_below(bitmap[r], k)
+  }
+
+  ones_are_counted(bitmap[r], row_size)
+}
+
+proof fn ranks_of_rows(bitmap: Bitmap) {
+  claim every r in 0..row_count {
+    rank(bitmap, (r + 1) * row_size) == rank(bitmap, r * row_size) + bitmap[r].count_ones()
+  } by {
+    ranks_in_row(bitmap, r)
+  }
+
+  claim rank(bitmap, cell_size)
+      == bitmap[0].count_ones()
+        + bitmap[1].count_ones()
+        + bitmap[2].count_ones()
+        + bitmap[3].count_ones() by {
+    ranks_in_row(bitmap, 0)
+    ranks_in_row(bitmap, 1)
+    ranks_in_row(bitmap, 2)
+    ranks_in_row(bitmap, 3)
+  }
+}
+
+proof fn ranks_rise(bitmap: Bitmap, end: Int) {
+  claim every offset in 0..end {
+    rank(bitmap, offset) + Int(has(bitmap, offset)) <= rank(bitmap, end)
+  }
+
+  if end > 0 { ranks_rise(bitmap, end - 1) }
+}
+
+proof fn offsets_rise(packed: [u8], count: Int) {
+  require 0 <= count <= packed.size, every i in 1..count { packed[i - 1] < packed[i] }
+  claim every j in 0..count {
+    every i in 0..j { packed[i] < packed[j] }
+  }
+
+  if count > 0 { offsets_rise(packed, count - 1) }
+}
+
+proof fn spread_by_rank(present: u64, items: Row) {
+  claim every k in 0..row_size {
+    plain_spread(present, items)[k]
+      == if has_bit(present, k) { items[ones_below(present, k)] } else { 0 }
+  }
+
+  ones_are_counted(present, row_size)
+}
+
+proof fn same_bits(a: u64, b: u64) {
+  require every k in 0..64 { has_bit(a, k) == has_bit(b, k) }
+  claim a == b by bits
+}
