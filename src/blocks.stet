@@ -93,6 +93,10 @@ pub inline fn pack(cell: [u8], edit packed: [u8]) -> Label {
   claim every offset in result.last + 1..cell_size { cell[offset] == 0 }
   claim result.ceiling == 0 or cell[result.last] != 0
 
+  // It reads back as it was.
+  claim is_sound(result, packed)
+  claim every offset in 0..cell_size { stored(result, packed, offset) == cell[offset] }
+
   rows = [row_of(cell, 0), row_of(cell, 1), row_of(cell, 2), row_of(cell, 3)]
   bitmap = [nonzero(rows[0]), nonzero(rows[1]), nonzero(rows[2]), nonzero(rows[3])]
   prove every offset in 0..cell_size { cell[offset] == rows[offset / row_size][offset % row_size] }
@@ -104,23 +108,66 @@ pub inline fn pack(cell: [u8], edit packed: [u8]) -> Label {
     ceiling: highest_of(rows),
   }
 
+  pack_formulas(label, bitmap, edit packed)
+  spec formulas = packed
+  var at = label.strengths_start()
+  for r in 0..row_count {
+    invariant at == label.strengths_start() + rank(bitmap, r * row_size)
+    invariant every i in 0..label.strengths_start() { packed[i] == formulas[i] }
+    invariant has_items(packed, label.strengths_start(), bitmap, cell, r * row_size)
+
+    at = append_row(rows[r], bitmap, r, edit packed, at)
+    proof ranks_rise(bitmap, r * row_size)
+  }
+
+  proof reads_back(cell, label, bitmap, formulas, packed)
+  label
+}
+
+inline fn pack_formulas(label: Label, bitmap: Bitmap, edit packed: [u8]) {
+  require packed.size == room
+  claim has_formulas(packed, label, bitmap)
+
   if label.has_bitmap() {
     for r in 0..row_count { packed.store_le64(r * 8, bitmap[r]) }
   } else {
     var at = 0
     for r in 0..row_count {
+      invariant at == rank(bitmap, r * row_size)
+      invariant every offset in 0..r * row_size {
+        if has(bitmap, offset) { packed[rank(bitmap, offset)] == offset }
+      }
+
       var offsets = [u8(0); row_size]
       for k in 0..row_size { offsets[k] = u8(r * row_size + k) }
-      at = filters.append_selected_u8(offsets, bitmap[r], edit packed, at)
+      at = append_row(offsets, bitmap, r, edit packed, at)
+      proof ranks_rise(bitmap, r * row_size)
+    }
+  }
+}
+
+// Writes the items of the formulas that row `r` of the bitmap has, and returns where they end.
+inline fn append_row(items: Row, bitmap: Bitmap, r: Int, edit packed: [u8], at: Int) -> Int {
+  require 0 <= r < row_count, 0 <= at <= packed.size - row_size
+  spec start = at - rank(bitmap, r * row_size)
+  claim result == start + rank(bitmap, (r + 1) * row_size) and at <= result <= at + row_size
+  claim every i in 0..at { packed[i] == (old packed)[i] }
+  claim every offset in r * row_size..(r + 1) * row_size {
+    if has(bitmap, offset) {
+      at <= start + rank(bitmap, offset) < result
+        and packed[start + rank(bitmap, offset)] == items[offset - r * row_size]
     }
   }
 
-  var at = label.strengths_start()
-  for r in 0..row_count {
-    at = filters.append_selected_u8(rows[r], bitmap[r], edit packed, at)
+  proof ranks_in_row(bitmap, r)
+  proof selected_by_rank(items, bitmap[r], row_size)
+  end = filters.append_selected_u8(items, bitmap[r], edit packed, at)
+  prove packed[at..end] == filters.selected(items, bitmap[r], row_size)
+  prove every k in 0..row_size {
+    if has_bit(bitmap[r], k) { packed[at + ones_below(bitmap[r], k)] == items[k] }
   }
 
-  label
+  end
 }
 
 inline fn row_of(bytes: [u8], r: Int) -> Row {

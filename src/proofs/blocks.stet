@@ -123,3 +123,87 @@ proof fn same_bits(a: u64, b: u64) {
   require every k in 0..64 { has_bit(a, k) == has_bit(b, k) }
   claim a == b by bits
 }
+
+proof fn selected_by_rank(items: [u8], present: u64, count: Int) {
+  require items.size == row_size, 0 <= count <= row_size
+  claim filters.selected(items, present, count).size == ones_below(present, count)
+  claim every k in 0..count {
+    if has_bit(present, k) {
+      ones_below(present, k) < ones_below(present, count)
+        and filters.selected(items, present, count)[ones_below(present, k)] == items[k]
+    }
+  }
+
+  if count > 0 { selected_by_rank(items, present, count - 1) }
+}
+
+// Whether the first part of a block has been written.
+spec fn has_formulas(packed: [u8], label: Label, bitmap: Bitmap) -> Bool {
+  require packed.size == room
+
+  if label.has_bitmap() { return bitmap_of(packed) == bitmap }
+  every offset in 0..cell_size {
+    if has(bitmap, offset) { packed[rank(bitmap, offset)] == offset }
+  }
+}
+
+// Whether the strengths of the postings before `end` have been written, from `start` on.
+spec fn has_items(packed: [u8], start: Int, bitmap: Bitmap, cell: [u8], end: Int) -> Bool {
+  require packed.size == room, 0 <= start <= bitmap_size, end <= cell.size, cell.size == cell_size
+
+  every offset in 0..end {
+    if has(bitmap, offset) { packed[start + rank(bitmap, offset)] == cell[offset] }
+  }
+}
+
+// The offset of a posting that comes before `end`, by its place in the block.
+spec fn offset_of(bitmap: Bitmap, place: Int, end: Int) -> Int {
+  claim if 0 <= place < rank(bitmap, end) {
+    0 <= result < end and has(bitmap, result) and rank(bitmap, result) == place
+  }
+
+  if end <= 0 or rank(bitmap, end - 1) <= place {
+    end - 1
+  } else {
+    offset_of(bitmap, place, end - 1)
+  }
+}
+
+proof fn same_bitmap(a: [u8], b: [u8]) {
+  require a.size == room, b.size == room, every i in 0..bitmap_size { a[i] == b[i] }
+  claim bitmap_of(a) == bitmap_of(b)
+
+  prove every r in 0..row_count { a.load_le64(r * 8) == b.load_le64(r * 8) } by {
+    loads_same(a, r * 8, b, r * 8)
+  }
+}
+
+proof fn reads_back(cell: [u8], label: Label, bitmap: Bitmap, formulas: [u8], packed: [u8]) {
+  require cell.size == cell_size, packed.size == room, formulas.size == room
+  require every offset in 0..cell_size { has(bitmap, offset) == (cell[offset] != 0) }
+  require every offset in 0..cell_size {
+    cell[offset] <= label.ceiling and if has(bitmap, offset) { offset <= label.last }
+  }
+
+  require label.count == rank(bitmap, cell_size), label.count == 0 or has(bitmap, label.last)
+  require has_formulas(formulas, label, bitmap)
+  require every i in 0..label.strengths_start() { packed[i] == formulas[i] }
+  require has_items(packed, label.strengths_start(), bitmap, cell, cell_size)
+  claim is_sound(label, packed)
+  claim every offset in 0..cell_size { stored(label, packed, offset) == cell[offset] }
+
+  ranks_rise(bitmap, cell_size)
+  if label.has_bitmap() {
+    same_bitmap(packed, formulas)
+  } else {
+    prove every i in 0..label.count { packed[i] == offset_of(bitmap, i, cell_size) }
+    prove every i in 0..label.count { has(bitmap, packed[i]) and rank(bitmap, packed[i]) == i }
+    prove every i in 1..label.count { packed[i - 1] < packed[i] } by {
+      ranks_rise(bitmap, packed[i - 1])
+    }
+
+    if label.count > 0 { ranks_rise(bitmap, label.last) }
+    prove is_sound(label, packed)
+    listed_once(label, packed)
+  }
+}
