@@ -83,6 +83,14 @@ pub spec fn is_sound(label: Label, packed: [u8]) -> Bool {
   }
 }
 
+// Whether a block is sound, and has exactly this cell's postings.
+pub spec fn holds(label: Label, packed: [u8], cell: [u8]) -> Bool {
+  packed.size == room
+    and cell.size == cell_size
+    and is_sound(label, packed)
+    and every offset in 0..cell_size { stored(label, packed, offset) == cell[offset] }
+}
+
 // Writes a block at the start of `packed`, and may overwrite the rest of its room.
 pub inline fn pack(cell: [u8], edit packed: [u8]) -> Label {
   require cell.size == cell_size, packed.size == room
@@ -94,8 +102,8 @@ pub inline fn pack(cell: [u8], edit packed: [u8]) -> Label {
   claim result.ceiling == 0 or cell[result.last] != 0
 
   // It reads back as it was.
-  claim is_sound(result, packed)
-  claim every offset in 0..cell_size { stored(result, packed, offset) == cell[offset] }
+  claim holds(result, packed, cell)
+  claim (result.count == 0) == (result.ceiling == 0) and (result.count > 0 or result.last == 0)
 
   rows = [row_of(cell, 0), row_of(cell, 1), row_of(cell, 2), row_of(cell, 3)]
   bitmap = [nonzero(rows[0]), nonzero(rows[1]), nonzero(rows[2]), nonzero(rows[3])]
@@ -120,6 +128,8 @@ pub inline fn pack(cell: [u8], edit packed: [u8]) -> Label {
     proof ranks_rise(bitmap, r * row_size)
   }
 
+  proof ranks_rise(bitmap, cell_size)
+  prove label.count == 0 or has(bitmap, offset_of(bitmap, 0, cell_size))
   proof reads_back(cell, label, bitmap, formulas, packed)
   label
 }
@@ -530,5 +540,25 @@ pub proof fn label_is_true(label: Label, packed: [u8]) {
       and if label.count == 0 or offset > label.last { stored(label, packed, offset) == 0 }
   }
 
-  if not label.has_bitmap() { offsets_rise(packed, label.count) }
+  claim label.count == 0 or stored(label, packed, label.last) != 0
+
+  if label.has_bitmap() {
+    ranks_rise(bitmap_of(packed), cell_size)
+  } else {
+    offsets_rise(packed, label.count)
+    listed_once(label, packed)
+  }
+}
+
+// Whatever follows a block in its room makes no difference.
+pub proof fn only_its_own_bytes(label: Label, a: [u8], b: [u8], cell: [u8]) {
+  require holds(label, a, cell), b.size == room, every i in 0..label.packed_size() { a[i] == b[i] }
+  claim holds(label, b, cell)
+
+  if label.has_bitmap() {
+    same_bitmap(a, b)
+    ranks_rise(bitmap_of(a), cell_size)
+  } else {
+    prove a[..label.count] == b[..label.count]
+  }
 }
