@@ -65,7 +65,7 @@ pub fn run<E: Copy>(
 
     for outcome in take outcomes {
       for wish, count in outcome.unpacked { unpacked[wish] += count }
-      for found in take outcome.matches { leaders.offer(found) }
+      leaders.offer_all(take outcome.matches)
     }
   }
 
