@@ -16,20 +16,45 @@ pub type Cursor {
   pub readonly block_last: Int = -1,
   pub readonly block_ceiling: u8 = 0,
 }
+  claim 0 <= @at <= past_end and @at <= @block_last + 1 and @block_last <= past_end
+  claim @block_last < past_end or @at == past_end
+  claim if @list.is_sound() {
+    every position in @at..@block_last + 1 { @list.strength(position) <= @block_ceiling }
+  }
+
+// Whether it has got as far as `start`, and has passed no posting since.
+pub spec fn Cursor.is_next_after(self, start: Int) -> Bool {
+  start <= @at
+    and if @list.is_sound() {
+      every position in start..@at { @list.strength(position) == 0 }
+    }
+}
 
 pub fn Cursor.new(weight: Weight, list: PostingList) -> Cursor {
+  claim result.weight == weight and identical(result.list, list) and result.is_next_after(0)
+
   var cursor = Cursor { weight, list }
   cursor.skip_to(0)
   cursor
 }
 
 pub inline fn Cursor.skip_to(edit self, target: Size) {
+  claim @weight == old @weight and identical(@list, old @list)
+  claim every start in 0..target + 1 {
+    if (old self).is_next_after(start) and target <= past_end { @is_next_after(target) }
+  }
+
+  proof if @list.is_sound() { posting_list.labels_are_true(@list) }
   if target <= @block_last {
     @at = max(@at, target)
     return
   }
 
   for cell in target / cell_size..@list.cell_count() {
+    invariant if @list.is_sound() {
+      every position in target..cell * cell_size { @list.strength(position) == 0 }
+    }
+
     label = @list.label(cell)
     last = cell * cell_size + label.last
     if label.count > 0 and last >= target {

@@ -283,6 +283,23 @@ pub spec fn PostingList.is_sound(self) -> Bool {
   every cell in 0..@cell_count() { blocks.is_sound(@label(cell), @block(cell)) }
 }
 
+// A search can trust the labels of a sound list.
+pub proof fn labels_are_true(list: PostingList) {
+  require list.is_sound()
+  claim every position in 0..list.cell_count() * cell_size {
+    label = list.label(position / cell_size)
+    list.strength(position) <= label.ceiling <= list.ceiling
+      and if label.count == 0 or position % cell_size > label.last { list.strength(position) == 0 }
+  } by {
+    blocks.label_is_true(list.label(position / cell_size), list.block(position / cell_size))
+  }
+}
+
+// Each list's strength for one formula.
+pub spec fn strengths_at(lists: [PostingList], position: Int) -> [u8] {
+  lists.map(list => list.strength(position))
+}
+
 // Whether these are the cells of a segment with that many formulas.
 pub spec fn are_cells(cells: [List<u8>], formula_count: Int) -> Bool {
   cells.size == (formula_count + cell_size - 1) / cell_size and every cell, strengths in cells {
