@@ -117,7 +117,7 @@ pub spec fn Reach.is_bound(self, most: Int, ceiling: Boldness) -> Bool {
 }
 
 pub fn Reach.most(self, ceiling: Boldness) -> Int {
-  claim @is_bound(result, ceiling)
+  claim result >= 0 and @is_bound(result, ceiling)
 
   var lowest = Int.max_value()
   for cut, squares in @squares {

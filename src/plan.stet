@@ -144,6 +144,7 @@ pub fn Plan.new(take weights: List<Weight>) -> Plan {
 
 // The lowest sum of shares times strengths that a formula can have if it beats the threshold.
 fn Plan.least_sum(self, threshold: Int) -> Int {
+  claim threshold < 0 or result >= 1
   claim every strengths: List<u8> {
     if strengths.size == @weights.size and @score(strengths) > threshold {
       @shared_sum(strengths, @turns.size) >= result
@@ -156,6 +157,7 @@ fn Plan.least_sum(self, threshold: Int) -> Int {
 
 // `score` is the lowest rough score that a winner can have.
 pub type Target { sum: Int, pub readonly score: u16 }
+  claim @score >= 1 and 0 <= @sum <= 0xffff * 256
 
 pub fn Plan.target(self, threshold: Int) -> Target {
   require 0 <= threshold < @total_weight * max_strength
@@ -189,6 +191,7 @@ pub spec fn Plan.lets_through(self, strengths: [u8], outlooks: [Outlook], target
 
 // The most that the second part can be for each fraction.
 pub type Outlook { rests: [Int; fraction_count] }
+  claim every rest in @rests { rest >= 0 }
 
 pub spec fn Outlook.is_safe(self, turn: Turn, ceiling: Boldness) -> Bool {
   every halvings in 0..fraction_count { turn.reaches[halvings].is_bound(@rests[halvings], ceiling) }
@@ -204,6 +207,7 @@ pub fn Turn.outlook(self, ceiling: Boldness) -> Outlook {
 
 // The lowest rough score that a formula can have as the turn begins, if it's to reach the target.
 pub inline fn Outlook.needed(self, target: Target) -> u16 {
+  claim never panics
   claim result <= target.score
   claim result == 0 or any halvings in 0..fraction_count {
     256 * (result - 1) < (target.sum - @rests[halvings]) * (1 << halvings)

@@ -5,12 +5,14 @@
 // while its best formula has that much. Only the blocks of live cells are unpacked, so the scores
 // are complete in each cell that's still live at the end.
 
+part proofs/stretch
+
 import masks
 import cpu/simd512
 import ./blocks { cell_size }
 import ./plan { Outlook, Plan, Target, rough }
-import ./posting_list { PostingList }
-import ./boldness
+import ./posting_list { PostingList, strengths_at }
+import ./boldness { Share }
 
 pub const max_cells = 32
 
@@ -37,6 +39,25 @@ pub fn Stretch.new(wish_count: Size) -> Stretch {
 // `lists` has one for each wish, and `outlooks` one for each turn.
 pub data Inputs { plan: read Plan, lists: [PostingList], outlooks: [Outlook] }
 
+// Whether each list keeps the promises of its labels, and reaches as far as `end_cell`.
+pub spec fn Inputs.are_sound(self, end_cell: Int) -> Bool {
+  @lists.size == @plan.weights.size == @outlooks.size
+    and every list in @lists { list.is_sound() and end_cell <= list.cell_count() }
+}
+
+pub spec fn Inputs.let_through(self, position: Int, target: Target) -> Bool {
+  @plan.lets_through(strengths_at(@lists, position), @outlooks, target)
+}
+
+// Whether a formula is in the latest stretch, and reached the target.
+pub spec fn Stretch.has_contender(self, position: Int) -> Bool {
+  k = position / cell_size - @first_cell
+  position >= 0
+    and 0 <= k < max_cells
+    and has_bit(@live, k)
+    and @scores[k][position % cell_size] >= @target
+}
+
 pub simd fn Stretch.score(
   edit self,
   inputs: Inputs,
@@ -45,24 +66,55 @@ pub simd fn Stretch.score(
   target: Target,
 ) {
   require first_cell < end_cell <= first_cell + max_cells
+  spec is_sound = inputs.are_sound(end_cell)
+  claim if is_sound { succeeds }
 
-  simd512.enable()
-  var needs = [target.score; max_cells]
-  for number, turn in reverse inputs.plan.turns {
-    ceilings = ceilings_in(inputs.lists[turn.wish], first_cell, end_cell)
-    least = inputs.outlooks[number].needed(target)
-    for k in 0..max_cells {
-      needs[k] = max(needs[k].saturating_sub(rough(turn.share, ceilings[k])), least)
+  // Each formula that the plan lets through is a contender, and none outside the stretch is.
+  claim if is_sound {
+    every position in first_cell * cell_size..end_cell * cell_size {
+      if inputs.let_through(position, target) { @has_contender(position) }
     }
-
-    @needs[number] = needs
   }
 
-  var best = [u16(0); max_cells], live = masks.bitmask_x32(k => needs[k] == 0)
-  each_bit(live, k => @scores[k].fill(0))
+  claim if succeeds {
+    every position: Int {
+      if @has_contender(position) { first_cell * cell_size <= position < end_cell * cell_size }
+    }
+  }
+
+  simd512.enable()
+  first_needs = find_needs(inputs, first_cell, end_cell, target, edit @needs)
+  var best = [u16(0); max_cells], live = masks.bitmask_x32(k => first_needs[k] == 0)
+  each_bit(live, k => {
+    invariant every done in 0..min(k, max_cells) {
+      if has_bit(live, done) {
+        every score in @scores[done] { score == 0 }
+      }
+    }
+
+    @scores[k].fill(0)
+  })
+
   for number, turn in inputs.plan.turns {
+    invariant every k in end_cell - first_cell..max_cells { best[k] == 0 }
+    invariant if is_sound { has_hopefuls(inputs, first_cell, end_cell, target, live) }
+    invariant if is_sound {
+      are_scored(inputs, first_cell, end_cell, number, live, @scores, best)
+    }
+
     needs = @needs[number]
+    spec was_live = live
     live &= masks.bitmask_x32(k => best[k] >= needs[k])
+    prove every k in 0..max_cells {
+      has_bit(live, k) == (has_bit(was_live, k) and best[k] >= needs[k])
+    }
+
+    proof if is_sound {
+      hopefuls_stay(
+        inputs, first_cell, end_cell, target, number, was_live, live, @scores, best, needs,
+      )
+    }
+
     if live == 0 { break }
 
     // This is the only place where a search unpacks a block, so the count can't miss one.
@@ -70,24 +122,136 @@ pub simd fn Stretch.score(
     ceilings = ceilings_in(list, first_cell, end_cell)
     wanted = live & masks.bitmask_x32(k => ceilings[k] != 0)
     @unpacked[turn.wish] += wanted.count_ones()
-    each_bit(wanted, k => {
-      best[k] = max(best[k], add_block(list, first_cell + k, turn.share, edit @scores[k]))
-    })
+    spec scores_before = @scores
+    spec best_before = best
+    prove every k in 0..max_cells {
+      has_bit(wanted, k) == (has_bit(live, k) and ceilings[k] != 0)
+    }
+
+    add_blocks(list, first_cell, wanted, turn.share, edit @scores, edit best)
+    proof if is_sound {
+      turn_is_scored(
+        inputs, first_cell, end_cell, number, was_live, live, wanted, scores_before, best_before,
+        @scores, best,
+      )
+    }
   }
 
   (@first_cell, @target) = (first_cell, target.score)
   @live = live & masks.bitmask_x32(k => best[k] >= target.score)
+  prove every k in 0..max_cells {
+    has_bit(@live, k) == (has_bit(live, k) and best[k] >= target.score)
+  }
+
+  prove if is_sound {
+    are_scored(inputs, first_cell, end_cell, inputs.plan.turns.size, live, @scores, best)
+  }
+
+  prove every position in first_cell * cell_size..end_cell * cell_size {
+    if is_sound and inputs.let_through(position, target) { @has_contender(position) }
+  } by {
+    winner_is_live(inputs, first_cell, end_cell, target, live, @scores, best, position)
+  }
 }
 
-inline fn each_bit<E>(mask: u64, visit: fn(Size) fails E) {
+type Needs = [u16; max_cells]
+type Scores = [[u16; cell_size]; max_cells]
+
+// Works back from the target to each turn's needs, and returns those of the first.
+inline fn find_needs(
+  inputs: Inputs,
+  first_cell: Size,
+  end_cell: Size,
+  target: Target,
+  edit by_turn: [Needs],
+) -> Needs {
+  require first_cell < end_cell <= first_cell + max_cells
+  spec is_sound = inputs.are_sound(end_cell)
+  claim by_turn.size >= inputs.plan.turns.size
+  claim if is_sound { are_met(result, inputs, first_cell, end_cell, target, 0) }
+  claim if is_sound {
+    every number in 0..inputs.plan.turns.size {
+      are_met(by_turn[number], inputs, first_cell, end_cell, target, number)
+    }
+  }
+
+  var needs = [target.score; max_cells]
+  for number, turn in reverse inputs.plan.turns {
+    invariant number == inputs.plan.turns.size or by_turn.size >= inputs.plan.turns.size
+    invariant if is_sound { are_met(needs, inputs, first_cell, end_cell, target, number) }
+    invariant if is_sound {
+      every later in number..inputs.plan.turns.size {
+        are_met(by_turn[later], inputs, first_cell, end_cell, target, later)
+      }
+    }
+
+    ceilings = ceilings_in(inputs.lists[turn.wish], first_cell, end_cell)
+    least = inputs.outlooks[number].needed(target)
+    spec after = needs
+    for k in 0..max_cells {
+      needs[k] = max(needs[k].saturating_sub(rough(turn.share, ceilings[k])), least)
+    }
+
+    proof if is_sound {
+      needs_work_back(needs, after, inputs, first_cell, end_cell, target, number)
+    }
+
+    by_turn[number] = needs
+  }
+
+  needs
+}
+
+// Adds one wish's gains to the cells that are wanted, and keeps `best` as high as their scores.
+inline fn add_blocks(
+  list: PostingList,
+  first_cell: Size,
+  wanted: u32,
+  share: Share,
+  edit scores: Scores,
+  edit best: Needs,
+) {
+  claim if list.is_sound() { succeeds }
+  claim if succeeds {
+    every k in 0..max_cells {
+      if has_bit(wanted, k) {
+        is_raised(scores[k], best[k], (old scores)[k], (old best)[k], list, first_cell + k, share)
+      } else {
+        scores[k] == (old scores)[k] and best[k] == (old best)[k]
+      }
+    }
+  }
+
+  each_bit(wanted, next => {
+    invariant every k in 0..max_cells {
+      if has_bit(wanted, k) and k < next {
+        is_raised(scores[k], best[k], (old scores)[k], (old best)[k], list, first_cell + k, share)
+      } else {
+        scores[k] == (old scores)[k] and best[k] == (old best)[k]
+      }
+    }
+
+    best[next] = max(best[next], add_block(list, first_cell + next, share, edit scores[next]))
+  })
+}
+
+inline fn each_bit<E>(mask: u64, visit: fn(Int) fails E) {
   var rest = mask
   while rest != 0 {
+    invariant every k in 0..64 {
+      has_bit(rest, k) == (k >= masks.first_set_bit(rest) and has_bit(mask, k))
+    }
+
     visit(masks.first_set_bit(rest))
     rest = masks.clear_first_set_bit(rest)
   }
 }
 
 inline fn ceilings_in(list: PostingList, first_cell: Size, end_cell: Size) -> [u8; max_cells] {
+  claim every k in 0..max_cells {
+    result[k] == if first_cell + k < end_cell { list.padded_ceilings[first_cell + k] } else { 0 }
+  }
+
   window = list.padded_ceilings[first_cell..first_cell + max_cells]
   count = u8(end_cell - first_cell)
   var ceilings = [u8(0); max_cells]
@@ -103,16 +267,42 @@ inline fn ceilings_in(list: PostingList, first_cell: Size, end_cell: Size) -> [u
 inline fn add_block(
   list: PostingList,
   cell: Size,
-  share: boldness.Share,
+  share: Share,
   edit scores: [u16; cell_size],
 ) -> u16 {
+  claim if list.is_sound() { succeeds }
+  claim if succeeds {
+    every offset in 0..cell_size {
+      scores[offset]
+          == (old scores)[offset] + rough(share, list.strength(cell * cell_size + offset))
+        and scores[offset] <= max(result, (old scores)[offset])
+    }
+  }
+
   label = list.label(cell)
+  spec block = list.block(cell)
+  prove every offset in 0..cell_size {
+    list.strength(cell * cell_size + offset) == blocks.stored(label, block, offset)
+  }
+
   var best = u16(0)
   if not label.has_bitmap() {
     listed = blocks.unpack_list(label, list.block(cell))
     var gains = [u16(0); blocks.max_listed]
     for k in 0..blocks.max_listed { gains[k] = rough(share, listed.strengths[k]) }
+    proof blocks.listed_once(label, block)
     for i, offset in listed.offsets[..label.count] {
+      invariant every each in 0..cell_size {
+        scores[each] <= max(best, (old scores)[each])
+          and scores[each]
+            == (old scores)[each]
+              + if blocks.is_among(block, i, each) {
+                rough(share, blocks.stored(label, block, each))
+              } else {
+                0
+              }
+      }
+
       score = scores[offset] + gains[i]
       scores[offset] = score
       best = max(best, score)
@@ -124,6 +314,12 @@ inline fn add_block(
   var strengths = [u8(0); cell_size]
   blocks.unpack_bitmap(label, list.block(cell), edit strengths)
   for offset in 0..cell_size {
+    invariant every each in 0..offset {
+      scores[each] <= best and scores[each] == (old scores)[each] + rough(share, strengths[each])
+    }
+
+    invariant every each in offset..cell_size { scores[each] == (old scores)[each] }
+
     score = scores[offset] + rough(share, strengths[offset])
     scores[offset] = score
     best = max(best, score)
