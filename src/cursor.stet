@@ -38,11 +38,15 @@ pub fn Cursor.new(weight: Weight, list: PostingList) -> Cursor {
   cursor
 }
 
-pub inline fn Cursor.skip_to(edit self, target: Size) {
-  claim @weight == old @weight and identical(@list, old @list)
-  claim every start in 0..target + 1 {
-    if (old self).is_next_after(start) and target <= past_end { @is_next_after(target) }
+// Whether it's the earlier cursor, moved on to `target` or to its next posting's block after that.
+pub spec fn Cursor.has_skipped(self, earlier: Cursor, target: Int) -> Bool {
+  @weight == earlier.weight and identical(@list, earlier.list) and every start in 0..target + 1 {
+    if earlier.is_next_after(start) and target <= past_end { @is_next_after(target) }
   }
+}
+
+pub inline fn Cursor.skip_to(edit self, target: Size) {
+  claim @has_skipped(old self, target)
 
   proof if @list.is_sound() { posting_list.labels_are_true(@list) }
   if target <= @block_last {

@@ -106,10 +106,14 @@ pub fn Leaders.new(places: Places, floor: Int = 0) -> Leaders {
 pub fn Leaders.threshold(self, formula: Formula) -> Int {
   claim result >= @floor
 
-  // Passing over a formula that doesn't beat it loses nothing, even in a tie.
-  claim every later: Formula {
+  // Passing over a formula that doesn't beat it loses nothing, even in a tie. That also goes for
+  // an earlier one, if it's later than all the leaders.
+  claim every other: Formula {
     every score: Int {
-      if later >= formula and score <= result { @account_for(later, score) }
+      if score <= result
+          and (other >= formula or every found in @matches() { found.formula <= other }) {
+        @account_for(other, score)
+      }
     }
   }
 

@@ -328,15 +328,52 @@ inline fn add_block(
   best
 }
 
-// Calls `visit`, in order, with the position and rough score of each formula that reached the
-// target.
-pub inline fn Stretch.each_contender(self, visit: fn(Size, u16)) {
+pub data Contender { position: Size, rough_score: u16 }
+
+// Returns the formulas that reached the target, in order.
+pub inline fn Stretch.contenders(self) -> List<Contender> {
+  claim @has_listed(result, (@first_cell + max_cells) * cell_size)
+  claim every position: Int {
+    if @has_contender(position) {
+      any each in result { each.position == position }
+    }
+  }
+
+  var found = List<Contender>()
   target = @target
   each_bit(@live, cell => {
-    for at in 0..cell_size by 64 {
-      each_bit(masks.bitmask_x64(k => @scores[cell][at + k] >= target), k => {
-        visit((@first_cell + cell) * cell_size + at + k, @scores[cell][at + k])
+    invariant @has_listed(found, (@first_cell + cell) * cell_size)
+
+    for row in 0..cell_size / 64 {
+      invariant @has_listed(found, (@first_cell + cell) * cell_size + row * 64)
+
+      at = row * 64
+      start = (@first_cell + cell) * cell_size + at
+      reached = masks.bitmask_x64(k => @scores[cell][at + k] >= target)
+      prove every position in start..start + 64 {
+        @has_contender(position) == has_bit(reached, position - start)
+      }
+
+      each_bit(reached, k => {
+        invariant @has_listed(found, start + k)
+
+        found.push(Contender { position: start + k, rough_score: @scores[cell][at + k] })
       })
     }
   })
+
+  found
+}
+
+// Whether these are all of its contenders before `end`, in order.
+pub spec fn Stretch.has_listed(self, found: [Contender], end: Int) -> Bool {
+  (every each in found { each.position < end and @has_contender(each.position) })
+    and (every j in 0..found.size {
+      every i in 0..j { found[i].position < found[j].position }
+    })
+    and every position in 0..end {
+      if @has_contender(position) {
+        any each in found { each.position == position }
+      }
+    }
 }

@@ -11,12 +11,15 @@
 //    skipped by their ceilings too. The paper scores just the pivot, but these lists are so dense
 //    that the next pivot is usually close by, and finding each one costs more than scoring it.
 
+part proofs/wand
+
 import ./blocks { cell_size }
 import ./boldness { Boldness }
 import ./cursor { Cursor, past_end }
-import ./plan { Plan, rough }
-import ./posting_list { PostingList }
-import ./ranking { Leaders, Match, Places }
+import ./formula { Formula }
+import ./plan { Plan, rough, score_in_turn, winners_get_through }
+import ./posting_list { PostingList, strengths_at }
+import ./ranking { Leaders, Match, Places, accounts_for, times_listed }
 import ./stretch { Stretch }
 
 // With many wishes some block ends every few formulas, and a stretch passes those more cheaply than
@@ -29,23 +32,98 @@ pub data Goal { places: Places, floor: Int }
 // `unpacked` says, for each wish, how many of its blocks were unpacked.
 pub data Outcome { matches: List<Match>, unpacked: List<Size> }
 
+// What a search takes on trust: the lists are one segment's, they keep the promises of their
+// labels, and no formula in them is bolder than the ceiling.
+pub spec fn is_sound(lists: [PostingList], ceiling: Boldness) -> Bool {
+  (every list in lists {
+    list.is_sound() and list.cell_count() == lists[0].cell_count()
+  }) and every position in 0..past_end { ceiling.admits(strengths_at(lists, position)) }
+}
+
+// Whether a match has the strengths that the lists have at its position, and they give its score.
+pub spec fn is_true(found: Match, plan: Plan, lists: [PostingList]) -> Bool {
+  found.strengths == strengths_at(lists, found.formula)
+    and found.score == plan.score(found.strengths)
+}
+
+pub spec fn score_at(plan: Plan, lists: [PostingList], position: Int) -> Int {
+  plan.score(strengths_at(lists, position))
+}
+
 // `lists` has one for each wish, and no formula in them may be bolder than `ceiling`. The matches
 // are in no order, and each has its position in the segment in place of its formula.
 pub simd fn search(plan: Plan, lists: [PostingList], ceiling: Boldness, goal: Goal) -> Outcome {
-  require lists.size == plan.weights.size
+  require lists.size == plan.weights.size, goal.floor >= 0
+
+  // Whatever the lists hold, each match is true to them, and none is there twice.
+  claim if succeeds {
+    every found in result.matches { is_true(found, plan, lists) and found.score > goal.floor }
+  }
+
+  claim if succeeds {
+    every position: Formula { times_listed(result.matches, position) <= 1 }
+  }
+
+  // If they're sound, nothing that it skipped could have won a place.
+  claim if is_sound(lists, ceiling) {
+    succeeds and every position in 0..past_end {
+      accounts_for(
+        result.matches,
+        goal.places,
+        goal.floor,
+        position,
+        score_at(plan, lists, position),
+      )
+    }
+  }
 
   outlooks = plan.turns.map(turn => turn.outlook(ceiling))
   inputs = stretch.Inputs { plan, lists, outlooks }
   var cursors = List.filled_by(lists.size, wish => Cursor.new(plan.weights[wish], lists[wish]))
   var order = List<Size>.filled_by(lists.size, wish => wish)
   var leaders = Leaders.new(goal.places, goal.floor), scorer = Stretch.new(lists.size)
+
+  // Every formula before `settled` has been dealt with, and none from `next_cell` on has been
+  // scored.
+  spec var settled = 0
+  spec var next_cell = 0
+  spec sound = is_sound(lists, ceiling)
   loop {
+    invariant 0 <= next_cell * cell_size <= settled <= past_end
+    invariant are_next_after(cursors, plan, lists, settled)
+    invariant is_permutation(order.map(wish => Int(wish)), range_list(0, lists.size))
+    invariant leaders.places == goal.places and leaders.floor == goal.floor
+    invariant are_true(leaders, plan, lists, next_cell * cell_size)
+    invariant if sound { are_settled(leaders, plan, lists, settled) }
+
     threshold = leaders.threshold(past_end)
+    proof leaders_come_before(leaders, next_cell * cell_size)
+    prove settles(threshold, leaders, settled)
+    spec unsorted = order
     order.sort_by(wish => cursors[wish].at)
-    pivot = find_pivot(cursors, order, threshold) else break
+    proof permutation_map(order, unsorted, wish => Int(wish))
+    found_pivot = find_pivot(cursors, order, threshold)
+    proof if sound {
+      nothing_before_pivot(
+        leaders,
+        cursors,
+        plan,
+        lists,
+        settled,
+        found_pivot else past_end,
+        threshold,
+      )
+    }
+
+    pivot = found_pivot else break
     (bound, bound_end) = block_bound(edit cursors, pivot)
     if bound <= threshold and bound_end - pivot >= min_jump {
-      for edit cursor in cursors { cursor.skip_to(bound_end) }
+      proof if sound {
+        nothing_in_blocks(leaders, cursors, plan, lists, pivot, bound_end, threshold)
+      }
+
+      skip_all(edit cursors, bound_end)
+      spec settled = bound_end
       continue
     }
 
@@ -53,24 +131,112 @@ pub simd fn search(plan: Plan, lists: [PostingList], ceiling: Boldness, goal: Go
     cell = pivot / cell_size
     length = if goal.floor == 0 { cell.clamp(1, stretch.max_cells) } else { stretch.max_cells }
     end_cell = min(cell + length, lists[0].cell_count())
-    scorer.score(inputs, cell, end_cell, plan.target(threshold))
-    scorer.each_contender(
-      (position, rough_score) => leaders.offer(explain(plan, lists, position, rough_score))
-    )
-    for edit cursor in cursors { cursor.skip_to(end_cell * cell_size) }
+    target = plan.target(threshold)
+    scorer.score(inputs, cell, end_cell, target)
+    spec before = leaders
+    offer_contenders(plan, lists, scorer, edit leaders)
+    prove every position in pivot..end_cell * cell_size {
+      if sound {
+        leaders.account_for(position, score_at(plan, lists, position))
+      }
+    } by {
+      if score_at(plan, lists, position) > threshold {
+        winners_get_through(plan, strengths_at(lists, position), ceiling, threshold, outlooks)
+        prove inputs.let_through(position, target)
+      } else {
+        prove before.account_for(position, score_at(plan, lists, position))
+      }
+    }
+
+    skip_all(edit cursors, end_cell * cell_size)
+    spec settled = end_cell * cell_size
+    spec next_cell = end_cell
   }
 
   Outcome { matches: leaders.into_unordered(), unpacked: scorer.unpacked }
 }
 
+inline fn offer_contenders(
+  plan: Plan,
+  lists: [PostingList],
+  scorer: Stretch,
+  edit leaders: Leaders,
+) {
+  proved require lists.size == plan.weights.size
+  claim leaders.follow(old leaders)
+  claim every position in 0..past_end {
+    if scorer.has_contender(position) {
+      leaders.account_for(position, score_at(plan, lists, position))
+    }
+  }
+
+  claim every found in leaders.matches() {
+    (old leaders).matches().has(found) or is_true(found, plan, lists)
+  }
+
+  claim every position: Formula {
+    times_listed(leaders.matches(), position)
+      <= times_listed((old leaders).matches(), position) + Int(scorer.has_contender(position))
+  }
+
+  contenders = scorer.contenders()
+  for done, contender in contenders {
+    invariant leaders.follow(old leaders)
+    invariant every i in 0..done {
+      position = contenders[i].position
+      score = score_at(plan, lists, position)
+      position < past_end and 0 <= score <= Int.max_value() and leaders.account_for(position, score)
+    }
+
+    invariant every found in leaders.matches() {
+      (old leaders).matches().has(found) or is_true(found, plan, lists)
+    }
+
+    invariant every position: Formula {
+      times_listed(leaders.matches(), position)
+        <= times_listed((old leaders).matches(), position)
+          + Int(any i in 0..done { contenders[i].position == position })
+    }
+
+    leaders.offer(explain(plan, lists, contender.position, contender.rough_score))
+  }
+}
+
+inline fn skip_all(edit cursors: [Cursor], target: Size) {
+  claim every wish, cursor in cursors { cursor.has_skipped((old cursors)[wish], target) }
+
+  for edit cursor in cursors { cursor.skip_to(target) }
+}
+
 // Returns none if no formula that's left can win.
 fn find_pivot(cursors: [Cursor], order: [Size], threshold: Int) -> Int? {
+  proved require is_permutation(order.map(wish => Int(wish)), range_list(0, cursors.size)),
+    threshold >= 0
+  proved require every wish in order { wish < cursors.size }
+  proved require every j in 0..order.size {
+    every i in 0..j { cursors[order[i]].at <= cursors[order[j]].at }
+  }
+
+  claim if result is some(pivot) {
+    pivot < past_end and any cursor in cursors { cursor.at == pivot }
+  }
+
+  claim every position in 0..(result else past_end) { most_at(cursors, position) <= threshold }
+
   var bound = 0
-  for wish in order {
+  for done, wish in order {
+    invariant bound == order[..done].sum(each => cursors[each].weight * cursors[each].list.ceiling)
+      and bound <= threshold
+
     cursor = cursors[wish]
-    if cursor.at == past_end { break }
+    proof only_earlier_cursors(cursors, order, done)
+    if cursor.at == past_end { return none }
     bound += cursor.weight * cursor.list.ceiling
     if bound > threshold { return cursor.at }
+  }
+
+  prove every position in 0..past_end { most_at(cursors, position) <= threshold } by {
+    only_earlier_cursors(cursors, order, order.size)
   }
 
   none
@@ -79,9 +245,26 @@ fn find_pivot(cursors: [Cursor], order: [Size], threshold: Int) -> Int? {
 // Brings the cursors up to the pivot. Returns the most that a formula there can score, and the
 // first formula for which that may not hold.
 fn block_bound(edit cursors: [Cursor], pivot: Int) -> (Int, Int) {
+  proved require 0 <= pivot < past_end
+  proved require every cursor in cursors {
+    any start in 0..pivot + 1 { cursor.is_next_after(start) }
+  }
+
+  claim every wish, cursor in cursors { cursor.has_skipped((old cursors)[wish], pivot) }
+  claim result.1 <= past_end
+  claim if every cursor in cursors { cursor.list.is_sound() } {
+    every position in pivot..result.1 { held_at(cursors, position) <= result.0 }
+  }
+
+  skip_all(edit cursors, pivot)
   var bound = 0, end = past_end
-  for edit cursor in cursors {
-    cursor.skip_to(pivot)
+  for done, cursor in cursors {
+    invariant end <= past_end
+    invariant if every each in cursors { each.list.is_sound() } {
+      every position in pivot..end { held_at(cursors[..done], position) <= bound }
+    }
+
+    proof one_more_cursor(cursors, done, pivot)
     if cursor.at == pivot {
       bound += cursor.weight * cursor.block_ceiling
       end = min(end, cursor.block_last + 1)
@@ -96,9 +279,23 @@ fn block_bound(edit cursors: [Cursor], pivot: Int) -> (Int, Int) {
 // Works out a contender's exact score. Its blocks were all unpacked for its rough score, so this
 // looks in no others.
 inline fn explain(plan: Plan, lists: [PostingList], position: Size, rough_score: u16) -> Match {
+  proved require lists.size == plan.weights.size
+  claim result.formula == position
+    and position < past_end
+    and is_true(result, plan, lists)
+    and result.score >= 0
+  claim plan.rough_score(result.strengths, plan.turns.size) == rough_score
+
   strengths = lists.map(list => list.strength_at(position))
+  prove lists[0].strength_at(position) == strengths[0]
+  proof score_in_turn(plan, strengths)
   var score = 0, rough_total = 0
-  for turn in plan.turns {
+  for done, turn in plan.turns {
+    invariant score
+        == plan.turns[..done].sum(each => plan.weights[each.wish] * strengths[each.wish])
+      and score >= 0
+    invariant rough_total == plan.rough_score(strengths, done)
+
     score += plan.weights[turn.wish] * strengths[turn.wish]
     rough_total += rough(turn.share, strengths[turn.wish])
   }

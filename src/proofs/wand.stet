@@ -1,0 +1,165 @@
+// Why each of a search's skips passes over no winner.
+
+part of wand
+
+spec fn are_next_after(cursors: [Cursor], plan: Plan, lists: [PostingList], start: Int) -> Bool {
+  cursors.size == lists.size == plan.weights.size and every wish, cursor in cursors {
+    cursor.weight == plan.weights[wish]
+      and identical(cursor.list, lists[wish])
+      and cursor.is_next_after(start)
+  }
+}
+
+// Whether the leaders are true, and each is a different formula from before `end`.
+spec fn are_true(leaders: Leaders, plan: Plan, lists: [PostingList], end: Int) -> Bool {
+  (every found in leaders.matches() { is_true(found, plan, lists) }) and every position: Formula {
+    times_listed(leaders.matches(), position) <= Int(position < end)
+  }
+}
+
+spec fn are_settled(leaders: Leaders, plan: Plan, lists: [PostingList], end: Int) -> Bool {
+  every position in 0..end {
+    leaders.account_for(position, score_at(plan, lists, position))
+  }
+}
+
+// The most that a formula can score from the lists whose cursors aren't past it.
+spec fn most_at(cursors: [Cursor], position: Int) -> Int {
+  cursors.sum(cursor => if cursor.at <= position { cursor.weight * cursor.list.ceiling } else { 0 })
+}
+
+// What it does score.
+spec fn held_at(cursors: [Cursor], position: Int) -> Int {
+  cursors.sum(cursor => cursor.weight * cursor.list.strength(position))
+}
+
+proof fn leaders_come_before(leaders: Leaders, end: Int) {
+  require every position: Formula {
+    times_listed(leaders.matches(), position) <= Int(position < end)
+  }
+
+  claim every found in leaders.matches() { found.formula < end } by {
+    prove times_listed(leaders.matches(), found.formula) >= 1
+  }
+}
+
+proof fn only_earlier_cursors(cursors: [Cursor], order: [Size], done: Int) {
+  require is_permutation(order.map(wish => Int(wish)), range_list(0, cursors.size)),
+    0 <= done <= order.size
+  require every wish in order { wish < cursors.size }
+  require every j in 0..order.size {
+    every i in 0..j { cursors[order[i]].at <= cursors[order[j]].at }
+  }
+
+  spec end = if done < order.size { cursors[order[done]].at } else { past_end }
+  claim every position in 0..end {
+    most_at(cursors, position)
+      <= order[..done].sum(wish => cursors[wish].weight * cursors[wish].list.ceiling)
+  } by {
+    permutation_sum(
+      order.map(wish => Int(wish)),
+      range_list(0, cursors.size),
+      wish => most_from(cursors, wish, position),
+    )
+    prove most_at(cursors, position)
+      == range_list(0, cursors.size).sum(wish => most_from(cursors, wish, position))
+    prove every wish in order[done..] { most_from(cursors, wish, position) == 0 }
+    prove order[done..].sum(wish => most_from(cursors, wish, position)) == 0
+    sum_le(
+      order[..done],
+      wish => most_from(cursors, wish, position),
+      wish => cursors[wish].weight * cursors[wish].list.ceiling,
+    )
+  }
+}
+
+spec fn most_from(cursors: [Cursor], wish: Int, position: Int) -> Int {
+  if cursors.get(wish) is some(cursor) and cursor.at <= position {
+    cursor.weight * cursor.list.ceiling
+  } else {
+    0
+  }
+}
+
+proof fn one_more_cursor(cursors: [Cursor], done: Int, pivot: Int) {
+  require 0 <= done < cursors.size, cursors[done].is_next_after(pivot)
+
+  spec cursor = cursors[done]
+  claim every position in pivot..past_end {
+    held_at(cursors[..done + 1], position)
+      == held_at(cursors[..done], position) + cursor.weight * cursor.list.strength(position)
+  }
+
+  claim if cursor.list.is_sound() {
+    every position in cursor.at..cursor.block_last + 1 {
+      cursor.weight * cursor.list.strength(position) <= cursor.weight * cursor.block_ceiling
+    }
+  }
+}
+
+proof fn held_is_score(
+  cursors: [Cursor],
+  plan: Plan,
+  lists: [PostingList],
+  start: Int,
+  position: Int,
+) {
+  require are_next_after(cursors, plan, lists, start)
+  claim held_at(cursors, position) == score_at(plan, lists, position) >= 0
+}
+
+// Whether the leaders account for each formula from `start` on that doesn't beat the threshold.
+spec fn settles(threshold: Int, leaders: Leaders, start: Int) -> Bool {
+  every position in start..past_end {
+    every score in 0..threshold + 1 { leaders.account_for(position, score) }
+  }
+}
+
+proof fn nothing_before_pivot(
+  leaders: Leaders,
+  cursors: [Cursor],
+  plan: Plan,
+  lists: [PostingList],
+  start: Int,
+  pivot: Int,
+  threshold: Int,
+) {
+  require are_next_after(cursors, plan, lists, start), every list in lists { list.is_sound() }
+  require are_settled(leaders, plan, lists, start),
+    settles(threshold, leaders, start),
+    0 <= start,
+    pivot <= past_end
+  require every position in 0..pivot { most_at(cursors, position) <= threshold }
+  claim are_settled(leaders, plan, lists, pivot)
+
+  prove every position in start..pivot { 0 <= score_at(plan, lists, position) <= threshold } by {
+    held_is_score(cursors, plan, lists, start, position)
+    prove every cursor in cursors {
+      cursor.weight * cursor.list.strength(position)
+        <= if cursor.at <= position { cursor.weight * cursor.list.ceiling } else { 0 }
+    } by {
+      posting_list.labels_are_true(cursor.list)
+    }
+
+    prove held_at(cursors, position) <= most_at(cursors, position)
+  }
+}
+
+proof fn nothing_in_blocks(
+  leaders: Leaders,
+  cursors: [Cursor],
+  plan: Plan,
+  lists: [PostingList],
+  pivot: Int,
+  end: Int,
+  threshold: Int,
+) {
+  require are_next_after(cursors, plan, lists, pivot), end <= past_end
+  require are_settled(leaders, plan, lists, pivot), settles(threshold, leaders, pivot)
+  require every position in pivot..end { held_at(cursors, position) <= threshold }
+  claim are_settled(leaders, plan, lists, end)
+
+  prove every position in pivot..end { 0 <= score_at(plan, lists, position) <= threshold } by {
+    held_is_score(cursors, plan, lists, pivot, position)
+  }
+}
