@@ -163,23 +163,27 @@ pub fn Leaders.offer(edit self, take found: Match) {
   }
 }
 
-// Merges in the leaders of some other formulas.
-pub fn Leaders.offer_all(edit self, take others: List<Match>) {
-  spec before = (old self).matches()
-  spec offered = old others
-  claim @follow(old self)
-  claim every formula: Formula {
-    every score: Int {
-      if accounts_for(offered, @places, @floor, formula, score) { @account_for(formula, score) }
+// Whether these are the earlier leaders with some others merged in: they account for all that
+// either did, and nothing is made up or repeated.
+pub spec fn Leaders.has_merged(self, earlier: Leaders, others: [Match]) -> Bool {
+  @follow(earlier)
+    and (every formula: Formula {
+      every score: Int {
+        if accounts_for(others, @places, @floor, formula, score) { @account_for(formula, score) }
+      }
+    })
+    and (every kept in @matches() { others.has(kept) or earlier.matches().has(kept) })
+    and every formula: Formula {
+      times_listed(@matches(), formula)
+        <= times_listed(earlier.matches(), formula) + times_listed(others, formula)
     }
-  }
+}
 
-  claim every kept in @matches() { offered.has(kept) or before.has(kept) }
-  claim every formula: Formula {
-    times_listed(@matches(), formula)
-      <= times_listed(before, formula) + times_listed(offered, formula)
-  }
+pub fn Leaders.offer_all(edit self, take others: List<Match>) {
+  claim @has_merged(old self, old others)
 
+  spec before = @matches()
+  spec offered = others
   for done, found in take others {
     invariant @follow(old self)
     invariant every i in 0..done { @account_for(offered[i].formula, offered[i].score) }

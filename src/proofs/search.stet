@@ -1,0 +1,135 @@
+// Why the segments' winners add up to the whole index's.
+
+part of search
+
+// How many times a segment is still to be searched.
+spec fn times_due(waiting: [Size], wave: [Job], number: Int) -> Int {
+  waiting.count(each => each == number) + wave.count(job => job.number == number)
+}
+
+// Whether the leaders are the best of all the segments but those that are due, and no job's floor
+// could lose a winner.
+spec fn Collection.is_led_by(self, leaders: Leaders, waiting: [Size], wave: [Job]) -> Bool {
+  leaders.floor == 0
+    and (every number: Int { times_due(waiting, wave, number) <= 1 })
+    and (every found in leaders.matches() { @everyone.has(found) })
+    and (every formula: Formula {
+      times_listed(leaders.matches(), formula) <= 1 - times_due(waiting, wave, @home(formula))
+    })
+    and (every rival in @everyone {
+      times_due(waiting, wave, @home(rival.formula)) > 0
+        or leaders.account_for(rival.formula, rival.score)
+    })
+    and every job in wave { @is_safe_floor(leaders, job.number, job.floor) }
+}
+
+spec fn Collection.is_safe_floor(self, leaders: Leaders, number: Int, floor: Int) -> Bool {
+  every rival in @everyone {
+    if @home(rival.formula) == number and rival.score <= floor {
+      leaders.account_for(rival.formula, rival.score)
+    }
+  }
+}
+
+spec fn Collection.are_best_for(self, outcomes: [Outcome], wave: [Job], places: Places) -> Bool {
+  outcomes.size == wave.size and every i, job in wave {
+    @has_best(outcomes[i].matches, job.number, Goal { places, floor: job.floor })
+  }
+}
+
+spec fn has_no_winner(plan: Plan, ceiling: Boldness, floor: Int) -> Bool {
+  every strengths: List<u8> { not plan.is_winner(strengths, ceiling, floor) }
+}
+
+proof fn counted_once(numbers: [Size]) {
+  require every i, number in numbers { number == i }
+  claim every number: Int {
+    numbers.count(each => each == number) == Int(0 <= number < numbers.size)
+  }
+
+  if numbers.size > 0 { counted_once(numbers[..numbers.size - 1]) }
+}
+
+proof fn each_is_waiting(numbers: [Size], sorted: [Size], waiting: [Size]) {
+  require every i, number in numbers { number == i }
+  require is_permutation(sorted, numbers), waiting == sorted.reversed()
+  claim every number: Int {
+    times_due(waiting, [], number) == Int(0 <= number < numbers.size)
+  }
+
+  counted_once(numbers)
+}
+
+proof fn segment_is_taken(
+  all: Collection,
+  request: Request,
+  prospects: [Prospect],
+  leaders: Leaders,
+  waiting: [Size],
+  before: [Job],
+  wave: [Job],
+  floor: Int,
+) {
+  require all.fits(request, prospects), all.is_led_by(leaders, waiting, before), waiting.size > 0
+
+  spec number = waiting[waiting.size - 1]
+  spec rest = waiting[..waiting.size - 1]
+
+  require number < prospects.size
+  require every formula: Formula {
+    every score: Int {
+      if formula >= prospects[number].first and score <= floor {
+        leaders.account_for(formula, score)
+      }
+    }
+  }
+
+  require wave == before + [Job { number, floor, blocks: prospects[number].blocks }]
+    or (wave == before and has_no_winner(request.plan, prospects[number].ceiling, floor))
+
+  claim all.is_led_by(leaders, rest, wave)
+
+  prove all.is_safe_floor(leaders, number, floor)
+  prove every each: Int {
+    times_due(rest, wave, each)
+      == times_due(waiting, before, each) - Int(each == number and wave == before)
+  }
+
+  if wave == before {
+    prove every rival in all.everyone {
+      if all.home(rival.formula) == number { rival.score <= floor }
+    } by {
+      prove not request.plan.is_winner(rival.strengths, prospects[number].ceiling, floor)
+    }
+  }
+}
+
+proof fn job_is_done(
+  all: Collection,
+  before: Leaders,
+  leaders: Leaders,
+  offered: [Match],
+  waiting: [Size],
+  wave: [Job],
+) {
+  require wave.size > 0, all.is_led_by(before, waiting, wave), leaders.has_merged(before, offered)
+
+  spec job = wave[0]
+
+  require all.has_best(offered, job.number, Goal { places: before.places, floor: job.floor })
+
+  claim all.is_led_by(leaders, waiting, wave[1..])
+
+  prove wave == [job] + wave[1..]
+  prove every each: Int {
+    times_due(waiting, wave[1..], each) == times_due(waiting, wave, each) - Int(each == job.number)
+  }
+
+  prove every formula: Formula {
+    times_listed(offered, formula) <= Int(all.home(formula) == job.number)
+  }
+
+  prove every rival in all.everyone {
+    if all.home(rival.formula) == job.number { leaders.account_for(rival.formula, rival.score) }
+  }
+}
