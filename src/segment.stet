@@ -6,6 +6,8 @@
 //
 // The table's own checksum is in the index's directory.
 
+part proofs/segment
+
 import crc
 import cpu/simd512
 import ./batch { Recipe, slot_count }
@@ -39,6 +41,41 @@ pub fn Summary.formulas_in(self, cell: Size) -> Size {
 
 pub fn Summary.table_size(self, list_count: Size) -> Int {
   (list_count + @cell_count()) * entry_size
+}
+
+// Where one of a segment's `count` parts starts, as its table says. The last ends at `count`.
+pub spec fn part_start(bytes: [u8], count: Int, part: Int) -> Int {
+  if 1 <= part <= bytes.size / entry_size {
+    bytes.load_le32((part - 1) * entry_size)
+  } else {
+    count * entry_size
+  }
+}
+
+pub spec fn part_of(bytes: [u8], count: Int, part: Int) -> [u8] {
+  start = part_start(bytes, count, part)
+  end = part_start(bytes, count, part + 1)
+  if 0 <= start <= end <= bytes.size { bytes[start..end] } else { [] }
+}
+
+pub spec fn formulas_of(formulas: [Formula], cell: Int) -> [Formula] {
+  start = cell * cell_size
+  if 0 <= start <= formulas.size {
+    formulas[start..min(start + cell_size, formulas.size)]
+  } else {
+    []
+  }
+}
+
+// Whether `bytes` are the segment of these formulas. `lists` has each ingredient's cells.
+pub spec fn is_segment_of(bytes: [u8], formulas: [Formula], lists: [List<List<u8>>]) -> Bool {
+  cell_count = (formulas.size + cell_size - 1) / cell_size
+  count = lists.size + cell_count
+  bytes.size >= count * entry_size
+    and (every part, cells in lists { posting_list.is_list_of(part_of(bytes, count, part), cells) })
+    and every cell in 0..cell_count {
+      roster.is_roster_of(part_of(bytes, count, lists.size + cell), formulas_of(formulas, cell))
+    }
 }
 
 // `counts` has one for each ingredient.
@@ -106,20 +143,31 @@ simd fn end_cell(edit grid: Grid, edit writer: Writer) {
 
 // Makes a segment from the writer's lists, and empties it.
 pub fn assemble(tier: u8, formulas: [Formula], edit writer: Writer) -> Encoded {
-  cells = formulas.chunks(cell_size).list()
-  table_size = (writer.list_count + cells.size) * entry_size
+  spec lists = range_list(0, (old writer).list_count).map(list => (old writer).cells_of(list))
+  claim is_segment_of(result.bytes, formulas, lists)
+  claim result.summary.tier == tier and result.summary.formula_count == formulas.size
+  claim result.summary.first == formulas[0] and result.summary.size == result.bytes.size
+
+  part_count = writer.list_count + formulas.size.ceil_div(cell_size)
+  table_size = part_count * entry_size
   var bytes = List.filled(table_size, u8(0)), counts = List<Counts>()
   bytes.reserve(writer.size() + 3 * formulas.size)
-  for part in 0..writer.list_count + cells.size {
+  for part in 0..part_count {
+    invariant has_parts(bytes, part_count, part, formulas, lists)
+
+    spec before = bytes
     start = bytes.size
     if part < writer.list_count {
       counts.push(writer.write_list(part, edit bytes))
     } else {
-      roster.encode(cells[part - writer.list_count], edit bytes)
+      first = (part - writer.list_count) * cell_size
+      roster.encode(formulas[first..min(first + cell_size, formulas.size)], edit bytes)
     }
 
+    spec grown = bytes
     bytes.store_le32(part * entry_size, u32(bytes.size))
     bytes.store_le32(part * entry_size + 4, crc.crc32c(0, bytes[start..]))
+    proof part_is_added(before, grown, bytes, part_count, part, formulas, lists)
   }
 
   writer.clear()
@@ -145,12 +193,27 @@ pub fn Part.matches(self, bytes: [u8]) -> Bool { crc.crc32c(0, bytes) == @checks
 // Returns none if the table is damaged, or its parts don't exactly fill the segment.
 pub fn decode_table(summary: Summary, bytes: [u8]) -> List<Part>? {
   claim never panics
+  claim if result is some(parts) {
+    parts.size == bytes.size / entry_size and every i, part in parts {
+      part.start == (if i == 0 { bytes.size } else { part_start(bytes, parts.size, i) })
+        and part.end() == part_start(bytes, parts.size, i + 1)
+        and part.end() <= summary.size
+    }
+  }
 
   if crc.crc32c(0, bytes) != summary.table_checksum { return none }
 
   var parts = List<Part>(), start = try u32.of(bytes.size)
   parts.reserve(bytes.size / entry_size)
   for part in 0..bytes.size / entry_size {
+    invariant parts.size == part
+      and start == if part == 0 { bytes.size } else { part_start(bytes, 0, part) }
+    invariant every i, done in parts {
+      done.start == (if i == 0 { bytes.size } else { part_start(bytes, 0, i) })
+        and done.end() == part_start(bytes, 0, i + 1)
+        and done.end() <= start
+    }
+
     end = bytes.load_le32(part * entry_size)
     if end < start { return none }
     parts.push(Part { start, size: end - start, checksum: bytes.load_le32(part * entry_size + 4) })
