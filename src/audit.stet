@@ -6,7 +6,6 @@ part of reader
 
 import cores
 import cpu/simd512
-import ./boldness { Boldness }
 import ./posting_list { Counts }
 
 // What some segments hold. `members` has a bit for each formula, from word `first_word` on.

@@ -23,6 +23,14 @@ const summary_size = 19
 // `offset` is where it starts in the file, and `ceiling` is its tier's.
 pub data Segment { summary: Summary, offset: Size, ceiling: Boldness }
 
+pub spec fn Segment.is_inside(self, contents: [u8]) -> Bool {
+  @offset + @summary.size <= contents.size
+}
+
+pub spec fn Segment.bytes_in(self, contents: [u8]) -> [u8] {
+  if @is_inside(contents) { contents[@offset..@offset + @summary.size] } else { [] }
+}
+
 pub data Directory { contents: Contents, segments: List<Segment> }
 
 // Returns the header and the directory, with space for `capacity` segments.

@@ -303,7 +303,7 @@ pub spec fn strengths_at(lists: [PostingList], position: Int) -> [u8] {
 // Whether these are the cells of a segment with that many formulas.
 pub spec fn are_cells(cells: [List<u8>], formula_count: Int) -> Bool {
   cells.size == (formula_count + cell_size - 1) / cell_size and every cell, strengths in cells {
-    every offset, strength in strengths {
+    strengths.size == cell_size and every offset, strength in strengths {
       strength == 0 or cell * cell_size + offset < formula_count
     }
   }

@@ -1,17 +1,19 @@
 // Answers commands from an index of format 2. It reads only the parts that it needs, and checks
 // each against its checksum before using any of it.
 
-part audit
+part audit, proofs/reader
 
 import ./blocks { cell_size, room }
+import ./boldness { Boldness }
 import ./directory { Segment }
 import ./formula { Formula }
 import ./index_file { IndexFile }
 import ./layout { Contents, Refusal }
-import ./posting_list { PostingList }
-import ./ranking { Match }
+import ./plan { Plan }
+import ./posting_list { PostingList, strengths_at }
+import ./ranking { Match, accounts_for, ahead_of, is_everyone, times_listed }
 import ./roster { Roster }
-import ./search { Prospect, Request }
+import ./search { Collection, Prospect, Request }
 import ./segment as segments { Part }
 import ./wand { Goal, Outcome }
 
@@ -41,8 +43,24 @@ fn with_buffer<R: Owned, E>(use: fn(edit List<u8>) -> R fails E) -> R {
 }
 
 fn Reader.read_table(self, segment: Segment) -> List<Part> {
+  spec count = @contents.ingredients.size + segment.summary.cell_count()
+  claim every contents: List<u8> {
+    if succeeds and @file.holds(contents) and segment.is_inside(contents) {
+      is_table_of(result, segment.bytes_in(contents), count)
+    }
+  }
+
   bytes = @file.read(segment.offset, segment.summary.table_size(@contents.ingredients.size))
-  segments.decode_table(segment.summary, bytes) else fail Refusal.damaged_segment
+  table = segments.decode_table(segment.summary, bytes) else fail Refusal.damaged_segment
+  prove every contents: List<u8> {
+    if @file.holds(contents) and segment.is_inside(contents) {
+      is_table_of(table, segment.bytes_in(contents), count)
+    }
+  } by {
+    table_is_read(table, bytes, segment.bytes_in(contents), count)
+  }
+
+  table
 }
 
 // `padded` has the part, and then `room` bytes of anything.
@@ -53,6 +71,13 @@ fn Reader.open_list(
   ingredient: Size,
   padded: [u8],
 ) -> PostingList {
+  claim if succeeds { ingredient < @contents.ingredients.size }
+  claim every cells: List<List<u8>> {
+    if succeeds and is_padded_list(padded, cells, segment.summary.formula_count) {
+      has_cells(result, cells)
+    }
+  }
+
   name = @contents.ingredients[ingredient].name
   if not table[ingredient].matches(padded[..padded.size - room]) { fail Refusal.damaged_list(name) }
   posting_list.open(padded, segment.summary.formula_count) catch _ {
@@ -61,6 +86,10 @@ fn Reader.open_list(
 }
 
 fn open_roster(segment: Segment, cell: Size, part: Part, bytes: [u8]) -> Roster {
+  claim every formulas: List<Formula> {
+    if succeeds and roster.is_roster_of(bytes, formulas) { result.lists(formulas) }
+  }
+
   if not part.matches(bytes) { fail Refusal.damaged_segment }
   roster.open(bytes, segment.summary.formulas_in(cell)) catch _ { fail Refusal.damaged_segment }
 }
@@ -83,6 +112,52 @@ pub fn Reader.find(self, wished: [Size], request: Request) -> Outcome {
   }
 }
 
+// What a segment was made from: its formulas, and the cells of each ingredient's list.
+spec data Stock { formulas: List<Formula>, lists: List<List<List<u8>>> }
+
+spec fn Stock.strengths(self, wished: [Size], position: Int) -> [u8] {
+  wished.map(ingredient => strength_in(@lists.get(ingredient) else [], position))
+}
+
+spec fn strength_in(cells: [List<u8>], position: Int) -> u8 {
+  cells.get(position / cell_size)?.get(position % cell_size) else 0
+}
+
+// Whether a file with these contents has the segment that `segment.assemble` made of the stock.
+spec fn Reader.has_stock(self, contents: [u8], segment: Segment, stock: Stock) -> Bool {
+  segment.is_inside(contents)
+    and segments.is_segment_of(segment.bytes_in(contents), stock.formulas, stock.lists)
+    and stock.formulas.size == segment.summary.formula_count
+    and stock.lists.size == @contents.ingredients.size
+    and (every cells in stock.lists { posting_list.are_cells(cells, stock.formulas.size) })
+    and every j in 0..stock.formulas.size {
+      every i in 0..j { stock.formulas[i] < stock.formulas[j] }
+    }
+}
+
+// Whether the stock has just the formulas of one segment, with their true strengths and scores, and
+// its ceiling admits them.
+spec fn Stock.is_part_of(
+  self,
+  all: Collection,
+  number: Int,
+  wished: [Size],
+  plan: Plan,
+  ceiling: Boldness,
+) -> Bool {
+  is_everyone(all.everyone, all.everyone.size, wished.size)
+    and (every rival in all.everyone {
+      all.home(rival.formula) != number or @formulas.has(rival.formula)
+    })
+    and every position, formula in @formulas {
+      all.home(formula) == number
+        and all.everyone.get(formula - 1) is some(found)
+        and found.strengths == @strengths(wished, position)
+        and found.score == plan.score(found.strengths)
+        and ceiling.admits(found.strengths)
+    }
+}
+
 fn Reader.search_segment(
   self,
   segment: Segment,
@@ -91,10 +166,153 @@ fn Reader.search_segment(
   goal: Goal,
   edit bytes: List<u8>,
 ) -> Outcome {
+  claim never uses files except [files.read]
+
+  // From the bytes of a segment, it returns the best of the formulas that it was made from.
+  claim every contents: List<u8> {
+    every stock: Stock {
+      every all: Collection {
+        every number: Int {
+          if succeeds
+              and @file.holds(contents)
+              and @has_stock(contents, segment, stock)
+              and stock.is_part_of(all, number, wished, request.plan, segment.ceiling) {
+            all.has_best(result.matches, number, goal)
+          }
+        }
+      }
+    }
+  }
+
   table = @read_table(segment)
+  starts = @read_lists(segment, table, wished, edit bytes)
+  lists = @open_lists(segment, table, wished, bytes, starts)
+
+  prove every contents: List<u8> {
+    every stock: Stock {
+      if @file.holds(contents) and @has_stock(contents, segment, stock) {
+        are_lists_of(lists, stock, wished)
+      }
+    }
+  } by {
+    prove every wish, list in lists { has_cells(list, stock.lists[wished[wish]]) } by {
+      spec padded = bytes[starts[wish]..starts[wish + 1] + room]
+      spec part = table[wished[wish]]
+      prove is_copied(bytes, starts[wish], contents, segment.offset + part.start, part.size)
+      copied_slice(
+        bytes,
+        starts[wish],
+        contents,
+        segment.offset + part.start,
+        part.size,
+        0,
+        part.size,
+      )
+      list_is_read(self, contents, segment, stock, table, wished[wish], padded)
+    }
+  }
+
+  var outcome = wand.search(request.plan, lists, segment.ceiling, goal) catch _ {
+    fail Refusal.mislabeled_block
+  }
+
+  spec unsorted = outcome.matches
+  outcome.matches.sort_by(found => found.formula)
+  spec placed = outcome.matches
+  prove every stock: Stock {
+    every all: Collection {
+      every number: Int {
+        if are_lists_of(lists, stock, wished)
+            and stock.is_part_of(all, number, wished, request.plan, segment.ceiling) {
+          stock.has_best(placed, wished, request.plan, goal)
+        }
+      }
+    }
+  } by {
+    lists_are_sound(lists, stock, wished, all, number, request.plan, segment.ceiling)
+    ranking.counts_are_kept(placed, unsorted)
+  }
+
+  @name_formulas(segment, table[@contents.ingredients.size..], edit outcome.matches, edit bytes)
+  prove every contents: List<u8> {
+    every stock: Stock {
+      every all: Collection {
+        every number: Int {
+          if @file.holds(contents)
+              and @has_stock(contents, segment, stock)
+              and stock.is_part_of(all, number, wished, request.plan, segment.ceiling) {
+            all.has_best(outcome.matches, number, goal)
+          }
+        }
+      }
+    }
+  } by {
+    rosters_are_read(self, contents, segment, stock, table)
+    names_keep_order(
+      stock, placed, outcome.matches, wished, all, number, request.plan, segment.ceiling, goal,
+    )
+  }
+
+  outcome
+}
+
+fn Reader.open_lists(
+  self,
+  segment: Segment,
+  table: [Part],
+  wished: [Size],
+  bytes: [u8],
+  starts: [Size],
+) -> List<PostingList> {
+  claim if succeeds {
+    are_opened(
+      result, wished, bytes, starts, segment.summary.formula_count, @contents.ingredients.size,
+    )
+  }
+
+  var lists = List<PostingList>()
+  lists.reserve(wished.size)
+  for wish, ingredient in wished {
+    invariant are_opened(
+      lists,
+      wished[..wish],
+      bytes,
+      starts,
+      segment.summary.formula_count,
+      @contents.ingredients.size,
+    )
+
+    lists.push(@open_list(segment, table, ingredient, bytes[starts[wish]..starts[wish + 1] + room]))
+  }
+
+  lists
+}
+
+// Reads the wishes' lists back to back, and returns where each one starts and the last one ends.
+fn Reader.read_lists(
+  self,
+  segment: Segment,
+  table: [Part],
+  wished: [Size],
+  edit bytes: List<u8>,
+) -> List<Size> {
+  claim if succeeds { result.size == wished.size + 1 }
+  claim every contents: List<u8> {
+    if succeeds and @file.holds(contents) {
+      are_read(bytes, result, wished, table, contents, segment)
+    }
+  }
+
   bytes.grow_to(wished.sum(ingredient => table[ingredient].size) + room, 0)
   var starts: List<Size> = [0]
   for wish, ingredient in wished {
+    invariant starts.size == wish + 1 and every start in starts { start <= starts[wish] }
+    invariant every contents: List<u8> {
+      if @file.holds(contents) {
+        are_read(bytes, starts, wished[..wish], table, contents, segment)
+      }
+    }
+
     starts.push(starts[wish] + table[ingredient].size)
     @file.read_into(
       segment.offset + table[ingredient].start,
@@ -102,22 +320,13 @@ fn Reader.search_segment(
     )
   }
 
-  lists = List.filled_by(wished.size, wish => {
-    @open_list(segment, table, wished[wish], bytes[starts[wish]..starts[wish + 1] + room])
-  })
-
-  var outcome = wand.search(request.plan, lists, segment.ceiling, goal) catch _ {
-    fail Refusal.mislabeled_block
-  }
-
-  @name_formulas(segment, table[@contents.ingredients.size..], edit outcome.matches, edit bytes)
-  outcome
+  starts
 }
 
 // With this many, one read of all their rosters is quicker than one for each.
 const many_matches = 16
 
-// Replaces each match's position with its formula.
+// Replaces each match's position with its formula. They have to be in order of position.
 fn Reader.name_formulas(
   self,
   segment: Segment,
@@ -125,10 +334,35 @@ fn Reader.name_formulas(
   edit matches: [Match],
   edit bytes: List<u8>,
 ) {
-  matches.sort_by(found => found.formula)
+  claim every contents: List<u8> {
+    every formulas: List<Formula> {
+      if succeeds
+          and @file.holds(contents)
+          and are_rosters_of(rosters, segment.bytes_in(contents), formulas) {
+        are_named(matches, old matches, formulas, matches.size)
+      }
+    }
+  }
+
   last = rosters[(matches.last() else return).formula / cell_size]
   var done = 0, start = 0, end = 0
   while done < matches.size {
+    invariant 0 <= done <= matches.size
+      and every i in done..matches.size { matches[i] == (old matches)[i] }
+    invariant start >= 0 and every contents: List<u8> {
+      if @file.holds(contents) {
+        is_copied(bytes, 0, contents, segment.offset + start, end - start)
+      }
+    }
+
+    invariant every contents: List<u8> {
+      every formulas: List<Formula> {
+        if @file.holds(contents) and are_rosters_of(rosters, segment.bytes_in(contents), formulas) {
+          are_named(matches, old matches, formulas, done)
+        }
+      }
+    }
+
     cell = matches[done].formula / cell_size
     part = rosters[cell]
     if part.end() > end {
@@ -137,8 +371,47 @@ fn Reader.name_formulas(
       @file.read_into(segment.offset + start, edit bytes[..end - start])
     }
 
-    numbers = open_roster(segment, cell, part, bytes[part.start - start..part.end() - start])
+    numbers =
+      open_roster(segment, cell, part, bytes[..end - start][part.start - start..part.end() - start])
+    prove every contents: List<u8> {
+      every formulas: List<Formula> {
+        if @file.holds(contents) and are_rosters_of(rosters, segment.bytes_in(contents), formulas) {
+          numbers.lists(segments.formulas_of(formulas, cell))
+        }
+      }
+    } by {
+      prove is_copied(bytes, 0, contents, segment.offset + start, end - start)
+      prove 0 <= start <= part.start and part.end() <= end and part.end() - start <= bytes.size
+      prove part == rosters[cell]
+      prove roster.is_roster_of(
+        segment.bytes_in(contents)[part.start..part.end()],
+        segments.formulas_of(formulas, cell),
+      )
+      prove bytes[..end - start][part.start - start..part.end() - start]
+        == bytes[part.start - start..part.end() - start]
+      roster_is_read(
+        bytes,
+        start,
+        end,
+        contents,
+        segment,
+        part,
+        segments.formulas_of(formulas, cell),
+      )
+    }
+
     while edit matches.get(done) is some(found) and found.formula / cell_size == cell {
+      invariant 0 <= done <= matches.size
+        and every i in done..matches.size { matches[i] == (old matches)[i] }
+      invariant every contents: List<u8> {
+        every formulas: List<Formula> {
+          if @file.holds(contents)
+              and are_rosters_of(rosters, segment.bytes_in(contents), formulas) {
+            are_named(matches, old matches, formulas, done)
+          }
+        }
+      }
+
       found.formula = numbers.formula_at(found.formula % cell_size) catch _ {
         fail Refusal.damaged_segment
       }

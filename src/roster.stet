@@ -107,8 +107,8 @@ pub spec fn Roster.lists(self, formulas: [Formula]) -> Bool {
 pub fn open(bytes: [u8], size: Size) -> Roster fails Malformed {
   require 1 <= size <= cell_size
   claim every formulas: List<Formula> {
-    if is_roster_of(bytes, formulas) and formulas.size == size {
-      succeeds and result.lists(formulas)
+    if is_roster_of(bytes, formulas) {
+      succeeds == (formulas.size == size) and if succeeds { result.lists(formulas) }
     }
   }
 

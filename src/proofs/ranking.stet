@@ -17,7 +17,7 @@ proof fn worst_is_first(leaders: Leaders) {
   prove every found in matches { not outranks(matches[0], found) }
 }
 
-proof fn counts_are_kept(a: [Match], b: [Match]) {
+pub proof fn counts_are_kept(a: [Match], b: [Match]) {
   require is_permutation(a, b)
   claim every formula: Formula { times_listed(a, formula) == times_listed(b, formula) }
   claim every formula: Formula {
