@@ -61,9 +61,7 @@ fn Reader.check_segment(self, segment: Segment, edit bytes: List<u8>) -> Census 
     @open_list(segment, table, ingredient, bytes[part.start..part.end() + room])
   })
 
-  for first_cell in 0..summary.cell_count() by cells_at_once {
-    check_blocks(@contents, lists, first_cell, segment.ceiling)
-  }
+  check_lists(@contents, lists, summary.cell_count(), segment.ceiling)
 
   var census = Census.new(list_count, summary.first, summary.last)
   census.counts = lists.map(list => list.counts())
@@ -86,6 +84,30 @@ fn Reader.check_segment(self, segment: Segment, edit bytes: List<u8>) -> Census 
   census
 }
 
+fn check_lists(contents: Contents, lists: [PostingList], cell_count: Size, ceiling: Boldness) {
+  // Lists are accepted only if all that a search takes on trust of them is true.
+  claim if succeeds and every list in lists { list.cell_count() == cell_count } {
+    wand.is_sound(lists, ceiling)
+  }
+
+  for group in 0..cell_count.ceil_div(cells_at_once) {
+    invariant every list in lists { has_sound_cells(list, 0, group * cells_at_once) }
+    invariant every position in 0..group * cells_at_once * cell_size {
+      ceiling.admits(strengths_at(lists, position))
+    }
+
+    check_blocks(contents, lists, group * cells_at_once, ceiling)
+  }
+
+  prove every position in cell_count * cell_size..posting_list.max_formulas {
+    if every list in lists { list.cell_count() == cell_count } {
+      ceiling.admits(strengths_at(lists, position))
+    }
+  } by {
+    prove every strength in strengths_at(lists, position) { strength == 0 }
+  }
+}
+
 // The sums for this many fit in the processor's nearest cache.
 const cells_at_once = 16
 
@@ -97,6 +119,26 @@ inline fn Sums.add(edit self, offset: Size, strength: u8) {
   @energies[offset] += u32(u16(strength) * u16(strength))
 }
 
+spec fn Sums.are_of(self, offset: Int, strengths: [u8]) -> Bool {
+  require 0 <= offset < cell_size
+
+  @totals[offset] == strengths.sum()
+    and @energies[offset] == strengths.sum(strength => strength * strength)
+}
+
+spec fn Sums.have_gained(self, before: Sums, offset: Int, strength: u8) -> Bool {
+  require 0 <= offset < cell_size
+
+  @totals[offset] == before.totals[offset] + strength
+    and @energies[offset] == before.energies[offset] + strength * strength
+}
+
+spec fn has_sound_cells(list: PostingList, first: Size, end: Int) -> Bool {
+  every cell in first..min(end, list.cell_count()) {
+    blocks.is_sound(list.label(cell), list.block(cell))
+  }
+}
+
 // Unpacks every block of some cells, and refuses any formula that's bolder than the ceiling.
 simd fn check_blocks(
   contents: Contents,
@@ -104,15 +146,51 @@ simd fn check_blocks(
   first_cell: Size,
   ceiling: Boldness,
 ) {
+  claim if succeeds {
+    every list in lists {
+      has_sound_cells(list, first_cell, first_cell + cells_at_once)
+    }
+  }
+
+  claim if succeeds {
+    every position in first_cell * cell_size..(first_cell + cells_at_once) * cell_size {
+      ceiling.admits(strengths_at(lists, position))
+    }
+  }
+
   var cells = [Sums {}; cells_at_once]
   for ingredient, list in lists {
+    invariant every done in 0..ingredient {
+      has_sound_cells(lists[done], first_cell, first_cell + cells_at_once)
+    }
+
+    invariant every k in 0..cells_at_once {
+      every offset in 0..cell_size {
+        cells[k].are_of(
+          offset,
+          strengths_at(lists[..ingredient], (first_cell + k) * cell_size + offset),
+        )
+      }
+    }
+
+    prove every position: Int {
+      strengths_at(lists[..ingredient + 1], position)
+        == strengths_at(lists[..ingredient], position) + [list.strength(position)]
+    }
+
     add_blocks(list, first_cell, edit cells) catch _ {
       fail Refusal.damaged_list(contents.ingredients[ingredient].name)
     }
   }
 
   var total = u16(0), energy = u32(0)
-  for sums in cells {
+  for k, sums in cells {
+    invariant every done in 0..k {
+      every offset in 0..cell_size {
+        cells[done].totals[offset] <= total and cells[done].energies[offset] <= energy
+      }
+    }
+
     for offset in 0..cell_size {
       total = max(total, sums.totals[offset])
       energy = max(energy, sums.energies[offset])
@@ -120,20 +198,84 @@ simd fn check_blocks(
   }
 
   if total > ceiling.total or energy > ceiling.energy { fail Refusal.damaged_segment }
+  prove every position in first_cell * cell_size..(first_cell + cells_at_once) * cell_size {
+    ceiling.admits(strengths_at(lists, position))
+  } by {
+    spec k = position / cell_size - first_cell
+    prove cells[k].are_of(
+      position % cell_size,
+      strengths_at(lists, (first_cell + k) * cell_size + position % cell_size),
+    )
+  }
 }
 
 simd fn add_blocks(list: PostingList, first_cell: Size, edit cells: [Sums; cells_at_once]) {
+  claim succeeds == has_sound_cells(list, first_cell, first_cell + cells_at_once)
+  claim if succeeds {
+    every k in 0..cells_at_once {
+      every offset in 0..cell_size {
+        cells[k].have_gained(
+          (old cells)[k],
+          offset,
+          list.strength((first_cell + k) * cell_size + offset),
+        )
+      }
+    }
+  }
+
   simd512.enable()
   for cell in first_cell..min(first_cell + cells_at_once, list.cell_count()) {
-    edit sums = cells[cell - first_cell]
-    label = list.label(cell)
-    if label.has_bitmap() {
-      var strengths = [u8(0); cell_size]
-      blocks.unpack_bitmap(label, list.block(cell), edit strengths)
-      for offset, strength in strengths { sums.add(offset, strength) }
-    } else if label.count > 0 {
-      listed = blocks.unpack_list(label, list.block(cell))
-      for i, offset in listed.offsets[..label.count] { sums.add(offset, listed.strengths[i]) }
+    invariant has_sound_cells(list, first_cell, cell)
+    invariant every k in 0..cells_at_once {
+      every offset in 0..cell_size {
+        cells[k].have_gained(
+          (old cells)[k],
+          offset,
+          if first_cell + k < cell {
+            list.strength((first_cell + k) * cell_size + offset)
+          } else {
+            0
+          },
+        )
+      }
+    }
+
+    cells[cell - first_cell].add_block(list.label(cell), list.block(cell))
+  }
+}
+
+inline fn Sums.add_block(edit self, label: blocks.Label, block: [u8]) {
+  require block.size == room
+  claim succeeds == blocks.is_sound(label, block)
+  claim if succeeds {
+    every offset in 0..cell_size {
+      @have_gained(old self, offset, blocks.stored(label, block, offset))
+    }
+  }
+
+  if label.has_bitmap() {
+    var strengths = [u8(0); cell_size]
+    blocks.unpack_bitmap(label, block, edit strengths)
+    for offset, strength in strengths {
+      invariant every each in 0..cell_size {
+        @have_gained(old self, each, if each < offset { strengths[each] } else { 0 })
+      }
+
+      @add(offset, strength)
+    }
+  } else if label.count > 0 {
+    listed = blocks.unpack_list(label, block)
+    proof blocks.listed_once(label, block)
+    for i, offset in listed.offsets[..label.count] {
+      invariant every each in 0..cell_size {
+        @have_gained(
+          old self,
+          each,
+          if blocks.is_among(block, i, each) { blocks.stored(label, block, each) } else { 0 },
+        )
+      }
+
+      @add(offset, listed.strengths[i])
     }
   }
 }
