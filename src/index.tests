@@ -1,9 +1,12 @@
 // These tests use small indexes of format 2 that are put together by hand.
 
+import random
 import system { FakeDisk }
 import ./boldness { Boldness }
 import ./layout { Ingredient, Refusal }
+import ./plan { Weight }
 import ./posting_list { Writer }
+import ./samples { Column, Shape, random_column, score_every_formula }
 import ./segment { Encoded }
 
 with Fs, Disk, FileInfo, FileControl = FakeDisk.new()
@@ -48,8 +51,12 @@ fn sample() -> Draft {
 }
 
 fn Draft.bytes(self) -> List<u8> {
-  directory.encode_front(@contents, @tiers, @segments.map(part => part.summary), capacity: 3)
-    + @segments.flat_map(part => part.bytes)
+  directory.encode_front(
+    @contents,
+    @tiers,
+    @segments.map(part => part.summary),
+    capacity: @segments.size + 1,
+  ) + @segments.flat_map(part => part.bytes)
 }
 
 fn open_bytes(bytes: [u8]) -> Index {
@@ -148,4 +155,157 @@ test "a block whose ceiling is too low is refused, though its checksums are righ
   expect find_in(draft.bytes()) fails Refusal.mislabeled_block
   expect index.check() fails Refusal.damaged_list("rose")
   expect index.strengths_in(u32(4 + number)) fails Refusal.damaged_list("rose")
+}
+
+const names: List<Text> = ["rose", "oud", "iris", "smoke"]
+
+// Makes an index with an ingredient for each column. Each group of formulas is a segment, in a tier
+// of its own whose ceiling is the lowest that it can have.
+fn draft_of(columns: [Column], groups: [List<Formula>]) -> Draft {
+  var tiers = List<Boldness>(), segments = List<Encoded>()
+  for tier, formulas in groups {
+    recipes = formulas.map(formula => columns.map(column => u32(column.strengths[formula - 1])))
+    tiers.push(Boldness {
+      total: u32(recipes.map(parts => parts.sum()).max() else 0),
+      energy: u32(recipes.map(parts => parts.sum(part => part * part)).max() else 0),
+    })
+
+    var writer = Writer.new(columns.size)
+    for members in formulas.chunks(256) {
+      for column in columns {
+        var cell = [u8(0); 256]
+        for offset, formula in members { cell[offset] = column.strengths[formula - 1] }
+        writer.add(cell)
+      }
+    }
+
+    segments.push(segment.assemble(u8(tier), formulas, edit writer))
+  }
+
+  ingredients = List.filled_by(columns.size, i => Ingredient {
+    name: names[i],
+    posting_count: u32(segments.sum(part => part.counts[i].postings)),
+    block_count: u32(segments.sum(part => part.counts[i].blocks)),
+  })
+
+  Draft {
+    contents: Contents { formula_count: u32(columns[0].strengths.size), ingredients },
+    tiers,
+    segments,
+  }
+}
+
+// `wished` has the places of the columns that are wished for, in any order.
+fn expect_exact(index: Index, columns: [Column], wished: [Int], places: Places) {
+  wish_list = wished.map(i => Wish { ingredient: names[i], weight: columns[i].weight })
+  expect index.find(wish_list, places).matches
+    == score_every_formula(wished.map(i => columns[i]), places)
+}
+
+type Shapes = List<Shape> where 1 <= it.size <= 4
+
+// The proofs stop on either side of the code that hands each segment to the search.
+test "a file's ranking is what scoring every formula gives, however they're dealt into segments" (
+  shapes: Shapes,
+  seed: u64,
+) {
+  var rng = random.new(seed)
+  formula_count = 1 + rng.below(if rng.below(4) == 0 { 20 } else { 1500 })
+  columns = shapes.map(shape => random_column(edit rng, shape, formula_count))
+
+  // The first group gets about half of the formulas, and the last few have wide gaps.
+  var groups = List.filled(1 + rng.below(10), List<Formula>())
+  for formula in 1..=u32(formula_count) {
+    groups[min(rng.below(1 << 10).trailing_zeros(), groups.size - 1)].push(formula)
+  }
+
+  rng.shuffle(edit groups)
+  draft = draft_of(columns, groups.filter(group => not group.is_empty()))
+  index = open_bytes(draft.bytes())
+  index.check()
+  expect index.contents == draft.contents
+
+  var wished = List.filled_by(columns.size, i => i)
+  rng.shuffle(edit wished)
+  for places in [1, 1 + rng.below(40), formula_count + 1] {
+    expect_exact(index, columns, wished[..1 + rng.below(wished.size)], places)
+  }
+
+  formula = 1 + rng.below(formula_count)
+  expect index.strengths_in(u32(formula)) == columns.map(column => column.strengths[formula - 1])
+}
+
+// Formula 2 is the bolder, so its segment goes first and sets the threshold.
+test "a milder segment's first formula wins by a tie, and a later one by a single point" {
+  weight: Weight = each(1, 7, plan.max_weight)
+  columns = [
+    Column { weight, strengths: [5, 10, 4, each(u8(5), 6)] },
+    Column { weight, strengths: [5, 0, 5, 5] },
+  ]
+
+  index = open_bytes(draft_of(columns, [[1, 3], [2], [4]]).bytes())
+  expect_exact(index, columns, [0, 1], each(1, 2, 3))
+}
+
+// Gives a segment the checksums of whatever it now holds, where its table still makes sense.
+fn reseal(edit encoded: Encoded, list_count: Size) {
+  table_size = encoded.summary.table_size(list_count)
+  var start = table_size
+  for at in 0..table_size by 8 {
+    end = Int(encoded.bytes.load_le32(at))
+    if start <= end <= encoded.bytes.size {
+      encoded.bytes.store_le32(at + 4, layout.checksum_of(encoded.bytes[start..end]))
+    }
+
+    start = end
+  }
+
+  encoded.summary.table_checksum = layout.checksum_of(encoded.bytes[..table_size])
+}
+
+// The search and `show` have to agree on any index that `check` accepts. Returns whether it did.
+fn expect_refused_or_consistent(bytes: [u8]) -> Bool {
+  index = open_bytes(bytes) catch Refusal(_) { return false }
+  wish_list = index.ingredient_names().map(ingredient => Wish { ingredient, weight: 3 })
+  index.check() catch Refusal(_) {
+    _ = index.find(wish_list, 42) catch Refusal(_) {}
+    _ = index.strengths_in(40) catch Refusal(_) {}
+    return false
+  }
+
+  recipes = List.filled_by(42, i => index.strengths_in(u32(i + 1)))
+  columns = List.filled_by(3, i => Column { weight: 3, strengths: recipes.map(parts => parts[i]) })
+  for places in [2, 42] {
+    expect index.find(wish_list, places).matches == score_every_formula(columns, places)
+  }
+
+  true
+}
+
+test "a wrong byte under a right checksum crashes nothing, and can't mislead once check accepts it" {
+  good = sample()
+  flipped = each(u8(0x01), 0x02, 0x20, 0x80, 0xff)
+  var accepted = 0
+  for number, encoded in good.segments {
+    for at in 0..encoded.bytes.size {
+      var draft = copy good
+      draft.segments[number].bytes[at] ^= flipped
+      reseal(edit draft.segments[number], 3)
+      accepted += Int(expect_refused_or_consistent(draft.bytes()))
+    }
+  }
+
+  bytes = good.bytes()
+  end = layout.header_size + bytes.load_le32(12)
+  for at in 0..end - layout.header_size {
+    var front = copy bytes[layout.header_size..end]
+    front[at] ^= flipped
+    accepted += Int(expect_refused_or_consistent(concat([
+      layout.encode_header(2, front),
+      front,
+      bytes[end..],
+    ])))
+  }
+
+  expect accepted > 0
 }
