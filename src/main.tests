@@ -126,6 +126,12 @@ fn rank_plainly(wish_list: [(Int, Int)], places: Int) -> List<Text> {
   List.filled_by(min(places, rows.size), i => "{i + 1} {rows[i].1}")
 }
 
+fn printed_ranking(path: Str, wish_list: [(Int, Int)], places: Int) -> List<Text> {
+  words = wish_list.map(wish => "{catalog.names[wish.0]}={wish.1}").join(" ")
+  output = untimed("find {path} {words} --top {places}")
+  output.cut_text("\n\n").0.lines()[1..].map(line => line.words().list().join(" "))
+}
+
 type SmallWeight = Int where 1 <= it <= 20
 
 test "the printed ranking is what scoring every formula gives" (
@@ -137,11 +143,31 @@ test "the printed ranking is what scoring every formula gives" (
     if not wish_list.any(wish => wish.0 == ingredient) { wish_list.push((ingredient, weight)) }
   }
 
-  words = wish_list.map(wish => "{catalog.names[wish.0]}={wish.1}").join(" ")
   with_format(each(1, 2), () => {
-    output = untimed("find index {words} --top {places}")
-    rows = output.cut_text("\n\n").0.lines()[1..].map(line => line.words().list().join(" "))
-    expect rows == rank_plainly(wish_list, places)
+    expect printed_ranking("index", wish_list, places) == rank_plainly(wish_list, places)
+  })
+}
+
+// An earlier version saved this with `build --formulas 300`. Never make it again: the other tests
+// would all pass if the writer and the reader changed together.
+const saved_earlier: [u8] = embed "golden/format-2.index"
+
+test "an index that an earlier version saved in format 2 gives the same answers" with scenarios {
+  with_index(() => {
+    write_file("old", saved_earlier)
+    expect run_command("check old") == CommandResult {
+      stdout: "The index is sound: 300 formulas, 160 ingredients and 1,033 blocks.\n",
+    }
+
+    expect run_command("ingredients old") == run_command("ingredients index")
+    for formula in [1, 112, 300] {
+      expect run_command("show old {formula}") == run_command("show index {formula}")
+    }
+
+    wish_list = List.filled_by(each(3, catalog.ingredient_count), i => (i, 1 + i % 5))
+    for places in [1, 20, 300] {
+      expect printed_ranking("old", wish_list, places) == rank_plainly(wish_list, places)
+    }
   })
 }
 

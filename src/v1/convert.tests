@@ -31,6 +31,19 @@ test "lists of format 1 give the exact ranking, across the edges of segments" {
   expect outcome.unpacked == lists.map(list => list.blocks.size)
 }
 
+test "a tie or a single point decides between the formulas on either side of a segment's edge" {
+  formula_count = u32(max_formulas + 2)
+  var column = Column { weight: 2, strengths: List.filled(formula_count, u8(0)) }
+  column.strengths[0] = 1
+  for i in max_formulas - 2..formula_count { column.strengths[i] = 9 }
+  column.strengths[max_formulas + each(-1, 0, 1)] += each(u8(0), 1)
+
+  places = each(1, 3, 6)
+  lists = [old_list.open(encode(column), formula_count)]
+  expect search_lists(Request { plan: Plan.new([2]), formula_count, places }, lists).matches
+    == score_every_formula([column], places)
+}
+
 test "the highest formula number can be repacked" {
   var writer = old_list.Writer.new()
   writer.add([Posting { formula: 1, strength: 1 }, Posting { formula: max_formula, strength: 2 }])
