@@ -90,6 +90,10 @@ fn complain(exit_code: u8, message: Str) -> u8 {
 }
 
 fn main() -> u8 {
+  // No answer is printed until the whole command has succeeded, so none comes from a refused index.
+  claim before io.with_stdout(_) { run returned _ }
+  claim never uses Stdout except [io.with_stdout, cli.read, cli.report]
+
   command = cli.read<Command>("fragrance") catch e { return cli.report(e) }
   output = run(command) catch e {
     return match e {

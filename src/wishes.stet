@@ -47,6 +47,9 @@ pub fn parse(text: Str, known: [Text]) -> List<Wish> fails Mistake {
     result.size >= 1 and every wish in result { known.has(wish.ingredient) }
   }
 
+  // A repeated ingredient would count twice, and could take a score past its tier's bound.
+  claim if succeeds { result.all_distinct(wish => wish.ingredient) }
+
   var wishes = List<Wish>(), amount: Amount? = none
   spaced = text.lower_ascii().replace(",", " and ")
   for word in spaced.words() {
