@@ -51,3 +51,11 @@ test "no formula is lost, repeated or misplaced at the edge of a batch, a run, a
   expect index_in_memory(Order { ..order, run_size: 5 }) == expected
   expect index_in_memory(order) == expected
 }
+
+// The boldest tiers are too rare to turn up in the test above.
+test "every tier's segments are saved under that tier" {
+  order = Order { seed: 7, formula_count: 10_000 }
+  expected = index_plainly(order)
+  expect expected.all(segments => not segments.is_empty())
+  expect index_in_memory(order) == expected
+}

@@ -44,6 +44,18 @@ test "a tie or a single point decides between the formulas on either side of a s
     == score_every_formula([column], places)
 }
 
+test "no posting is lost from a block that ends or starts at a segment's edge" {
+  formula_count = u32(max_formulas + 40)
+  block_end = max_formulas + each(-2..3)
+  var column = Column { weight: 1, strengths: List.filled(formula_count, u8(0)) }
+  for i in block_end - old_blocks.block_size..formula_count { column.strengths[i] = 9 }
+
+  lists = [old_list.open(encode(column), formula_count)]
+  outcome = search_lists(Request { plan: Plan.new([1]), formula_count, places: 80 }, lists)
+  expect outcome.matches == score_every_formula([column], 80)
+  expect outcome.unpacked == [lists[0].blocks.size]
+}
+
 test "the highest formula number can be repacked" {
   var writer = old_list.Writer.new()
   writer.add([Posting { formula: 1, strength: 1 }, Posting { formula: max_formula, strength: 2 }])
