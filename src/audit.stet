@@ -98,14 +98,6 @@ fn check_lists(contents: Contents, lists: [PostingList], cell_count: Size, ceili
 
     check_blocks(contents, lists, group * cells_at_once, ceiling)
   }
-
-  prove every position in cell_count * cell_size..posting_list.max_formulas {
-    if every list in lists { list.cell_count() == cell_count } {
-      ceiling.admits(strengths_at(lists, position))
-    }
-  } by {
-    prove every strength in strengths_at(lists, position) { strength == 0 }
-  }
 }
 
 // The sums for this many fit in the processor's nearest cache.
@@ -160,10 +152,6 @@ simd fn check_blocks(
 
   var cells = [Sums {}; cells_at_once]
   for ingredient, list in lists {
-    invariant every done in 0..ingredient {
-      has_sound_cells(lists[done], first_cell, first_cell + cells_at_once)
-    }
-
     invariant every k in 0..cells_at_once {
       every offset in 0..cell_size {
         cells[k].are_of(
@@ -171,11 +159,6 @@ simd fn check_blocks(
           strengths_at(lists[..ingredient], (first_cell + k) * cell_size + offset),
         )
       }
-    }
-
-    prove every position: Int {
-      strengths_at(lists[..ingredient + 1], position)
-        == strengths_at(lists[..ingredient], position) + [list.strength(position)]
     }
 
     add_blocks(list, first_cell, edit cells) catch _ {
@@ -198,15 +181,6 @@ simd fn check_blocks(
   }
 
   if total > ceiling.total or energy > ceiling.energy { fail Refusal.damaged_segment }
-  prove every position in first_cell * cell_size..(first_cell + cells_at_once) * cell_size {
-    ceiling.admits(strengths_at(lists, position))
-  } by {
-    spec k = position / cell_size - first_cell
-    prove cells[k].are_of(
-      position % cell_size,
-      strengths_at(lists, (first_cell + k) * cell_size + position % cell_size),
-    )
-  }
 }
 
 simd fn add_blocks(list: PostingList, first_cell: Size, edit cells: [Sums; cells_at_once]) {
@@ -225,21 +199,6 @@ simd fn add_blocks(list: PostingList, first_cell: Size, edit cells: [Sums; cells
 
   simd512.enable()
   for cell in first_cell..min(first_cell + cells_at_once, list.cell_count()) {
-    invariant has_sound_cells(list, first_cell, cell)
-    invariant every k in 0..cells_at_once {
-      every offset in 0..cell_size {
-        cells[k].have_gained(
-          (old cells)[k],
-          offset,
-          if first_cell + k < cell {
-            list.strength((first_cell + k) * cell_size + offset)
-          } else {
-            0
-          },
-        )
-      }
-    }
-
     cells[cell - first_cell].add_block(list.label(cell), list.block(cell))
   }
 }
@@ -256,13 +215,7 @@ inline fn Sums.add_block(edit self, label: blocks.Label, block: [u8]) {
   if label.has_bitmap() {
     var strengths = [u8(0); cell_size]
     blocks.unpack_bitmap(label, block, edit strengths)
-    for offset, strength in strengths {
-      invariant every each in 0..cell_size {
-        @have_gained(old self, each, if each < offset { strengths[each] } else { 0 })
-      }
-
-      @add(offset, strength)
-    }
+    for offset, strength in strengths { @add(offset, strength) }
   } else if label.count > 0 {
     listed = blocks.unpack_list(label, block)
     proof blocks.listed_once(label, block)

@@ -168,12 +168,6 @@ pub simd fn Batch.tiers(self) -> [u8; size] {
 
     four = @strengths.load_le32(4 * i)
     (a, b, c, d) = (four & 0xff, (four >> 8) & 0xff, (four >> 16) & 0xff, four >> 24)
-    proof loads_32(@strengths, 4 * i)
-    prove a == @strengths[4 * i]
-      and b == @strengths[4 * i + 1]
-      and c == @strengths[4 * i + 2]
-      and d == @strengths[4 * i + 3]
-    proof sums_of_four(@strengths, 4 * i)
     quarters[i] = (a * a + b * b + c * c + d * d) * total_limit + a + b + c + d
   }
 

@@ -108,7 +108,6 @@ pub inline fn pack(cell: [u8], edit packed: [u8]) -> Label {
   rows = [row_of(cell, 0), row_of(cell, 1), row_of(cell, 2), row_of(cell, 3)]
   bitmap = [nonzero(rows[0]), nonzero(rows[1]), nonzero(rows[2]), nonzero(rows[3])]
   prove every offset in 0..cell_size { cell[offset] == rows[offset / row_size][offset % row_size] }
-  prove every offset in 0..cell_size { has(bitmap, offset) == (cell[offset] != 0) }
 
   label = Label {
     count: count_of(bitmap),
@@ -121,8 +120,6 @@ pub inline fn pack(cell: [u8], edit packed: [u8]) -> Label {
   var at = label.strengths_start()
   for r in 0..row_count {
     invariant at == label.strengths_start() + rank(bitmap, r * row_size)
-    invariant every i in 0..label.strengths_start() { packed[i] == formulas[i] }
-    invariant has_items(packed, label.strengths_start(), bitmap, cell, r * row_size)
 
     at = append_row(rows[r], bitmap, r, edit packed, at)
     proof ranks_rise(bitmap, r * row_size)
@@ -144,9 +141,6 @@ inline fn pack_formulas(label: Label, bitmap: Bitmap, edit packed: [u8]) {
     var at = 0
     for r in 0..row_count {
       invariant at == rank(bitmap, r * row_size)
-      invariant every offset in 0..r * row_size {
-        if has(bitmap, offset) { packed[rank(bitmap, offset)] == offset }
-      }
 
       var offsets = [u8(0); row_size]
       for k in 0..row_size { offsets[k] = u8(r * row_size + k) }
@@ -172,10 +166,6 @@ inline fn append_row(items: Row, bitmap: Bitmap, r: Int, edit packed: [u8], at: 
   proof ranks_in_row(bitmap, r)
   proof selected_by_rank(items, bitmap[r], row_size)
   end = filters.append_selected_u8(items, bitmap[r], edit packed, at)
-  prove packed[at..end] == filters.selected(items, bitmap[r], row_size)
-  prove every k in 0..row_size {
-    if has_bit(bitmap[r], k) { packed[at + ones_below(bitmap[r], k)] == items[k] }
-  }
 
   end
 }
@@ -306,10 +296,6 @@ pub inline fn unpack_list(label: Label, packed: [u8]) -> Listed {
   unordered = masks.bitmask_x32(k => packed[k] >= packed[k + 1]) & (in_use >> 1)
   missing = masks.bitmask_x32(k => strengths[k] == 0) & in_use
   too_strong = masks.bitmask_x32(k => strengths[k] > label.ceiling)
-  proof low_bits(label.count)
-  prove every k in 0..32 {
-    has_bit32(unordered, k) == (k + 1 < label.count and packed[k] >= packed[k + 1])
-  }
 
   prove every k in 0..32 {
     has_bit32(missing, k) == (k < label.count and strengths[k] == 0)
@@ -528,8 +514,6 @@ pub proof fn listed_once(label: Label, packed: [u8]) {
   claim every offset in 0..cell_size {
     is_among(packed, label.count, offset) or stored(label, packed, offset) == 0
   }
-
-  offsets_rise(packed, label.count)
 }
 
 // Skipping a sound block by its label is safe.
@@ -542,12 +526,7 @@ pub proof fn label_is_true(label: Label, packed: [u8]) {
 
   claim label.count == 0 or stored(label, packed, label.last) != 0
 
-  if label.has_bitmap() {
-    ranks_rise(bitmap_of(packed), cell_size)
-  } else {
-    offsets_rise(packed, label.count)
-    listed_once(label, packed)
-  }
+  if label.has_bitmap() { ranks_rise(bitmap_of(packed), cell_size) }
 }
 
 // Whatever follows a block in its room makes no difference.
@@ -555,10 +534,5 @@ pub proof fn only_its_own_bytes(label: Label, a: [u8], b: [u8], cell: [u8]) {
   require holds(label, a, cell), b.size == room, every i in 0..label.packed_size() { a[i] == b[i] }
   claim holds(label, b, cell)
 
-  if label.has_bitmap() {
-    same_bitmap(a, b)
-    ranks_rise(bitmap_of(a), cell_size)
-  } else {
-    prove a[..label.count] == b[..label.count]
-  }
+  if label.has_bitmap() { ranks_rise(bitmap_of(a), cell_size) }
 }

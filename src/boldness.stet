@@ -121,8 +121,6 @@ pub fn Reach.most(self, ceiling: Boldness) -> Int {
 
   var lowest = Int.max_value()
   for cut, squares in @squares {
-    invariant cut == 0 or @is_bound(lowest, ceiling)
-
     root = (squares * ceiling.energy).isqrt()
     proof cut_is_bound(self, ceiling, cut, root)
     lowest = min(lowest, cut * @cut_step * ceiling.total + root)

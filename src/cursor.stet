@@ -55,10 +55,6 @@ pub inline fn Cursor.skip_to(edit self, target: Size) {
   }
 
   for cell in target / cell_size..@list.cell_count() {
-    invariant if @list.is_sound() {
-      every position in target..cell * cell_size { @list.strength(position) == 0 }
-    }
-
     label = @list.label(cell)
     last = cell * cell_size + label.last
     if label.count > 0 and last >= target {

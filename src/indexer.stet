@@ -129,14 +129,8 @@ simd fn generate(order: Order, number: Int, edit groups: [List<Recipe>]) {
   var made = Batch.new()
   last = min((number + 1) * order.run_size, order.formula_count)
   for start in number * order.run_size + 1..=last by batch.size {
-    invariant is_sorted_by_tier(groups)
-
     made.generate(order.seed, u32(start))
     tiers = made.tiers()
-    for i in 0..min(batch.size, last + 1 - start) {
-      invariant is_sorted_by_tier(groups)
-
-      groups[tiers[i]].push(made.recipe(u8(i)))
-    }
+    for i in 0..min(batch.size, last + 1 - start) { groups[tiers[i]].push(made.recipe(u8(i))) }
   }
 }

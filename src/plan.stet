@@ -90,7 +90,6 @@ pub fn Plan.new(take weights: List<Weight>) -> Plan {
   order = List<Size>.filled_by(weights.size, wish => wish).sorted_by(wish => -weights[wish])
   prove range_list(0, weights.size)
     == List<Size>.filled_by(weights.size, wish => wish).map(wish => Int(wish))
-  proof permutation_map(order, List<Size>.filled_by(weights.size, wish => wish), wish => Int(wish))
 
   var whole = Reach.new(shares[order[0]])
   for done, share in shares {
@@ -239,12 +238,10 @@ pub proof fn winners_get_through(
     prove every done, outlook in outlooks {
       plan.rough_score(strengths, done) >= outlook.needed(target)
     } by {
-      rough_is_enough(plan, strengths, done)
       prove every halvings in 0..fraction_count {
         (target.sum - outlook.rests[halvings]) * (1 << halvings) <= plan.shared_sum(strengths, done)
       } by {
         first_part_makes_up(plan, strengths, ceiling, done, halvings, outlook.rests[halvings])
-        cases halvings
       }
     }
   }

@@ -120,7 +120,6 @@ pub inline fn Writer.add(edit self, cell: [u8]) {
   claim @cells == old @cells + [cell] and @list_count == old @list_count
 
   start = @packed_size
-  spec before = @packed[..start]
   if @packed.size < start + room { @packed.grow_to(start + 8 * room, 0) }
   label = blocks.pack(cell, edit @packed[start..start + room])
   @written.push(Written {
@@ -133,21 +132,6 @@ pub inline fn Writer.add(edit self, cell: [u8]) {
   @packed_size = start + label.packed_size()
   @cells = proof_only(@cells + [cell])
   proof cut_to_size(@packed[start..start + room], label, cell)
-  prove @packed[start..start + room][..label.packed_size()]
-    == @packed[..@packed_size][start..start + label.packed_size()]
-  prove @packed[..@packed_size][..start] == before
-  prove every i, block in old @written {
-    has_block(@packed[..@packed_size], block.start, block.label(), @cells[i])
-  } by {
-    block_is_copied(
-      before,
-      block.start,
-      @packed[..@packed_size],
-      block.start,
-      block.label(),
-      @cells[i],
-    )
-  }
 }
 
 // The size of all the lists together.
@@ -166,7 +150,6 @@ pub simd fn Writer.write_list(self, list: Size, edit output: List<u8>) -> Counts
     has_block(@packed[..@packed_size], block.start, labels[cell], cells[cell])
   }
 
-  proof starts_rise(labels, cell_count)
   var counts = Counts {}, size = cell_count * label_size
   for cell, block in own {
     invariant size == cell_count * label_size + start_of(labels, cell)
@@ -193,36 +176,12 @@ pub simd fn Writer.write_list(self, list: Size, edit output: List<u8>) -> Counts
       )
     }
 
-    spec before = bytes[cell_count * label_size..end]
-    proof label_is_plain(@packed[..@packed_size], block.start, labels[cell], cells[cell])
     bytes[cell] = block.ceiling
     bytes[cell_count + cell] = block.last
     bytes[2 * cell_count + cell] = u8(max(block.count, 1) - 1)
     block_size = block.label().packed_size()
     copy_rows(@packed[block.start..], block_size, edit bytes[end..])
     end += block_size
-    spec packed = bytes[cell_count * label_size..end]
-    proof starts_rise(labels, cell)
-    proof block_is_copied(
-      @packed[..@packed_size],
-      block.start,
-      packed,
-      before.size,
-      labels[cell],
-      cells[cell],
-    )
-    prove every done in 0..cell {
-      has_block(packed, start_of(labels, done), labels[done], cells[done])
-    } by {
-      block_is_copied(
-        before,
-        start_of(labels, done),
-        packed,
-        start_of(labels, done),
-        labels[done],
-        cells[done],
-      )
-    }
   }
 
   spec whole = bytes
@@ -238,9 +197,6 @@ inline fn copy_rows(from: [u8], size: Size, edit to: [u8]) {
   claim size <= min(from.size, to.size) and every i in 0..size { to[i] == from[i] }
 
   for row in 0..size / row_size + 1 {
-    invariant row * row_size <= min(from.size, to.size)
-      and every i in 0..row * row_size { to[i] == from[i] }
-
     to[row * row_size..][..row_size].copy_from(from[row * row_size..][..row_size])
   }
 }
@@ -360,7 +316,6 @@ pub simd fn open(padded: [u8], formula_count: SegmentSize) -> PostingList fails 
 
   var starts = [u16(0); max_cells], end = 0
   for cell in 0..cell_count {
-    invariant every done in 0..cell { starts[done] <= end }
     invariant end == start_of(labels, cell)
       and every done in 0..cell { starts[done] == start_of(labels, done) }
 

@@ -117,7 +117,6 @@ pub fn Leaders.threshold(self, formula: Formula) -> Int {
     }
   }
 
-  proof worst_is_first(self)
   if @heap.size == @places and @heap.peek() is some(worst) {
     worst.score - Int(formula < worst.formula)
   } else {
@@ -151,7 +150,6 @@ pub fn Leaders.offer(edit self, take found: Match) {
   if found.score <= @threshold(found.formula) { return }
   if @heap.size == @places {
     @heap.replace_first(found, (a, b) => outranks(b, a))
-    proof counts_are_kept(@heap.items(), before.with_item_at(0, offered))
     proof worst_is_replaced(before, offered)
     return
   }
@@ -159,7 +157,6 @@ pub fn Leaders.offer(edit self, take found: Match) {
   @early.push(found)
   if @early.size == @places {
     @heap = Heap.of(replace(edit @early, []), (a, b) => outranks(b, a))
-    proof counts_are_kept(@heap.items(), before + [offered])
   }
 }
 
@@ -196,7 +193,6 @@ pub fn Leaders.offer_all(edit self, take others: List<Match>) {
       }
     }
 
-    invariant every kept in @matches() { offered.has(kept) or before.has(kept) }
     invariant every formula: Formula {
       times_listed(@matches(), formula)
         <= times_listed(before, formula) + times_listed(offered[..done], formula)
@@ -252,8 +248,6 @@ pub fn Leaders.finish(take self, formula_count: Formula, wish_count: Size) -> Li
     } else {
       full_are_best(old self, everyone, wish_count)
     }
-
-    sorted_are_ranking(unsorted, ranked, everyone, places, wish_count)
   }
 
   ranked

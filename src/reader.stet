@@ -194,22 +194,6 @@ fn Reader.search_segment(
         are_lists_of(lists, stock, wished)
       }
     }
-  } by {
-    prove every wish, list in lists { has_cells(list, stock.lists[wished[wish]]) } by {
-      spec padded = bytes[starts[wish]..starts[wish + 1] + room]
-      spec part = table[wished[wish]]
-      prove is_copied(bytes, starts[wish], contents, segment.offset + part.start, part.size)
-      copied_slice(
-        bytes,
-        starts[wish],
-        contents,
-        segment.offset + part.start,
-        part.size,
-        0,
-        part.size,
-      )
-      list_is_read(self, contents, segment, stock, table, wished[wish], padded)
-    }
   }
 
   var outcome = wand.search(request.plan, lists, segment.ceiling, goal) catch _ {
@@ -273,15 +257,6 @@ fn Reader.open_lists(
   var lists = List<PostingList>()
   lists.reserve(wished.size)
   for wish, ingredient in wished {
-    invariant are_opened(
-      lists,
-      wished[..wish],
-      bytes,
-      starts,
-      segment.summary.formula_count,
-      @contents.ingredients.size,
-    )
-
     lists.push(@open_list(segment, table, ingredient, bytes[starts[wish]..starts[wish + 1] + room]))
   }
 

@@ -60,11 +60,6 @@ pub simd fn encode(formulas: [Formula], edit output: List<u8>) {
     output.push(4)
     put_gaps(gaps[..count], 4, edit output)
   }
-
-  spec bytes = output[old output.size..]
-  prove bytes[gaps_start..] == output[old output.size + gaps_start..]
-  proof loads_32(bytes, 0)
-  prove bytes.load_le32(0) == formulas[0]
 }
 
 inline fn put_gaps(gaps: [u32], width: Int, edit output: List<u8>) {
@@ -77,21 +72,11 @@ inline fn put_gaps(gaps: [u32], width: Int, edit output: List<u8>) {
   claim (old output).is_prefix_of(output) and output.size == start + gaps.size * width
   claim every i, gap in gaps { gap_at(output[start..], width, i) == gap }
 
-  for done, gap in gaps {
-    invariant (old output).is_prefix_of(output) and output.size == start + done * width
-    invariant every i in 0..done { gap_at(output[start..], width, i) == gaps[i] }
-
-    spec before = output[start..]
+  for gap in gaps {
     match width {
       1 => output.push(u8(gap))
       2 => output.put_le16(u16(gap))
       else => output.put_le32(gap)
-    }
-
-    prove every i in 0..done {
-      output[start..][i * width..(i + 1) * width] == before[i * width..(i + 1) * width]
-    } by {
-      cases width
     }
   }
 }

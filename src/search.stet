@@ -154,7 +154,6 @@ fn merge(take outcomes: List<Outcome>, wave: ProofOnly<List<Job>>, edit leaders:
   }
 
   for done, outcome in take outcomes {
-    invariant leaders.follow(old leaders)
     invariant every all: Collection {
       every waiting: List<Size> {
         if all.is_led_by(old leaders, waiting, wave)
@@ -175,7 +174,6 @@ fn merge(take outcomes: List<Outcome>, wave: ProofOnly<List<Job>>, edit leaders:
       }
     } by {
       job_is_done(all, before, leaders, (old outcomes)[done].matches, waiting, wave[done..])
-      prove wave[done..][1..] == wave[done + 1..]
     }
   }
 }
@@ -205,8 +203,6 @@ fn next_wave(
       }
     }
 
-    spec were_waiting = waiting
-    spec were_chosen = wave
     ceiling = prospects[number].ceiling
     floor = leaders.threshold(prospects[number].first)
 
@@ -218,13 +214,6 @@ fn next_wave(
     }
 
     _ = waiting.pop()
-    prove every all: Collection {
-      if all.fits(request, prospects) and all.is_led_by(leaders, old waiting, []) {
-        all.is_led_by(leaders, waiting, wave)
-      }
-    } by {
-      segment_is_taken(all, request, prospects, leaders, were_waiting, were_chosen, wave, floor)
-    }
   }
 
   wave

@@ -153,8 +153,6 @@ pub fn assemble(tier: u8, formulas: [Formula], edit writer: Writer) -> Encoded {
   var bytes = List.filled(table_size, u8(0)), counts = List<Counts>()
   bytes.reserve(writer.size() + 3 * formulas.size)
   for part in 0..part_count {
-    invariant has_parts(bytes, part_count, part, formulas, lists)
-
     spec before = bytes
     start = bytes.size
     if part < writer.list_count {

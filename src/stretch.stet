@@ -105,9 +105,6 @@ pub simd fn Stretch.score(
     needs = @needs[number]
     spec was_live = live
     live &= masks.bitmask_x32(k => best[k] >= needs[k])
-    prove every k in 0..max_cells {
-      has_bit(live, k) == (has_bit(was_live, k) and best[k] >= needs[k])
-    }
 
     proof if is_sound {
       hopefuls_stay(
@@ -139,13 +136,6 @@ pub simd fn Stretch.score(
 
   (@first_cell, @target) = (first_cell, target.score)
   @live = live & masks.bitmask_x32(k => best[k] >= target.score)
-  prove every k in 0..max_cells {
-    has_bit(@live, k) == (has_bit(live, k) and best[k] >= target.score)
-  }
-
-  prove if is_sound {
-    are_scored(inputs, first_cell, end_cell, inputs.plan.turns.size, live, @scores, best)
-  }
 
   prove every position in first_cell * cell_size..end_cell * cell_size {
     if is_sound and inputs.let_through(position, target) { @has_contender(position) }
@@ -178,12 +168,9 @@ inline fn find_needs(
   var needs = [target.score; max_cells]
   for number, turn in reverse inputs.plan.turns {
     invariant number == inputs.plan.turns.size or by_turn.size >= inputs.plan.turns.size
+
+    // What a formula needs before this turn follows from what it needs after it.
     invariant if is_sound { are_met(needs, inputs, first_cell, end_cell, target, number) }
-    invariant if is_sound {
-      every later in number..inputs.plan.turns.size {
-        are_met(by_turn[later], inputs, first_cell, end_cell, target, later)
-      }
-    }
 
     ceilings = ceilings_in(inputs.lists[turn.wish], first_cell, end_cell)
     least = inputs.outlooks[number].needed(target)
@@ -281,9 +268,6 @@ inline fn add_block(
 
   label = list.label(cell)
   spec block = list.block(cell)
-  prove every offset in 0..cell_size {
-    list.strength(cell * cell_size + offset) == blocks.stored(label, block, offset)
-  }
 
   var best = u16(0)
   if not label.has_bitmap() {
@@ -314,12 +298,6 @@ inline fn add_block(
   var strengths = [u8(0); cell_size]
   blocks.unpack_bitmap(label, list.block(cell), edit strengths)
   for offset in 0..cell_size {
-    invariant every each in 0..offset {
-      scores[each] <= best and scores[each] == (old scores)[each] + rough(share, strengths[each])
-    }
-
-    invariant every each in offset..cell_size { scores[each] == (old scores)[each] }
-
     score = scores[offset] + rough(share, strengths[offset])
     scores[offset] = score
     best = max(best, score)

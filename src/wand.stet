@@ -92,16 +92,13 @@ pub simd fn search(plan: Plan, lists: [PostingList], ceiling: Boldness, goal: Go
     invariant 0 <= next_cell * cell_size <= settled <= past_end
     invariant are_next_after(cursors, plan, lists, settled)
     invariant is_permutation(order.map(wish => Int(wish)), range_list(0, lists.size))
-    invariant leaders.places == goal.places and leaders.floor == goal.floor
     invariant are_true(leaders, plan, lists, next_cell * cell_size)
     invariant if sound { are_settled(leaders, plan, lists, settled) }
 
     threshold = leaders.threshold(past_end)
     proof leaders_come_before(leaders, next_cell * cell_size)
     prove settles(threshold, leaders, settled)
-    spec unsorted = order
     order.sort_by(wish => cursors[wish].at)
-    proof permutation_map(order, unsorted, wish => Int(wish))
     found_pivot = find_pivot(cursors, order, threshold)
     proof if sound {
       nothing_before_pivot(
@@ -181,15 +178,10 @@ inline fn offer_contenders(
 
   contenders = scorer.contenders()
   for done, contender in contenders {
-    invariant leaders.follow(old leaders)
     invariant every i in 0..done {
       position = contenders[i].position
       score = score_at(plan, lists, position)
       position < past_end and 0 <= score <= Int.max_value() and leaders.account_for(position, score)
-    }
-
-    invariant every found in leaders.matches() {
-      (old leaders).matches().has(found) or is_true(found, plan, lists)
     }
 
     invariant every position: Formula {
@@ -229,7 +221,6 @@ fn find_pivot(cursors: [Cursor], order: [Size], threshold: Int) -> Int? {
       and bound <= threshold
 
     cursor = cursors[wish]
-    proof only_earlier_cursors(cursors, order, done)
     if cursor.at == past_end { return none }
     bound += cursor.weight * cursor.list.ceiling
     if bound > threshold { return cursor.at }
@@ -259,12 +250,10 @@ fn block_bound(edit cursors: [Cursor], pivot: Int) -> (Int, Int) {
   skip_all(edit cursors, pivot)
   var bound = 0, end = past_end
   for done, cursor in cursors {
-    invariant end <= past_end
     invariant if every each in cursors { each.list.is_sound() } {
       every position in pivot..end { held_at(cursors[..done], position) <= bound }
     }
 
-    proof one_more_cursor(cursors, done, pivot)
     if cursor.at == pivot {
       bound += cursor.weight * cursor.block_ceiling
       end = min(end, cursor.block_last + 1)

@@ -6,21 +6,6 @@ spec fn packed_sums(strengths: [u8]) -> Int {
   strengths.sum(strength => strength * strength) * total_limit + strengths.sum()
 }
 
-proof fn sums_of_four(all: [u8], at: Int) {
-  require 0 <= at <= all.size - 4
-  claim packed_sums(all[at..at + 4])
-    == (
-      all[at] * all[at] + all[at + 1] * all[at + 1] + all[at + 2] * all[at + 2]
-        + all[at + 3] * all[at + 3]
-    ) * total_limit
-      + all[at]
-      + all[at + 1]
-      + all[at + 2]
-      + all[at + 3]
-
-  prove all[at..at + 4] == [all[at], all[at + 1], all[at + 2], all[at + 3]]
-}
-
 proof fn quarters_add_up(all: [u8], i: Int) {
   require 0 <= i, (i + 1) * slot_count <= all.size
 
@@ -30,16 +15,10 @@ proof fn quarters_add_up(all: [u8], i: Int) {
       + packed_sums(all[at + 4..at + 8])
       + packed_sums(all[at + 8..at + 12])
       + packed_sums(all[at + 12..at + 16])
-
-  prove all[at..at + slot_count]
-    == all[at..at + 4] + all[at + 4..at + 8] + all[at + 8..at + 12] + all[at + 12..at + 16]
 }
 
 proof fn sums_come_apart(strengths: [u8]) {
   require strengths.size == slot_count
   claim packed_sums(strengths) % total_limit == strengths.sum()
   claim packed_sums(strengths) / total_limit == strengths.sum(strength => strength * strength)
-
-  prove 0 <= strengths.sum() < total_limit
-  prove 0 <= strengths.sum(strength => strength * strength)
 }

@@ -48,15 +48,7 @@ proof fn shifted_out(word: u64, k: Int) {
 
   ones_are_counted(word, row_size)
   prove ((word <<% (row_size - 1 - k)) <<% 1).count_ones()
-      == (word & ((u64(1) << k) - 1)).count_ones() by {
-    cases k
-  }
-}
-
-proof fn low_bits(count: Int) {
-  require 1 <= count <= 32
-  claim every k in 0..32 { has_bit32(u32((1 << count) - 1), k) == (k < count) } by bits
-  claim every k in 0..32 { has_bit32(u32((1 << count) - 1) >> 1, k) == (k + 1 < count) } by bits
+    == (word & ((u64(1) << k) - 1)).count_ones()
 }
 
 proof fn ranks_in_row(bitmap: Bitmap, r: Int) {
@@ -66,12 +58,6 @@ proof fn ranks_in_row(bitmap: Bitmap, r: Int) {
   }
 
   claim rank(bitmap, (r + 1) * row_size) == rank(bitmap, r * row_size) + bitmap[r].count_ones()
-
-  prove every k in 0..row_size + 1 {
-    rank(bitmap, r * row_size + k) == rank(bitmap, r * row_size) + ones_below(bitmap[r], k)
-  }
-
-  ones_are_counted(bitmap[r], row_size)
 }
 
 proof fn ranks_of_rows(bitmap: Bitmap) {
@@ -82,15 +68,10 @@ proof fn ranks_of_rows(bitmap: Bitmap) {
   }
 
   claim rank(bitmap, cell_size)
-      == bitmap[0].count_ones()
-        + bitmap[1].count_ones()
-        + bitmap[2].count_ones()
-        + bitmap[3].count_ones() by {
-    ranks_in_row(bitmap, 0)
-    ranks_in_row(bitmap, 1)
-    ranks_in_row(bitmap, 2)
-    ranks_in_row(bitmap, 3)
-  }
+    == bitmap[0].count_ones()
+      + bitmap[1].count_ones()
+      + bitmap[2].count_ones()
+      + bitmap[3].count_ones()
 }
 
 proof fn ranks_rise(bitmap: Bitmap, end: Int) {
@@ -99,15 +80,6 @@ proof fn ranks_rise(bitmap: Bitmap, end: Int) {
   }
 
   if end > 0 { ranks_rise(bitmap, end - 1) }
-}
-
-proof fn offsets_rise(packed: [u8], count: Int) {
-  require 0 <= count <= packed.size, every i in 1..count { packed[i - 1] < packed[i] }
-  claim every j in 0..count {
-    every i in 0..j { packed[i] < packed[j] }
-  }
-
-  if count > 0 { offsets_rise(packed, count - 1) }
 }
 
 proof fn spread_by_rank(present: u64, items: Row) {
@@ -172,10 +144,6 @@ spec fn offset_of(bitmap: Bitmap, place: Int, end: Int) -> Int {
 proof fn same_bitmap(a: [u8], b: [u8]) {
   require a.size == room, b.size == room, every i in 0..bitmap_size { a[i] == b[i] }
   claim bitmap_of(a) == bitmap_of(b)
-
-  prove every r in 0..row_count { a.load_le64(r * 8) == b.load_le64(r * 8) } by {
-    loads_same(a, r * 8, b, r * 8)
-  }
 }
 
 proof fn reads_back(cell: [u8], label: Label, bitmap: Bitmap, formulas: [u8], packed: [u8]) {
@@ -198,12 +166,8 @@ proof fn reads_back(cell: [u8], label: Label, bitmap: Bitmap, formulas: [u8], pa
   } else {
     prove every i in 0..label.count { packed[i] == offset_of(bitmap, i, cell_size) }
     prove every i in 0..label.count { has(bitmap, packed[i]) and rank(bitmap, packed[i]) == i }
-    prove every i in 1..label.count { packed[i - 1] < packed[i] } by {
-      ranks_rise(bitmap, packed[i - 1])
-    }
+    prove every i in 1..label.count { packed[i - 1] < packed[i] }
 
     if label.count > 0 { ranks_rise(bitmap, label.last) }
-    prove is_sound(label, packed)
-    listed_once(label, packed)
   }
 }

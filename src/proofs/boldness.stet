@@ -12,12 +12,11 @@ spec fn sum_above(shares: [Int], strengths: [u8], level: Int, count: Int) -> Int
     + max(shares[count - 1] - level, 0) * strengths[count - 1]
 }
 
-proof fn square_is_positive(n: Int) { claim n * n >= 0 }
-
 proof fn twice_the_product(x: Int, y: Int, a: Int, b: Int) {
   claim 2 * x * y * (a * b) <= x * x * (a * a) + y * y * (b * b)
 
-  square_is_positive(x * a - y * b)
+  // The right side less the left is this square.
+  prove (x * a - y * b) * (x * a - y * b) >= 0
 }
 
 proof fn terms_add_up(shares: [Int], strengths: [u8], level: Int, count: Int, x: Int, y: Int) {
@@ -49,13 +48,13 @@ proof fn cauchy_schwarz(shares: [Int], strengths: [u8], level: Int, energy: Int,
 
   spec sum = sum_above(shares, strengths, level, shares.size)
   spec squares = shares.sum(share => square_above(share, level))
-  prove squares >= 0
-  prove energy >= 0
   if energy == 0 {
     terms_add_up(shares, strengths, level, shares.size, 1, squares + 1)
   } else {
     terms_add_up(shares, strengths, level, shares.size, energy, sum)
     prove 2 * energy * sum * sum <= energy * energy * squares + sum * sum * energy
+
+    // Dividing by the energy leaves the inequality in its usual form.
     prove sum * sum <= squares * energy
   }
 }

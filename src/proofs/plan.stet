@@ -19,7 +19,6 @@ proof fn reordered(reach: Reach, shares: [Share], order: [Size]) {
     == order.map(wish => Int(shares[wish]))
   prove range_list(0, shares.size).map(wish => Int(shares.get(wish) else 0))
     == shares.map(share => Int(share))
-  prove is_permutation(order.map(wish => Int(shares[wish])), shares.map(share => Int(share)))
   prove every halvings in 0..fraction_count {
     second_part(order.map(wish => Int(shares[wish])), 0, halvings)
       == order.map(wish => Int(shares[wish]))
@@ -53,12 +52,7 @@ proof fn shares_are_enough_so_far(plan: Plan, strengths: [u8], done: Int) {
   claim plan.shared_sum(strengths, done) * plan.total_weight
     >= whole_share * plan.turns[..done].sum(turn => plan.weights[turn.wish] * strengths[turn.wish])
 
-  if done > 0 {
-    shares_are_enough_so_far(plan, strengths, done - 1)
-    spec turn = plan.turns[done - 1]
-    prove turn.share * plan.total_weight * strengths[turn.wish]
-      >= plan.weights[turn.wish] * whole_share * strengths[turn.wish]
-  }
+  if done > 0 { shares_are_enough_so_far(plan, strengths, done - 1) }
 }
 
 proof fn shares_are_enough(plan: Plan) {
@@ -133,21 +127,11 @@ proof fn first_part_makes_up(
   parts_add_up(plan, strengths, done, halvings, plan.turns.size)
 }
 
-proof fn score_is_limited(plan: Plan, strengths: [u8], count: Int) {
-  require strengths.size == plan.weights.size, 0 <= count <= strengths.size
-  claim range_list(0, count).sum(i => plan.weights[i] * strengths[i])
-    <= max_strength * plan.weights[..count].sum()
-
-  if count > 0 { score_is_limited(plan, strengths, count - 1) }
-}
-
 proof fn winners_are_in_reach(plan: Plan, ceiling: Boldness, threshold: Int) {
   claim every strengths: List<u8> {
     if plan.is_winner(strengths, ceiling, threshold) {
       threshold < plan.total_weight * max_strength
     }
-  } by {
-    score_is_limited(plan, strengths, strengths.size)
   }
 
   claim every strengths: List<u8> {

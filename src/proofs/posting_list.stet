@@ -2,15 +2,6 @@
 
 part of posting_list
 
-proof fn starts_rise(labels: [Label], end: Int) {
-  require 0 <= end <= labels.size
-  claim every cell in 0..end {
-    start_of(labels, cell) + labels[cell].packed_size() <= start_of(labels, end)
-  }
-
-  if end > 0 { starts_rise(labels, end - 1) }
-}
-
 proof fn cut_to_size(packed: [u8], label: Label, cell: [u8]) {
   require blocks.holds(label, packed, cell)
   require (label.count == 0) == (label.ceiling == 0), label.count > 0 or label.last == 0
@@ -23,22 +14,6 @@ proof fn cut_to_size(packed: [u8], label: Label, cell: [u8]) {
 proof fn with_any_room(packed: [u8], label: Label, cell: [u8]) {
   require packed.size == room, is_block(packed[..label.packed_size()], label, cell)
   claim blocks.holds(label, packed, cell)
-
-  spec size = label.packed_size()
-  blocks.only_its_own_bytes(label, packed[..size] + repeated_byte(0, room - size), packed, cell)
-}
-
-proof fn label_is_plain(packed: [u8], start: Int, label: Label, cell: [u8]) {
-  require has_block(packed, start, label, cell)
-  claim (label.count == 0) == (label.ceiling == 0) and (label.count > 0 or label.last == 0)
-}
-
-proof fn block_is_copied(from: [u8], start: Int, to: [u8], at: Int, label: Label, cell: [u8]) {
-  require has_block(from, start, label, cell), 0 <= at <= to.size - label.packed_size()
-  require every i in 0..label.packed_size() { to[at + i] == from[start + i] }
-  claim has_block(to, at, label, cell)
-
-  prove to[at..at + label.packed_size()] == from[start..start + label.packed_size()]
 }
 
 // Whether the list passes each of `open`'s tests, and has these cells where it will look for them.
@@ -69,17 +44,7 @@ proof fn written_list_opens(
 
   spec count = cells.size
   spec bytes = padded[..padded.size - room]
-  spec packed = bytes[count * label_size..]
   prove range_list(0, count).map(cell => label_in(bytes, count, cell)) == labels
-  prove every cell, label in labels {
-    has_block(packed, start_of(labels, cell), label, cells[cell])
-  }
-
-  prove every cell, label in labels {
-    (label.count == 0) == (label.ceiling == 0) and (label.count > 0 or label.last == 0)
-  } by {
-    label_is_plain(packed, start_of(labels, cell), label, cells[cell])
-  }
 
   prove every cell, label in labels {
     blocks.holds(
@@ -90,7 +55,6 @@ proof fn written_list_opens(
   } by {
     spec start = start_of(labels, cell)
     spec block = padded[count * label_size..][start..start + room]
-    prove block[..label.packed_size()] == packed[start..start + label.packed_size()]
     with_any_room(block, label, cells[cell])
   }
 
@@ -99,5 +63,4 @@ proof fn written_list_opens(
     labels[count - 1],
     padded[count * label_size..][last_start..last_start + room],
   )
-  prove labels[count - 1].count == 0 or cells[count - 1][labels[count - 1].last] != 0
 }

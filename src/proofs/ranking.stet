@@ -12,9 +12,6 @@ proof fn worst_is_first(leaders: Leaders) {
       }
     }
   }
-
-  heap_root_is_minimum(matches, (a, b) => outranks(b, a))
-  prove every found in matches { not outranks(matches[0], found) }
 }
 
 pub proof fn counts_are_kept(a: [Match], b: [Match]) {
@@ -25,8 +22,6 @@ pub proof fn counts_are_kept(a: [Match], b: [Match]) {
   }
 
   claim (every found in a { b.has(found) }) and every found in b { a.has(found) }
-
-  permutation_has_same_items(a, b)
 }
 
 proof fn worst_is_replaced(before: [Match], offered: Match) {
@@ -82,8 +77,6 @@ proof fn once_is_distinct(matches: [Match]) {
     }
 
     once_is_distinct(rest)
-    prove times_listed(rest, last.formula) == 0
-    prove every found in rest { found.formula != last.formula }
   }
 }
 
@@ -94,19 +87,8 @@ proof fn full_are_best(leaders: Leaders, everyone: [Match], wish_count: Int) {
 
   spec best = leaders.matches()
   once_is_distinct(best)
-  prove every found in best {
-    1 <= found.formula <= everyone.size and everyone[found.formula - 1] == found
-  }
 
   pigeonhole_in_range(best, found => Int(found.formula), 1, everyone.size + 1)
-  prove every rival in everyone {
-    best.has(rival) or every found in best { outranks(found, rival) }
-  } by {
-    if not best.has(rival) {
-      prove every found in best { found.formula != rival.formula }
-      prove rival.score <= 0 or ahead_of(best, rival.formula, rival.score) == best.size
-    }
-  }
 }
 
 proof fn filled_up_to(
@@ -126,23 +108,11 @@ proof fn filled_up_to(
 
   spec scored = leaders.matches()
   once_is_distinct(best)
-  prove every found in scored {
-    1 <= found.formula <= everyone.size and everyone[found.formula - 1] == found and found.score > 0
-  }
-
-  prove every rival in everyone { rival.score == 0 or times_listed(scored, rival.formula) > 0 } by {
-    prove ahead_of(scored, rival.formula, rival.score) <= scored.size
-  }
 
   prove every i, found in best {
     1 <= found.formula <= everyone.size and everyone[found.formula - 1] == found
   } by {
-    if i >= scored.size {
-      prove everyone[found.formula - 1].score == 0
-      prove everyone[found.formula - 1].strengths == found.strengths
-    } else {
-      prove scored[i] == found
-    }
+    if i >= scored.size { prove everyone[found.formula - 1].score == 0 }
   }
 
   pigeonhole_in_range(best, found => Int(found.formula), 1, everyone.size + 1)
@@ -150,14 +120,7 @@ proof fn filled_up_to(
     if times_listed(best, rival.formula) > 0 { best.has(rival) }
   }
 
-  prove every rival in everyone {
-    best.has(rival) or (rival.score == 0 and rival.formula > end)
-  }
-
   if end == everyone.size { pigeonhole(everyone, rival => rival, best) }
-  prove every found in best {
-    found.score > 0 or (found.score == 0 and found.formula <= end)
-  }
 }
 
 proof fn filled_are_best(leaders: Leaders, best: [Match], everyone: [Match], wish_count: Int) {
@@ -180,19 +143,4 @@ proof fn filled_are_best(leaders: Leaders, best: [Match], everyone: [Match], wis
   } by {
     filled_up_to(leaders, best, everyone, wish_count, end)
   }
-}
-
-proof fn sorted_are_ranking(
-  best: [Match],
-  ranked: [Match],
-  everyone: [Match],
-  places: Int,
-  wish_count: Int,
-) {
-  require are_best(best, everyone, places), is_permutation(ranked, best), ranked.sorted(outranks)
-  claim is_ranking(ranked, everyone, places)
-
-  permutation_size(ranked, best)
-  permutation_distinct(ranked, best, found => Int(found.formula))
-  counts_are_kept(ranked, best)
 }

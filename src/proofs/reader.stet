@@ -21,32 +21,12 @@ proof fn table_is_read(table: [Part], read: [u8], bytes: [u8], count: Int) {
   }
 
   claim is_table_of(table, bytes, count)
-
-  prove count == 0 or table[0].end() >= read.size
-  prove every i in 0..count + 1 {
-    segments.part_start(bytes, count, i) == segments.part_start(read, count, i)
-  } by {
-    if i > 0 {
-      spec at = (i - 1) * 8
-      loads_32(bytes, at)
-      loads_32(read, at)
-      prove bytes[at..at + 4] == read[at..at + 4]
-    }
-  }
 }
 
 spec fn is_copied(to: [u8], at: Int, from: [u8], start: Int, size: Int) -> Bool {
   every i in 0..size {
     0 <= at + i < to.size and 0 <= start + i < from.size and to[at + i] == from[start + i]
   }
-}
-
-proof fn copied_slice(to: [u8], at: Int, from: [u8], start: Int, size: Int, low: Int, high: Int) {
-  require is_copied(to, at, from, start, size), 0 <= low <= high <= size
-  require 0 <= at, at + high <= to.size, 0 <= start, start + high <= from.size
-  claim to[at + low..at + high] == from[start + low..start + high]
-
-  prove every i in 0..high - low { to[at + (low + i)] == from[start + (low + i)] }
 }
 
 proof fn roster_is_read(
@@ -63,18 +43,6 @@ proof fn roster_is_read(
   require part.end() <= segment.bytes_in(contents).size,
     roster.is_roster_of(segment.bytes_in(contents)[part.start..part.end()], formulas)
   claim roster.is_roster_of(bytes[part.start - start..part.end() - start], formulas)
-
-  copied_slice(
-    bytes,
-    0,
-    contents,
-    segment.offset + start,
-    end - start,
-    part.start - start,
-    part.end() - start,
-  )
-  prove bytes[part.start - start..part.end() - start]
-    == segment.bytes_in(contents)[part.start..part.end()]
 }
 
 spec fn are_read(
@@ -120,38 +88,6 @@ spec fn are_lists_of(lists: [PostingList], stock: Stock, wished: [Size]) -> Bool
     }
 }
 
-proof fn list_is_read(
-  reader: Reader,
-  contents: [u8],
-  segment: Segment,
-  stock: Stock,
-  table: [Part],
-  ingredient: Size,
-  padded: [u8],
-) {
-  require reader.has_stock(contents, segment, stock), ingredient < stock.lists.size
-  require is_table_of(
-    table,
-    segment.bytes_in(contents),
-    stock.lists.size + segment.summary.cell_count(),
-  )
-
-  spec part = table[ingredient]
-
-  require padded.size == part.size + room,
-    padded[..part.size] == contents[segment.offset + part.start..segment.offset + part.end()]
-
-  claim is_padded_list(padded, stock.lists[ingredient], segment.summary.formula_count)
-
-  prove padded[..padded.size - room]
-    == segments.part_of(segment.bytes_in(contents), table.size, ingredient)
-}
-
-proof fn nothing_scores_nothing(plan: Plan, strengths: [u8], ceiling: Boldness) {
-  require every strength in strengths { strength == 0 }
-  claim plan.score(strengths) == 0 and ceiling.admits(strengths)
-}
-
 proof fn lists_are_sound(
   lists: [PostingList],
   stock: Stock,
@@ -173,15 +109,6 @@ proof fn lists_are_sound(
 
   prove every position: Formula {
     strengths_at(lists, position) == stock.strengths(wished, position)
-  }
-
-  prove every position: Formula {
-    ceiling.admits(strengths_at(lists, position))
-      and (position < stock.formulas.size or wand.score_at(plan, lists, position) == 0)
-  } by {
-    if position >= stock.formulas.size {
-      nothing_scores_nothing(plan, stock.strengths(wished, position), ceiling)
-    }
   }
 }
 
@@ -226,11 +153,6 @@ proof fn rosters_are_read(
     stock.lists.size + segment.summary.cell_count(),
   )
   claim are_rosters_of(table[stock.lists.size..], segment.bytes_in(contents), stock.formulas)
-
-  spec bytes = segment.bytes_in(contents)
-  prove every cell, part in table[stock.lists.size..] {
-    bytes[part.start..part.end()] == segments.part_of(bytes, table.size, stock.lists.size + cell)
-  }
 }
 
 // Whether the first `done` matches have their formulas in place of their positions, and are
@@ -286,12 +208,6 @@ proof fn names_keep_order(
 
   claim all.has_best(matches, number, goal)
 
-  prove every i, found in matches {
-    all.everyone.get(found.formula - 1) == found and all.home(found.formula) == number
-  } by {
-    prove found.formula == stock.formulas[placed[i].formula]
-  }
-
   prove every position, formula in stock.formulas {
     times_listed(matches, formula) <= 1
       and accounts_for(
@@ -309,10 +225,6 @@ proof fn names_keep_order(
       position,
       plan.score(stock.strengths(wished, position)),
     )
-  }
-
-  prove every formula: Formula {
-    stock.formulas.has(formula) or times_listed(matches, formula) == 0
   }
 }
 

@@ -13,9 +13,6 @@ proof fn gaps_are_loaded(roster: Roster) {
       2 => Int(roster.gaps.load_le16(2 * i))
       else => Int(roster.gaps.load_le32(4 * i))
     }
-  } by {
-    if roster.width == 2 { loads_16(roster.gaps, 2 * i) }
-    if roster.width == 4 { loads_32(roster.gaps, 4 * i) }
   }
 }
 

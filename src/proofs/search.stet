@@ -60,50 +60,6 @@ proof fn each_is_waiting(numbers: [Size], sorted: [Size], waiting: [Size]) {
   counted_once(numbers)
 }
 
-proof fn segment_is_taken(
-  all: Collection,
-  request: Request,
-  prospects: [Prospect],
-  leaders: Leaders,
-  waiting: [Size],
-  before: [Job],
-  wave: [Job],
-  floor: Int,
-) {
-  require all.fits(request, prospects), all.is_led_by(leaders, waiting, before), waiting.size > 0
-
-  spec number = waiting[waiting.size - 1]
-  spec rest = waiting[..waiting.size - 1]
-
-  require number < prospects.size
-  require every formula: Formula {
-    every score: Int {
-      if formula >= prospects[number].first and score <= floor {
-        leaders.account_for(formula, score)
-      }
-    }
-  }
-
-  require wave == before + [Job { number, floor, blocks: prospects[number].blocks }]
-    or (wave == before and has_no_winner(request.plan, prospects[number].ceiling, floor))
-
-  claim all.is_led_by(leaders, rest, wave)
-
-  prove all.is_safe_floor(leaders, number, floor)
-  prove every each: Int {
-    times_due(rest, wave, each)
-      == times_due(waiting, before, each) - Int(each == number and wave == before)
-  }
-
-  if wave == before {
-    prove every rival in all.everyone {
-      if all.home(rival.formula) == number { rival.score <= floor }
-    } by {
-      prove not request.plan.is_winner(rival.strengths, prospects[number].ceiling, floor)
-    }
-  }
-}
-
 proof fn job_is_done(
   all: Collection,
   before: Leaders,
@@ -119,17 +75,4 @@ proof fn job_is_done(
   require all.has_best(offered, job.number, Goal { places: before.places, floor: job.floor })
 
   claim all.is_led_by(leaders, waiting, wave[1..])
-
-  prove wave == [job] + wave[1..]
-  prove every each: Int {
-    times_due(waiting, wave[1..], each) == times_due(waiting, wave, each) - Int(each == job.number)
-  }
-
-  prove every formula: Formula {
-    times_listed(offered, formula) <= Int(all.home(formula) == job.number)
-  }
-
-  prove every rival in all.everyone {
-    if all.home(rival.formula) == job.number { leaders.account_for(rival.formula, rival.score) }
-  }
 }

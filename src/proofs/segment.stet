@@ -44,15 +44,7 @@ proof fn part_is_added(
 
   prove every part in 0..done + 1 {
     part_start(bytes, count, part) == part_start(before, count, part)
-  } by {
-    if part > 0 {
-      spec at = (part - 1) * entry_size
-      loads_32(bytes, at)
-      loads_32(before, at)
-      prove bytes[at..at + 4] == before[at..at + 4]
-    }
   }
 
   prove every part in 0..done { part_of(bytes, count, part) == part_of(before, count, part) }
-  prove part_of(bytes, count, done) == grown[before.size..]
 }

@@ -80,15 +80,6 @@ spec fn is_raised(
   }
 }
 
-proof fn stronger_gains_more(share: Share, weak: u8, strong: u8) {
-  require weak <= strong
-  claim rough(share, weak) <= rough(share, strong)
-
-  prove share * weak <= share * strong
-  prove rough(share, weak) == share * weak / 256 + min(weak, 1)
-  prove rough(share, strong) == share * strong / 256 + min(strong, 1)
-}
-
 proof fn one_more_turn(inputs: Inputs, cell: Int, offset: Int, number: Int) {
   require inputs.are_sound(cell + 1),
     0 <= cell,
@@ -103,7 +94,6 @@ proof fn one_more_turn(inputs: Inputs, cell: Int, offset: Int, number: Int) {
   claim rough(turn.share, list.strength(position)) <= rough(turn.share, list.padded_ceilings[cell])
 
   posting_list.labels_are_true(list)
-  stronger_gains_more(turn.share, list.strength(position), list.padded_ceilings[cell])
 }
 
 proof fn needs_work_back(

@@ -81,22 +81,6 @@ spec fn most_from(cursors: [Cursor], wish: Int, position: Int) -> Int {
   }
 }
 
-proof fn one_more_cursor(cursors: [Cursor], done: Int, pivot: Int) {
-  require 0 <= done < cursors.size, cursors[done].is_next_after(pivot)
-
-  spec cursor = cursors[done]
-  claim every position in pivot..past_end {
-    held_at(cursors[..done + 1], position)
-      == held_at(cursors[..done], position) + cursor.weight * cursor.list.strength(position)
-  }
-
-  claim if cursor.list.is_sound() {
-    every position in cursor.at..cursor.block_last + 1 {
-      cursor.weight * cursor.list.strength(position) <= cursor.weight * cursor.block_ceiling
-    }
-  }
-}
-
 proof fn held_is_score(
   cursors: [Cursor],
   plan: Plan,
