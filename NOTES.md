@@ -2,6 +2,7 @@
 
 ## Open questions about the spec
 - **Does a search have to notice damage that can't affect it?** We take "refused before it can mislead" to mean no. Every command checks the file's size, its header, its directory and every other part that it uses. `find` uses the wished-for lists in the segments that could hold a winner, and `show` uses the lists in its formula's segment. Damage elsewhere can't change their answers, and is refused by the first command that uses that part, and by `check`. In an index of format 1, `find` checks each wished-for ingredient's whole list, and `show` checks every list.
+- **Does a search have to notice an index that's wrong under right checksums?** We take damage to mean no, since only a forger or a faulty build could make one. `find` trusts the ceilings of the blocks and tiers that it skips, and that no formula is in two segments. `check` verifies all of those.
 - **Is a formula with none of the wishes ranked?** We take "exactly what scoring every formula would give" to mean yes. It scores 0, and so appears only when too few formulas have any of the wishes.
 
 ## Rules that must always hold
