@@ -284,6 +284,18 @@ test "a block that was written wrongly is refused, though its checksum is right"
   })
 }
 
+test "a directory that counts fewer blocks than a search unpacks is refused" with scenarios {
+  with_index(() => {
+    good = bytes_of("index")
+    end = layout.header_size + good.load_le32(12)
+    var front = copy good[layout.header_size..end]
+    name = front.find_bytes("cedar") else panic("no cedar")
+    front.store_le32(name + "cedar".size + 4, 0)
+    write_file("bad", concat([layout.encode_header(2, front), front, good[end..]]))
+    expect run_command("find bad cedar") == refusal("its directory is damaged")
+  })
+}
+
 test "the seed decides the formulas" with scenarios {
   with_index(() => {
     _ = run_command("build same --formulas 300 --seed 1")
