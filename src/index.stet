@@ -38,6 +38,11 @@ pub data Found { matches: List<Match>, blocks: List<Size>, unpacked: List<Size> 
 
 // The wishes have to be among `ingredient_names`.
 pub fn Index.find(self, wish_list: [Wish], places: Places) -> Found {
+  // Whatever the index holds, the number of blocks that were never unpacked isn't negative.
+  claim if succeeds {
+    every wish, count in result.unpacked { count <= result.blocks[wish] }
+  }
+
   wished: List<Size> = wish_list.map(wish => {
     @contents.ingredients.find_where(ingredient => ingredient.name == wish.ingredient)
       else panic("a wish names an ingredient that the index lacks")

@@ -6,6 +6,7 @@ import ./boldness { Boldness }
 import ./layout { Ingredient, Refusal }
 import ./plan { Weight }
 import ./posting_list { Writer }
+import ./report
 import ./samples { Column, Shape, random_column, score_every_formula }
 import ./segment { Encoded }
 
@@ -263,20 +264,30 @@ fn reseal(edit encoded: Encoded, list_count: Size) {
   encoded.summary.table_checksum = layout.checksum_of(encoded.bytes[..table_size])
 }
 
+// Searches, and words the answer as the command does, since a wrong index could crash either.
+fn find_and_report(index: Index, wish_list: [Wish], places: Places) -> List<Match> {
+  found = index.find(wish_list, places)
+  _ = report.ranking(wish_list, found.matches)
+  _ = report.skipping(wish_list, found.blocks, found.unpacked)
+  found.matches
+}
+
 // The search and `show` have to agree on any index that `check` accepts. Returns whether it did.
 fn expect_refused_or_consistent(bytes: [u8]) -> Bool {
   index = open_bytes(bytes) catch Refusal(_) { return false }
   wish_list = index.ingredient_names().map(ingredient => Wish { ingredient, weight: 3 })
+  _ = report.ingredients(index.contents)
+  _ = report.recipe(index.ingredient_names(), index.strengths_in(40)) catch Refusal(_) {}
   index.check() catch Refusal(_) {
-    _ = index.find(wish_list, 42) catch Refusal(_) {}
-    _ = index.strengths_in(40) catch Refusal(_) {}
+    _ = find_and_report(index, wish_list, 42) catch Refusal(_) {}
     return false
   }
 
+  _ = report.checked(index.contents)
   recipes = List.filled_by(42, i => index.strengths_in(u32(i + 1)))
   columns = List.filled_by(3, i => Column { weight: 3, strengths: recipes.map(parts => parts[i]) })
   for places in [2, 42] {
-    expect index.find(wish_list, places).matches == score_every_formula(columns, places)
+    expect find_and_report(index, wish_list, places) == score_every_formula(columns, places)
   }
 
   true
