@@ -4,7 +4,7 @@ import ./directory { Directory, Segment }
 import ./reader { Reader }
 import ./formula { Formula }
 import ./index_file
-import ./layout { Contents, header_size }
+import ./layout { Contents, Refusal, header_size }
 import ./plan { Plan }
 import ./ranking { Match, Places }
 import ./search { Request }
@@ -56,6 +56,10 @@ pub fn Index.find(self, wish_list: [Wish], places: Places) -> Found {
   }
 
   blocks: List<Size> = wished.map(ingredient => @contents.ingredients[ingredient].block_count)
+  for wish, count in outcome.unpacked {
+    if count > blocks[wish] { fail Refusal.damaged_directory }
+  }
+
   Found { matches: outcome.matches, blocks, unpacked: outcome.unpacked }
 }
 
