@@ -24,6 +24,11 @@ expect_text out 'Indexed 50,000 formulas'
 expect_exit 0 "$PROGRAM" build /dev/null --formulas 10
 expect_text out 'Indexed 10 formulas'
 
+# Making this many formulas would take minutes, so the refusal has to come first.
+mkdir folder
+expect_exit 3 timeout 10 "$PROGRAM" build folder --formulas 4294967295
+expect_text err "it's a folder"
+
 expect_exit 0 "$PROGRAM" check index
 expect_text out 'The index is sound'
 
