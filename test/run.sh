@@ -24,9 +24,13 @@ expect_text out 'Indexed 50,000 formulas'
 expect_exit 0 "$PROGRAM" build /dev/null --formulas 10
 expect_text out 'Indexed 10 formulas'
 
-# Making this many formulas would take minutes, so the refusal has to come first.
+# Making this many formulas would take minutes, so any refusal of the path has to come first.
 mkdir folder
-expect_exit 3 timeout 10 "$PROGRAM" build folder --formulas 4294967295
+mkfifo pipe
+ln -s folder link
+for path in pipe /dev/zero missing/index index/inner link folder; do
+  expect_exit 3 timeout 10 "$PROGRAM" build $path --formulas 4294967295
+done
 expect_text err "it's a folder"
 
 expect_exit 0 "$PROGRAM" check index
