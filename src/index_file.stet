@@ -7,8 +7,9 @@ import ./layout { Refusal }
 
 // Builds an index, writing it as it goes, and then replaces the file in one step.
 pub fn save(path: Path, order: Order) -> Progress {
-  if io.stat(path) is some(target) and target.kind is not :file {
-    return save_from_memory(path, order)
+  // A writer refuses anything that isn't a file, but /dev/null is a way to time a build.
+  if is_dev_null(path) {
+    return indexer.run(order, _ => {})
   }
 
   var progress = Progress.new()
@@ -21,16 +22,8 @@ pub fn save(path: Path, order: Order) -> Progress {
   progress
 }
 
-// This is for /dev/null, where the front can't be written last.
-fn save_from_memory(path: Path, order: Order) -> Progress {
-  var segments = List<u8>()
-  progress = indexer.run(order, bytes => segments.extend(bytes))
-  io.save_with(path, add => {
-    add(order.encode_front(progress))
-    add(segments)
-  })
-
-  progress
+fn is_dev_null(path: Path) -> Bool {
+  io.stat(path)?.kind == :char_device and io.real_path(path) == "/dev/null"
 }
 
 pub type IndexFile { file: io.File, pub readonly size: Size }
