@@ -26,10 +26,12 @@ type Command =
 data Build {
   formulas: Formula = 10_000_000,  // how many formulas to generate
   seed: u64 = 1,                   // the same seed gives the same formulas
+  quiet: Bool,                     // print nothing but errors
 }
 
 data Find {
   top: Places = 20,  // how many formulas to list
+  quiet: Bool,       // leave out the report of blocks, and the time
 }
 
 type Words = List<Text> where it.size > 0
@@ -41,6 +43,7 @@ Find is cli.Cli
 fn build(path: Path, options: Build) -> Text {
   order = indexer.Order { seed: options.seed, formula_count: options.formulas }
   made = index_file.save(path, order)
+  if options.quiet { return "" }
   report.built(options.formulas, made.counts.sum(counts => counts.postings), order.file_size(made))
 }
 
@@ -48,9 +51,9 @@ fn find(path: Path, words: [Text], options: Find) -> Text {
   index = indexes.open(path)
   wish_list = wishes.parse(words.join(" "), index.ingredient_names())
   found = index.find(wish_list, options.top)
-  report.ranking(wish_list, found.matches)
-    + "\n"
-    + report.skipping(wish_list, found.blocks, found.unpacked)
+  shortlist = report.ranking(wish_list, found.matches)
+  if options.quiet { return shortlist }
+  shortlist + "\n" + report.skipping(wish_list, found.blocks, found.unpacked)
 }
 
 data NoSuchFormula { formula: Formula, formula_count: Formula }
@@ -68,17 +71,18 @@ fn check(path: Path) -> Text {
   report.checked(index.contents)
 }
 
-fn timed<E>(work: fn() -> Text fails E) -> Text {
+fn timed<E>(is_quiet: Bool, work: fn() -> Text fails E) -> Text {
   start = Clock.monotonic()
   output = work()
+  if is_quiet { return output }
   output + report.took(Clock.monotonic() - start)
 }
 
 // Returns all of the output, so that nothing is printed from an index that's then refused.
 fn run(command: Command) -> Text {
   match command {
-    :build(index, options) => timed(() => build(index.path(), options))
-    :find(index, words, options) => timed(() => find(index.path(), words, options))
+    :build(index, options) => timed(options.quiet, () => build(index.path(), options))
+    :find(index, words, options) => timed(options.quiet, () => find(index.path(), words, options))
     :show(index, formula) => show(index.path(), formula)
     :ingredients(index) => report.ingredients(indexes.open(index.path()).contents)
     :check(index) => check(index.path())

@@ -104,6 +104,21 @@ test "the spec's wish list shows each contribution, and the blocks that stayed p
   })
 }
 
+test "with --quiet, find prints only its table, build prints nothing, and errors are the same"
+    with scenarios {
+  with_index(() => {
+    expect run_command("build same --formulas 300 --quiet") == CommandResult {}
+    expect bytes_of("same") == bytes_of("index")
+
+    table = untimed("find index some iris, rose").cut_text("\n\n").0 + "\n"
+    expect run_command("find index some iris, rose --quiet") == CommandResult { stdout: table }
+
+    for command in ["find index some", "find missing rose", "build no/folder --formulas 1"] {
+      expect run_command("{command} --quiet") == run_command(command)
+    }
+  })
+}
+
 // Returns the words of each row that `find` should print, from the formulas and not from an index.
 fn rank_plainly(wish_list: [(Int, Int)], places: Int) -> List<Text> {
   var rows = List<(Int, Text)>()
