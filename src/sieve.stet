@@ -1,0 +1,44 @@
+// Finds which formulas of a segment meet the conditions, a cell at a time.
+
+import masks
+import ./blocks { cell_size, row_size }
+import ./condition { Condition, meets }
+import ./posting_list { PostingList, SegmentSize, strengths_at }
+
+// `lists` has one for each wish.
+pub data Sieve { conditions: [Condition], lists: [PostingList], formula_count: SegmentSize }
+
+// The last cell can run past the segment's end, where nothing qualifies, even for `no musk`.
+pub spec fn Sieve.passes(self, position: Int) -> Bool {
+  0 <= position < @formula_count and meets(strengths_at(@lists, position), @conditions)
+}
+
+const row_count = cell_size / row_size
+
+// Returns a bit for each formula in the cell, which is set if it qualifies. It unpacks the cell's
+// block for each condition.
+pub simd fn Sieve.sift(self, cell: Size) -> [u64; row_count] {
+  claim if every list in @lists { list.is_sound() } { succeeds }
+  claim if succeeds {
+    every row in 0..row_count {
+      every k in 0..row_size {
+        has_bit(result[row], k) == @passes(cell * cell_size + row * row_size + k)
+      }
+    }
+  }
+
+  var passed = [u64(0); row_count]
+  for row in 0..row_count {
+    count = u8((@formula_count - cell * cell_size - row * row_size).clamp(0, row_size))
+    passed[row] = masks.bitmask_x64(k => u8(k) < count)
+  }
+
+  for condition in @conditions {
+    strengths = @lists[condition.wish].unpack(cell)
+    for row in 0..row_count {
+      passed[row] &= masks.bitmask_x64(k => condition.range.has(strengths[row * row_size + k]))
+    }
+  }
+
+  passed
+}
