@@ -1,7 +1,7 @@
 // A search's place in the posting list of one wish. It only moves forward, and only reads labels.
 
 import ./blocks { cell_size }
-import ./plan { Weight }
+import ./plan { WeightOrZero }
 import ./posting_list { PostingList }
 
 // Where a cursor rests when its list has ended.
@@ -10,7 +10,7 @@ pub const past_end = posting_list.max_formulas
 // The list has nothing before `at` that's still of interest. That's just some position in a block's
 // range, which is what lets a cursor pass through a block without unpacking it.
 pub type Cursor {
-  pub readonly weight: Weight,
+  pub readonly weight: WeightOrZero,
   pub readonly list: read PostingList,
   pub readonly at: Int = 0,
   pub readonly block_last: Int = -1,
@@ -30,7 +30,7 @@ pub spec fn Cursor.is_next_after(self, start: Int) -> Bool {
     }
 }
 
-pub fn Cursor.new(weight: Weight, list: PostingList) -> Cursor {
+pub fn Cursor.new(weight: WeightOrZero, list: PostingList) -> Cursor {
   claim result.weight == weight and identical(result.list, list) and result.is_next_after(0)
 
   var cursor = Cursor { weight, list }

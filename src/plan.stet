@@ -1,4 +1,5 @@
-// What a search works out from the weights, before it reads any postings.
+// What a search works out from the weights, before it reads any postings. To a search, an
+// ingredient that has only conditions is a wish with a weight of 0.
 //
 // A score can need 64 bits, which is too wide for quick vector code. So formulas are first sifted
 // by a rough score of 16 bits, which has each weight's share of the whole in place of the weight,
@@ -7,11 +8,13 @@
 part proofs/plan
 
 import ./boldness { Boldness, Reach, Share, whole_share }
+import ./condition { Condition }
 import ./formula { max_strength, weighted_sum }
 
 pub const max_weight = 1_000_000_000_000
 
 pub type Weight = Int where 1 <= it <= max_weight
+pub type WeightOrZero = Int where 0 <= it <= max_weight
 
 // An index has no more ingredients than this. So a score fits in 64 bits, and a rough one in 16.
 pub const max_wishes = 255
@@ -38,14 +41,15 @@ pub type Turn {
 }
 
 pub type Plan {
-  pub readonly weights: List<Weight>,
+  pub readonly weights: List<WeightOrZero>,
+  pub readonly conditions: List<Condition>,
 
   // The order in which wishes are scored. The heaviest go first, as they rule out the most.
   pub readonly turns: List<Turn>,
   total_weight: Int,
 }
   claim 1 <= @weights.size <= max_wishes and @turns.size == @weights.size
-  claim @total_weight == @weights.sum()
+  claim @total_weight == @weights.sum() and @total_weight >= 1
 
   // Each wish has one turn, and no less than its share.
   claim is_permutation(@turns.map(turn => Int(turn.wish)), range_list(0, @weights.size))
@@ -79,9 +83,10 @@ pub spec fn Plan.rough_score(self, strengths: [u8], done: Int) -> Int {
   @turns[..done].sum(turn => rough(turn.share, strengths[turn.wish]))
 }
 
-pub fn Plan.new(take weights: List<Weight>) -> Plan {
-  require 1 <= weights.size <= max_wishes
-  claim result.weights == old weights
+pub fn Plan.new(take weights: List<WeightOrZero>, take conditions: List<Condition> = []) -> Plan {
+  require 1 <= weights.size <= max_wishes, weights.any(weight => weight > 0)
+  require not conditions.is_empty() or weights.all(weight => weight > 0)
+  claim result.weights == old weights and result.conditions == old conditions
 
   total_weight = weights.sum(weight => Int(weight))
   shares: List<Share> = weights.map(
@@ -138,11 +143,18 @@ pub fn Plan.new(take weights: List<Weight>) -> Plan {
   prove turns.map(turn => Int(turn.share)) == in_turn
   prove turns.map(turn => Int(turn.wish)) == order
 
-  Plan { weights, turns, total_weight }
+  Plan { weights, conditions, turns, total_weight }
+}
+
+// A formula has to score more than this to be worth finding. With no conditions, all that's shown
+// of one that scores 0 is known without looking it up.
+pub fn Plan.floor(self) -> Int {
+  if @conditions.is_empty() { 0 } else { -1 }
 }
 
 // The lowest sum of shares times strengths that a formula can have if it beats the threshold.
 fn Plan.least_sum(self, threshold: Int) -> Int {
+  claim threshold < -1 or result >= 0
   claim threshold < 0 or result >= 1
   claim every strengths: List<u8> {
     if strengths.size == @weights.size and @score(strengths) > threshold {
@@ -156,10 +168,10 @@ fn Plan.least_sum(self, threshold: Int) -> Int {
 
 // `score` is the lowest rough score that a winner can have.
 pub type Target { sum: Int, pub readonly score: u16 }
-  claim @score >= 1 and 0 <= @sum <= 0xffff * 256
+  claim (@score >= 1 or @sum == 0) and 0 <= @sum <= 0xffff * 256
 
 pub fn Plan.target(self, threshold: Int) -> Target {
-  require 0 <= threshold < @total_weight * max_strength
+  require -1 <= threshold < @total_weight * max_strength
 
   sum = @least_sum(threshold)
   Target { sum, score: u16(roughened(sum)) }
@@ -227,7 +239,7 @@ pub proof fn winners_get_through(
   threshold: Int,
   outlooks: [Outlook],
 ) {
-  require 0 <= threshold, plan.is_winner(strengths, ceiling, threshold)
+  require -1 <= threshold, plan.is_winner(strengths, ceiling, threshold)
   require outlooks.size == plan.turns.size
   require every done, turn in plan.turns { outlooks[done].is_safe(turn, ceiling) }
   claim if plan.target(threshold) returns target { plan.lets_through(strengths, outlooks, target) }

@@ -216,8 +216,8 @@ pub spec fn Leaders.are_best_of(self, everyone: [Match]) -> Bool {
     and every rival in everyone { @account_for(rival.formula, rival.score) }
 }
 
-// Returns the leaders, best first. If there are places left, every formula that scores above 0 is a
-// leader already, so they go to the earliest of the others.
+// Returns the leaders, best first. If there are places left, every formula that scores above the
+// floor is a leader already. With a floor of 0, they go to the earliest of the others.
 pub fn Leaders.finish(take self, formula_count: Formula, wish_count: Size) -> List<Match> {
   claim every i in 1..result.size {
     result[i - 1].score >= result[i].score
@@ -231,10 +231,10 @@ pub fn Leaders.finish(take self, formula_count: Formula, wish_count: Size) -> Li
     }
   }
 
-  places = @places
+  (places, floor) = (@places, @floor)
   var ranked = @into_unordered()
   spec leaders = ranked
-  if ranked.size < places { fill(edit ranked, places, formula_count, wish_count) }
+  if floor == 0 and ranked.size < places { fill(edit ranked, places, formula_count, wish_count) }
 
   spec unsorted = ranked
   ranked.sort_with(outranks)

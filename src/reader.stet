@@ -196,7 +196,9 @@ fn Reader.search_segment(
     }
   }
 
-  var outcome = wand.search(request.plan, lists, segment.ceiling, goal) catch _ {
+  var outcome = wand.search(
+    request.plan, lists, segment.summary.formula_count, segment.ceiling, goal,
+  ) catch _ {
     fail Refusal.mislabeled_block
   }
 

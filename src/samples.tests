@@ -1,7 +1,8 @@
 // Helpers that several modules' tests share.
 
 import random
-import ./plan { Weight }
+import ./condition { Condition, Range }
+import ./plan { Plan, Weight, WeightOrZero }
 import ./ranking { Match, Places }
 import ./blocks { cell_size, room }
 import ./posting_list
@@ -19,15 +20,30 @@ pub fn encode_list(strengths: [u8]) -> List<u8> {
 }
 
 // One wish, with its ingredient's strength in each formula. 0 means that it's absent.
-pub data Column { weight: Weight, strengths: List<u8> }
+pub data Column { weight: WeightOrZero, strengths: List<u8>, range: Range? = none }
 
-// The spec's words: score every formula, and let the earlier one win a tie. The sort is stable.
+pub fn plan_for(columns: [Column]) -> Plan {
+  var conditions = List<Condition>()
+  for wish, column in columns {
+    if column.range is some(range) { conditions.push(Condition { wish, range }) }
+  }
+
+  Plan.new(columns.map(column => column.weight), conditions)
+}
+
+// The spec's words: score every formula, strike out those that break a condition, and let the
+// earlier one win a tie. The sort is stable.
 pub fn score_every_formula(columns: [Column], places: Places) -> List<Match> {
   var all = List.filled_by(columns[0].strengths.size, i => Match {
     formula: u32(i + 1),
     score: columns.sum(column => column.weight * column.strengths[i]),
     strengths: columns.map(column => column.strengths[i]),
   })
+
+  for i, column in columns {
+    range = column.range else continue
+    all.retain(found => range.least <= found.strengths[i] <= range.most)
+  }
 
   all.sort_by_int(found => -found.score)
   all.truncate(places)
@@ -63,4 +79,25 @@ pub fn random_column(edit rng: random.Rng, shape: Shape, formula_count: Size) ->
   }
 
   Column { weight, strengths }
+}
+
+// Its ends are mostly strengths that the column has, so that some formulas are right on them.
+fn random_range(edit rng: random.Rng, strengths: [u8]) -> Range {
+  (one, other) = (rng.choice(strengths) else 1, rng.choice(strengths) else 2)
+  match rng.below(5) {
+    0 => Range { most: 0 }
+    1 => Range { least: 1 }
+    2 => Range { least: one }
+    3 => Range { most: one }
+    else => Range { least: min(one, other), most: max(one, other) }
+  }
+}
+
+// Gives one to three of the columns a condition. Any but the first may then lose its weight.
+pub fn add_conditions(edit rng: random.Rng, edit columns: [Column]) {
+  for _ in 0..1 + rng.below(3) {
+    i = rng.below(columns.size)
+    columns[i].range = random_range(edit rng, columns[i].strengths)
+    if i > 0 and rng.below(2) == 0 { columns[i].weight = 0 }
+  }
 }

@@ -82,7 +82,8 @@ pub fn run<E: Copy>(
   waiting.reverse()
   proof each_is_waiting(numbers, sorted, waiting)
 
-  var leaders = Leaders.new(places), unpacked = List<Size>.filled(plan.weights.size, 0)
+  var leaders = Leaders.new(places, plan.floor())
+  var unpacked = List<Size>.filled(plan.weights.size, 0)
   var searched = 0, is_shared: Bool? = none
   while not waiting.is_empty() {
     invariant leaders.places == places and leaders.floor == 0

@@ -1,9 +1,13 @@
 import random
 import ./blocks { cell_size }
+import ./condition { Range }
 import ./formula { max_formula }
-import ./plan { Weight, max_weight }
+import ./plan { WeightOrZero, max_weight }
 import ./posting_list
-import ./samples { Column, Density, Shape, Spread, encode_list, random_column, score_every_formula }
+import ./samples {
+  Column, Density, Shape, Spread, add_conditions, encode_list, plan_for, random_column,
+  score_every_formula,
+}
 
 // A segment's formulas, and its bytes for each wish.
 data Shelf { ceiling: Boldness, formulas: List<Formula>, lists: List<List<u8>> }
@@ -56,18 +60,14 @@ fn search_shelves(request: Request, shelves: [Shelf]) -> Outcome {
   run(request, prospects, (number, goal) => {
     shelf = shelves[number]
     lists = shelf.lists.map(bytes => posting_list.open(bytes, shelf.formulas.size))
-    var outcome = wand.search(request.plan, lists, shelf.ceiling, goal)
+    var outcome = wand.search(request.plan, lists, shelf.formulas.size, shelf.ceiling, goal)
     for edit found in outcome.matches { found.formula = shelf.formulas[found.formula] }
     outcome
   })
 }
 
 fn request_for(columns: [Column], places: Places) -> Request {
-  Request {
-    plan: Plan.new(columns.map(column => column.weight)),
-    formula_count: u32(columns[0].strengths.size),
-    places,
-  }
+  Request { plan: plan_for(columns), formula_count: u32(columns[0].strengths.size), places }
 }
 
 fn search_columns(columns: [Column], places: Places) -> Outcome {
@@ -97,6 +97,17 @@ test "the ranking is what scoring every formula gives" (shapes: Shapes, seed: u6
   expect_exact(columns, 1 + rng.below(if rng.below(4) == 0 { 300 } else { 20 }))
 }
 
+test "with conditions, it's what striking out those that break one gives" (
+  shapes: Shapes,
+  seed: u64,
+) {
+  var rng = random.new(seed)
+  formula_count = rng.below(if rng.below(4) == 0 { 100 } else { 7000 })
+  var columns = shapes.map(shape => random_column(edit rng, shape, formula_count))
+  add_conditions(edit rng, edit columns)
+  expect_exact(columns, 1 + rng.below([20, 20, 300, 8000][rng.below(4)]))
+}
+
 // Generated weights are seldom close, and then one list settles nearly everything.
 test "the ranking is exact when the weights are alike" (seed: u64) {
   var rng = random.new(seed), columns = List<Column>()
@@ -107,9 +118,11 @@ test "the ranking is exact when the weights are alike" (seed: u64) {
   }
 
   expect_exact(columns, 1 + rng.below(10))
+  add_conditions(edit rng, edit columns)
+  expect_exact(columns, 1 + rng.below(10))
 }
 
-fn level(weight: Weight, strength: u8, formula_count: Size) -> Column {
+fn level(weight: WeightOrZero, strength: u8, formula_count: Size) -> Column {
   Column { weight, strengths: List.filled(formula_count, strength) }
 }
 
@@ -139,6 +152,32 @@ test "when every formula ties, the earliest win and later blocks stay packed" {
 test "formulas with none of the wishes fill the places that are left" {
   expect_exact([Column { weight: 2, strengths: [0, 0, 4, 0, 0] }, level(1, 0, 5)], each(1, 3, 9))
   expect_exact([level(1, 0, each(0, 4))], 2)
+}
+
+test "formulas that meet the conditions and score 0 fill places, even if they're in no list" {
+  formula_count = each(5, 256, 257, 9000)
+  var wish = level(2, 0, formula_count), musk = level(0, 0, formula_count)
+  wish.strengths[formula_count - 1] = 4
+  musk.strengths[1] = 1
+  musk.range = each(Range { most: 0 }, Range {}, Range { least: 1 })
+  expect_exact([wish, musk], each(1, 3, 10_000))
+}
+
+// Formula 3 is the bolder, so its segment goes first and takes the only place with a score of 0.
+test "a tie at 0 goes to the earlier formula in a milder tier" {
+  columns = [
+    level(1, 0, 3),
+    Column { weight: 0, strengths: [0, 1, 200], range: Range { least: 1 } },
+  ]
+  shelves = [shelf_of(columns, [1, 2]), shelf_of(columns, [3])]
+  expect search_shelves(request_for(columns, 1), shelves).matches
+    == [Match { formula: 2, score: 0, strengths: [0, 1] }]
+}
+
+test "formulas that are struck out don't raise the threshold" {
+  var rose = Column { ..level(1, 200, 20_000), range: Range { most: 199 } }
+  rose.strengths[each(0, 9000, 19_999)] = 1
+  expect_exact([rose], each(1, 2))
 }
 
 test "the largest weights don't overflow" {
@@ -173,7 +212,13 @@ test "the count of unpacked blocks is the number whose damage the search would m
   formula_count = 9000
   var rng = random.new(each(1, 2))
   density = each(Density.common, Density.scarce)
-  columns = [3, 2].map(weight => random_column(edit rng, (:spiky, density, weight), formula_count))
+  var columns =
+    [3, 2].map(weight => random_column(edit rng, (:spiky, density, weight), formula_count))
+  if each(false, true) {
+    columns[0].range = Range { most: 250 }
+    columns.push(Column { ..columns[1], weight: 0, range: Range { most: 2 } })
+  }
+
   shelves = shelve(columns)
   request = request_for(columns, 2)
   outcome = search_shelves(request, shelves)

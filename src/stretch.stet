@@ -13,6 +13,7 @@ import ./blocks { cell_size }
 import ./plan { Outlook, Plan, Target, rough }
 import ./posting_list { PostingList, strengths_at }
 import ./boldness { Share }
+import ./sieve { Sieve }
 
 pub const max_cells = 32
 
@@ -84,7 +85,10 @@ pub simd fn Stretch.score(
 
   simd512.enable()
   first_needs = find_needs(inputs, first_cell, end_cell, target, edit @needs)
-  var best = [u16(0); max_cells], live = masks.bitmask_x32(k => first_needs[k] == 0)
+  cell_count = u8(end_cell - first_cell)
+  var best = [u16(0); max_cells]
+  var live =
+    masks.bitmask_x32(k => first_needs[k] == 0) & masks.bitmask_x32(k => u8(k) < cell_count)
   each_bit(live, k => {
     invariant every done in 0..min(k, max_cells) {
       if has_bit(live, done) {
@@ -96,7 +100,7 @@ pub simd fn Stretch.score(
   })
 
   for number, turn in inputs.plan.turns {
-    invariant every k in end_cell - first_cell..max_cells { best[k] == 0 }
+    invariant every k in end_cell - first_cell..max_cells { not has_bit(live, k) }
     invariant if is_sound { has_hopefuls(inputs, first_cell, end_cell, target, live) }
     invariant if is_sound {
       are_scored(inputs, first_cell, end_cell, number, live, @scores, best)
@@ -114,7 +118,7 @@ pub simd fn Stretch.score(
 
     if live == 0 { break }
 
-    // This is the only place where a search unpacks a block, so the count can't miss one.
+    // A search unpacks no block that it hasn't unpacked here first, so the count can't miss one.
     list = inputs.lists[turn.wish]
     ceilings = ceilings_in(list, first_cell, end_cell)
     wanted = live & masks.bitmask_x32(k => ceilings[k] != 0)
@@ -308,11 +312,16 @@ inline fn add_block(
 
 pub data Contender { position: Size, rough_score: u16 }
 
-// Returns the formulas that reached the target, in order.
-pub inline fn Stretch.contenders(self) -> List<Contender> {
-  claim @has_listed(result, (@first_cell + max_cells) * cell_size)
+// Returns the formulas that reached the target and pass the sieve, in order. Only live cells are
+// sifted, and all of their blocks have been counted as unpacked.
+pub inline fn Stretch.contenders(self, sieve: Sieve) -> List<Contender> {
+  claim if every list in sieve.lists { list.is_sound() } { succeeds }
+  claim if succeeds {
+    @has_listed(result, sieve, (@first_cell + max_cells) * cell_size)
+  }
+
   claim every position: Int {
-    if @has_contender(position) {
+    if succeeds and @has_contender(position) and sieve.passes(position) {
       any each in result { each.position == position }
     }
   }
@@ -320,20 +329,21 @@ pub inline fn Stretch.contenders(self) -> List<Contender> {
   var found = List<Contender>()
   target = @target
   each_bit(@live, cell => {
-    invariant @has_listed(found, (@first_cell + cell) * cell_size)
+    invariant @has_listed(found, sieve, (@first_cell + cell) * cell_size)
 
+    passed = sieve.sift(@first_cell + cell)
     for row in 0..cell_size / 64 {
-      invariant @has_listed(found, (@first_cell + cell) * cell_size + row * 64)
+      invariant @has_listed(found, sieve, (@first_cell + cell) * cell_size + row * 64)
 
       at = row * 64
       start = (@first_cell + cell) * cell_size + at
-      reached = masks.bitmask_x64(k => @scores[cell][at + k] >= target)
+      reached = passed[row] & masks.bitmask_x64(k => @scores[cell][at + k] >= target)
       prove every position in start..start + 64 {
-        @has_contender(position) == has_bit(reached, position - start)
+        (@has_contender(position) and sieve.passes(position)) == has_bit(reached, position - start)
       }
 
       each_bit(reached, k => {
-        invariant @has_listed(found, start + k)
+        invariant @has_listed(found, sieve, start + k)
 
         found.push(Contender { position: start + k, rough_score: @scores[cell][at + k] })
       })
@@ -343,14 +353,16 @@ pub inline fn Stretch.contenders(self) -> List<Contender> {
   found
 }
 
-// Whether these are all of its contenders before `end`, in order.
-pub spec fn Stretch.has_listed(self, found: [Contender], end: Int) -> Bool {
-  (every each in found { each.position < end and @has_contender(each.position) })
+// Whether these are all of its contenders before `end` that pass the sieve, in order.
+pub spec fn Stretch.has_listed(self, found: [Contender], sieve: Sieve, end: Int) -> Bool {
+  (every each in found {
+    each.position < end and @has_contender(each.position) and sieve.passes(each.position)
+  })
     and (every j in 0..found.size {
       every i in 0..j { found[i].position < found[j].position }
     })
     and every position in 0..end {
-      if @has_contender(position) {
+      if @has_contender(position) and sieve.passes(position) {
         any each in found { each.position == position }
       }
     }

@@ -10,23 +10,28 @@
 // 3. Otherwise a stretch of formulas is scored, starting at the pivot's cell, and its blocks are
 //    skipped by their ceilings too. The paper scores just the pivot, but these lists are so dense
 //    that the next pivot is usually close by, and finding each one costs more than scoring it.
+//
+// Those that score enough but break a condition are then struck out, before they can raise the
+// threshold. While that's below 0, even a formula in none of the lists can win, so none is skipped.
 
 part proofs/wand
 
 import ./blocks { cell_size }
 import ./boldness { Boldness }
+import ./condition { meets }
 import ./cursor { Cursor, past_end }
 import ./formula { Formula }
 import ./plan { Plan, rough, score_in_turn, winners_get_through }
-import ./posting_list { PostingList, strengths_at }
+import ./posting_list { PostingList, SegmentSize, strengths_at }
 import ./ranking { Leaders, Match, Places, accounts_for, times_listed }
+import ./sieve { Sieve }
 import ./stretch { Stretch }
 
 // With many wishes some block ends every few formulas, and a stretch passes those more cheaply than
 // one jump after another would.
 const min_jump = 32
 
-// Asks for the best `places` of the formulas that score above `floor`.
+// Asks for the best `places` of the formulas that meet the conditions and score above `floor`.
 pub data Goal { places: Places, floor: Int }
 
 // `unpacked` says, for each wish, how many of its blocks were unpacked.
@@ -52,40 +57,56 @@ pub spec fn score_at(plan: Plan, lists: [PostingList], position: Int) -> Int {
 
 // `lists` has one for each wish, and no formula in them may be bolder than `ceiling`. The matches
 // are in no order, and each has its position in the segment in place of its formula.
-pub simd fn search(plan: Plan, lists: [PostingList], ceiling: Boldness, goal: Goal) -> Outcome {
-  require lists.size == plan.weights.size, goal.floor >= 0
+pub simd fn search(
+  plan: Plan,
+  lists: [PostingList],
+  formula_count: SegmentSize,
+  ceiling: Boldness,
+  goal: Goal,
+) -> Outcome {
+  require lists.size == plan.weights.size, goal.floor >= -1
 
-  // Whatever the lists hold, each match is true to them, and none is there twice.
+  // Whatever the lists hold, each match is true to them and meets the conditions, and none is there
+  // twice.
   claim if succeeds {
     every found in result.matches { is_true(found, plan, lists) and found.score > goal.floor }
+  }
+
+  claim if succeeds {
+    every found in result.matches {
+      found.formula < formula_count and meets(found.strengths, plan.conditions)
+    }
   }
 
   claim if succeeds {
     every position: Formula { times_listed(result.matches, position) <= 1 }
   }
 
-  // If they're sound, nothing that it skipped could have won a place.
+  // If they're sound, nothing that it skipped or struck out could have won a place.
   claim if is_sound(lists, ceiling) {
-    succeeds and every position in 0..past_end {
-      accounts_for(
-        result.matches,
-        goal.places,
-        goal.floor,
-        position,
-        score_at(plan, lists, position),
-      )
+    succeeds and every position in 0..formula_count {
+      if meets(strengths_at(lists, position), plan.conditions) {
+        accounts_for(
+          result.matches,
+          goal.places,
+          goal.floor,
+          position,
+          score_at(plan, lists, position),
+        )
+      }
     }
   }
 
   outlooks = plan.turns.map(turn => turn.outlook(ceiling))
   inputs = stretch.Inputs { plan, lists, outlooks }
+  sieve = Sieve { conditions: plan.conditions, lists, formula_count }
   var cursors = List.filled_by(lists.size, wish => Cursor.new(plan.weights[wish], lists[wish]))
   var order = List<Size>.filled_by(lists.size, wish => wish)
   var leaders = Leaders.new(goal.places, goal.floor), scorer = Stretch.new(lists.size)
 
   // Every formula before `settled` has been dealt with, and none from `next_cell` on has been
   // scored.
-  spec var settled = 0
+  var settled = 0
   spec var next_cell = 0
   spec sound = is_sound(lists, ceiling)
   loop {
@@ -99,7 +120,8 @@ pub simd fn search(plan: Plan, lists: [PostingList], ceiling: Boldness, goal: Go
     proof leaders_come_before(leaders, next_cell * cell_size)
     prove settles(threshold, leaders, settled)
     order.sort_by(wish => cursors[wish].at)
-    found_pivot = find_pivot(cursors, order, threshold)
+    if settled >= formula_count { break }
+    found_pivot = if threshold < 0 { settled } else { find_pivot(cursors, order, threshold) }
     proof if sound {
       nothing_before_pivot(
         leaders,
@@ -120,18 +142,18 @@ pub simd fn search(plan: Plan, lists: [PostingList], ceiling: Boldness, goal: Go
       }
 
       skip_all(edit cursors, bound_end)
-      spec settled = bound_end
+      settled = bound_end
       continue
     }
 
     // With no floor the first stretches are short, since the threshold is still rising quickly.
     cell = pivot / cell_size
-    length = if goal.floor == 0 { cell.clamp(1, stretch.max_cells) } else { stretch.max_cells }
+    length = if goal.floor <= 0 { cell.clamp(1, stretch.max_cells) } else { stretch.max_cells }
     end_cell = min(cell + length, lists[0].cell_count())
     target = plan.target(threshold)
     scorer.score(inputs, cell, end_cell, target)
     spec before = leaders
-    offer_contenders(plan, lists, scorer, edit leaders)
+    offer_contenders(plan, sieve, scorer, edit leaders)
     prove every position in pivot..end_cell * cell_size {
       if sound {
         leaders.account_for(position, score_at(plan, lists, position))
@@ -146,19 +168,15 @@ pub simd fn search(plan: Plan, lists: [PostingList], ceiling: Boldness, goal: Go
     }
 
     skip_all(edit cursors, end_cell * cell_size)
-    spec settled = end_cell * cell_size
+    settled = end_cell * cell_size
     spec next_cell = end_cell
   }
 
   Outcome { matches: leaders.into_unordered(), unpacked: scorer.unpacked }
 }
 
-inline fn offer_contenders(
-  plan: Plan,
-  lists: [PostingList],
-  scorer: Stretch,
-  edit leaders: Leaders,
-) {
+inline fn offer_contenders(plan: Plan, sieve: Sieve, scorer: Stretch, edit leaders: Leaders) {
+  spec lists = sieve.lists
   proved require lists.size == plan.weights.size
   claim leaders.follow(old leaders)
   claim every position in 0..past_end {
@@ -176,7 +194,7 @@ inline fn offer_contenders(
       <= times_listed((old leaders).matches(), position) + Int(scorer.has_contender(position))
   }
 
-  contenders = scorer.contenders()
+  contenders = scorer.contenders(sieve)
   for done, contender in contenders {
     invariant every i in 0..done {
       position = contenders[i].position
@@ -190,7 +208,7 @@ inline fn offer_contenders(
           + Int(any i in 0..done { contenders[i].position == position })
     }
 
-    leaders.offer(explain(plan, lists, contender.position, contender.rough_score))
+    leaders.offer(explain(plan, sieve.lists, contender.position, contender.rough_score))
   }
 }
 

@@ -33,7 +33,7 @@ fn search_segment(
   formula_count = min(max_formulas, Int(request.formula_count) + 1 - first)
   parts = lists.map(list => repack(list, first, formula_count))
   new_lists = parts.map(part => posting_list.open(part.bytes, formula_count))
-  var outcome = wand.search(request.plan, new_lists, boldness.unlimited, goal)
+  var outcome = wand.search(request.plan, new_lists, formula_count, boldness.unlimited, goal)
   for edit found in outcome.matches { found.formula += first }
   outcome.unpacked = parts.map(part => part.unpacked)
   outcome

@@ -1,7 +1,8 @@
 import random
+import ../condition { Range }
 import ../formula { max_formula }
 import ../plan { Plan }
-import ../samples { Column, random_column, score_every_formula }
+import ../samples { Column, Density, plan_for, random_column, score_every_formula }
 import ./blocks as old_blocks { Posting }
 
 fn encode(column: Column) -> old_list.Encoded {
@@ -28,6 +29,23 @@ test "lists of format 1 give the exact ranking, across the edges of segments" {
   lists = columns.map(column => old_list.open(encode(column), formula_count))
   outcome = search_lists(Request { plan: Plan.new([3, 2]), formula_count, places: 30 }, lists)
   expect outcome.matches == score_every_formula(columns, 30)
+  expect outcome.unpacked == lists.map(list => list.blocks.size)
+}
+
+test "lists of format 1 take conditions, and each block is counted once" {
+  formula_count = u32(2 * max_formulas + 300)
+  var rng = random.new(1)
+  var columns = [Density.rare, :common].map(
+    density => random_column(edit rng, (:even, density, 2), formula_count)
+  )
+  columns[0].range = Range { most: 200 }
+  columns[1].weight = 0
+  columns[1].range = each(Range { most: 0 }, Range { least: 255 })
+
+  places = each(5, 100_000)
+  lists = columns.map(column => old_list.open(encode(column), formula_count))
+  outcome = search_lists(Request { plan: plan_for(columns), formula_count, places }, lists)
+  expect outcome.matches == score_every_formula(columns, places)
   expect outcome.unpacked == lists.map(list => list.blocks.size)
 }
 
