@@ -5,7 +5,6 @@ import ./reader { Reader }
 import ./formula { Formula }
 import ./index_file
 import ./layout { Contents, Refusal, header_size }
-import ./plan { Plan }
 import ./ranking { Match, Places }
 import ./search { Request }
 import ./v1/directory as v1_directory
@@ -48,7 +47,7 @@ pub fn Index.find(self, wish_list: [Wish], places: Places) -> Found {
       else panic("a wish names an ingredient that the index lacks")
   })
 
-  plan = Plan.new(wish_list.map(wish => wish.weight))
+  plan = wishes.plan_for(wish_list)
   request = Request { plan, formula_count: @contents.formula_count, places }
   outcome = match @format {
     :v1(lists) => v1_reader.Reader { file: @file, directory: lists }.find(wished, request)

@@ -3,11 +3,12 @@
 import random
 import system { FakeDisk }
 import ./boldness { Boldness }
+import ./condition { Range }
 import ./layout { Ingredient, Refusal }
 import ./plan { Weight }
 import ./posting_list { Writer }
 import ./report
-import ./samples { Column, Shape, random_column, score_every_formula }
+import ./samples { Column, Shape, add_conditions, random_column, score_every_formula }
 import ./segment { Encoded }
 
 with Fs, Disk, FileInfo, FileControl = FakeDisk.new()
@@ -106,6 +107,30 @@ test "any one flipped bit is refused by a command that reads it, and changes no 
   }
 }
 
+// No formula has oud, so every place goes to one that scores 0.
+fn find_with_conditions(bytes: [u8], places: Places) -> List<Match> {
+  wish_list = [
+    Wish { ingredient: "oud", weight: 1 },
+    Wish { ingredient: "rose", weight: 0, range: Range { least: 4, most: 36 } },
+    Wish { ingredient: "sea-salt", weight: 0, range: Range { most: 100 } },
+  ]
+
+  open_bytes(bytes).find(wish_list, places).matches
+}
+
+test "no flipped bit gets a formula past a condition, or hides one that meets them all" {
+  var bytes = sample().bytes()
+  expect find_with_conditions(bytes, 42).map(found => Int(found.formula))
+    == List.filled_by(33, i => 4 + i)
+  first = find_with_conditions(bytes, 1)
+  for bit in 0..bytes.size * 8 {
+    bytes[bit / 8] ^= u8(1) << (bit % 8)
+    expect find_with_conditions(bytes, 42) fails Refusal(_)
+    expect (find_with_conditions(bytes, 1) == first) catch Refusal(_) { true }
+    bytes[bit / 8] ^= u8(1) << (bit % 8)
+  }
+}
+
 test "an impossible directory is refused even if its checksum is right" {
   var draft = sample()
   match each(0..9) {
@@ -154,6 +179,7 @@ test "a block whose ceiling is too low is refused, though its checksums are righ
 
   index = open_bytes(draft.bytes())
   expect find_in(draft.bytes()) fails Refusal.mislabeled_block
+  expect find_with_conditions(draft.bytes(), 42) fails Refusal.mislabeled_block
   expect index.check() fails Refusal.damaged_list("rose")
   expect index.strengths_in(u32(4 + number)) fails Refusal.damaged_list("rose")
 }
@@ -198,7 +224,12 @@ fn draft_of(columns: [Column], groups: [List<Formula>]) -> Draft {
 
 // `wished` has the places of the columns that are wished for, in any order.
 fn expect_exact(index: Index, columns: [Column], wished: [Int], places: Places) {
-  wish_list = wished.map(i => Wish { ingredient: names[i], weight: columns[i].weight })
+  wish_list = wished.map(i => Wish {
+    ingredient: names[i],
+    weight: columns[i].weight,
+    range: columns[i].range,
+  })
+
   expect index.find(wish_list, places).matches
     == score_every_formula(wished.map(i => columns[i]), places)
 }
@@ -230,6 +261,12 @@ test "a file's ranking is what scoring every formula gives, however they're deal
   rng.shuffle(edit wished)
   for places in [1, 1 + rng.below(40), formula_count + 1] {
     expect_exact(index, columns, wished[..1 + rng.below(wished.size)], places)
+  }
+
+  var asked = copy columns
+  add_conditions(edit rng, edit asked)
+  for places in [1, 1 + rng.below(40), formula_count + 1] {
+    expect_exact(index, asked, wished, places)
   }
 
   formula = 1 + rng.below(formula_count)
@@ -276,10 +313,13 @@ fn find_and_report(index: Index, wish_list: [Wish], places: Places) -> List<Matc
 fn expect_refused_or_consistent(bytes: [u8]) -> Bool {
   index = open_bytes(bytes) catch Refusal(_) { return false }
   wish_list = index.ingredient_names().map(ingredient => Wish { ingredient, weight: 3 })
+  var picky = copy wish_list
+  picky[2] = Wish { ..picky[2], weight: 0, range: Range { most: 0 } }
   _ = report.ingredients(index.contents)
   _ = report.recipe(index.ingredient_names(), index.strengths_in(40)) catch Refusal(_) {}
   index.check() catch Refusal(_) {
     _ = find_and_report(index, wish_list, 42) catch Refusal(_) {}
+    _ = find_and_report(index, picky, 42) catch Refusal(_) {}
     return false
   }
 
@@ -290,6 +330,9 @@ fn expect_refused_or_consistent(bytes: [u8]) -> Bool {
     expect find_and_report(index, wish_list, places) == score_every_formula(columns, places)
   }
 
+  var limited = copy columns
+  limited[2] = Column { ..columns[2], weight: 0, range: picky[2].range }
+  expect find_and_report(index, picky, 42) == score_every_formula(limited, 42)
   true
 }
 

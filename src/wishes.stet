@@ -1,8 +1,20 @@
 // Reads a wish list, such as "plenty of vetiver, some iris and a trace of smoke" or "rose=7 oud=2".
 
-import ./plan { Weight, max_weight }
+import ./condition { Condition, Range }
+import ./plan { Plan, Weight, WeightOrZero, max_weight }
 
-pub data Wish { ingredient: Text, weight: Weight }
+// All that a wish list asks of one ingredient. Its weight is 0 if it has only conditions, and
+// `range` is what they allow, if it has any.
+pub data Wish { ingredient: Text, weight: WeightOrZero, range: Range? = none }
+
+pub fn plan_for(wish_list: [Wish]) -> Plan {
+  var conditions = List<Condition>()
+  for number, wish in wish_list {
+    if wish.range is some(range) { conditions.push(Condition { wish: number, range }) }
+  }
+
+  Plan.new(wish_list.map(wish => wish.weight), conditions)
+}
 
 // A word that stands for a weight.
 data Amount { word: Text, weight: Weight }
