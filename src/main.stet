@@ -52,6 +52,7 @@ fn find(path: Path, words: [Text], options: Find) -> Text {
   wish_list = wishes.parse(words.join(" "), index.ingredient_names())
   found = index.find(wish_list, options.top)
   shortlist = report.ranking(wish_list, found.matches)
+    + report.shortfall(wish_list, found.matches.size, options.top)
   if options.quiet { return shortlist }
   shortlist + "\n" + report.skipping(wish_list, found.blocks, found.unpacked)
 }

@@ -1,7 +1,7 @@
 // Words what the commands print.
 
 import ./layout { Contents }
-import ./ranking { Match }
+import ./ranking { Match, Places }
 import ./wishes { Wish }
 
 // Rounds down, so that 100% always means all.
@@ -94,9 +94,9 @@ fn form_of(weight: Int) -> Form {
   Form { blank: "{weight} x    {ending}", after_strength: ending.size }
 }
 
-// Shows each contribution as its weight times its strength. A formula's number has no commas, so
-// that it can be pasted into a command. There can be millions of cells, so they're written in
-// place.
+// Shows each contribution as its weight times its strength, and the bare strength of an ingredient
+// that has only conditions. A formula's number has no commas, so that it can be pasted into a
+// command. There can be millions of cells, so they're written in place.
 pub fn ranking(wish_list: [Wish], matches: [Match]) -> Text {
   forms = wish_list.map(wish => form_of(wish.weight))
   var heading: List<Text> = ["rank", "formula", "score"]
@@ -106,9 +106,19 @@ pub fn ranking(wish_list: [Wish], matches: [Match]) -> Text {
     "{matches.max_by(found => found.score)?.score else 0}".size,
   ]
 
-  for i, wish in wish_list {
-    heading.push(wish.ingredient)
-    widths.push(if matches.any(found => found.strengths[i] > 0) { forms[i].blank.size } else { 1 })
+  // An ingredient that's forbidden would have nothing in its column.
+  shown = List.filled_by(wish_list.size, i => i).filter(i => wish_list[i].range?.most != 0)
+  for i in shown {
+    heading.push(wish_list[i].ingredient)
+    widths.push(
+      if wish_list[i].weight == 0 {
+        "{matches.max_by(found => found.strengths[i])?.strengths[i] else 0}".size
+      } else if matches.any(found => found.strengths[i] > 0) {
+        forms[i].blank.size
+      } else {
+        1
+      }
+    )
   }
 
   var ends = List<Int>()
@@ -125,12 +135,12 @@ pub fn ranking(wish_list: [Wish], matches: [Match]) -> Text {
     write_number(i + 1, edit line[..u64(i + 1).ilog10() + 1])
     write_number(found.formula, edit line[..ends[1]])
     write_number(found.score, edit line[..ends[2]])
-    for wish, form in forms {
+    for column, wish in shown {
       write_contribution(
-        form,
+        forms[wish],
         wish_list[wish].weight,
         found.strengths[wish],
-        edit line[..ends[3 + wish]],
+        edit line[..ends[3 + column]],
       )
     }
 
@@ -146,9 +156,21 @@ fn write_contribution(form: Form, weight: Int, strength: u8, edit field: [u8]) {
     return
   }
 
+  if weight == 0 { return write_number(strength, edit field) }
+
   field[field.size - form.blank.size..].copy_from(form.blank)
   write_number(strength, edit field[..field.size - form.after_strength])
   write_number(weight * strength, edit field)
+}
+
+// Says how many formulas meet the conditions, if there are any and too few do.
+pub fn shortfall(wish_list: [Wish], found_count: Size, places: Places) -> Text {
+  if found_count >= places or wish_list.all(wish => wish.range is none) { return "" }
+  match found_count {
+    0 => "No formula meets the conditions.\n"
+    1 => "Only 1 formula meets the conditions.\n"
+    else => "Only {found_count.with_commas()} formulas meet the conditions.\n"
+  }
 }
 
 pub fn skipping(wish_list: [Wish], blocks: [Size], unpacked: [Size]) -> Text {

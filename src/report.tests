@@ -1,4 +1,5 @@
 import unicode
+import ./condition { Range }
 import ./plan { Weight }
 
 fn plain_table(rows: [List<Text>]) -> Text {
@@ -9,14 +10,21 @@ fn plain_table(rows: [List<Text>]) -> Text {
   }))
 }
 
+fn has_column(wish: Wish) -> Bool { wish.weight > 0 or wish.range != Range { least: 0, most: 0 } }
+
 fn plain_ranking(wish_list: [Wish], matches: [Match]) -> Text {
   var heading: List<Text> = ["rank", "formula", "score"]
-  for wish in wish_list { heading.push(wish.ingredient) }
+  for wish in wish_list {
+    if has_column(wish) { heading.push(wish.ingredient) }
+  }
 
   var rows: List<List<Text>> = [heading]
   for i, found in matches {
     var row: List<Text> = ["{i + 1}", "{found.formula}", "{found.score}"]
-    for column, wish in wish_list { row.push(contribution(wish.weight, found.strengths[column])) }
+    for column, wish in wish_list {
+      if has_column(wish) { row.push(contribution(wish.weight, found.strengths[column])) }
+    }
+
     rows.push(row)
   }
 
@@ -26,6 +34,7 @@ fn plain_ranking(wish_list: [Wish], matches: [Match]) -> Text {
 // The padding lines up the signs in a column.
 fn contribution(weight: Int, strength: u8) -> Text {
   if strength == 0 { return "-" }
+  if weight == 0 { return "{strength}" }
   product = "{weight * strength}".pad_start("{weight * 255}".size)
   "{weight} x {"{strength}".pad_start(3)} = {product}"
 }
@@ -45,6 +54,42 @@ test "the ranking is laid out as a table of its cells would be" (
   })
 
   expect ranking(wish_list, matches) == plain_ranking(wish_list, matches)
+}
+
+test "an ingredient with only conditions has a column of bare strengths, unless it's forbidden" (
+  rows: List<Row>,
+) {
+  wish_list = [
+    Wish { ingredient: "rose", weight: 3, range: Range { most: 255 } },
+    Wish { ingredient: "musk", weight: 0, range: Range { most: 0 } },
+    Wish { ingredient: "x", weight: 0, range: Range {} },
+    Wish { ingredient: "saffron", weight: 0, range: Range {} },
+  ]
+
+  matches = rows.map(((formula, drawn)) => Match {
+    formula,
+    score: 3 * Int(drawn[0]),
+    strengths: [drawn[0], 0, drawn[1], drawn[2]],
+  })
+
+  expect ranking(wish_list, matches) == plain_ranking(wish_list, matches)
+}
+
+fn shortfall_with(range: Range?, found_count: Size, places: Places) -> Text {
+  shortfall(
+    [Wish { ingredient: "oud", weight: 1 }, Wish { ingredient: "rose", weight: 1, range }],
+    found_count,
+    places,
+  )
+}
+
+test shortfall_with {
+  Range {}, 1234, 1235 => "Only 1,234 formulas meet the conditions.\n"
+  Range {}, 2, 20      => "Only 2 formulas meet the conditions.\n"
+  Range {}, 1, 20      => "Only 1 formula meets the conditions.\n"
+  Range {}, 0, 1       => "No formula meets the conditions.\n"
+  Range {}, 20, 20     => ""
+  none, 3, 20          => ""
 }
 
 test "the column of ranks widens past its heading" {
