@@ -16,6 +16,9 @@ import ./wishes { Mistake }
 
 // Ranks generated fragrance formulas against a wish list, such as "rose=7 oud=2" or
 // "plenty of vetiver, some iris, a little oud and a trace of smoke".
+// Conditions can go anywhere among the wishes, and find ranks only the formulas that meet
+// them all: "no musk", "must have saffron", "at least 20 patchouli", "at most 10 of oakmoss".
+// A strength is from 0 to 255, where 0 is absent. A condition adds nothing to a score.
 type Command =
   | build(index: cli.File, Build)               // generate formulas and save their index
   | find(index: cli.File, wishes: Words, Find)  // list the best formulas for a wish list

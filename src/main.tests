@@ -119,6 +119,91 @@ test "with --quiet, find prints only its table, build prints nothing, and errors
   })
 }
 
+// Expects this of a search of the ticket's 20,000 formulas, with --quiet.
+fn expect_shortlist(wishes: Str, expected: Str) {
+  scenarios.run(main, autostart: false, () => {
+    expect run_command("build index --formulas 20000 --quiet") == CommandResult {}
+    expect run_command("find index {wishes} --quiet") == CommandResult { stdout: expected }
+  })
+}
+
+test "a limit allows a formula that lacks the ingredient, and a forbidden one has no column"
+    with scenarios {
+  expect_shortlist(
+    "plenty of vetiver, some iris, a trace of smoke, at most 7 of iris and no musk --top 5",
+    """
+      rank  formula  score         vetiver            iris          smoke
+      1        5194   2032  8 x 254 = 2032               -              -
+      2         112   2020  8 x 249 = 1992  4 x   7 =   28              -
+      3       18698   2008  8 x 251 = 2008               -              -
+      4        8642   1944  8 x 243 = 1944               -              -
+      5        6245   1886  8 x 234 = 1872               -  1 x  14 =  14
+
+      """,
+  )
+}
+
+test "conditions add columns in the order first named, and nothing to a score" with scenarios {
+  expect_shortlist(
+    "must have saffron rose=8 at least 22 patchouli no musk at most 10 oakmoss oud=2 "
+      + "at most 48 patchouli --top 5",
+    """
+      rank  formula  score            rose  oud  saffron  patchouli  oakmoss
+      1       10704    112  8 x  14 =  112    -       11         39        -
+      2        8712     96  8 x  12 =   96    -       86         25        -
+      3        5872     56  8 x   7 =   56    -        8         48        -
+      4        2153      0               -    -       21         28        -
+      5        2284      0               -    -       25         22        -
+
+      """,
+  )
+}
+
+test "a line says how few formulas meet the conditions" with scenarios {
+  expect_shortlist(
+    "gunpowder=3, must have tar, must have oud --top 8",
+    """
+      rank  formula  score  gunpowder  tar  oud
+      1        2592      0          -    6    8
+      2        4293      0          -   33   14
+      3        5843      0          -   12   12
+      4        7584      0          -   21   57
+      5        8001      0          -   30   20
+      6       16517      0          -   13   33
+      7       18499      0          -   38   46
+      Only 7 formulas meet the conditions.
+
+      """,
+  )
+}
+
+test "conditions that can't be met print only an error, which names the ingredient" with scenarios {
+  with_index(() => {
+    expect run_command("find index plenty of rose, at least 100 iris, at most 99 iris")
+      == failure(2, "no strength of iris could meet all of its conditions")
+    expect run_command("find index some musk, rose, at most 0 musk")
+      == failure(2, "musk is wished for, but its conditions forbid it")
+    expect run_command("find index no musk")
+      == failure(2, "the wish list has conditions, but no wish to rank by")
+  })
+}
+
+test "the report of blocks follows that line, with a row for each ingredient named" with scenarios {
+  with_index(() => {
+    expect untimed("find index no musk, at least 200 iris, rose, at most 9 rose") == """
+      rank  formula  score  rose  iris
+      No formula meets the conditions.
+
+      ingredient  blocks  never unpacked  share
+      rose            16               0   0.0%
+      musk            15               0   0.0%
+      iris            15               0   0.0%
+      in all          46               0   0.0%
+
+      """
+  })
+}
+
 // Returns the words of each row that `find` should print, from the formulas and not from an index.
 fn rank_plainly(wish_list: [(Int, Int)], places: Int) -> List<Text> {
   var rows = List<(Int, Text)>()

@@ -1,6 +1,8 @@
 // Reads a wish list, such as "plenty of vetiver, some iris and a trace of smoke" or "rose=7 oud=2".
+// It can have conditions anywhere among its wishes, such as "no musk" or "at most 120 iris".
 
 import ./condition { Condition, Range }
+import ./formula { max_strength }
 import ./plan { Plan, Weight, WeightOrZero, max_weight }
 
 // All that a wish list asks of one ingredient. Its weight is 0 if it has only conditions, and
@@ -36,6 +38,12 @@ pub type Mistake =
   | two_weights(ingredient: Text)
   | repeated(ingredient: Text)
   | unknown(ingredient: Text)
+  | only_conditions
+  | unfinished_condition(opening: Text)
+  | bad_number
+  | weighted_condition(word: Text)
+  | impossible(ingredient: Text)
+  | forbidden_wish(ingredient: Text)
 
 Mistake is Shown {
   fn text(self) -> Text {
@@ -49,11 +57,24 @@ Mistake is Shown {
       :unknown(ingredient) =>
         "there's no ingredient called \"{ingredient}\". The ingredients command lists them, "
           + "and a weight is written as in rose=7"
+      :only_conditions => "the wish list has conditions, but no wish to rank by"
+      :unfinished_condition(opening) =>
+        "the condition that begins with \"{opening}\" is unfinished. Write one as in \"no musk\", "
+          + "\"must have saffron\", \"at least 20 patchouli\" or \"at most 10 oakmoss\""
+      :bad_number => "\"at least\" and \"at most\" have to be followed by a whole number from 0 to {max_strength}"
+      :weighted_condition(word) =>
+        "a condition can't have an amount or a weight, such as \"{word}\""
+      :impossible(ingredient) => "no strength of {ingredient} could meet all of its conditions"
+      :forbidden_wish(ingredient) => "{ingredient} is wished for, but its conditions forbid it"
     }
   }
 }
 
-// `known` has the names of the ingredients that can be wished for.
+// One condition, as it was written.
+data Clause { ingredient: Text, range: Range }
+
+// `known` has the names of the ingredients that can be asked for. The wishes come first, and then
+// the ingredients that have only conditions, in the order first named.
 pub fn parse(text: Str, known: [Text]) -> List<Wish> fails Mistake {
   claim if succeeds {
     result.size >= 1 and every wish in result { known.has(wish.ingredient) }
@@ -62,14 +83,22 @@ pub fn parse(text: Str, known: [Text]) -> List<Wish> fails Mistake {
   // A repeated ingredient would count twice, and could take a score past its tier's bound.
   claim if succeeds { result.all_distinct(wish => wish.ingredient) }
 
-  var wishes = List<Wish>(), amount: Amount? = none
+  var wishes = List<Wish>(), clauses = List<Clause>(), amount: Amount? = none
   spaced = text.lower_ascii().replace(",", " and ")
-  for word in spaced.words() {
-    if word == "a" or word == "of" { continue }
+  words = spaced.words().filter(word => word != "a" and word != "of")
+  var at = 0
+  while words.get(at) is some(word) {
+    at += 1
     next_amount = amounts.first_where(entry => entry.word == word)
-    if word == "and" or next_amount is not none {
+    if word == "and" or next_amount is not none or opens_condition(word) {
       if amount is some(unused) { fail :amount_alone(unused.word) }
       amount = next_amount
+      if opens_condition(word) {
+        (clause, size) = read_condition(word, words[at..], known)
+        clauses.push(clause)
+        at += size
+      }
+
       continue
     }
 
@@ -81,8 +110,49 @@ pub fn parse(text: Str, known: [Text]) -> List<Wish> fails Mistake {
   }
 
   if amount is some(unused) { fail :amount_alone(unused.word) }
+  for clause in clauses { impose(clause, edit wishes) }
   if wishes.is_empty() { fail :empty }
+  if wishes[0].weight == 0 { fail :only_conditions }
   wishes
+}
+
+fn opens_condition(word: Str) -> Bool { word is "no" | "must" | "at" }
+
+// Returns the condition, and how many of the words after its opening belong to it.
+fn read_condition(opening: Str, rest: [Str], known: [Text]) -> (Clause, Size) fails Mistake {
+  (range, size) = match (opening, rest) {
+    ("no", _) => (Range { most: 0 }, 0)
+    ("must", ["have", ..]) => (Range { least: 1 }, 1)
+    ("at", ["least", number, ..]) => (Range { least: strength_of(number) }, 2)
+    ("at", ["most", number, ..]) => (Range { most: strength_of(number) }, 2)
+    else => fail :unfinished_condition(opening)
+  }
+
+  word = rest.get(size) else fail :unfinished_condition(opening)
+  if word == "and" or opens_condition(word) { fail :unfinished_condition(opening) }
+  if word.has('=') or amounts.any(entry => entry.word == word) { fail :weighted_condition(word) }
+  if not known.any(name => name == word) { fail :unknown(word) }
+  (Clause { ingredient: word, range }, size + 1)
+}
+
+fn strength_of(digits: Str) -> u8 fails Mistake {
+  number = digits.parse_digits(10) else fail :bad_number
+  u8.of(number) else fail :bad_number
+}
+
+// Narrows what the wish list allows of an ingredient.
+fn impose(clause: Clause, edit wishes: List<Wish>) fails Mistake {
+  Clause { ingredient, range } = clause
+  at = wishes.find_where(wish => wish.ingredient == ingredient) else {
+    wishes.push(Wish { ingredient, weight: 0, range })
+    return
+  }
+
+  before = wishes[at].range else Range {}
+  both = Range { least: max(before.least, range.least), most: min(before.most, range.most) }
+  if both.least > both.most { fail :impossible(ingredient) }
+  if both.most == 0 and wishes[at].weight > 0 { fail :forbidden_wish(ingredient) }
+  wishes[at].range = both
 }
 
 fn weight_of(ingredient: Str, amount: Amount?, digits: Str?) -> Weight fails Mistake {

@@ -31,3 +31,63 @@ test "a list that could be misread is refused" {
   expect weights("rose 7") fails Mistake.unknown("7")
   expect weights("rose=1,000") fails Mistake.unknown("000")
 }
+
+fn asked(text: Str) -> Text {
+  parse(text, catalog.names)
+    .map(wish => {
+      limits = wish.range.map(range => "[{range.least},{range.most}]") else ""
+      "{wish.ingredient}:{wish.weight}{limits}"
+    })
+    .join(" ")
+}
+
+test asked {
+  "rose no musk"                                   => "rose:1 musk:0[0,0]"
+  "must have saffron rose=8"                       => "rose:8 saffron:0[1,255]"
+  "oud, At Least 20 of Tar,and AT MOST 0 of a fig" => "oud:1 tar:0[20,255] fig:0[0,0]"
+  "oud at least 0 tar at most 255 fig"             => "oud:1 tar:0[0,255] fig:0[0,255]"
+  "at most 7 iris, rose, some iris"                => "rose:1 iris:4[0,7]"
+  "at least 9 tar no fig oud at most 9 tar no fig" => "oud:1 tar:0[9,9] fig:0[0,0]"
+  "oud at most 5 oud at most 90 oud must have oud" => "oud:1[1,5]"
+  "no musk and rose"                               => "rose:1 musk:0[0,0]"
+}
+
+test "a condition has to be finished" {
+  (opening, rest) = each(
+    ("no", ""),
+    ("no", ", musk"),
+    ("no", "and musk"),
+    ("no", "no musk"),
+    ("no", "of"),
+    ("must", ""),
+    ("must", "iris"),
+    ("must", "have"),
+    ("must", "have at least 3 iris"),
+    ("at", ""),
+    ("at", "iris"),
+    ("at", "least"),
+    ("at", "most 5"),
+    ("at", "least 1,000 iris"),
+  )
+  expect asked("rose {opening} {rest}") fails Mistake.unfinished_condition(opening)
+}
+
+test "a condition's number has to be a whole one from 0 to 255" {
+  number = each("256", "-1", "+1", "1.5", "x", "", ",", "some", "99999999999999999999")
+  expect asked("rose at {each("least", "most")} {number} iris") fails Mistake.bad_number
+}
+
+test "conditions that could be misread, or that nothing could meet, are refused" {
+  expect asked("no musk, must have iris") fails Mistake.only_conditions
+  expect asked("rose no muskk") fails Mistake.unknown("muskk")
+  expect asked("rose must have some iris") fails Mistake.weighted_condition("some")
+  expect asked("rose at most 9 a trace of iris") fails Mistake.weighted_condition("trace")
+  expect asked("iris no rose=3") fails Mistake.weighted_condition("rose=3")
+  expect asked("rose some no musk") fails Mistake.amount_alone("some")
+  expect asked("rose must have rose rose") fails Mistake.repeated("rose")
+  expect asked("rose at least 100 iris at most 99 iris") fails Mistake.impossible("iris")
+  expect asked("rose no musk must have musk") fails Mistake.impossible("musk")
+  expect asked(each("musk no musk", "at most 0 musk some musk")) fails Mistake.forbidden_wish(
+    "musk"
+  )
+}
