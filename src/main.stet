@@ -34,6 +34,7 @@ data Build {
 
 data Find {
   top: Places = 20,  // how many formulas to list
+  all: Bool,         // add "must have" for every wish
   quiet: Bool,       // leave out the report of blocks, and the time
 }
 
@@ -52,7 +53,7 @@ fn build(path: Path, options: Build) -> Text {
 
 fn find(path: Path, words: [Text], options: Find) -> Text {
   index = indexes.open(path)
-  wish_list = wishes.parse(words.join(" "), index.ingredient_names())
+  wish_list = wishes.parse(words.join(" "), index.ingredient_names(), options.all)
   found = index.find(wish_list, options.top)
   shortlist = report.ranking(wish_list, found.matches)
     + report.shortfall(wish_list, found.matches.size, options.top)

@@ -177,6 +177,33 @@ test "a line says how few formulas meet the conditions" with scenarios {
   )
 }
 
+test "--all requires every wish, along with its other conditions" with scenarios {
+  expect_shortlist(
+    "No Musk, plenty of vetiver, some iris, at most 120 iris, a trace of smoke, "
+      + "at most 28 smoke --all --top 5",
+    """
+      rank  formula  score         vetiver            iris          smoke
+      1        3714   1111  8 x 125 = 1000  4 x  24 =   96  1 x  15 =  15
+      2        8386   1072  8 x 129 = 1032  4 x   6 =   24  1 x  16 =  16
+      3        9924   1044  8 x 120 =  960  4 x  14 =   56  1 x  28 =  28
+      4        7255    906  8 x 110 =  880  4 x   4 =   16  1 x  10 =  10
+      5       18770    784  8 x  78 =  624  4 x  37 =  148  1 x  12 =  12
+
+      """,
+  )
+}
+
+test "--all counts as a condition, even if there's no other" with scenarios {
+  expect_shortlist(
+    "some oud, saffron, a little honey --all",
+    """
+      rank  formula  score  oud  saffron  honey
+      No formula meets the conditions.
+
+      """,
+  )
+}
+
 test "conditions that can't be met print only an error, which names the ingredient" with scenarios {
   with_index(() => {
     expect run_command("find index plenty of rose, at least 100 iris, at most 99 iris")
@@ -271,6 +298,104 @@ test "an index that an earlier version saved in format 2 gives the same answers"
   })
 }
 
+type Rule = no | must_have | at_least(Limit) | at_most(Limit)
+
+// Most strengths are this low.
+type Limit = Int where 0 <= it <= 40
+
+fn Rule.words(self) -> Text {
+  match self {
+    :no => "no"
+    :must_have => "must have"
+    :at_least(limit) => "at least {limit}"
+    :at_most(limit) => "at most {limit} of"
+  }
+}
+
+// The ticket's table.
+fn Rule.allows(self, strength: Int) -> Bool {
+  match self {
+    :no => strength == 0
+    :must_have => strength >= 1
+    :at_least(limit) => strength >= limit
+    :at_most(limit) => strength <= limit
+  }
+}
+
+// Cedar, rose, bergamot, musk or amber, which many formulas have.
+type Common = Int where 0 <= it < 5
+
+type Conditions = List<(Rule, Common)> where 1 <= it.size <= 4
+
+// Returns the words of each line that `find --quiet` should print after its heading, or none for a
+// mistake. The one wish has a weight of 3.
+fn shortlist_plainly(wished: Int, conditions: [(Rule, Int)], places: Int) -> List<Text>? {
+  var columns = [wished].list()
+  for (_, ingredient) in conditions {
+    allowed = List
+      .filled_by(256, i => i)
+      .filter(
+        strength => conditions.all(other => other.1 != ingredient or other.0.allows(strength))
+      )
+    if allowed.is_empty() or (allowed == [0] and ingredient == wished) { return none }
+    if allowed != [0] { columns.push_unique(ingredient) }
+  }
+
+  var rows = List<(Int, Text)>()
+  for formula in 1..=300 {
+    var strengths = [0; catalog.ingredient_count]
+    generator.each_ingredient(1, u32(formula), (ingredient, strength) => {
+      strengths[ingredient] = strength
+    })
+
+    if not conditions.all(((rule, ingredient)) => rule.allows(strengths[ingredient])) { continue }
+    score = 3 * strengths[wished]
+    cells: List<Text> = columns.map(ingredient => match strengths[ingredient] {
+      0 => "-"
+      strength if ingredient == wished => "3 x {strength} = {score}"
+      strength => "{strength}"
+    })
+
+    rows.push((score, "{formula} {score} {cells.join(" ")}"))
+  }
+
+  rows.sort_by(row => -row.0)
+  var lines = List.filled_by(min(places, rows.size), i => "{i + 1} {rows[i].1}")
+  if rows.size < places {
+    lines.push(match rows.size {
+      0 => "No formula meets the conditions."
+      1 => "Only 1 formula meets the conditions."
+      count => "Only {count} formulas meet the conditions."
+    })
+  }
+
+  lines
+}
+
+test "with conditions, what's printed is what scoring every formula and striking some out gives" (
+  wish: Common,
+  drawn: Conditions,
+  places: Places,
+) with scenarios {
+  wished = wish * catalog.family_size
+  conditions = drawn.map(((rule, family)) => (rule, family * catalog.family_size))
+  words = conditions.map(((rule, ingredient)) => "{rule.words()} {catalog.names[ingredient]}")
+  asked = "{words[0]} {catalog.names[wished]}=3 {words[1..].join(", ")}"
+  with_index(() => {
+    write_file("format-1", index_of_format_1())
+    write_file("format-2", saved_earlier)
+    for path in ["index", "format-1", "format-2"] {
+      outcome = run_command("find {path} {asked} --top {places} --quiet")
+      if shortlist_plainly(wished, conditions, places) is some(expected) {
+        expect outcome.exit_code == 0
+        expect outcome.stdout.lines()[1..].map(line => line.words().list().join(" ")) == expected
+      } else {
+        expect outcome.exit_code == 2 and outcome.stdout == ""
+      }
+    }
+  })
+}
+
 test "show lists a formula as it was generated, strongest first" with scenarios {
   formula = each(1, 112, 300)
   var parts = List<(Int, Int)>()
@@ -331,6 +456,24 @@ test "damage is refused by any search that reads it, and changes no other's answ
       } else {
         expect untimed("find bad cedar") == answer
       }
+    }
+  })
+}
+
+test "damage to a list that only a condition uses is refused" with scenarios {
+  condition = each("no", "must have", "at least 255", "at most 255")
+  with_format(each(1, 2), () => {
+    good = bytes_of("index")
+    var places = [good.size - 1].list()
+    if good.load_le32(8) == 2 {
+      places = places_of_lists(good, catalog.ingredient_count - 1)
+        .flat_map(((start, end)) => [start, end - 1].list())
+    }
+
+    for at in places {
+      write_damaged(good, at)
+      expect run_command("find bad rose, {condition} gunpowder --top 300 --quiet")
+        == refusal("its list for gunpowder is damaged")
     }
   })
 }

@@ -70,12 +70,15 @@ Mistake is Shown {
   }
 }
 
+const present: Range = Range { least: 1 }
+
 // One condition, as it was written.
 data Clause { ingredient: Text, range: Range }
 
 // `known` has the names of the ingredients that can be asked for. The wishes come first, and then
-// the ingredients that have only conditions, in the order first named.
-pub fn parse(text: Str, known: [Text]) -> List<Wish> fails Mistake {
+// the ingredients that have only conditions, in the order first named. `needs_all` adds `must have`
+// for every wish.
+pub fn parse(text: Str, known: [Text], needs_all: Bool = false) -> List<Wish> fails Mistake {
   claim if succeeds {
     result.size >= 1 and every wish in result { known.has(wish.ingredient) }
   }
@@ -110,6 +113,12 @@ pub fn parse(text: Str, known: [Text]) -> List<Wish> fails Mistake {
   }
 
   if amount is some(unused) { fail :amount_alone(unused.word) }
+  if needs_all {
+    for wish in wishes {
+      clauses.push(Clause { ingredient: wish.ingredient, range: present })
+    }
+  }
+
   for clause in clauses { impose(clause, edit wishes) }
   if wishes.is_empty() { fail :empty }
   if wishes[0].weight == 0 { fail :only_conditions }
@@ -122,7 +131,7 @@ fn opens_condition(word: Str) -> Bool { word is "no" | "must" | "at" }
 fn read_condition(opening: Str, rest: [Str], known: [Text]) -> (Clause, Size) fails Mistake {
   (range, size) = match (opening, rest) {
     ("no", _) => (Range { most: 0 }, 0)
-    ("must", ["have", ..]) => (Range { least: 1 }, 1)
+    ("must", ["have", ..]) => (present, 1)
     ("at", ["least", number, ..]) => (Range { least: strength_of(number) }, 2)
     ("at", ["most", number, ..]) => (Range { most: strength_of(number) }, 2)
     else => fail :unfinished_condition(opening)

@@ -91,3 +91,10 @@ test "conditions that could be misread, or that nothing could meet, are refused"
     "musk"
   )
 }
+
+test "needing all the wishes is the same as writing `must have` for each" {
+  wishes = "no musk, some iris, at most 9 tar, at least 5 rose, rose, at most 120 iris, oud"
+  expect parse(wishes, catalog.names, needs_all: true)
+    == parse("{wishes} must have iris must have rose must have oud", catalog.names)
+  expect parse("no musk", catalog.names, needs_all: true) fails Mistake.only_conditions
+}
