@@ -16,15 +16,18 @@ import ./wishes { Mistake }
 
 // Ranks generated fragrance formulas against a wish list, such as "rose=7 oud=2" or
 // "plenty of vetiver, some iris, a little oud and a trace of smoke".
-// Conditions can go anywhere among the wishes, and find ranks only the formulas that meet
-// them all: "no musk", "must have saffron", "at least 20 patchouli", "at most 10 of oakmoss".
-// A strength is from 0 to 255, where 0 is absent. A condition adds nothing to a score.
 type Command =
-  | build(index: cli.File, Build)               // generate formulas and save their index
-  | find(index: cli.File, wishes: Words, Find)  // list the best formulas for a wish list
-  | show(index: cli.File, formula: Formula)     // list all that's in one formula
-  | ingredients(index: cli.File)                // list the ingredients, most popular first
-  | check(index: cli.File)                      // refuse the index if any part is damaged
+  | build(index: cli.File, Build)  // generate formulas and save their index
+  // list the best formulas for a wish list
+  // Conditions can go anywhere among the wishes. They add nothing to a score,
+  // and only formulas that meet them all are ranked. The strength has to be:
+  // 0 for "no musk", 1 or more for "must have saffron",
+  // 20 or more for "at least 20 patchouli", and
+  // 10 or less, which includes 0, for "at most 10 of oakmoss".
+  | find(index: cli.File, wishes: Words, Find)
+  | show(index: cli.File, formula: Formula)  // list all that's in one formula
+  | ingredients(index: cli.File)             // list the ingredients, most popular first
+  | check(index: cli.File)                   // refuse the index if any part is damaged
 
 data Build {
   formulas: Formula = 10_000_000,  // how many formulas to generate

@@ -588,6 +588,15 @@ test "mistakes in the command, and files that can't be used" with scenarios {
   })
 }
 
+test "the help explains each kind of condition" with scenarios {
+  with_index(() => {
+    help = run_command(each("--help", "find --help")).stdout
+    for words in ["no musk", "must have", "at least 20", "at most 10"] {
+      expect help.contains(words)
+    }
+  })
+}
+
 test "whatever fails during a build, the index is the old one or the new one" with scenarios {
   with_index(() => check_all_or_nothing("build index --formulas 20", reads: ["check index"]))
 }
