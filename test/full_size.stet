@@ -13,13 +13,30 @@ const usual_places = 20
 // Each wish is an ingredient's position in the catalog, and its weight.
 type WishList = List<(Int, Int)>
 
+fn place_of(name: Str) -> Int {
+  catalog.names.find_where(known => known == name) else panic("no such ingredient")
+}
+
 fn named(wishes: [(Str, Int)]) -> WishList {
-  wishes.map(
-    ((name, weight)) => (
-      catalog.names.find_where(known => known == name) else panic("no such ingredient"),
-      weight,
-    )
-  )
+  wishes.map(((name, weight)) => (place_of(name), weight))
+}
+
+data Limit { ingredient: Int, least: Int, most: Int }
+
+fn limit(name: Str, least: Int, most: Int) -> Limit {
+  Limit { ingredient: place_of(name), least, most }
+}
+
+data Brief { wishes: WishList, limits: List<Limit> = [] }
+
+fn Brief.words(self) -> Text {
+  wishes: List<Text> = @wishes.map(((ingredient, weight)) => "{catalog.names[ingredient]}={weight}")
+  limits: List<Text> = @limits.map(entry => {
+    name = catalog.names[entry.ingredient]
+    "at least {entry.least} {name} at most {entry.most} {name}"
+  })
+
+  (wishes + limits).join(" ")
 }
 
 fn wish_lists() -> List<WishList> {
@@ -33,17 +50,47 @@ fn wish_lists() -> List<WishList> {
   ]
 }
 
-// Returns the best formulas' numbers and scores.
-fn score_every_formula(wishes: WishList) -> List<Text> {
+fn briefs() -> List<Brief> {
+  wish_lists().map(wishes => Brief { wishes }) + [
+    // The ticket's own.
+    Brief {
+      wishes: named([("vetiver", 8), ("iris", 4), ("smoke", 1)]),
+      limits: [
+        limit("vetiver", 1, 255),
+        limit("iris", 1, 120),
+        limit("smoke", 1, 30),
+        limit("musk", 0, 0),
+      ],
+    },
+    // Most of the best 1,000 score 0.
+    Brief {
+      wishes: named([("gunpowder", 3)]),
+      limits: [limit("tar", 1, 255), limit("oud", 1, 255)],
+    },
+    // Few qualify.
+    Brief {
+      wishes: named([("rose", 8)]),
+      limits: [limit("saffron", 130, 255), limit("tar", 1, 255), limit("musk", 0, 0)],
+    },
+  ]
+}
+
+// Returns the numbers and scores of the best formulas that are within the limits.
+fn score_every_formula(brief: Brief) -> List<Text> {
   var weights = [0; catalog.ingredient_count]
-  for (ingredient, weight) in wishes { weights[ingredient] = weight }
+  for (ingredient, weight) in brief.wishes { weights[ingredient] = weight }
 
   var best = List<(Int, Int)>()
   for formula in 1..=formula_count {
-    var score = 0
+    var score = 0, strengths = [u8(0); catalog.ingredient_count]
     generator.each_ingredient(1, u32(formula), (ingredient, strength) => {
       score += weights[ingredient] * strength
+      strengths[ingredient] = strength
     })
+
+    if not brief.limits.all(entry => entry.least <= strengths[entry.ingredient] <= entry.most) {
+      continue
+    }
 
     // It goes after all that score as much, since those are earlier.
     if best.size < places or score > best[places - 1].1 {
@@ -56,7 +103,8 @@ fn score_every_formula(wishes: WishList) -> List<Text> {
 }
 
 fn winners(output: Str) -> List<Text> {
-  output.cut_text("\n\n").0.lines()[1..].map(line => line.words().list()[1..3].join(" "))
+  rows = output.cut_text("\n\n").0.lines()[1..].filter(line => not line.ends_with("conditions."))
+  rows.map(line => line.words().list()[1..3].join(" "))
 }
 
 // Returns the lines that `show` should print, strongest first.
@@ -84,15 +132,20 @@ fn main() -> u8 {
     }
   }
 
-  lists = wish_lists()
-  for i, expected in parallel.map(lists, wishes => score_every_formula(wishes)) {
-    words = lists[i].map(((ingredient, weight)) => "{catalog.names[ingredient]}={weight}").join(" ")
+  lists = briefs()
+  for i, expected in parallel.map(lists, brief => score_every_formula(brief)) {
+    words = lists[i].words()
     output = exec.output("{program} find index {exec.any_argument(words)}", timeout: 5m)
     longer =
       exec.output("{program} find index {exec.any_argument(words)} --top {places}", timeout: 5m)
     found = winners(output) + winners(longer)
-    if found != expected[..usual_places].list() + expected {
+    if found != expected.first_items(usual_places).list() + expected {
       Console.print("for {words}, expected {expected} but found {found}")
+      return 1
+    }
+
+    if expected.size < places and not longer.contains("\nOnly {expected.size} formulas meet") {
+      Console.print("for {words}, expected to hear that {expected.size} qualify in {longer}")
       return 1
     }
 

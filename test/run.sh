@@ -58,6 +58,8 @@ for cores in 1 4; do
   expect_exit 0 env STET_CORES=$cores "$PROGRAM" build index$cores --formulas 2000000
   expect_exit 0 env STET_CORES=$cores "$PROGRAM" find index$cores $wishes --top 5000
   grep -v Took out > found$cores
+  expect_exit 0 env STET_CORES=$cores "$PROGRAM" find index$cores $wishes no tar at most 40 rose --top 5000
+  grep -v Took out >> found$cores
 done
 cmp index1 index4
 cmp found1 found4
