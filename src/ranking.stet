@@ -16,7 +16,8 @@ pub fn outranks(a: Match, b: Match) -> Bool {
 
 pub type Places = Int where it >= 1
 
-// The spec's rule. `everyone` has a match for every formula, as scoring them all would give.
+// The spec's rule. `everyone` has a match for every formula that qualifies, as scoring them all
+// would give.
 pub spec fn is_ranking(ranked: [Match], everyone: [Match], places: Int) -> Bool {
   ranked.size == min(places, everyone.size)
     and (every found in ranked { everyone.has(found) })
@@ -26,15 +27,19 @@ pub spec fn is_ranking(ranked: [Match], everyone: [Match], places: Int) -> Bool 
     }
 }
 
-// Whether there's a match for each formula in turn, and only those with no wish score 0.
+// Whether there's a match for each formula in turn.
 pub spec fn is_everyone(everyone: [Match], formula_count: Int, wish_count: Int) -> Bool {
   everyone.size == formula_count and every i, found in everyone {
-    found.formula == i + 1
-      and found.score >= 0
-      and found.strengths.size == wish_count
-      and if found.score == 0 {
-        every strength in found.strengths { strength == 0 }
-      }
+    found.formula == i + 1 and found.score >= 0 and found.strengths.size == wish_count
+  }
+}
+
+// Whether only the formulas with no wish score 0, as they do when no weight is 0.
+pub spec fn zeros_are_blank(everyone: [Match]) -> Bool {
+  every found in everyone {
+    if found.score == 0 {
+      every strength in found.strengths { strength == 0 }
+    }
   }
 }
 
@@ -210,10 +215,21 @@ pub fn Leaders.into_unordered(take self) -> List<Match> {
 }
 
 pub spec fn Leaders.are_best_of(self, everyone: [Match]) -> Bool {
-  @floor == 0
-    and (every found in @matches() { everyone.has(found) })
+  (every found in @matches() { everyone.has(found) })
     and (every formula: Formula { times_listed(@matches(), formula) <= 1 })
     and every rival in everyone { @account_for(rival.formula, rival.score) }
+}
+
+// Whether they're the best of these formulas. Below 0, a floor passes over none, so any formulas
+// will do. A floor of 0 needs them all, since those that it passes over have to be filled in.
+pub spec fn Leaders.can_rank(self, everyone: [Match], formula_count: Int, wish_count: Int) -> Bool {
+  @are_best_of(everyone)
+    and if @floor == 0 {
+      is_everyone(everyone, formula_count, wish_count) and zeros_are_blank(everyone)
+    } else {
+      everyone.all_distinct(found => Int(found.formula))
+        and every found in everyone { found.score > @floor }
+    }
 }
 
 // Returns the leaders, best first. If there are places left, every formula that scores above the
@@ -226,7 +242,7 @@ pub fn Leaders.finish(take self, formula_count: Formula, wish_count: Size) -> Li
 
   // If the leaders are true and account for everyone, that's exactly the spec's ranking.
   claim every everyone: List<Match> {
-    if is_everyone(everyone, formula_count, wish_count) and (old self).are_best_of(everyone) {
+    if (old self).can_rank(everyone, formula_count, wish_count) {
       is_ranking(result, everyone, (old self).places)
     }
   }
@@ -239,14 +255,14 @@ pub fn Leaders.finish(take self, formula_count: Formula, wish_count: Size) -> Li
   spec unsorted = ranked
   ranked.sort_with(outranks)
   prove every everyone: List<Match> {
-    if is_everyone(everyone, formula_count, wish_count) and (old self).are_best_of(everyone) {
+    if (old self).can_rank(everyone, formula_count, wish_count) {
       is_ranking(ranked, everyone, places)
     }
   } by {
-    if leaders.size < places {
+    if floor == 0 and leaders.size < places {
       filled_are_best(old self, unsorted, everyone, wish_count)
     } else {
-      full_are_best(old self, everyone, wish_count)
+      unfilled_are_best(old self, everyone)
     }
   }
 

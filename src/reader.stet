@@ -5,6 +5,7 @@ part audit, proofs/reader
 
 import ./blocks { cell_size, room }
 import ./boldness { Boldness }
+import ./condition { meets }
 import ./directory { Segment }
 import ./formula { Formula }
 import ./index_file { IndexFile }
@@ -146,6 +147,7 @@ spec fn Stock.is_part_of(
   ceiling: Boldness,
 ) -> Bool {
   is_everyone(all.everyone, all.everyone.size, wished.size)
+    and all.conditions == plan.conditions
     and (every rival in all.everyone {
       all.home(rival.formula) != number or @formulas.has(rival.formula)
     })
@@ -209,6 +211,7 @@ fn Reader.search_segment(
     every all: Collection {
       every number: Int {
         if are_lists_of(lists, stock, wished)
+            and stock.formulas.size == segment.summary.formula_count
             and stock.is_part_of(all, number, wished, request.plan, segment.ceiling) {
           stock.has_best(placed, wished, request.plan, goal)
         }

@@ -5,9 +5,12 @@ part proofs/search
 
 import cores
 import ./boldness { Boldness }
+import ./condition { Condition, meets }
 import ./formula { Formula }
 import ./plan { Plan }
-import ./ranking { Leaders, Match, Places, accounts_for, is_everyone, is_ranking, times_listed }
+import ./ranking {
+  Leaders, Match, Places, accounts_for, is_everyone, is_ranking, times_listed, zeros_are_blank,
+}
 import ./wand { Goal, Outcome }
 
 // What's known of a segment before it's read. It has no formula before `first`, and about
@@ -26,12 +29,20 @@ spec fn is_in_order(above: Match, below: Match) -> Bool {
   above.score > below.score or (above.score == below.score and above.formula <= below.formula)
 }
 
-// What scoring every formula would give, and the segment that each of them is in.
-pub spec data Collection { everyone: List<Match>, homes: List<Int> }
+// What scoring every formula would give, the segment that each of them is in, and what they have to
+// meet.
+pub spec data Collection { everyone: List<Match>, homes: List<Int>, conditions: List<Condition> }
+
+pub spec fn Collection.allows(self, found: Match) -> Bool { meets(found.strengths, @conditions) }
+
+// What's left once those that break a condition are struck out.
+pub spec fn Collection.qualifiers(self) -> [Match] { @everyone.filter(found => @allows(found)) }
 
 // Whether each formula has its true score, and is in a segment whose prospect allows for it.
 pub spec fn Collection.fits(self, request: Request, prospects: [Prospect]) -> Bool {
   is_everyone(@everyone, request.formula_count, request.plan.weights.size)
+    and @conditions == request.plan.conditions
+    and (@conditions.size > 0 or zeros_are_blank(@everyone))
     and @homes.size == @everyone.size
     and every i, found in @everyone {
       found.score == request.plan.score(found.strengths)
@@ -46,10 +57,12 @@ pub spec fn Collection.home(self, formula: Int) -> Int { @homes.get(formula - 1)
 
 // Whether the matches are the best of one segment, as `wand.search` finds them.
 pub spec fn Collection.has_best(self, matches: [Match], number: Int, goal: Goal) -> Bool {
-  (every found in matches { @everyone.has(found) and @home(found.formula) == number })
+  (every found in matches {
+    @everyone.has(found) and @allows(found) and @home(found.formula) == number
+  })
     and (every formula: Formula { times_listed(matches, formula) <= 1 })
     and every rival in @everyone {
-      if @home(rival.formula) == number {
+      if @home(rival.formula) == number and @allows(rival) {
         accounts_for(matches, goal.places, goal.floor, rival.formula, rival.score)
       }
     }
@@ -66,11 +79,11 @@ pub fn run<E: Copy>(
     every i in 1..result.matches.size { is_in_order(result.matches[i - 1], result.matches[i]) }
   }
 
-  // If each segment that's searched gives its best, the ranking is what scoring every formula
-  // gives.
+  // If each segment that's searched gives its best, the ranking is what scoring every formula,
+  // and striking out those that break a condition, gives.
   claim every all: Collection {
     if succeeds and all.fits(request, prospects) and gave_their_best(all) {
-      is_ranking(result.matches, all.everyone, request.places)
+      is_ranking(result.matches, all.qualifiers(), request.places)
     }
   }
 
@@ -86,7 +99,7 @@ pub fn run<E: Copy>(
   var unpacked = List<Size>.filled(plan.weights.size, 0)
   var searched = 0, is_shared: Bool? = none
   while not waiting.is_empty() {
-    invariant leaders.places == places and leaders.floor == 0
+    invariant leaders.places == places and leaders.floor == plan.floor()
     invariant every all: Collection {
       if all.fits(request, prospects) and gave_their_best(all) {
         all.is_led_by(leaders, waiting, [])
@@ -125,6 +138,14 @@ pub fn run<E: Copy>(
     }
 
     merge(outcomes, proof_only(wave), edit leaders)
+  }
+
+  prove every all: Collection {
+    if all.fits(request, prospects) and gave_their_best(all) {
+      leaders.can_rank(all.qualifiers(), formula_count, plan.weights.size)
+    }
+  } by {
+    qualifiers_are_led(all, request, prospects, leaders)
   }
 
   Outcome { matches: leaders.finish(formula_count, plan.weights.size), unpacked }

@@ -29,16 +29,39 @@ pub simd fn Sieve.sift(self, cell: Size) -> [u64; row_count] {
 
   var passed = [u64(0); row_count]
   for row in 0..row_count {
+    invariant every done in 0..row {
+      every k in 0..row_size {
+        has_bit(passed[done], k) == (cell * cell_size + done * row_size + k < @formula_count)
+      }
+    }
+
     count = u8((@formula_count - cell * cell_size - row * row_size).clamp(0, row_size))
     passed[row] = masks.bitmask_x64(k => u8(k) < count)
   }
 
-  for condition in @conditions {
+  for done, condition in @conditions {
+    invariant every row in 0..row_count {
+      @is_sifted(passed[row], cell * cell_size + row * row_size, done)
+    }
+
     strengths = @lists[condition.wish].unpack(cell)
     for row in 0..row_count {
+      invariant every each in 0..row_count {
+        @is_sifted(passed[each], cell * cell_size + each * row_size, done + Int(each < row))
+      }
+
       passed[row] &= masks.bitmask_x64(k => condition.range.has(strengths[row * row_size + k]))
     }
   }
 
   passed
+}
+
+// Whether the bits are those of the formulas from `start` on that meet the first `done` conditions.
+spec fn Sieve.is_sifted(self, bits: u64, start: Int, done: Int) -> Bool {
+  0 <= done <= @conditions.size and every k in 0..row_size {
+    has_bit(bits, k)
+      == (start + k < @formula_count
+        and meets(strengths_at(@lists, start + k), @conditions[..done]))
+  }
 }

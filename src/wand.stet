@@ -113,8 +113,8 @@ pub simd fn search(
     invariant 0 <= next_cell * cell_size <= settled <= past_end
     invariant are_next_after(cursors, plan, lists, settled)
     invariant is_permutation(order.map(wish => Int(wish)), range_list(0, lists.size))
-    invariant are_true(leaders, plan, lists, next_cell * cell_size)
-    invariant if sound { are_settled(leaders, plan, lists, settled) }
+    invariant are_true(leaders, plan, sieve, next_cell * cell_size)
+    invariant if sound { are_settled(leaders, plan, sieve, settled) }
 
     threshold = leaders.threshold(past_end)
     proof leaders_come_before(leaders, next_cell * cell_size)
@@ -122,12 +122,12 @@ pub simd fn search(
     order.sort_by(wish => cursors[wish].at)
     if settled >= formula_count { break }
     found_pivot = if threshold < 0 { settled } else { find_pivot(cursors, order, threshold) }
-    proof if sound {
+    proof if sound and threshold >= 0 {
       nothing_before_pivot(
         leaders,
         cursors,
         plan,
-        lists,
+        sieve,
         settled,
         found_pivot else past_end,
         threshold,
@@ -138,7 +138,7 @@ pub simd fn search(
     (bound, bound_end) = block_bound(edit cursors, pivot)
     if bound <= threshold and bound_end - pivot >= min_jump {
       proof if sound {
-        nothing_in_blocks(leaders, cursors, plan, lists, pivot, bound_end, threshold)
+        nothing_in_blocks(leaders, cursors, plan, sieve, pivot, bound_end, threshold)
       }
 
       skip_all(edit cursors, bound_end)
@@ -155,7 +155,7 @@ pub simd fn search(
     spec before = leaders
     offer_contenders(plan, sieve, scorer, edit leaders)
     prove every position in pivot..end_cell * cell_size {
-      if sound {
+      if sound and sieve.passes(position) {
         leaders.account_for(position, score_at(plan, lists, position))
       }
     } by {
@@ -179,14 +179,16 @@ inline fn offer_contenders(plan: Plan, sieve: Sieve, scorer: Stretch, edit leade
   spec lists = sieve.lists
   proved require lists.size == plan.weights.size
   claim leaders.follow(old leaders)
+  claim if every list in lists { list.is_sound() } { succeeds }
   claim every position in 0..past_end {
-    if scorer.has_contender(position) {
+    if succeeds and scorer.has_contender(position) and sieve.passes(position) {
       leaders.account_for(position, score_at(plan, lists, position))
     }
   }
 
   claim every found in leaders.matches() {
-    (old leaders).matches().has(found) or is_true(found, plan, lists)
+    (old leaders).matches().has(found)
+      or (is_true(found, plan, lists) and sieve.passes(found.formula))
   }
 
   claim every position: Formula {

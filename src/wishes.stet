@@ -1,7 +1,7 @@
 // Reads a wish list, such as "plenty of vetiver, some iris and a trace of smoke" or "rose=7 oud=2".
 // It can have conditions anywhere among its wishes, such as "no musk" or "at most 120 iris".
 
-import ./condition { Condition, Range }
+import ./condition { Condition, Range, meets }
 import ./formula { max_strength }
 import ./plan { Plan, Weight, WeightOrZero, max_weight }
 
@@ -9,9 +9,30 @@ import ./plan { Plan, Weight, WeightOrZero, max_weight }
 // `range` is what they allow, if it has any.
 pub data Wish { ingredient: Text, weight: WeightOrZero, range: Range? = none }
 
+spec fn Wish.allows(self, strength: u8) -> Bool {
+  if @range is some(range) { range.least <= strength <= range.most } else { true }
+}
+
 pub fn plan_for(wish_list: [Wish]) -> Plan {
+  // The search strikes out just the formulas that the wish list does, and scores by its weights
+  // alone.
+  claim every strengths: List<u8> {
+    if strengths.size == wish_list.size {
+      meets(strengths, result.conditions)
+        == every i, wish in wish_list { wish.allows(strengths[i]) }
+    }
+  }
+
+  claim result.weights == wish_list.map(wish => wish.weight)
+
   var conditions = List<Condition>()
   for number, wish in wish_list {
+    invariant every strengths: List<u8> {
+      if strengths.size == wish_list.size {
+        meets(strengths, conditions) == every i in 0..number { wish_list[i].allows(strengths[i]) }
+      }
+    }
+
     if wish.range is some(range) { conditions.push(Condition { wish: number, range }) }
   }
 
@@ -72,8 +93,16 @@ Mistake is Shown {
 
 const present: Range = Range { least: 1 }
 
+spec fn Wish.is_possible(self) -> Bool {
+  if @range is some(range) {
+    range.least <= range.most and (@weight == 0 or range.most >= 1)
+  } else {
+    true
+  }
+}
+
 // One condition, as it was written.
-data Clause { ingredient: Text, range: Range }
+data Clause { ingredient: Text, range: Range } where range.least <= range.most
 
 // `known` has the names of the ingredients that can be asked for. The wishes come first, and then
 // the ingredients that have only conditions, in the order first named. `needs_all` adds `must have`
@@ -86,11 +115,19 @@ pub fn parse(text: Str, known: [Text], needs_all: Bool = false) -> List<Wish> fa
   // A repeated ingredient would count twice, and could take a score past its tier's bound.
   claim if succeeds { result.all_distinct(wish => wish.ingredient) }
 
+  // There's something to rank by, and nothing is asked that no strength could give.
+  claim if succeeds {
+    result[0].weight > 0 and every wish in result { wish.is_possible() }
+  }
+
   var wishes = List<Wish>(), clauses = List<Clause>(), amount: Amount? = none
   spaced = text.lower_ascii().replace(",", " and ")
   words = spaced.words().filter(word => word != "a" and word != "of")
   var at = 0
   while words.get(at) is some(word) {
+    invariant every clause in clauses { known.has(clause.ingredient) }
+    invariant every wish in wishes { known.has(wish.ingredient) and wish.range is none }
+
     at += 1
     next_amount = amounts.first_where(entry => entry.word == word)
     if word == "and" or next_amount is not none or opens_condition(word) {
@@ -119,7 +156,13 @@ pub fn parse(text: Str, known: [Text], needs_all: Bool = false) -> List<Wish> fa
     }
   }
 
-  for clause in clauses { impose(clause, edit wishes) }
+  for clause in clauses {
+    invariant every wish in wishes { known.has(wish.ingredient) and wish.is_possible() }
+    invariant wishes.all_distinct(wish => wish.ingredient)
+
+    impose(clause, edit wishes)
+  }
+
   if wishes.is_empty() { fail :empty }
   if wishes[0].weight == 0 { fail :only_conditions }
   wishes
@@ -149,8 +192,32 @@ fn strength_of(digits: Str) -> u8 fails Mistake {
   u8.of(number) else fail :bad_number
 }
 
+spec fn allows(wishes: [Wish], ingredient: Str, strength: u8) -> Bool {
+  every wish in wishes { wish.ingredient != ingredient or wish.allows(strength) }
+}
+
 // Narrows what the wish list allows of an ingredient.
 fn impose(clause: Clause, edit wishes: List<Wish>) fails Mistake {
+  // A condition never changes a score, since it changes no weight, and brings none of its own.
+  claim wishes.size >= old wishes.size and every i, wish in wishes {
+    if i < old wishes.size {
+      wish.ingredient == (old wishes)[i].ingredient and wish.weight == (old wishes)[i].weight
+    } else {
+      wish.ingredient == clause.ingredient and wish.weight == 0
+    }
+  }
+
+  // It applies along with all those before it, and to its own ingredient alone.
+  claim every name: Text {
+    every strength: u8 {
+      if succeeds {
+        allows(wishes, name, strength)
+          == (allows(old wishes, name, strength)
+            and (name != clause.ingredient or clause.range.least <= strength <= clause.range.most))
+      }
+    }
+  }
+
   Clause { ingredient, range } = clause
   at = wishes.find_where(wish => wish.ingredient == ingredient) else {
     wishes.push(Wish { ingredient, weight: 0, range })

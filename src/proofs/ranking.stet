@@ -80,15 +80,20 @@ proof fn once_is_distinct(matches: [Match]) {
   }
 }
 
-proof fn full_are_best(leaders: Leaders, everyone: [Match], wish_count: Int) {
-  require is_everyone(everyone, everyone.size, wish_count), leaders.are_best_of(everyone)
+proof fn unfilled_are_best(leaders: Leaders, everyone: [Match]) {
+  require everyone.all_distinct(found => Int(found.formula)), leaders.are_best_of(everyone)
   require leaders.matches().size >= leaders.places
+    or every found in everyone { found.score > leaders.floor }
   claim are_best(leaders.matches(), everyone, leaders.places)
 
   spec best = leaders.matches()
   once_is_distinct(best)
 
-  pigeonhole_in_range(best, found => Int(found.formula), 1, everyone.size + 1)
+  pigeonhole(best, found => found, everyone)
+  if best.size < leaders.places {
+    prove every rival in everyone { best.has(rival) }
+    pigeonhole(everyone, rival => rival, best)
+  }
 }
 
 proof fn filled_up_to(
@@ -98,7 +103,7 @@ proof fn filled_up_to(
   wish_count: Int,
   end: Int,
 ) {
-  require is_everyone(everyone, everyone.size, wish_count), leaders.are_best_of(everyone)
+  require leaders.floor == 0, leaders.can_rank(everyone, everyone.size, wish_count)
   require leaders.matches().size < leaders.places,
     is_filled(best, leaders.matches(), end, wish_count)
   require 0 <= end <= everyone.size,
@@ -124,7 +129,7 @@ proof fn filled_up_to(
 }
 
 proof fn filled_are_best(leaders: Leaders, best: [Match], everyone: [Match], wish_count: Int) {
-  require is_everyone(everyone, everyone.size, wish_count), leaders.are_best_of(everyone)
+  require leaders.floor == 0, leaders.can_rank(everyone, everyone.size, wish_count)
   require leaders.matches().size < leaders.places
   require any end in 0..everyone.size + 1 {
     is_filled(best, leaders.matches(), end, wish_count)

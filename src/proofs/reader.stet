@@ -103,10 +103,6 @@ proof fn lists_are_sound(
     strengths_at(lists, position) == stock.strengths(wished, position)
   }
 
-  claim every position: Formula {
-    position < stock.formulas.size or wand.score_at(plan, lists, position) == 0
-  }
-
   prove every position: Formula {
     strengths_at(lists, position) == stock.strengths(wished, position)
   }
@@ -119,16 +115,18 @@ spec fn Stock.has_best(self, matches: [Match], wished: [Size], plan: Plan, goal:
     found.formula < @formulas.size
       and found.strengths == @strengths(wished, found.formula)
       and found.score == plan.score(found.strengths)
+      and meets(found.strengths, plan.conditions)
   })
     and (every position: Formula { times_listed(matches, position) <= 1 })
     and every position in 0..@formulas.size {
-      accounts_for(
-        matches,
-        goal.places,
-        goal.floor,
-        position,
-        plan.score(@strengths(wished, position)),
-      )
+      not meets(@strengths(wished, position), plan.conditions)
+        or accounts_for(
+          matches,
+          goal.places,
+          goal.floor,
+          position,
+          plan.score(@strengths(wished, position)),
+        )
     }
 }
 
@@ -210,13 +208,15 @@ proof fn names_keep_order(
 
   prove every position, formula in stock.formulas {
     times_listed(matches, formula) <= 1
-      and accounts_for(
-        matches,
-        goal.places,
-        goal.floor,
-        formula,
-        plan.score(stock.strengths(wished, position)),
-      )
+      and if meets(stock.strengths(wished, position), plan.conditions) {
+        accounts_for(
+          matches,
+          goal.places,
+          goal.floor,
+          formula,
+          plan.score(stock.strengths(wished, position)),
+        )
+      }
   } by {
     ties_go_alike(
       matches,

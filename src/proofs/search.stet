@@ -10,14 +10,14 @@ spec fn times_due(waiting: [Size], wave: [Job], number: Int) -> Int {
 // Whether the leaders are the best of all the segments but those that are due, and no job's floor
 // could lose a winner.
 spec fn Collection.is_led_by(self, leaders: Leaders, waiting: [Size], wave: [Job]) -> Bool {
-  leaders.floor == 0
-    and (every number: Int { times_due(waiting, wave, number) <= 1 })
-    and (every found in leaders.matches() { @everyone.has(found) })
+  (every number: Int { times_due(waiting, wave, number) <= 1 })
+    and (every found in leaders.matches() { @everyone.has(found) and @allows(found) })
     and (every formula: Formula {
       times_listed(leaders.matches(), formula) <= 1 - times_due(waiting, wave, @home(formula))
     })
     and (every rival in @everyone {
       times_due(waiting, wave, @home(rival.formula)) > 0
+        or not @allows(rival)
         or leaders.account_for(rival.formula, rival.score)
     })
     and every job in wave { @is_safe_floor(leaders, job.number, job.floor) }
@@ -25,7 +25,7 @@ spec fn Collection.is_led_by(self, leaders: Leaders, waiting: [Size], wave: [Job
 
 spec fn Collection.is_safe_floor(self, leaders: Leaders, number: Int, floor: Int) -> Bool {
   every rival in @everyone {
-    if @home(rival.formula) == number and rival.score <= floor {
+    if @home(rival.formula) == number and @allows(rival) and rival.score <= floor {
       leaders.account_for(rival.formula, rival.score)
     }
   }
@@ -75,4 +75,21 @@ proof fn job_is_done(
   require all.has_best(offered, job.number, Goal { places: before.places, floor: job.floor })
 
   claim all.is_led_by(leaders, waiting, wave[1..])
+}
+
+proof fn qualifiers_are_led(
+  all: Collection,
+  request: Request,
+  prospects: [Prospect],
+  leaders: Leaders,
+) {
+  require all.fits(request, prospects),
+    all.is_led_by(leaders, [], []),
+    leaders.floor == request.plan.floor()
+  claim leaders.can_rank(all.qualifiers(), request.formula_count, request.plan.weights.size)
+
+  prove all.everyone.all_distinct(found => Int(found.formula))
+  prove all.qualifiers().all_distinct(found => Int(found.formula))
+
+  if all.conditions.size == 0 { prove all.qualifiers() == all.everyone }
 }

@@ -10,16 +10,21 @@ spec fn are_next_after(cursors: [Cursor], plan: Plan, lists: [PostingList], star
   }
 }
 
-// Whether the leaders are true, and each is a different formula from before `end`.
-spec fn are_true(leaders: Leaders, plan: Plan, lists: [PostingList], end: Int) -> Bool {
-  (every found in leaders.matches() { is_true(found, plan, lists) }) and every position: Formula {
-    times_listed(leaders.matches(), position) <= Int(position < end)
-  }
+// Whether the leaders are true, and each is a different formula from before `end` that qualifies.
+spec fn are_true(leaders: Leaders, plan: Plan, sieve: Sieve, end: Int) -> Bool {
+  (every found in leaders.matches() {
+    is_true(found, plan, sieve.lists) and sieve.passes(found.formula)
+  })
+    and every position: Formula {
+      times_listed(leaders.matches(), position) <= Int(position < end)
+    }
 }
 
-spec fn are_settled(leaders: Leaders, plan: Plan, lists: [PostingList], end: Int) -> Bool {
+spec fn are_settled(leaders: Leaders, plan: Plan, sieve: Sieve, end: Int) -> Bool {
   every position in 0..end {
-    leaders.account_for(position, score_at(plan, lists, position))
+    if sieve.passes(position) {
+      leaders.account_for(position, score_at(plan, sieve.lists, position))
+    }
   }
 }
 
@@ -103,18 +108,21 @@ proof fn nothing_before_pivot(
   leaders: Leaders,
   cursors: [Cursor],
   plan: Plan,
-  lists: [PostingList],
+  sieve: Sieve,
   start: Int,
   pivot: Int,
   threshold: Int,
 ) {
+  spec lists = sieve.lists
+
   require are_next_after(cursors, plan, lists, start), every list in lists { list.is_sound() }
-  require are_settled(leaders, plan, lists, start),
+  require are_settled(leaders, plan, sieve, start),
     settles(threshold, leaders, start),
     0 <= start,
     pivot <= past_end
   require every position in 0..pivot { most_at(cursors, position) <= threshold }
-  claim are_settled(leaders, plan, lists, pivot)
+
+  claim are_settled(leaders, plan, sieve, pivot)
 
   prove every position in start..pivot { 0 <= score_at(plan, lists, position) <= threshold } by {
     held_is_score(cursors, plan, lists, start, position)
@@ -133,15 +141,18 @@ proof fn nothing_in_blocks(
   leaders: Leaders,
   cursors: [Cursor],
   plan: Plan,
-  lists: [PostingList],
+  sieve: Sieve,
   pivot: Int,
   end: Int,
   threshold: Int,
 ) {
+  spec lists = sieve.lists
+
   require are_next_after(cursors, plan, lists, pivot), end <= past_end
-  require are_settled(leaders, plan, lists, pivot), settles(threshold, leaders, pivot)
+  require are_settled(leaders, plan, sieve, pivot), settles(threshold, leaders, pivot)
   require every position in pivot..end { held_at(cursors, position) <= threshold }
-  claim are_settled(leaders, plan, lists, end)
+
+  claim are_settled(leaders, plan, sieve, end)
 
   prove every position in pivot..end { 0 <= score_at(plan, lists, position) <= threshold } by {
     held_is_score(cursors, plan, lists, pivot, position)
