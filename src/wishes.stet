@@ -27,12 +27,6 @@ pub fn plan_for(wish_list: [Wish]) -> Plan {
 
   var conditions = List<Condition>()
   for number, wish in wish_list {
-    invariant every strengths: List<u8> {
-      if strengths.size == wish_list.size {
-        meets(strengths, conditions) == every i in 0..number { wish_list[i].allows(strengths[i]) }
-      }
-    }
-
     if wish.range is some(range) { conditions.push(Condition { wish: number, range }) }
   }
 
@@ -126,7 +120,6 @@ pub fn parse(text: Str, known: [Text], needs_all: Bool = false) -> List<Wish> fa
   var at = 0
   while words.get(at) is some(word) {
     invariant every clause in clauses { known.has(clause.ingredient) }
-    invariant every wish in wishes { known.has(wish.ingredient) and wish.range is none }
 
     at += 1
     next_amount = amounts.first_where(entry => entry.word == word)
@@ -158,7 +151,6 @@ pub fn parse(text: Str, known: [Text], needs_all: Bool = false) -> List<Wish> fa
 
   for clause in clauses {
     invariant every wish in wishes { known.has(wish.ingredient) and wish.is_possible() }
-    invariant wishes.all_distinct(wish => wish.ingredient)
 
     impose(clause, edit wishes)
   }

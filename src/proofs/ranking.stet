@@ -90,10 +90,7 @@ proof fn unfilled_are_best(leaders: Leaders, everyone: [Match]) {
   once_is_distinct(best)
 
   pigeonhole(best, found => found, everyone)
-  if best.size < leaders.places {
-    prove every rival in everyone { best.has(rival) }
-    pigeonhole(everyone, rival => rival, best)
-  }
+  if best.size < leaders.places { pigeonhole(everyone, rival => rival, best) }
 }
 
 proof fn filled_up_to(

@@ -87,9 +87,4 @@ proof fn qualifiers_are_led(
     all.is_led_by(leaders, [], []),
     leaders.floor == request.plan.floor()
   claim leaders.can_rank(all.qualifiers(), request.formula_count, request.plan.weights.size)
-
-  prove all.everyone.all_distinct(found => Int(found.formula))
-  prove all.qualifiers().all_distinct(found => Int(found.formula))
-
-  if all.conditions.size == 0 { prove all.qualifiers() == all.everyone }
 }
