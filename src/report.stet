@@ -131,6 +131,9 @@ pub fn ranking(wish_list: [Wish], matches: [Match]) -> Text {
   line_size = bytes.size
   bytes.grow_by(matches.size * line_size, ' ')
   for i, found in matches {
+    // Sorting has left the matches' strengths scattered through memory.
+    if matches.get(i + 8) is some(later) { later.strengths.prefetch(0) }
+
     edit line = bytes.chunk(i + 1, line_size)
     write_number(i + 1, edit line[..u64(i + 1).ilog10() + 1])
     write_number(found.formula, edit line[..ends[1]])
