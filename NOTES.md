@@ -1,7 +1,7 @@
 # Notes
 
 ## Open questions about the spec
-None.
+- Is it all right that package.stet now says `may edit anything`? INDEX.old isn't on the command line, and a limit can't name a file beside an argument. The narrower `may edit args, .` would refuse `--backup` outside the working folder.
 
 ## Rules that must always hold
 1. I get exactly the ranking that scoring every formula, and striking out those that break a condition, would give. A tie goes to the earlier formula.
@@ -9,9 +9,11 @@ None.
 3. A truncated or damaged index never gives me a wrong answer, or a crash. It never gets a formula past a condition, or hides one that meets them all. It's refused before anything is printed.
 4. Each contribution that I'm shown is my weight times that ingredient's strength in the formula, and they add up to its score.
 5. A block that's reported as never unpacked really wasn't, for a wish or for a condition.
-6. A build that fails or is interrupted leaves the index that I had.
+6. A build that fails or is interrupted leaves the index that I had. With `--backup` too, it stays at INDEX until the new one is complete.
 7. An index that an earlier version saved still gives me the same answers, and takes conditions too.
 8. A condition never changes a formula's score.
+9. The file that `--backup` keeps as INDEX.old is, byte for byte, the one that was at INDEX.
+10. The new index is the same with `--backup` as without it.
 
 ## Other rules
 - A search doesn't have to notice damage that can't affect it. Every command checks the file's size, its header, its directory and every other part that it uses. `find` uses the lists of the ingredients that wishes or conditions name, in the segments that could hold a winner, and `show` uses the lists in its formula's segment. Damage elsewhere can't change their answers, and is refused by the first command that uses that part, and by `check`. In an index of format 1, `find` checks each named ingredient's whole list, and `show` checks every list.
@@ -21,7 +23,11 @@ None.
 - Formulas are numbered from 1. With the same seed, a smaller collection is the start of a larger one.
 - An index holds at most 4,294,967,295 formulas, since their numbers have 32 bits. It takes about 23 bytes a formula on disk.
 - A build into /dev/null makes the index and keeps none of it.
-- A build that's killed can leave a hidden, partial file beside the index. The next build of that index clears it away.
+- A build that's killed can leave a hidden, partial file beside the index. The next build of that index clears it away. If it was a partial backup, the next build that keeps one does.
+- An earlier INDEX.old is replaced only once the new index is complete. If a build fails or is killed between that and its last step, INDEX and INDEX.old are both the index that I had.
+- If the file at INDEX can't be kept, the build exits with 3 and leaves it there. That's so if INDEX.old is a folder, a pipe or a device. A read-only index is refused with `--backup`, as it is without.
+- If INDEX is a symbolic link, a build replaces the file that it leads to, and `--backup` keeps a copy of that file beside the link. That's refused if INDEX.old leads to the same place. Any other link at INDEX.old is replaced, and what it led to is left alone.
+- Two builds with `--backup` take turns to finish, so the later one keeps the earlier one's index. A build without it never waits, so its index isn't kept if it lands just as the other is finishing.
 - A weight is at most 1,000,000,000,000, so that every score fits in 64 bits.
 - A wish list can be in any letter case. It's refused if it wishes for an ingredient twice, or names one that the index doesn't have.
 - A comma or `and` can't come inside a condition, just as it can't follow an amount. So `no, musk` is unfinished, and `no musk and rose` wishes for rose.
