@@ -1,25 +1,62 @@
 // Saves and reads index files. layout.stet says what's in them.
 
 import file_changes
+import file_details
 import io
+import system { Setting }
 import ./indexer { Order, Progress }
 import ./layout { Refusal }
 
+pub data Saved { progress: Progress, has_kept_previous: Bool = false }
+
 // Builds an index, writing it as it goes, and then replaces the file in one step.
-pub fn save(path: Path, order: Order) -> Progress {
+pub fn save(index: Setting, order: Order, wants_backup: Bool) -> Saved {
+  path: Path = "{index}"
+
   // A writer refuses anything that isn't a file, but /dev/null is a way to time a build.
   if is_dev_null(path) {
-    return indexer.run(order, _ => {})
+    return Saved { progress: indexer.run(order, _ => {}) }
   }
 
-  var progress = Progress.new()
+  var progress = Progress.new(), has_kept_previous = false
   file_changes.save_by_writer(path, (edit output) => {
     output.add(order.encode_front(progress))
     progress = indexer.run(order, bytes => output.add(bytes))
     output.rewrite(0, order.encode_front(progress))
+
+    if wants_backup and has_file_to_keep(index) {
+      // A full disk may only show here, and mustn't cost the earlier backup.
+      output.sync()
+      keep(index)
+      has_kept_previous = true
+    }
   })
 
-  progress
+  Saved { progress, has_kept_previous }
+}
+
+pub fn backup_name(index: Setting) -> Setting { "{index}.old" }
+
+fn has_file_to_keep(index: Setting) -> Bool { io.stat("{index}")?.kind == :file }
+
+// Gives the file a second name, in place of any earlier backup. Moving it would leave no index if
+// the build then failed.
+fn keep(index: Setting) {
+  partial = partial_backup(index)
+  io.remove(partial)
+  file_details.make_hard_link("{index}", partial)
+  io.rename(partial, "{backup_name(index)}")
+
+  // A rename does nothing if both names are already the same file.
+  io.remove(partial)
+}
+
+// A hidden name beside the index. It's the same for every build of that index, so that one can
+// clear away what another left, and it fits however long the index's own name is.
+fn partial_backup(index: Setting) -> Path {
+  path: Path = "{index}"
+  name = path.name() else panic("a file has a name")
+  "{index.parent_folder()}/.partial-backup-{layout.checksum_of(name.bytes)}"
 }
 
 fn is_dev_null(path: Path) -> Bool {

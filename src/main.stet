@@ -3,7 +3,7 @@
 
 import cli
 import io
-import system
+import system { Setting }
 import ./formula { Formula }
 import ./catalog
 import ./index as indexes
@@ -17,7 +17,9 @@ import ./wishes { Mistake }
 // Ranks generated fragrance formulas against a wish list, such as "rose=7 oud=2" or
 // "plenty of vetiver, some iris, a little oud and a trace of smoke".
 type Command =
-  | build(index: cli.File, Build)  // generate formulas and save their index
+  // generate formulas and save their index
+  // With --backup, the previous index is kept as INDEX.old.
+  | build(index: cli.File, Build)
   // list the best formulas for a wish list
   // Conditions can go anywhere among the wishes. They add nothing to a score,
   // and only formulas that meet them all are ranked. The strength has to be:
@@ -32,6 +34,7 @@ type Command =
 data Build {
   formulas: Formula = 10_000_000,  // how many formulas to generate
   seed: u64 = 1,                   // the same seed gives the same formulas
+  backup: Bool,                    // keep the file at INDEX as INDEX.old, replacing any earlier one
   quiet: Bool,                     // print nothing but errors
 }
 
@@ -47,11 +50,15 @@ Command is cli.Cli
 Build is cli.Cli
 Find is cli.Cli
 
-fn build(path: Path, options: Build) -> Text {
+fn build(index: Setting, options: Build) -> Text {
   order = indexer.Order { seed: options.seed, formula_count: options.formulas }
-  made = index_file.save(path, order)
+  saved = index_file.save(index, order, options.backup)
   if options.quiet { return "" }
-  report.built(options.formulas, made.counts.sum(counts => counts.postings), order.file_size(made))
+
+  posting_count = saved.progress.counts.sum(counts => counts.postings)
+  summary = report.built(options.formulas, posting_count, order.file_size(saved.progress))
+  if not saved.has_kept_previous { return summary }
+  summary + report.kept(index_file.backup_name(index))
 }
 
 fn find(path: Path, words: [Text], options: Find) -> Text {
@@ -89,7 +96,7 @@ fn timed<E>(is_quiet: Bool, work: fn() -> Text fails E) -> Text {
 // Returns all of the output, so that nothing is printed from an index that's then refused.
 fn run(command: Command) -> Text {
   match command {
-    :build(index, options) => timed(options.quiet, () => build(index.path(), options))
+    :build(index, options) => timed(options.quiet, () => build(index.setting(), options))
     :find(index, words, options) => timed(options.quiet, () => find(index.path(), words, options))
     :show(index, formula) => show(index.path(), formula)
     :ingredients(index) => report.ingredients(indexes.open(index.path()).contents)

@@ -613,3 +613,87 @@ test "a reader that goes away ends the tool with 141" with scenarios {
     expect process.wait_for_exit(1m) == 141
   })
 }
+
+test "--backup keeps one step back, and a build without it leaves that alone" with scenarios {
+  brief = "plenty of vetiver, some iris, no musk --top 3 --quiet"
+  scenarios.run(main, autostart: false, () => {
+    expect run_command("build spring.idx --formulas 3000 --seed 7 --backup --quiet")
+      == CommandResult {}
+    expect run_command("check spring.idx.old")
+      == failure(3, "\"spring.idx.old\": no such file or folder")
+
+    for options in ["--formulas 5000 --seed 8", "--formulas 1000 --seed 9"] {
+      expect run_command("build spring.idx {options} --backup --quiet") == CommandResult {}
+    }
+
+    expect run_command("find spring.idx {brief}") == CommandResult {
+      stdout: """
+        rank  formula  score         vetiver            iris
+        1         791   1608  8 x 201 = 1608               -
+        2         310   1564  8 x 162 = 1296  4 x  67 =  268
+        3         754   1056  8 x 132 = 1056               -
+
+        """,
+    }
+
+    expect run_command("build spring.idx --formulas 200 --seed 10 --quiet") == CommandResult {}
+    expect run_command("find spring.idx.old {brief}") == CommandResult {
+      stdout: """
+        rank  formula  score         vetiver            iris
+        1        1216   1736  8 x 217 = 1736               -
+        2        1876   1684  8 x 191 = 1528  4 x  39 =  156
+        3        4825   1664  8 x 208 = 1664               -
+
+        """,
+    }
+  })
+}
+
+test "any file is kept byte for byte, and the new index is the same as without --backup"
+    with scenarios {
+  previous: List<u8> = each(index_of_format_1(), copy saved_earlier, copy "no index".bytes, [])
+  with_index(() => {
+    write_file("other", previous)
+    _ = untimed("build other --formulas 300 --backup")
+    expect bytes_of("other.old") == previous
+    expect bytes_of("other") == bytes_of("index")
+  })
+}
+
+test "a line names the backup by the path that was given, if a file was kept" with scenarios {
+  path = each("spring.idx", "./shelf//spring", "shelf/../spring.old", "/tmp/spring")
+  indexed = "Indexed 300 formulas: 3,602 postings in 40,570 bytes.\n"
+  with_index(() => {
+    write_file("shelf/brief.txt", "rose")
+    expect untimed("build {path} --formulas 300 --backup") == indexed
+    expect untimed("build {path} --formulas 300 --backup")
+      == "{indexed}Kept the previous index as {path}.old.\n"
+    expect run_command("check {path}.old") == run_command("check index")
+    expect untimed("build /dev/null --formulas 300 --backup") == indexed
+  })
+}
+
+test "with nothing to keep, --backup leaves an earlier backup alone" with scenarios {
+  with_index(() => {
+    write_file("other.old", "earlier")
+    _ = untimed("build other --formulas 300 --backup")
+    expect bytes_of("other") == bytes_of("index")
+    expect bytes_of("other.old") == "earlier".bytes
+  })
+}
+
+test "--backup never moves a folder" with scenarios {
+  with_index(() => {
+    write_file("shelf/brief.txt", "plenty of rose\n")
+    expect run_command("build shelf --formulas 10 --backup")
+      == failure(3, "\"shelf\": it's a folder")
+    expect bytes_of("shelf/brief.txt") == "plenty of rose\n".bytes
+  })
+}
+
+test "the help explains --backup" with scenarios {
+  with_index(() => {
+    help = run_command(each("--help", "build --help")).stdout
+    expect help.contains("--backup") and help.contains("INDEX.old")
+  })
+}

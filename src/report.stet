@@ -20,6 +20,8 @@ pub fn built(formula_count: Size, posting_count: Size, file_size: Size) -> Text 
     + "{counted(posting_count, "posting")} in {counted(file_size, "byte")}.\n"
 }
 
+pub fn kept(path: Str) -> Text { "Kept the previous index as {path}.\n" }
+
 pub fn took(elapsed: Duration) -> Text { "Took {elapsed.ms().with_commas()} ms.\n" }
 
 pub fn checked(contents: Contents) -> Text {

@@ -30,6 +30,10 @@ mkfifo pipe
 ln -s folder link
 for path in pipe /dev/zero missing/index index/inner link folder; do
   expect_exit 3 timeout 10 "$PROGRAM" build $path --formulas 4294967295
+  mv err plain_err
+  expect_exit 3 timeout 10 "$PROGRAM" build $path --formulas 4294967295 --backup
+  cmp err plain_err
+  test ! -e $path.old
 done
 expect_text err "it's a folder"
 
@@ -63,3 +67,10 @@ for cores in 1 4; do
 done
 cmp index1 index4
 cmp found1 found4
+
+# The program's limits have to allow a backup outside the working folder.
+cp index previous
+(cd folder && expect_exit 0 "$PROGRAM" build ../index --formulas 2000000 --backup)
+expect_text folder/out 'Kept the previous index as ../index.old.'
+cmp index.old previous
+cmp index index1
