@@ -20,6 +20,9 @@ pub fn save(index: Setting, order: Order, wants_backup: Bool) -> Saved {
 
   var progress = Progress.new(), has_kept_previous = false
   file_changes.save_by_writer(path, (edit output) => {
+    // Refuse a backup that can't be made before any formula is.
+    if wants_backup and has_file_to_keep(index) { check_backup_name(index) }
+
     output.add(order.encode_front(progress))
     progress = indexer.run(order, bytes => output.add(bytes))
     output.rewrite(0, order.encode_front(progress))
@@ -39,16 +42,44 @@ pub fn backup_name(index: Setting) -> Setting { "{index}.old" }
 
 fn has_file_to_keep(index: Setting) -> Bool { io.stat("{index}")?.kind == :file }
 
+fn is_link(path: Path) -> Bool { io.stat_no_follow(path)?.kind == :link }
+
+// Fails if the backup's name is taken by something that mustn't be replaced.
+fn check_backup_name(index: Setting) {
+  path: Path = "{index}"
+  backup: Path = "{backup_name(index)}"
+  earlier = io.stat_no_follow(backup) else return
+  if earlier.kind == :folder { fail io.error(backup, :is_folder) }
+  if earlier.kind is not :file | :link { fail io.error(backup, :not_file) }
+
+  // The new index goes where the link leads, which would be over the file that was just kept.
+  if is_link(path)
+      and io.is_same_file(path, backup)
+      and io.real_path(path) == io.real_path(backup) {
+    fail io.error(path, :link)
+  }
+}
+
 // Gives the file a second name, in place of any earlier backup. Moving it would leave no index if
 // the build then failed.
 fn keep(index: Setting) {
   partial = partial_backup(index)
   io.remove(partial)
-  file_details.make_hard_link("{index}", partial)
+  link_or_copy("{index}", partial)
   io.rename(partial, "{backup_name(index)}")
 
   // A rename does nothing if both names are already the same file.
   io.remove(partial)
+}
+
+fn link_or_copy(from: Path, to: Path) {
+  // A hard link to a symbolic one would lead to the new index.
+  if is_link(from) { return file_details.copy_new(from, to) }
+
+  // Some disks, such as FAT, have no hard links.
+  file_details.make_hard_link(from, to) catch io.Error { reason: :unsupported | :denied, .. } {
+    file_details.copy_new(from, to)
+  }
 }
 
 // A hidden name beside the index. It's the same for every build of that index, so that one can

@@ -1,6 +1,6 @@
 // These tests run the real main on a simulated machine.
 import server/scenarios {
-  CommandResult, check_all_or_nothing, check_concurrent, read_file_bytes, run_command,
+  CommandResult, check_all_or_nothing, check_concurrent, main_host, read_file_bytes, run_command,
   start_command, write_file,
 }
 import ./directory as v2_directory
@@ -695,5 +695,25 @@ test "the help explains --backup" with scenarios {
   with_index(() => {
     help = run_command(each("--help", "build --help")).stdout
     expect help.contains("--backup") and help.contains("INDEX.old")
+  })
+}
+
+test "a backup is kept on a disk that has no hard links" with scenarios {
+  with_index(() => {
+    previous = bytes_of("index")
+    write_file("index.old", "earlier")
+    main_host().edit_disk((edit disk) => { disk.supports_links = false })
+    _ = untimed("build index --formulas 20 --backup")
+    expect bytes_of("index.old") == previous
+  })
+}
+
+test "a folder at the backup's name is refused, and the index stays" with scenarios {
+  with_index(() => {
+    previous = bytes_of("index")
+    write_file("index.old/brief.txt", "rose")
+    expect run_command("build index --formulas 20 --backup")
+      == failure(3, "\"index.old\": it's a folder")
+    expect bytes_of("index") == previous
   })
 }

@@ -74,3 +74,38 @@ cp index previous
 expect_text folder/out 'Kept the previous index as ../index.old.'
 cmp index.old previous
 cmp index index1
+
+# A link at INDEX stays, as it does without --backup, and the file that it led to is kept.
+cp previous folder/target
+ln -s folder/target linked
+expect_exit 0 "$PROGRAM" build linked --formulas 2000000 --backup
+test -L linked
+cmp linked.old previous
+cmp folder/target index1
+
+# A link at INDEX.old is replaced, even one to the index, and nothing is written through it.
+for make_link in 'ln -s index4' 'ln -s spring' 'ln -s nowhere' 'ln -s folder' 'ln spring'; do
+  rm -f spring spring.old
+  cp previous spring
+  $make_link spring.old
+  expect_exit 0 "$PROGRAM" build spring --formulas 10 --backup
+  test ! -L spring.old
+  cmp spring.old previous
+  cmp index4 index1
+done
+
+# A backup that can't be kept is refused before any formula is made.
+cp previous by_pipe
+mkfifo by_pipe.old
+cp previous by_folder
+mkdir by_folder.old
+cp previous back.old
+ln -s back.old back
+for path in by_pipe by_folder back; do
+  expect_exit 3 timeout 10 "$PROGRAM" build $path --formulas 4294967295 --backup
+  cmp $path previous
+done
+expect_text err link
+
+# No hidden file is left behind.
+test -z "$(ls -A | grep '^[.]')"
