@@ -18,6 +18,8 @@ pub fn save(index: Setting, order: Order, wants_backup: Bool) -> Saved {
     return Saved { progress: indexer.run(order, _ => {}) }
   }
 
+  // This is held until the new index is in place, so that the next build keeps that one.
+  var turn: io.Lock? = none
   var progress = Progress.new(), has_kept_previous = false
   file_changes.save_by_writer(path, (edit output) => {
     // Refuse a backup that can't be made before any formula is.
@@ -27,14 +29,16 @@ pub fn save(index: Setting, order: Order, wants_backup: Bool) -> Saved {
     progress = indexer.run(order, bytes => output.add(bytes))
     output.rewrite(0, order.encode_front(progress))
 
-    if wants_backup and has_file_to_keep(index) {
+    if wants_backup {
       // A full disk may only show here, and mustn't cost the earlier backup.
       output.sync()
-      keep(index)
-      has_kept_previous = true
+      turn = io.lock("{index.parent_folder()}/")
+      has_kept_previous = has_file_to_keep(index)
+      if has_kept_previous { keep(index) }
     }
   })
 
+  _ = take turn
   Saved { progress, has_kept_previous }
 }
 
@@ -64,7 +68,7 @@ fn check_backup_name(index: Setting) {
 // the build then failed.
 fn keep(index: Setting) {
   partial = partial_backup(index)
-  io.remove(partial)
+  io.remove(partial, durable: false)
   link_or_copy("{index}", partial)
   io.rename(partial, "{backup_name(index)}")
 

@@ -717,3 +717,48 @@ test "a folder at the backup's name is refused, and the index stays" with scenar
     expect bytes_of("index") == previous
   })
 }
+
+test "whatever fails during a build with --backup, the index that I had isn't lost" with scenarios {
+  has_links = each(true, false)
+  with_index(() => {
+    _ = untimed("build plain --formulas 20")
+    _ = untimed("build index.old --formulas 5")
+    (earlier, previous, built) = (bytes_of("index.old"), bytes_of("index"), bytes_of("plain"))
+    main_host().edit_disk((edit disk) => { disk.supports_links = has_links })
+    names = main_host().run_function(() => io.list_names("."))
+
+    outcome = simulate(() => run_command("build index --formulas 20 --backup"))
+
+    // These can be two names of one file, and `bytes_of` would find only one of them.
+    files = main_host().run_function(() => (io.read("index"), io.read("index.old")))
+    expect [(previous, earlier), (previous, previous), (built, previous)].has(files)
+    if outcome.exit_code == 0 { expect files == (built, previous) }
+
+    // The next build works, and clears away whatever was left.
+    _ = untimed("build index --formulas 20 --backup")
+    expect (bytes_of("index"), bytes_of("index.old")) == (built, files.0)
+    expect main_host().run_function(() => io.list_names(".")) == names
+  })
+}
+
+test "a build that fills the disk leaves both the index and its earlier backup" with scenarios {
+  with_index(() => {
+    previous = bytes_of("index")
+    write_file("index.old", "earlier")
+    main_host().edit_disk((edit disk) => { disk.free_bytes = 1000 })
+    expect run_command("build index --formulas 20 --backup").exit_code == 3
+    expect bytes_of("index") == previous
+    expect bytes_of("index.old") == "earlier".bytes
+  })
+}
+
+test "a build with --backup and another command act as if one ran after the other" with scenarios {
+  other = each("build index --formulas 9 --backup --quiet", "check index", "check index.old")
+  scenarios.run(main, autostart: false, () => {
+    // Start with neither file, or with both.
+    for count in 0..each(0, 2) { _ = untimed("build index --formulas {count} --backup") }
+    check_concurrent("build index --formulas 20 --backup --quiet", other, reads: [
+      "check index", "check index.old",
+    ])
+  })
+}
