@@ -11,6 +11,19 @@ pub data Saved { progress: Progress, has_kept_previous: Bool = false }
 
 // Builds an index, writing it as it goes, and then replaces the file in one step.
 pub fn save(index: Setting, order: Order, wants_backup: Bool) -> Saved {
+  // Nothing is kept unless that was asked for, or before the new index is on the disk.
+  claim before keep(_) { wants_backup and indexer.run returned _ }
+  claim before keep(_) { file_changes.Writer.sync returned _ }
+  claim never uses files except [
+    files.read,
+    io.lock,
+    keep,
+    file_changes.save_by_writer,
+    file_changes.Writer.add,
+    file_changes.Writer.rewrite,
+    file_changes.Writer.sync,
+  ]
+
   path: Path = "{index}"
 
   // A writer refuses anything that isn't a file, but /dev/null is a way to time a build.

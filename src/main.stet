@@ -95,6 +95,10 @@ fn timed<E>(is_quiet: Bool, work: fn() -> Text fails E) -> Text {
 
 // Returns all of the output, so that nothing is printed from an index that's then refused.
 fn run(command: Command) -> Text {
+  // Only a build changes any file.
+  claim never uses files except [files.read, index_file.save]
+  claim if command is not :build(_, _) { index_file.save never called }
+
   match command {
     :build(index, options) => timed(options.quiet, () => build(index.setting(), options))
     :find(index, words, options) => timed(options.quiet, () => find(index.path(), words, options))
