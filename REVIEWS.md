@@ -61,3 +61,62 @@ README.md, NOTES.md or the ticket allows each of these, or can be read to. I tri
 - **Size.** `--top 10000000` took 6 s and 1.3 GB. Building 4,294,967,295 formulas into /dev/null took 150 s.
 
 I didn't search an index of that size, since its 97 GB didn't fit on the disk. Nor did I try file permissions, since I ran as root.
+
+## 2027-01-06, a second review, at 47a2f3d
+I looked where the first review didn't, and again found no wrong ranking and no crash. I found four more bugs, all in `build --backup`, and numbered them on from those above. Only bug 5 loses data. The code hasn't changed, so bugs 1 to 4 are still open.
+
+### Bugs, worst first
+**5. If the index's folder is renamed during a build, and another takes its name, `--backup` replaces the index and doesn't keep it.** It's like bug 1, but it needs no link, so the warning in README.md doesn't cover it.
+
+    mkdir work
+    fragrance build work/i --formulas 1000
+    fragrance build work/i --formulas 100000000 --seed 2 --backup &
+    sleep 1; mv work archive; mkdir work; wait
+
+- Right: the index of 1,000 is still at archive/i, or is kept as a backup. The ticket's purpose is that a rebuild with `--backup` leaves "a way back".
+- Seen, in 4 runs of 4: it exits with 0, with no warning and no "Kept" line. archive/i has 100,000,000 formulas, work is empty, and there's no i.old anywhere.
+- If the folder that takes the name has its own i and i.old, two indexes are lost (3 runs of 3). archive/i is replaced as above, and the other folder's i.old is replaced by its i, which was never rebuilt. It prints "Kept the previous index as work/i.old." The same happens to `cur/i` if cur is a link to a folder, and is pointed at another.
+
+**6. A build with `--backup` never ends if it's run under a lock on its folder.** That's a usual way to keep scheduled jobs from overlapping.
+
+    fragrance build i --formulas 1000
+    flock . fragrance build i --formulas 2000 --backup
+
+- Right: it builds in a few milliseconds, as it does without `--backup`, or exits with 3. NOTES.md has it wait only for another build, and there's none.
+- Seen: it was still waiting when I stopped it after 150 s. All that it printed was "waiting for the lock on ./: end the run that has it…", with advice about WASI. The old index was unharmed.
+- It also waits under `flock -s`, and when there's nothing at INDEX, where the ticket says that "the build goes ahead as usual". A lock on a separate file works.
+
+**7. `--backup` fails in a folder that can be written but not listed, even with nothing to keep.** Run this without root's power to override permissions.
+
+    mkdir -m 333 d
+    fragrance build d/new --formulas 10 --backup
+
+- Right: it builds d/new, as it does without `--backup`. The ticket says "If there's nothing at INDEX yet, the build goes ahead as usual".
+- Seen: it prints `"d/": access is denied`, exits with 3 and saves no index.
+
+**8. If a link at INDEX leads through a link at INDEX.old, a build succeeds and leaves INDEX unusable.** It's an unlikely layout, and nothing is lost.
+
+    mkdir store
+    fragrance build store/x --formulas 1000
+    ln -s store i.old; ln -s i.old/x i
+    fragrance build i --formulas 2000 --backup
+    fragrance check i
+
+- Right: i is the new index, or the build is refused, as it is when i leads straight to i.old. The ticket has the new index built "in its place".
+- Seen: the build exits with 0, and `check` then prints `"i": it isn't a folder` and exits with 3. The new index is at store/x, and the old one at i.old.
+
+### For the owner to decide
+- **`rose, no musk and amber` ranks by amber.** Its best formula has amber at 244. NOTES.md says that this is meant, but a perfumer who wanted neither gets the opposite, with no warning. In the same way, `must have oud and tar` doesn't require tar, and `plenty of rose and iris` gives iris a weight of 1.
+- **`--backup` replaces a read-only INDEX.old.** The ticket says that an earlier one is replaced. But `chmod 444` protects INDEX from every build, and INDEX.old from `build INDEX.old`, so a user may trust it here too.
+
+### What I tried that held
+- **Other processors.** The index and the whole output, but for the time, were the same with AVX-512, with only AVX2, and in a copy that was made to see no AVX, with `STET_CORES` from 1 to 64. That covered 640 wish lists on 16 indexes, with seeds from the whole 64-bit range and sizes at the edges of batches and rounds. The rankings, and the counts that `ingredients` gives, matched a separate program that generates and scores every formula.
+- **Numbers past 2^31.** An index of 2,300,000,000 formulas (52 GB) took 73 s to build and 28 s to check. The top 200 for eight wish lists, and `ingredients`, matched that program, and `show` agreed for each winner past 2^31. The slowest search took 6 s.
+- **The report of blocks.** For 40 wish lists, I spoiled each named ingredient's blocks one at a time, and mended the checksums (14,327 files). In all 118 rows, the number of spoiled blocks that `find` didn't notice was exactly its "never unpacked", and none of those changed the answer.
+- **A file overwritten in place.** Of 2,460 commands that ran while `cp` and `dd` wrote one index over another, each refused the file or gave the answer of one of the two.
+- **Failing reads and writes.** About 200 runs with a read that failed or met an early end all exited with 3 or 1, and printed no answer. A full disk at each write or copy of a build with `--backup`, or a limit on file size, left INDEX and INDEX.old as they were, and no partial file.
+- **Permissions.** A read-only index or folder is refused, and a private index and its backup stay private.
+- **Backups.** Through a chain of links, through a link to another disk, of INDEX.old itself, of 16 indexes in one folder at once, by two first builds at once, and with INDEX moved away during the build.
+- **The command line and the output.** About 50 odd options and paths, a table of 4.8 GB, and a slow reader on a pipe that doesn't block.
+
+I didn't try format 1 again, a processor other than x86-64, or a network disk. The largest index that's allowed still hasn't been searched, since it doesn't fit on the disk.
