@@ -215,6 +215,65 @@ test "conditions that can't be met print only an error, which names the ingredie
   })
 }
 
+// Searches the 5,000 formulas of seed 3.
+fn find_in_brief(arguments: Str, check_outcome: fn(CommandResult)) {
+  scenarios.run(main, autostart: false, () => {
+    expect run_command("build brief.idx --formulas 5000 --seed 3 --backup --quiet")
+      == CommandResult {}
+    check_outcome(run_command("find brief.idx {arguments}"))
+  })
+}
+
+test "a bare ingredient that `and` joins to a condition is refused" with scenarios {
+  (arguments, ingredient) = each(
+    ("rose, no musk and amber", "amber"),
+    ("plenty of rose, Must Have oud, AND a saffron, some iris", "saffron"),
+    ("at most 10 of oakmoss and vetiver --all", "vetiver"),
+  )
+  find_in_brief(arguments, outcome => {
+    expect outcome.exit_code == 2 and outcome.stdout == ""
+    expect outcome.stderr.contains(ingredient)
+  })
+}
+
+test "an ingredient after a condition is accepted if it can only be read one way" with scenarios {
+  (brief, stdout) = each(
+    (
+      "rose, no musk and no amber",
+      """
+        rank  formula  score           rose
+        1        4815    228  1 x 228 = 228
+        2        4339    225  1 x 225 = 225
+        3        1712    223  1 x 223 = 223
+
+        """,
+    ),
+    (
+      "rose, no musk, amber",
+      """
+        rank  formula  score           rose          amber
+        1        1456    352  1 x 220 = 220  1 x 132 = 132
+        2        2025    289  1 x 235 = 235  1 x  54 =  54
+        3        4853    280  1 x  72 =  72  1 x 208 = 208
+
+        """,
+    ),
+    (
+      "no musk and a little rose and iris, at least 20 cedar and amber=1",
+      """
+        rank  formula  score           rose  iris          amber  cedar
+        1        1712    446  2 x 223 = 446     -              -    103
+        2        2579    427  2 x 185 = 370     -  1 x  57 =  57     72
+        3        4573    424  2 x 202 = 404     -  1 x  20 =  20     60
+
+        """,
+    ),
+  )
+  find_in_brief("{brief} --top 3 --quiet", outcome => {
+    expect outcome == CommandResult { stdout }
+  })
+}
+
 test "the report of blocks follows that line, with a row for each ingredient named" with scenarios {
   with_index(() => {
     expect untimed("find index no musk, at least 200 iris, rose, at most 9 rose") == """
