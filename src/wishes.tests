@@ -98,3 +98,53 @@ test "needing all the wishes is the same as writing `must have` for each" {
     == parse("{wishes} must have iris must have rose must have oud", catalog.names)
   expect parse("no musk", catalog.names, needs_all: true) fails Mistake.only_conditions
 }
+
+// What can be written before and after an ingredient's name, and what it then asks for.
+table Phrase | before: Str      | after: Str | meaning: Str {
+  bare       | ""               | ""         | "1"
+  weighted   | ""               | "=1"       | "1"
+  trace      | "a trace of "    | ""         | "1"
+  plenty     | "Plenty "        | ""         | "8"
+  no         | "no "            | ""         | "0[0,0]"
+  must_have  | "Must have a "   | ""         | "0[1,255]"
+  at_least   | "at least 0 "    | ""         | "0[0,255]"
+  at_most    | "at most 10 of " | ""         | "0[0,10]"
+}
+
+fn Phrase.is_condition(self) -> Bool { self is :no | :must_have | :at_least | :at_most }
+
+table Filler  | written: Str {
+  comma       | ","
+  conjunction | " And "
+  article     | " a "
+  preposition | " of "
+}
+
+type Fillers = List<Filler> where it.size <= 4
+type Brief = List<(Fillers, Phrase)> where it.size <= 6
+
+test "a wish list is read as written, unless `and` joins a bare ingredient to a condition" (
+  brief: Brief,
+) {
+  var text = "gunpowder", wished: List<Text> = ["gunpowder:1"], limited = List<Text>()
+  var in_doubt = List<Text>(), previous = Phrase.bare
+  for i, (fillers, phrase) in brief {
+    name = catalog.names[i]
+    for filler in fillers { text += filler.written }
+    text += " {phrase.before}{name}{phrase.after}"
+    if previous.is_condition() and fillers.has(:conjunction) and phrase is :bare {
+      in_doubt.push(name)
+    }
+
+    edit meanings = if phrase.is_condition() { limited } else { wished }
+    meanings.push("{name}:{phrase.meaning}")
+    previous = phrase
+  }
+
+  reading = asked(text) catch mistake { "refused: {mistake}" }
+  if in_doubt.first() is some(name) {
+    expect reading.starts_with("refused: {name} ")
+  } else {
+    expect reading == (wished + limited).join(" ")
+  }
+}
