@@ -14,6 +14,7 @@
 8. A condition never changes a formula's score.
 9. The file that `--backup` keeps as INDEX.old is, byte for byte, the one that was at INDEX.
 10. The new index is the same with `--backup` as without it.
+11. An ingredient that's joined to a condition by `and`, with no amount or weight, is never taken as a wish.
 
 ## Other rules
 - A search doesn't have to notice damage that can't affect it. Every command checks the file's size, its header, its directory and every other part that it uses. `find` uses the lists of the ingredients that wishes or conditions name, in the segments that could hold a winner, and `show` uses the lists in its formula's segment. Damage elsewhere can't change their answers, and is refused by the first command that uses that part, and by `check`. In an index of format 1, `find` checks each named ingredient's whole list, and `show` checks every list.
@@ -30,6 +31,6 @@
 - Two builds with `--backup` take turns to finish, so the later one keeps the earlier one's index. A build without it never waits, so its index isn't kept if it lands just as the other is finishing.
 - A weight is at most 1,000,000,000,000, so that every score fits in 64 bits.
 - A wish list can be in any letter case. It's refused if it wishes for an ingredient twice, or names one that the index doesn't have.
-- A comma or `and` can't come inside a condition, just as it can't follow an amount. So `no, musk` is unfinished, and `no musk and rose` wishes for rose.
+- A comma or `and` can't come inside a condition, just as it can't follow an amount. So `no, musk` is unfinished.
 - A condition that every strength meets, such as `at least 0 rose`, still counts as one. It gets its column, and the line that says how few formulas qualify. So do those that `--all` adds.
 - The report of blocks has a row for each ingredient that's named: the wishes, and then the others in the order first named. A block that's unpacked for both a wish and a condition counts once, and one that was never read counts as never unpacked. The shares are rounded down, and the report is the same on any number of cores.

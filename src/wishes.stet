@@ -57,6 +57,7 @@ pub type Mistake =
   | unfinished_condition(opening: Text)
   | bad_number
   | weighted_condition(word: Text)
+  | two_meanings(condition: Text, ingredient: Text)
   | impossible(ingredient: Text)
   | forbidden_wish(ingredient: Text)
 
@@ -79,6 +80,9 @@ Mistake is Shown {
       :bad_number => "\"at least\" and \"at most\" have to be followed by a whole number from 0 to {max_strength}"
       :weighted_condition(word) =>
         "a condition can't have an amount or a weight, such as \"{word}\""
+      :two_meanings(condition, ingredient) =>
+        "{ingredient} follows a condition and \"and\", so it can be read two ways. Write "
+          + "\"and {condition} {ingredient}\" for a condition, or \"and {ingredient}=1\" for a wish"
       :impossible(ingredient) => "no strength of {ingredient} could meet all of its conditions"
       :forbidden_wish(ingredient) => "{ingredient} is wished for, but its conditions forbid it"
     }
@@ -115,7 +119,7 @@ pub fn parse(text: Str, known: [Text], needs_all: Bool = false) -> List<Wish> fa
   }
 
   var wishes = List<Wish>(), clauses = List<Clause>(), amount: Amount? = none
-  spaced = text.lower_ascii().replace(",", " and ")
+  spaced = text.lower_ascii().replace(",", " , ")
   words = spaced.words().filter(word => word != "a" and word != "of")
   var at = 0
   while words.get(at) is some(word) {
@@ -123,7 +127,7 @@ pub fn parse(text: Str, known: [Text], needs_all: Bool = false) -> List<Wish> fa
 
     at += 1
     next_amount = amounts.first_where(entry => entry.word == word)
-    if word == "and" or next_amount is not none or opens_condition(word) {
+    if is_separator(word) or next_amount is not none or opens_condition(word) {
       if amount is some(unused) { fail :amount_alone(unused.word) }
       amount = next_amount
       if opens_condition(word) {
@@ -160,6 +164,8 @@ pub fn parse(text: Str, known: [Text], needs_all: Bool = false) -> List<Wish> fa
   wishes
 }
 
+fn is_separator(word: Str) -> Bool { word is "and" | "," }
+
 fn opens_condition(word: Str) -> Bool { word is "no" | "must" | "at" }
 
 // Returns the condition, and how many of the words after its opening belong to it.
@@ -173,10 +179,22 @@ fn read_condition(opening: Str, rest: [Str], known: [Text]) -> (Clause, Size) fa
   }
 
   word = rest.get(size) else fail :unfinished_condition(opening)
-  if word == "and" or opens_condition(word) { fail :unfinished_condition(opening) }
+  if is_separator(word) or opens_condition(word) { fail :unfinished_condition(opening) }
   if word.has('=') or amounts.any(entry => entry.word == word) { fail :weighted_condition(word) }
   if not known.any(name => name == word) { fail :unknown(word) }
+
+  // In "no musk and amber", the condition may or may not be meant for amber too.
+  if word_after_and(rest[size + 1..]) is some(next) and known.any(name => name == next) {
+    fail :two_meanings(([opening].list() + rest[..size]).join(" "), next)
+  }
+
   (Clause { ingredient: word, range }, size + 1)
+}
+
+// Returns the first word that isn't a separator, if an "and" comes before it.
+fn word_after_and(words: [Str]) -> Str? {
+  at = try words.find_where(word => not is_separator(word))
+  if words[..at].has("and") { words[at] } else { none }
 }
 
 fn strength_of(digits: Str) -> u8 fails Mistake {

@@ -49,7 +49,7 @@ test asked {
   "at most 7 iris, rose, some iris"                => "rose:1 iris:4[0,7]"
   "at least 9 tar no fig oud at most 9 tar no fig" => "oud:1 tar:0[9,9] fig:0[0,0]"
   "oud at most 5 oud at most 90 oud must have oud" => "oud:1[1,5]"
-  "no musk and rose"                               => "rose:1 musk:0[0,0]"
+  "no musk, rose"                                  => "rose:1 musk:0[0,0]"
 }
 
 test "a condition has to be finished" {
@@ -90,6 +90,21 @@ test "conditions that could be misread, or that nothing could meet, are refused"
   expect asked(each("musk no musk", "at most 0 musk some musk")) fails Mistake.forbidden_wish(
     "musk"
   )
+}
+
+test "the error for two meanings shows how to write each, and both are accepted" {
+  condition = each("no", "must have", "at least 20", "at most 10")
+  expect (asked("rose, {condition} of musk and amber") catch mistake { "{mistake}" })
+    == "amber follows a condition and \"and\", so it can be read two ways. Write "
+      + "\"and {condition} amber\" for a condition, or \"and amber=1\" for a wish"
+  expect asked("rose, {condition} musk and {condition} amber").contains("amber:0[")
+  expect asked("rose, {condition} musk and amber=1").contains("amber:1 ")
+}
+
+test "an ingredient has two meanings even if it's named elsewhere, but an unknown word has none" {
+  text = each("amber, no musk and amber", "no musk and amber, no amber", "no amber and amber")
+  expect asked(text) fails Mistake.two_meanings("no", "amber")
+  expect asked("rose, no musk and ambre") fails Mistake.unknown("ambre")
 }
 
 test "needing all the wishes is the same as writing `must have` for each" {
