@@ -821,3 +821,28 @@ test "a build with --backup and another command act as if one ran after the othe
     ])
   })
 }
+
+test "a build whose summary can't be written exits with 0, and says that it saved the index"
+    with scenarios {
+  option = each("", "--backup")
+  with_index(() => {
+    _ = untimed("build plain --formulas 20")
+    process = start_command("build index --formulas 20 {option}")
+    process.close_output()
+    expect process.wait_for_exit(1m) == 0
+    expect process.stderr().contains("the index was saved")
+    expect bytes_of("index") == bytes_of("plain")
+  })
+}
+
+test "if the disk fails once the new index is in place, the error says so" with scenarios {
+  with_index(() => {
+    _ = untimed("build plain --formulas 20")
+
+    // The first sync is of the new file, and the next comes after it has its name.
+    main_host().edit_disk((edit disk) => { disk.syncs_before_failure = 1 })
+    outcome = run_command("build index --formulas 20")
+    expect bytes_of("index") == bytes_of("plain")
+    expect outcome.exit_code == 3 and outcome.stderr.contains("the index was replaced")
+  })
+}

@@ -107,5 +107,19 @@ for path in by_pipe by_folder back; do
 done
 expect_text err link
 
+# A build has done its job even if it can't print, but the other commands haven't.
+to_full_disk() { "$@" > /dev/full; }
+for option in '' --backup; do
+  cp previous unprinted
+  expect_exit 0 to_full_disk "$PROGRAM" build unprinted --formulas 2000000 $option
+  expect_text err 'the index was saved'
+  cmp unprinted index1
+done
+cmp unprinted.old previous
+"$PROGRAM" build unprinted --formulas 10 > /dev/full 2>&1
+for command in 'find index rose' 'show index 1' 'ingredients index' 'check index'; do
+  expect_exit 3 to_full_disk "$PROGRAM" $command
+done
+
 # No hidden file is left behind.
 test -z "$(ls -A | grep '^[.]')"
