@@ -117,6 +117,9 @@ fn main() -> u8 {
   claim before io.with_stdout(_) { run returned _ }
   claim never uses Stdout except [io.with_stdout, cli.read, cli.report]
 
+  // Once an index has been saved, nothing can make the build look as if it had failed.
+  claim if index_file.save returned _ { result == 0 }
+
   command = cli.read<Command>("fragrance") catch e { return cli.report(e) }
   output = run(command) catch e {
     return match e {

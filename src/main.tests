@@ -1,4 +1,5 @@
 // These tests run the real main on a simulated machine.
+import file_details
 import server/scenarios {
   CommandResult, check_all_or_nothing, check_concurrent, main_host, read_file_bytes, run_command,
   start_command, write_file,
@@ -844,5 +845,37 @@ test "if the disk fails once the new index is in place, the error says so" with 
     outcome = run_command("build index --formulas 20")
     expect bytes_of("index") == bytes_of("plain")
     expect outcome.exit_code == 3 and outcome.stderr.contains("the index was replaced")
+  })
+}
+
+// Unlike `read_file_bytes`, this follows links, and finds a file by any of its names.
+fn contents(path: Path) -> List<u8>? {
+  main_host().run_function(() => if io.stat(path) is none { none } else { io.read(path) })
+}
+
+test "whichever call to the disk fails, a build says truly whether it replaced the index"
+    with scenarios {
+  set_time_limit(120s)
+  command = "build {each("index", "link")} --formulas 0 {each("", "--backup")}"
+  stays_broken = each(false, true)
+  scenarios.run(main, autostart: false, () => {
+    main_host().run_function(() => file_details.make_symlink("index", "link"))
+    var good_calls = 0
+    loop {
+      main_host().run_function(() => io.save("index", "previous"))
+      failures = [good_calls].list() + List.filled(if stays_broken { 1000 } else { 0 }, 0)
+      main_host().edit_disk((edit disk) => { disk.failing_calls = failures })
+      outcome = run_command(command)
+      unused = main_host().edit_disk((edit disk) => replace(edit disk.failing_calls, []))
+
+      expect outcome.exit_code is 0 | 3
+      is_said =
+        outcome.exit_code == 0 or outcome.stderr.contains("fragrance: the index was replaced")
+      expect is_said == (contents("index") != "previous".bytes)
+      if unused.size == failures.size { break }
+      good_calls += 1
+    }
+
+    expect good_calls > 10
   })
 }
