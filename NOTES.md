@@ -9,7 +9,7 @@
 3. A truncated or damaged index never gives me a wrong answer, or a crash. It never gets a formula past a condition, or hides one that meets them all. It's refused before anything is printed.
 4. Each contribution that I'm shown is my weight times that ingredient's strength in the formula, and they add up to its score.
 5. A block that's reported as never unpacked really wasn't, for a wish or for a condition.
-6. A build that fails or is interrupted leaves the index that I had. With `--backup` too, it stays at INDEX until the new one is complete.
+6. A build that exits with an error has left the index that I had, unless the error says that it was replaced. With `--backup` too, that index stays at INDEX until the new one is complete, so an interrupted build leaves one or the other.
 7. An index that an earlier version saved still gives me the same answers, and takes conditions too.
 8. A condition never changes a formula's score.
 9. The file that `--backup` keeps as INDEX.old is, byte for byte, the one that was at INDEX.
@@ -23,6 +23,7 @@
 - A formula with none of the wishes is ranked, if it meets the conditions. It scores 0, and so appears only when too few others qualify.
 - Formulas are numbered from 1. With the same seed, a smaller collection is the start of a larger one.
 - An index holds at most 4,294,967,295 formulas, since their numbers have 32 bits. It takes about 23 bytes a formula on disk.
+- If the disk fails as the new index is renamed, and again when the build looks to see whether that worked, the error says to assume that the index was replaced.
 - A build into /dev/null makes the index and keeps none of it.
 - A build that's killed can leave a hidden, partial file beside the index. The next build of that index clears it away. If it was a partial backup, the next build that keeps one does.
 - An earlier INDEX.old is replaced only once the new index is complete. If a build fails or is killed between that and its last step, INDEX and INDEX.old are both the index that I had.

@@ -1,58 +1,114 @@
 // Saves and reads index files. layout.stet says what's in them.
 
-import file_changes
+import file_changes { PendingFile, SaveOptions }
 import file_details
 import io
-import system { Setting }
+import system { OpenFile, Setting }
 import ./indexer { Order, Progress }
 import ./layout { Refusal }
 
 pub data Saved { progress: Progress, has_kept_previous: Bool = false }
 
+// The only failures after which the index may not be the one that the user had.
+pub type LateFailure = replaced(io.Error) | perhaps_replaced(io.Error)
+
+LateFailure is Shown {
+  fn text(self) -> Text {
+    match self {
+      :replaced(cause) => "the index was replaced, but may not survive a power cut: {cause}"
+      :perhaps_replaced(cause) =>
+        "assume that the index was replaced, since the disk failed at that step: {cause}"
+    }
+  }
+}
+
+// A name in a folder that's held open, so it's the same place even if its path comes to lead
+// elsewhere.
+type Place { folder: io.Folder, name: Text }
+
+// `file_details.with_parent` would refuse a folder that can be written but not listed.
+fn Place.of(path: Path) -> Place {
+  name = path.name() else fail io.error(path, :invalid)
+  if path.display().ends_with("/") { fail io.error(path, :invalid) }
+  folder = io.Folder.open_to_edit(path.parent() else ".") catch e { fail io.error(path, e.reason) }
+  Place { folder, name: system.decode_file_name(name.bytes) }
+}
+
+fn Place.stat(self) -> io.Stat? { @folder.stat(@name) }
+
 // Builds an index, writing it as it goes, and then replaces the file in one step.
 pub fn save(index: Setting, order: Order, wants_backup: Bool) -> Saved {
   // Nothing is kept unless that was asked for, or before the new index is on the disk.
   claim before keep(_) { wants_backup and indexer.run returned _ }
-  claim before keep(_) { file_changes.Writer.sync returned _ }
+  claim before keep(_) { OpenFile.sync returned _ }
   claim never uses files except [
     files.read,
     io.lock,
     keep,
-    file_changes.save_by_writer,
-    file_changes.Writer.add,
-    file_changes.Writer.rewrite,
-    file_changes.Writer.sync,
+    io.Folder.open_to_edit,
+    file_changes.with_uncommitted_file_in,
+    OpenFile.write_at,
+    OpenFile.sync,
+    put_in_place,
   ]
 
   path: Path = "{index}"
 
-  // A writer refuses anything that isn't a file, but /dev/null is a way to time a build.
+  // A save refuses anything that isn't a file, but /dev/null is a way to time a build.
   if is_dev_null(path) {
     return Saved { progress: indexer.run(order, _ => {}) }
   }
 
-  // This is held until the new index is in place, so that the next build keeps that one.
-  var turn: io.Lock? = none
-  var progress = Progress.new(), has_kept_previous = false
-  file_changes.save_by_writer(path, (edit output) => {
+  place = Place.of(file_details.resolve_link(path))
+  options = SaveOptions { mode: 0o666 }
+  file_changes.with_uncommitted_file_in(place.folder, place.name, options, draft => {
     // Refuse a backup that can't be made before any formula is.
     if wants_backup and has_file_to_keep(index) { check_backup_name(index) }
 
-    output.add(order.encode_front(progress))
-    progress = indexer.run(order, bytes => output.add(bytes))
-    output.rewrite(0, order.encode_front(progress))
+    progress = write(order, draft) catch reason { fail io.error(path, reason) }
 
-    if wants_backup {
-      // A full disk may only show here, and mustn't cost the earlier backup.
-      output.sync()
-      turn = io.lock("{index.parent_folder()}/")
-      has_kept_previous = has_file_to_keep(index)
-      if has_kept_previous { keep(index) }
-    }
+    // This is held until the new index is in place, so that the next build keeps that one.
+    _turn: io.Lock? = if wants_backup { io.lock("{index.parent_folder()}/") } else { none }
+    has_kept_previous = wants_backup and has_file_to_keep(index)
+    if has_kept_previous { keep(index) }
+    put_in_place(draft, place)
+    Saved { progress, has_kept_previous }
+  })
+}
+
+fn write(order: Order, draft: PendingFile) -> Progress {
+  var end = order.encode_front(Progress.new()).size
+  progress = indexer.run(order, bytes => {
+    draft.file.write_at(end, bytes)
+    end += bytes.size
   })
 
-  _ = take turn
-  Saved { progress, has_kept_previous }
+  draft.file.write_at(0, order.encode_front(progress))
+
+  // A full disk may only show here, and mustn't cost the earlier backup.
+  draft.file.sync()
+  progress
+}
+
+// Renames and then syncs, as two steps, so that a failure can say which index the user has.
+fn put_in_place(draft: PendingFile, place: Place) {
+  previous = place.stat()
+  draft.commit_unsynced() catch cause {
+    if cause.reason != :other { fail cause }
+
+    // A failing disk may have made the rename all the same.
+    found = place.stat() catch _ { fail LateFailure.perhaps_replaced(cause) }
+    if found != previous { fail LateFailure.replaced(cause) }
+    fail cause
+  }
+
+  sync_name(draft, place) catch cause { fail LateFailure.replaced(cause) }
+}
+
+fn sync_name(draft: PendingFile, place: Place) {
+  // A commit syncs even in a folder that can't be listed, but fails if another build has replaced
+  // the file since.
+  place.folder.sync() catch io.Error { reason: :unsupported, .. } { draft.commit() }
 }
 
 pub fn backup_name(index: Setting) -> Setting { "{index}.old" }

@@ -112,10 +112,19 @@ fn complain(exit_code: u8, message: Str) -> u8 {
   io.report(exit_code, "fragrance: {system.unquoted_line(message)}")
 }
 
+// A build that seemed to have failed would be run again, and that would replace its backup.
+fn print_summary(summary: Str) {
+  // With `with_stdout`, lost output would change the exit code.
+  io.write_stdout(summary) catch e {
+    _ = complain(0, "the index was saved, but its summary couldn't be written: {e}")
+  }
+}
+
 fn main() -> u8 {
   // No answer is printed until the whole command has succeeded, so none comes from a refused index.
   claim before io.with_stdout(_) { run returned _ }
-  claim never uses Stdout except [io.with_stdout, cli.read, cli.report]
+  claim before io.write_stdout(_) { run returned _ }
+  claim never uses Stdout except [io.with_stdout, io.write_stdout, cli.read, cli.report]
 
   // Once an index has been saved, nothing can make the build look as if it had failed.
   claim if index_file.save returned _ { result == 0 }
@@ -129,8 +138,14 @@ fn main() -> u8 {
         2,
         "there's no formula {missing.formula}: the index has {missing.formula_count}, numbered from 1",
       )
+      index_file.LateFailure(failure) => complain(3, "{failure}")
       io.Error(failure) => complain(3, "{failure}")
     }
+  }
+
+  if command is :build(_, _) {
+    print_summary(output)
+    return 0
   }
 
   io.with_stdout(print => print(output)) catch e {

@@ -879,3 +879,20 @@ test "whichever call to the disk fails, a build says truly whether it replaced t
     expect good_calls > 10
   })
 }
+
+test "an index is rebuilt in a folder that can be written but not listed" with scenarios {
+  with_index(() => {
+    write_file("drop/index", "previous")
+    main_host().run_function(() => file_details.chmod("drop", 0o333))
+    _ = untimed("build drop/index --formulas 300")
+    expect contents("drop/index") == bytes_of("index")
+  })
+}
+
+test "a path that ends in a slash is refused, and replaces no file" with scenarios {
+  with_index(() => {
+    previous = bytes_of("index")
+    expect run_command("build {each("index/", "index/.", "other/")} --formulas 20").exit_code == 3
+    expect contents("index") == previous and contents("other") is none
+  })
+}
