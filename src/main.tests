@@ -1,5 +1,6 @@
 // These tests run the real main on a simulated machine.
 import file_details
+import sim
 import server/scenarios {
   CommandResult, check_all_or_nothing, check_concurrent, main_host, read_file_bytes, run_command,
   start_command, write_file,
@@ -895,4 +896,58 @@ test "a path that ends in a slash is refused, and replaces no file" with scenari
     expect run_command("build {each("index/", "index/.", "other/")} --formulas 20").exit_code == 3
     expect contents("index") == previous and contents("other") is none
   })
+}
+
+// Runs a build, and has someone else make a change just before one of its file operations. Returns
+// none if the build ends before that one.
+fn build_during(
+  arguments: Str,
+  operation: Int,
+  change: concurrent fn() fails io.Error,
+) -> CommandResult? {
+  (outcome, changed) = sim.pause_at_file_operation(
+    operation,
+    1m,
+    () => run_command("build {arguments}"),
+    _ => main_host().run_function(() => change()),
+  )
+  if changed is none { none } else { outcome }
+}
+
+// At this file operation, a build of 300 formulas has begun its new file, and not finished it.
+const halfway = 15
+
+test "if its folder is renamed during a build, the build changes nothing" with scenarios {
+  with_index(() => {
+    write_file("work/i", "mine")
+    write_file("other/i", "theirs")
+    write_file("other/i.old", "their backup")
+    outcome = build_during("work/i --formulas 300 --backup", halfway, () => {
+      io.rename("work", "archive")
+      io.rename("other", "work")
+    })
+
+    expect contents("archive/i") == "mine".bytes and contents("archive/i.old") is none
+    expect contents("work/i") == "theirs".bytes and contents("work/i.old") == "their backup".bytes
+    expect outcome?.exit_code == 3
+  })
+}
+
+test "if its link is pointed elsewhere during a build, the build changes nothing" with scenarios {
+  with_index(() => {
+    write_file("spring", "spring")
+    write_file("autumn", "autumn")
+    main_host().run_function(() => file_details.make_symlink("spring", "cur"))
+    outcome = build_during("cur --formulas 300 --backup", halfway, () => point("cur", "autumn"))
+
+    expect contents("spring") == "spring".bytes and contents("autumn") == "autumn".bytes
+    expect contents("cur.old") is none
+    expect outcome?.exit_code == 3
+  })
+}
+
+// As `ln -sfn` does.
+fn point(link: Path, target: Path) {
+  file_details.make_symlink(target, "{link}.new")
+  io.rename("{link}.new", link)
 }
