@@ -951,3 +951,137 @@ fn point(link: Path, target: Path) {
   file_details.make_symlink(target, "{link}.new")
   io.rename("{link}.new", link)
 }
+
+// Two folders with an index, a backup and a link in each, and links to the first folder and its
+// index. Each file holds the name that it starts with.
+fn lay_out(top: Path) {
+  io.remove_tree(top)
+  for folder in ["a", "b"] {
+    io.make_folders("{top}/{folder}")
+    for name in ["i", "i.old", "link.old"] { io.save("{top}/{folder}/{name}", "{folder}/{name}") }
+  }
+
+  file_details.make_symlink("i", "{top}/a/link")
+  file_details.make_symlink("i", "{top}/b/link")
+  file_details.make_symlink("a", "{top}/door")
+  file_details.make_symlink("a/i", "{top}/cur")
+  io.save("{top}/cur.old", "cur.old")
+}
+
+// Returns what each file holds and where each link leads, for all that's below a folder.
+fn survey(top: Path) -> Map<Text, List<u8>> {
+  main_host().run_function(() => {
+    folder = io.Folder.open_to_read(top)
+    var found = Map<Text, List<u8>>()
+    for entry in folder.walk("", _ => true) {
+      found[entry.name] = match entry.stat.kind {
+        :file => folder.read(entry.name)
+        :link => concat(["link to ", file_details.link_target_in(folder, entry.name)])
+        else => copy "{entry.stat.kind}".bytes
+      }
+    }
+
+    found
+  })
+}
+
+// Returns what was added, changed or removed.
+fn differences(before: Map<Text, List<u8>>, after: Map<Text, List<u8>>) -> List<Text> {
+  names = Set.of(before.keys() + after.keys()).keys()
+  names.filter(name => before.get(name) != after.get(name)).sorted()
+}
+
+type Move = rename_folder | renew_folder | swap_folders | point_door | point_link
+
+fn Move.make(self, top: Path) {
+  match self {
+    :rename_folder => io.rename("{top}/a", "{top}/c")
+    :renew_folder => {
+      io.rename("{top}/a", "{top}/c")
+      io.make_folders("{top}/a")
+    }
+    :swap_folders => {
+      io.rename("{top}/a", "{top}/c")
+      io.rename("{top}/b", "{top}/a")
+    }
+    :point_door => point("{top}/door", "b")
+    :point_link => point("{top}/cur", "b/i")
+  }
+}
+
+test "whenever a path comes to lead elsewhere, a build keeps the file that it replaces, or changes none"
+    with scenarios {
+  set_time_limit(120s)
+  (index, move) = each(
+    ("a/i", Move.rename_folder),
+    ("a/i", Move.renew_folder),
+    ("a/i", Move.swap_folders),
+    ("a/link", Move.swap_folders),
+    ("cur", Move.swap_folders),
+    ("cur", Move.point_link),
+    ("door/i", Move.point_door),
+    ("door/link", Move.point_door),
+  )
+  scenarios.run(main, autostart: false, () => {
+    _ = untimed("build plain --formulas 0")
+    main_host().run_function(() => {
+      lay_out("unbuilt")
+      move.make("unbuilt")
+    })
+
+    unbuilt = survey("unbuilt")
+    var operation = 1
+    loop {
+      main_host().run_function(() => lay_out("top"))
+      outcome = build_during("top/{index} --formulas 0 --backup", operation, () => move.make("top"))
+        else break
+      built = survey("top")
+      changed = differences(unbuilt, built)
+      if outcome.exit_code == 0 {
+        [replaced] = changed.filter(name => built.get(name) == bytes_of("plain")) else {
+          panic("no new index among {changed}")
+        }
+
+        beside = if index == "cur" { "" } else { "{replaced.cut('/').0}/" }
+        backup = "{beside}{index.split('/').last() else index}.old"
+        expect changed
+          == if unbuilt.has(replaced) { [replaced, backup].sorted() } else { [replaced] }
+        expect built.get(backup) == unbuilt.get(replaced)
+      } else {
+        expect outcome.exit_code == 3 and changed == []
+      }
+
+      operation += 1
+    }
+
+    expect operation > 20
+  })
+}
+
+test "a file that's moved over the index is kept, unless it lands just before the build's rename"
+    with scenarios {
+  set_time_limit(120s)
+  index = each("top/a/i", "top/cur")
+  scenarios.run(main, autostart: false, () => {
+    var operation = 1, lost_at = List<Int>(), last_replaced_at = 0
+    loop {
+      main_host().run_function(() => lay_out("top"))
+      outcome = build_during("{index} --formulas 0 --backup", operation, () => {
+        io.rename("top/b/i", "top/a/i")
+      }) else break
+
+      expect outcome.exit_code == 0
+      kept = survey("top").get("{index.trim_prefix("top/")}.old")
+      if contents("top/a/i") == "b/i".bytes {
+        expect kept == "a/i".bytes
+      } else {
+        last_replaced_at = operation
+        if kept != "b/i".bytes { lost_at.push(operation) }
+      }
+
+      operation += 1
+    }
+
+    expect lost_at == [last_replaced_at]
+  })
+}
