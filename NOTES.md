@@ -12,7 +12,7 @@
 6. A build that exits with an error has left the index that I had, unless the error says that it was replaced. With `--backup` too, that index stays at INDEX until the new one is complete, so an interrupted build leaves one or the other.
 7. An index that an earlier version saved still gives me the same answers, and takes conditions too.
 8. A condition never changes a formula's score.
-9. The file that `--backup` keeps as INDEX.old is, byte for byte, the one that was at INDEX.
+9. If a build with `--backup` replaces an index, the file that it keeps is that index, byte for byte. README.md gives the one limit, which is a file that arrives at the last instant.
 10. The new index is the same with `--backup` as without it.
 11. An ingredient that's joined to a condition by `and`, with no amount or weight, is never taken as a wish.
 
@@ -29,7 +29,7 @@
 - An earlier INDEX.old is replaced only once the new index is complete. If a build fails or is killed between that and its last step, INDEX and INDEX.old are both the index that I had.
 - If the file at INDEX can't be kept, the build exits with 3 and leaves it there. That's so if INDEX.old is a folder, a pipe or a device. A read-only index is refused with `--backup`, as it is without.
 - If INDEX is a symbolic link, a build replaces the file that it leads to, and `--backup` keeps a copy of that file beside the link. That's refused if INDEX.old leads to the same place. Any other link at INDEX.old is replaced, and what it led to is left alone.
-- Two builds with `--backup` take turns to finish, so the later one keeps the earlier one's index. A build without it never waits, so its index isn't kept if it lands just as the other is finishing.
+- Two builds with `--backup` take turns to finish, so the later one keeps the earlier one's index. A build without it never waits, so its index isn't kept if it lands at the other's last instant.
 - A weight is at most 1,000,000,000,000, so that every score fits in 64 bits.
 - A wish list can be in any letter case. It's refused if it wishes for an ingredient twice, or names one that the index doesn't have.
 - A comma or `and` can't come inside a condition, just as it can't follow an amount. So `no, musk` is unfinished.

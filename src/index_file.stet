@@ -36,11 +36,25 @@ fn Place.of(path: Path) -> Place {
 
 fn Place.stat(self) -> io.Stat? { @folder.stat(@name) }
 
+fn Place.has(self, file: OpenFile) -> Bool {
+  @stat() is some(found) and (found.device, found.inode) == identity(file)
+}
+
+fn Place.is_at(self, path: Path) -> Bool {
+  other = Place.of(path)
+  @name == other.name and identity(@folder.handle) == identity(other.folder.handle)
+}
+
+fn identity(file: OpenFile) -> (Int, Int) {
+  details = file_details.metadata_of(file)
+  (details.device, details.inode)
+}
+
 // Builds an index, writing it as it goes, and then replaces the file in one step.
 pub fn save(index: Setting, order: Order, wants_backup: Bool) -> Saved {
   // Nothing is kept unless that was asked for, or before the new index is on the disk.
-  claim before keep(_) { wants_backup and indexer.run returned _ }
-  claim before keep(_) { OpenFile.sync returned _ }
+  claim before keep(_, _, _) { wants_backup and indexer.run returned _ }
+  claim before keep(_, _, _) { OpenFile.sync returned _ }
   claim never uses files except [
     files.read,
     io.lock,
@@ -59,7 +73,12 @@ pub fn save(index: Setting, order: Order, wants_backup: Bool) -> Saved {
     return Saved { progress: indexer.run(order, _ => {}) }
   }
 
-  place = Place.of(file_details.resolve_link(path))
+  // From here on, each change is made in one of these places, and none by its path.
+  resolved = file_details.resolve_link(path)
+  place = Place.of(resolved)
+  is_linked = resolved.display() != path.display()
+  link: Place? = if wants_backup and is_linked { Place.of(path) } else { none }
+
   options = SaveOptions { mode: 0o666 }
   file_changes.with_uncommitted_file_in(place.folder, place.name, options, draft => {
     // Refuse a backup that can't be made before any formula is.
@@ -69,8 +88,7 @@ pub fn save(index: Setting, order: Order, wants_backup: Bool) -> Saved {
 
     // This is held until the new index is in place, so that the next build keeps that one.
     _turn: io.Lock? = if wants_backup { io.lock("{index.parent_folder()}/") } else { none }
-    has_kept_previous = wants_backup and has_file_to_keep(index)
-    if has_kept_previous { keep(index) }
+    has_kept_previous = wants_backup and keep(index, place, link)
     put_in_place(draft, place)
     Saved { progress, has_kept_previous }
   })
@@ -92,13 +110,12 @@ fn write(order: Order, draft: PendingFile) -> Progress {
 
 // Renames and then syncs, as two steps, so that a failure can say which index the user has.
 fn put_in_place(draft: PendingFile, place: Place) {
-  previous = place.stat()
   draft.commit_unsynced() catch cause {
     if cause.reason != :other { fail cause }
 
     // A failing disk may have made the rename all the same.
-    found = place.stat() catch _ { fail LateFailure.perhaps_replaced(cause) }
-    if found != previous { fail LateFailure.replaced(cause) }
+    is_replaced = place.has(draft.file) catch _ { fail LateFailure.perhaps_replaced(cause) }
+    if is_replaced { fail LateFailure.replaced(cause) }
     fail cause
   }
 
@@ -133,34 +150,78 @@ fn check_backup_name(index: Setting) {
   }
 }
 
-// Gives the file a second name, in place of any earlier backup. Moving it would leave no index if
-// the build then failed.
-fn keep(index: Setting) {
-  partial = partial_backup(index)
-  io.remove(partial, durable: false)
-  link_or_copy("{index}", partial)
-  io.rename(partial, "{backup_name(index)}")
+// Keeps whatever is at `place`, and returns false if there's nothing. If INDEX is a symbolic link,
+// `link` is where that is.
+fn keep(index: Setting, place: Place, link: Place?) -> Bool {
+  var kept: io.Stat? = none
 
-  // A rename does nothing if both names are already the same file.
-  io.remove(partial)
+  // Look again after keeping it, since another file may have taken its place meanwhile.
+  while place.stat() is some(found) and found != kept {
+    check_backup_name(index)
+    check_unmoved("{index}", place, link)
+    if found.kind != :file { fail io.error("{index}", :not_file) }
+    if link is some(beside) { save_copy(place, beside) } else { link_or_copy(place) }
+    kept = found
+  }
+
+  kept is not none
 }
 
-fn link_or_copy(from: Path, to: Path) {
-  // A hard link to a symbolic one would lead to the new index.
-  if is_link(from) { return file_details.copy_new(from, to) }
-
-  // Some disks, such as FAT, have no hard links.
-  file_details.make_hard_link(from, to) catch io.Error { reason: :unsupported | :denied, .. } {
-    file_details.copy_new(from, to)
+// If INDEX has come to lead elsewhere, its user wouldn't find the backup at INDEX.old.
+fn check_unmoved(path: Path, place: Place, link: Place?) {
+  has_link_moved = link is some(named) and not named.is_at(path)
+  if has_link_moved or not place.is_at(file_details.resolve_link(path)) {
+    fail io.error(path, :changed)
   }
 }
 
-// A hidden name beside the index. It's the same for every build of that index, so that one can
-// clear away what another left, and it fits however long the index's own name is.
-fn partial_backup(index: Setting) -> Path {
-  path: Path = "{index}"
-  name = path.name() else panic("a file has a name")
-  "{index.parent_folder()}/.partial-backup-{layout.checksum_of(name.bytes)}"
+// Gives the file a second name, in place of any earlier backup. Moving it would leave no index if
+// the build then failed.
+fn link_or_copy(place: Place) {
+  // This is the same for every build of the index, so that one can clear away what another left,
+  // and it fits however long the index's own name is.
+  partial = ".partial-backup-{layout.checksum_of(system.raw_name_bytes(place.name))}"
+  place.folder.remove(partial, durable: false)
+  file_details.make_hard_link_in(place.folder, place.name, partial) catch e {
+    // Some disks, such as FAT, have no hard links.
+    if e.reason is :unsupported | :denied { return save_copy(place, place) }
+    fail e
+  }
+
+  place.folder.rename(partial, "{place.name}.old")
+
+  // A rename does nothing if both names are already the same file.
+  place.folder.remove(partial)
+}
+
+// Saves a copy of the file as the backup of the name `beside`.
+fn save_copy(place: Place, beside: Place) {
+  original = place.folder.open(place.name)
+  name = "{beside.name}.old"
+  options = SaveOptions { overwrite: :anything }
+  file_changes.with_uncommitted_file_in(beside.folder, name, options, draft => {
+    var end = 0
+    original.read_with(bytes => {
+      draft.file.write_at(end, bytes) catch reason { fail beside.folder.error(name, reason) }
+      end += bytes.size
+    })
+
+    copy_details(original, draft.file)
+    draft.commit()
+  })
+}
+
+fn copy_details(from: io.File, to: OpenFile) {
+  details = file_details.metadata_of(from)
+  file_details.set_metadata(to, modified: details.modified, accessed: details.accessed)
+
+  // A copy stays private if the disk can't give it these.
+  _ = file_details.copy_permissions(from, to) catch io.Error {
+    reason: :unsupported | :denied,
+    ..,
+  } {
+    false
+  }
 }
 
 fn is_dev_null(path: Path) -> Bool {

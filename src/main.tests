@@ -1082,6 +1082,28 @@ test "a file that's moved over the index is kept, unless it lands just before th
       operation += 1
     }
 
-    expect lost_at == [last_replaced_at]
+    // These are the operations of `commit_unsynced`, of which the last is the rename.
+    expect lost_at == [last_replaced_at - 2, last_replaced_at - 1, last_replaced_at]
+  })
+}
+
+test "a backup that has to be copied has the index's permissions and time" with scenarios {
+  index = each("top/a/i", "top/cur")
+  scenarios.run(main, autostart: false, () => {
+    original = main_host().run_function(() => {
+      lay_out("top")
+      file_details.chmod("top/a/i", 0o640)
+      file_details.metadata("top/a/i", follow: false)
+    })
+
+    main_host().edit_disk((edit disk) => {
+      disk.supports_links = false
+      disk.time += 1_000_000_000
+    })
+
+    _ = untimed("build {index} --formulas 0 --backup")
+    backup: Path = if index == "top/cur" { "top/cur.old" } else { "top/a/i.old" }
+    kept = main_host().run_function(() => file_details.metadata(backup, follow: false))
+    expect kept?.mode == 0o640 and kept?.modified == original?.modified
   })
 }
