@@ -121,5 +121,11 @@ for command in 'find index rose' 'show index 1' 'ingredients index' 'check index
   expect_exit 3 to_full_disk "$PROGRAM" $command
 done
 
+# A lock on the folder belongs to the user, and a build doesn't wait for it.
+expect_exit 0 timeout 10 flock . "$PROGRAM" build scheduled --formulas 1000 --backup
+cp scheduled first
+expect_exit 0 timeout 10 flock . "$PROGRAM" build scheduled --formulas 2000 --backup
+cmp scheduled.old first
+
 # No hidden file is left behind.
 test -z "$(ls -A | grep '^[.]')"
