@@ -1107,3 +1107,15 @@ test "a backup that has to be copied has the index's permissions and time" with 
     expect kept?.mode == 0o640 and kept?.modified == original?.modified
   })
 }
+
+test "two builds with --backup take turns, by whichever paths they reach the index" with scenarios {
+  (first, second) = each(("top/cur", "top/a/i"), ("top/a/i", "top/cur"), ("top/cur", "top/a/link"))
+  scenarios.run(main, autostart: false, () => {
+    main_host().run_function(() => lay_out("top"))
+    check_concurrent(
+      "build {first} --formulas 0 --backup --quiet",
+      "build {second} --formulas 1 --backup --quiet",
+      reads: ["check top/a/i", "check {first}.old", "check {second}.old"],
+    )
+  })
+}

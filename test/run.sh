@@ -127,5 +127,22 @@ cp scheduled first
 expect_exit 0 timeout 10 flock . "$PROGRAM" build scheduled --formulas 2000 --backup
 cmp scheduled.old first
 
+# Nor does it wait for a lock on anything else that the user can see.
+mkdir desk store
+cp first store/i
+ln -s ../store/i desk/i
+for path in store/i desk/i; do
+  cp first $path.old
+  for locked in . desk store $path $path.old; do
+    for kind in --shared --exclusive; do
+      rm store/i
+      echo "$kind $locked" | tee store/i > had
+      expect_exit 0 timeout 10 flock $kind $locked "$PROGRAM" build $path --formulas 1000 --backup
+      cmp $path.old had
+      cmp store/i first
+    done
+  done
+done
+
 # No hidden file is left behind.
 test -z "$(ls -A | grep '^[.]')"
