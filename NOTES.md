@@ -29,7 +29,8 @@
 - An earlier INDEX.old is replaced only once the new index is complete. If a build fails or is killed between that and its last step, INDEX and INDEX.old are both the index that I had.
 - If the file at INDEX can't be kept, the build exits with 3 and leaves it there. That's so if INDEX.old is a folder, a pipe or a device. A read-only index is refused with `--backup`, as it is without.
 - If INDEX is a symbolic link, a build replaces the file that it leads to, and `--backup` keeps a copy of that file beside the link. That's refused if INDEX.old leads to the same place. Any other link at INDEX.old is replaced, and what it led to is left alone.
-- Two builds with `--backup` take turns to finish, so the later one keeps the earlier one's index. A build without it never waits, so its index isn't kept if it lands at the other's last instant.
+- Two builds with `--backup` take turns to finish if the files that they replace are in one folder, by whichever paths they reach them. So the later one keeps the earlier one's index. A build without it never waits, so its index isn't kept if it lands at the other's last instant.
+- .fragrance-lock gets its folder's permissions when it's made, if the disk allows. A build with `--backup` exits with 3 if it may not write that file. It can be removed while no build is running.
 - A weight is at most 1,000,000,000,000, so that every score fits in 64 bits.
 - A wish list can be in any letter case. It's refused if it wishes for an ingredient twice, or names one that the index doesn't have.
 - A comma or `and` can't come inside a condition, just as it can't follow an amount. So `no, musk` is unfinished.

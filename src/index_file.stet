@@ -57,7 +57,7 @@ pub fn save(index: Setting, order: Order, wants_backup: Bool) -> Saved {
   claim before keep(_, _, _) { OpenFile.sync returned _ }
   claim never uses files except [
     files.read,
-    io.lock,
+    take_turn,
     keep,
     io.Folder.open_to_edit,
     file_changes.with_uncommitted_file_in,
@@ -87,7 +87,7 @@ pub fn save(index: Setting, order: Order, wants_backup: Bool) -> Saved {
     progress = write(order, draft) catch reason { fail io.error(path, reason) }
 
     // This is held until the new index is in place, so that the next build keeps that one.
-    _turn: io.Lock? = if wants_backup { io.lock("{index.parent_folder()}/") } else { none }
+    _turn: io.File? = if wants_backup { take_turn(place.folder) } else { none }
     has_kept_previous = wants_backup and keep(index, place, link)
     put_in_place(draft, place)
     Saved { progress, has_kept_previous }
@@ -106,6 +106,28 @@ fn write(order: Order, draft: PendingFile) -> Progress {
   // A full disk may only show here, and mustn't cost the earlier backup.
   draft.file.sync()
   progress
+}
+
+// A lock on the folder itself would wait for the user's own, as in `flock . fragrance build`.
+const lock_name = ".fragrance-lock"
+
+// Waits for other builds that are keeping a file in this folder. The turn lasts until the result
+// is dropped.
+fn take_turn(folder: io.Folder) -> io.File {
+  file = create_lock(folder) catch io.Error { reason: :exists, .. } {
+    folder.open_to_write(lock_name, create: false)
+  }
+
+  file.lock()
+  file
+}
+
+fn create_lock(folder: io.Folder) -> io.File {
+  file = folder.create_new(lock_name, replacing: none)
+
+  // Whoever else may build in this folder needs to write it too. This build can go on either way.
+  _ = file_details.copy_permissions(folder, file, mask: 0o666) catch _ { false }
+  file
 }
 
 // Renames and then syncs, as two steps, so that a failure can say which index the user has.

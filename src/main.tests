@@ -786,7 +786,7 @@ test "whatever fails during a build with --backup, the index that I had isn't lo
     _ = untimed("build index.old --formulas 5")
     (earlier, previous, built) = (bytes_of("index.old"), bytes_of("index"), bytes_of("plain"))
     main_host().edit_disk((edit disk) => { disk.supports_links = has_links })
-    names = main_host().run_function(() => io.list_names("."))
+    names = (main_host().run_function(() => io.list_names(".")) + [".fragrance-lock"]).sorted()
 
     outcome = simulate(() => run_command("build index --formulas 20 --backup"))
 
@@ -887,6 +887,8 @@ test "an index is rebuilt in a folder that can be written but not listed" with s
     main_host().run_function(() => file_details.chmod("drop", 0o333))
     _ = untimed("build drop/index --formulas 300")
     expect contents("drop/index") == bytes_of("index")
+    _ = untimed("build drop/index --formulas 20 --backup")
+    expect contents("drop/index.old") == bytes_of("index")
   })
 }
 
@@ -985,10 +987,13 @@ fn survey(top: Path) -> Map<Text, List<u8>> {
   })
 }
 
-// Returns what was added, changed or removed.
+// Returns what was added, changed or removed, apart from an empty lock.
 fn differences(before: Map<Text, List<u8>>, after: Map<Text, List<u8>>) -> List<Text> {
   names = Set.of(before.keys() + after.keys()).keys()
-  names.filter(name => before.get(name) != after.get(name)).sorted()
+  names
+    .filter(name => before.get(name) != after.get(name))
+    .filter(name => not (name.ends_with("/.fragrance-lock") and after.get(name) == "".bytes))
+    .sorted()
 }
 
 type Move = rename_folder | renew_folder | swap_folders | point_door | point_link
@@ -1117,5 +1122,20 @@ test "two builds with --backup take turns, by whichever paths they reach the ind
       "build {second} --formulas 1 --backup --quiet",
       reads: ["check top/a/i", "check {first}.old", "check {second}.old"],
     )
+  })
+}
+
+test "whoever may build in a folder may use its lock" with scenarios {
+  (folder_mode, lock_mode) = each((0o700, 0o600), (0o770, 0o660), (0o1777, 0o666))
+  with_index(() => {
+    main_host().run_function(() => {
+      io.make_folders("shelf")
+      file_details.chmod("shelf", folder_mode)
+    })
+
+    _ = untimed("build shelf/index --formulas 0 --backup")
+    lock =
+      main_host().run_function(() => file_details.metadata("shelf/.fragrance-lock", follow: false))
+    expect lock?.mode == lock_mode and lock?.size == 0
   })
 }

@@ -144,5 +144,6 @@ for path in store/i desk/i; do
   done
 done
 
-# No hidden file is left behind.
-test -z "$(ls -A | grep '^[.]')"
+# No hidden file is left behind, apart from an empty lock.
+test "$(ls -A | grep '^[.]')" = .fragrance-lock
+test ! -s .fragrance-lock
