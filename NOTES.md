@@ -1,7 +1,7 @@
 # Notes
 
 ## Open questions about the spec
-- Is it all right that package.stet now says `may edit anything`? INDEX.old isn't on the command line, and a limit can't name a file beside an argument. The narrower `may edit args, .` would refuse `--backup` outside the working folder.
+None.
 
 ## Rules that must always hold
 1. I get exactly the ranking that scoring every formula, and striking out those that break a condition, would give. A tie goes to the earlier formula.
@@ -15,6 +15,7 @@
 9. If a build with `--backup` replaces an index, the file that it keeps is that index, byte for byte. README.md gives the one limit, which is a file that arrives at the last instant.
 10. The new index is the same with `--backup` as without it.
 11. An ingredient that's joined to a condition by `and`, with no amount or weight, is never taken as a wish.
+12. A build changes only the index, its backup and its own hidden files. No other command changes a file.
 
 ## Other rules
 - A search doesn't have to notice damage that can't affect it. Every command checks the file's size, its header, its directory and every other part that it uses. `find` uses the lists of the ingredients that wishes or conditions name, in the segments that could hold a winner, and `show` uses the lists in its formula's segment. Damage elsewhere can't change their answers, and is refused by the first command that uses that part, and by `check`. In an index of format 1, `find` checks each named ingredient's whole list, and `show` checks every list.

@@ -1139,3 +1139,40 @@ test "whoever may build in a folder may use its lock" with scenarios {
     expect lock?.mode == lock_mode and lock?.size == 0
   })
 }
+
+// The limits in package.stet allow any file, so this is what holds a build to its own.
+test "whatever fails, a build changes only the index, its backup and its own hidden files"
+    with scenarios {
+  set_time_limit(120s)
+  index = each("a/i", "cur", "door/link")
+  wants_backup = each(false, true)
+  backup = if index == "door/link" { "a/link.old" } else { "{index}.old" }
+  scenarios.run(main, autostart: false, () => {
+    main_host().run_function(() => {
+      lay_out("top")
+      for name in [".hidden", "i.old.old", "i.new", "i~", ".partial-backup-1"] {
+        io.save("top/{name}", "a bystander")
+        io.save("top/a/{name}", "a bystander")
+      }
+
+      // Writing into the index or its backup, and not replacing it, would change these.
+      file_details.make_hard_link("top/a/i", "top/b/twin")
+      file_details.make_hard_link("top/a/i.old", "top/b/twin.old")
+      io.sync_tree("top")  // Or a power cut could take these away.
+    })
+
+    before = survey(".")
+    option = if wants_backup { "--backup" } else { "" }
+    outcome = simulate(() => run_command("build top/{index} --formulas 0 {option}"))
+    strays = differences(before, survey(".")).filter(name => {
+      (folder, last) = name.cut_last('/')
+      is_own_hidden =
+        not before.has(name) and folder is "top" | "top/a" and last?.starts_with(".") == true
+      name != "top/a/i"
+        and not (wants_backup and name == "top/{backup}")
+        and not (outcome.exit_code != 0 and is_own_hidden)
+    })
+
+    expect strays == []
+  })
+}
