@@ -55,15 +55,29 @@ pub fn save(index: Setting, order: Order, wants_backup: Bool) -> Saved {
   // Nothing is kept unless that was asked for, or before the new index is on the disk.
   claim before keep(_, _, _) { wants_backup and indexer.run returned _ }
   claim before keep(_, _, _) { OpenFile.sync returned _ }
+
+  // With --backup, nothing is replaced until the build has had its turn and kept what's there.
+  claim before keep(_, _, _) { io.File.lock returned _ }
+  claim before put_in_place(_, _) { not wants_backup or keep returned _ }
+
+  // Every change goes through an open folder or file, since a path may come to lead elsewhere.
   claim never uses files except [
     files.read,
-    take_turn,
-    keep,
     io.Folder.open_to_edit,
-    file_changes.with_uncommitted_file_in,
+    io.Folder.create_new,
+    io.Folder.open_to_write,
+    io.Folder.remove,
+    io.Folder.rename,
+    io.Folder.sync,
+    io.File.lock,
     OpenFile.write_at,
     OpenFile.sync,
-    put_in_place,
+    file_changes.with_uncommitted_file_in,
+    PendingFile.commit,
+    PendingFile.commit_unsynced,
+    file_details.make_hard_link_in,
+    file_details.set_metadata,
+    file_details.copy_permissions,
   ]
 
   path: Path = "{index}"
@@ -73,7 +87,6 @@ pub fn save(index: Setting, order: Order, wants_backup: Bool) -> Saved {
     return Saved { progress: indexer.run(order, _ => {}) }
   }
 
-  // From here on, each change is made in one of these places, and none by its path.
   resolved = file_details.resolve_link(path)
   place = Place.of(resolved)
   is_linked = resolved.display() != path.display()
@@ -132,6 +145,9 @@ fn create_lock(folder: io.Folder) -> io.File {
 
 // Renames and then syncs, as two steps, so that a failure can say which index the user has.
 fn put_in_place(draft: PendingFile, place: Place) {
+  // A plain `io.Error` would tell the user that the old index is still there.
+  claim if PendingFile.commit_unsynced returned _ { succeeds or fails LateFailure }
+
   draft.commit_unsynced() catch cause {
     if cause.reason != :other { fail cause }
 
