@@ -60,6 +60,9 @@ pub fn save(index: Setting, order: Order, wants_backup: Bool) -> Saved {
   claim before keep(_, _, _) { io.File.lock returned _ }
   claim before put_in_place(_, _) { not wants_backup or keep returned _ }
 
+  // A plain `io.Error` would tell the user that the old index is still there.
+  claim if put_in_place returned _ { succeeds or fails LateFailure }
+
   // Every change goes through an open folder or file, since a path may come to lead elsewhere.
   claim never uses files except [
     files.read,
