@@ -95,6 +95,7 @@ pub fn save(index: Setting, order: Order, wants_backup: Bool) -> Saved {
   is_linked = resolved.display() != path.display()
   link: Place? = if wants_backup and is_linked { Place.of(path) } else { none }
 
+  var is_in_place = false
   options = SaveOptions { mode: 0o666 }
   file_changes.with_uncommitted_file_in(place.folder, place.name, options, draft => {
     // Refuse a backup that can't be made before any formula is.
@@ -106,8 +107,13 @@ pub fn save(index: Setting, order: Order, wants_backup: Bool) -> Saved {
     _turn: io.File? = if wants_backup { take_turn(place.folder) } else { none }
     has_kept_previous = wants_backup and keep(index, place, link)
     put_in_place(draft, place)
+    is_in_place = true
+    sync_name(draft, place)
     Saved { progress, has_kept_previous }
-  })
+  }) catch io.Error(cause) {
+    if is_in_place { fail LateFailure.replaced(cause) }
+    fail cause
+  }
 }
 
 fn write(order: Order, draft: PendingFile) -> Progress {
@@ -146,10 +152,9 @@ fn create_lock(folder: io.Folder) -> io.File {
   file
 }
 
-// Renames and then syncs, as two steps, so that a failure can say which index the user has.
+// Renames without syncing, so that a failure can say which index the user has.
 fn put_in_place(draft: PendingFile, place: Place) {
-  // A plain `io.Error` would tell the user that the old index is still there.
-  claim if PendingFile.commit_unsynced returned _ { succeeds or fails LateFailure }
+  claim if PendingFile.commit_unsynced returned _ { succeeds }
 
   draft.commit_unsynced() catch cause {
     if cause.reason != :other { fail cause }
@@ -159,8 +164,6 @@ fn put_in_place(draft: PendingFile, place: Place) {
     if is_replaced { fail LateFailure.replaced(cause) }
     fail cause
   }
-
-  sync_name(draft, place) catch cause { fail LateFailure.replaced(cause) }
 }
 
 fn sync_name(draft: PendingFile, place: Place) {
