@@ -22,6 +22,9 @@ LateFailure is Shown {
   }
 }
 
+// A folder was renamed or a link was changed while a build with a backup ran.
+pub data Moved { path: Text }
+
 // A name in a folder that's held open, so it's the same place even if its path comes to lead
 // elsewhere.
 type Place { folder: io.Folder, name: Text }
@@ -35,6 +38,8 @@ fn Place.of(path: Path) -> Place {
 }
 
 fn Place.stat(self) -> io.Stat? { @folder.stat(@name) }
+
+fn Place.backup_name(self) -> Text { "{@name}.old" }
 
 fn Place.has(self, file: OpenFile) -> Bool {
   @stat() is some(found) and (found.device, found.inode) == identity(file)
@@ -215,7 +220,7 @@ fn keep(index: Setting, place: Place, link: Place?) -> Bool {
 fn check_unmoved(path: Path, place: Place, link: Place?) {
   has_link_moved = link is some(named) and not named.is_at(path)
   if has_link_moved or not place.is_at(file_details.resolve_link(path)) {
-    fail io.error(path, :changed)
+    fail Moved { path: path.display() }
   }
 }
 
@@ -232,7 +237,7 @@ fn link_or_copy(place: Place) {
     fail e
   }
 
-  place.folder.rename(partial, "{place.name}.old")
+  place.folder.rename(partial, place.backup_name())
 
   // A rename does nothing if both names are already the same file.
   place.folder.remove(partial)
@@ -241,7 +246,7 @@ fn link_or_copy(place: Place) {
 // Saves a copy of the file as the backup of the name `beside`.
 fn save_copy(place: Place, beside: Place) {
   original = place.folder.open(place.name)
-  name = "{beside.name}.old"
+  name = beside.backup_name()
   options = SaveOptions { overwrite: :anything }
   file_changes.with_uncommitted_file_in(beside.folder, name, options, draft => {
     var end = 0
@@ -259,12 +264,10 @@ fn copy_details(from: io.File, to: OpenFile) {
   details = file_details.metadata_of(from)
   file_details.set_metadata(to, modified: details.modified, accessed: details.accessed)
 
-  // A copy stays private if the disk can't give it these.
-  _ = file_details.copy_permissions(from, to) catch io.Error {
-    reason: :unsupported | :denied,
-    ..,
-  } {
-    false
+  _ = file_details.copy_permissions(from, to) catch e {
+    // A copy stays private if the disk can't give it these.
+    if e.reason is :unsupported | :denied { return }
+    fail e
   }
 }
 

@@ -139,6 +139,10 @@ fn main() -> u8 {
         "there's no formula {missing.formula}: the index has {missing.formula_count}, numbered from 1",
       )
       index_file.LateFailure(failure) => complain(3, "{failure}")
+      index_file.Moved(moved) => complain(
+        3,
+        "\"{moved.path}\" no longer leads where it did when the build began, so the index is as it was",
+      )
       io.Error(failure) => complain(3, "{failure}")
     }
   }

@@ -944,7 +944,10 @@ test "if its link is pointed elsewhere during a build, the build changes nothing
 
     expect contents("spring") == "spring".bytes and contents("autumn") == "autumn".bytes
     expect contents("cur.old") is none
-    expect outcome?.exit_code == 3
+    expect outcome == failure(
+      3,
+      "\"cur\" no longer leads where it did when the build began, so the index is as it was",
+    )
   })
 }
 
