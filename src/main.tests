@@ -1143,6 +1143,53 @@ test "whoever may build in a folder may use its lock" with scenarios {
   })
 }
 
+test "builds go ahead in a folder where an earlier version left its lock" with scenarios {
+  brief = "plenty of rose, some iris, no musk --top 3 --quiet"
+  scenarios.run(main, autostart: false, () => {
+    write_file("shared/.fragrance-lock", "")
+    for order in [
+      "a --formulas 900 --seed 11",
+      "b --formulas 700 --seed 12",
+      "b --formulas 400 --seed 13",
+    ] {
+      expect run_command("build shared/{order} --backup --quiet") == CommandResult {}
+    }
+
+    expect run_command("find shared/b {brief}") == CommandResult {
+      stdout: """
+        rank  formula  score            rose            iris
+        1          65   1336  8 x 167 = 1336               -
+        2         139    880  8 x 110 =  880               -
+        3         131    836  8 x  45 =  360  4 x 119 =  476
+
+        """,
+    }
+
+    expect run_command("find shared/b.old {brief}") == CommandResult {
+      stdout: """
+        rank  formula  score            rose            iris
+        1         574   1072  8 x 134 = 1072               -
+        2         589    984  8 x 123 =  984               -
+        3         652    980  8 x 121 =  968  4 x   3 =   12
+
+        """,
+    }
+
+    expect run_command("find shared/a {brief}") == CommandResult {
+      stdout: """
+        rank  formula  score            rose            iris
+        1         676   2084  8 x 252 = 2016  4 x  17 =   68
+        2         743   1728  8 x 216 = 1728               -
+        3         730   1676  8 x 202 = 1616  4 x  15 =   60
+
+        """,
+    }
+
+    expect run_command("check shared/a.old")
+      == failure(3, "\"shared/a.old\": no such file or folder")
+  })
+}
+
 // The limits in package.stet allow any file, so this is what holds a build to its own.
 test "whatever fails, a build changes only the index, its backup and its own hidden files"
     with scenarios {
