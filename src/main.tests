@@ -1128,6 +1128,53 @@ test "two builds with --backup take turns, by whichever paths they reach the ind
   })
 }
 
+// The fake disk enforces only a file's owner's permissions. So what earlier users left is made
+// read-only, and a build that ignores permissions stands for one of those users.
+fn start_build(arguments: Str, may_write_all: Bool) -> scenarios.HostProcess {
+  main_host().edit_disk((edit disk) => { disk.ignores_modes = may_write_all })
+  start_command("build {arguments} --backup --quiet")
+}
+
+test "two builds take turns, whether or not each may write what earlier builds left"
+    with scenarios {
+  set_time_limit(120s)
+  (is_first_free, is_second_free) = each((true, false), (false, true), (false, false))
+  scenarios.run(main, autostart: false, () => {
+    for count in 0..=1 { _ = untimed("build plain{count} --formulas {count}") }
+    (first_index, second_index) = (bytes_of("plain0"), bytes_of("plain1"))
+    var operation = 1
+    loop {
+      main_host().run_function(() => io.remove_tree("top"))
+      write_file("top/i", "original")
+      _ = untimed("build top/other --formulas 0 --backup")
+      main_host().run_function(() => {
+        for name in io.list_names("top") {
+          if name.starts_with(".") { file_details.chmod("top/{name}", 0o444) }
+        }
+      })
+
+      (first_code, second) = sim.pause_at_file_operation(
+        operation,
+        1m,
+        () => start_build("top/i --formulas 0", is_first_free).wait_for_exit(2m),
+        _ => {
+          process = start_build("top/i --formulas 1", is_second_free)
+          _ = process.wait_for_exit(20ms)
+          main_host().edit_disk((edit disk) => { disk.ignores_modes = is_first_free })
+          process
+        },
+      )
+      if second is none { break }
+      expect first_code == 0 and second?.wait_for_exit(1m) == 0
+      files = main_host().run_function(() => (io.read("top/i"), io.read("top/i.old")))
+      expect [(first_index, second_index), (second_index, first_index)].has(files)
+      operation += 1
+    }
+
+    expect operation > 20
+  })
+}
+
 test "whoever may build in a folder may use its lock" with scenarios {
   (folder_mode, lock_mode) = each((0o700, 0o600), (0o770, 0o660), (0o1777, 0o666))
   with_index(() => {

@@ -37,3 +37,62 @@ build later/a
 hand_over later 1001
 chmod 775 later
 build later/b
+
+# Whatever the folder allowed before, and whatever the umask, users can go on taking its use in
+# turn. Each keeps a backup, leaves only empty hidden files, and changes nothing of anyone else's.
+visible() { stat -c '%n %a %u %g' "$1"; stat -c '%n %a %u %g %i' "$1"/first*; }
+for before in 700 750 755 775 1777; do
+  for after in 770 2775 730 777 1770 1733 1777; do
+    for mask in 022 077; do
+      for version in this earlier; do
+        folder=$before-$after-$mask-$version
+        mkdir -m $before $folder
+        umask $mask
+        if [ $version = this ]; then
+          build $folder/first
+        else
+          touch $folder/first $folder/.fragrance-lock
+          chmod "$(printf %o $((0$before & 0666)))" $folder/.fragrance-lock
+        fi
+
+        for user in 1001 1002; do
+          hand_over $folder $user
+          chmod $after $folder
+          visible $folder > had
+          build $folder/after-$user --seed 1
+          cp $folder/after-$user previous
+          build $folder/after-$user --seed 2
+          cmp $folder/after-$user.old previous
+          visible $folder | cmp - had
+        done
+
+        test -z "$(find $folder -name '.*' ! \( -type f -empty \))"
+      done
+    done
+  done
+done
+
+# Builds of one index take turns, though half may write what earlier users left and half may not.
+# Each comes by its own link, so every index that was replaced has to be in exactly one backup.
+mkdir -m 775 store desk
+build store/first
+hand_over store 1001
+"$PROGRAM" build store/i --formulas 200000 --quiet
+for seed in 2 3 4 5 6 7 8 9; do
+  ln -s ../store/i desk/$seed
+  "$PROGRAM" build made-$seed --formulas 200000 --seed $seed --quiet
+done
+
+for round in 1 2 3 4 5; do
+  cat store/i > made-1
+  jobs=
+  for seed in 2 3 4 5 6 7 8 9; do
+    if [ $((seed % 2)) = 0 ]; then runner=as_user; else runner=env; fi
+    $runner timeout 60 "$PROGRAM" build desk/$seed --formulas 200000 --seed $seed --backup --quiet &
+    jobs="$jobs $!"
+  done
+
+  for job in $jobs; do wait $job; done
+  test "$(cksum store/i desk/*.old | cut -d' ' -f1 | sort)" = "$(cksum made-* | cut -d' ' -f1 | sort)"
+  find store -name '.*' -user 0 -exec chown $((1001 + round)) {} +
+done
