@@ -16,6 +16,8 @@ None.
 10. The new index is the same with `--backup` as without it.
 11. An ingredient that's joined to a condition by `and`, with no amount or weight, is never taken as a wish.
 12. A build changes only the index, its backup and its own hidden files. No other command changes a file.
+13. If I may build an index and write its backup, nothing that another user's finished build left behind stops me. README.md gives the one limit, which is a lock file that I've been kept from reading.
+14. Two builds with `--backup` of one index take turns, whoever runs them and by whichever paths, so the later one keeps the earlier one's index.
 
 ## Other rules
 - A search doesn't have to notice damage that can't affect it. Every command checks the file's size, its header, its directory and every other part that it uses. `find` uses the lists of the ingredients that wishes or conditions name, in the segments that could hold a winner, and `show` uses the lists in its formula's segment. Damage elsewhere can't change their answers, and is refused by the first command that uses that part, and by `check`. In an index of format 1, `find` checks each named ingredient's whole list, and `show` checks every list.
@@ -30,8 +32,8 @@ None.
 - An earlier INDEX.old is replaced only once the new index is complete. If a build fails or is killed between that and its last step, INDEX and INDEX.old are both the index that I had.
 - If the file at INDEX can't be kept, the build exits with 3 and leaves it there. That's so if INDEX.old is a folder, a pipe or a device. A read-only index is refused with `--backup`, as it is without.
 - If INDEX is a symbolic link, a build replaces the file that it leads to, and `--backup` keeps a copy of that file beside the link. That's refused if INDEX.old leads to the same place. Any other link at INDEX.old is replaced, and what it led to is left alone.
-- Two builds with `--backup` take turns to finish if the files that they replace are in one folder, by whichever paths they reach them. So the later one keeps the earlier one's index. A build without it never waits, so its index isn't kept if it lands at the other's last instant.
-- .fragrance-lock gets its folder's permissions when it's made, if the disk allows. A build with `--backup` exits with 3 if it may not write that file. It can be removed while no build is running.
+- Builds with `--backup` of different indexes also take turns to finish, if the files that they replace are in one folder. A build without it never waits, so its index isn't kept if it lands at the other's last instant.
+- A lock file is made before any formula is, with mode 644 if the disk allows, and its permissions are never changed again. Any of them can be removed while no build is running. A build that's killed or fails as it makes one can leave an empty draft, which the next build to make that lock clears away, if it may.
 - A weight is at most 1,000,000,000,000, so that every score fits in 64 bits.
 - A wish list can be in any letter case. It's refused if it wishes for an ingredient twice, or names one that the index doesn't have.
 - A comma or `and` can't come inside a condition, just as it can't follow an amount. So `no, musk` is unfinished.

@@ -4,6 +4,7 @@ import file_changes { PendingFile, SaveOptions }
 import file_details
 import io
 import system { OpenFile, Setting }
+import unix { Process }
 import ./indexer { Order, Progress }
 import ./layout { Refusal }
 
@@ -62,7 +63,7 @@ pub fn save(index: Setting, order: Order, wants_backup: Bool) -> Saved {
   claim before keep(_, _, _) { OpenFile.sync returned _ }
 
   // With --backup, nothing is replaced until the build has had its turn and kept what's there.
-  claim before keep(_, _, _) { io.File.lock returned _ }
+  claim before keep(_, _, _) { io.File.lock(shared: false) returned _ }
   claim before put_in_place(_, _) { not wants_backup or keep returned _ }
 
   // A plain `io.Error` would tell the user that the old index is still there.
@@ -76,6 +77,7 @@ pub fn save(index: Setting, order: Order, wants_backup: Bool) -> Saved {
     io.Folder.open_to_write,
     io.Folder.remove,
     io.Folder.rename,
+    io.Folder.rename_new,
     io.Folder.sync,
     io.File.lock,
     OpenFile.write_at,
@@ -105,11 +107,12 @@ pub fn save(index: Setting, order: Order, wants_backup: Bool) -> Saved {
   file_changes.with_uncommitted_file_in(place.folder, place.name, options, draft => {
     // Refuse a backup that can't be made before any formula is.
     if wants_backup and has_file_to_keep(index) { check_backup_name(index) }
+    if wants_backup { _ = Turn.open(place.folder) }
 
     progress = write(order, draft) catch reason { fail io.error(path, reason) }
 
     // This is held until the new index is in place, so that the next build keeps that one.
-    _turn: io.File? = if wants_backup { take_turn(place.folder) } else { none }
+    _turn: Turn? = if wants_backup { take_turn(place.folder) } else { none }
     has_kept_previous = wants_backup and keep(index, place, link)
     put_in_place(draft, place)
     is_in_place = true
@@ -135,26 +138,85 @@ fn write(order: Order, draft: PendingFile) -> Progress {
   progress
 }
 
-// A lock on the folder itself would wait for the user's own, as in `flock . fragrance build`.
-const lock_name = ".fragrance-lock"
+// Builds take turns by hidden files, since a lock on the folder itself would wait for the user's
+// own, as in `flock . fragrance build`.
+//
+// One file won't do. Locking it alone takes the right to write it, which its maker can't give to
+// everyone who may ever build here. But sharing its lock takes only the right to read it. So the
+// files are numbered, and a build locks the first that it may write, and shares all those before.
+// Of any two builds, both then need the lower of their own two files, and one needs it alone.
+type Turn { passed: List<io.File>, own: io.File }
+
+// Earlier versions lock this one alone. It can't be one of the row, since it may be private.
+const earlier_lock_name = ".fragrance-lock"
+
+// Opens the files, and makes one if this user may write none. It doesn't lock them.
+fn Turn.open(folder: io.Folder) -> Turn {
+  var passed = List<io.File>()
+  passed.push(folder.open(earlier_lock_name)) catch io.Error { reason: :missing | :denied, .. } {}
+
+  var number = 1
+  loop {
+    name = ".fragrance-lock-{number}"
+    if not folder.exists(name) and create_lock(folder, name) {
+      return Turn { passed, own: folder.open_to_write(name, create: false) }
+    }
+
+    if take open_if_writable(folder, name) is some(own) { return Turn { passed, own } }
+    passed.push(folder.open(name))
+    number += 1
+  }
+}
 
 // Waits for other builds that are keeping a file in this folder. The turn lasts until the result
 // is dropped.
-fn take_turn(folder: io.Folder) -> io.File {
-  file = create_lock(folder) catch io.Error { reason: :exists, .. } {
-    folder.open_to_write(lock_name, create: false)
-  }
+fn take_turn(folder: io.Folder) -> Turn {
+  turn = Turn.open(folder)
 
-  file.lock()
-  file
+  // Every build locks them in this order, so no two can wait for each other.
+  for file in turn.passed { file.lock(shared: true) }
+  turn.own.lock()
+  turn
 }
 
-fn create_lock(folder: io.Folder) -> io.File {
-  file = folder.create_new(lock_name, replacing: none)
+// Returns false if another build made it first. It only gets its name once everyone may read it,
+// whatever the umask and whoever the folder is shared with today. A save can't do that, since
+// another user's private partial file would block it.
+fn create_lock(folder: io.Folder, name: Str, attempt: Int = 1) -> Bool {
+  draft = "{name}.new-{attempt}"
+  is_ours = {
+    let_everyone_read(folder.create_new(draft, replacing: none))
+    rename_if_first(folder, draft, name)
+  } catch io.Error { reason: :exists, .. } {
+    create_lock(folder, name, attempt + 1)
+  }
 
-  // Whoever else may build in this folder needs to write it too. This build can go on either way.
-  _ = file_details.copy_permissions(folder, file, mask: 0o666) catch _ { false }
-  file
+  // Now that the lock is there, no build needs this, even one that's still running.
+  folder.remove(draft, durable: false) catch io.Error { reason: :denied, .. } {}
+  is_ours
+}
+
+fn let_everyone_read(file: io.File) {
+  file_details.set_metadata(file, mode: 0o644) catch e {
+    // Some disks, such as FAT, give every file the same permissions.
+    if e.reason is not :unsupported | :denied { fail e }
+  }
+}
+
+fn rename_if_first(folder: io.Folder, draft: Str, name: Str) -> Bool {
+  // A build that came first may have removed the draft too.
+  folder.rename_new(draft, name) catch io.Error { reason: :exists | :missing, .. } { return false }
+  true
+}
+
+// The mode of a folder such as /tmp: it's sticky, and everyone may write it.
+const public_folder_bits = 0o1002
+
+fn open_if_writable(folder: io.Folder, name: Str) -> io.File? {
+  // In such a folder Stet refuses to write another user's file, and prints a warning if we try.
+  is_public = (file_details.metadata_of(folder).mode & public_folder_bits) == public_folder_bits
+  if is_public and file_details.metadata_in(folder, name)?.user != Process.user() { return none }
+  folder.open_to_write(name, create: false) catch io.Error { reason: :denied, .. } { none }
 }
 
 // Renames without syncing, so that a failure can say which index the user has.

@@ -786,7 +786,7 @@ test "whatever fails during a build with --backup, the index that I had isn't lo
     _ = untimed("build index.old --formulas 5")
     (earlier, previous, built) = (bytes_of("index.old"), bytes_of("index"), bytes_of("plain"))
     main_host().edit_disk((edit disk) => { disk.supports_links = has_links })
-    names = (main_host().run_function(() => io.list_names(".")) + [".fragrance-lock"]).sorted()
+    names = (main_host().run_function(() => io.list_names(".")) + [".fragrance-lock-1"]).sorted()
 
     outcome = simulate(() => run_command("build index --formulas 20 --backup"))
 
@@ -863,7 +863,15 @@ test "whichever call to the disk fails, a build says truly whether it replaced t
     main_host().run_function(() => file_details.make_symlink("index", "link"))
     var good_calls = 0
     loop {
-      main_host().run_function(() => io.save("index", "previous"))
+      main_host().run_function(() => {
+        io.save("index", "previous")
+
+        // Each round has to make the same calls, or counting them would skip some or never end.
+        for name in io.list_names(".") {
+          if name.starts_with(".fragrance-lock") { io.remove("./{name}") }
+        }
+      })
+
       failures = [good_calls].list() + List.filled(if stays_broken { 1000 } else { 0 }, 0)
       main_host().edit_disk((edit disk) => { disk.failing_calls = failures })
       outcome = run_command(command)
@@ -995,7 +1003,7 @@ fn differences(before: Map<Text, List<u8>>, after: Map<Text, List<u8>>) -> List<
   names = Set.of(before.keys() + after.keys()).keys()
   names
     .filter(name => before.get(name) != after.get(name))
-    .filter(name => not (name.ends_with("/.fragrance-lock") and after.get(name) == "".bytes))
+    .filter(name => not (name.ends_with("/.fragrance-lock-1") and after.get(name) == "".bytes))
     .sorted()
 }
 
@@ -1175,18 +1183,50 @@ test "two builds take turns, whether or not each may write what earlier builds l
   })
 }
 
-test "whoever may build in a folder may use its lock" with scenarios {
-  (folder_mode, lock_mode) = each((0o700, 0o600), (0o770, 0o660), (0o1777, 0o666))
-  with_index(() => {
+test "everyone may read a lock from the moment that it has its name, whatever the umask"
+    with scenarios {
+  folder_mode = each(0o700, 0o770, 0o1777)
+  scenarios.run(main, autostart: false, () => {
     main_host().run_function(() => {
       io.make_folders("shelf")
       file_details.chmod("shelf", folder_mode)
+      io.sync_tree(".")
     })
 
-    _ = untimed("build shelf/index --formulas 0 --backup")
-    lock =
-      main_host().run_function(() => file_details.metadata("shelf/.fragrance-lock", follow: false))
-    expect lock?.mode == lock_mode and lock?.size == 0
+    main_host().edit_disk((edit disk) => { disk.default_umask = 0o077 })
+    outcome = simulate(() => run_command("build shelf/index --formulas 0 --backup"))
+    lock = main_host()
+      .run_function(() => file_details.metadata("shelf/.fragrance-lock-1", follow: false))
+    if outcome.exit_code == 0 or lock is not none { expect lock?.mode == 0o644 and lock?.size == 0 }
+  })
+}
+
+test "a lock that can't be read is refused before any formula is made" with scenarios {
+  with_index(() => {
+    previous = bytes_of("index")
+    write_file("shelf/index", previous)
+    write_file("shelf/.fragrance-lock-1", "")
+    main_host().run_function(() => file_details.chmod("shelf/.fragrance-lock-1", 0))
+    expect run_command("build shelf/index --formulas 4294967295 --backup")
+      == failure(3, "\"shelf/.fragrance-lock-1\": access is denied")
+    expect bytes_of("shelf/index") == previous and contents("shelf/index.old") is none
+  })
+}
+
+test "one lock does for every build on a disk whose files all have the same permissions"
+    with scenarios {
+  mode = each(0o700, 0o777)
+  with_index(() => {
+    main_host().edit_disk((edit disk) => {
+      disk.fixed_mode = mode
+      disk.supports_links = false
+      disk.supports_new_renames = false
+    })
+
+    main_host().run_function(() => io.make_folders("stick"))
+    for _ in 0..3 { _ = untimed("build stick/index --formulas 0 --backup") }
+    expect main_host().run_function(() => io.list_names("stick"))
+      == [".fragrance-lock-1", "index", "index.old"]
   })
 }
 

@@ -144,6 +144,11 @@ for path in store/i desk/i; do
   done
 done
 
+# It does wait for a build of an earlier version, which holds the lock of that time.
+cp first store/i
+expect_exit 124 flock store/.fragrance-lock timeout 1 "$PROGRAM" build desk/i --formulas 10 --backup
+cmp store/i first
+
 # No hidden file is left behind, apart from an empty lock.
-test "$(ls -A | grep '^[.]')" = .fragrance-lock
-test ! -s .fragrance-lock
+test "$(ls -A | grep '^[.]')" = .fragrance-lock-1
+test ! -s .fragrance-lock-1

@@ -72,6 +72,14 @@ for before in 700 750 755 775 1777; do
   done
 done
 
+# Another user's build has been killed, or is still running, with its lock half made.
+for mode in 775 1777; do
+  mkdir -m $mode half-$mode
+  (umask 077 && touch half-$mode/.fragrance-lock-1.new-1)
+  hand_over half-$mode 1001
+  build half-$mode/a
+done
+
 # Builds of one index take turns, though half may write what earlier users left and half may not.
 # Each comes by its own link, so every index that was replaced has to be in exactly one backup.
 mkdir -m 775 store desk
