@@ -38,6 +38,21 @@ hand_over later 1001
 chmod 775 later
 build later/b
 
+# A backup that's another user's is refused, and that doesn't stop them from using it again.
+mkdir -m 1777 refused
+touch refused/a.old
+hand_over refused 1001
+build refused/a
+code=0
+as_user "$PROGRAM" build refused/a --formulas 10 --backup 2> out || code=$?
+test $code = 3
+test ! -s refused/a.old
+rm refused/a
+hand_over refused 1002
+chown 0 refused/a.old
+build refused/a
+build refused/a
+
 # Whatever the folder allowed before, and whatever the umask, users can go on taking its use in
 # turn. Each keeps a backup, leaves only empty hidden files, and changes nothing of anyone else's.
 visible() { stat -c '%n %a %u %g' "$1"; stat -c '%n %a %u %g %i' "$1"/first*; }
