@@ -881,6 +881,13 @@ test "whichever call to the disk fails, a build says truly whether it replaced t
       is_said =
         outcome.exit_code == 0 or outcome.stderr.contains("fragrance: the index was replaced")
       expect is_said == (contents("index") != "previous".bytes)
+
+      // A partial file that's left behind may be one that the next user can't remove.
+      if not stays_broken {
+        expect survey(".").filter((name, bytes) => name.starts_with(".") and bytes.size > 0).keys()
+          == []
+      }
+
       if unused.size == failures.size { break }
       good_calls += 1
     }

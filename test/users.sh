@@ -53,6 +53,15 @@ chown 0 refused/a.old
 build refused/a
 build refused/a
 
+# Nor does a partial backup that an earlier version's refused build, or a killed one, has left.
+mkdir -m 1777 partial
+echo theirs > partial/.partial-backup-3251651376
+hand_over partial 1001
+build partial/a --seed 1
+cp partial/a previous
+build partial/a --seed 2
+cmp partial/a.old previous
+
 # Whatever the folder allowed before, and whatever the umask, users can go on taking its use in
 # turn. Each keeps a backup, leaves only empty hidden files, and changes nothing of anyone else's.
 visible() { stat -c '%n %a %u %g' "$1"; stat -c '%n %a %u %g %i' "$1"/first*; }
