@@ -28,9 +28,9 @@ None.
 - An index holds at most 4,294,967,295 formulas, since their numbers have 32 bits. It takes about 23 bytes a formula on disk.
 - If the disk fails as the new index is renamed, and again when the build looks to see whether that worked, the error says to assume that the index was replaced.
 - A build into /dev/null makes the index and keeps none of it.
-- A build that's killed can leave a hidden, partial file beside the index. The next build of that index clears it away. If it was a partial backup, the next build that keeps one in the same way, by a hard link or by a copy, does.
+- A build that's killed can leave a hidden, partial file beside the index. The next build of that index clears it away. If it was a partial backup, the next build that keeps one in the same way, by a hard link or by a copy, does. One that the next user may not remove stays, and doesn't stop them.
 - An earlier INDEX.old is replaced only once the new index is complete. If a build fails or is killed between that and its last step, INDEX and INDEX.old are both the index that I had.
-- If the file at INDEX can't be kept, the build exits with 3 and leaves it there. That's so if INDEX.old is a folder, a pipe or a device. A read-only index is refused with `--backup`, as it is without.
+- If the file at INDEX can't be kept, the build exits with 3 and leaves it there. That's so if INDEX.old is a folder, a pipe or a device, or a file that I may not replace. A read-only index is refused with `--backup`, as it is without.
 - If INDEX is a symbolic link, a build replaces the file that it leads to, and `--backup` keeps a copy of that file beside the link. That's refused if INDEX.old leads to the same place. Any other link at INDEX.old is replaced, and what it led to is left alone.
 - Builds with `--backup` of different indexes also take turns to finish, if the files that they replace are in one folder. A build without it never waits, so its index isn't kept if it lands at the other's last instant.
 - A lock file is made before any formula is, with mode 644 if the disk allows, and its permissions are never changed again. Any of them can be removed while no build is running. A build that's killed or fails as it makes one can leave an empty draft, which the next build to make that lock clears away, if it may.

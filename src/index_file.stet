@@ -209,8 +209,10 @@ fn rename_if_first(folder: io.Folder, draft: Str, name: Str) -> Bool {
   true
 }
 
+const sticky = 0o1000
+
 // The mode of a folder such as /tmp: it's sticky, and everyone may write it.
-const public_folder_bits = 0o1002
+const public_folder_bits = sticky | 0o002
 
 fn open_if_writable(folder: io.Folder, name: Str) -> io.File? {
   // In such a folder Stet refuses to write another user's file, and prints a warning if we try.
@@ -271,11 +273,21 @@ fn keep(index: Setting, place: Place, link: Place?) -> Bool {
     check_backup_name(index)
     check_unmoved("{index}", place, link)
     if found.kind != :file { fail io.error("{index}", :not_file) }
+    if place.is_reserved_for_another_user() { fail io.error("{index}", :denied) }
     if link is some(beside) { save_copy(place, beside) } else { link_or_copy(place) }
     kept = found
   }
 
   kept is not none
+}
+
+// In a sticky folder, only a file's owner, the folder's owner and root may replace it. Anyone else
+// who gave it a second name couldn't remove that again.
+fn Place.is_reserved_for_another_user(self) -> Bool {
+  folder = file_details.metadata_of(@folder)
+  if (folder.mode & sticky) == 0 { return false }
+  file = file_details.metadata_in(@folder, @name) else return false
+  not [file.user, folder.user, 0].has(Process.user())
 }
 
 // If INDEX has come to lead elsewhere, its user wouldn't find the backup at INDEX.old.
@@ -292,14 +304,20 @@ fn link_or_copy(place: Place) {
   // This is the same for every build of the index, so that one can clear away what another left,
   // and it fits however long the index's own name is.
   partial = ".partial-backup-{layout.checksum_of(system.raw_name_bytes(place.name))}"
-  place.folder.remove(partial, durable: false)
-  file_details.make_hard_link_in(place.folder, place.name, partial) catch e {
-    // Some disks, such as FAT, have no hard links.
+  {
+    place.folder.remove(partial, durable: false)
+    file_details.make_hard_link_in(place.folder, place.name, partial)
+  } catch e {
+    // Some disks, such as FAT, have no hard links. Or that name may be another user's.
     if e.reason is :unsupported | :denied { return save_copy(place, place) }
     fail e
   }
 
-  place.folder.rename(partial, place.backup_name())
+  place.folder.rename(partial, place.backup_name()) catch e {
+    // The user needs to hear of the first failure.
+    place.folder.remove(partial) catch _ {}
+    fail e
+  }
 
   // A rename does nothing if both names are already the same file.
   place.folder.remove(partial)

@@ -62,8 +62,8 @@ cp partial/a previous
 build partial/a --seed 2
 cmp partial/a.old previous
 
-# Whatever the folder allowed before, and whatever the umask, users can go on taking its use in
-# turn. Each keeps a backup, leaves only empty hidden files, and changes nothing of anyone else's.
+# Whatever the folder allowed before, and whatever the umask, one user after another can build
+# there. Each keeps a backup, leaves only empty hidden files, and changes nothing of anyone else's.
 visible() { stat -c '%n %a %u %g' "$1"; stat -c '%n %a %u %g %i' "$1"/first*; }
 for before in 700 750 755 775 1777; do
   for after in 770 2775 730 777 1770 1733 1777; do
