@@ -1320,3 +1320,19 @@ test "whatever fails, a build changes only the index, its backup and its own hid
     expect strays == []
   })
 }
+
+test "two builds with --backup take turns in a folder that everyone may write" with scenarios {
+  scenarios.run(main, autostart: false, () => {
+    main_host().run_function(() => {
+      io.make_folders("shelf")
+      file_details.chmod("shelf", 0o1777)
+    })
+
+    _ = untimed("build shelf/i --formulas 2")
+    check_concurrent(
+      "build shelf/i --formulas 0 --backup --quiet",
+      "build shelf/i --formulas 1 --backup --quiet",
+      reads: ["check shelf/i", "check shelf/i.old"],
+    )
+  })
+}
