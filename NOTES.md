@@ -33,6 +33,7 @@ None.
 - If the file at INDEX can't be kept, the build exits with 3 and leaves it there. That's so if INDEX.old is a folder, a pipe or a device, or a file that I may not replace. A read-only index is refused with `--backup`, as it is without.
 - If INDEX is a symbolic link, a build replaces the file that it leads to, and `--backup` keeps a copy of that file beside the link. That's refused if INDEX.old leads to the same place. Any other link at INDEX.old is replaced, and what it led to is left alone.
 - Builds with `--backup` of different indexes also take turns to finish, if the files that they replace are in one folder. A build without it never waits, so its index isn't kept if it lands at the other's last instant.
+- In a folder of mode 1777, a build with `--backup` also waits for a turn as it starts. An index that has a second hard link there is refused with 3, so a build without `--backup` is refused if it starts while another is keeping that index. So is any build after one was killed at that step, until the second name, .partial-backup-N or INDEX.old, is removed.
 - A lock file is made before any formula is, with mode 644 if the disk allows, and its permissions are never changed again. Any of them can be removed while no build is running. A build that's killed or fails as it makes one can leave an empty draft, which the next build to make that lock clears away, if it may.
 - A weight is at most 1,000,000,000,000, so that every score fits in 64 bits.
 - A wish list can be in any letter case. It's refused if it wishes for an ingredient twice, or names one that the index doesn't have.

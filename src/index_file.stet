@@ -102,9 +102,16 @@ pub fn save(index: Setting, order: Order, wants_backup: Bool) -> Saved {
   is_linked = resolved.display() != path.display()
   link: Place? = if wants_backup and is_linked { Place.of(path) } else { none }
 
+  // In a public folder Stet won't begin to replace a file that has two names, as the index does
+  // while another build is keeping it.
+  var first_turn: Turn? = none
+  if wants_backup and is_public(place.folder) { first_turn = take_turn(place.folder) }
+
   var is_in_place = false
   options = SaveOptions { mode: 0o666 }
   file_changes.with_uncommitted_file_in(place.folder, place.name, options, draft => {
+    first_turn = none
+
     // Refuse a backup that can't be made before any formula is.
     if wants_backup and has_file_to_keep(index) { check_backup_name(index) }
     if wants_backup { _ = Turn.open(place.folder) }
@@ -211,13 +218,18 @@ fn rename_if_first(folder: io.Folder, draft: Str, name: Str) -> Bool {
 
 const sticky = 0o1000
 
-// The mode of a folder such as /tmp: it's sticky, and everyone may write it.
-const public_folder_bits = sticky | 0o002
+// Whether it's sticky and everyone may write it, like /tmp.
+fn is_public(folder: io.Folder) -> Bool {
+  bits = sticky | 0o002
+  (file_details.metadata_of(folder).mode & bits) == bits
+}
 
 fn open_if_writable(folder: io.Folder, name: Str) -> io.File? {
-  // In such a folder Stet refuses to write another user's file, and prints a warning if we try.
-  is_public = (file_details.metadata_of(folder).mode & public_folder_bits) == public_folder_bits
-  if is_public and file_details.metadata_in(folder, name)?.user != Process.user() { return none }
+  // In a public folder Stet refuses to write another user's file, and prints a warning if we try.
+  if is_public(folder) and file_details.metadata_in(folder, name)?.user != Process.user() {
+    return none
+  }
+
   folder.open_to_write(name, create: false) catch io.Error { reason: :denied, .. } { none }
 }
 
