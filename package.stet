@@ -5,5 +5,7 @@ limits src/main.stet
   // A build writes beside INDEX, which can be in any folder. A limit can't name an argument's
   // folder or a name beside it, and a * stands for only one level of folders.
   may edit anything
-  only src/index_file may use files, file_details.resolve_link, system.Path.parent
+  only src/disk/ may use files
+  only src/disk/backup, src/disk/saving may use file_details.resolve_link
+  only src/disk/place may use system.Path.parent
   nobody may use other opt-outs

@@ -3,7 +3,7 @@
 import ./directory { Directory, Segment }
 import ./reader { Reader }
 import ./formula { Formula }
-import ./index_file
+import ./disk/index_file
 import ./layout { Contents, Refusal, header_size }
 import ./ranking { Match, Places }
 import ./search { Request }

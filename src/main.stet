@@ -7,7 +7,8 @@ import system { Setting }
 import ./formula { Formula }
 import ./catalog
 import ./index as indexes
-import ./index_file
+import ./disk/backup
+import ./disk/saving
 import ./indexer
 import ./layout { Refusal }
 import ./ranking { Places }
@@ -52,13 +53,13 @@ Find is cli.Cli
 
 fn build(index: Setting, options: Build) -> Text {
   order = indexer.Order { seed: options.seed, formula_count: options.formulas }
-  saved = index_file.save(index, order, options.backup)
+  saved = saving.save(index, order, options.backup)
   if options.quiet { return "" }
 
   posting_count = saved.progress.counts.sum(counts => counts.postings)
   summary = report.built(options.formulas, posting_count, order.file_size(saved.progress))
   if not saved.has_kept_previous { return summary }
-  summary + report.kept(index_file.backup_name(index))
+  summary + report.kept(backup.backup_name(index))
 }
 
 fn find(path: Path, words: [Text], options: Find) -> Text {
@@ -96,8 +97,8 @@ fn timed<E>(is_quiet: Bool, work: fn() -> Text fails E) -> Text {
 // Returns all of the output, so that nothing is printed from an index that's then refused.
 fn run(command: Command) -> Text {
   // Only a build changes any file.
-  claim never uses files except [files.read, index_file.save]
-  claim if command is not :build(_, _) { index_file.save never called }
+  claim never uses files except [files.read, saving.save]
+  claim if command is not :build(_, _) { saving.save never called }
 
   match command {
     :build(index, options) => timed(options.quiet, () => build(index.setting(), options))
@@ -127,7 +128,7 @@ fn main() -> u8 {
   claim never uses Stdout except [io.with_stdout, io.write_stdout, cli.read, cli.report]
 
   // Once an index has been saved, nothing can make the build look as if it had failed.
-  claim if index_file.save returned _ { result == 0 }
+  claim if saving.save returned _ { result == 0 }
 
   command = cli.read<Command>("fragrance") catch e { return cli.report(e) }
   output = run(command) catch e {
@@ -138,8 +139,8 @@ fn main() -> u8 {
         2,
         "there's no formula {missing.formula}: the index has {missing.formula_count}, numbered from 1",
       )
-      index_file.LateFailure(failure) => complain(3, "{failure}")
-      index_file.Moved(moved) => complain(
+      saving.LateFailure(failure) => complain(3, "{failure}")
+      backup.Moved(moved) => complain(
         3,
         "\"{moved.path}\" no longer leads where it did when the build began, so the index is as it was",
       )

@@ -8,7 +8,7 @@ import ./boldness { Boldness }
 import ./condition { meets }
 import ./directory { Segment }
 import ./formula { Formula }
-import ./index_file { IndexFile }
+import ./disk/index_file { IndexFile }
 import ./layout { Contents, Refusal }
 import ./plan { Plan }
 import ./posting_list { PostingList, strengths_at }

@@ -2,7 +2,7 @@
 
 import cores
 import ../formula { Formula }
-import ../index_file { IndexFile }
+import ../disk/index_file { IndexFile }
 import ../layout { Contents, Ingredient, Refusal }
 import ../search { Request }
 import ../wand { Outcome }
