@@ -6,6 +6,5 @@ limits src/main.stet
   // folder or a name beside it, and a * stands for only one level of folders.
   may edit anything
   only src/disk/ may use files
-  only src/disk/backup, src/disk/saving may use file_details.resolve_link
-  only src/disk/place may use system.Path.parent
+  only src/disk/place may use file_details.resolve_link, system.Path.parent
   nobody may use other opt-outs

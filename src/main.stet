@@ -3,7 +3,7 @@
 
 import cli
 import io
-import system { Setting }
+import system
 import ./formula { Formula }
 import ./catalog
 import ./index as indexes
@@ -51,15 +51,17 @@ Command is cli.Cli
 Build is cli.Cli
 Find is cli.Cli
 
-fn build(index: Setting, options: Build) -> Text {
+fn build(index: cli.File, options: Build) -> Text {
   order = indexer.Order { seed: options.seed, formula_count: options.formulas }
-  saved = saving.save(index, order, options.backup)
+  saved = saving.save(index.path(), order, options.backup)
   if options.quiet { return "" }
 
   posting_count = saved.progress.counts.sum(counts => counts.postings)
   summary = report.built(options.formulas, posting_count, order.file_size(saved.progress))
   if not saved.has_kept_previous { return summary }
-  summary + report.kept(backup.backup_name(index))
+
+  // A Path doesn't always print as it was typed.
+  summary + report.kept("{index.text()}{backup.suffix}")
 }
 
 fn find(path: Path, words: [Text], options: Find) -> Text {
@@ -101,7 +103,7 @@ fn run(command: Command) -> Text {
   claim if command is not :build(_, _) { saving.save never called }
 
   match command {
-    :build(index, options) => timed(options.quiet, () => build(index.setting(), options))
+    :build(index, options) => timed(options.quiet, () => build(index, options))
     :find(index, words, options) => timed(options.quiet, () => find(index.path(), words, options))
     :show(index, formula) => show(index.path(), formula)
     :ingredients(index) => report.ingredients(indexes.open(index.path()).contents)

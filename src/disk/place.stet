@@ -19,8 +19,6 @@ pub fn Place.of(path: Path) -> Place {
 
 pub fn Place.stat(self) -> io.Stat? { @folder.stat(@name) }
 
-pub fn Place.backup_name(self) -> Text { "{@name}.old" }
-
 pub fn Place.has(self, file: OpenFile) -> Bool {
   @stat() is some(found) and (found.device, found.inode) == identity(file)
 }
@@ -34,6 +32,21 @@ fn identity(file: OpenFile) -> (Int, Int) {
   details = file_details.metadata_of(file)
   (details.device, details.inode)
 }
+
+// INDEX as it was given, and the place that it led to when the build began.
+pub type Destination {
+  pub readonly path: Path,
+  pub readonly place: Place,
+  pub readonly is_link: Bool,
+}
+
+pub fn Destination.of(path: Path) -> Destination {
+  resolved = file_details.resolve_link(path)
+  Destination { path, place: Place.of(resolved), is_link: resolved.display() != path.display() }
+}
+
+// Whether the path has come to lead elsewhere.
+pub fn Destination.has_moved(self) -> Bool { not @place.is_at(file_details.resolve_link(@path)) }
 
 const sticky = 0o1000
 

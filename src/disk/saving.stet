@@ -3,11 +3,11 @@
 import file_changes { PendingFile, SaveOptions }
 import file_details
 import io
-import system { OpenFile, Setting }
+import system { OpenFile }
 import ../indexer { Order, Progress }
-import ./backup { check_backup_name, has_file_to_keep, keep }
-import ./place as places { Place, is_public }
-import ./turns { Turn, take_turn }
+import ./backup as backups { Backup }
+import ./place as places { Destination, Place, is_public }
+import ./turns { Turn }
 
 pub data Saved { progress: Progress, has_kept_previous: Bool = false }
 
@@ -25,17 +25,17 @@ LateFailure is Shown {
 }
 
 // Builds an index, writing it as it goes, and then replaces the file in one step.
-pub fn save(index: Setting, order: Order, wants_backup: Bool) -> Saved {
+pub fn save(path: Path, order: Order, wants_backup: Bool) -> Saved {
   // Nothing is kept unless that was asked for, or before the new index is on the disk.
-  claim before keep(_, _, _) { wants_backup and indexer.run returned _ }
-  claim before keep(_, _, _) { OpenFile.sync returned _ }
+  claim before Backup.keep(_) { wants_backup and indexer.run returned _ }
+  claim before Backup.keep(_) { OpenFile.sync returned _ }
 
   // With --backup, nothing is replaced until the build has had its turn and kept what's there.
-  claim before keep(_, _, _) { io.File.lock(shared: false) returned _ }
-  claim before put_in_place(_, _) { not wants_backup or keep returned _ }
+  claim before Backup.keep(_) { io.File.lock(shared: false) returned _ }
+  claim before PendingFile.commit_unsynced(_) { not wants_backup or Backup.keep returned _ }
 
   // A plain `io.Error` would tell the user that the old index is still there.
-  claim if put_in_place returned _ { succeeds or fails LateFailure }
+  claim if PendingFile.commit_unsynced returned _ { succeeds or fails LateFailure }
 
   // Every change goes through an open folder or file, since a path may come to lead elsewhere.
   claim never uses files except [
@@ -58,73 +58,89 @@ pub fn save(index: Setting, order: Order, wants_backup: Bool) -> Saved {
     file_details.copy_permissions,
   ]
 
-  path: Path = "{index}"
-
   // A save refuses anything that isn't a file, but /dev/null is a way to time a build.
   if is_dev_null(path) {
     return Saved { progress: indexer.run(order, _ => {}) }
   }
 
-  resolved = file_details.resolve_link(path)
-  place = Place.of(resolved)
-  is_linked = resolved.display() != path.display()
-  link: Place? = if wants_backup and is_linked { Place.of(path) } else { none }
+  index = Destination.of(path)
+  if wants_backup { return save_with_backup(index, order) }
+  replace_file(index.place, draft => Saved { progress: write(index, order, draft) })
+}
+
+fn save_with_backup(index: Destination, order: Order) -> Saved {
+  backup = Backup.of(index)
+  var turn = Turn.new(index.place.folder)
 
   // In a public folder Stet won't begin to replace a file that has two names, as the index does
   // while another build is keeping it.
-  var first_turn: Turn? = none
-  if wants_backup and is_public(place.folder) { first_turn = take_turn(place.folder) }
-
-  var is_in_place = false
-  options = SaveOptions { mode: 0o666 }
-  file_changes.with_uncommitted_file_in(place.folder, place.name, options, draft => {
-    first_turn = none
+  if is_public(index.place.folder) { turn.begin() }
+  replace_file(index.place, draft => {
+    turn.end()
 
     // Refuse a backup that can't be made before any formula is.
-    if wants_backup and has_file_to_keep(index) { check_backup_name(index) }
-    if wants_backup { _ = Turn.open(place.folder) }
+    backup.check()
+    turn.prepare()
 
-    progress = write(order, draft) catch reason { fail io.error(path, reason) }
+    progress = write(index, order, draft)
 
-    // This is held until the new index is in place, so that the next build keeps that one.
-    _turn: Turn? = if wants_backup { take_turn(place.folder) } else { none }
-    has_kept_previous = wants_backup and keep(index, place, link)
-    put_in_place(draft, place)
-    is_in_place = true
-    sync_name(draft, place)
-    Saved { progress, has_kept_previous }
-  }) catch io.Error(cause) {
-    if is_in_place { fail LateFailure.replaced(cause) }
-    fail cause
-  }
-}
-
-fn write(order: Order, draft: PendingFile) -> Progress {
-  var end = order.encode_front(Progress.new()).size
-  progress = indexer.run(order, bytes => {
-    draft.file.write_at(end, bytes)
-    end += bytes.size
+    // This turn lasts until the new index is in place, so that the next build keeps that one.
+    turn.begin()
+    Saved { progress, has_kept_previous: backup.keep() }
   })
-
-  draft.file.write_at(0, order.encode_front(progress))
-
-  // A full disk may only show here, and mustn't cost the earlier backup.
-  draft.file.sync()
-  progress
 }
 
-// Renames without syncing, so that a failure can say which index the user has.
-fn put_in_place(draft: PendingFile, place: Place) {
-  claim if PendingFile.commit_unsynced returned _ { succeeds }
+fn write(index: Destination, order: Order, draft: PendingFile) -> Progress {
+  {
+    var end = order.encode_front(Progress.new()).size
+    progress = indexer.run(order, bytes => {
+      draft.file.write_at(end, bytes)
+      end += bytes.size
+    })
 
-  draft.commit_unsynced() catch cause {
-    if cause.reason != :other { fail cause }
+    draft.file.write_at(0, order.encode_front(progress))
 
-    // A failing disk may have made the rename all the same.
-    is_replaced = place.has(draft.file) catch _ { fail LateFailure.perhaps_replaced(cause) }
-    if is_replaced { fail LateFailure.replaced(cause) }
-    fail cause
+    // A full disk may only show here, and mustn't cost the earlier backup.
+    draft.file.sync()
+    progress
+  } catch reason {
+    fail io.error(index.path, reason)
   }
+}
+
+// What has become of the file that a build is to replace.
+type Fate = untouched | replaced | unknown
+
+// Has `fill` make a draft, and renames that over the file. A failure says which of them is there.
+fn replace_file<E>(place: Place, fill: fn(PendingFile) -> Saved fails E | io.Error) -> Saved {
+  var fate = Fate.untouched
+  options = SaveOptions { mode: 0o666 }
+  file_changes.with_uncommitted_file_in(place.folder, place.name, options, draft => {
+    saved = fill(draft)
+
+    // The sync comes apart from the rename, so that it's known which of them failed.
+    draft.commit_unsynced() catch cause {
+      fate = fate_after(cause, draft, place)
+      fail cause
+    }
+
+    fate = :replaced
+    sync_name(draft, place)
+    saved
+  }) catch io.Error(cause) {
+    match fate {
+      :untouched => fail cause
+      :replaced => fail LateFailure.replaced(cause)
+      :unknown => fail LateFailure.perhaps_replaced(cause)
+    }
+  }
+}
+
+// A failing disk may have made the rename, though it reported a failure.
+fn fate_after(failure: io.Error, draft: PendingFile, place: Place) -> Fate {
+  if failure.reason != :other { return :untouched }
+  is_replaced = place.has(draft.file) catch _ { return :unknown }
+  if is_replaced { :replaced } else { :untouched }
 }
 
 fn sync_name(draft: PendingFile, place: Place) {

@@ -11,13 +11,34 @@ import io
 import unix { Process }
 import ./place { is_public }
 
-pub type Turn { passed: List<io.File>, own: io.File }
+// A build's turn among those that keep a file in one folder. It ends by itself when it's dropped.
+pub type Turn { folder: read io.Folder, held: Locks? = none }
+
+// Makes a turn that hasn't begun.
+pub fn Turn.new(folder: io.Folder) -> Turn { Turn { folder } }
+
+// Makes sure that the turn can be taken later, without waiting for it.
+pub fn Turn.prepare(self) { _ = Locks.open(@folder) }
+
+// Waits until no other build is having its turn.
+pub fn Turn.begin(edit self) {
+  locks = Locks.open(@folder)
+
+  // Every build locks them in this order, so no two can wait for each other.
+  for file in locks.passed { file.lock(shared: true) }
+  locks.own.lock()
+  @held = locks
+}
+
+pub fn Turn.end(edit self) { @held = none }
+
+type Locks { passed: List<io.File>, own: io.File }
 
 // Earlier versions lock this one alone. It can't be one of the row, since it may be private.
 const earlier_lock_name = ".fragrance-lock"
 
 // Opens the files, and makes one if this user may write none. It doesn't lock them.
-pub fn Turn.open(folder: io.Folder) -> Turn {
+fn Locks.open(folder: io.Folder) -> Locks {
   var passed = List<io.File>()
   passed.push(folder.open(earlier_lock_name)) catch io.Error { reason: :missing | :denied, .. } {}
 
@@ -25,24 +46,13 @@ pub fn Turn.open(folder: io.Folder) -> Turn {
   loop {
     name = ".fragrance-lock-{number}"
     if not folder.exists(name) and create_lock(folder, name) {
-      return Turn { passed, own: folder.open_to_write(name, create: false) }
+      return Locks { passed, own: folder.open_to_write(name, create: false) }
     }
 
-    if take open_if_writable(folder, name) is some(own) { return Turn { passed, own } }
+    if take open_if_writable(folder, name) is some(own) { return Locks { passed, own } }
     passed.push(folder.open(name))
     number += 1
   }
-}
-
-// Waits for other builds that are keeping a file in this folder. The turn lasts until the result
-// is dropped.
-pub fn take_turn(folder: io.Folder) -> Turn {
-  turn = Turn.open(folder)
-
-  // Every build locks them in this order, so no two can wait for each other.
-  for file in turn.passed { file.lock(shared: true) }
-  turn.own.lock()
-  turn
 }
 
 // Returns false if another build made it first. It only gets its name once everyone may read it,
