@@ -2,8 +2,8 @@
 import file_details
 import sim
 import server/scenarios {
-  CommandResult, check_all_or_nothing, check_concurrent, main_host, read_file_bytes, run_command,
-  start_command, write_file,
+  CommandResult, check_all_or_nothing, check_concurrent, main_host, run_command, start_command,
+  write_file,
 }
 import ./directory as v2_directory
 import ./generator
@@ -12,12 +12,20 @@ import ./v1/directory as v1_directory
 import ./v1/posting_list
 import ./v1/blocks
 
-// Runs a test's commands on a machine where the file "index" has 300 formulas.
-fn with_index(scene: fn()) {
-  scenarios.run(main, autostart: false, () => {
-    expect run_command("build index --formulas 300").exit_code == 0
-    scene()
-  })
+with scenarios
+
+// Runs a test's commands on a machine that has the program, and no files yet.
+fn on_machine(scene: fn()) { scenarios.run(main, autostart: false, scene) }
+
+fn build_index(arguments: Str) { _ = untimed("build {arguments}") }
+
+// Makes the file "index", which has 300 formulas.
+fn add_index(format: Int = 2) {
+  if format == 1 {
+    write_file("index", index_of_format_1())
+  } else {
+    build_index("index --formulas 300")
+  }
 }
 
 // The same formulas, as the program saved them before it had format 2.
@@ -36,14 +44,20 @@ fn index_of_format_1() -> List<u8> {
 // The header's checksum, which covers the whole file, is the one that that program wrote.
 expect index_of_format_1().load_le32(20) == 0x6fcc_c77f
 
-fn with_format(version: Int, scene: fn()) {
-  with_index(() => {
-    if version == 1 { write_file("index", index_of_format_1()) }
-    scene()
+// Unlike `read_file_bytes`, this follows links, and finds a file by any of its names.
+fn bytes_of(path: Path) -> List<u8> { main_host().run_function(() => io.read(path)) }
+
+fn exists(path: Path) -> Bool { main_host().run_function(() => io.stat(path) is not none) }
+
+fn names_in(folder: Path) -> List<Text> { main_host().run_function(() => io.list_names(folder)) }
+
+fn make_folder(path: Path, mode: Int) {
+  main_host().run_function(() => {
+    io.make_folders(path)
+    file_details.chmod(path, mode)
+    io.sync_tree(".")  // Or a power cut could undo that.
   })
 }
-
-fn bytes_of(path: Str) -> List<u8> { read_file_bytes(path) else panic("{path} is missing") }
 
 // Runs a command that has to succeed, and returns what it printed before its time.
 fn untimed(command: Str) -> Text {
@@ -60,8 +74,9 @@ fn failure(exit_code: Int, message: Str) -> CommandResult {
 
 fn refusal(reason: Str) -> CommandResult { failure(1, "the index is refused: {reason}") }
 
-test "an index is built, checked and listed" with scenarios {
-  with_index(() => {
+test "an index is built, checked and listed" {
+  on_machine(() => {
+    add_index()
     expect untimed("build other --formulas 300")
       == "Indexed 300 formulas: 3,602 postings in 40,570 bytes.\n"
     expect run_command("check index") == CommandResult {
@@ -76,8 +91,9 @@ test "an index is built, checked and listed" with scenarios {
   })
 }
 
-test "an index of format 1 is checked and listed" with scenarios {
-  with_index(() => {
+test "an index of format 1 is checked and listed" {
+  on_machine(() => {
+    add_index()
     write_file("old", index_of_format_1())
     expect run_command("check old") == CommandResult {
       stdout: "The index is sound: 300 formulas, 160 ingredients and 220 blocks.\n",
@@ -87,9 +103,9 @@ test "an index of format 1 is checked and listed" with scenarios {
   })
 }
 
-test "the spec's wish list shows each contribution, and the blocks that stayed packed"
-    with scenarios {
-  with_index(() => {
+test "the spec's wish list shows each contribution, and the blocks that stayed packed" {
+  on_machine(() => {
+    add_index()
     expect untimed("find index plenty of vetiver, some iris and a trace of smoke --top 3") == """
       rank  formula  score         vetiver            iris  smoke
       1         112   2020  8 x 249 = 1992  4 x   7 =   28      -
@@ -106,9 +122,9 @@ test "the spec's wish list shows each contribution, and the blocks that stayed p
   })
 }
 
-test "with --quiet, find prints only its table, build prints nothing, and errors are the same"
-    with scenarios {
-  with_index(() => {
+test "with --quiet, find prints only its table, build prints nothing, and errors are the same" {
+  on_machine(() => {
+    add_index()
     expect run_command("build same --formulas 300 --quiet") == CommandResult {}
     expect bytes_of("same") == bytes_of("index")
 
@@ -121,19 +137,18 @@ test "with --quiet, find prints only its table, build prints nothing, and errors
   })
 }
 
-// Expects this of a search of the ticket's 20,000 formulas, with --quiet.
-fn expect_shortlist(wishes: Str, expected: Str) {
-  scenarios.run(main, autostart: false, () => {
-    expect run_command("build index --formulas 20000 --quiet") == CommandResult {}
-    expect run_command("find index {wishes} --quiet") == CommandResult { stdout: expected }
-  })
+// Runs a search of "index" that has to succeed, and returns what it prints with --quiet.
+fn shortlist(arguments: Str) -> Text {
+  outcome = run_command("find index {arguments} --quiet")
+  expect outcome.exit_code == 0 and outcome.stderr == ""
+  outcome.stdout
 }
 
-test "a limit allows a formula that lacks the ingredient, and a forbidden one has no column"
-    with scenarios {
-  expect_shortlist(
-    "plenty of vetiver, some iris, a trace of smoke, at most 7 of iris and no musk --top 5",
-    """
+test "a limit allows a formula that lacks the ingredient, and a forbidden one has no column" {
+  brief = "plenty of vetiver, some iris, a trace of smoke, at most 7 of iris and no musk --top 5"
+  on_machine(() => {
+    build_index("index --formulas 20000")
+    expect shortlist(brief) == """
       rank  formula  score         vetiver            iris          smoke
       1        5194   2032  8 x 254 = 2032               -              -
       2         112   2020  8 x 249 = 1992  4 x   7 =   28              -
@@ -141,15 +156,16 @@ test "a limit allows a formula that lacks the ingredient, and a forbidden one ha
       4        8642   1944  8 x 243 = 1944               -              -
       5        6245   1886  8 x 234 = 1872               -  1 x  14 =  14
 
-      """,
-  )
+      """
+  })
 }
 
-test "conditions add columns in the order first named, and nothing to a score" with scenarios {
-  expect_shortlist(
-    "must have saffron rose=8 at least 22 patchouli no musk at most 10 oakmoss oud=2 "
-      + "at most 48 patchouli --top 5",
-    """
+test "conditions add columns in the order first named, and nothing to a score" {
+  brief = "must have saffron rose=8 at least 22 patchouli no musk at most 10 oakmoss oud=2 "
+    + "at most 48 patchouli --top 5"
+  on_machine(() => {
+    build_index("index --formulas 20000")
+    expect shortlist(brief) == """
       rank  formula  score            rose  oud  saffron  patchouli  oakmoss
       1       10704    112  8 x  14 =  112    -       11         39        -
       2        8712     96  8 x  12 =   96    -       86         25        -
@@ -157,14 +173,15 @@ test "conditions add columns in the order first named, and nothing to a score" w
       4        2153      0               -    -       21         28        -
       5        2284      0               -    -       25         22        -
 
-      """,
-  )
+      """
+  })
 }
 
-test "a line says how few formulas meet the conditions" with scenarios {
-  expect_shortlist(
-    "gunpowder=3, must have tar, must have oud --top 8",
-    """
+test "a line says how few formulas meet the conditions" {
+  brief = "gunpowder=3, must have tar, must have oud --top 8"
+  on_machine(() => {
+    build_index("index --formulas 20000")
+    expect shortlist(brief) == """
       rank  formula  score  gunpowder  tar  oud
       1        2592      0          -    6    8
       2        4293      0          -   33   14
@@ -175,15 +192,16 @@ test "a line says how few formulas meet the conditions" with scenarios {
       7       18499      0          -   38   46
       Only 7 formulas meet the conditions.
 
-      """,
-  )
+      """
+  })
 }
 
-test "--all requires every wish, along with its other conditions" with scenarios {
-  expect_shortlist(
-    "No Musk, plenty of vetiver, some iris, at most 120 iris, a trace of smoke, "
-      + "at most 28 smoke --all --top 5",
-    """
+test "--all requires every wish, along with its other conditions" {
+  brief = "No Musk, plenty of vetiver, some iris, at most 120 iris, a trace of smoke, "
+    + "at most 28 smoke --all --top 5"
+  on_machine(() => {
+    build_index("index --formulas 20000")
+    expect shortlist(brief) == """
       rank  formula  score         vetiver            iris          smoke
       1        3714   1111  8 x 125 = 1000  4 x  24 =   96  1 x  15 =  15
       2        8386   1072  8 x 129 = 1032  4 x   6 =   24  1 x  16 =  16
@@ -191,23 +209,25 @@ test "--all requires every wish, along with its other conditions" with scenarios
       4        7255    906  8 x 110 =  880  4 x   4 =   16  1 x  10 =  10
       5       18770    784  8 x  78 =  624  4 x  37 =  148  1 x  12 =  12
 
-      """,
-  )
+      """
+  })
 }
 
-test "--all counts as a condition, even if there's no other" with scenarios {
-  expect_shortlist(
-    "some oud, saffron, a little honey --all",
-    """
+test "--all counts as a condition, even if there's no other" {
+  brief = "some oud, saffron, a little honey --all"
+  on_machine(() => {
+    build_index("index --formulas 20000")
+    expect shortlist(brief) == """
       rank  formula  score  oud  saffron  honey
       No formula meets the conditions.
 
-      """,
-  )
+      """
+  })
 }
 
-test "conditions that can't be met print only an error, which names the ingredient" with scenarios {
-  with_index(() => {
+test "conditions that can't be met print only an error, which names the ingredient" {
+  on_machine(() => {
+    add_index()
     expect run_command("find index plenty of rose, at least 100 iris, at most 99 iris")
       == failure(2, "no strength of iris could meet all of its conditions")
     expect run_command("find index some musk, rose, at most 0 musk")
@@ -217,28 +237,21 @@ test "conditions that can't be met print only an error, which names the ingredie
   })
 }
 
-// Searches the 5,000 formulas of seed 3.
-fn find_in_brief(arguments: Str, check_outcome: fn(CommandResult)) {
-  scenarios.run(main, autostart: false, () => {
-    expect run_command("build brief.idx --formulas 5000 --seed 3 --backup --quiet")
-      == CommandResult {}
-    check_outcome(run_command("find brief.idx {arguments}"))
-  })
-}
-
-test "a bare ingredient that `and` joins to a condition is refused" with scenarios {
+test "a bare ingredient that `and` joins to a condition is refused" {
   (arguments, ingredient) = each(
     ("rose, no musk and amber", "amber"),
     ("plenty of rose, Must Have oud, AND a saffron, some iris", "saffron"),
     ("at most 10 of oakmoss and vetiver --all", "vetiver"),
   )
-  find_in_brief(arguments, outcome => {
+  on_machine(() => {
+    build_index("index --formulas 5000 --seed 3")
+    outcome = run_command("find index {arguments}")
     expect outcome.exit_code == 2 and outcome.stdout == ""
     expect outcome.stderr.contains(ingredient)
   })
 }
 
-test "an ingredient after a condition is accepted if it can only be read one way" with scenarios {
+test "an ingredient after a condition is accepted if it can only be read one way" {
   (brief, stdout) = each(
     (
       "rose, no musk and no amber",
@@ -271,13 +284,15 @@ test "an ingredient after a condition is accepted if it can only be read one way
         """,
     ),
   )
-  find_in_brief("{brief} --top 3 --quiet", outcome => {
-    expect outcome == CommandResult { stdout }
+  on_machine(() => {
+    build_index("index --formulas 5000 --seed 3")
+    expect shortlist("{brief} --top 3") == stdout
   })
 }
 
-test "the report of blocks follows that line, with a row for each ingredient named" with scenarios {
-  with_index(() => {
+test "the report of blocks follows that line, with a row for each ingredient named" {
+  on_machine(() => {
+    add_index()
     expect untimed("find index no musk, at least 200 iris, rose, at most 9 rose") == """
       rank  formula  score  rose  iris
       No formula meets the conditions.
@@ -325,13 +340,14 @@ type SmallWeight = Int where 1 <= it <= 20
 test "the printed ranking is what scoring every formula gives" (
   picks: [(catalog.Ingredient, SmallWeight); 4],
   places: Places,
-) with scenarios {
+) {
   var wish_list = List<(Int, Int)>()
   for (ingredient, weight) in picks {
     if not wish_list.any(wish => wish.0 == ingredient) { wish_list.push((ingredient, weight)) }
   }
 
-  with_format(each(1, 2), () => {
+  on_machine(() => {
+    add_index(format: each(1, 2))
     expect printed_ranking("index", wish_list, places) == rank_plainly(wish_list, places)
   })
 }
@@ -340,8 +356,9 @@ test "the printed ranking is what scoring every formula gives" (
 // would all pass if the writer and the reader changed together.
 const saved_earlier: [u8] = embed "golden/format-2.index"
 
-test "an index that an earlier version saved in format 2 gives the same answers" with scenarios {
-  with_index(() => {
+test "an index that an earlier version saved in format 2 gives the same answers" {
+  on_machine(() => {
+    add_index()
     write_file("old", saved_earlier)
     expect run_command("check old") == CommandResult {
       stdout: "The index is sound: 300 formulas, 160 ingredients and 1,033 blocks.\n",
@@ -373,7 +390,7 @@ fn Rule.words(self) -> Text {
   }
 }
 
-// The ticket's table.
+// The table of conditions in README.md.
 fn Rule.allows(self, strength: Int) -> Bool {
   match self {
     :no => strength == 0
@@ -437,12 +454,13 @@ test "with conditions, what's printed is what scoring every formula and striking
   wish: Common,
   drawn: Conditions,
   places: Places,
-) with scenarios {
+) {
   wished = wish * catalog.family_size
   conditions = drawn.map(((rule, family)) => (rule, family * catalog.family_size))
   words = conditions.map(((rule, ingredient)) => "{rule.words()} {catalog.names[ingredient]}")
   asked = "{words[0]} {catalog.names[wished]}=3 {words[1..].join(", ")}"
-  with_index(() => {
+  on_machine(() => {
+    add_index()
     write_file("format-1", index_of_format_1())
     write_file("format-2", saved_earlier)
     for path in ["index", "format-1", "format-2"] {
@@ -457,7 +475,7 @@ test "with conditions, what's printed is what scoring every formula and striking
   })
 }
 
-test "show lists a formula as it was generated, strongest first" with scenarios {
+test "show lists a formula as it was generated, strongest first" {
   formula = each(1, 112, 300)
   var parts = List<(Int, Int)>()
   generator.each_ingredient(
@@ -466,24 +484,26 @@ test "show lists a formula as it was generated, strongest first" with scenarios 
     (ingredient, strength) => parts.push((ingredient, strength)),
   )
   parts.sort_by(part => (-part.1, part.0))
-  with_format(each(1, 2), () => {
+  on_machine(() => {
+    add_index(format: each(1, 2))
     lines = run_command("show index {formula}").stdout.lines()
     expect lines[1..].map(line => line.words().list().join(" "))
       == parts.map(part => "{catalog.names[part.0]} {part.1}")
   })
 }
 
-test "show refuses a formula that the index doesn't have" with scenarios {
+test "show refuses a formula that the index doesn't have" {
   formula = each(0, 301)
-  with_index(() => {
+  on_machine(() => {
+    add_index()
     expect run_command("show index {formula}")
       == failure(2, "there's no formula {formula}: the index has 300, numbered from 1")
   })
 }
 
-test "an index with no formulas has no results" with scenarios {
-  with_index(() => {
-    _ = untimed("build empty --formulas 0")
+test "an index with no formulas has no results" {
+  on_machine(() => {
+    build_index("empty --formulas 0")
     expect untimed("find empty rose").lines()[..2] == ["rank  formula  score  rose", ""]
   })
 }
@@ -505,8 +525,9 @@ fn write_damaged(good: [u8], at: Size) {
   write_file("bad", bytes)
 }
 
-test "damage is refused by any search that reads it, and changes no other's answer" with scenarios {
-  with_index(() => {
+test "damage is refused by any search that reads it, and changes no other's answer" {
+  on_machine(() => {
+    add_index()
     good = bytes_of("index")
     answer = untimed("find index cedar")
     (start, end) = places_of_lists(good, 0).last() else panic("no segments")
@@ -521,9 +542,10 @@ test "damage is refused by any search that reads it, and changes no other's answ
   })
 }
 
-test "damage to a list that only a condition uses is refused" with scenarios {
+test "damage to a list that only a condition uses is refused" {
   condition = each("no", "must have", "at least 255", "at most 255")
-  with_format(each(1, 2), () => {
+  on_machine(() => {
+    add_index(format: each(1, 2))
     good = bytes_of("index")
     var places = [good.size - 1].list()
     if good.load_le32(8) == 2 {
@@ -539,8 +561,9 @@ test "damage to a list that only a condition uses is refused" with scenarios {
   })
 }
 
-test "check finds damage in any segment, and show in the one that has its formula" with scenarios {
-  with_index(() => {
+test "check finds damage in any segment, and show in the one that has its formula" {
+  on_machine(() => {
+    add_index()
     good = bytes_of("index")
     answer = run_command("show index 1")
     refused = refusal("its list for gunpowder is damaged")
@@ -556,9 +579,9 @@ test "check finds damage in any segment, and show in the one that has its formul
   })
 }
 
-test "in format 1, damage is refused by any search that reads it, and changes no other's answer"
-    with scenarios {
-  with_format(1, () => {
+test "in format 1, damage is refused by any search that reads it, and changes no other's answer" {
+  on_machine(() => {
+    add_index(format: 1)
     good = bytes_of("index")
     answer = untimed("find index cedar")
     header = layout.decode_header(good[..layout.header_size], good.size)
@@ -576,20 +599,21 @@ test "in format 1, damage is refused by any search that reads it, and changes no
   })
 }
 
-test "a block that was written wrongly is refused, though its checksum is right" with scenarios {
+test "a block that was written wrongly is refused, though its checksum is right" {
   var writer = posting_list.Writer.new()
   writer.add([blocks.Posting { formula: 5, strength: 9 }])
   var list = writer.finish()
   list.bytes[0] = 6  // The label's last formula.
-  with_index(() => {
+  on_machine(() => {
     write_file("bad", v1_directory.encode_front(10, ["rose"], [list]) + list.bytes)
     expect run_command("find bad rose") == refusal("one of its blocks doesn't match its label")
     expect run_command("check bad") == refusal("its list for rose is damaged")
   })
 }
 
-test "a directory that counts fewer blocks than a search unpacks is refused" with scenarios {
-  with_index(() => {
+test "a directory that counts fewer blocks than a search unpacks is refused" {
+  on_machine(() => {
+    add_index()
     good = bytes_of("index")
     end = layout.header_size + good.load_le32(12)
     var front = copy good[layout.header_size..end]
@@ -600,8 +624,9 @@ test "a directory that counts fewer blocks than a search unpacks is refused" wit
   })
 }
 
-test "the seed decides the formulas" with scenarios {
-  with_index(() => {
+test "the seed decides the formulas" {
+  on_machine(() => {
+    add_index()
     _ = run_command("build same --formulas 300 --seed 1")
     _ = run_command("build other --formulas 300 --seed 2")
     expect bytes_of("same") == bytes_of("index")
@@ -609,9 +634,10 @@ test "the seed decides the formulas" with scenarios {
   })
 }
 
-test "a file that isn't a whole index is refused, and nothing is printed" with scenarios {
+test "a file that isn't a whole index is refused, and nothing is printed" {
   command = each("check bad", "ingredients bad", "find bad rose", "show bad 1")
-  with_format(each(1, 2), () => {
+  on_machine(() => {
+    add_index(format: each(1, 2))
     good = bytes_of("index")
     for size in [0, 10, 100, good.size - 1] {
       write_file("bad", good[..size])
@@ -625,9 +651,10 @@ test "a file that isn't a whole index is refused, and nothing is printed" with s
   })
 }
 
-test "in format 1, check and show find damage in any list" with scenarios {
+test "in format 1, check and show find damage in any list" {
   command = each("check bad", "show bad 1")
-  with_format(1, () => {
+  on_machine(() => {
+    add_index(format: 1)
     var bytes = bytes_of("index")
     bytes[bytes.size - 1] ^= 1
     write_file("bad", bytes)
@@ -635,8 +662,9 @@ test "in format 1, check and show find damage in any list" with scenarios {
   })
 }
 
-test "mistakes in the command, and files that can't be used" with scenarios {
-  with_index(() => {
+test "mistakes in the command, and files that can't be used" {
+  on_machine(() => {
+    add_index()
     expect run_command("check missing") == failure(3, "\"missing\": no such file or folder")
     expect run_command("build no/folder --formulas 1").exit_code == 3
     expect run_command("build index --formulas 4294967296").exit_code == 2
@@ -649,8 +677,8 @@ test "mistakes in the command, and files that can't be used" with scenarios {
   })
 }
 
-test "the help explains each kind of condition" with scenarios {
-  with_index(() => {
+test "the help explains each kind of condition" {
+  on_machine(() => {
     help = run_command(each("--help", "find --help")).stdout
     for words in ["no musk", "must have", "at least 20", "at most 10"] {
       expect help.contains(words)
@@ -658,26 +686,33 @@ test "the help explains each kind of condition" with scenarios {
   })
 }
 
-test "whatever fails during a build, the index is the old one or the new one" with scenarios {
-  with_index(() => check_all_or_nothing("build index --formulas 20", reads: ["check index"]))
+test "whatever fails during a build, the index is the old one or the new one" {
+  on_machine(() => {
+    add_index()
+    check_all_or_nothing("build index --formulas 20", reads: ["check index"])
+  })
 }
 
-test "two commands at once act as if one ran after the other" with scenarios {
+test "two commands at once act as if one ran after the other" {
   other = each("build index --formulas 9", "check index", "find index rose")
-  with_index(() => check_concurrent("build index --formulas 20", other, reads: ["check index"]))
+  on_machine(() => {
+    add_index()
+    check_concurrent("build index --formulas 20", other, reads: ["check index"])
+  })
 }
 
-test "a reader that goes away ends the tool with 141" with scenarios {
-  with_index(() => {
+test "a reader that goes away ends the tool with 141" {
+  on_machine(() => {
+    add_index()
     process = start_command("ingredients index")
     process.close_output()
     expect process.wait_for_exit(1m) == 141
   })
 }
 
-test "--backup keeps one step back, and a build without it leaves that alone" with scenarios {
+test "--backup keeps one step back, and a build without it leaves that alone" {
   brief = "plenty of vetiver, some iris, no musk --top 3 --quiet"
-  scenarios.run(main, autostart: false, () => {
+  on_machine(() => {
     expect run_command("build spring.idx --formulas 3000 --seed 7 --backup --quiet")
       == CommandResult {}
     expect run_command("check spring.idx.old")
@@ -710,21 +745,22 @@ test "--backup keeps one step back, and a build without it leaves that alone" wi
   })
 }
 
-test "any file is kept byte for byte, and the new index is the same as without --backup"
-    with scenarios {
+test "any file is kept byte for byte, and the new index is the same as without --backup" {
   previous: List<u8> = each(index_of_format_1(), copy saved_earlier, copy "no index".bytes, [])
-  with_index(() => {
+  on_machine(() => {
+    add_index()
     write_file("other", previous)
-    _ = untimed("build other --formulas 300 --backup")
+    build_index("other --formulas 300 --backup")
     expect bytes_of("other.old") == previous
     expect bytes_of("other") == bytes_of("index")
   })
 }
 
-test "a line names the backup by the path that was given, if a file was kept" with scenarios {
+test "a line names the backup by the path that was given, if a file was kept" {
   path = each("spring.idx", "./shelf//spring", "shelf/../spring.old", "/tmp/spring")
   indexed = "Indexed 300 formulas: 3,602 postings in 40,570 bytes.\n"
-  with_index(() => {
+  on_machine(() => {
+    add_index()
     write_file("shelf/brief.txt", "rose")
     expect untimed("build {path} --formulas 300 --backup") == indexed
     expect untimed("build {path} --formulas 300 --backup")
@@ -734,17 +770,18 @@ test "a line names the backup by the path that was given, if a file was kept" wi
   })
 }
 
-test "with nothing to keep, --backup leaves an earlier backup alone" with scenarios {
-  with_index(() => {
+test "with nothing to keep, --backup leaves an earlier backup alone" {
+  on_machine(() => {
+    add_index()
     write_file("other.old", "earlier")
-    _ = untimed("build other --formulas 300 --backup")
+    build_index("other --formulas 300 --backup")
     expect bytes_of("other") == bytes_of("index")
     expect bytes_of("other.old") == "earlier".bytes
   })
 }
 
-test "--backup never moves a folder" with scenarios {
-  with_index(() => {
+test "--backup never moves a folder" {
+  on_machine(() => {
     write_file("shelf/brief.txt", "plenty of rose\n")
     expect run_command("build shelf --formulas 10 --backup")
       == failure(3, "\"shelf\": it's a folder")
@@ -752,25 +789,27 @@ test "--backup never moves a folder" with scenarios {
   })
 }
 
-test "the help explains --backup" with scenarios {
-  with_index(() => {
+test "the help explains --backup" {
+  on_machine(() => {
     help = run_command(each("--help", "build --help")).stdout
     expect help.contains("--backup") and help.contains("INDEX.old")
   })
 }
 
-test "a backup is kept on a disk that has no hard links" with scenarios {
-  with_index(() => {
+test "a backup is kept on a disk that has no hard links" {
+  on_machine(() => {
+    add_index()
     previous = bytes_of("index")
     write_file("index.old", "earlier")
     main_host().edit_disk((edit disk) => { disk.supports_links = false })
-    _ = untimed("build index --formulas 20 --backup")
+    build_index("index --formulas 20 --backup")
     expect bytes_of("index.old") == previous
   })
 }
 
-test "a folder at the backup's name is refused, and the index stays" with scenarios {
-  with_index(() => {
+test "a folder at the backup's name is refused, and the index stays" {
+  on_machine(() => {
+    add_index()
     previous = bytes_of("index")
     write_file("index.old/brief.txt", "rose")
     expect run_command("build index --formulas 20 --backup")
@@ -779,31 +818,31 @@ test "a folder at the backup's name is refused, and the index stays" with scenar
   })
 }
 
-test "whatever fails during a build with --backup, the index that I had isn't lost" with scenarios {
+test "whatever fails during a build with --backup, the index that I had isn't lost" {
   has_links = each(true, false)
-  with_index(() => {
-    _ = untimed("build plain --formulas 20")
-    _ = untimed("build index.old --formulas 5")
+  on_machine(() => {
+    add_index()
+    build_index("plain --formulas 20")
+    build_index("index.old --formulas 5")
     (earlier, previous, built) = (bytes_of("index.old"), bytes_of("index"), bytes_of("plain"))
     main_host().edit_disk((edit disk) => { disk.supports_links = has_links })
-    names = (main_host().run_function(() => io.list_names(".")) + [".fragrance-lock-1"]).sorted()
+    names = (names_in(".") + [".fragrance-lock-1"]).sorted()
 
     outcome = simulate(() => run_command("build index --formulas 20 --backup"))
-
-    // These can be two names of one file, and `bytes_of` would find only one of them.
-    files = main_host().run_function(() => (io.read("index"), io.read("index.old")))
+    files = (bytes_of("index"), bytes_of("index.old"))
     expect [(previous, earlier), (previous, previous), (built, previous)].has(files)
     if outcome.exit_code == 0 { expect files == (built, previous) }
 
     // The next build works, and clears away whatever was left.
-    _ = untimed("build index --formulas 20 --backup")
+    build_index("index --formulas 20 --backup")
     expect (bytes_of("index"), bytes_of("index.old")) == (built, files.0)
-    expect main_host().run_function(() => io.list_names(".")) == names
+    expect names_in(".") == names
   })
 }
 
-test "a build that fills the disk leaves both the index and its earlier backup" with scenarios {
-  with_index(() => {
+test "a build that fills the disk leaves both the index and its earlier backup" {
+  on_machine(() => {
+    add_index()
     previous = bytes_of("index")
     write_file("index.old", "earlier")
     main_host().edit_disk((edit disk) => { disk.free_bytes = 1000 })
@@ -813,22 +852,22 @@ test "a build that fills the disk leaves both the index and its earlier backup" 
   })
 }
 
-test "a build with --backup and another command act as if one ran after the other" with scenarios {
+test "a build with --backup and another command act as if one ran after the other" {
   other = each("build index --formulas 9 --backup --quiet", "check index", "check index.old")
-  scenarios.run(main, autostart: false, () => {
+  on_machine(() => {
     // Start with neither file, or with both.
-    for count in 0..each(0, 2) { _ = untimed("build index --formulas {count} --backup") }
+    for count in 0..each(0, 2) { build_index("index --formulas {count} --backup") }
     check_concurrent("build index --formulas 20 --backup --quiet", other, reads: [
       "check index", "check index.old",
     ])
   })
 }
 
-test "a build whose summary can't be written exits with 0, and says that it saved the index"
-    with scenarios {
+test "a build whose summary can't be written exits with 0, and says that it saved the index" {
   option = each("", "--backup")
-  with_index(() => {
-    _ = untimed("build plain --formulas 20")
+  on_machine(() => {
+    add_index()
+    build_index("plain --formulas 20")
     process = start_command("build index --formulas 20 {option}")
     process.close_output()
     expect process.wait_for_exit(1m) == 0
@@ -837,9 +876,10 @@ test "a build whose summary can't be written exits with 0, and says that it save
   })
 }
 
-test "if the disk fails once the new index is in place, the error says so" with scenarios {
-  with_index(() => {
-    _ = untimed("build plain --formulas 20")
+test "if the disk fails once the new index is in place, the error says so" {
+  on_machine(() => {
+    add_index()
+    build_index("plain --formulas 20")
 
     // The first sync is of the new file, and the next comes after it has its name.
     main_host().edit_disk((edit disk) => { disk.syncs_before_failure = 1 })
@@ -849,17 +889,11 @@ test "if the disk fails once the new index is in place, the error says so" with 
   })
 }
 
-// Unlike `read_file_bytes`, this follows links, and finds a file by any of its names.
-fn contents(path: Path) -> List<u8>? {
-  main_host().run_function(() => if io.stat(path) is none { none } else { io.read(path) })
-}
-
-test "whichever call to the disk fails, a build says truly whether it replaced the index"
-    with scenarios {
+test "whichever call to the disk fails, a build says truly whether it replaced the index" {
   set_time_limit(120s)
   command = "build {each("index", "link")} --formulas 0 {each("", "--backup")}"
   stays_broken = each(false, true)
-  scenarios.run(main, autostart: false, () => {
+  on_machine(() => {
     main_host().run_function(() => file_details.make_symlink("index", "link"))
     var good_calls = 0
     loop {
@@ -880,7 +914,7 @@ test "whichever call to the disk fails, a build says truly whether it replaced t
       expect outcome.exit_code is 0 | 3
       is_said =
         outcome.exit_code == 0 or outcome.stderr.contains("fragrance: the index was replaced")
-      expect is_said == (contents("index") != "previous".bytes)
+      expect is_said == (bytes_of("index") != "previous".bytes)
 
       // A partial file that's left behind may be one that the next user can't remove.
       if not stays_broken {
@@ -896,22 +930,24 @@ test "whichever call to the disk fails, a build says truly whether it replaced t
   })
 }
 
-test "an index is rebuilt in a folder that can be written but not listed" with scenarios {
-  with_index(() => {
+test "an index is rebuilt in a folder that can be written but not listed" {
+  on_machine(() => {
+    add_index()
+    make_folder("drop", 0o333)
     write_file("drop/index", "previous")
-    main_host().run_function(() => file_details.chmod("drop", 0o333))
-    _ = untimed("build drop/index --formulas 300")
-    expect contents("drop/index") == bytes_of("index")
-    _ = untimed("build drop/index --formulas 20 --backup")
-    expect contents("drop/index.old") == bytes_of("index")
+    build_index("drop/index --formulas 300")
+    expect bytes_of("drop/index") == bytes_of("index")
+    build_index("drop/index --formulas 20 --backup")
+    expect bytes_of("drop/index.old") == bytes_of("index")
   })
 }
 
-test "a path that ends in a slash is refused, and replaces no file" with scenarios {
-  with_index(() => {
+test "a path that ends in a slash is refused, and replaces no file" {
+  on_machine(() => {
+    add_index()
     previous = bytes_of("index")
     expect run_command("build {each("index/", "index/.", "other/")} --formulas 20").exit_code == 3
-    expect contents("index") == previous and contents("other") is none
+    expect bytes_of("index") == previous and not exists("other")
   })
 }
 
@@ -934,8 +970,8 @@ fn build_during(
 // At this file operation, a build of 300 formulas has begun its new file, and not finished it.
 const halfway = 15
 
-test "if its folder is renamed during a build, the build changes nothing" with scenarios {
-  with_index(() => {
+test "if its folder is renamed during a build, the build changes nothing" {
+  on_machine(() => {
     write_file("work/i", "mine")
     write_file("other/i", "theirs")
     write_file("other/i.old", "their backup")
@@ -944,21 +980,21 @@ test "if its folder is renamed during a build, the build changes nothing" with s
       io.rename("other", "work")
     })
 
-    expect contents("archive/i") == "mine".bytes and contents("archive/i.old") is none
-    expect contents("work/i") == "theirs".bytes and contents("work/i.old") == "their backup".bytes
+    expect bytes_of("archive/i") == "mine".bytes and not exists("archive/i.old")
+    expect bytes_of("work/i") == "theirs".bytes and bytes_of("work/i.old") == "their backup".bytes
     expect outcome?.exit_code == 3
   })
 }
 
-test "if its link is pointed elsewhere during a build, the build changes nothing" with scenarios {
-  with_index(() => {
+test "if its link is pointed elsewhere during a build, the build changes nothing" {
+  on_machine(() => {
     write_file("spring", "spring")
     write_file("autumn", "autumn")
     main_host().run_function(() => file_details.make_symlink("spring", "cur"))
     outcome = build_during("cur --formulas 300 --backup", halfway, () => point("cur", "autumn"))
 
-    expect contents("spring") == "spring".bytes and contents("autumn") == "autumn".bytes
-    expect contents("cur.old") is none
+    expect bytes_of("spring") == "spring".bytes and bytes_of("autumn") == "autumn".bytes
+    expect not exists("cur.old")
     expect outcome == failure(
       3,
       "\"cur\" no longer leads where it did when the build began, so the index is as it was",
@@ -1032,8 +1068,7 @@ fn Move.make(self, top: Path) {
   }
 }
 
-test "whenever a path comes to lead elsewhere, a build keeps the file that it replaces, or changes none"
-    with scenarios {
+test "whenever a path comes to lead elsewhere, a build keeps the file that it replaces, or changes none" {
   set_time_limit(120s)
   (index, move) = each(
     ("a/i", Move.rename_folder),
@@ -1045,8 +1080,8 @@ test "whenever a path comes to lead elsewhere, a build keeps the file that it re
     ("door/i", Move.point_door),
     ("door/link", Move.point_door),
   )
-  scenarios.run(main, autostart: false, () => {
-    _ = untimed("build plain --formulas 0")
+  on_machine(() => {
+    build_index("plain --formulas 0")
     main_host().run_function(() => {
       lay_out("unbuilt")
       move.make("unbuilt")
@@ -1081,11 +1116,10 @@ test "whenever a path comes to lead elsewhere, a build keeps the file that it re
   })
 }
 
-test "a file that's moved over the index is kept, unless it lands just before the build's rename"
-    with scenarios {
+test "a file that's moved over the index is kept, unless it lands just before the build's rename" {
   set_time_limit(120s)
   index = each("top/a/i", "top/cur")
-  scenarios.run(main, autostart: false, () => {
+  on_machine(() => {
     var operation = 1, lost_at = List<Int>(), last_replaced_at = 0
     loop {
       main_host().run_function(() => lay_out("top"))
@@ -1095,7 +1129,7 @@ test "a file that's moved over the index is kept, unless it lands just before th
 
       expect outcome.exit_code == 0
       kept = survey("top").get("{index.trim_prefix("top/")}.old")
-      if contents("top/a/i") == "b/i".bytes {
+      if bytes_of("top/a/i") == "b/i".bytes {
         expect kept == "a/i".bytes
       } else {
         last_replaced_at = operation
@@ -1110,9 +1144,9 @@ test "a file that's moved over the index is kept, unless it lands just before th
   })
 }
 
-test "a backup that has to be copied has the index's permissions and time" with scenarios {
+test "a backup that has to be copied has the index's permissions and time" {
   index = each("top/a/i", "top/cur")
-  scenarios.run(main, autostart: false, () => {
+  on_machine(() => {
     original = main_host().run_function(() => {
       lay_out("top")
       file_details.chmod("top/a/i", 0o640)
@@ -1124,16 +1158,16 @@ test "a backup that has to be copied has the index's permissions and time" with 
       disk.time += 1_000_000_000
     })
 
-    _ = untimed("build {index} --formulas 0 --backup")
+    build_index("{index} --formulas 0 --backup")
     backup: Path = if index == "top/cur" { "top/cur.old" } else { "top/a/i.old" }
     kept = main_host().run_function(() => file_details.metadata(backup, follow: false))
     expect kept?.mode == 0o640 and kept?.modified == original?.modified
   })
 }
 
-test "two builds with --backup take turns, by whichever paths they reach the index" with scenarios {
+test "two builds with --backup take turns, by whichever paths they reach the index" {
   (first, second) = each(("top/cur", "top/a/i"), ("top/a/i", "top/cur"), ("top/cur", "top/a/link"))
-  scenarios.run(main, autostart: false, () => {
+  on_machine(() => {
     main_host().run_function(() => lay_out("top"))
     check_concurrent(
       "build {first} --formulas 0 --backup --quiet",
@@ -1150,18 +1184,17 @@ fn start_build(arguments: Str, may_write_all: Bool) -> scenarios.HostProcess {
   start_command("build {arguments} --backup --quiet")
 }
 
-test "two builds take turns, whether or not each may write what earlier builds left"
-    with scenarios {
+test "two builds take turns, whether or not each may write what earlier builds left" {
   set_time_limit(120s)
   (is_first_free, is_second_free) = each((true, false), (false, true), (false, false))
-  scenarios.run(main, autostart: false, () => {
-    for count in 0..=1 { _ = untimed("build plain{count} --formulas {count}") }
+  on_machine(() => {
+    for count in 0..=1 { build_index("plain{count} --formulas {count}") }
     (first_index, second_index) = (bytes_of("plain0"), bytes_of("plain1"))
     var operation = 1
     loop {
       main_host().run_function(() => io.remove_tree("top"))
       write_file("top/i", "original")
-      _ = untimed("build top/other --formulas 0 --backup")
+      build_index("top/other --formulas 0 --backup")
       main_host().run_function(() => {
         for name in io.list_names("top") {
           if name.starts_with(".") { file_details.chmod("top/{name}", 0o444) }
@@ -1181,7 +1214,7 @@ test "two builds take turns, whether or not each may write what earlier builds l
       )
       if second is none { break }
       expect first_code == 0 and second?.wait_for_exit(1m) == 0
-      files = main_host().run_function(() => (io.read("top/i"), io.read("top/i.old")))
+      files = (bytes_of("top/i"), bytes_of("top/i.old"))
       expect [(first_index, second_index), (second_index, first_index)].has(files)
       operation += 1
     }
@@ -1190,16 +1223,10 @@ test "two builds take turns, whether or not each may write what earlier builds l
   })
 }
 
-test "everyone may read a lock from the moment that it has its name, whatever the umask"
-    with scenarios {
+test "everyone may read a lock from the moment that it has its name, whatever the umask" {
   folder_mode = each(0o700, 0o770, 0o1777)
-  scenarios.run(main, autostart: false, () => {
-    main_host().run_function(() => {
-      io.make_folders("shelf")
-      file_details.chmod("shelf", folder_mode)
-      io.sync_tree(".")
-    })
-
+  on_machine(() => {
+    make_folder("shelf", folder_mode)
     main_host().edit_disk((edit disk) => { disk.default_umask = 0o077 })
     outcome = simulate(() => run_command("build shelf/index --formulas 0 --backup"))
     lock = main_host()
@@ -1208,22 +1235,22 @@ test "everyone may read a lock from the moment that it has its name, whatever th
   })
 }
 
-test "a lock that can't be read is refused before any formula is made" with scenarios {
-  with_index(() => {
+test "a lock that can't be read is refused before any formula is made" {
+  on_machine(() => {
+    add_index()
     previous = bytes_of("index")
     write_file("shelf/index", previous)
     write_file("shelf/.fragrance-lock-1", "")
     main_host().run_function(() => file_details.chmod("shelf/.fragrance-lock-1", 0))
     expect run_command("build shelf/index --formulas 4294967295 --backup")
       == failure(3, "\"shelf/.fragrance-lock-1\": access is denied")
-    expect bytes_of("shelf/index") == previous and contents("shelf/index.old") is none
+    expect bytes_of("shelf/index") == previous and not exists("shelf/index.old")
   })
 }
 
-test "one lock does for every build on a disk whose files all have the same permissions"
-    with scenarios {
+test "one lock does for every build on a disk whose files all have the same permissions" {
   mode = each(0o700, 0o777)
-  with_index(() => {
+  on_machine(() => {
     main_host().edit_disk((edit disk) => {
       disk.fixed_mode = mode
       disk.supports_links = false
@@ -1231,15 +1258,14 @@ test "one lock does for every build on a disk whose files all have the same perm
     })
 
     main_host().run_function(() => io.make_folders("stick"))
-    for _ in 0..3 { _ = untimed("build stick/index --formulas 0 --backup") }
-    expect main_host().run_function(() => io.list_names("stick"))
-      == [".fragrance-lock-1", "index", "index.old"]
+    for _ in 0..3 { build_index("stick/index --formulas 0 --backup") }
+    expect names_in("stick") == [".fragrance-lock-1", "index", "index.old"]
   })
 }
 
-test "builds go ahead in a folder where an earlier version left its lock" with scenarios {
+test "builds go ahead in a folder where an earlier version left its lock" {
   brief = "plenty of rose, some iris, no musk --top 3 --quiet"
-  scenarios.run(main, autostart: false, () => {
+  on_machine(() => {
     write_file("shared/.fragrance-lock", "")
     for order in [
       "a --formulas 900 --seed 11",
@@ -1285,13 +1311,12 @@ test "builds go ahead in a folder where an earlier version left its lock" with s
 }
 
 // The limits in package.stet allow any file, so this is what holds a build to its own.
-test "whatever fails, a build changes only the index, its backup and its own hidden files"
-    with scenarios {
+test "whatever fails, a build changes only the index, its backup and its own hidden files" {
   set_time_limit(120s)
   index = each("a/i", "cur", "door/link")
   wants_backup = each(false, true)
   backup = if index == "door/link" { "a/link.old" } else { "{index}.old" }
-  scenarios.run(main, autostart: false, () => {
+  on_machine(() => {
     main_host().run_function(() => {
       lay_out("top")
       for name in [".hidden", "i.old.old", "i.new", "i~", ".partial-backup-1"] {
@@ -1321,14 +1346,10 @@ test "whatever fails, a build changes only the index, its backup and its own hid
   })
 }
 
-test "two builds with --backup take turns in a folder that everyone may write" with scenarios {
-  scenarios.run(main, autostart: false, () => {
-    main_host().run_function(() => {
-      io.make_folders("shelf")
-      file_details.chmod("shelf", 0o1777)
-    })
-
-    _ = untimed("build shelf/i --formulas 2")
+test "two builds with --backup take turns in a folder that everyone may write" {
+  on_machine(() => {
+    make_folder("shelf", 0o1777)
+    build_index("shelf/i --formulas 2")
     check_concurrent(
       "build shelf/i --formulas 0 --backup --quiet",
       "build shelf/i --formulas 1 --backup --quiet",

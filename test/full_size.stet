@@ -52,7 +52,7 @@ fn wish_lists() -> List<WishList> {
 
 fn briefs() -> List<Brief> {
   wish_lists().map(wishes => Brief { wishes }) + [
-    // The ticket's own.
+    // Every wish is required, two have limits, and musk is forbidden.
     Brief {
       wishes: named([("vetiver", 8), ("iris", 4), ("smoke", 1)]),
       limits: [
