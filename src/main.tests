@@ -951,54 +951,66 @@ test "a path that ends in a slash is refused, and replaces no file" {
   })
 }
 
-// Runs a build, and has someone else make a change just before one of its file operations. Returns
-// none if the build ends before that one.
-fn build_during(
+// How a build ended, and what was done while it was paused before that file operation.
+data Paused<T> { operation: Int, outcome: CommandResult, meanwhile: T }
+
+// Runs a build once for each of its file operations, and pauses it just before that one for someone
+// else to act. Each run starts with `set_up`.
+fn at_each_pause<T: Owned>(
   arguments: Str,
-  operation: Int,
-  change: concurrent fn() fails io.Error,
-) -> CommandResult? {
-  (outcome, changed) = sim.pause_at_file_operation(
-    operation,
-    1m,
-    () => run_command("build {arguments}"),
-    _ => main_host().run_function(() => change()),
-  )
-  if changed is none { none } else { outcome }
+  set_up: fn(),
+  meanwhile: concurrent fn() -> T,
+  check_run: fn(Paused<T>),
+) {
+  var operation = 1
+  loop {
+    set_up()
+    (outcome, done) = sim.pause_at_file_operation(
+      operation,
+      1m,
+      () => run_command("build {arguments}"),
+      _ => meanwhile(),
+    )
+    check_run(Paused { operation, outcome, meanwhile: done else break })
+    operation += 1
+  }
+
+  // Any build makes more than this, so fewer would mean that it wasn't being paused.
+  expect operation > 20
 }
 
-// At this file operation, a build of 300 formulas has begun its new file, and not finished it.
-const halfway = 15
-
-test "if its folder is renamed during a build, the build changes nothing" {
-  on_machine(() => {
-    write_file("work/i", "mine")
-    write_file("other/i", "theirs")
-    write_file("other/i.old", "their backup")
-    outcome = build_during("work/i --formulas 300 --backup", halfway, () => {
-      io.rename("work", "archive")
-      io.rename("other", "work")
-    })
-
-    expect bytes_of("archive/i") == "mine".bytes and not exists("archive/i.old")
-    expect bytes_of("work/i") == "theirs".bytes and bytes_of("work/i.old") == "their backup".bytes
-    expect outcome?.exit_code == 3
+// Whether a build has begun its new file in this folder, and not finished it. The header is last.
+fn is_half_built(folder: Path) -> Bool {
+  names_in(folder).any(name => {
+    name.ends_with(".saving~") and not bytes_of("{folder}/{name}").starts_with("FRAGIDX")
   })
 }
 
-test "if its link is pointed elsewhere during a build, the build changes nothing" {
+test "if its folder is renamed or its link is changed as it's written, a build changes nothing" {
+  set_time_limit(120s)
+  (index, move) = each(("top/a/i", Move.swap_folders), ("top/cur", Move.point_link))
   on_machine(() => {
-    write_file("spring", "spring")
-    write_file("autumn", "autumn")
-    main_host().run_function(() => file_details.make_symlink("spring", "cur"))
-    outcome = build_during("cur --formulas 300 --backup", halfway, () => point("cur", "autumn"))
-
-    expect bytes_of("spring") == "spring".bytes and bytes_of("autumn") == "autumn".bytes
-    expect not exists("cur.old")
-    expect outcome == failure(
-      3,
-      "\"cur\" no longer leads where it did when the build began, so the index is as it was",
+    unbuilt = survey_after(move)
+    var tried = 0
+    at_each_pause(
+      "{index} --formulas 300 --backup",
+      set_up: () => lay_out("top"),
+      meanwhile: () => {
+        is_due = is_half_built("top/a")
+        if is_due { move.make("top") }
+        is_due
+      },
+      check_run: paused => if paused.meanwhile {
+        tried += 1
+        expect differences(unbuilt, survey("top")) == []
+        expect paused.outcome == failure(
+          3,
+          "\"{index}\" no longer leads where it did when the build began, so the index is as it was",
+        )
+      },
     )
+
+    expect tried > 0
   })
 }
 
@@ -1011,17 +1023,19 @@ fn point(link: Path, target: Path) {
 // Two folders with an index, a backup and a link in each, and links to the first folder and its
 // index. Each file holds the name that it starts with.
 fn lay_out(top: Path) {
-  io.remove_tree(top)
-  for folder in ["a", "b"] {
-    io.make_folders("{top}/{folder}")
-    for name in ["i", "i.old", "link.old"] { io.save("{top}/{folder}/{name}", "{folder}/{name}") }
-  }
+  main_host().run_function(() => {
+    io.remove_tree(top)
+    for folder in ["a", "b"] {
+      io.make_folders("{top}/{folder}")
+      for name in ["i", "i.old", "link.old"] { io.save("{top}/{folder}/{name}", "{folder}/{name}") }
+    }
 
-  file_details.make_symlink("i", "{top}/a/link")
-  file_details.make_symlink("i", "{top}/b/link")
-  file_details.make_symlink("a", "{top}/door")
-  file_details.make_symlink("a/i", "{top}/cur")
-  io.save("{top}/cur.old", "cur.old")
+    file_details.make_symlink("i", "{top}/a/link")
+    file_details.make_symlink("i", "{top}/b/link")
+    file_details.make_symlink("a", "{top}/door")
+    file_details.make_symlink("a/i", "{top}/cur")
+    io.save("{top}/cur.old", "cur.old")
+  })
 }
 
 // Returns what each file holds and where each link leads, for all that's below a folder.
@@ -1053,7 +1067,7 @@ fn differences(before: Map<Text, List<u8>>, after: Map<Text, List<u8>>) -> List<
 type Move = rename_folder | renew_folder | swap_folders | point_door | point_link
 
 fn Move.make(self, top: Path) {
-  match self {
+  main_host().run_function(() => match self {
     :rename_folder => io.rename("{top}/a", "{top}/c")
     :renew_folder => {
       io.rename("{top}/a", "{top}/c")
@@ -1065,7 +1079,14 @@ fn Move.make(self, top: Path) {
     }
     :point_door => point("{top}/door", "b")
     :point_link => point("{top}/cur", "b/i")
-  }
+  })
+}
+
+// Returns what the move leaves of the usual layout if there's no build.
+fn survey_after(move: Move) -> Map<Text, List<u8>> {
+  lay_out("unbuilt")
+  move.make("unbuilt")
+  survey("unbuilt")
 }
 
 test "whenever a path comes to lead elsewhere, a build keeps the file that it replaces, or changes none" {
@@ -1082,20 +1103,19 @@ test "whenever a path comes to lead elsewhere, a build keeps the file that it re
   )
   on_machine(() => {
     build_index("plain --formulas 0")
-    main_host().run_function(() => {
-      lay_out("unbuilt")
-      move.make("unbuilt")
-    })
+    unbuilt = survey_after(move)
+    at_each_pause(
+      "top/{index} --formulas 0 --backup",
+      set_up: () => lay_out("top"),
+      meanwhile: () => move.make("top"),
+      check_run: paused => {
+        built = survey("top")
+        changed = differences(unbuilt, built)
+        if paused.outcome.exit_code != 0 {
+          expect paused.outcome.exit_code == 3 and changed == []
+          return
+        }
 
-    unbuilt = survey("unbuilt")
-    var operation = 1
-    loop {
-      main_host().run_function(() => lay_out("top"))
-      outcome = build_during("top/{index} --formulas 0 --backup", operation, () => move.make("top"))
-        else break
-      built = survey("top")
-      changed = differences(unbuilt, built)
-      if outcome.exit_code == 0 {
         [replaced] = changed.filter(name => built.get(name) == bytes_of("plain")) else {
           panic("no new index among {changed}")
         }
@@ -1105,14 +1125,8 @@ test "whenever a path comes to lead elsewhere, a build keeps the file that it re
         expect changed
           == if unbuilt.has(replaced) { [replaced, backup].sorted() } else { [replaced] }
         expect built.get(backup) == unbuilt.get(replaced)
-      } else {
-        expect outcome.exit_code == 3 and changed == []
-      }
-
-      operation += 1
-    }
-
-    expect operation > 20
+      },
+    )
   })
 }
 
@@ -1120,24 +1134,22 @@ test "a file that's moved over the index is kept, unless it lands just before th
   set_time_limit(120s)
   index = each("top/a/i", "top/cur")
   on_machine(() => {
-    var operation = 1, lost_at = List<Int>(), last_replaced_at = 0
-    loop {
-      main_host().run_function(() => lay_out("top"))
-      outcome = build_during("{index} --formulas 0 --backup", operation, () => {
-        io.rename("top/b/i", "top/a/i")
-      }) else break
-
-      expect outcome.exit_code == 0
-      kept = survey("top").get("{index.trim_prefix("top/")}.old")
-      if bytes_of("top/a/i") == "b/i".bytes {
-        expect kept == "a/i".bytes
-      } else {
-        last_replaced_at = operation
-        if kept != "b/i".bytes { lost_at.push(operation) }
-      }
-
-      operation += 1
-    }
+    var lost_at = List<Int>(), last_replaced_at = 0
+    at_each_pause(
+      "{index} --formulas 0 --backup",
+      set_up: () => lay_out("top"),
+      meanwhile: () => main_host().run_function(() => io.rename("top/b/i", "top/a/i")),
+      check_run: paused => {
+        expect paused.outcome.exit_code == 0
+        kept = survey("top").get("{index.trim_prefix("top/")}.old")
+        if bytes_of("top/a/i") == "b/i".bytes {
+          expect kept == "a/i".bytes
+        } else {
+          last_replaced_at = paused.operation
+          if kept != "b/i".bytes { lost_at.push(paused.operation) }
+        }
+      },
+    )
 
     // These are the operations of `commit_unsynced`, of which the last is the rename.
     expect lost_at == [last_replaced_at - 2, last_replaced_at - 1, last_replaced_at]
@@ -1147,8 +1159,8 @@ test "a file that's moved over the index is kept, unless it lands just before th
 test "a backup that has to be copied has the index's permissions and time" {
   index = each("top/a/i", "top/cur")
   on_machine(() => {
+    lay_out("top")
     original = main_host().run_function(() => {
-      lay_out("top")
       file_details.chmod("top/a/i", 0o640)
       file_details.metadata("top/a/i", follow: false)
     })
@@ -1168,7 +1180,7 @@ test "a backup that has to be copied has the index's permissions and time" {
 test "two builds with --backup take turns, by whichever paths they reach the index" {
   (first, second) = each(("top/cur", "top/a/i"), ("top/a/i", "top/cur"), ("top/cur", "top/a/link"))
   on_machine(() => {
-    main_host().run_function(() => lay_out("top"))
+    lay_out("top")
     check_concurrent(
       "build {first} --formulas 0 --backup --quiet",
       "build {second} --formulas 1 --backup --quiet",
@@ -1179,9 +1191,18 @@ test "two builds with --backup take turns, by whichever paths they reach the ind
 
 // The fake disk enforces only a file's owner's permissions. So what earlier users left is made
 // read-only, and a build that ignores permissions stands for one of those users.
-fn start_build(arguments: Str, may_write_all: Bool) -> scenarios.HostProcess {
-  main_host().edit_disk((edit disk) => { disk.ignores_modes = may_write_all })
-  start_command("build {arguments} --backup --quiet")
+fn ignore_permissions(are_ignored: Bool) {
+  main_host().edit_disk((edit disk) => { disk.ignores_modes = are_ignored })
+}
+
+// Makes the folder "top", with the index "i" and the locks that another user's build left.
+fn leave_locks() {
+  main_host().run_function(() => io.remove_tree("top"))
+  write_file("top/i", "original")
+  build_index("top/other --formulas 0 --backup")
+  for name in names_in("top").filter(name => name.starts_with(".")) {
+    main_host().run_function(() => file_details.chmod("top/{name}", 0o444))
+  }
 }
 
 test "two builds take turns, whether or not each may write what earlier builds left" {
@@ -1190,36 +1211,25 @@ test "two builds take turns, whether or not each may write what earlier builds l
   on_machine(() => {
     for count in 0..=1 { build_index("plain{count} --formulas {count}") }
     (first_index, second_index) = (bytes_of("plain0"), bytes_of("plain1"))
-    var operation = 1
-    loop {
-      main_host().run_function(() => io.remove_tree("top"))
-      write_file("top/i", "original")
-      build_index("top/other --formulas 0 --backup")
-      main_host().run_function(() => {
-        for name in io.list_names("top") {
-          if name.starts_with(".") { file_details.chmod("top/{name}", 0o444) }
-        }
-      })
-
-      (first_code, second) = sim.pause_at_file_operation(
-        operation,
-        1m,
-        () => start_build("top/i --formulas 0", is_first_free).wait_for_exit(2m),
-        _ => {
-          process = start_build("top/i --formulas 1", is_second_free)
-          _ = process.wait_for_exit(20ms)
-          main_host().edit_disk((edit disk) => { disk.ignores_modes = is_first_free })
-          process
-        },
-      )
-      if second is none { break }
-      expect first_code == 0 and second?.wait_for_exit(1m) == 0
-      files = (bytes_of("top/i"), bytes_of("top/i.old"))
-      expect [(first_index, second_index), (second_index, first_index)].has(files)
-      operation += 1
-    }
-
-    expect operation > 20
+    at_each_pause(
+      "top/i --formulas 0 --backup --quiet",
+      set_up: () => {
+        leave_locks()
+        ignore_permissions(is_first_free)
+      },
+      meanwhile: () => {
+        ignore_permissions(is_second_free)
+        second = start_command("build top/i --formulas 1 --backup --quiet")
+        _ = second.wait_for_exit(20ms)
+        ignore_permissions(is_first_free)
+        second
+      },
+      check_run: paused => {
+        expect paused.outcome.exit_code == 0 and paused.meanwhile.wait_for_exit(1m) == 0
+        files = (bytes_of("top/i"), bytes_of("top/i.old"))
+        expect [(first_index, second_index), (second_index, first_index)].has(files)
+      },
+    )
   })
 }
 
@@ -1317,8 +1327,8 @@ test "whatever fails, a build changes only the index, its backup and its own hid
   wants_backup = each(false, true)
   backup = if index == "door/link" { "a/link.old" } else { "{index}.old" }
   on_machine(() => {
+    lay_out("top")
     main_host().run_function(() => {
-      lay_out("top")
       for name in [".hidden", "i.old.old", "i.new", "i~", ".partial-backup-1"] {
         io.save("top/{name}", "a bystander")
         io.save("top/a/{name}", "a bystander")
