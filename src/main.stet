@@ -5,7 +5,6 @@ import cli
 import io
 import system
 import ./formula { Formula }
-import ./catalog
 import ./index as indexes
 import ./disk/backup
 import ./disk/saving
