@@ -55,7 +55,8 @@ test "any file is kept byte for byte, and the new index is the same as without -
 }
 
 test "a line names the backup by the path that was given, if a file was kept" {
-  path = each("spring.idx", "./shelf//spring", "shelf/../spring.old", "/tmp/spring")
+  path =
+    each("spring.idx", "./shelf//spring", "shelf/./spring", "shelf/../spring.old", "/tmp/spring")
   indexed = "Indexed 300 formulas: 3,602 postings in 40,570 bytes.\n"
   on_machine(() => {
     add_index()

@@ -54,6 +54,33 @@ test "show lists a formula as it was generated, strongest first" {
   })
 }
 
+test "show lists the last formula, and refuses the next" {
+  on_machine(() => {
+    expect run_command("build index --formulas 12 --seed 21 --quiet") == CommandResult {}
+    expect run_command("show index 12") == CommandResult {
+      stdout: """
+        ingredient  strength
+        opoponax         216
+        cedar            206
+        sandalwood        66
+        jasmine           35
+        lemon             25
+        almond            24
+        honey             20
+        pine              12
+        vetiver           11
+        tonka              7
+        mandarin           4
+        leather            3
+
+        """,
+    }
+
+    expect run_command("show index 13")
+      == failure(2, "there's no formula 13: the index has 12, numbered from 1")
+  })
+}
+
 test "show refuses a formula that the index doesn't have" {
   formula = each(0, 301)
   on_machine(() => {

@@ -47,6 +47,13 @@ test "a file that isn't a whole index is refused, and nothing is printed" {
   })
 }
 
+test "a wish list that's given in place of an index is refused" {
+  on_machine(() => {
+    write_file("brief.txt", "plenty of vetiver, some iris and a trace of smoke\n")
+    expect run_command("find brief.txt rose") == refusal("it isn't a fragrance index")
+  })
+}
+
 test "damage is refused by any search that reads it, and changes no other's answer" {
   on_machine(() => {
     add_index()

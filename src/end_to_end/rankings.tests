@@ -3,7 +3,7 @@
 import server/scenarios { CommandResult, run_command, write_file }
 import ../catalog
 import ../generator
-import ../main { build_index, on_machine, untimed }
+import ../main { build_index, failure, on_machine, shortlist, untimed }
 import ../ranking { Places }
 import ./indexes { add_index, saved_earlier }
 
@@ -25,6 +25,53 @@ test "the spec's wish list shows each contribution, and the blocks that stayed p
       in all          41              21  51.2%
 
       """
+  })
+}
+
+test "a small index is listed whole, with ties in order and the formulas that score 0 last" {
+  on_machine(() => {
+    build_index("index --formulas 12 --seed 21")
+    expect shortlist("rose") == """
+      rank  formula  score           rose
+      1           7    133  1 x 133 = 133
+      2          11     45  1 x  45 =  45
+      3           1     37  1 x  37 =  37
+      4           5     28  1 x  28 =  28
+      5           6      6  1 x   6 =   6
+      6           8      5  1 x   5 =   5
+      7           4      2  1 x   2 =   2
+      8           9      1  1 x   1 =   1
+      9          10      1  1 x   1 =   1
+      10          2      0              -
+      11          3      0              -
+      12         12      0              -
+
+      """
+  })
+}
+
+test "the largest weight is taken, and the next is refused" {
+  on_machine(() => {
+    build_index("index --formulas 12 --seed 21")
+    expect shortlist("iris=1000000000000 a little smoke --top 5") == """
+      rank  formula          score                                   iris          smoke
+      1           9  8000000000316  1000000000000 x   8 =   8000000000000  2 x 158 = 316
+      2          11  8000000000000  1000000000000 x   8 =   8000000000000              -
+      3           7  2000000000000  1000000000000 x   2 =   2000000000000              -
+      4           8  1000000000000  1000000000000 x   1 =   1000000000000              -
+      5           6             16                                      -  2 x   8 =  16
+
+      """
+    expect run_command("find index iris=1000000000001")
+      == failure(2, "the weight of iris has to be a whole number from 1 to 1,000,000,000,000")
+  })
+}
+
+test "an ingredient can't be wished for twice, in any letter case" {
+  on_machine(() => {
+    build_index("index --formulas 12 --seed 21")
+    expect run_command("find index rose, some iris and a little Rose")
+      == failure(2, "rose is in the wish list twice")
   })
 }
 
