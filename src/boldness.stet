@@ -51,14 +51,14 @@ pub inline fn tier_of(total: Total, energy: Energy) -> u8 {
   u8(max(tier, level.clamp(mildest_level, mildest_level + tier_count - 1) - mildest_level))
 }
 
-// A wish's part of all the weight, which is `whole_share`. That leaves room in 16 bits for
+// A term's part of all the weight, which is `whole_share`. That leaves room in 16 bits for
 // the rounding in plan.stet.
 pub type Share = u16
 pub const whole_share = 0xfe00
 
 const cut_count = 8
 
-// What's needed of some wishes to bound their score. Cut each share in two at any level. The parts
+// What's needed of some terms to bound their score. Cut each share in two at any level. The parts
 // below it score at most that level times the formula's total. By the Cauchy-Schwarz inequality,
 // those above it score at most the root of the sum of their squares times its energy.
 pub type Reach { cut_step: Share, squares: [Int; cut_count] = [0; cut_count] }

@@ -11,13 +11,13 @@ pub fn Range.has(self, strength: u8) -> Bool {
   (strength >= @least) & (strength <= @most)
 }
 
-// `wish` is the ingredient's place among those of a search.
-pub data Condition { wish: Size, range: Range }
+// `term` is the ingredient's place among those of a search.
+pub data Condition { term: Size, range: Range }
 
-// Whether a formula with these strengths, one for each wish, meets every condition.
+// Whether a formula with these strengths, one for each term, meets every condition.
 pub spec fn meets(strengths: [u8], conditions: [Condition]) -> Bool {
   every condition in conditions {
-    condition.wish < strengths.size
-      and condition.range.least <= strengths[condition.wish] <= condition.range.most
+    condition.term < strengths.size
+      and condition.range.least <= strengths[condition.term] <= condition.range.most
   }
 }

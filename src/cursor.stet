@@ -1,4 +1,4 @@
-// A search's place in the posting list of one wish. It only moves forward, and only reads labels.
+// A search's place in the posting list of one term. It only moves forward, and only reads labels.
 
 import ./blocks { cell_size }
 import ./plan { WeightOrZero }

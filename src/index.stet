@@ -7,9 +7,9 @@ import ./disk/index_file
 import ./layout { Contents, Refusal, header_size }
 import ./ranking { Match, Places }
 import ./search { Request }
+import ./term { Term, plan_for }
 import ./v1/directory as v1_directory
 import ./v1/reader as v1_reader
-import ./wishes { Wish }
 
 type Format = v1(v1_directory.Directory) | v2(List<Segment>)
 
@@ -32,31 +32,32 @@ pub fn Index.ingredient_names(self) -> List<Text> {
   @contents.ingredients.map(ingredient => ingredient.name)
 }
 
-// `blocks` and `unpacked` have a count for each wish.
+// `blocks` and `unpacked` have a count for each term.
 pub data Found { matches: List<Match>, blocks: List<Size>, unpacked: List<Size> }
 
-// The wishes have to be among `ingredient_names`.
-pub fn Index.find(self, wish_list: [Wish], places: Places) -> Found {
+// The terms have to be among `ingredient_names`.
+pub fn Index.find(self, terms: [Term], places: Places) -> Found {
   // Whatever the index holds, the number of blocks that were never unpacked isn't negative.
   claim if succeeds {
-    every wish, count in result.unpacked { count <= result.blocks[wish] }
+    every term, count in result.unpacked { count <= result.blocks[term] }
   }
 
-  wished: List<Size> = wish_list.map(wish => {
-    @contents.ingredients.find_where(ingredient => ingredient.name == wish.ingredient)
-      else panic("a wish names an ingredient that the index lacks")
+  ingredients: List<Size> = terms.map(term => {
+    @contents.ingredients.find_where(ingredient => ingredient.name == term.ingredient)
+      else panic("a term names an ingredient that the index lacks")
   })
 
-  plan = wishes.plan_for(wish_list)
+  plan = plan_for(terms)
   request = Request { plan, formula_count: @contents.formula_count, places }
   outcome = match @format {
-    :v1(lists) => v1_reader.Reader { file: @file, directory: lists }.find(wished, request)
-    :v2(segments) => Reader { file: @file, contents: @contents, segments }.find(wished, request)
+    :v1(lists) => v1_reader.Reader { file: @file, directory: lists }.find(ingredients, request)
+    :v2(segments) =>
+      Reader { file: @file, contents: @contents, segments }.find(ingredients, request)
   }
 
-  blocks: List<Size> = wished.map(ingredient => @contents.ingredients[ingredient].block_count)
-  for wish, count in outcome.unpacked {
-    if count > blocks[wish] { fail Refusal.damaged_directory }
+  blocks: List<Size> = ingredients.map(ingredient => @contents.ingredients[ingredient].block_count)
+  for term, count in outcome.unpacked {
+    if count > blocks[term] { fail Refusal.damaged_directory }
   }
 
   Found { matches: outcome.matches, blocks, unpacked: outcome.unpacked }

@@ -10,6 +10,7 @@ import ./posting_list { Writer }
 import ./report
 import ./samples { Column, Shape, add_conditions, random_column, score_every_formula }
 import ./segment { Encoded }
+import ./wishes
 
 with Fs, Disk, FileInfo, FileControl = FakeDisk.new()
 
@@ -109,13 +110,13 @@ test "any one flipped bit is refused by a command that reads it, and changes no 
 
 // No formula has oud, so every place goes to one that scores 0.
 fn find_with_conditions(bytes: [u8], places: Places) -> List<Match> {
-  wish_list = [
-    Wish { ingredient: "oud", weight: 1 },
-    Wish { ingredient: "rose", weight: 0, range: Range { least: 4, most: 36 } },
-    Wish { ingredient: "sea-salt", weight: 0, range: Range { most: 100 } },
+  terms = [
+    Term { ingredient: "oud", weight: 1 },
+    Term { ingredient: "rose", weight: 0, range: Range { least: 4, most: 36 } },
+    Term { ingredient: "sea-salt", weight: 0, range: Range { most: 100 } },
   ]
 
-  open_bytes(bytes).find(wish_list, places).matches
+  open_bytes(bytes).find(terms, places).matches
 }
 
 test "no flipped bit gets a formula past a condition, or hides one that meets them all" {
@@ -222,16 +223,16 @@ fn draft_of(columns: [Column], groups: [List<Formula>]) -> Draft {
   }
 }
 
-// `wished` has the places of the columns that are wished for, in any order.
-fn expect_exact(index: Index, columns: [Column], wished: [Int], places: Places) {
-  wish_list = wished.map(i => Wish {
+// `chosen` has the places of the columns that the search names, in any order.
+fn expect_exact(index: Index, columns: [Column], chosen: [Int], places: Places) {
+  terms = chosen.map(i => Term {
     ingredient: names[i],
     weight: columns[i].weight,
     range: columns[i].range,
   })
 
-  expect index.find(wish_list, places).matches
-    == score_every_formula(wished.map(i => columns[i]), places)
+  expect index.find(terms, places).matches
+    == score_every_formula(chosen.map(i => columns[i]), places)
 }
 
 type Shapes = List<Shape> where 1 <= it.size <= 4
@@ -257,16 +258,16 @@ test "a file's ranking is what scoring every formula gives, however they're deal
   index.check()
   expect index.contents == draft.contents
 
-  var wished = List.filled_by(columns.size, i => i)
-  rng.shuffle(edit wished)
+  var chosen = List.filled_by(columns.size, i => i)
+  rng.shuffle(edit chosen)
   for places in [1, 1 + rng.below(40), formula_count + 1] {
-    expect_exact(index, columns, wished[..1 + rng.below(wished.size)], places)
+    expect_exact(index, columns, chosen[..1 + rng.below(chosen.size)], places)
   }
 
   var asked = copy columns
   add_conditions(edit rng, edit asked)
   for places in [1, 1 + rng.below(40), formula_count + 1] {
-    expect_exact(index, asked, wished, places)
+    expect_exact(index, asked, chosen, places)
   }
 
   formula = 1 + rng.below(formula_count)
@@ -302,23 +303,23 @@ fn reseal(edit encoded: Encoded, list_count: Size) {
 }
 
 // Searches, and words the answer as the command does, since a wrong index could crash either.
-fn find_and_report(index: Index, wish_list: [Wish], places: Places) -> List<Match> {
-  found = index.find(wish_list, places)
-  _ = report.ranking(wish_list, found.matches)
-  _ = report.skipping(wish_list, found.blocks, found.unpacked)
+fn find_and_report(index: Index, terms: [Term], places: Places) -> List<Match> {
+  found = index.find(terms, places)
+  _ = report.ranking(terms, found.matches)
+  _ = report.skipping(terms, found.blocks, found.unpacked)
   found.matches
 }
 
 // The search and `show` have to agree on any index that `check` accepts. Returns whether it did.
 fn expect_refused_or_consistent(bytes: [u8]) -> Bool {
   index = open_bytes(bytes) catch Refusal(_) { return false }
-  wish_list = index.ingredient_names().map(ingredient => Wish { ingredient, weight: 3 })
-  var picky = copy wish_list
-  picky[2] = Wish { ..picky[2], weight: 0, range: Range { most: 0 } }
+  terms = index.ingredient_names().map(ingredient => Term { ingredient, weight: 3 })
+  var picky = copy terms
+  picky[2] = Term { ..picky[2], weight: 0, range: Range { most: 0 } }
   _ = report.ingredients(index.contents)
   _ = report.recipe(index.ingredient_names(), index.strengths_in(40)) catch Refusal(_) {}
   index.check() catch Refusal(_) {
-    _ = find_and_report(index, wish_list, 42) catch Refusal(_) {}
+    _ = find_and_report(index, terms, 42) catch Refusal(_) {}
     _ = find_and_report(index, picky, 42) catch Refusal(_) {}
     return false
   }
@@ -327,7 +328,7 @@ fn expect_refused_or_consistent(bytes: [u8]) -> Bool {
   recipes = List.filled_by(42, i => index.strengths_in(u32(i + 1)))
   columns = List.filled_by(3, i => Column { weight: 3, strengths: recipes.map(parts => parts[i]) })
   for places in [2, 42] {
-    expect find_and_report(index, wish_list, places) == score_every_formula(columns, places)
+    expect find_and_report(index, terms, places) == score_every_formula(columns, places)
   }
 
   var limited = copy columns

@@ -65,12 +65,12 @@ fn build(index: cli.File, options: Build) -> Text {
 
 fn find(path: Path, words: [Text], options: Find) -> Text {
   index = indexes.open(path)
-  wish_list = wishes.parse(words.join(" "), index.ingredient_names(), options.all)
-  found = index.find(wish_list, options.top)
-  shortlist = report.ranking(wish_list, found.matches)
-    + report.shortfall(wish_list, found.matches.size, options.top)
+  terms = wishes.parse(words.join(" "), index.ingredient_names(), options.all)
+  found = index.find(terms, options.top)
+  shortlist =
+    report.ranking(terms, found.matches) + report.shortfall(terms, found.matches.size, options.top)
   if options.quiet { return shortlist }
-  shortlist + "\n" + report.skipping(wish_list, found.blocks, found.unpacked)
+  shortlist + "\n" + report.skipping(terms, found.blocks, found.unpacked)
 }
 
 data NoSuchFormula { formula: Formula, formula_count: Formula }

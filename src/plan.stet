@@ -1,5 +1,5 @@
-// What a search works out from the weights, before it reads any postings. To a search, an
-// ingredient that has only conditions is a wish with a weight of 0.
+// What a search works out from its terms, before it reads any postings. term.stet says what a
+// term is.
 //
 // A score can need 64 bits, which is too wide for quick vector code. So formulas are first sifted
 // by a rough score of 16 bits, which has each weight's share of the whole in place of the weight,
@@ -17,7 +17,7 @@ pub type Weight = Int where 1 <= it <= max_weight
 pub type WeightOrZero = Int where 0 <= it <= max_weight
 
 // An index has no more ingredients than this. So a score fits in 64 bits, and a rough one in 16.
-pub const max_wishes = 255
+pub const max_terms = 255
 
 pub inline fn rough(share: Share, strength: u8) -> u16 {
   claim 256 * result >= share * strength and result <= share * strength / 256 + min(strength, 1)
@@ -29,13 +29,13 @@ pub inline fn rough(share: Share, strength: u8) -> u16 {
 fn roughened(sum: Int) -> u32 { u32(sum.ceil_div(256)) }
 
 // A formula's rough score is a fraction of what it has so far, plus what it would score if the
-// wishes so far had lost that fraction of their shares. The second part is limited by its boldness,
+// terms so far had lost that fraction of their shares. The second part is limited by its boldness,
 // so the first has to make up the rest. The fractions are 1, a half, a quarter and so on.
 const fraction_count = 3
 
-// `reaches` has the second part's wishes for each fraction, as this turn begins.
+// `reaches` has the second part's terms for each fraction, as this turn begins.
 pub type Turn {
-  pub readonly wish: Size,
+  pub readonly term: Size,
   pub readonly share: Share,
   reaches: [Reach; fraction_count],
 }
@@ -44,17 +44,17 @@ pub type Plan {
   pub readonly weights: List<WeightOrZero>,
   pub readonly conditions: List<Condition>,
 
-  // The order in which wishes are scored. The heaviest go first, as they rule out the most.
+  // The order in which terms are scored. The heaviest go first, as they rule out the most.
   pub readonly turns: List<Turn>,
   total_weight: Int,
 }
-  claim 1 <= @weights.size <= max_wishes and @turns.size == @weights.size
+  claim 1 <= @weights.size <= max_terms and @turns.size == @weights.size
   claim @total_weight == @weights.sum() and @total_weight >= 1
 
-  // Each wish has one turn, and no less than its share.
-  claim is_permutation(@turns.map(turn => Int(turn.wish)), range_list(0, @weights.size))
+  // Each term has one turn, and no less than its share.
+  claim is_permutation(@turns.map(turn => Int(turn.term)), range_list(0, @weights.size))
   claim every turn in @turns {
-    turn.wish < @weights.size and turn.share * @total_weight >= @weights[turn.wish] * whole_share
+    turn.term < @weights.size and turn.share * @total_weight >= @weights[turn.term] * whole_share
   }
   claim every number, turn in @turns {
     every halvings in 0..fraction_count {
@@ -73,18 +73,18 @@ spec fn second_part(shares: [Int], done: Int, halvings: Int) -> [Int] {
     .map(i => if i < done { shares[i] - (shares[i] >> halvings) } else { shares[i] })
 }
 
-// The score of a formula that has these strengths, one for each wish.
+// The score of a formula that has these strengths, one for each term.
 pub spec fn Plan.score(self, strengths: [u8]) -> Int { weighted_sum(@weights, strengths) }
 
 // Its rough score after some of the turns.
 pub spec fn Plan.rough_score(self, strengths: [u8], done: Int) -> Int {
   require strengths.size == @weights.size, 0 <= done <= @turns.size
 
-  @turns[..done].sum(turn => rough(turn.share, strengths[turn.wish]))
+  @turns[..done].sum(turn => rough(turn.share, strengths[turn.term]))
 }
 
 pub fn Plan.new(take weights: List<WeightOrZero>, take conditions: List<Condition> = []) -> Plan {
-  require 1 <= weights.size <= max_wishes, weights.any(weight => weight > 0)
+  require 1 <= weights.size <= max_terms, weights.any(weight => weight > 0)
   require not conditions.is_empty() or weights.all(weight => weight > 0)
   claim result.weights == old weights and result.conditions == old conditions
 
@@ -92,9 +92,9 @@ pub fn Plan.new(take weights: List<WeightOrZero>, take conditions: List<Conditio
   shares: List<Share> = weights.map(
     weight => u16(weight.mul_div(whole_share, total_weight, :up) else panic("a share is too large"))
   )
-  order = List<Size>.filled_by(weights.size, wish => wish).sorted_by(wish => -weights[wish])
+  order = List<Size>.filled_by(weights.size, term => term).sorted_by(term => -weights[term])
   prove range_list(0, weights.size)
-    == List<Size>.filled_by(weights.size, wish => wish).map(wish => Int(wish))
+    == List<Size>.filled_by(weights.size, term => term).map(term => Int(term))
 
   var whole = Reach.new(shares[order[0]])
   for done, share in shares {
@@ -103,14 +103,14 @@ pub fn Plan.new(take weights: List<WeightOrZero>, take conditions: List<Conditio
     whole.add(share)
   }
 
-  spec in_turn = order.map(wish => Int(shares[wish]))
+  spec in_turn = order.map(term => Int(shares[term]))
   proof reordered(whole, shares, order)
 
   var turns = List<Turn>(), reaches = [whole; fraction_count]
-  for done, wish in order {
+  for done, term in order {
     invariant turns.size == done
     invariant every number, turn in turns {
-      turn.wish == order[number] and turn.share == in_turn[number]
+      turn.term == order[number] and turn.share == in_turn[number]
     }
 
     invariant every halvings in 0..fraction_count {
@@ -123,15 +123,15 @@ pub fn Plan.new(take weights: List<WeightOrZero>, take conditions: List<Conditio
       }
     }
 
-    share = shares[wish]
-    turns.push(Turn { wish, share, reaches })
+    share = shares[term]
+    turns.push(Turn { term, share, reaches })
     for halvings, edit reach in reaches {
       invariant every each in 0..fraction_count {
         reaches[each].holds(second_part(in_turn, done + Int(each < halvings), each))
       }
 
       spec before = second_part(in_turn, done, halvings)
-      prove reach.holds(before) and before[done] == share and before.size <= max_wishes
+      prove reach.holds(before) and before[done] == share and before.size <= max_terms
       prove every each in before { 0 <= each <= 0xffff }
       reach.replace(share, share - (share >> halvings))
       prove reach.holds(before.with_item_at(done, share - (share >> halvings)))
@@ -141,7 +141,7 @@ pub fn Plan.new(take weights: List<WeightOrZero>, take conditions: List<Conditio
   }
 
   prove turns.map(turn => Int(turn.share)) == in_turn
-  prove turns.map(turn => Int(turn.wish)) == order
+  prove turns.map(turn => Int(turn.term)) == order
 
   Plan { weights, conditions, turns, total_weight }
 }

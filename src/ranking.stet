@@ -4,7 +4,7 @@ part proofs/ranking
 
 import ./formula { Formula }
 
-// `strengths` has one strength for each wish, which is 0 if the formula lacks that ingredient.
+// `strengths` has one strength for each term, which is 0 if the formula lacks that ingredient.
 pub data Match { formula: Formula, score: Int, strengths: List<u8> }
 
 // A higher score wins, and a tie goes to the earlier formula.
@@ -28,13 +28,14 @@ pub spec fn is_ranking(ranked: [Match], everyone: [Match], places: Int) -> Bool 
 }
 
 // Whether there's a match for each formula in turn.
-pub spec fn is_everyone(everyone: [Match], formula_count: Int, wish_count: Int) -> Bool {
+pub spec fn is_everyone(everyone: [Match], formula_count: Int, term_count: Int) -> Bool {
   everyone.size == formula_count and every i, found in everyone {
-    found.formula == i + 1 and found.score >= 0 and found.strengths.size == wish_count
+    found.formula == i + 1 and found.score >= 0 and found.strengths.size == term_count
   }
 }
 
-// Whether only the formulas with no wish score 0, as they do when no weight is 0.
+// Whether only the formulas with none of the terms' ingredients score 0, as they do when no weight
+// is 0.
 pub spec fn zeros_are_blank(everyone: [Match]) -> Bool {
   every found in everyone {
     if found.score == 0 {
@@ -222,10 +223,10 @@ pub spec fn Leaders.are_best_of(self, everyone: [Match]) -> Bool {
 
 // Whether they're the best of these formulas. Below 0, a floor passes over none, so any formulas
 // will do. A floor of 0 needs them all, since those that it passes over have to be filled in.
-pub spec fn Leaders.can_rank(self, everyone: [Match], formula_count: Int, wish_count: Int) -> Bool {
+pub spec fn Leaders.can_rank(self, everyone: [Match], formula_count: Int, term_count: Int) -> Bool {
   @are_best_of(everyone)
     and if @floor == 0 {
-      is_everyone(everyone, formula_count, wish_count) and zeros_are_blank(everyone)
+      is_everyone(everyone, formula_count, term_count) and zeros_are_blank(everyone)
     } else {
       everyone.all_distinct(found => Int(found.formula))
         and every found in everyone { found.score > @floor }
@@ -234,7 +235,7 @@ pub spec fn Leaders.can_rank(self, everyone: [Match], formula_count: Int, wish_c
 
 // Returns the leaders, best first. If there are places left, every formula that scores above the
 // floor is a leader already. With a floor of 0, they go to the earliest of the others.
-pub fn Leaders.finish(take self, formula_count: Formula, wish_count: Size) -> List<Match> {
+pub fn Leaders.finish(take self, formula_count: Formula, term_count: Size) -> List<Match> {
   claim every i in 1..result.size {
     result[i - 1].score >= result[i].score
       and if result[i - 1].score == result[i].score { result[i - 1].formula <= result[i].formula }
@@ -242,7 +243,7 @@ pub fn Leaders.finish(take self, formula_count: Formula, wish_count: Size) -> Li
 
   // If the leaders are true and account for everyone, that's exactly the spec's ranking.
   claim every everyone: List<Match> {
-    if (old self).can_rank(everyone, formula_count, wish_count) {
+    if (old self).can_rank(everyone, formula_count, term_count) {
       is_ranking(result, everyone, (old self).places)
     }
   }
@@ -250,17 +251,17 @@ pub fn Leaders.finish(take self, formula_count: Formula, wish_count: Size) -> Li
   (places, floor) = (@places, @floor)
   var ranked = @into_unordered()
   spec leaders = ranked
-  if floor == 0 and ranked.size < places { fill(edit ranked, places, formula_count, wish_count) }
+  if floor == 0 and ranked.size < places { fill(edit ranked, places, formula_count, term_count) }
 
   spec unsorted = ranked
   ranked.sort_with(outranks)
   prove every everyone: List<Match> {
-    if (old self).can_rank(everyone, formula_count, wish_count) {
+    if (old self).can_rank(everyone, formula_count, term_count) {
       is_ranking(ranked, everyone, places)
     }
   } by {
     if floor == 0 and leaders.size < places {
-      filled_are_best(old self, unsorted, everyone, wish_count)
+      filled_are_best(old self, unsorted, everyone, term_count)
     } else {
       unfilled_are_best(old self, everyone)
     }
@@ -270,10 +271,10 @@ pub fn Leaders.finish(take self, formula_count: Formula, wish_count: Size) -> Li
 }
 
 // Gives the places that are left to the earliest formulas that have none.
-fn fill(edit ranked: List<Match>, places: Places, formula_count: Formula, wish_count: Size) {
+fn fill(edit ranked: List<Match>, places: Places, formula_count: Formula, term_count: Size) {
   require ranked.size <= places
   claim any end in 0..formula_count + 1 {
-    is_filled(ranked, old ranked, end, wish_count)
+    is_filled(ranked, old ranked, end, term_count)
       and ranked.size <= places
       and (end == formula_count or ranked.size == places)
   }
@@ -281,13 +282,13 @@ fn fill(edit ranked: List<Match>, places: Places, formula_count: Formula, wish_c
   placed = Set.of(ranked.map(found => found.formula))
   var formula = u32(0)
   while ranked.size < places and formula < formula_count {
-    invariant is_filled(ranked, old ranked, formula, wish_count)
+    invariant is_filled(ranked, old ranked, formula, term_count)
       and ranked.size <= places
       and formula <= formula_count
 
     formula += 1
     prove placed.has(formula) == (times_listed(old ranked, formula) > 0)
     if placed.has(formula) { continue }
-    ranked.push(Match { formula, score: 0, strengths: List.filled(wish_count, 0) })
+    ranked.push(Match { formula, score: 0, strengths: List.filled(term_count, 0) })
   }
 }

@@ -95,9 +95,9 @@ fn open_roster(segment: Segment, cell: Size, part: Part, bytes: [u8]) -> Roster 
   roster.open(bytes, segment.summary.formulas_in(cell)) catch _ { fail Refusal.damaged_segment }
 }
 
-// `wished` has each wish's place among the ingredients.
-pub fn Reader.find(self, wished: [Size], request: Request) -> Outcome {
-  block_count = wished.sum(ingredient => @contents.ingredients[ingredient].block_count)
+// `ingredients` has each term's ingredient, by its place in the directory.
+pub fn Reader.find(self, ingredients: [Size], request: Request) -> Outcome {
+  block_count = ingredients.sum(ingredient => @contents.ingredients[ingredient].block_count)
   prospects = @segments.map(segment => Prospect {
     ceiling: segment.ceiling,
     first: segment.summary.first,
@@ -107,7 +107,7 @@ pub fn Reader.find(self, wished: [Size], request: Request) -> Outcome {
   with Buffers = BufferPool {} {
     search.run(request, prospects, (number, goal) => {
       with_buffer(
-        (edit bytes) => @search_segment(@segments[number], wished, request, goal, edit bytes)
+        (edit bytes) => @search_segment(@segments[number], ingredients, request, goal, edit bytes)
       )
     })
   }
@@ -116,8 +116,8 @@ pub fn Reader.find(self, wished: [Size], request: Request) -> Outcome {
 // What a segment was made from: its formulas, and the cells of each ingredient's list.
 spec data Stock { formulas: List<Formula>, lists: List<List<List<u8>>> }
 
-spec fn Stock.strengths(self, wished: [Size], position: Int) -> [u8] {
-  wished.map(ingredient => strength_in(@lists.get(ingredient) else [], position))
+spec fn Stock.strengths(self, ingredients: [Size], position: Int) -> [u8] {
+  ingredients.map(ingredient => strength_in(@lists.get(ingredient) else [], position))
 }
 
 spec fn strength_in(cells: [List<u8>], position: Int) -> u8 {
@@ -142,11 +142,11 @@ spec fn Stock.is_part_of(
   self,
   all: Collection,
   number: Int,
-  wished: [Size],
+  ingredients: [Size],
   plan: Plan,
   ceiling: Boldness,
 ) -> Bool {
-  is_everyone(all.everyone, all.everyone.size, wished.size)
+  is_everyone(all.everyone, all.everyone.size, ingredients.size)
     and all.conditions == plan.conditions
     and (every rival in all.everyone {
       all.home(rival.formula) != number or @formulas.has(rival.formula)
@@ -154,7 +154,7 @@ spec fn Stock.is_part_of(
     and every position, formula in @formulas {
       all.home(formula) == number
         and all.everyone.get(formula - 1) is some(found)
-        and found.strengths == @strengths(wished, position)
+        and found.strengths == @strengths(ingredients, position)
         and found.score == plan.score(found.strengths)
         and ceiling.admits(found.strengths)
     }
@@ -163,7 +163,7 @@ spec fn Stock.is_part_of(
 fn Reader.search_segment(
   self,
   segment: Segment,
-  wished: [Size],
+  ingredients: [Size],
   request: Request,
   goal: Goal,
   edit bytes: List<u8>,
@@ -178,7 +178,7 @@ fn Reader.search_segment(
           if succeeds
               and @file.holds(contents)
               and @has_stock(contents, segment, stock)
-              and stock.is_part_of(all, number, wished, request.plan, segment.ceiling) {
+              and stock.is_part_of(all, number, ingredients, request.plan, segment.ceiling) {
             all.has_best(result.matches, number, goal)
           }
         }
@@ -187,13 +187,13 @@ fn Reader.search_segment(
   }
 
   table = @read_table(segment)
-  starts = @read_lists(segment, table, wished, edit bytes)
-  lists = @open_lists(segment, table, wished, bytes, starts)
+  starts = @read_lists(segment, table, ingredients, edit bytes)
+  lists = @open_lists(segment, table, ingredients, bytes, starts)
 
   prove every contents: List<u8> {
     every stock: Stock {
       if @file.holds(contents) and @has_stock(contents, segment, stock) {
-        are_lists_of(lists, stock, wished)
+        are_lists_of(lists, stock, ingredients)
       }
     }
   }
@@ -210,15 +210,15 @@ fn Reader.search_segment(
   prove every stock: Stock {
     every all: Collection {
       every number: Int {
-        if are_lists_of(lists, stock, wished)
+        if are_lists_of(lists, stock, ingredients)
             and stock.formulas.size == segment.summary.formula_count
-            and stock.is_part_of(all, number, wished, request.plan, segment.ceiling) {
-          stock.has_best(placed, wished, request.plan, goal)
+            and stock.is_part_of(all, number, ingredients, request.plan, segment.ceiling) {
+          stock.has_best(placed, ingredients, request.plan, goal)
         }
       }
     }
   } by {
-    lists_are_sound(lists, stock, wished, all, number, request.plan, segment.ceiling)
+    lists_are_sound(lists, stock, ingredients, all, number, request.plan, segment.ceiling)
     ranking.counts_are_kept(placed, unsorted)
   }
 
@@ -229,7 +229,7 @@ fn Reader.search_segment(
         every number: Int {
           if @file.holds(contents)
               and @has_stock(contents, segment, stock)
-              and stock.is_part_of(all, number, wished, request.plan, segment.ceiling) {
+              and stock.is_part_of(all, number, ingredients, request.plan, segment.ceiling) {
             all.has_best(outcome.matches, number, goal)
           }
         }
@@ -238,7 +238,7 @@ fn Reader.search_segment(
   } by {
     rosters_are_read(self, contents, segment, stock, table)
     names_keep_order(
-      stock, placed, outcome.matches, wished, all, number, request.plan, segment.ceiling, goal,
+      stock, placed, outcome.matches, ingredients, all, number, request.plan, segment.ceiling, goal,
     )
   }
 
@@ -249,54 +249,54 @@ fn Reader.open_lists(
   self,
   segment: Segment,
   table: [Part],
-  wished: [Size],
+  ingredients: [Size],
   bytes: [u8],
   starts: [Size],
 ) -> List<PostingList> {
   claim if succeeds {
     are_opened(
-      result, wished, bytes, starts, segment.summary.formula_count, @contents.ingredients.size,
+      result, ingredients, bytes, starts, segment.summary.formula_count, @contents.ingredients.size,
     )
   }
 
   var lists = List<PostingList>()
-  lists.reserve(wished.size)
-  for wish, ingredient in wished {
-    lists.push(@open_list(segment, table, ingredient, bytes[starts[wish]..starts[wish + 1] + room]))
+  lists.reserve(ingredients.size)
+  for term, ingredient in ingredients {
+    lists.push(@open_list(segment, table, ingredient, bytes[starts[term]..starts[term + 1] + room]))
   }
 
   lists
 }
 
-// Reads the wishes' lists back to back, and returns where each one starts and the last one ends.
+// Reads the terms' lists back to back, and returns where each one starts and the last one ends.
 fn Reader.read_lists(
   self,
   segment: Segment,
   table: [Part],
-  wished: [Size],
+  ingredients: [Size],
   edit bytes: List<u8>,
 ) -> List<Size> {
-  claim if succeeds { result.size == wished.size + 1 }
+  claim if succeeds { result.size == ingredients.size + 1 }
   claim every contents: List<u8> {
     if succeeds and @file.holds(contents) {
-      are_read(bytes, result, wished, table, contents, segment)
+      are_read(bytes, result, ingredients, table, contents, segment)
     }
   }
 
-  bytes.grow_to(wished.sum(ingredient => table[ingredient].size) + room, 0)
+  bytes.grow_to(ingredients.sum(ingredient => table[ingredient].size) + room, 0)
   var starts: List<Size> = [0]
-  for wish, ingredient in wished {
-    invariant starts.size == wish + 1 and every start in starts { start <= starts[wish] }
+  for term, ingredient in ingredients {
+    invariant starts.size == term + 1 and every start in starts { start <= starts[term] }
     invariant every contents: List<u8> {
       if @file.holds(contents) {
-        are_read(bytes, starts, wished[..wish], table, contents, segment)
+        are_read(bytes, starts, ingredients[..term], table, contents, segment)
       }
     }
 
-    starts.push(starts[wish] + table[ingredient].size)
+    starts.push(starts[term] + table[ingredient].size)
     @file.read_into(
       segment.offset + table[ingredient].start,
-      edit bytes[starts[wish]..starts[wish + 1]],
+      edit bytes[starts[term]..starts[term + 1]],
     )
   }
 

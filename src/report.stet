@@ -2,7 +2,7 @@
 
 import ./layout { Contents }
 import ./ranking { Match, Places }
-import ./wishes { Wish }
+import ./term { Term }
 
 // Rounds down, so that 100% always means all.
 fn percent(part: Size, whole: Size) -> Text {
@@ -99,8 +99,8 @@ fn form_of(weight: Int) -> Form {
 // Shows each contribution as its weight times its strength, and the bare strength of an ingredient
 // that has only conditions. A formula's number has no commas, so that it can be pasted into a
 // command. There can be millions of cells, so they're written in place.
-pub fn ranking(wish_list: [Wish], matches: [Match]) -> Text {
-  forms = wish_list.map(wish => form_of(wish.weight))
+pub fn ranking(terms: [Term], matches: [Match]) -> Text {
+  forms = terms.map(term => form_of(term.weight))
   var heading: List<Text> = ["rank", "formula", "score"]
   var widths: List<Int> = [
     "{matches.size}".size,
@@ -109,11 +109,11 @@ pub fn ranking(wish_list: [Wish], matches: [Match]) -> Text {
   ]
 
   // An ingredient that's forbidden would have nothing in its column.
-  shown = List.filled_by(wish_list.size, i => i).filter(i => wish_list[i].range?.most != 0)
+  shown = List.filled_by(terms.size, i => i).filter(i => not terms[i].is_forbidden())
   for i in shown {
-    heading.push(wish_list[i].ingredient)
+    heading.push(terms[i].ingredient)
     widths.push(
-      if wish_list[i].weight == 0 {
+      if not terms[i].is_wished_for() {
         "{matches.max_by(found => found.strengths[i])?.strengths[i] else 0}".size
       } else if matches.any(found => found.strengths[i] > 0) {
         forms[i].blank.size
@@ -140,11 +140,11 @@ pub fn ranking(wish_list: [Wish], matches: [Match]) -> Text {
     write_number(i + 1, edit line[..u64(i + 1).ilog10() + 1])
     write_number(found.formula, edit line[..ends[1]])
     write_number(found.score, edit line[..ends[2]])
-    for column, wish in shown {
+    for column, term in shown {
       write_contribution(
-        forms[wish],
-        wish_list[wish].weight,
-        found.strengths[wish],
+        forms[term],
+        terms[term].weight,
+        found.strengths[term],
         edit line[..ends[3 + column]],
       )
     }
@@ -169,8 +169,8 @@ fn write_contribution(form: Form, weight: Int, strength: u8, edit field: [u8]) {
 }
 
 // Says how many formulas meet the conditions, if there are any and too few do.
-pub fn shortfall(wish_list: [Wish], found_count: Size, places: Places) -> Text {
-  if found_count >= places or wish_list.all(wish => wish.range is none) { return "" }
+pub fn shortfall(terms: [Term], found_count: Size, places: Places) -> Text {
+  if found_count >= places or not terms.any(term => term.has_conditions()) { return "" }
   match found_count {
     0 => "No formula meets the conditions.\n"
     1 => "Only 1 formula meets the conditions.\n"
@@ -178,10 +178,10 @@ pub fn shortfall(wish_list: [Wish], found_count: Size, places: Places) -> Text {
   }
 }
 
-pub fn skipping(wish_list: [Wish], blocks: [Size], unpacked: [Size]) -> Text {
+pub fn skipping(terms: [Term], blocks: [Size], unpacked: [Size]) -> Text {
   var rows: List<List<Text>> = [["ingredient", "blocks", "never unpacked", "share"]]
-  for i, wish in wish_list {
-    rows.push(skipping_row(wish.ingredient, blocks[i], unpacked[i]))
+  for i, term in terms {
+    rows.push(skipping_row(term.ingredient, blocks[i], unpacked[i]))
   }
 
   rows.push(skipping_row("in all", blocks.sum(), unpacked.sum()))

@@ -10,19 +10,19 @@ fn plain_table(rows: [List<Text>]) -> Text {
   }))
 }
 
-fn has_column(wish: Wish) -> Bool { wish.weight > 0 or wish.range != Range { least: 0, most: 0 } }
+fn has_column(term: Term) -> Bool { term.weight > 0 or term.range != Range { least: 0, most: 0 } }
 
-fn plain_ranking(wish_list: [Wish], matches: [Match]) -> Text {
+fn plain_ranking(terms: [Term], matches: [Match]) -> Text {
   var heading: List<Text> = ["rank", "formula", "score"]
-  for wish in wish_list {
-    if has_column(wish) { heading.push(wish.ingredient) }
+  for term in terms {
+    if has_column(term) { heading.push(term.ingredient) }
   }
 
   var rows: List<List<Text>> = [heading]
   for i, found in matches {
     var row: List<Text> = ["{i + 1}", "{found.formula}", "{found.score}"]
-    for column, wish in wish_list {
-      if has_column(wish) { row.push(contribution(wish.weight, found.strengths[column])) }
+    for column, term in terms {
+      if has_column(term) { row.push(contribution(term.weight, found.strengths[column])) }
     }
 
     rows.push(row)
@@ -47,23 +47,23 @@ test "the ranking is laid out as a table of its cells would be" (
   is_absent: [Bool; 3],
 ) {
   names = ["oud", "dragons-blood", "a-name-that-is-longer-than-a-small-cell"]
-  wish_list = List.filled_by(3, i => Wish { ingredient: names[i], weight: weights[i] })
+  terms = List.filled_by(3, i => Term { ingredient: names[i], weight: weights[i] })
   matches = rows.map(((formula, drawn)) => {
     strengths = List<u8>.filled_by(3, i => if is_absent[i] { 0 } else { drawn[i] })
     Match { formula, score: List.filled_by(3, i => weights[i] * strengths[i]).sum(), strengths }
   })
 
-  expect ranking(wish_list, matches) == plain_ranking(wish_list, matches)
+  expect ranking(terms, matches) == plain_ranking(terms, matches)
 }
 
 test "an ingredient with only conditions has a column of bare strengths, unless it's forbidden" (
   rows: List<Row>,
 ) {
-  wish_list = [
-    Wish { ingredient: "rose", weight: 3, range: Range { most: 255 } },
-    Wish { ingredient: "musk", weight: 0, range: Range { most: 0 } },
-    Wish { ingredient: "x", weight: 0, range: Range {} },
-    Wish { ingredient: "saffron", weight: 0, range: Range {} },
+  terms = [
+    Term { ingredient: "rose", weight: 3, range: Range { most: 255 } },
+    Term { ingredient: "musk", weight: 0, range: Range { most: 0 } },
+    Term { ingredient: "x", weight: 0, range: Range {} },
+    Term { ingredient: "saffron", weight: 0, range: Range {} },
   ]
 
   matches = rows.map(((formula, drawn)) => Match {
@@ -72,12 +72,12 @@ test "an ingredient with only conditions has a column of bare strengths, unless 
     strengths: [drawn[0], 0, drawn[1], drawn[2]],
   })
 
-  expect ranking(wish_list, matches) == plain_ranking(wish_list, matches)
+  expect ranking(terms, matches) == plain_ranking(terms, matches)
 }
 
 fn shortfall_with(range: Range?, found_count: Size, places: Places) -> Text {
   shortfall(
-    [Wish { ingredient: "oud", weight: 1 }, Wish { ingredient: "rose", weight: 1, range }],
+    [Term { ingredient: "oud", weight: 1 }, Term { ingredient: "rose", weight: 1, range }],
     found_count,
     places,
   )
@@ -93,10 +93,10 @@ test shortfall_with {
 }
 
 test "the column of ranks widens past its heading" {
-  wish_list = [Wish { ingredient: "rose", weight: 3 }]
+  terms = [Term { ingredient: "rose", weight: 3 }]
   matches =
     List.filled_by(10_000, i => Match { formula: u32(i), score: i, strengths: [u8(i % 256)] })
-  expect ranking(wish_list, matches) == plain_ranking(wish_list, matches)
+  expect ranking(terms, matches) == plain_ranking(terms, matches)
 }
 
 test "other tables are laid out plainly too" {

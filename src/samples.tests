@@ -19,13 +19,13 @@ pub fn encode_list(strengths: [u8]) -> List<u8> {
   bytes
 }
 
-// One wish, with its ingredient's strength in each formula. 0 means that it's absent.
+// One term, with its ingredient's strength in each formula. 0 means that it's absent.
 pub data Column { weight: WeightOrZero, strengths: List<u8>, range: Range? = none }
 
 pub fn plan_for(columns: [Column]) -> Plan {
   var conditions = List<Condition>()
-  for wish, column in columns {
-    if column.range is some(range) { conditions.push(Condition { wish, range }) }
+  for term, column in columns {
+    if column.range is some(range) { conditions.push(Condition { term, range }) }
   }
 
   Plan.new(columns.map(column => column.weight), conditions)

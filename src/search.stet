@@ -14,7 +14,7 @@ import ./ranking {
 import ./wand { Goal, Outcome }
 
 // What's known of a segment before it's read. It has no formula before `first`, and about
-// `blocks` of the wishes' blocks.
+// `blocks` of the terms' blocks.
 pub data Prospect { ceiling: Boldness, first: Formula, blocks: Size }
 
 // Starting the other cores takes as long as a whole short search. So segments are searched one at a
@@ -134,7 +134,7 @@ pub fn run<E: Copy>(
     }
 
     for outcome in outcomes {
-      for wish, count in outcome.unpacked { unpacked[wish] += count }
+      for term, count in outcome.unpacked { unpacked[term] += count }
     }
 
     merge(outcomes, proof_only(wave), edit leaders)

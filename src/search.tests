@@ -9,7 +9,7 @@ import ./samples {
   score_every_formula,
 }
 
-// A segment's formulas, and its bytes for each wish.
+// A segment's formulas, and its bytes for each term.
 data Shelf { ceiling: Boldness, formulas: List<Formula>, lists: List<List<u8>> }
 
 fn boldness_of(columns: [Column], formula: Formula) -> Boldness {
@@ -156,11 +156,11 @@ test "formulas with none of the wishes fill the places that are left" {
 
 test "formulas that meet the conditions and score 0 fill places, even if they're in no list" {
   formula_count = each(5, 256, 257, 9000)
-  var wish = level(2, 0, formula_count), musk = level(0, 0, formula_count)
-  wish.strengths[formula_count - 1] = 4
+  var rose = level(2, 0, formula_count), musk = level(0, 0, formula_count)
+  rose.strengths[formula_count - 1] = 4
   musk.strengths[1] = 1
   musk.range = each(Range { most: 0 }, Range {}, Range { least: 1 })
-  expect_exact([wish, musk], each(1, 3, 10_000))
+  expect_exact([rose, musk], each(1, 3, 10_000))
 }
 
 // Formula 3 is the bolder, so its segment goes first and takes the only place with a score of 0.
@@ -222,17 +222,17 @@ test "the count of unpacked blocks is the number whose damage the search would m
   shelves = shelve(columns)
   request = request_for(columns, 2)
   outcome = search_shelves(request, shelves)
-  for wish, bytes in shelves[0].lists {
+  for term, bytes in shelves[0].lists {
     list = posting_list.open(bytes, formula_count)
     var needed = 0, block_end = 3 * list.cell_count()
     for cell in 0..list.cell_count() {
       block_end += list.label(cell).packed_size()
       var damaged = copy shelves
-      damaged[0].lists[wish][block_end - 1] = 0
+      damaged[0].lists[term][block_end - 1] = 0
       _ = search_shelves(request, damaged) catch _ { needed += 1 }
     }
 
     expect 0 < needed < list.cell_count()
-    expect outcome.unpacked[wish] == needed
+    expect outcome.unpacked[term] == needed
   }
 }

@@ -5,7 +5,7 @@ import ./blocks { cell_size, row_size }
 import ./condition { Condition, meets }
 import ./posting_list { PostingList, SegmentSize, strengths_at }
 
-// `lists` has one for each wish.
+// `lists` has one for each term.
 pub data Sieve { conditions: [Condition], lists: [PostingList], formula_count: SegmentSize }
 
 // The last cell can run past the segment's end, where nothing qualifies, even for `no musk`.
@@ -44,7 +44,7 @@ pub simd fn Sieve.sift(self, cell: Size) -> [u64; row_count] {
       @is_sifted(passed[row], cell * cell_size + row * row_size, done)
     }
 
-    strengths = @lists[condition.wish].unpack(cell)
+    strengths = @lists[condition.term].unpack(cell)
     for row in 0..row_count {
       invariant every each in 0..row_count {
         @is_sifted(passed[each], cell * cell_size + each * row_size, done + Int(each < row))

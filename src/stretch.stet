@@ -1,4 +1,4 @@
-// Gives rough scores to a stretch of neighboring cells together, one wish at a time.
+// Gives rough scores to a stretch of neighboring cells together, one term at a time.
 //
 // To reach the target, a formula needs enough as each turn begins to make up what the ceilings of
 // the blocks still to come can't give it, and as much as that turn's outlook needs. A cell is live
@@ -26,18 +26,18 @@ pub type Stretch {
   // For each turn, the score that a formula in each cell needs as it begins.
   needs: List<[u16; max_cells]>,
 
-  // For each wish, how many of its blocks have been unpacked.
+  // For each term, how many of its blocks have been unpacked.
   pub readonly unpacked: List<Size>,
 }
 
-pub fn Stretch.new(wish_count: Size) -> Stretch {
+pub fn Stretch.new(term_count: Size) -> Stretch {
   Stretch {
-    needs: List.filled(wish_count, [u16(0); max_cells]),
-    unpacked: List.filled(wish_count, 0),
+    needs: List.filled(term_count, [u16(0); max_cells]),
+    unpacked: List.filled(term_count, 0),
   }
 }
 
-// `lists` has one for each wish, and `outlooks` one for each turn.
+// `lists` has one for each term, and `outlooks` one for each turn.
 pub data Inputs { plan: read Plan, lists: [PostingList], outlooks: [Outlook] }
 
 // Whether each list keeps the promises of its labels, and reaches as far as `end_cell`.
@@ -119,10 +119,10 @@ pub simd fn Stretch.score(
     if live == 0 { break }
 
     // A search unpacks no block that it hasn't unpacked here first, so the count can't miss one.
-    list = inputs.lists[turn.wish]
+    list = inputs.lists[turn.term]
     ceilings = ceilings_in(list, first_cell, end_cell)
     wanted = live & masks.bitmask_x32(k => ceilings[k] != 0)
-    @unpacked[turn.wish] += wanted.count_ones()
+    @unpacked[turn.term] += wanted.count_ones()
     spec scores_before = @scores
     spec best_before = best
     prove every k in 0..max_cells {
@@ -176,7 +176,7 @@ inline fn find_needs(
     // What a formula needs before this turn follows from what it needs after it.
     invariant if is_sound { are_met(needs, inputs, first_cell, end_cell, target, number) }
 
-    ceilings = ceilings_in(inputs.lists[turn.wish], first_cell, end_cell)
+    ceilings = ceilings_in(inputs.lists[turn.term], first_cell, end_cell)
     least = inputs.outlooks[number].needed(target)
     spec after = needs
     for k in 0..max_cells {
@@ -193,7 +193,7 @@ inline fn find_needs(
   needs
 }
 
-// Adds one wish's gains to the cells that are wanted, and keeps `best` as high as their scores.
+// Adds one term's gains to the cells that are wanted, and keeps `best` as high as their scores.
 inline fn add_blocks(
   list: PostingList,
   first_cell: Size,

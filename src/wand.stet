@@ -1,6 +1,6 @@
 // Finds the best formulas of one segment by block-max WAND (Ding and Suel, 2011).
 //
-// Each wish has a cursor on its ingredient's list. In each step:
+// Each term has a cursor on its ingredient's list. In each step:
 //
 // 1. The lists' ceilings are added up in the order of their cursors until they beat the threshold.
 //    That cursor's formula is the pivot, and nothing before it can win.
@@ -27,14 +27,14 @@ import ./ranking { Leaders, Match, Places, accounts_for, times_listed }
 import ./sieve { Sieve }
 import ./stretch { Stretch }
 
-// With many wishes some block ends every few formulas, and a stretch passes those more cheaply than
+// With many terms some block ends every few formulas, and a stretch passes those more cheaply than
 // one jump after another would.
 const min_jump = 32
 
 // Asks for the best `places` of the formulas that meet the conditions and score above `floor`.
 pub data Goal { places: Places, floor: Int }
 
-// `unpacked` says, for each wish, how many of its blocks were unpacked.
+// `unpacked` says, for each term, how many of its blocks were unpacked.
 pub data Outcome { matches: List<Match>, unpacked: List<Size> }
 
 // What a search takes on trust: the lists are one segment's, they keep the promises of their
@@ -55,7 +55,7 @@ pub spec fn score_at(plan: Plan, lists: [PostingList], position: Int) -> Int {
   plan.score(strengths_at(lists, position))
 }
 
-// `lists` has one for each wish, and no formula in them may be bolder than `ceiling`. The matches
+// `lists` has one for each term, and no formula in them may be bolder than `ceiling`. The matches
 // are in no order, and each has its position in the segment in place of its formula.
 pub simd fn search(
   plan: Plan,
@@ -100,8 +100,8 @@ pub simd fn search(
   outlooks = plan.turns.map(turn => turn.outlook(ceiling))
   inputs = stretch.Inputs { plan, lists, outlooks }
   sieve = Sieve { conditions: plan.conditions, lists, formula_count }
-  var cursors = List.filled_by(lists.size, wish => Cursor.new(plan.weights[wish], lists[wish]))
-  var order = List<Size>.filled_by(lists.size, wish => wish)
+  var cursors = List.filled_by(lists.size, term => Cursor.new(plan.weights[term], lists[term]))
+  var order = List<Size>.filled_by(lists.size, term => term)
   var leaders = Leaders.new(goal.places, goal.floor), scorer = Stretch.new(lists.size)
 
   // Every formula before `settled` has been dealt with, and none from `next_cell` on has been
@@ -112,14 +112,14 @@ pub simd fn search(
   loop {
     invariant 0 <= next_cell * cell_size <= settled <= past_end
     invariant are_next_after(cursors, plan, lists, settled)
-    invariant is_permutation(order.map(wish => Int(wish)), range_list(0, lists.size))
+    invariant is_permutation(order.map(term => Int(term)), range_list(0, lists.size))
     invariant are_true(leaders, plan, sieve, next_cell * cell_size)
     invariant if sound { are_settled(leaders, plan, sieve, settled) }
 
     threshold = leaders.threshold(past_end)
     proof leaders_come_before(leaders, next_cell * cell_size)
     prove settles(threshold, leaders, settled)
-    order.sort_by(wish => cursors[wish].at)
+    order.sort_by(term => cursors[term].at)
     if settled >= formula_count { break }
     found_pivot = if threshold < 0 { settled } else { find_pivot(cursors, order, threshold) }
     proof if sound and threshold >= 0 {
@@ -215,16 +215,16 @@ inline fn offer_contenders(plan: Plan, sieve: Sieve, scorer: Stretch, edit leade
 }
 
 inline fn skip_all(edit cursors: [Cursor], target: Size) {
-  claim every wish, cursor in cursors { cursor.has_skipped((old cursors)[wish], target) }
+  claim every term, cursor in cursors { cursor.has_skipped((old cursors)[term], target) }
 
   for edit cursor in cursors { cursor.skip_to(target) }
 }
 
 // Returns none if no formula that's left can win.
 fn find_pivot(cursors: [Cursor], order: [Size], threshold: Int) -> Int? {
-  proved require is_permutation(order.map(wish => Int(wish)), range_list(0, cursors.size)),
+  proved require is_permutation(order.map(term => Int(term)), range_list(0, cursors.size)),
     threshold >= 0
-  proved require every wish in order { wish < cursors.size }
+  proved require every term in order { term < cursors.size }
   proved require every j in 0..order.size {
     every i in 0..j { cursors[order[i]].at <= cursors[order[j]].at }
   }
@@ -236,11 +236,11 @@ fn find_pivot(cursors: [Cursor], order: [Size], threshold: Int) -> Int? {
   claim every position in 0..(result else past_end) { most_at(cursors, position) <= threshold }
 
   var bound = 0
-  for done, wish in order {
+  for done, term in order {
     invariant bound == order[..done].sum(each => cursors[each].weight * cursors[each].list.ceiling)
       and bound <= threshold
 
-    cursor = cursors[wish]
+    cursor = cursors[term]
     if cursor.at == past_end { return none }
     bound += cursor.weight * cursor.list.ceiling
     if bound > threshold { return cursor.at }
@@ -261,7 +261,7 @@ fn block_bound(edit cursors: [Cursor], pivot: Int) -> (Int, Int) {
     any start in 0..pivot + 1 { cursor.is_next_after(start) }
   }
 
-  claim every wish, cursor in cursors { cursor.has_skipped((old cursors)[wish], pivot) }
+  claim every term, cursor in cursors { cursor.has_skipped((old cursors)[term], pivot) }
   claim result.1 <= past_end
   claim if every cursor in cursors { cursor.list.is_sound() } {
     every position in pivot..result.1 { held_at(cursors, position) <= result.0 }
@@ -301,12 +301,12 @@ inline fn explain(plan: Plan, lists: [PostingList], position: Size, rough_score:
   var score = 0, rough_total = 0
   for done, turn in plan.turns {
     invariant score
-        == plan.turns[..done].sum(each => plan.weights[each.wish] * strengths[each.wish])
+        == plan.turns[..done].sum(each => plan.weights[each.term] * strengths[each.term])
       and score >= 0
     invariant rough_total == plan.rough_score(strengths, done)
 
-    score += plan.weights[turn.wish] * strengths[turn.wish]
-    rough_total += rough(turn.share, strengths[turn.wish])
+    score += plan.weights[turn.term] * strengths[turn.term]
+    rough_total += rough(turn.share, strengths[turn.term])
   }
 
   if rough_total != rough_score {

@@ -1,37 +1,10 @@
 // Reads a wish list, such as "plenty of vetiver, some iris and a trace of smoke" or "rose=7 oud=2".
 // It can have conditions anywhere among its wishes, such as "no musk" or "at most 120 iris".
 
-import ./condition { Condition, Range, meets }
+import ./condition { Range }
 import ./formula { max_strength }
-import ./plan { Plan, Weight, WeightOrZero, max_weight }
-
-// All that a wish list asks of one ingredient. Its weight is 0 if it has only conditions, and
-// `range` is what they allow, if it has any.
-pub data Wish { ingredient: Text, weight: WeightOrZero, range: Range? = none }
-
-spec fn Wish.allows(self, strength: u8) -> Bool {
-  if @range is some(range) { range.least <= strength <= range.most } else { true }
-}
-
-pub fn plan_for(wish_list: [Wish]) -> Plan {
-  // The search strikes out just the formulas that the wish list does, and scores by its weights
-  // alone.
-  claim every strengths: List<u8> {
-    if strengths.size == wish_list.size {
-      meets(strengths, result.conditions)
-        == every i, wish in wish_list { wish.allows(strengths[i]) }
-    }
-  }
-
-  claim result.weights == wish_list.map(wish => wish.weight)
-
-  var conditions = List<Condition>()
-  for number, wish in wish_list {
-    if wish.range is some(range) { conditions.push(Condition { wish: number, range }) }
-  }
-
-  Plan.new(wish_list.map(wish => wish.weight), conditions)
-}
+import ./plan { Weight, max_weight }
+import ./term { Term }
 
 // A word that stands for a weight.
 data Amount { word: Text, weight: Weight }
@@ -91,9 +64,9 @@ Mistake is Shown {
 
 const present: Range = Range { least: 1 }
 
-spec fn Wish.is_possible(self) -> Bool {
-  if @range is some(range) {
-    range.least <= range.most and (@weight == 0 or range.most >= 1)
+spec fn is_possible(term: Term) -> Bool {
+  if term.range is some(range) {
+    range.least <= range.most and (term.weight == 0 or range.most >= 1)
   } else {
     true
   }
@@ -105,20 +78,20 @@ data Clause { ingredient: Text, range: Range } where range.least <= range.most
 // `known` has the names of the ingredients that can be asked for. The wishes come first, and then
 // the ingredients that have only conditions, in the order first named. `needs_all` adds `must have`
 // for every wish.
-pub fn parse(text: Str, known: [Text], needs_all: Bool = false) -> List<Wish> fails Mistake {
+pub fn parse(text: Str, known: [Text], needs_all: Bool = false) -> List<Term> fails Mistake {
   claim if succeeds {
-    result.size >= 1 and every wish in result { known.has(wish.ingredient) }
+    result.size >= 1 and every term in result { known.has(term.ingredient) }
   }
 
   // A repeated ingredient would count twice, and could take a score past its tier's bound.
-  claim if succeeds { result.all_distinct(wish => wish.ingredient) }
+  claim if succeeds { result.all_distinct(term => term.ingredient) }
 
   // There's something to rank by, and nothing is asked that no strength could give.
   claim if succeeds {
-    result[0].weight > 0 and every wish in result { wish.is_possible() }
+    result[0].weight > 0 and every term in result { is_possible(term) }
   }
 
-  var wishes = List<Wish>(), clauses = List<Clause>(), amount: Amount? = none
+  var terms = List<Term>(), clauses = List<Clause>(), amount: Amount? = none
   spaced = text.lower_ascii().replace(",", " , ")
   words = spaced.words().filter(word => word != "a" and word != "of")
   var at = 0
@@ -141,27 +114,27 @@ pub fn parse(text: Str, known: [Text], needs_all: Bool = false) -> List<Wish> fa
 
     (ingredient, digits) = word.cut('=')
     if not known.any(name => name == ingredient) { fail :unknown(ingredient) }
-    if wishes.any(wish => wish.ingredient == ingredient) { fail :repeated(ingredient) }
-    wishes.push(Wish { ingredient, weight: weight_of(ingredient, amount, digits) })
+    if terms.any(term => term.ingredient == ingredient) { fail :repeated(ingredient) }
+    terms.push(Term { ingredient, weight: weight_of(ingredient, amount, digits) })
     amount = none
   }
 
   if amount is some(unused) { fail :amount_alone(unused.word) }
   if needs_all {
-    for wish in wishes {
-      clauses.push(Clause { ingredient: wish.ingredient, range: present })
+    for term in terms {
+      clauses.push(Clause { ingredient: term.ingredient, range: present })
     }
   }
 
   for clause in clauses {
-    invariant every wish in wishes { known.has(wish.ingredient) and wish.is_possible() }
+    invariant every term in terms { known.has(term.ingredient) and is_possible(term) }
 
-    impose(clause, edit wishes)
+    impose(clause, edit terms)
   }
 
-  if wishes.is_empty() { fail :empty }
-  if wishes[0].weight == 0 { fail :only_conditions }
-  wishes
+  if terms.is_empty() { fail :empty }
+  if terms[0].weight == 0 { fail :only_conditions }
+  terms
 }
 
 fn is_separator(word: Str) -> Bool { word is "and" | "," }
@@ -202,18 +175,18 @@ fn strength_of(digits: Str) -> u8 fails Mistake {
   u8.of(number) else fail :bad_number
 }
 
-spec fn allows(wishes: [Wish], ingredient: Str, strength: u8) -> Bool {
-  every wish in wishes { wish.ingredient != ingredient or wish.allows(strength) }
+spec fn allows(terms: [Term], ingredient: Str, strength: u8) -> Bool {
+  every term in terms { term.ingredient != ingredient or term.allows(strength) }
 }
 
 // Narrows what the wish list allows of an ingredient.
-fn impose(clause: Clause, edit wishes: List<Wish>) fails Mistake {
+fn impose(clause: Clause, edit terms: List<Term>) fails Mistake {
   // A condition never changes a score, since it changes no weight, and brings none of its own.
-  claim wishes.size >= old wishes.size and every i, wish in wishes {
-    if i < old wishes.size {
-      wish.ingredient == (old wishes)[i].ingredient and wish.weight == (old wishes)[i].weight
+  claim terms.size >= old terms.size and every i, term in terms {
+    if i < old terms.size {
+      term.ingredient == (old terms)[i].ingredient and term.weight == (old terms)[i].weight
     } else {
-      wish.ingredient == clause.ingredient and wish.weight == 0
+      term.ingredient == clause.ingredient and term.weight == 0
     }
   }
 
@@ -221,24 +194,24 @@ fn impose(clause: Clause, edit wishes: List<Wish>) fails Mistake {
   claim every name: Text {
     every strength: u8 {
       if succeeds {
-        allows(wishes, name, strength)
-          == (allows(old wishes, name, strength)
+        allows(terms, name, strength)
+          == (allows(old terms, name, strength)
             and (name != clause.ingredient or clause.range.least <= strength <= clause.range.most))
       }
     }
   }
 
   Clause { ingredient, range } = clause
-  at = wishes.find_where(wish => wish.ingredient == ingredient) else {
-    wishes.push(Wish { ingredient, weight: 0, range })
+  at = terms.find_where(term => term.ingredient == ingredient) else {
+    terms.push(Term { ingredient, weight: 0, range })
     return
   }
 
-  before = wishes[at].range else Range {}
+  before = terms[at].range else Range {}
   both = Range { least: max(before.least, range.least), most: min(before.most, range.most) }
   if both.least > both.most { fail :impossible(ingredient) }
-  if both.most == 0 and wishes[at].weight > 0 { fail :forbidden_wish(ingredient) }
-  wishes[at].range = both
+  if both.most == 0 and terms[at].weight > 0 { fail :forbidden_wish(ingredient) }
+  terms[at].range = both
 }
 
 fn weight_of(ingredient: Str, amount: Amount?, digits: Str?) -> Weight fails Mistake {

@@ -1,7 +1,7 @@
 import ./catalog
 
 fn weights(text: Str) -> Text {
-  parse(text, catalog.names).map(wish => "{wish.ingredient}:{wish.weight}").join(" ")
+  parse(text, catalog.names).map(term => "{term.ingredient}:{term.weight}").join(" ")
 }
 
 test weights {
@@ -12,7 +12,7 @@ test weights {
 }
 
 test "no ingredient's name is taken for a word of the syntax" {
-  expect parse(catalog.names.join(" "), catalog.names).map(wish => wish.ingredient) == catalog.names
+  expect parse(catalog.names.join(" "), catalog.names).map(term => term.ingredient) == catalog.names
 }
 
 test "a weight has to be a positive whole number" {
@@ -34,9 +34,9 @@ test "a list that could be misread is refused" {
 
 fn asked(text: Str) -> Text {
   parse(text, catalog.names)
-    .map(wish => {
-      limits = wish.range.map(range => "[{range.least},{range.most}]") else ""
-      "{wish.ingredient}:{wish.weight}{limits}"
+    .map(term => {
+      limits = term.range.map(range => "[{range.least},{range.most}]") else ""
+      "{term.ingredient}:{term.weight}{limits}"
     })
     .join(" ")
 }

@@ -4,24 +4,24 @@ part of plan
 
 proof fn reordered(reach: Reach, shares: [Share], order: [Size]) {
   require reach.holds(shares.map(share => Int(share)))
-  require every wish in order { wish < shares.size }
-  require is_permutation(order.map(wish => Int(wish)), range_list(0, shares.size))
+  require every term in order { term < shares.size }
+  require is_permutation(order.map(term => Int(term)), range_list(0, shares.size))
   claim every halvings in 0..fraction_count {
-    reach.holds(second_part(order.map(wish => Int(shares[wish])), 0, halvings))
+    reach.holds(second_part(order.map(term => Int(shares[term])), 0, halvings))
   }
 
   permutation_map(
-    order.map(wish => Int(wish)),
+    order.map(term => Int(term)),
     range_list(0, shares.size),
-    wish => Int(shares.get(wish) else 0),
+    term => Int(shares.get(term) else 0),
   )
-  prove order.map(wish => Int(wish)).map(wish => Int(shares.get(wish) else 0))
-    == order.map(wish => Int(shares[wish]))
-  prove range_list(0, shares.size).map(wish => Int(shares.get(wish) else 0))
+  prove order.map(term => Int(term)).map(term => Int(shares.get(term) else 0))
+    == order.map(term => Int(shares[term]))
+  prove range_list(0, shares.size).map(term => Int(shares.get(term) else 0))
     == shares.map(share => Int(share))
   prove every halvings in 0..fraction_count {
-    second_part(order.map(wish => Int(shares[wish])), 0, halvings)
-      == order.map(wish => Int(shares[wish]))
+    second_part(order.map(term => Int(shares[term])), 0, halvings)
+      == order.map(term => Int(shares[term]))
   }
 }
 
@@ -29,28 +29,28 @@ proof fn reordered(reach: Reach, shares: [Share], order: [Size]) {
 spec fn Plan.shared_sum(self, strengths: [u8], done: Int) -> Int {
   require strengths.size == @weights.size, 0 <= done <= @turns.size
 
-  @turns[..done].sum(turn => turn.share * strengths[turn.wish])
+  @turns[..done].sum(turn => turn.share * strengths[turn.term])
 }
 
-// Taking the wishes in turn doesn't change a sum.
-proof fn sum_in_turn(plan: Plan, term: fn(Int) -> Int) {
-  claim plan.turns.sum(turn => term(turn.wish)) == range_list(0, plan.weights.size).sum(term)
+// Taking the terms in turn doesn't change a sum.
+proof fn sum_in_turn(plan: Plan, addend: fn(Int) -> Int) {
+  claim plan.turns.sum(turn => addend(turn.term)) == range_list(0, plan.weights.size).sum(addend)
 
-  permutation_sum(plan.turns.map(turn => Int(turn.wish)), range_list(0, plan.weights.size), term)
+  permutation_sum(plan.turns.map(turn => Int(turn.term)), range_list(0, plan.weights.size), addend)
 }
 
 pub proof fn score_in_turn(plan: Plan, strengths: [u8]) {
   require strengths.size == plan.weights.size
   claim plan.score(strengths)
-    == plan.turns.sum(turn => plan.weights[turn.wish] * strengths[turn.wish])
+    == plan.turns.sum(turn => plan.weights[turn.term] * strengths[turn.term])
 
-  sum_in_turn(plan, wish => (plan.weights.get(wish) else 1) * (strengths.get(wish) else 0))
+  sum_in_turn(plan, term => (plan.weights.get(term) else 1) * (strengths.get(term) else 0))
 }
 
 proof fn shares_are_enough_so_far(plan: Plan, strengths: [u8], done: Int) {
   require strengths.size == plan.weights.size, 0 <= done <= plan.turns.size
   claim plan.shared_sum(strengths, done) * plan.total_weight
-    >= whole_share * plan.turns[..done].sum(turn => plan.weights[turn.wish] * strengths[turn.wish])
+    >= whole_share * plan.turns[..done].sum(turn => plan.weights[turn.term] * strengths[turn.term])
 
   if done > 0 { shares_are_enough_so_far(plan, strengths, done - 1) }
 }
@@ -75,13 +75,13 @@ proof fn rough_is_enough(plan: Plan, strengths: [u8], done: Int) {
   if done > 0 { rough_is_enough(plan, strengths, done - 1) }
 }
 
-// What the second part lacks of the first `count` terms is at most a fraction of the sum so far.
+// What the second part lacks of the first `count` products is at most a fraction of the sum so far.
 proof fn parts_add_up(plan: Plan, strengths: [u8], done: Int, halvings: Int, count: Int) {
   require strengths.size == plan.weights.size, 0 <= halvings < fraction_count
   require 0 <= done <= plan.turns.size, 0 <= count <= plan.turns.size
 
   spec shares = second_part(plan.turns.map(turn => Int(turn.share)), done, halvings)
-  spec in_turn = plan.turns.map(turn => strengths[turn.wish])
+  spec in_turn = plan.turns.map(turn => strengths[turn.term])
   claim (plan.shared_sum(strengths, count) - range_list(0, count).sum(i => shares[i] * in_turn[i]))
         * (1 << halvings)
       <= plan.shared_sum(strengths, min(count, done)) by {
@@ -91,11 +91,11 @@ proof fn parts_add_up(plan: Plan, strengths: [u8], done: Int, halvings: Int, cou
   if count > 0 {
     parts_add_up(plan, strengths, done, halvings, count - 1)
     spec turn = plan.turns[count - 1]
-    prove (turn.share >> halvings) * (1 << halvings) * strengths[turn.wish]
-      <= turn.share * strengths[turn.wish]
+    prove (turn.share >> halvings) * (1 << halvings) * strengths[turn.term]
+      <= turn.share * strengths[turn.term]
     prove shares[count - 1] * in_turn[count - 1]
-      == turn.share * strengths[turn.wish]
-        - if count <= done { (turn.share >> halvings) * strengths[turn.wish] } else { 0 }
+      == turn.share * strengths[turn.term]
+        - if count <= done { (turn.share >> halvings) * strengths[turn.term] } else { 0 }
   }
 }
 
@@ -116,9 +116,9 @@ proof fn first_part_makes_up(
   }
 
   spec shares = second_part(plan.turns.map(turn => Int(turn.share)), done, halvings)
-  spec in_turn = plan.turns.map(turn => strengths[turn.wish])
-  sum_in_turn(plan, wish => Int(strengths.get(wish) else 0))
-  sum_in_turn(plan, wish => (strengths.get(wish) else 0) * (strengths.get(wish) else 0))
+  spec in_turn = plan.turns.map(turn => strengths[turn.term])
+  sum_in_turn(plan, term => Int(strengths.get(term) else 0))
+  sum_in_turn(plan, term => (strengths.get(term) else 0) * (strengths.get(term) else 0))
   prove in_turn.sum() == strengths.sum()
   prove in_turn.sum(strength => strength * strength)
     == strengths.sum(strength => strength * strength)

@@ -41,14 +41,14 @@ proof fn worst_is_replaced(before: [Match], offered: Match) {
 }
 
 // Whether `ranked` has the leaders, and then each other formula up to `end` with a score of 0.
-spec fn is_filled(ranked: [Match], leaders: [Match], end: Int, wish_count: Int) -> Bool {
+spec fn is_filled(ranked: [Match], leaders: [Match], end: Int, term_count: Int) -> Bool {
   leaders.is_prefix_of(ranked)
     and (every i in leaders.size..ranked.size {
       found = ranked[i]
       1 <= found.formula <= end
         and found.score == 0
         and times_listed(leaders, found.formula) == 0
-        and found.strengths.size == wish_count
+        and found.strengths.size == term_count
         and every strength in found.strengths { strength == 0 }
     })
     and every formula: Formula {
@@ -97,12 +97,12 @@ proof fn filled_up_to(
   leaders: Leaders,
   best: [Match],
   everyone: [Match],
-  wish_count: Int,
+  term_count: Int,
   end: Int,
 ) {
-  require leaders.floor == 0, leaders.can_rank(everyone, everyone.size, wish_count)
+  require leaders.floor == 0, leaders.can_rank(everyone, everyone.size, term_count)
   require leaders.matches().size < leaders.places,
-    is_filled(best, leaders.matches(), end, wish_count)
+    is_filled(best, leaders.matches(), end, term_count)
   require 0 <= end <= everyone.size,
     best.size <= leaders.places,
     end == everyone.size or best.size == leaders.places
@@ -125,11 +125,11 @@ proof fn filled_up_to(
   if end == everyone.size { pigeonhole(everyone, rival => rival, best) }
 }
 
-proof fn filled_are_best(leaders: Leaders, best: [Match], everyone: [Match], wish_count: Int) {
-  require leaders.floor == 0, leaders.can_rank(everyone, everyone.size, wish_count)
+proof fn filled_are_best(leaders: Leaders, best: [Match], everyone: [Match], term_count: Int) {
+  require leaders.floor == 0, leaders.can_rank(everyone, everyone.size, term_count)
   require leaders.matches().size < leaders.places
   require any end in 0..everyone.size + 1 {
-    is_filled(best, leaders.matches(), end, wish_count)
+    is_filled(best, leaders.matches(), end, term_count)
       and best.size <= leaders.places
       and (end == everyone.size or best.size == leaders.places)
   }
@@ -137,12 +137,12 @@ proof fn filled_are_best(leaders: Leaders, best: [Match], everyone: [Match], wis
   claim are_best(best, everyone, leaders.places)
 
   prove every end in 0..everyone.size + 1 {
-    if is_filled(best, leaders.matches(), end, wish_count)
+    if is_filled(best, leaders.matches(), end, term_count)
         and best.size <= leaders.places
         and (end == everyone.size or best.size == leaders.places) {
       are_best(best, everyone, leaders.places)
     }
   } by {
-    filled_up_to(leaders, best, everyone, wish_count, end)
+    filled_up_to(leaders, best, everyone, term_count, end)
   }
 }

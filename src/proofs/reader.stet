@@ -48,17 +48,17 @@ proof fn roster_is_read(
 spec fn are_read(
   bytes: [u8],
   starts: [Size],
-  wished: [Size],
+  ingredients: [Size],
   table: [Part],
   contents: [u8],
   segment: Segment,
 ) -> Bool {
-  starts.size > wished.size and every wish, ingredient in wished {
+  starts.size > ingredients.size and every term, ingredient in ingredients {
     ingredient < table.size
-      and starts[wish + 1] == starts[wish] + table[ingredient].size
+      and starts[term + 1] == starts[term] + table[ingredient].size
       and is_copied(
         bytes,
-        starts[wish],
+        starts[term],
         contents,
         segment.offset + table[ingredient].start,
         table[ingredient].size,
@@ -78,12 +78,12 @@ spec fn has_cells(list: PostingList, cells: [List<u8>]) -> Bool {
   }
 }
 
-spec fn are_lists_of(lists: [PostingList], stock: Stock, wished: [Size]) -> Bool {
-  lists.size == wished.size
+spec fn are_lists_of(lists: [PostingList], stock: Stock, ingredients: [Size]) -> Bool {
+  lists.size == ingredients.size
     and stock.formulas.size <= posting_list.max_formulas
-    and every wish, ingredient in wished {
+    and every term, ingredient in ingredients {
       ingredient < stock.lists.size
-        and has_cells(lists[wish], stock.lists[ingredient])
+        and has_cells(lists[term], stock.lists[ingredient])
         and posting_list.are_cells(stock.lists[ingredient], stock.formulas.size)
     }
 }
@@ -91,41 +91,48 @@ spec fn are_lists_of(lists: [PostingList], stock: Stock, wished: [Size]) -> Bool
 proof fn lists_are_sound(
   lists: [PostingList],
   stock: Stock,
-  wished: [Size],
+  ingredients: [Size],
   all: Collection,
   number: Int,
   plan: Plan,
   ceiling: Boldness,
 ) {
-  require are_lists_of(lists, stock, wished), stock.is_part_of(all, number, wished, plan, ceiling)
+  require are_lists_of(lists, stock, ingredients),
+    stock.is_part_of(all, number, ingredients, plan, ceiling)
   claim wand.is_sound(lists, ceiling)
   claim every position in 0..stock.formulas.size {
-    strengths_at(lists, position) == stock.strengths(wished, position)
+    strengths_at(lists, position) == stock.strengths(ingredients, position)
   }
 
   prove every position: Formula {
-    strengths_at(lists, position) == stock.strengths(wished, position)
+    strengths_at(lists, position) == stock.strengths(ingredients, position)
   }
 }
 
 // The same as `Collection.has_best`, while each match still has its position in place of its
 // formula.
-spec fn Stock.has_best(self, matches: [Match], wished: [Size], plan: Plan, goal: Goal) -> Bool {
+spec fn Stock.has_best(
+  self,
+  matches: [Match],
+  ingredients: [Size],
+  plan: Plan,
+  goal: Goal,
+) -> Bool {
   (every found in matches {
     found.formula < @formulas.size
-      and found.strengths == @strengths(wished, found.formula)
+      and found.strengths == @strengths(ingredients, found.formula)
       and found.score == plan.score(found.strengths)
       and meets(found.strengths, plan.conditions)
   })
     and (every position: Formula { times_listed(matches, position) <= 1 })
     and every position in 0..@formulas.size {
-      not meets(@strengths(wished, position), plan.conditions)
+      not meets(@strengths(ingredients, position), plan.conditions)
         or accounts_for(
           matches,
           goal.places,
           goal.floor,
           position,
-          plan.score(@strengths(wished, position)),
+          plan.score(@strengths(ingredients, position)),
         )
     }
 }
@@ -189,16 +196,16 @@ proof fn names_keep_order(
   stock: Stock,
   placed: [Match],
   matches: [Match],
-  wished: [Size],
+  ingredients: [Size],
   all: Collection,
   number: Int,
   plan: Plan,
   ceiling: Boldness,
   goal: Goal,
 ) {
-  require stock.has_best(placed, wished, plan, goal),
+  require stock.has_best(placed, ingredients, plan, goal),
     are_named(matches, placed, stock.formulas, placed.size)
-  require stock.is_part_of(all, number, wished, plan, ceiling),
+  require stock.is_part_of(all, number, ingredients, plan, ceiling),
     stock.formulas.size <= posting_list.max_formulas
   require every j in 0..stock.formulas.size {
     every i in 0..j { stock.formulas[i] < stock.formulas[j] }
@@ -208,13 +215,13 @@ proof fn names_keep_order(
 
   prove every position, formula in stock.formulas {
     times_listed(matches, formula) <= 1
-      and if meets(stock.strengths(wished, position), plan.conditions) {
+      and if meets(stock.strengths(ingredients, position), plan.conditions) {
         accounts_for(
           matches,
           goal.places,
           goal.floor,
           formula,
-          plan.score(stock.strengths(wished, position)),
+          plan.score(stock.strengths(ingredients, position)),
         )
       }
   } by {
@@ -223,26 +230,26 @@ proof fn names_keep_order(
       placed,
       stock.formulas,
       position,
-      plan.score(stock.strengths(wished, position)),
+      plan.score(stock.strengths(ingredients, position)),
     )
   }
 }
 
 spec fn are_opened(
   lists: [PostingList],
-  wished: [Size],
+  ingredients: [Size],
   bytes: [u8],
   starts: [Size],
   formula_count: Int,
   ingredient_count: Int,
 ) -> Bool {
-  lists.size == wished.size and every wish, ingredient in wished {
+  lists.size == ingredients.size and every term, ingredient in ingredients {
     ingredient < ingredient_count
-      and wish + 1 < starts.size
-      and starts[wish] <= starts[wish + 1] + room <= bytes.size
+      and term + 1 < starts.size
+      and starts[term] <= starts[term + 1] + room <= bytes.size
       and every cells: List<List<u8>> {
-        if is_padded_list(bytes[starts[wish]..starts[wish + 1] + room], cells, formula_count) {
-          has_cells(lists[wish], cells)
+        if is_padded_list(bytes[starts[term]..starts[term + 1] + room], cells, formula_count) {
+          has_cells(lists[term], cells)
         }
       }
   }

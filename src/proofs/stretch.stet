@@ -64,7 +64,7 @@ spec fn are_scored(
   }
 }
 
-// Whether a cell's scores have had one wish's gains added, and its best has kept up with them.
+// Whether a cell's scores have had one term's gains added, and its best has kept up with them.
 spec fn is_raised(
   scores: [u16; cell_size],
   best: u16,
@@ -87,7 +87,7 @@ proof fn one_more_turn(inputs: Inputs, cell: Int, offset: Int, number: Int) {
     0 <= number < inputs.plan.turns.size
 
   spec turn = inputs.plan.turns[number]
-  spec list = inputs.lists[turn.wish]
+  spec list = inputs.lists[turn.term]
   spec position = position_of(cell, offset)
   claim inputs.rough_at(position, number + 1)
     == inputs.rough_at(position, number) + rough(turn.share, list.strength(position))
@@ -112,7 +112,7 @@ proof fn needs_work_back(
 
   require every k in 0..min(end_cell - first_cell, max_cells) {
     needs[k] <= max(
-      after[k] - rough(turn.share, inputs.lists[turn.wish].padded_ceilings[first_cell + k]),
+      after[k] - rough(turn.share, inputs.lists[turn.term].padded_ceilings[first_cell + k]),
       inputs.outlooks[number].needed(target),
     )
   }
@@ -168,7 +168,7 @@ proof fn turn_is_scored(
   require are_scored(inputs, first_cell, end_cell, number, was_live, before, best_before)
 
   spec turn = inputs.plan.turns[number]
-  spec list = inputs.lists[turn.wish]
+  spec list = inputs.lists[turn.term]
 
   require every k in 0..min(end_cell - first_cell, max_cells) {
     if has_bit(live, k) {

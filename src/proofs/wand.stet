@@ -3,9 +3,9 @@
 part of wand
 
 spec fn are_next_after(cursors: [Cursor], plan: Plan, lists: [PostingList], start: Int) -> Bool {
-  cursors.size == lists.size == plan.weights.size and every wish, cursor in cursors {
-    cursor.weight == plan.weights[wish]
-      and identical(cursor.list, lists[wish])
+  cursors.size == lists.size == plan.weights.size and every term, cursor in cursors {
+    cursor.weight == plan.weights[term]
+      and identical(cursor.list, lists[term])
       and cursor.is_next_after(start)
   }
 }
@@ -49,9 +49,9 @@ proof fn leaders_come_before(leaders: Leaders, end: Int) {
 }
 
 proof fn only_earlier_cursors(cursors: [Cursor], order: [Size], done: Int) {
-  require is_permutation(order.map(wish => Int(wish)), range_list(0, cursors.size)),
+  require is_permutation(order.map(term => Int(term)), range_list(0, cursors.size)),
     0 <= done <= order.size
-  require every wish in order { wish < cursors.size }
+  require every term in order { term < cursors.size }
   require every j in 0..order.size {
     every i in 0..j { cursors[order[i]].at <= cursors[order[j]].at }
   }
@@ -59,27 +59,27 @@ proof fn only_earlier_cursors(cursors: [Cursor], order: [Size], done: Int) {
   spec end = if done < order.size { cursors[order[done]].at } else { past_end }
   claim every position in 0..end {
     most_at(cursors, position)
-      <= order[..done].sum(wish => cursors[wish].weight * cursors[wish].list.ceiling)
+      <= order[..done].sum(term => cursors[term].weight * cursors[term].list.ceiling)
   } by {
     permutation_sum(
-      order.map(wish => Int(wish)),
+      order.map(term => Int(term)),
       range_list(0, cursors.size),
-      wish => most_from(cursors, wish, position),
+      term => most_from(cursors, term, position),
     )
     prove most_at(cursors, position)
-      == range_list(0, cursors.size).sum(wish => most_from(cursors, wish, position))
-    prove every wish in order[done..] { most_from(cursors, wish, position) == 0 }
-    prove order[done..].sum(wish => most_from(cursors, wish, position)) == 0
+      == range_list(0, cursors.size).sum(term => most_from(cursors, term, position))
+    prove every term in order[done..] { most_from(cursors, term, position) == 0 }
+    prove order[done..].sum(term => most_from(cursors, term, position)) == 0
     sum_le(
       order[..done],
-      wish => most_from(cursors, wish, position),
-      wish => cursors[wish].weight * cursors[wish].list.ceiling,
+      term => most_from(cursors, term, position),
+      term => cursors[term].weight * cursors[term].list.ceiling,
     )
   }
 }
 
-spec fn most_from(cursors: [Cursor], wish: Int, position: Int) -> Int {
-  if cursors.get(wish) is some(cursor) and cursor.at <= position {
+spec fn most_from(cursors: [Cursor], term: Int, position: Int) -> Int {
+  if cursors.get(term) is some(cursor) and cursor.at <= position {
     cursor.weight * cursor.list.ceiling
   } else {
     0

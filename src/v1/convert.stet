@@ -7,7 +7,7 @@ import ../search { Prospect, Request }
 import ../wand { Outcome }
 import ./posting_list as old_list
 
-// `lists` has one for each wish. The counts of unpacked blocks are of these lists' own blocks.
+// `lists` has one for each term. The counts of unpacked blocks are of these lists' own blocks.
 pub fn search_lists(request: Request, lists: [old_list.PostingList]) -> Outcome {
   segment_count = Int(request.formula_count).ceil_div(max_formulas)
   block_count = lists.sum(list => list.blocks.size)

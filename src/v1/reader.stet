@@ -27,9 +27,9 @@ fn Reader.read_list(self, entry: Entry) -> PostingList {
   @directory.decode_list(entry, @file.read(entry.offset, entry.size))
 }
 
-// `wished` has each wish's place among the ingredients.
-pub fn Reader.find(self, wished: [Size], request: Request) -> Outcome {
-  lists = cores.map(wished, ingredient => @read_list(@directory.entries[ingredient]))
+// `ingredients` has each term's ingredient, by its place in the directory.
+pub fn Reader.find(self, ingredients: [Size], request: Request) -> Outcome {
+  lists = cores.map(ingredients, ingredient => @read_list(@directory.entries[ingredient]))
   convert.search_lists(request, lists) catch _ { fail Refusal.mislabeled_block }
 }
 
