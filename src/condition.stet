@@ -11,13 +11,15 @@ pub fn Range.has(self, strength: u8) -> Bool {
   (strength >= @least) & (strength <= @most)
 }
 
-// `term` is the ingredient's place among those of a search.
-pub data Condition { term: Size, range: Range }
+// One condition of a wish list, such as "at most 10 oakmoss".
+pub data Condition { ingredient: Text, range: Range } where range.least <= range.most
 
-// Whether a formula with these strengths, one for each term, meets every condition.
-pub spec fn meets(strengths: [u8], conditions: [Condition]) -> Bool {
-  every condition in conditions {
-    condition.term < strengths.size
-      and condition.range.least <= strengths[condition.term] <= condition.range.most
+// Whether a formula meets every condition. `strengths` has one for each term, and `ranges` has what
+// that term's conditions allow, if it has any.
+pub spec fn meets(strengths: [u8], ranges: [Range?]) -> Bool {
+  every term, allowed in ranges {
+    if allowed is some(range) {
+      term < strengths.size and range.least <= strengths[term] <= range.most
+    }
   }
 }

@@ -8,7 +8,7 @@
 part proofs/plan
 
 import ./boldness { Boldness, Reach, Share, whole_share }
-import ./condition { Condition }
+import ./condition { Range }
 import ./formula { max_strength, weighted_sum }
 
 pub const max_weight = 1_000_000_000_000
@@ -42,7 +42,9 @@ pub type Turn {
 
 pub type Plan {
   pub readonly weights: List<WeightOrZero>,
-  pub readonly conditions: List<Condition>,
+
+  // What each term's conditions allow, if it has any. It may be empty if none has.
+  pub readonly ranges: List<Range?>,
 
   // The order in which terms are scored. The heaviest go first, as they rule out the most.
   pub readonly turns: List<Turn>,
@@ -83,10 +85,10 @@ pub spec fn Plan.rough_score(self, strengths: [u8], done: Int) -> Int {
   @turns[..done].sum(turn => rough(turn.share, strengths[turn.term]))
 }
 
-pub fn Plan.new(take weights: List<WeightOrZero>, take conditions: List<Condition> = []) -> Plan {
+pub fn Plan.new(take weights: List<WeightOrZero>, take ranges: List<Range?> = []) -> Plan {
   require 1 <= weights.size <= max_terms, weights.any(weight => weight > 0)
-  require not conditions.is_empty() or weights.all(weight => weight > 0)
-  claim result.weights == old weights and result.conditions == old conditions
+  require ranges.any(range => range is not none) or weights.all(weight => weight > 0)
+  claim result.weights == old weights and result.ranges == old ranges
 
   total_weight = weights.sum(weight => Int(weight))
   shares: List<Share> = weights.map(
@@ -143,13 +145,13 @@ pub fn Plan.new(take weights: List<WeightOrZero>, take conditions: List<Conditio
   prove turns.map(turn => Int(turn.share)) == in_turn
   prove turns.map(turn => Int(turn.term)) == order
 
-  Plan { weights, conditions, turns, total_weight }
+  Plan { weights, ranges, turns, total_weight }
 }
 
 // A formula has to score more than this to be worth finding. With no conditions, all that's shown
 // of one that scores 0 is known without looking it up.
 pub fn Plan.floor(self) -> Int {
-  if @conditions.is_empty() { 0 } else { -1 }
+  if @ranges.any(range => range is not none) { -1 } else { 0 }
 }
 
 // The lowest sum of shares times strengths that a formula can have if it beats the threshold.

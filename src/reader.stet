@@ -147,7 +147,7 @@ spec fn Stock.is_part_of(
   ceiling: Boldness,
 ) -> Bool {
   is_everyone(all.everyone, all.everyone.size, ingredients.size)
-    and all.conditions == plan.conditions
+    and all.ranges == plan.ranges
     and (every rival in all.everyone {
       all.home(rival.formula) != number or @formulas.has(rival.formula)
     })

@@ -1,7 +1,7 @@
 // Helpers that several modules' tests share.
 
 import random
-import ./condition { Condition, Range }
+import ./condition { Range }
 import ./plan { Plan, Weight, WeightOrZero }
 import ./ranking { Match, Places }
 import ./blocks { cell_size, room }
@@ -23,12 +23,7 @@ pub fn encode_list(strengths: [u8]) -> List<u8> {
 pub data Column { weight: WeightOrZero, strengths: List<u8>, range: Range? = none }
 
 pub fn plan_for(columns: [Column]) -> Plan {
-  var conditions = List<Condition>()
-  for term, column in columns {
-    if column.range is some(range) { conditions.push(Condition { term, range }) }
-  }
-
-  Plan.new(columns.map(column => column.weight), conditions)
+  Plan.new(columns.map(column => column.weight), columns.map(column => column.range))
 }
 
 // The spec's words: score every formula, strike out those that break a condition, and let the

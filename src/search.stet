@@ -5,7 +5,7 @@ part proofs/search
 
 import cores
 import ./boldness { Boldness }
-import ./condition { Condition, meets }
+import ./condition { Range, meets }
 import ./formula { Formula }
 import ./plan { Plan }
 import ./ranking {
@@ -31,9 +31,9 @@ spec fn is_in_order(above: Match, below: Match) -> Bool {
 
 // What scoring every formula would give, the segment that each of them is in, and what they have to
 // meet.
-pub spec data Collection { everyone: List<Match>, homes: List<Int>, conditions: List<Condition> }
+pub spec data Collection { everyone: List<Match>, homes: List<Int>, ranges: List<Range?> }
 
-pub spec fn Collection.allows(self, found: Match) -> Bool { meets(found.strengths, @conditions) }
+pub spec fn Collection.allows(self, found: Match) -> Bool { meets(found.strengths, @ranges) }
 
 // What's left once those that break a condition are struck out.
 pub spec fn Collection.qualifiers(self) -> [Match] { @everyone.filter(found => @allows(found)) }
@@ -41,8 +41,8 @@ pub spec fn Collection.qualifiers(self) -> [Match] { @everyone.filter(found => @
 // Whether each formula has its true score, and is in a segment whose prospect allows for it.
 pub spec fn Collection.fits(self, request: Request, prospects: [Prospect]) -> Bool {
   is_everyone(@everyone, request.formula_count, request.plan.weights.size)
-    and @conditions == request.plan.conditions
-    and (@conditions.size > 0 or zeros_are_blank(@everyone))
+    and @ranges == request.plan.ranges
+    and ((any range in @ranges { range is not none }) or zeros_are_blank(@everyone))
     and @homes.size == @everyone.size
     and every i, found in @everyone {
       found.score == request.plan.score(found.strengths)

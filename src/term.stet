@@ -4,7 +4,7 @@
 // Whatever a search keeps for each term is in a list, in the order of the terms. So within a search
 // a term is known by its place in that order.
 
-import ./condition { Condition, Range, meets }
+import ./condition { Range, meets }
 import ./plan { Plan, WeightOrZero }
 
 // `weight` is 0 if the ingredient isn't wished for, and `range` is what its conditions allow, if it
@@ -27,16 +27,11 @@ pub fn plan_for(terms: [Term]) -> Plan {
   // alone.
   claim every strengths: List<u8> {
     if strengths.size == terms.size {
-      meets(strengths, result.conditions) == every i, term in terms { term.allows(strengths[i]) }
+      meets(strengths, result.ranges) == every i, term in terms { term.allows(strengths[i]) }
     }
   }
 
   claim result.weights == terms.map(term => term.weight)
 
-  var conditions = List<Condition>()
-  for number, term in terms {
-    if term.range is some(range) { conditions.push(Condition { term: number, range }) }
-  }
-
-  Plan.new(terms.map(term => term.weight), conditions)
+  Plan.new(terms.map(term => term.weight), terms.map(term => term.range))
 }

@@ -74,7 +74,7 @@ pub simd fn search(
 
   claim if succeeds {
     every found in result.matches {
-      found.formula < formula_count and meets(found.strengths, plan.conditions)
+      found.formula < formula_count and meets(found.strengths, plan.ranges)
     }
   }
 
@@ -85,7 +85,7 @@ pub simd fn search(
   // If they're sound, nothing that it skipped or struck out could have won a place.
   claim if is_sound(lists, ceiling) {
     succeeds and every position in 0..formula_count {
-      if meets(strengths_at(lists, position), plan.conditions) {
+      if meets(strengths_at(lists, position), plan.ranges) {
         accounts_for(
           result.matches,
           goal.places,
@@ -99,7 +99,7 @@ pub simd fn search(
 
   outlooks = plan.turns.map(turn => turn.outlook(ceiling))
   inputs = stretch.Inputs { plan, lists, outlooks }
-  sieve = Sieve { conditions: plan.conditions, lists, formula_count }
+  sieve = Sieve { ranges: plan.ranges, lists, formula_count }
   var cursors = List.filled_by(lists.size, term => Cursor.new(plan.weights[term], lists[term]))
   var order = List<Size>.filled_by(lists.size, term => term)
   var leaders = Leaders.new(goal.places, goal.floor), scorer = Stretch.new(lists.size)

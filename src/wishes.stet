@@ -1,7 +1,7 @@
 // Reads a wish list, such as "plenty of vetiver, some iris and a trace of smoke" or "rose=7 oud=2".
 // It can have conditions anywhere among its wishes, such as "no musk" or "at most 120 iris".
 
-import ./condition { Range }
+import ./condition { Condition, Range }
 import ./formula { max_strength }
 import ./plan { Weight, max_weight }
 import ./term { Term }
@@ -72,9 +72,6 @@ spec fn is_possible(term: Term) -> Bool {
   }
 }
 
-// One condition, as it was written.
-data Clause { ingredient: Text, range: Range } where range.least <= range.most
-
 // `known` has the names of the ingredients that can be asked for. The wishes come first, and then
 // the ingredients that have only conditions, in the order first named. `needs_all` adds `must have`
 // for every wish.
@@ -91,12 +88,12 @@ pub fn parse(text: Str, known: [Text], needs_all: Bool = false) -> List<Term> fa
     result[0].weight > 0 and every term in result { is_possible(term) }
   }
 
-  var terms = List<Term>(), clauses = List<Clause>(), amount: Amount? = none
+  var terms = List<Term>(), conditions = List<Condition>(), amount: Amount? = none
   spaced = text.lower_ascii().replace(",", " , ")
   words = spaced.words().filter(word => word != "a" and word != "of")
   var at = 0
   while words.get(at) is some(word) {
-    invariant every clause in clauses { known.has(clause.ingredient) }
+    invariant every condition in conditions { known.has(condition.ingredient) }
 
     at += 1
     next_amount = amounts.first_where(entry => entry.word == word)
@@ -104,8 +101,8 @@ pub fn parse(text: Str, known: [Text], needs_all: Bool = false) -> List<Term> fa
       if amount is some(unused) { fail :amount_alone(unused.word) }
       amount = next_amount
       if opens_condition(word) {
-        (clause, size) = read_condition(word, words[at..], known)
-        clauses.push(clause)
+        (condition, size) = read_condition(word, words[at..], known)
+        conditions.push(condition)
         at += size
       }
 
@@ -122,14 +119,14 @@ pub fn parse(text: Str, known: [Text], needs_all: Bool = false) -> List<Term> fa
   if amount is some(unused) { fail :amount_alone(unused.word) }
   if needs_all {
     for term in terms {
-      clauses.push(Clause { ingredient: term.ingredient, range: present })
+      conditions.push(Condition { ingredient: term.ingredient, range: present })
     }
   }
 
-  for clause in clauses {
+  for condition in conditions {
     invariant every term in terms { known.has(term.ingredient) and is_possible(term) }
 
-    impose(clause, edit terms)
+    impose(condition, edit terms)
   }
 
   if terms.is_empty() { fail :empty }
@@ -142,7 +139,7 @@ fn is_separator(word: Str) -> Bool { word is "and" | "," }
 fn opens_condition(word: Str) -> Bool { word is "no" | "must" | "at" }
 
 // Returns the condition, and how many of the words after its opening belong to it.
-fn read_condition(opening: Str, rest: [Str], known: [Text]) -> (Clause, Size) fails Mistake {
+fn read_condition(opening: Str, rest: [Str], known: [Text]) -> (Condition, Size) fails Mistake {
   (range, size) = match (opening, rest) {
     ("no", _) => (Range { most: 0 }, 0)
     ("must", ["have", ..]) => (present, 1)
@@ -161,7 +158,7 @@ fn read_condition(opening: Str, rest: [Str], known: [Text]) -> (Clause, Size) fa
     fail :two_meanings(([opening].list() + rest[..size]).join(" "), next)
   }
 
-  (Clause { ingredient: word, range }, size + 1)
+  (Condition { ingredient: word, range }, size + 1)
 }
 
 // Returns the first word that isn't a separator, if an "and" comes before it.
@@ -180,13 +177,13 @@ spec fn allows(terms: [Term], ingredient: Str, strength: u8) -> Bool {
 }
 
 // Narrows what the wish list allows of an ingredient.
-fn impose(clause: Clause, edit terms: List<Term>) fails Mistake {
+fn impose(condition: Condition, edit terms: List<Term>) fails Mistake {
   // A condition never changes a score, since it changes no weight, and brings none of its own.
   claim terms.size >= old terms.size and every i, term in terms {
     if i < old terms.size {
       term.ingredient == (old terms)[i].ingredient and term.weight == (old terms)[i].weight
     } else {
-      term.ingredient == clause.ingredient and term.weight == 0
+      term.ingredient == condition.ingredient and term.weight == 0
     }
   }
 
@@ -196,12 +193,13 @@ fn impose(clause: Clause, edit terms: List<Term>) fails Mistake {
       if succeeds {
         allows(terms, name, strength)
           == (allows(old terms, name, strength)
-            and (name != clause.ingredient or clause.range.least <= strength <= clause.range.most))
+            and (name != condition.ingredient
+              or condition.range.least <= strength <= condition.range.most))
       }
     }
   }
 
-  Clause { ingredient, range } = clause
+  Condition { ingredient, range } = condition
   at = terms.find_where(term => term.ingredient == ingredient) else {
     terms.push(Term { ingredient, weight: 0, range })
     return

@@ -122,11 +122,11 @@ spec fn Stock.has_best(
     found.formula < @formulas.size
       and found.strengths == @strengths(ingredients, found.formula)
       and found.score == plan.score(found.strengths)
-      and meets(found.strengths, plan.conditions)
+      and meets(found.strengths, plan.ranges)
   })
     and (every position: Formula { times_listed(matches, position) <= 1 })
     and every position in 0..@formulas.size {
-      not meets(@strengths(ingredients, position), plan.conditions)
+      not meets(@strengths(ingredients, position), plan.ranges)
         or accounts_for(
           matches,
           goal.places,
@@ -215,7 +215,7 @@ proof fn names_keep_order(
 
   prove every position, formula in stock.formulas {
     times_listed(matches, formula) <= 1
-      and if meets(stock.strengths(ingredients, position), plan.conditions) {
+      and if meets(stock.strengths(ingredients, position), plan.ranges) {
         accounts_for(
           matches,
           goal.places,
