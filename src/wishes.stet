@@ -64,6 +64,17 @@ Mistake is Shown {
 
 const present: Range = Range { least: 1 }
 
+// Something to rank by.
+data Wish { ingredient: Text, weight: Weight }
+
+// What was asked for, in the order that it was written.
+data WishList { wishes: List<Wish> = [], conditions: List<Condition> = [] }
+
+spec fn WishList.names_only(self, known: [Text]) -> Bool {
+  (every wish in @wishes { known.has(wish.ingredient) })
+    and every condition in @conditions { known.has(condition.ingredient) }
+}
+
 spec fn is_possible(term: Term) -> Bool {
   if term.range is some(range) {
     range.least <= range.most and (term.weight == 0 or range.most >= 1)
@@ -72,8 +83,8 @@ spec fn is_possible(term: Term) -> Bool {
   }
 }
 
-// `known` has the names of the ingredients that can be asked for. The wishes come first, and then
-// the ingredients that have only conditions, in the order first named. `needs_all` adds `must have`
+// `known` has the names of the ingredients that can be asked for. The wishes' terms come first,
+// and then those that have only conditions, in the order first named. `needs_all` adds `must have`
 // for every wish.
 pub fn parse(text: Str, known: [Text], needs_all: Bool = false) -> List<Term> fails Mistake {
   claim if succeeds {
@@ -88,10 +99,26 @@ pub fn parse(text: Str, known: [Text], needs_all: Bool = false) -> List<Term> fa
     result[0].weight > 0 and every term in result { is_possible(term) }
   }
 
-  var terms = List<Term>(), conditions = List<Condition>(), amount: Amount? = none
+  var wish_list = read_words(words_of(text), known)
+  if needs_all { wish_list.require_every_wish() }
+  terms = wish_list.terms()
+  if terms.is_empty() { fail :empty }
+  if not terms[0].is_wished_for() { fail :only_conditions }
+  terms
+}
+
+// Returns the words that matter, in lower case. A comma is a word of its own.
+fn words_of(text: Str) -> List<Text> {
   spaced = text.lower_ascii().replace(",", " , ")
-  words = spaced.words().filter(word => word != "a" and word != "of")
-  var at = 0
+  spaced.words().filter(word => word != "a" and word != "of").map(word => "{word}")
+}
+
+fn read_words(words: [Text], known: [Text]) -> WishList fails Mistake {
+  claim if succeeds {
+    result.names_only(known) and result.wishes.all_distinct(wish => wish.ingredient)
+  }
+
+  var wishes = List<Wish>(), conditions = List<Condition>(), amount: Amount? = none, at = 0
   while words.get(at) is some(word) {
     invariant every condition in conditions { known.has(condition.ingredient) }
 
@@ -111,27 +138,20 @@ pub fn parse(text: Str, known: [Text], needs_all: Bool = false) -> List<Term> fa
 
     (ingredient, digits) = word.cut('=')
     if not known.any(name => name == ingredient) { fail :unknown(ingredient) }
-    if terms.any(term => term.ingredient == ingredient) { fail :repeated(ingredient) }
-    terms.push(Term { ingredient, weight: weight_of(ingredient, amount, digits) })
+    if wishes.any(wish => wish.ingredient == ingredient) { fail :repeated(ingredient) }
+    wishes.push(Wish { ingredient, weight: weight_of(ingredient, amount, digits) })
     amount = none
   }
 
   if amount is some(unused) { fail :amount_alone(unused.word) }
-  if needs_all {
-    for term in terms {
-      conditions.push(Condition { ingredient: term.ingredient, range: present })
-    }
-  }
+  WishList { wishes, conditions }
+}
 
-  for condition in conditions {
-    invariant every term in terms { known.has(term.ingredient) and is_possible(term) }
-
-    impose(condition, edit terms)
-  }
-
-  if terms.is_empty() { fail :empty }
-  if terms[0].weight == 0 { fail :only_conditions }
-  terms
+fn weight_of(ingredient: Str, amount: Amount?, digits: Str?) -> Weight fails Mistake {
+  written = digits else return amount?.weight else plain_weight
+  if amount is not none { fail :two_weights(ingredient) }
+  number = written.parse_digits(10) else fail :bad_weight(ingredient)
+  Weight.of(number) else fail :bad_weight(ingredient)
 }
 
 fn is_separator(word: Str) -> Bool { word is "and" | "," }
@@ -139,7 +159,7 @@ fn is_separator(word: Str) -> Bool { word is "and" | "," }
 fn opens_condition(word: Str) -> Bool { word is "no" | "must" | "at" }
 
 // Returns the condition, and how many of the words after its opening belong to it.
-fn read_condition(opening: Str, rest: [Str], known: [Text]) -> (Condition, Size) fails Mistake {
+fn read_condition(opening: Str, rest: [Text], known: [Text]) -> (Condition, Size) fails Mistake {
   (range, size) = match (opening, rest) {
     ("no", _) => (Range { most: 0 }, 0)
     ("must", ["have", ..]) => (present, 1)
@@ -155,14 +175,14 @@ fn read_condition(opening: Str, rest: [Str], known: [Text]) -> (Condition, Size)
 
   // In "no musk and amber", the condition may or may not be meant for amber too.
   if word_after_and(rest[size + 1..]) is some(next) and known.any(name => name == next) {
-    fail :two_meanings(([opening].list() + rest[..size]).join(" "), next)
+    fail :two_meanings("{opening} {rest[..size].join(" ")}".trim_end(), next)
   }
 
   (Condition { ingredient: word, range }, size + 1)
 }
 
 // Returns the first word that isn't a separator, if an "and" comes before it.
-fn word_after_and(words: [Str]) -> Str? {
+fn word_after_and(words: [Text]) -> Str? {
   at = try words.find_where(word => not is_separator(word))
   if words[..at].has("and") { words[at] } else { none }
 }
@@ -170,6 +190,33 @@ fn word_after_and(words: [Str]) -> Str? {
 fn strength_of(digits: Str) -> u8 fails Mistake {
   number = digits.parse_digits(10) else fail :bad_number
   u8.of(number) else fail :bad_number
+}
+
+fn WishList.require_every_wish(edit self) {
+  claim @wishes == old @wishes
+  claim every known: List<Text> {
+    if (old self).names_only(known) { @names_only(known) }
+  }
+
+  @conditions += @wishes.map(wish => Condition { ingredient: wish.ingredient, range: present })
+}
+
+// Gathers what's asked of each ingredient, and fails if no strength could give it.
+fn WishList.terms(self) -> List<Term> fails Mistake {
+  proved require @wishes.all_distinct(wish => wish.ingredient)
+  claim if succeeds {
+    result.all_distinct(term => term.ingredient) and every term in result { is_possible(term) }
+  }
+
+  claim every known: List<Text> {
+    if succeeds and @names_only(known) {
+      every term in result { known.has(term.ingredient) }
+    }
+  }
+
+  var terms = @wishes.map(wish => Term { ingredient: wish.ingredient, weight: wish.weight })
+  for condition in @conditions { impose(condition, edit terms) }
+  terms
 }
 
 spec fn allows(terms: [Term], ingredient: Str, strength: u8) -> Bool {
@@ -210,11 +257,4 @@ fn impose(condition: Condition, edit terms: List<Term>) fails Mistake {
   if both.least > both.most { fail :impossible(ingredient) }
   if both.most == 0 and terms[at].weight > 0 { fail :forbidden_wish(ingredient) }
   terms[at].range = both
-}
-
-fn weight_of(ingredient: Str, amount: Amount?, digits: Str?) -> Weight fails Mistake {
-  written = digits else return amount?.weight else plain_weight
-  if amount is not none { fail :two_weights(ingredient) }
-  number = written.parse_digits(10) else fail :bad_weight(ingredient)
-  Weight.of(number) else fail :bad_weight(ingredient)
 }
