@@ -10,6 +10,7 @@ part proofs/plan
 import ./boldness { Boldness, Reach, Share, whole_share }
 import ./condition { Range }
 import ./formula { max_strength, weighted_sum }
+import ./ranking { blank_floor, no_floor }
 
 pub const max_weight = 1_000_000_000_000
 
@@ -148,16 +149,16 @@ pub fn Plan.new(take weights: List<WeightOrZero>, take ranges: List<Range?> = []
   Plan { weights, ranges, turns, total_weight }
 }
 
-// A formula has to score more than this to be worth finding. With no conditions, all that's shown
-// of one that scores 0 is known without looking it up.
+// The floor that a search starts from. With no conditions, all that's shown of a formula that
+// scores 0 is known without looking it up.
 pub fn Plan.floor(self) -> Int {
-  if @ranges.any(range => range is not none) { -1 } else { 0 }
+  if @ranges.any(range => range is not none) { no_floor } else { blank_floor }
 }
 
 // The lowest sum of shares times strengths that a formula can have if it beats the threshold.
 fn Plan.least_sum(self, threshold: Int) -> Int {
-  claim threshold < -1 or result >= 0
-  claim threshold < 0 or result >= 1
+  claim threshold < no_floor or result >= 0
+  claim threshold < blank_floor or result >= 1
   claim every strengths: List<u8> {
     if strengths.size == @weights.size and @score(strengths) > threshold {
       @shared_sum(strengths, @turns.size) >= result
@@ -173,7 +174,7 @@ pub type Target { sum: Int, pub readonly score: u16 }
   claim (@score >= 1 or @sum == 0) and 0 <= @sum <= 0xffff * 256
 
 pub fn Plan.target(self, threshold: Int) -> Target {
-  require -1 <= threshold < @total_weight * max_strength
+  require no_floor <= threshold < @total_weight * max_strength
 
   sum = @least_sum(threshold)
   Target { sum, score: u16(roughened(sum)) }
@@ -241,7 +242,7 @@ pub proof fn winners_get_through(
   threshold: Int,
   outlooks: [Outlook],
 ) {
-  require -1 <= threshold, plan.is_winner(strengths, ceiling, threshold)
+  require no_floor <= threshold, plan.is_winner(strengths, ceiling, threshold)
   require outlooks.size == plan.turns.size
   require every done, turn in plan.turns { outlooks[done].is_safe(turn, ceiling) }
   claim if plan.target(threshold) returns target { plan.lets_through(strengths, outlooks, target) }

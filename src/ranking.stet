@@ -16,6 +16,14 @@ pub fn outranks(a: Match, b: Match) -> Bool {
 
 pub type Places = Int where it >= 1
 
+// A floor is a score that a formula has to beat to be worth finding. It rises as winners are found,
+// and starts as one of these two.
+//
+// Every score beats `no_floor`, so even a formula that's in none of the lists has to be found.
+// `blank_floor` passes over those, and they're filled in at the end if places are left.
+pub const no_floor = -1
+pub const blank_floor = 0
+
 // The spec's rule. `everyone` has a match for every formula that qualifies, as scoring them all
 // would give.
 pub spec fn is_ranking(ranked: [Match], everyone: [Match], places: Int) -> Bool {
@@ -102,7 +110,7 @@ pub spec fn Leaders.follow(self, earlier: Leaders) -> Bool {
 }
 
 // No score up to `floor` is of interest, even while there are places left.
-pub fn Leaders.new(places: Places, floor: Int = 0) -> Leaders {
+pub fn Leaders.new(places: Places, floor: Int = blank_floor) -> Leaders {
   claim result.places == places and result.floor == floor and result.matches().size == 0
 
   Leaders { places, floor, heap: Heap() }
@@ -221,11 +229,11 @@ pub spec fn Leaders.are_best_of(self, everyone: [Match]) -> Bool {
     and every rival in everyone { @account_for(rival.formula, rival.score) }
 }
 
-// Whether they're the best of these formulas. Below 0, a floor passes over none, so any formulas
-// will do. A floor of 0 needs them all, since those that it passes over have to be filled in.
+// Whether they're the best of these formulas. With `no_floor` any formulas will do. `blank_floor`
+// needs them all, since those that it passes over have to be filled in.
 pub spec fn Leaders.can_rank(self, everyone: [Match], formula_count: Int, term_count: Int) -> Bool {
   @are_best_of(everyone)
-    and if @floor == 0 {
+    and if @floor == blank_floor {
       is_everyone(everyone, formula_count, term_count) and zeros_are_blank(everyone)
     } else {
       everyone.all_distinct(found => Int(found.formula))
@@ -234,7 +242,7 @@ pub spec fn Leaders.can_rank(self, everyone: [Match], formula_count: Int, term_c
 }
 
 // Returns the leaders, best first. If there are places left, every formula that scores above the
-// floor is a leader already. With a floor of 0, they go to the earliest of the others.
+// floor is a leader already. With `blank_floor`, they go to the earliest of the others.
 pub fn Leaders.finish(take self, formula_count: Formula, term_count: Size) -> List<Match> {
   claim every i in 1..result.size {
     result[i - 1].score >= result[i].score
@@ -251,7 +259,9 @@ pub fn Leaders.finish(take self, formula_count: Formula, term_count: Size) -> Li
   (places, floor) = (@places, @floor)
   var ranked = @into_unordered()
   spec leaders = ranked
-  if floor == 0 and ranked.size < places { fill(edit ranked, places, formula_count, term_count) }
+  if floor == blank_floor and ranked.size < places {
+    fill(edit ranked, places, formula_count, term_count)
+  }
 
   spec unsorted = ranked
   ranked.sort_with(outranks)
@@ -260,7 +270,7 @@ pub fn Leaders.finish(take self, formula_count: Formula, term_count: Size) -> Li
       is_ranking(ranked, everyone, places)
     }
   } by {
-    if floor == 0 and leaders.size < places {
+    if floor == blank_floor and leaders.size < places {
       filled_are_best(old self, unsorted, everyone, term_count)
     } else {
       unfilled_are_best(old self, everyone)

@@ -12,7 +12,8 @@
 //    that the next pivot is usually close by, and finding each one costs more than scoring it.
 //
 // Those that score enough but break a condition are then struck out, before they can raise the
-// threshold. While that's below 0, even a formula in none of the lists can win, so none is skipped.
+// threshold. While that's still `no_floor`, even a formula in none of the lists can win, so none is
+// skipped.
 
 part proofs/wand
 
@@ -23,7 +24,7 @@ import ./cursor { Cursor, past_end }
 import ./formula { Formula }
 import ./plan { Plan, rough, score_in_turn, winners_get_through }
 import ./posting_list { PostingList, SegmentSize, strengths_at }
-import ./ranking { Leaders, Match, Places, accounts_for, times_listed }
+import ./ranking { Leaders, Match, Places, accounts_for, blank_floor, no_floor, times_listed }
 import ./sieve { Sieve }
 import ./stretch { Stretch }
 
@@ -64,7 +65,7 @@ pub simd fn search(
   ceiling: Boldness,
   goal: Goal,
 ) -> Outcome {
-  require lists.size == plan.weights.size, goal.floor >= -1
+  require lists.size == plan.weights.size, goal.floor >= no_floor
 
   // Whatever the lists hold, each match is true to them and meets the conditions, and none is there
   // twice.
@@ -121,8 +122,13 @@ pub simd fn search(
     prove settles(threshold, leaders, settled)
     order.sort_by(term => cursors[term].at)
     if settled >= formula_count { break }
-    found_pivot = if threshold < 0 { settled } else { find_pivot(cursors, order, threshold) }
-    proof if sound and threshold >= 0 {
+    found_pivot = if threshold <= no_floor {
+      settled
+    } else {
+      find_pivot(cursors, order, threshold)
+    }
+
+    proof if sound and threshold > no_floor {
       nothing_before_pivot(
         leaders,
         cursors,
@@ -146,9 +152,15 @@ pub simd fn search(
       continue
     }
 
-    // With no floor the first stretches are short, since the threshold is still rising quickly.
+    // Until other segments have raised the floor, the first stretches are short, since the
+    // threshold is still rising quickly.
     cell = pivot / cell_size
-    length = if goal.floor <= 0 { cell.clamp(1, stretch.max_cells) } else { stretch.max_cells }
+    length = if goal.floor <= blank_floor {
+      cell.clamp(1, stretch.max_cells)
+    } else {
+      stretch.max_cells
+    }
+
     end_cell = min(cell + length, lists[0].cell_count())
     target = plan.target(threshold)
     scorer.score(inputs, cell, end_cell, target)
@@ -223,7 +235,7 @@ inline fn skip_all(edit cursors: [Cursor], target: Size) {
 // Returns none if no formula that's left can win.
 fn find_pivot(cursors: [Cursor], order: [Size], threshold: Int) -> Int? {
   proved require is_permutation(order.map(term => Int(term)), range_list(0, cursors.size)),
-    threshold >= 0
+    threshold > no_floor
   proved require every term in order { term < cursors.size }
   proved require every j in 0..order.size {
     every i in 0..j { cursors[order[i]].at <= cursors[order[j]].at }

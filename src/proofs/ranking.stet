@@ -100,7 +100,7 @@ proof fn filled_up_to(
   term_count: Int,
   end: Int,
 ) {
-  require leaders.floor == 0, leaders.can_rank(everyone, everyone.size, term_count)
+  require leaders.floor == blank_floor, leaders.can_rank(everyone, everyone.size, term_count)
   require leaders.matches().size < leaders.places,
     is_filled(best, leaders.matches(), end, term_count)
   require 0 <= end <= everyone.size,
@@ -126,7 +126,7 @@ proof fn filled_up_to(
 }
 
 proof fn filled_are_best(leaders: Leaders, best: [Match], everyone: [Match], term_count: Int) {
-  require leaders.floor == 0, leaders.can_rank(everyone, everyone.size, term_count)
+  require leaders.floor == blank_floor, leaders.can_rank(everyone, everyone.size, term_count)
   require leaders.matches().size < leaders.places
   require any end in 0..everyone.size + 1 {
     is_filled(best, leaders.matches(), end, term_count)
