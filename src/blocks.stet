@@ -19,7 +19,7 @@ pub const cell_size = 256
 
 const bitmap_size = cell_size / 8
 pub const row_size = 64
-const row_count = cell_size / row_size
+pub const row_count = cell_size / row_size
 
 const max_size = bitmap_size + cell_size
 

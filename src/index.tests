@@ -77,7 +77,7 @@ fn find_in(bytes: [u8], places: Places = 42) -> Found {
 test "an index reads back" {
   index = open_bytes(sample().bytes())
   index.check()
-  expect index.contents == sample().contents
+  expect index.contents() == sample().contents
   for formula in 1..=42 { expect index.strengths_in(u32(formula)) == recipe(formula) }
   expect find_in(sample().bytes(), 2) == Found {
     matches: [
@@ -256,7 +256,7 @@ test "a file's ranking is what scoring every formula gives, however they're deal
   draft = draft_of(columns, groups.filter(group => not group.is_empty()))
   index = open_bytes(draft.bytes())
   index.check()
-  expect index.contents == draft.contents
+  expect index.contents() == draft.contents
 
   var chosen = List.filled_by(columns.size, i => i)
   rng.shuffle(edit chosen)
@@ -316,7 +316,7 @@ fn expect_refused_or_consistent(bytes: [u8]) -> Bool {
   terms = index.ingredient_names().map(ingredient => Term { ingredient, weight: 3 })
   var picky = copy terms
   picky[2] = Term { ..picky[2], weight: 0, range: Range { most: 0 } }
-  _ = report.ingredients(index.contents)
+  _ = report.ingredients(index.contents())
   _ = report.recipe(index.ingredient_names(), index.strengths_in(40)) catch Refusal(_) {}
   index.check() catch Refusal(_) {
     _ = find_and_report(index, terms, 42) catch Refusal(_) {}
@@ -324,7 +324,7 @@ fn expect_refused_or_consistent(bytes: [u8]) -> Bool {
     return false
   }
 
-  _ = report.checked(index.contents)
+  _ = report.checked(index.contents())
   recipes = List.filled_by(42, i => index.strengths_in(u32(i + 1)))
   columns = List.filled_by(3, i => Column { weight: 3, strengths: recipes.map(parts => parts[i]) })
   for places in [2, 42] {

@@ -77,7 +77,7 @@ data NoSuchFormula { formula: Formula, formula_count: Formula }
 
 fn show(path: Path, formula: Formula) -> Text {
   index = indexes.open(path)
-  formula_count = index.contents.formula_count
+  formula_count = index.contents().formula_count
   if not (1 <= formula <= formula_count) { fail NoSuchFormula { formula, formula_count } }
   report.recipe(index.ingredient_names(), index.strengths_in(formula))
 }
@@ -85,7 +85,7 @@ fn show(path: Path, formula: Formula) -> Text {
 fn check(path: Path) -> Text {
   index = indexes.open(path)
   index.check()
-  report.checked(index.contents)
+  report.checked(index.contents())
 }
 
 fn timed<E>(is_quiet: Bool, work: fn() -> Text fails E) -> Text {
@@ -105,7 +105,7 @@ fn run(command: Command) -> Text {
     :build(index, options) => timed(options.quiet, () => build(index, options))
     :find(index, words, options) => timed(options.quiet, () => find(index.path(), words, options))
     :show(index, formula) => show(index.path(), formula)
-    :ingredients(index) => report.ingredients(indexes.open(index.path()).contents)
+    :ingredients(index) => report.ingredients(indexes.open(index.path()).contents())
     :check(index) => check(index.path())
   }
 }

@@ -18,7 +18,7 @@ import ./search { Collection, Prospect, Request }
 import ./segment as segments { Part }
 import ./wand { Goal, Outcome }
 
-pub data Reader { file: read IndexFile, contents: read Contents, segments: [Segment] }
+pub data Reader { file: IndexFile, contents: Contents, segments: List<Segment> }
 
 // Fresh memory costs more than the reading does, so each buffer serves many segments.
 type BufferPool { idle: List<List<u8>> = [] }

@@ -8,12 +8,12 @@
 
 part proofs/segment
 
-import crc
 import cpu/simd512
 import ./batch { Recipe, slot_count }
 import ./blocks { cell_size }
 import ./catalog { ingredient_count }
 import ./formula { Formula }
+import ./layout { checksum_of }
 import ./posting_list { Counts, SegmentSize, Writer }
 import ./roster
 
@@ -164,7 +164,7 @@ pub fn assemble(tier: u8, formulas: [Formula], edit writer: Writer) -> Encoded {
 
     spec grown = bytes
     bytes.store_le32(part * entry_size, u32(bytes.size))
-    bytes.store_le32(part * entry_size + 4, crc.crc32c(0, bytes[start..]))
+    bytes.store_le32(part * entry_size + 4, checksum_of(bytes[start..]))
     proof part_is_added(before, grown, bytes, part_count, part, formulas, lists)
   }
 
@@ -175,7 +175,7 @@ pub fn assemble(tier: u8, formulas: [Formula], edit writer: Writer) -> Encoded {
     first: formulas[0],
     last: formulas[formulas.size - 1],
     size: u32(bytes.size),
-    table_checksum: crc.crc32c(0, bytes[..table_size]),
+    table_checksum: checksum_of(bytes[..table_size]),
   }
 
   Encoded { summary, counts, bytes }
@@ -186,7 +186,7 @@ pub data Part { start: u32, size: u32, checksum: u32 }
 
 pub fn Part.end(self) -> Size { Int(@start) + @size }
 
-pub fn Part.matches(self, bytes: [u8]) -> Bool { crc.crc32c(0, bytes) == @checksum }
+pub fn Part.matches(self, bytes: [u8]) -> Bool { checksum_of(bytes) == @checksum }
 
 // Returns none if the table is damaged, or its parts don't exactly fill the segment.
 pub fn decode_table(summary: Summary, bytes: [u8]) -> List<Part>? {
@@ -199,7 +199,7 @@ pub fn decode_table(summary: Summary, bytes: [u8]) -> List<Part>? {
     }
   }
 
-  if crc.crc32c(0, bytes) != summary.table_checksum { return none }
+  if checksum_of(bytes) != summary.table_checksum { return none }
 
   var parts = List<Part>(), start = try u32.of(bytes.size)
   parts.reserve(bytes.size / entry_size)

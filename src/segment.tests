@@ -49,5 +49,5 @@ test "a table whose parts overlap or don't fill the segment is refused, though i
   var table = copy bytes[..summary.table_size(ingredient_count)]
   (at, end) = each((0, u32(0)), (8, summary.size), (table.size - 8, summary.size + 1))
   table.store_le32(at, end)
-  expect decode_table(Summary { ..summary, table_checksum: crc.crc32c(0, table) }, table) is none
+  expect decode_table(Summary { ..summary, table_checksum: checksum_of(table) }, table) is none
 }

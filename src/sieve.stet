@@ -1,7 +1,7 @@
 // Finds which formulas of a segment meet the conditions, a cell at a time.
 
 import masks
-import ./blocks { cell_size, row_size }
+import ./blocks { cell_size, row_count, row_size }
 import ./condition { Range, meets }
 import ./posting_list { PostingList, SegmentSize, strengths_at }
 
@@ -12,8 +12,6 @@ pub data Sieve { ranges: [Range?], lists: [PostingList], formula_count: SegmentS
 pub spec fn Sieve.passes(self, position: Int) -> Bool {
   0 <= position < @formula_count and meets(strengths_at(@lists, position), @ranges)
 }
-
-const row_count = cell_size / row_size
 
 // Returns a bit for each formula in the cell, which is set if it qualifies. It unpacks the cell's
 // block for each term that has conditions.

@@ -9,7 +9,7 @@ part proofs/stretch
 
 import masks
 import cpu/simd512
-import ./blocks { cell_size }
+import ./blocks { cell_size, row_count, row_size }
 import ./plan { Outlook, Plan, Target, rough }
 import ./posting_list { PostingList, strengths_at }
 import ./boldness { Share }
@@ -332,13 +332,13 @@ pub inline fn Stretch.contenders(self, sieve: Sieve) -> List<Contender> {
     invariant @has_listed(found, sieve, (@first_cell + cell) * cell_size)
 
     passed = sieve.sift(@first_cell + cell)
-    for row in 0..cell_size / 64 {
-      invariant @has_listed(found, sieve, (@first_cell + cell) * cell_size + row * 64)
+    for row in 0..row_count {
+      invariant @has_listed(found, sieve, (@first_cell + cell) * cell_size + row * row_size)
 
-      at = row * 64
+      at = row * row_size
       start = (@first_cell + cell) * cell_size + at
       reached = passed[row] & masks.bitmask_x64(k => @scores[cell][at + k] >= target)
-      prove every position in start..start + 64 {
+      prove every position in start..start + row_size {
         (@has_contender(position) and sieve.passes(position)) == has_bit(reached, position - start)
       }
 

@@ -11,9 +11,13 @@ import ./convert
 import ./directory { Directory, Entry }
 import ./posting_list { PostingList }
 
-pub data Reader { file: read IndexFile, directory: read Directory }
+pub data Reader { file: IndexFile, directory: Directory, contents: Contents }
 
-pub fn contents_of(directory: Directory) -> Contents {
+pub fn Reader.new(take file: IndexFile, take directory: Directory) -> Reader {
+  Reader { file, contents: contents_of(directory), directory }
+}
+
+fn contents_of(directory: Directory) -> Contents {
   ingredients = directory.entries.map(entry => Ingredient {
     name: entry.name,
     posting_count: entry.posting_count,
