@@ -8,7 +8,9 @@ import ./layout { Ingredient, Refusal }
 import ./plan { Weight }
 import ./posting_list { Writer }
 import ./report
-import ./samples { Column, Shape, add_conditions, random_column, score_every_formula }
+import ./samples {
+  Column, Shape, add_conditions, lowest_ceiling, random_column, score_every_formula,
+}
 import ./segment { Encoded }
 import ./wishes
 
@@ -19,15 +21,27 @@ fn recipe(formula: Int) -> List<u8> {
   [u8(formula), 0, if formula % 5 == 0 { 100 } else { 0 }]
 }
 
-fn segment_of(tier: u8, formulas: [Formula]) -> Encoded {
-  var writer = Writer.new(3)
-  for ingredient in 0..3 {
-    var cell = [u8(0); 256]
-    for offset, formula in formulas { cell[offset] = recipe(formula)[ingredient] }
-    writer.add(cell)
+// Makes a segment with a list for each column.
+fn segment_of(columns: [Column], tier: u8, formulas: [Formula]) -> Encoded {
+  var writer = Writer.new(columns.size)
+  for members in formulas.chunks(256) {
+    for column in columns {
+      var cell = [u8(0); 256]
+      for offset, formula in members { cell[offset] = column.strengths[formula - 1] }
+      writer.add(cell)
+    }
   }
 
   segment.assemble(tier, formulas, edit writer)
+}
+
+fn sample_segment(tier: u8, formulas: [Formula]) -> Encoded {
+  columns = List.filled_by(3, ingredient => Column {
+    weight: 1,
+    strengths: List.filled_by(42, i => recipe(i + 1)[ingredient]),
+  })
+
+  segment_of(columns, tier, formulas)
 }
 
 data Draft { contents: Contents, tiers: List<Boldness>, segments: List<Encoded> }
@@ -47,8 +61,8 @@ fn sample() -> Draft {
       Boldness { total: 140, energy: 40 * 40 + 100 * 100 },
     ],
     segments: [
-      segment_of(0, formulas.filter(formula => formula % 5 != 0)),
-      segment_of(1, formulas.filter(formula => formula % 5 == 0)),
+      sample_segment(0, formulas.filter(formula => formula % 5 != 0)),
+      sample_segment(1, formulas.filter(formula => formula % 5 == 0)),
     ],
   }
 }
@@ -154,7 +168,7 @@ test "check refuses a tier's ceiling that's too low, and a formula that's repeat
   match each(0..5) {
     0 => draft.tiers[each(0, 1)].total -= 1
     1 => draft.tiers[each(0, 1)].energy -= 1
-    2 => draft.segments[1] = segment_of(1, [5, 10, 15, 20, 25, 30, 35, 39])
+    2 => draft.segments[1] = sample_segment(1, [5, 10, 15, 20, 25, 30, 35, 39])
     3 => draft.segments[1].summary.first += 1
     else => draft.segments[1].summary.last -= 1
   }
@@ -169,14 +183,28 @@ test "check refuses a directory that miscounts postings or blocks" {
   expect check_bytes(draft.bytes()) fails Refusal.damaged_directory
 }
 
+// Gives a segment the checksums of whatever it now holds, where its table still makes sense.
+fn reseal(edit encoded: Encoded, list_count: Size) {
+  table_size = encoded.summary.table_size(list_count)
+  var start = table_size
+  for at in 0..table_size by 8 {
+    end = Int(encoded.bytes.load_le32(at))
+    if start <= end <= encoded.bytes.size {
+      encoded.bytes.store_le32(at + 4, layout.checksum_of(encoded.bytes[start..end]))
+    }
+
+    start = end
+  }
+
+  encoded.summary.table_checksum = layout.checksum_of(encoded.bytes[..table_size])
+}
+
 test "a block whose ceiling is too low is refused, though its checksums are right" {
   var draft = sample()
   number = each(0, 1)  // Rose has a bitmap in one segment, and a list of offsets in the other.
   edit wrong = draft.segments[number]
-  table_size = wrong.summary.table_size(3)
-  wrong.bytes[table_size] -= 1
-  wrong.bytes.store_le32(4, layout.checksum_of(wrong.bytes[table_size..wrong.bytes.load_le32(0)]))
-  wrong.summary.table_checksum = layout.checksum_of(wrong.bytes[..table_size])
+  wrong.bytes[wrong.summary.table_size(3)] -= 1
+  reseal(edit wrong, 3)
 
   index = open_bytes(draft.bytes())
   expect find_in(draft.bytes()) fails Refusal.mislabeled_block
@@ -190,26 +218,8 @@ const names: List<Text> = ["rose", "oud", "iris", "smoke"]
 // Makes an index with an ingredient for each column. Each group of formulas is a segment, in a tier
 // of its own whose ceiling is the lowest that it can have.
 fn draft_of(columns: [Column], groups: [List<Formula>]) -> Draft {
-  var tiers = List<Boldness>(), segments = List<Encoded>()
-  for tier, formulas in groups {
-    recipes = formulas.map(formula => columns.map(column => u32(column.strengths[formula - 1])))
-    tiers.push(Boldness {
-      total: u32(recipes.map(parts => parts.sum()).max() else 0),
-      energy: u32(recipes.map(parts => parts.sum(part => part * part)).max() else 0),
-    })
-
-    var writer = Writer.new(columns.size)
-    for members in formulas.chunks(256) {
-      for column in columns {
-        var cell = [u8(0); 256]
-        for offset, formula in members { cell[offset] = column.strengths[formula - 1] }
-        writer.add(cell)
-      }
-    }
-
-    segments.push(segment.assemble(u8(tier), formulas, edit writer))
-  }
-
+  tiers = groups.map(formulas => lowest_ceiling(columns, formulas))
+  segments = List.filled_by(groups.size, tier => segment_of(columns, u8(tier), groups[tier]))
   ingredients = List.filled_by(columns.size, i => Ingredient {
     name: names[i],
     posting_count: u32(segments.sum(part => part.counts[i].postings)),
@@ -284,22 +294,6 @@ test "a milder segment's first formula wins by a tie, and a later one by a singl
 
   index = open_bytes(draft_of(columns, [[1, 3], [2], [4]]).bytes())
   expect_exact(index, columns, [0, 1], each(1, 2, 3))
-}
-
-// Gives a segment the checksums of whatever it now holds, where its table still makes sense.
-fn reseal(edit encoded: Encoded, list_count: Size) {
-  table_size = encoded.summary.table_size(list_count)
-  var start = table_size
-  for at in 0..table_size by 8 {
-    end = Int(encoded.bytes.load_le32(at))
-    if start <= end <= encoded.bytes.size {
-      encoded.bytes.store_le32(at + 4, layout.checksum_of(encoded.bytes[start..end]))
-    }
-
-    start = end
-  }
-
-  encoded.summary.table_checksum = layout.checksum_of(encoded.bytes[..table_size])
 }
 
 // Searches, and words the answer as the command does, since a wrong index could crash either.

@@ -1,7 +1,9 @@
 // Helpers that several modules' tests share.
 
 import random
+import ./boldness { Boldness }
 import ./condition { Range }
+import ./formula { Formula }
 import ./plan { Plan, Weight, WeightOrZero }
 import ./ranking { Match, Places }
 import ./blocks { cell_size, room }
@@ -24,6 +26,15 @@ pub data Column { weight: WeightOrZero, strengths: List<u8>, range: Range? = non
 
 pub fn plan_for(columns: [Column]) -> Plan {
   Plan.new(columns.map(column => column.weight), columns.map(column => column.range))
+}
+
+// Returns the lowest ceiling that admits all of these formulas.
+pub fn lowest_ceiling(columns: [Column], formulas: [Formula]) -> Boldness {
+  recipes = formulas.map(formula => columns.map(column => u32(column.strengths[formula - 1])))
+  Boldness {
+    total: u32(recipes.map(parts => parts.sum()).max() else 0),
+    energy: u32(recipes.map(parts => parts.sum(part => part * part)).max() else 0),
+  }
 }
 
 // The spec's words: score every formula, strike out those that break a condition, and let the

@@ -5,34 +5,16 @@ import ./formula { max_formula }
 import ./plan { WeightOrZero, max_weight }
 import ./posting_list
 import ./samples {
-  Column, Density, Shape, Spread, add_conditions, encode_list, plan_for, random_column,
-  score_every_formula,
+  Column, Density, Shape, Spread, add_conditions, encode_list, lowest_ceiling, plan_for,
+  random_column, score_every_formula,
 }
 
 // A segment's formulas, and its bytes for each term.
 data Shelf { ceiling: Boldness, formulas: List<Formula>, lists: List<List<u8>> }
 
-fn boldness_of(columns: [Column], formula: Formula) -> Boldness {
-  strengths = columns.map(column => Int(column.strengths[formula - 1]))
-  Boldness {
-    total: u32(strengths.sum()),
-    energy: u32(strengths.sum(strength => strength * strength)),
-  }
-}
-
-// It gets the lowest ceiling that it can have.
 fn shelf_of(columns: [Column], formulas: [Formula]) -> Shelf {
-  var ceiling = Boldness { total: 0, energy: 0 }
-  for formula in formulas {
-    own = boldness_of(columns, formula)
-    ceiling = Boldness {
-      total: max(ceiling.total, own.total),
-      energy: max(ceiling.energy, own.energy),
-    }
-  }
-
   lists = columns.map(column => encode_list(formulas.map(formula => column.strengths[formula - 1])))
-  Shelf { ceiling, formulas, lists }
+  Shelf { ceiling: lowest_ceiling(columns, formulas), formulas, lists }
 }
 
 // `tier_width` is the range of totals that share a tier.
@@ -42,7 +24,7 @@ fn shelve(columns: [Column], shelving: Shelving = Shelving {}) -> List<Shelf> {
   formulas = List<Formula>.filled_by(columns[0].strengths.size, i => u32(i + 1))
   var shelves = List<Shelf>()
   for _, tier in formulas.group_by(
-    formula => boldness_of(columns, formula).total / shelving.tier_width
+    formula => lowest_ceiling(columns, [formula]).total / shelving.tier_width
   ) {
     for run in tier.chunks(shelving.segment_size) { shelves.push(shelf_of(columns, run)) }
   }

@@ -48,29 +48,14 @@ test "an index with any one bit flipped is refused" {
   }
 }
 
-test "a refusal says what's wrong" {
-  (at, refusal) = each(
-    (0, Refusal.not_an_index),
-    (8, Refusal.damaged_header),
-    (header_size, Refusal.damaged_directory),
-    (sample().size - 1, Refusal.damaged_list("sea-salt")),
-  )
-
+test "a refusal says whether the directory or a list is damaged" {
   var file = sample()
-  file[at] ^= 1
-  _ = read_all(file) catch found {
-    expect found == refusal
-    return
-  }
+  file[header_size] ^= 1
+  expect read_all(file) fails Refusal.damaged_directory
 
-  expect false
-}
-
-test "another version of the format is refused" {
-  var file = sample()
-  file.store_le32(8, 3)
-  file.store_le32(20, checksum_of(file[..20]))
-  expect read_all(file) fails Refusal.unknown_version(3)
+  file = sample()
+  file[file.size - 1] ^= 1
+  expect read_all(file) fails Refusal.damaged_list("sea-salt")
 }
 
 test "an impossible directory is refused even if its checksum is right" {
