@@ -13,8 +13,8 @@ None.
 7. An index that an earlier version saved gives me the same answers as a new one, with or without conditions.
 8. A build changes only the index, its backup and its own hidden files. No other command changes a file.
 9. The index that I had stays at INDEX until the new one is complete, so an interrupted build leaves one or the other. A build that exits with an error has left the one that I had, unless the error says that it was replaced.
-10. A build with `--backup` keeps the index that it replaces, byte for byte, and makes the same new one as any other build. Two of them take turns, whoever runs them and by whichever paths, so the later one keeps the earlier one's index. The one exception is a file that arrives at the last instant.
-11. If I may build an index and write its backup, nothing that another user's finished build left behind stops me. The two exceptions are a lock file that I've been kept from reading, and a second name for the index in a folder of mode 1777.
+10. A build with `--backup` keeps the index that it replaces, byte for byte, and makes the same new one as any other build. Two of them take turns, whoever runs them and by whichever paths, so the later one keeps the earlier one's index. The one exception is a file that arrives at the last instant (see Backups).
+11. If I may build an index and write its backup, nothing that another user's finished build left behind stops me. The two exceptions are a lock file that I've been kept from reading, and a second name for the index in a folder of mode 1777 (see Taking turns and Builds).
 
 ## Other rules
 
@@ -34,21 +34,28 @@ None.
 
 ### Builds
 - A build into /dev/null makes the index and keeps none of it.
-- A read-only index is refused.
+- A read-only index is refused. So is a folder, a pipe or any other device, which is never moved.
 - If INDEX is a symbolic link, a build replaces the file that it leads to.
-- If the disk fails as the new index is renamed, and again when the build looks to see whether that worked, the error says to assume that the index was replaced.
+- If only its summary can't be written, a build exits with 0, and says on standard error that the index was saved.
+- If the disk fails once the new index is in place, the error says that the index was replaced. If it fails as the new index is renamed, and again when the build looks to see whether that worked, the error says to assume that the index was replaced.
 - A build that's killed can leave a hidden, partial file. The next build of that index usually clears it away, or for a partial backup, the next that keeps one in the same way, by a hard link or by a copy. One that the next user may not remove stays.
 - A build that's stopped while another of the same index runs can leave a partial file that later builds don't clear.
 - In a folder of mode 1777, an index that has a second name is refused with 3 until that name is removed. It has one for a moment as it's kept, so a build without `--backup` that starts then is refused. A build that's killed or fails at that step can leave the name, which is .partial-backup-N or INDEX.old.
 
 ### Backups
+- Keeping a file copies nothing, unless INDEX is a symbolic link, the disk has no hard links, or another user's partial backup is in the way.
 - An earlier INDEX.old is replaced only once the new index is complete. If a build fails or is killed between that and its last step, INDEX and INDEX.old are both the index that I had.
 - If the file at INDEX can't be kept, the build exits with 3 and leaves it there. That's so if INDEX.old is a folder, a pipe or a device, or if the folder doesn't let me replace it.
-- `--backup` replaces a read-only INDEX.old, and a plain build through a link to INDEX.old overwrites that backup.
+- `--backup` replaces a read-only INDEX.old, and a plain build through a link to INDEX.old overwrites that backup. Otherwise a plain build leaves INDEX.old alone.
 - If INDEX is a symbolic link, the backup is a copy beside the link. That's refused if INDEX.old leads to the same place. Any other link at INDEX.old is replaced, and the backup isn't written through it.
 - If INDEX is a link that leads through a link at INDEX.old, `--backup` leaves it broken.
+- If INDEX comes to lead elsewhere during the build, because a folder was renamed or a link was changed, the build exits with 3 and changes no index or backup. If it has begun to keep the file by then, or has none to keep, it finishes in the folders where it started. So the backup may be under a folder's new name.
+- If another file is put at INDEX during the build, that's the one that's kept. The build looks for the last time just before it renames the new index into place, and a file that arrives between those two steps is replaced without being kept.
 - The "Kept" line misspells a path that isn't UTF-8.
 
 ### Taking turns
 - Builds with `--backup` of different indexes also take turns to finish, if the files that they replace are in one folder. In a folder of mode 1777, they wait for a turn as they start too. A build without `--backup` never waits.
+- A build waits for no lock on a folder, an index or a backup, so `flock . fragrance build …` can keep scheduled jobs apart. But anyone who can read a lock file can hold it, and so keep builds waiting.
+- The first lock file is .fragrance-lock-1, and in a shared folder each user may add one more. If a later `chmod` or an access list keeps me from reading one, my build exits with 3 before it makes any formula. Its owner can put that right with `chmod a+r`.
+- Earlier versions locked .fragrance-lock, which never stops a build now. A build takes turns with one of those versions only if that file is already there and it may read it.
 - A lock file is made before any formula is, with mode 644 if the disk allows, and its permissions are never changed again. Any of them can be removed while no build is running. A build that's killed or fails as it makes one can leave an empty draft, which the next build to make that lock clears away, if it may.
