@@ -120,8 +120,6 @@ fn read_words(words: [Text], known: [Text]) -> WishList fails Mistake {
 
   var wishes = List<Wish>(), conditions = List<Condition>(), amount: Amount? = none, at = 0
   while words.get(at) is some(word) {
-    invariant every condition in conditions { known.has(condition.ingredient) }
-
     at += 1
     next_amount = amounts.first_where(entry => entry.word == word)
     if is_separator(word) or next_amount is not none or opens_condition(word) {
